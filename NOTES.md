@@ -1,0 +1,51 @@
+# Notes
+
+## Open questions
+- **Does "fewer traces first" start over after a wash?** The app says no: the count of traces never
+  goes down through the day, and only ties are arranged to save washes. Starting over would
+  sometimes save more, as in mint, mint chip, wash, coffee, mocha.
+- **When do orders close?** The brief doesn't say. They close at the day's start time, since minutes
+  that have gone can't be sold, or sooner if a maker closes them.
+- **What if a run can't be finished?** There's no "stop here". A maker unticks the sheet, cancels
+  the tubs that weren't made, and ticks the rest again.
+
+## Rules that must always hold
+### The machine
+- A wash always comes between two batches, unless the second contains every trace left by the first.
+- There's no wash anywhere else.
+- Flavors with fewer traces run first. Of the orders that allows, the day gets one with the fewest
+  washes.
+- Every accepted tub is in exactly one batch, and no batch is more than the machine holds.
+- A day's batches and washes always fit its minutes. An order, a change to the day or a change to a
+  flavor's traces is refused if they wouldn't.
+- Steps are ticked in order, so a wash can't be skipped. Only the last tick can be taken back.
+- A run sheet doesn't change while any of it is ticked.
+
+### Orders
+- Nobody's accepted tubs are pushed out by someone else's order.
+- Only a restaurant can order in its own name, and only while the day takes orders.
+- Until then it can always order fewer, or cancel.
+- If a maker cancels a restaurant's tubs, the restaurant is shown that, with the reason.
+
+### Who may see and do what
+- A **visitor** can only join, sign in or reset a password.
+- A **newcomer** has joined, and sees nothing of the creamery until a maker lets them in.
+- A **restaurant** sees the days, the menu, how many more tubs of each flavor fit, and its own
+  orders. It never learns who else has ordered.
+- A **maker** keeps the flavors and the days, sees every order, ticks the run sheet, and lets in,
+  invites or disables restaurants. A maker doesn't order.
+- An **admin** is a maker who also gives out roles.
+
+## Other rules
+- There's one machine, so a date has one production day, which ends by midnight.
+- The machine starts the day clean. The clean-up after the last batch isn't in the day's minutes.
+- A batch takes the same time whether it's full or not, and restaurants share batches.
+- Traces are compared without regard to case or spacing, so "Mint" and " mint" are one trace.
+- No two flavors have the same name.
+- A flavor is never deleted, only taken off the menu. Its accepted tubs stand, but nobody can add any.
+- A change to a flavor's traces replans each day that hasn't begun. It's refused while the flavor
+  is on a half-ticked sheet. A finished sheet keeps the old traces, and can't be unticked after that.
+- A day can't be opened with a start that has passed, and can only be deleted while it has no orders,
+  counting those that a maker canceled.
+- Once orders are closed, the sheet can be ticked on any date, early or late.
+- A restaurant's tubs are ready when every batch of their flavor is ticked.
