@@ -1,0 +1,14 @@
+.scoop {
+  flex: none;
+  width: var(--scoop-size, 3rem);
+  height: var(--scoop-size, 3rem);
+  padding: 0;
+  background: none;
+  fill: none;
+  stroke-linecap: round;
+}
+
+.tub { fill: #fffaf2; stroke: #4a2c2040 }
+.stripes { stroke: #e9b8c4; stroke-width: 2.5 }
+.ice { fill: currentColor; stroke: #4a2c2040 }
+.shine { stroke: #fff9; stroke-width: 2 }
