@@ -13,6 +13,12 @@
 .my-name { max-width: 12rem; overflow: hidden; text-overflow: ellipsis; white-space: nowrap }
 .short-form { max-width: 28rem }
 
+.with-aside { display: grid; grid-template-columns: minmax(0, 1fr); gap: 1.5rem; align-items: start }
+
+@media (width >= 56rem) {
+  .with-aside { grid-template-columns: minmax(0, 1fr) 21rem }
+}
+
 .doorway { max-width: 28rem; padding-block: 8vh }
 .shopfront { display: grid; justify-items: center; gap: 0.25rem; text-align: center }
 .shopfront strong { font-size: 2.25rem }

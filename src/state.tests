@@ -10,14 +10,14 @@ fn is_allowed(user_id: Str, role: Int = 0, make_edit: fn(edit State)) -> Bool {
   tx.broken_rule is none  // It's an Error, whose text() is the rule's message, or else its name.
 }
 
-test "only staff can set someone else's name" {
+test "only a maker can set someone else's name" {
   expect is_allowed("ann", current => current.names.put("ann", "Ann"))
   expect not is_allowed("bo", current => current.names.put("ann", "Ann"))
-  expect is_allowed("bo", Role.staff.rank(), current => current.names.put("ann", "Ann"))
+  expect is_allowed("bo", Role.maker.rank(), current => current.names.put("ann", "Ann"))
 }
 
-test "only staff can change a flavor" {
+test "only a maker can change a flavor" {
   vanilla = Flavor { recipe: Recipe { name: "Vanilla" } }
-  expect is_allowed("ann", Role.staff.rank(), current => current.flavors.put("1", vanilla))
+  expect is_allowed("ann", Role.maker.rank(), current => current.flavors.put("1", vanilla))
   expect not is_allowed("bo", current => current.flavors.put("1", vanilla))
 }

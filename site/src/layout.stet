@@ -45,8 +45,7 @@ pub view VisitorLayout(children: view()) in Layout { <Doorway>children()</Doorwa
 
 // Goes around the screens that need an account.
 pub view Shell(children: view()) in Layout {
-  live name = await Server.account.my_name()
-  live is_staff = await Server.account.is_staff()
+  live me = await Server.account.me()
   live section = router.segments().first() else "days"
 
   task live { await Server.follow_changes() }
@@ -58,7 +57,7 @@ pub view Shell(children: view()) in Layout {
         <a href="/" aria-current={if @section == "days" { "page" }}>
           <Icon name={icons.calendar_days}/>"Days"
         </a>
-        if @is_staff {
+        if @me.is_maker {
           <a href="/flavors" aria-current={if @section == "flavors" { "page" }}>
             <Icon name={icons.ice_cream_bowl}/>"Flavors"
           </a>
@@ -69,7 +68,7 @@ pub view Shell(children: view()) in Layout {
       </nav>
       <div class="row">
         <a class="button ghost" href="/account" aria-label="Your account">
-          <Avatar name={@name}/><span class="wide-only my-name">{@name}</span>
+          <Avatar name={@me.name}/><span class="wide-only my-name">{@me.name}</span>
         </a>
         <button class="ghost" on.click={Server.sign_out("/")}>"Sign out"</button>
       </div>
