@@ -13,6 +13,20 @@
 .my-name { max-width: 12rem; overflow: hidden; text-overflow: ellipsis; white-space: nowrap }
 .short-form { max-width: 28rem }
 
+.cards {
+  display: grid;
+  grid-template-columns: repeat(auto-fill, minmax(min(18rem, 100%), 1fr));
+  gap: 1rem;
+  margin: 0;
+  padding: 0;
+  list-style: none;
+}
+
+.cards > li { display: flex; flex-direction: column; gap: 0.75rem; margin: 0 }
+.cards > li > :last-child { margin-top: auto }
+.titled { display: flex; gap: 0.75rem; align-items: start }
+.titled > div { display: grid; gap: 0.125rem; min-width: 0; overflow-wrap: anywhere }
+
 .with-aside { display: grid; grid-template-columns: minmax(0, 1fr); gap: 1.5rem; align-items: start }
 
 @media (width >= 56rem) {

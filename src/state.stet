@@ -1,5 +1,6 @@
 // What the server saves, and the rules that it follows. Rows are held in memory, and each change is
 // synced to a log on disk before the reply is sent.
+import calls
 import unicode
 import server/members
 import server/saved_state
@@ -27,6 +28,10 @@ pub type State {
 }
 
 pub State is store.Tables
+
+pub fn State.flavor(self, id: Str) -> Flavor {
+  @flavors.get(id) else fail calls.not_found("There's no such flavor.")
+}
 
 pub fn State.flavors_by_name(self) -> List<(Text, Flavor)> {
   @flavors.all_by(it => it.name).to_list()

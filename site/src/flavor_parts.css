@@ -12,3 +12,5 @@
 .stripes { stroke: #e9b8c4; stroke-width: 2.5 }
 .ice { fill: currentColor; stroke: #4a2c2040 }
 .shine { stroke: #fff9; stroke-width: 2 }
+
+.traces { display: flex; flex-wrap: wrap; gap: 0.25rem }

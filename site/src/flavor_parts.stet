@@ -1,5 +1,5 @@
 // How a flavor looks, wherever it's shown.
-import ../../share/recipe { Tint }
+import ../../share/recipe { Tint, Trace }
 
 // A tub with a scoop in it. Set --scoop-size to resize it.
 pub view Scoop(tint: Tint) {
@@ -12,4 +12,11 @@ pub view Scoop(tint: Tint) {
     />
     <path class="shine" d="M15 16a10 10 0 0 1 6-7"/>
   </svg>
+}
+
+pub view TraceList(traces: [Trace]) {
+  <span class="traces">
+    if traces.is_empty() { <small class="muted">"No traces"</small> }
+    for trace in traces { <span class="badge">{trace}</span> }
+  </span>
 }

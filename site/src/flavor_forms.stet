@@ -1,0 +1,99 @@
+// The dialogs that add a flavor and edit one.
+import editing { Draft }
+import text_search
+import widgets/combobox { MultiSelect, Option }
+import widgets/dialog { Dialog }
+import ../../share/recipe { Recipe, Tint, Trace, Traces }
+import ../../src/flavors { ListedFlavor }
+import ./flavor_parts { Scoop }
+import ./layout { DialogButtons, Field }
+
+pub view NewFlavorDialog(known_traces: List<Text>, on.close) {
+  var draft = Draft<Recipe>.blank()
+
+  <Dialog aria-label="New flavor" on.close={on.close()}>
+    <form
+      edits={edit @draft}
+      key="new"
+      on.submit={
+        _ = await Server.flavors.add(form)
+        on.close()
+      }
+    >
+      <h2>"New flavor"</h2>
+      <RecipeFields draft={edit @draft} known_traces={known_traces}/>
+      <DialogButtons accept="Add flavor" on.cancel={on.close()}/>
+    </form>
+  </Dialog>
+}
+
+pub view FlavorEditor(flavor: ListedFlavor, known_traces: List<Text>, on.close) {
+  var draft = Draft.of(flavor.recipe)
+
+  <Dialog aria-label="Edit flavor" on.close={on.close()}>
+    <form
+      edits={edit @draft}
+      key={flavor.id}
+      on.submit={
+        await Server.flavors.update(flavor.id, form)
+        on.close()
+      }
+    >
+      <h2>"Edit flavor"</h2>
+      <RecipeFields draft={edit @draft} known_traces={known_traces}/>
+      <DialogButtons accept="Save" on.cancel={on.close()}/>
+    </form>
+  </Dialog>
+}
+
+view RecipeFields(edit draft: Draft<Recipe>, known_traces: List<Text>) {
+  <Field label="Name" value={edit @draft.name} required autocomplete="off"/>
+  <Field label="Description" value={edit @draft.description} autocomplete="off"/>
+  <TracesField traces={edit @draft.traces} known_traces={known_traces}/>
+  <fieldset>
+    <legend>"Picture"</legend>
+    <div class="tints">
+      for tint in Tint.all {
+        <label>
+          <input
+            type="radio"
+            class="sr-only"
+            aria-label={tint.name}
+            value={tint}
+            checked={edit @draft.tint}
+          />
+          <Scoop tint={tint}/>
+        </label>
+      }
+    </div>
+  </fieldset>
+}
+
+// This offers the traces that other flavors have, since two words for one trace would cost a wash.
+view TracesField(edit traces: Draft<Traces>, known_traces: List<Text>) {
+  var search = ""
+  live offered = known_traces.filter(trace => text_search.contains(trace, @search))
+
+  fn choose(chosen: [Option]) {
+    @traces.clear()
+    for option in chosen { editing.enter(edit @traces.add(), option.value) }
+  }
+
+  <div class="traces-field">
+    <label for="traces">"Traces"</label>
+    <MultiSelect
+      id="traces"
+      form-part={edit @traces}
+      allows_custom={true}
+      chosen={@traces.map(trace => as_option(trace.text()))}
+      options={@offered.map(trace => as_option(trace))}
+      on.search={@search = value}
+      on.change={choose(value)}
+    />
+    <small class="muted">
+      "What it leaves in the machine, such as green, mint or nuts. Press Enter after each."
+    </small>
+  </div>
+}
+
+fn as_option(trace: Str) -> Option { Option { value: trace, label: trace } }

@@ -1,0 +1,57 @@
+import test_tabs { BrowserTab, css }
+import server/scenarios
+import ./account { signed_in }
+import ./main { play }
+
+with scenarios, test_tabs
+
+fn add_by_form(tab: BrowserTab, name: Str, traces: [Str]) {
+  tab.click("New flavor")
+  tab.type("Name", name)
+  for trace in traces {
+    tab.type("Traces", trace)
+    tab.press_in("Traces", "enter")
+  }
+
+  tab.click("Add flavor")
+}
+
+test "flavors are listed by name, and a trace counts once however it's spelled" {
+  play(() => {
+    tab = signed_in("admin").open_tab("/flavors")
+    expect tab.has_text(css(".empty"), "There are no flavors yet.")
+    add_by_form(tab, "Vanilla", [])
+    add_by_form(tab, "mint chip", ["Mint", "dark  Cocoa", "mint"])
+    expect tab.texts(css(".cards h3")) == ["mint chip", "Vanilla"]
+    expect tab.texts(css(".traces > *")) == ["dark cocoa", "mint", "No traces"]
+  })
+}
+
+test "a name that's taken and a trace that's too long are explained" {
+  play(() => {
+    tab = signed_in("admin").open_tab("/flavors")
+    add_by_form(tab, "Vanilla", [])
+    add_by_form(tab, " VANILLA", [])
+    expect tab.is_visible("There's already a flavor called Vanilla.")
+    tab.click("Cancel")
+    add_by_form(tab, "Mint", ["a very long way to say mint"])
+    expect tab.has_text(css("dialog"), "Keep each trace to 24 characters.")
+  })
+}
+
+test "a maker edits a flavor, and takes it off the menu" {
+  play(() => {
+    maker = signed_in("admin")
+    tab = maker.open_tab("/flavors")
+    add_by_form(tab, "Mint", ["mint", "green"])
+    tab.click("Edit Mint")
+    tab.type("Name", "White mint")
+    tab.click(css(".chip:first-child .chip-remove"))
+    tab.click("lemon")
+    tab.click("Save")
+    tab.click("White mint is on the menu")
+    [saved] = maker.send(Server.flavors.list()) else panic("there's one flavor")
+    expect saved.recipe == Recipe { name: "White mint", tint: :lemon, traces: ["mint"] }
+    expect not saved.is_on_menu
+  })
+}
