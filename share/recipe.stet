@@ -9,7 +9,9 @@ pub type Description = Text where it.char_count() <= 140, "Keep the description 
 pub type Trace = Text
   where not it.is_blank() and it.char_count() <= 24, "Keep each trace to 24 characters."
 
-pub type Traces = List<Trace> where it.size <= 12, "List up to 12 traces."
+pub const max_traces = 12
+
+pub type Traces = List<Trace> where it.size <= max_traces, "List up to 12 traces."
 
 // This only tints a flavor's scoop on the screen. A color that stains the machine is a trace.
 pub table Tint | color: Literal {
