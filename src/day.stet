@@ -1,0 +1,51 @@
+// A production day: its line of flavors, the minutes that they take, and what else would fit.
+import ../share/recipe { Traces }
+import ../share/setup { Setup }
+import ./line_up
+import ./schedule { Lot, Step }
+
+// A day has only totals, so nothing that's worked out from it can tell who has ordered.
+pub data Day {
+  setup: Setup,
+  starts: Moment,        // The date and `setup.starts_at`, by the creamery's clock.
+  lots: List<Lot> = [],  // One for each flavor that's ordered, in the order that they run.
+}
+
+pub fn Day.steps(self) -> List<Step> { schedule.steps(@lots, @setup.tubs_per_batch) }
+
+pub fn Day.minutes_for(self, step: Step) -> Int {
+  if step is :wash { @setup.wash_minutes } else { @setup.batch_minutes }
+}
+
+pub fn Day.minutes_used(self) -> Int { @steps().sum(step => @minutes_for(step)) }
+
+pub fn Day.fits(self) -> Bool {
+  claim result
+    == (@steps().count(step => step is :batch(_)) * @setup.batch_minutes
+        + @steps().count(step => step is :wash) * @setup.wash_minutes
+      <= @setup.minutes)
+
+  @minutes_used() <= @setup.minutes
+}
+
+pub fn Day.tubs_of(self, flavor_id: Str) -> Size {
+  @lots.first_where(lot => lot.flavor_id == flavor_id)?.tubs else 0
+}
+
+// The day as it would be with `lot` in place of what it has of that flavor. That may not fit.
+pub fn Day.with_lot(self, lot: Lot) -> Day {
+  var lots = @lots.filter(other => other.flavor_id != lot.flavor_id)
+  if lot.tubs > 0 { lots.push(lot) }
+  Day { ..self, lots: line_up.arrange(lots) }
+}
+
+// How many more tubs of a flavor would fit. The first brings all the washes that the flavor needs,
+// so the rest only need space in its last batch, or the minutes for more batches.
+pub fn Day.room_for(self, flavor_id: Str, traces: Traces) -> Int {
+  ordered = @tubs_of(flavor_id)
+  with_one_more = @with_lot(Lot { flavor_id, traces, tubs: ordered + 1 })
+  spare_minutes = @setup.minutes - with_one_more.minutes_used()
+  if spare_minutes < 0 { return 0 }
+  batches = (ordered + 1).ceil_div(@setup.tubs_per_batch) + spare_minutes / @setup.batch_minutes
+  batches * @setup.tubs_per_batch - ordered
+}
