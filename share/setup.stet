@@ -12,4 +12,6 @@ pub data Setup {
   tubs_per_batch: BatchSize,
   batch_minutes: Minutes,
   wash_minutes: Minutes,
-} where starts_at.hour * 60 + starts_at.minute + minutes <= minutes_in_a_day, "The day has to end by midnight."
+}
+  where starts_at.hour * 60 + starts_at.minute + minutes <= minutes_in_a_day,
+    "The day has to end by midnight."

@@ -37,6 +37,10 @@ const only_for_admins = """
   /_calls/people/set_disabled /_calls/people/let_in
   """
 
+const not_for_newcomers = """
+  /_calls/* except /_calls/account/* /_calls/reset/* /_calls/session /_calls/sign_out
+  """
+
 // This is called for each of two users, on one server. If the test can't make an export work, it
 // prints a line to add here, and a release waits for that.
 fn set_up_users(name: Str) -> Customer {
@@ -47,8 +51,15 @@ fn set_up_users(name: Str) -> Customer {
   Customer {
     people: [user],
     staff: [copy admin, copy clerk],  // They may see every user's data.
-    staff_only: ["/_calls/people/*", "/_calls/flavors/*"],
-    refused: [(signed_out, "/_calls/account/me"), (clerk, only_for_admins)],
+    staff_only: [
+      "/_calls/people/*", "/_calls/flavors/*", "/_calls/days/open", "/_calls/days/update",
+      "/_calls/days/delete",
+    ],
+    refused: [
+      (signed_out, "/_calls/account/me"),
+      (joined("new-{name}"), not_for_newcomers),
+      (clerk, only_for_admins),
+    ],
     leavers: [(leaver, admin.new_call(Server.people.set_disabled(leaver_id, true)))],
   }
 }

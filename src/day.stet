@@ -11,6 +11,14 @@ pub data Day {
   lots: List<Lot> = [],  // One for each flavor that's ordered, in the order that they run.
 }
 
+pub type Stage = taking_orders | closed
+
+pub fn Day.takes_orders(self, now: Moment) -> Bool { now < @starts }
+
+pub fn Day.stage(self, now: Moment) -> Stage {
+  if @takes_orders(now) { :taking_orders } else { :closed }
+}
+
 pub fn Day.steps(self) -> List<Step> { schedule.steps(@lots, @setup.tubs_per_batch) }
 
 pub fn Day.minutes_for(self, step: Step) -> Int {

@@ -1,5 +1,8 @@
 // These tests break each rule in `State.rules` on purpose. The mutations never do, so nothing else
 // would notice if a rule were weakened or removed. The same works for a rule that you add.
+import ./day { day_of }
+import ./days { tuesday }
+import ./schedule { lot }
 
 // Returns whether the rules let `user_id` make this edit.
 fn is_allowed(user_id: Str, role: Int = 0, make_edit: fn(edit State)) -> Bool {
@@ -20,4 +23,14 @@ test "only a maker can change a flavor" {
   vanilla = Flavor { recipe: Recipe { name: "Vanilla" } }
   expect is_allowed("ann", Role.maker.rank(), current => current.flavors.put("1", vanilla))
   expect not is_allowed("bo", current => current.flavors.put("1", vanilla))
+}
+
+test "only a maker can plan a day" {
+  expect is_allowed("ann", Role.maker.rank(), current => current.days.put(tuesday, day_of(60, [])))
+  expect not is_allowed("bo", current => current.days.put(tuesday, day_of(60, [])))
+}
+
+test "a day's batches and washes fit its minutes" {
+  overrun = day_of(54, [lot("mint", "mint"), lot("coffee", "coffee")])
+  expect not is_allowed("ann", Role.maker.rank(), current => current.days.put(tuesday, overrun))
 }

@@ -1,0 +1,91 @@
+// The production days, which makers plan and restaurants choose from.
+import calls { Edit, Seen }
+import time { Date }
+import zone { LocalTime, Zone }
+import server/backend { Now, ServerZone, Staff, User }
+import ../share/setup { Setup }
+import ./access
+import ./day { Day, Stage }
+import ./state { State }
+
+pub data DaySummary { key date: Date, setup: Setup, stage: Stage, minutes_free: Int }
+
+pub fn summary(date: Date, day: Day, now: Moment) -> DaySummary {
+  DaySummary {
+    date,
+    setup: day.setup,
+    stage: day.stage(now),
+    minutes_free: day.setup.minutes - day.minutes_used(),
+  }
+}
+
+pub data Calendar {
+  today: Date,
+  coming: List<DaySummary>,
+  past: List<DaySummary>,  // One page of them, with the latest first.
+  next_page: Date?,
+}
+
+const page_size = 6
+
+export query calendar(
+  user: User,
+  db: State,
+  now: Now,
+  clock: ServerZone,
+  before: Date?,
+) -> Calendar {
+  access.check_let_in(user)
+  today = clock.to_local(now).date
+  coming = db.days.all().from(today).to_list()
+  past =
+    db.days.all().before(min(before else today, today)).reversed().limit(page_size + 1).to_list()
+  Calendar {
+    today,
+    coming: coming.map(((date, day)) => summary(date, day, now)),
+    past: past[..min(past.size, page_size)].map(((date, day)) => summary(date, day, now)),
+    next_page: if past.size > page_size { past[page_size - 1].0 } else { none },
+  }
+}
+
+export mutation open(
+  _: Staff,
+  edit db: State,
+  now: Now,
+  clock: ServerZone,
+  date: Date,
+  setup: Setup,
+) {
+  if db.days.has(date) {
+    fail calls.invalid("That date already has a production day.", field: "date")
+  }
+
+  starts = start_of(date, setup, clock)
+  if starts <= now {
+    fail calls.invalid("That start has already passed, so nobody could order.", field: "date")
+  }
+
+  db.save_day(date, Day { setup, starts })
+}
+
+export mutation update(
+  _: Staff,
+  edit db: State,
+  clock: ServerZone,
+  date: Date,
+  change: Edit<Setup>,
+) -> Setup {
+  saved = db.day(date)
+  setup = change.over(saved.setup)
+  db.save_day(date, Day { ..saved, setup, starts: start_of(date, setup, clock) })
+  setup
+}
+
+export mutation delete(_: Staff, edit db: State, date: Date) { db.days.remove(date) }
+
+// If the clocks change that night, a time may come twice or not at all.
+fn start_of(date: Date, setup: Setup, clock: Zone) -> Moment {
+  match clock.to_moment(LocalTime { date, time: setup.starts_at }) {
+    :unique(moment) | :ambiguous(moment, _) | :skipped(_, moment) => moment
+  }
+}
