@@ -34,6 +34,7 @@
 }
 
 .doorway { max-width: 28rem; padding-block: 8vh }
+.refusal { font-size: 1.25rem }
 .shopfront { display: grid; justify-items: center; gap: 0.25rem; text-align: center }
 .shopfront strong { font-size: 2.25rem }
 

@@ -1,12 +1,14 @@
 // The production days, which makers plan and restaurants choose from.
-import calls { Edit, Seen }
+import calls { Edit }
 import time { Date }
 import zone { LocalTime, Zone }
 import server/backend { Now, ServerZone, Staff, User }
 import ../share/setup { Setup }
 import ./access
-import ./day { Day, Stage }
+import ./day { Day }
 import ./state { State }
+
+pub type Stage = day.Stage
 
 pub data DaySummary { key date: Date, setup: Setup, stage: Stage, minutes_free: Int }
 

@@ -1,5 +1,6 @@
-import server/scenarios { wait }
-import ./account { signed_in }
+import test_tabs { css }
+import server/scenarios { becomes_true, wait }
+import ./account { joined, signed_in }
 import ./day { setup_of }
 import ./main { play, play_in_zone }
 
@@ -42,5 +43,55 @@ test "a maker's edit doesn't undo one that they haven't seen" {
     expect maker.send(Server.days.update(tuesday, Edit.of(setup_of(60), setup_of(30)))) fails e
       and e.code == "changed_elsewhere"
     expect maker.send(Server.days.calendar(none)).coming[0].minutes_free == 90
+  })
+}
+
+// ## Through the page
+
+test "a maker opens a day, and the next one begins as a copy of it" with test_tabs {
+  play(() => {
+    tab = signed_in("admin").open_tab("/")
+    expect tab.is_visible("No production days are coming up.")
+    tab.click("New day")
+    tab.type("Churning starts", "22:30")
+    tab.type("Minutes available", "91")
+    tab.click("Open for orders")
+    expect tab.has_text(css("dialog"), "The day has to end by midnight.")
+    tab.type("Minutes available", "75")
+    tab.click("Open for orders")
+    tab.click("New day")
+    tab.click("Open for orders")
+    expect tab.texts(css(".coming h3")) == ["Tuesday, Mar 2", "Wednesday, Mar 3"]
+    expect tab.count(css(".day p", text: "10:30 PM to 11:45 PM")) == 2
+  })
+}
+
+test "earlier days come a page at a time, with the latest first" with test_tabs {
+  play(() => {
+    maker = signed_in("admin")
+    for day_of_month in 2..=9 {
+      maker.send(Server.days.open(monday.with_day(day_of_month), setup_of(60)))
+    }
+
+    wait(24h * 8)
+    tab = signed_in("admin").open_tab("/")
+    expect tab.texts(css(".coming h3")) == ["Tuesday, Mar 9"] and tab.is_visible("Today")
+    past = tab.texts(css(".past h3"))
+    expect past.size == 6 and past[0] == "Monday, Mar 8" and past[5] == "Wednesday, Mar 3"
+    tab.click("Older days")
+    expect tab.texts(css(".past h3")) == ["Tuesday, Mar 2"] and not tab.is_visible("Older days")
+  })
+}
+
+test "a newcomer sees the days as soon as they're let in" with test_tabs {
+  play(() => {
+    maker = signed_in("admin")
+    maker.send(Server.days.open(tuesday, setup_of(60)))
+    tab = joined("cy").open_tab("/")
+    expect tab.has_text(css("main"), "once the creamery has let you in")
+      and tab.is_visible("Sign out")
+    maker.open_tab("/people").click("Let in cy@example.com")
+    expect becomes_true(15s, () => tab.is_visible("Tuesday, Mar 2"))
+    expect not tab.is_visible("New day")
   })
 }

@@ -20,9 +20,21 @@ view ErrorPage(error: CallError) at else in Layout {
   if error.kind is :signed_out and not Server.session_ended {
     <Doorway><SignInForm/></Doorway>
   } else {
-    <Doorway>
-      <h1>{error.message}</h1>
-      <a href="/">"Go to the production days"</a>
-    </Doorway>
+    <Doorway><Refusal error={error}/></Doorway>
   }
+}
+
+view Refusal(error: CallError) {
+  // This takes a newcomer to their screen as soon as they're let in.
+  task live { await Server.follow_changes() }
+
+  <div class="card stack">
+    <h1 class="refusal">{error.message}</h1>
+    <div class="row">
+      <a href="/">"Go to the production days"</a>
+      if error.kind is :forbidden {
+        <button class="end" on.click={Server.sign_out("/")}>"Sign out"</button>
+      }
+    </div>
+  </div>
 }
