@@ -6,7 +6,7 @@ import server/backend { Now, ServerZone, Staff, User }
 import ../share/setup { Setup }
 import ./access
 import ./day { Day }
-import ./state { State }
+import ./state { Flavor, State }
 
 pub type Stage = day.Stage
 
@@ -18,6 +18,15 @@ pub fn summary(date: Date, day: Day, now: Moment) -> DaySummary {
     setup: day.setup,
     stage: day.stage(now),
     minutes_free: day.setup.minutes - day.minutes_used(),
+  }
+}
+
+// How many more tubs of a flavor a restaurant could order now.
+pub fn tubs_on_offer(day: Day, flavor_id: Str, flavor: Flavor, now: Moment) -> Int {
+  if flavor.is_on_menu and day.takes_orders(now) {
+    day.room_for(flavor_id, flavor.recipe.traces)
+  } else {
+    0
   }
 }
 
@@ -83,7 +92,13 @@ export mutation update(
   setup
 }
 
-export mutation delete(_: Staff, edit db: State, date: Date) { db.days.remove(date) }
+export mutation delete(_: Staff, edit db: State, date: Date) {
+  if db.orders.count_under(date) > 0 {
+    fail calls.invalid("A restaurant has ordered for that day, so it can't be deleted.")
+  }
+
+  db.days.remove(date)
+}
 
 // If the clocks change that night, a time may come twice or not at all.
 fn start_of(date: Date, setup: Setup, clock: Zone) -> Moment {

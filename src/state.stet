@@ -1,14 +1,19 @@
-// What the server saves, and the rules that it follows. Rows are held in memory, and each change is
-// synced to a log on disk before the reply is sent.
+// What the server saves. Rows are held in memory, and each change is synced to a log on disk before
+// the reply is sent. rules.stet says which changes are allowed.
+part rules
+
 import calls
 import time { Date }
 import unicode
 import zone
 import server/members
+import server/private_rows { Private }
 import server/saved_state
 import server/store
 import ../share/recipe { Recipe }
 import ./day { Day }
+import ./line_up
+import ./order { Order }
 import ./roles { Role }
 
 // A form shows the message that follows each `where`.
@@ -29,6 +34,8 @@ pub type State {
   pub names: store.Table<Text, UserName> = store.Table(),
   pub flavors: store.Table<Text, Flavor, store.InMemory, FlavorIndexes> = store.Table(),  // by id
   pub days: store.Table<Date, Day> = store.Table(),
+  // By date and restaurant. Read these through access.stet.
+  pub orders: store.Table<(Date, Text), Private<Order>> = store.Table(),
 }
 
 pub State is store.Tables
@@ -72,36 +79,4 @@ pub const store_options: saved_state.Options = saved_state.Options {
     // the rest, so say that in your README.
     top_role: Role.admin.rank(),
   },
-}
-
-pub State is saved_state.Stored {
-  keeps_members = true
-  keeps_jobs = true
-  staff_role = Role.maker.rank()  // The lowest rank for an export that takes `Staff`.
-
-  // This runs after every change, whichever mutation, job or sign-up made it. If a rule is broken,
-  // nothing is saved. To add a rule, copy one of these, and test it in state.tests.
-  fn rules(before: State, after: State, edit tx: saved_state.Tx) {
-    // A new table won't compile until it's listed here. Give it a rule, or write `name: _`.
-    State { names, flavors, days } = after
-
-    only_own_name = names.all_changes(before.names, (member_id, _, _) => member_id == tx.user_id)
-    tx.guard_rule(
-      "only a maker can set someone else's name",
-      only_own_name or tx.role >= Role.maker.rank(),
-    )
-
-    is_maker = tx.role >= Role.maker.rank()
-    same_flavors = flavors.all_changes(before.flavors, (_, _, _) => false)
-    tx.guard_rule("only a maker can change a flavor", is_maker or same_flavors)
-
-    same_days = days.all_changes(before.days, (_, _, _) => false)
-    tx.guard_rule("only a maker can plan a day", is_maker or same_days)
-  }
-
-  fn invariants(before: State, after: State, edit checks: saved_state.Checks) {
-    all_fit = after.days.all_changes(before.days, (_, _, planned) => planned?.fits() else true)
-    kept_all_fit = checks.keeps_rule("a day's batches and washes fit its minutes", all_fit)
-    proved require kept_all_fit
-  }
 }

@@ -1,36 +1,83 @@
-// These tests break each rule in `State.rules` on purpose. The mutations never do, so nothing else
-// would notice if a rule were weakened or removed. The same works for a rule that you add.
+// These tests break each rule in rules.stet on purpose. The mutations never do, so nothing else
+// would notice if a rule were weakened or removed.
 import ./day { day_of }
-import ./days { tuesday }
+import ./days { tuesday, wednesday }
+import ./order { Tubs }
 import ./schedule { lot }
 
-// Returns whether the rules let `user_id` make this edit.
-fn is_allowed(user_id: Str, role: Int = 0, make_edit: fn(edit State)) -> Bool {
-  before = State {}
-  var after = copy before, tx = saved_state.fake_tx(user_id, Moment.epoch(), role)
+// Bo has ordered four tubs of mint for Tuesday, which has an hour.
+fn sample_state() -> State {
+  var sample = State {}
+  sample.flavors.put("mint", Flavor { recipe: Recipe { name: "Mint", traces: ["mint"] } })
+  sample.flavors.put("coffee", Flavor { recipe: Recipe { name: "Coffee", traces: ["coffee"] } })
+  sample.days.put(tuesday, day_of(60, []))
+  force_order(edit sample, "bo", "mint", 4)
+  sample
+}
+
+// Makes this the restaurant's whole order, and all of that flavor's, with no checks.
+fn force_order(edit current: State, restaurant_id: Str, flavor_id: Str, tubs: Tubs) {
+  var placed = Order {}
+  placed.set_tubs(flavor_id, tubs)
+  current.orders.put((tuesday, restaurant_id), Private(restaurant_id, placed))
+  edit_day(edit current, planned => { planned = planned.with_lot(lot(flavor_id, flavor_id, tubs)) })
+}
+
+fn edit_day(edit current: State, change: fn(edit Day)) { _ = current.days.update(tuesday, change) }
+
+// Returns the name of the rule that this edit breaks. Ann is a maker, and the rest are restaurants.
+fn broken_by(user_id: Str, at: Moment = Moment.epoch(), make_edit: fn(edit State)) -> Text? {
+  before = sample_state()
+  role = if user_id == "ann" { Role.maker } else { Role.restaurant }
+  var after = copy before, tx = saved_state.fake_tx(user_id, at, role.rank())
   make_edit(edit after)
   saved_state.run_rules(before, after, edit tx)
-  tx.broken_rule is none  // It's an Error, whose text() is the rule's message, or else its name.
+  tx.broken_rule.map(rule => "{rule.text()}")
 }
 
 test "only a maker can set someone else's name" {
-  expect is_allowed("ann", current => current.names.put("ann", "Ann"))
-  expect not is_allowed("bo", current => current.names.put("ann", "Ann"))
-  expect is_allowed("bo", Role.maker.rank(), current => current.names.put("ann", "Ann"))
+  expect broken_by(each("ann", "bo"), current => current.names.put("bo", "Bo")) is none
+  expect broken_by("cy", current => current.names.put("bo", "Bo")) is not none
 }
 
 test "only a maker can change a flavor" {
   vanilla = Flavor { recipe: Recipe { name: "Vanilla" } }
-  expect is_allowed("ann", Role.maker.rank(), current => current.flavors.put("1", vanilla))
-  expect not is_allowed("bo", current => current.flavors.put("1", vanilla))
+  expect broken_by("ann", current => current.flavors.put("1", vanilla)) is none
+  expect broken_by("bo", current => current.flavors.put("1", vanilla)) is not none
 }
 
 test "only a maker can plan a day" {
-  expect is_allowed("ann", Role.maker.rank(), current => current.days.put(tuesday, day_of(60, [])))
-  expect not is_allowed("bo", current => current.days.put(tuesday, day_of(60, [])))
+  expect broken_by("ann", current => current.days.put(wednesday, day_of(60, []))) is none
+  expect broken_by("bo", current => current.days.put(wednesday, day_of(60, []))) is not none
+  expect broken_by("bo", current => edit_day(edit current, it => { it.starts += 1h })) is not none
+}
+
+test "a day's flavors are lined up by their traces" {
+  broken = broken_by("cy", current => {
+    force_order(edit current, "cy", "coffee", 4)
+    edit_day(edit current, planned => planned.lots.reverse())
+  })
+
+  expect broken == "a day's flavors are lined up by their traces"
+}
+
+test "only its restaurant changes an order, until orders close" {
+  expect broken_by("bo", current => force_order(edit current, "bo", "mint", 2)) is none
+  expect broken_by(each("ann", "cy"), current => force_order(edit current, "bo", "mint", 2))
+    is not none
+  start = Moment.epoch() + 8h
+  expect broken_by("bo", start, current => force_order(edit current, "bo", "mint", 2)) is not none
 }
 
 test "a day's batches and washes fit its minutes" {
-  overrun = day_of(54, [lot("mint", "mint"), lot("coffee", "coffee")])
-  expect not is_allowed("ann", Role.maker.rank(), current => current.days.put(tuesday, overrun))
+  expect broken_by("cy", current => force_order(edit current, "cy", "coffee", 4)) is none
+  expect broken_by("cy", current => force_order(edit current, "cy", "coffee", 5))
+    == "a day's batches and washes fit its minutes"
+}
+
+test "a day makes just the tubs that were accepted" {
+  rule = "a day makes just the tubs that were accepted"
+  expect broken_by("cy", current => edit_day(edit current, planned => planned.lots.clear())) == rule
+  expect broken_by("bo", current => current.orders.remove((tuesday, "bo"))) == rule
+  expect broken_by("ann", current => current.days.remove(tuesday)) == rule
 }

@@ -7,7 +7,7 @@ import ../../src/days
 import ./layout { DialogButtons, Field }
 
 pub view NewDayDialog(suggested: Date, usual: Setup, on.close) {
-  var draft = Draft.of(usual)
+  var draft = Draft<Setup>.blank().preset((edit blank) => blank.set(usual))
 
   <Dialog aria-label="New production day" on.close={on.close()}>
     <form

@@ -1,0 +1,80 @@
+// A restaurant's side of a production day: what still fits, and what it has ordered.
+import calls { Edit }
+import time { Date }
+import server/backend { Now, Tx, User }
+import server/private_rows { Private }
+import ../share/recipe { Recipe }
+import ./access
+import ./day { Day }
+import ./days { DaySummary }
+import ./order
+import ./schedule { Lot }
+import ./state { Flavor, State }
+
+pub type Tubs = order.Tubs
+
+// `room` is how many tubs would fit on top of those that are `ordered`.
+pub data MenuItem { key id: Text, recipe: Recipe, is_on_menu: Bool, ordered: Tubs, room: Int }
+pub data Menu { day: DaySummary, items: List<MenuItem> }
+
+export query menu(user: User, db: State, now: Now, date: Date) -> Menu {
+  access.check_let_in(user)
+  (planned, mine) = (db.day(date), access.own_order(db, user, date))
+  shown = db.flavors_by_name().filter(((id, flavor)) => flavor.is_on_menu or mine.tubs_of(id) > 0)
+  items = shown.map(((id, flavor)) => MenuItem {
+    id,
+    recipe: flavor.recipe,
+    is_on_menu: flavor.is_on_menu,
+    ordered: mine.tubs_of(id),
+    room: days.tubs_on_offer(planned, id, flavor, now),
+  })
+
+  Menu { day: days.summary(date, planned, now), items }
+}
+
+// Orders a flavor, changes how many tubs of it are ordered, or cancels it with 0.
+export mutation set_tubs(
+  user: User,
+  edit db: State,
+  edit tx: Tx,
+  date: Date,
+  flavor_id: Text,
+  change: Edit<Tubs>,
+) -> Tubs {
+  access.check_may_order(tx.role)
+  (planned, flavor) = (db.day(date), db.flavor(flavor_id))
+  if not planned.takes_orders(tx.now) {
+    fail calls.invalid("Orders for that day have closed, so yours is as it was.")
+  }
+
+  var mine = access.own_order(db, user, date)
+  wanted = change.over(mine.tubs_of(flavor_id))
+  more = wanted - mine.tubs_of(flavor_id)
+  if more > 0 { check_room(planned, flavor_id, flavor, more) }
+
+  tubs = planned.tubs_of(flavor_id) + more
+  db.save_day(date, planned.with_lot(Lot { flavor_id, traces: flavor.recipe.traces, tubs }))
+  mine.set_tubs(flavor_id, wanted)
+  if mine.is_empty() {
+    db.orders.remove((date, tx.user_id))
+  } else {
+    db.orders.put((date, tx.user_id), Private(tx.user_id, mine))
+  }
+
+  wanted
+}
+
+fn check_room(planned: Day, flavor_id: Str, flavor: Flavor, more: Int) {
+  name = flavor.recipe.name
+  if not flavor.is_on_menu { fail calls.invalid("{name} has been taken off the menu.") }
+  room = planned.room_for(flavor_id, flavor.recipe.traces)
+  if room == 0 {
+    fail calls.invalid("The day has no time left for more {name}.")
+  }
+
+  if more > room {
+    fail calls.invalid(
+      "The day only has time for {room.with_noun("more tub", "more tubs")} of {name}."
+    )
+  }
+}

@@ -1,0 +1,116 @@
+import tasks
+import server/scenarios { anonymous, kill, start, wait }
+import ./account { joined }
+import ./creamery { coffee, mint, mocha, open_creamery, vanilla }
+import ./day { setup_of }
+import ./days { tuesday }
+import ./main { play }
+import ./people { invited }
+import ./flavors
+
+with scenarios
+
+test "an order is refused if its wash wouldn't fit, though its batch would" {
+  play(() => {
+    shop = open_creamery(54)
+    shop.order(shop.bistro, 4, coffee)
+    expect shop.diner.send(shop.ordering(1, mint)) fails e
+      and e.message == "The day has no time left for more Mint."
+    expect shop.diner.send(shop.ordering(5, mocha)) fails e
+      and e.message == "The day only has time for 4 more tubs of Mocha."
+    shop.order(shop.diner, 4, mocha)
+    expect shop.minutes_free() == 14
+  })
+}
+
+test "restaurants share a batch, and canceling frees only one's own tubs" {
+  play(() => {
+    shop = open_creamery(20)
+    shop.order(shop.bistro, 3, mint)
+    shop.order(shop.diner, 1, mint)
+    shop.order(shop.bistro, 0, mint, had: 3)
+    expect shop.minutes_free() == 0
+    shop.order(shop.diner, 0, mint, had: 1)
+    expect shop.minutes_free() == 20
+    shop.maker.send(Server.days.delete(tuesday))
+  })
+}
+
+test "five restaurants race for three batches, and exactly three get one" {
+  play(() => {
+    shop = open_creamery(60)
+    racers = ["cy", "di", "ed"].map(name => invited(name).0) + [shop.bistro, shop.diner]
+    simulate(only: [], () => {
+      replies = tasks.map_index(racers.size, i => racers[i].post_call(shop.ordering(4, vanilla)))
+      expect replies.count(reply => reply.status() == 200) == 3
+      expect replies.count(reply => reply.contains("no time left for more Vanilla")) == 2
+    })
+  })
+}
+
+test "an order is saved once, even if the server crashes or its disk fails" {
+  set_time_limit(2m)
+  play(() => {
+    shop = open_creamery(60)
+    same_call = shop.bistro.with_header("idempotency-key", "first-order")
+    _ = simulate(() => same_call.post_call(shop.ordering(4, mint)))
+    shop.order(same_call, 4, mint)
+    kill()
+    start([])
+    expect shop.minutes_free() == 40
+  })
+}
+
+test "an order from a screen that's behind doesn't undo a colleague's" {
+  play(() => {
+    shop = open_creamery(60)
+    shop.order(shop.bistro, 8, mint)
+    expect shop.bistro.send(shop.ordering(2, mint)) fails e and e.code == "changed_elsewhere"
+  })
+}
+
+test "once the day has started, an order can't be placed or canceled" {
+  play(() => {
+    shop = open_creamery(60)
+    shop.order(shop.bistro, 4, mint)
+    wait(23h)
+    for call in [shop.ordering(1, vanilla), shop.ordering(0, mint, had: 4)] {
+      expect shop.bistro.send(call) fails e and e.message.contains("have closed")
+    }
+  })
+}
+
+test "a flavor that's off the menu keeps its tubs, which can go down but not up" {
+  play(() => {
+    shop = open_creamery(60)
+    shop.order(shop.bistro, 3, mint)
+    shop.maker.send(Server.flavors.set_on_menu(shop.id_of(mint), false))
+    expect shop.diner.send(Server.orders.menu(tuesday)).items.size == 3
+    expect shop.bistro.send(shop.ordering(4, mint, had: 3)) fails e
+      and e.message == "Mint has been taken off the menu."
+    shop.order(shop.bistro, 2, mint, had: 3)
+    kept = copy shop.bistro.send(Server.orders.menu(tuesday)).items[1]
+    expect (kept.ordered, kept.room) == (2, 0)
+  })
+}
+
+test "a maker can't shrink or delete a day from under its orders" {
+  play(() => {
+    shop = open_creamery(60)
+    shop.order(shop.bistro, 8, mint)
+    expect shop.maker.send(Server.days.update(tuesday, Edit.of(setup_of(60), setup_of(39)))) fails e
+      and e.message.contains("Tuesday, March 2 would take 40 minutes")
+    expect shop.maker.send(Server.days.delete(tuesday)) fails e
+      and e.message.contains("can't be deleted")
+  })
+}
+
+test "only a restaurant can order" {
+  play(() => {
+    (shop, newcomer) = (open_creamery(60), joined("cy"))
+    expect anonymous().send(shop.ordering(1, mint)) fails e and e.kind is :signed_out
+    expect newcomer.send(shop.ordering(1, mint)) fails e and e.kind is :forbidden
+    expect newcomer.send(Server.orders.menu(tuesday)) fails e and e.kind is :forbidden
+    expect shop.maker.send(shop.ordering(1, mint)) fails e and e.kind is :forbidden
+  })
+}

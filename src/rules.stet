@@ -1,0 +1,71 @@
+// The rules that every change to the State has to follow, whichever mutation made it. If one is
+// broken, nothing is saved. Each is tested as the server runs, and `keeps_rule` is proved as well.
+part of state
+
+pub State is saved_state.Stored {
+  keeps_members = true
+  keeps_jobs = true
+  staff_role = Role.maker.rank()  // The lowest rank for an export that takes `Staff`.
+
+  fn rules(before: State, after: State, edit tx: saved_state.Tx) {
+    // A new table won't compile until it's listed here.
+    State { names, flavors, days, orders } = after
+    is_maker = tx.role >= Role.maker.rank()
+
+    only_own_name = names.all_changes(before.names, (member_id, _, _) => member_id == tx.user_id)
+    tx.guard_rule("only a maker can set someone else's name", is_maker or only_own_name)
+
+    same_flavors = flavors.all_changes(before.flavors, (_, _, _) => false)
+    tx.guard_rule("only a maker can change a flavor", is_maker or same_flavors)
+
+    only_lots_change = days.all_changes(before.days, (_, old_day, new_day) => {
+      old_day is some(was) and new_day is some(now) and now == Day { ..was, lots: now.lots }
+    })
+
+    tx.guard_rule("only a maker can plan a day", is_maker or only_lots_change)
+
+    are_lined_up = days.all_new_values(
+      before.days,
+      planned => planned.lots,
+      lots => lots == line_up.arrange(lots),
+    )
+    tx.guard_rule("a day's flavors are lined up by their traces", are_lined_up)
+
+    only_own_orders = orders.all_changes(before.orders, ((date, restaurant_id), _, _) => {
+      restaurant_id == tx.user_id
+        and tx.role == Role.restaurant.rank()
+        and before.days.get(date) is some(planned)
+        and planned.takes_orders(tx.now)
+    })
+
+    kept_own_orders =
+      tx.keeps_rule("only its restaurant changes an order, until orders close", only_own_orders)
+    proved require kept_own_orders
+  }
+
+  fn invariants(before: State, after: State, edit checks: saved_state.Checks) {
+    State { days, orders, .. } = after
+
+    all_fit = days.all_changes(before.days, (_, _, planned) => planned?.fits() else true)
+    kept_all_fit = checks.keeps_rule("a day's batches and washes fit its minutes", all_fit)
+    proved require kept_all_fit
+
+    tubs_add_up = days.all_changes(before.days, (date, _, _) => after.plans_what_is_ordered(date))
+      and orders.all_changes(before.orders, ((date, _), _, _) => after.plans_what_is_ordered(date))
+    checks.guard_rule("a day makes just the tubs that were accepted", tubs_add_up)
+  }
+}
+
+fn State.plans_what_is_ordered(self, date: Date) -> Bool {
+  var unplanned = Map<Text, Int>()
+  for stored in @orders.all().under(date).values() {
+    placed = stored.read(private_rows.read_as(stored.owner)) else panic("its owner can read it")
+    for flavor_id, tubs in placed.accepted { unplanned.get_or_insert(flavor_id, 0) += tubs }
+  }
+
+  if @days.get(date) is some(planned) {
+    for lot in planned.lots { unplanned.get_or_insert(lot.flavor_id, 0) -= lot.tubs }
+  }
+
+  unplanned.all((_, tubs) => tubs == 0)
+}
