@@ -1,23 +1,50 @@
+import calls { Edit }
 import server/access_test { Customer }
 import server/scenarios { anonymous }
 import server/two_worlds
 import ./account { joined, signed_in }
+import ./creamery { mint, open_creamery }
+import ./days { tuesday }
 import ./main { play }
+import ./orders
 import ./people { invited }
 
 // This fails if a user can see or change what's another's, or use what's only for staff. It finds
 // each export by itself. If the app is meant to share something, list that here.
 test "each route keeps users apart" with scenarios {
   set_time_limit(5m)
-  access_test.run(play, set_up_users, [
+  access_test.run(play_in_creamery, set_up_users, [
     :shared("/_calls/account/join"),
     :shared("/_calls/reset/*"),
+    // Everyone draws on the same minutes. The next test shows that these don't tell who has.
+    :shared_reply("/_calls/days/calendar /_calls/orders/menu"),
   ])
 }
 
-// The test above lets a `:shared` route send anything. This one plays a scene twice, changing only
-// a secret, and fails if any route then sends an outsider something different. Copy it for each
-// thing that your app hides, such as a private title or a bid.
+fn play_in_creamery(scene: fn()) {
+  play(() => {
+    _ = open_creamery(900)
+    scene()
+  })
+}
+
+// These play a scene twice, changing only a secret, and fail if any route then sends an outsider
+// something different.
+test "a restaurant can't tell who else has ordered" with scenarios {
+  set_time_limit(5m)
+  two_worlds.run(play, worlds => {
+    (shop, (cafe, _)) = (open_creamery(60), invited("cafe"))
+    _ = worlds.secretly_either(
+      owner: shop.bistro,
+      outsiders: [copy cafe, anonymous()],
+      () => shop.bistro.post_call(shop.ordering(3, mint)),
+      () => shop.diner.post_call(shop.ordering(3, mint)),
+    )
+    shop.order(cafe, 1, mint)
+    expect cafe.send(shop.ordering(99, mint, had: 1)) fails _
+  })
+}
+
 test "only a maker can tell what a member's email address is" with scenarios {
   set_time_limit(5m)
   two_worlds.run(play, worlds => {
@@ -48,6 +75,8 @@ fn set_up_users(name: Str) -> Customer {
   expect signed_out.post("/_calls/sign_out", "").status() == 204
   ((clerk, _), (leaver, leaver_id)) =
     (invited("clerk-{name}", :maker), invited("left-{name}", :maker))
+  flavor_id = copy user.send(Server.orders.menu(tuesday)).items[0].id
+  _ = user.send(Server.orders.set_tubs(tuesday, flavor_id, Edit.of(0, 3)))
   Customer {
     people: [user],
     staff: [copy admin, copy clerk],  // They may see every user's data.
