@@ -15,7 +15,7 @@
 
 .cards {
   display: grid;
-  grid-template-columns: repeat(auto-fill, minmax(min(18rem, 100%), 1fr));
+  grid-template-columns: repeat(auto-fill, minmax(min(var(--card-width, 19rem), 100%), 1fr));
   gap: 1rem;
   margin: 0;
   padding: 0;
@@ -23,9 +23,8 @@
 }
 
 .cards > li { display: flex; flex-direction: column; gap: 0.75rem; margin: 0 }
-.cards > li > :last-child { margin-top: auto }
-.titled { display: flex; gap: 0.75rem; align-items: start }
-.titled > div { display: grid; gap: 0.125rem; min-width: 0; overflow-wrap: anywhere }
+.cards h3 { font-family: var(--font-heading); font-size: 1.2rem; line-height: 1.25 }
+.cards > li > footer { margin-top: auto }
 
 .with-aside { display: grid; grid-template-columns: minmax(0, 1fr); gap: 1.5rem; align-items: start }
 

@@ -6,6 +6,7 @@ import ./layout { Doorway, Layout }
 import ./account_screen
 import ./days_screen
 import ./flavors_screen
+import ./menu_screen
 import ./people_screen
 import ./reset_screens
 import ./sign_in { SignInForm }

@@ -17,6 +17,8 @@ pub fn hours_of(setup: Setup) -> Text {
   "{clock_time(setup, 0)} to {clock_time(setup, setup.minutes)}"
 }
 
+pub fn in_tubs(count: Int) -> Text { count.with_noun("tub", "tubs") }
+
 pub view StageBadge(stage: Stage) {
   match stage {
     :taking_orders => <span class="badge stage success">"Taking orders"</span>

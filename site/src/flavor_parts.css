@@ -14,3 +14,5 @@
 .shine { stroke: #fff9; stroke-width: 2 }
 
 .traces { display: flex; flex-wrap: wrap; gap: 0.25rem }
+.titled { display: flex; gap: 0.75rem; align-items: start }
+.titled > div { display: grid; gap: 0.125rem; min-width: 0; overflow-wrap: anywhere }

@@ -1,5 +1,5 @@
 // How a flavor looks, wherever it's shown.
-import ../../share/recipe { Tint, Trace }
+import ../../share/recipe { Recipe, Tint, Trace }
 
 // A tub with a scoop in it. Set --scoop-size to resize it.
 pub view Scoop(tint: Tint) {
@@ -19,4 +19,13 @@ pub view TraceList(traces: [Trace]) {
     if traces.is_empty() { <small class="muted">"No traces"</small> }
     for trace in traces { <span class="badge">{trace}</span> }
   </span>
+}
+
+// The top of a flavor's card.
+pub view FlavorHeading(recipe: Recipe) {
+  <div class="titled">
+    <Scoop tint={recipe.tint}/>
+    <div><h3>{recipe.name}</h3><small class="muted">{recipe.description}</small></div>
+  </div>
+  <TraceList traces={recipe.traces}/>
 }

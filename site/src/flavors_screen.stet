@@ -2,7 +2,7 @@
 import icons { Icon }
 import ../../src/flavors { ListedFlavor }
 import ./flavor_forms { FlavorEditor, NewFlavorDialog }
-import ./flavor_parts { Scoop, TraceList }
+import ./flavor_parts { FlavorHeading }
 import ./layout { Shell }
 
 view FlavorsScreen() at "/flavors" in Shell {
@@ -53,12 +53,8 @@ view FlavorCard(flavor: ListedFlavor, known_traces: List<Text>) {
   var is_editing = false
 
   <li class="card">
-    <div class="titled">
-      <Scoop tint={flavor.recipe.tint}/>
-      <div><h3>{@name}</h3><small class="muted">{flavor.recipe.description}</small></div>
-    </div>
-    <TraceList traces={flavor.recipe.traces}/>
-    <div class="row">
+    <FlavorHeading recipe={flavor.recipe}/>
+    <footer class="row">
       <label>
         <input
           type="checkbox"
@@ -75,6 +71,6 @@ view FlavorCard(flavor: ListedFlavor, known_traces: List<Text>) {
       if @is_editing {
         <FlavorEditor flavor={flavor} known_traces={known_traces} on.close={@is_editing = false}/>
       }
-    </div>
+    </footer>
   </li>
 }

@@ -1,0 +1,10 @@
+.cards { --card-width: 16rem }
+.own-order { --scoop-size: 1.75rem }
+
+@media (width < 56rem) {
+  aside { order: -1 }
+}
+
+@media (width >= 56rem) {
+  aside { position: sticky; top: 5rem }
+}

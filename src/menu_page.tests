@@ -1,0 +1,95 @@
+// Ordering, through a restaurant's page.
+import test_tabs { BrowserTab, css }
+import server/scenarios { becomes_true, wait }
+import ./creamery { coffee, mint, open_creamery }
+import ./main { play }
+
+with scenarios, test_tabs
+
+const tuesdays_menu = "/days/2027-03-02"
+
+fn order_by_form(tab: BrowserTab, tubs: Str, name: Str) {
+  tab.type("Tubs of {name}", tubs)
+  tab.click("Order {name}")
+}
+
+test "a restaurant sees which flavors still fit, as others order" {
+  play(() => {
+    shop = open_creamery(50)
+    tab = shop.bistro.open_tab(tuesdays_menu)
+    expect tab.texts(css(".cards h3")) == ["Coffee", "Mint", "Mocha", "Vanilla"]
+    expect tab.count(css(".room", text: "Room for 8 tubs")) == 4
+
+    // That leaves time for one more batch, but not for a wash too.
+    shop.order(shop.diner, 3, coffee)
+    expect becomes_true(15s, () => tab.is_visible("30 of 50 minutes free"))
+    expect tab.texts(css(".room"))
+      == ["Room for 5 tubs", "Doesn't fit this day", "Room for 4 tubs", "Room for 4 tubs"]
+    expect not tab.is_visible("Order Mint") and tab.is_visible("You have no tubs on this day.")
+  })
+}
+
+test "a restaurant orders, changes its mind, and cancels" {
+  play(() => {
+    tab = open_creamery(60).bistro.open_tab(tuesdays_menu)
+    order_by_form(tab, "4", "Mint")
+    expect tab.is_visible("Accepted: 4 tubs of Mint.")
+    order_by_form(tab, "2", "Vanilla")
+    tab.click("More Mint")
+    tab.click("Update Mint")
+    expect tab.texts(css(".own-order li p")) == ["5 × Mint", "2 × Vanilla"]
+    expect tab.texts(css(".own-order strong")) == ["7 tubs"]
+    expect tab.texts(css(".ordered .room")) == ["Room for 3 more", "Room for 2 more"]
+
+    tab.click("Cancel Mint")
+    tab.click("Cancel the tubs")
+    expect tab.texts(css(".own-order li p")) == ["2 × Vanilla"] and tab.value("Tubs of Mint") == "0"
+    expect tab.is_visible("40 of 60 minutes free")
+  })
+}
+
+test "a mistaken order is explained, and what was typed stays" {
+  play(() => {
+    tab = open_creamery(60).bistro.open_tab(tuesdays_menu)
+    order_by_form(tab, "-1", "Mint")
+    expect tab.is_visible("Enter from 0 to 999 tubs.")
+    order_by_form(tab, "13", "Mint")
+    expect tab.is_visible("The day only has time for 12 more tubs of Mint.")
+    expect tab.value("Tubs of Mint") == "13"
+  })
+}
+
+test "of two restaurants that both see the last batch, the slower is told that it has gone" {
+  play(() => {
+    shop = open_creamery(20)
+    (fast, slow) = (shop.bistro.open_tab(tuesdays_menu), shop.diner.open_tab(tuesdays_menu))
+    slow.set_network(:late_request(2s))
+    order_by_form(slow, "1", "Coffee")
+    order_by_form(fast, "1", "Mint")
+    expect becomes_true(10s, () => slow.is_visible("0 of 20 minutes free"))
+    expect becomes_true(5s, () => slow.is_visible("The day has no time left for more Coffee."))
+    expect slow.is_visible("You have no tubs on this day.") and fast.is_visible("1 × Mint")
+  })
+}
+
+test "an order is placed once, whatever the network does" {
+  play(() => {
+    shop = open_creamery(60)
+    tab = shop.bistro.open_tab(tuesdays_menu)
+    tab.set_network(each(:lost_request(1), :lost_reply(1), :repeat(5s)))
+    order_by_form(tab, "4", "Mint")
+    wait(45s)
+    expect tab.texts(css(".own-order li p")) == ["4 × Mint"] and shop.minutes_free() == 40
+  })
+}
+
+test "once the day has started, the order is shown but can't be changed" {
+  play(() => {
+    shop = open_creamery(60)
+    shop.order(shop.bistro, 4, mint)
+    wait(23h)
+    tab = shop.bistro.open_tab(tuesdays_menu)
+    expect tab.is_visible("Orders closed") and tab.is_visible("4 × Mint")
+    expect tab.count(css("main button")) == 0
+  })
+}
