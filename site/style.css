@@ -6,6 +6,12 @@
 :root {
   --radius: 0.75rem;
   --font-heading: "Iowan Old Style", "Palatino Linotype", Georgia, serif;
+  --water: light-dark(#3d8fc4, #7cc0ea);
+  --water-pale: light-dark(#e6f3fb, #15293a);
+}
+
+@media print {
+  .screen-only { display: none }
 }
 
 .brand, .shopfront strong { font-family: var(--font-heading) }

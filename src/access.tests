@@ -82,7 +82,7 @@ fn set_up_users(name: Str) -> Customer {
     staff: [copy admin, copy clerk],  // They may see every user's data.
     staff_only: [
       "/_calls/people/*", "/_calls/flavors/*", "/_calls/days/open", "/_calls/days/update",
-      "/_calls/days/delete",
+      "/_calls/days/delete", "/_calls/run/*",
     ],
     refused: [
       (signed_out, "/_calls/account/me"),

@@ -36,6 +36,17 @@ pub fn open_creamery(minutes: Minutes) -> Creamery {
   Creamery { maker, bistro: invited("bistro").0, diner: invited("diner").0, flavor_ids }
 }
 
+// Tuesday's sheet is Vanilla twice, Mint, a wash, Coffee and Mocha, in 115 of its 125 minutes.
+pub fn busy_creamery() -> Creamery {
+  shop = open_creamery(125)
+  shop.order(shop.bistro, 3, mocha)
+  shop.order(shop.bistro, 2, vanilla)
+  shop.order(shop.bistro, 2, mint)
+  shop.order(shop.diner, 4, coffee)
+  shop.order(shop.diner, 3, vanilla)
+  shop
+}
+
 pub fn Creamery.id_of(self, flavor: Recipe) -> Text {
   @flavor_ids.get(flavor.name) else panic("no such flavor")
 }

@@ -6,6 +6,10 @@ pub data Lot { flavor_id: Text, traces: Traces, tubs: Size }
 
 pub type Step = batch(Lot) | wash
 
+pub fn Step.churns(self, flavor_id: Str) -> Bool {
+  self is :batch(lot) and lot.flavor_id == flavor_id
+}
+
 // Whether a batch that leaves `first` would taint one that contains `second`.
 pub fn taints(first: [Trace], second: [Trace]) -> Bool {
   claim result == not (every trace in first { second.has(trace) })

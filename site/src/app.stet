@@ -9,6 +9,7 @@ import ./flavors_screen
 import ./menu_screen
 import ./people_screen
 import ./reset_screens
+import ./run_screen
 import ./sign_in { SignInForm }
 
 // The page's settings, which an ordinary app leaves as they are.

@@ -3,7 +3,7 @@ import editing { Draft }
 import time { Date }
 import widgets/dialog { Dialog }
 import ../../share/setup { Setup }
-import ../../src/days
+import ../../src/days { DaySummary }
 import ./layout { DialogButtons, Field }
 
 pub view NewDayDialog(suggested: Date, usual: Setup, on.close) {
@@ -22,6 +22,25 @@ pub view NewDayDialog(suggested: Date, usual: Setup, on.close) {
       <Field label="Date" name="date" type="date" value="{suggested}" required/>
       <SetupFields draft={edit @draft}/>
       <DialogButtons accept="Open for orders" on.cancel={on.close()}/>
+    </form>
+  </Dialog>
+}
+
+pub view DayEditor(day: DaySummary, on.close) {
+  var draft = Draft.of(day.setup)
+
+  <Dialog aria-label="Edit production day" on.close={on.close()}>
+    <form
+      edits={edit @draft}
+      key={day.date}
+      on.submit={
+        await Server.days.update(day.date, form)
+        on.close()
+      }
+    >
+      <h2>"Edit production day"</h2>
+      <SetupFields draft={edit @draft}/>
+      <DialogButtons accept="Save" on.cancel={on.close()}/>
     </form>
   </Dialog>
 }

@@ -1,0 +1,77 @@
+// A production day as a maker sees it.
+import icons { Icon }
+import router
+import time { Date }
+import widgets/dialog
+import ../../src/days
+import ../../src/run { RunSheet }
+import ./day_forms { DayEditor }
+import ./day_parts { StageBadge, day_name, hours_of }
+import ./layout { Shell }
+import ./run_sheet { SheetLines }
+import ./timeline { Timeline }
+
+view RunScreen(date: Date) at "/days/{date}/run" in Shell {
+  live sheet = await Server.run.sheet(date)
+
+  <title>"Run sheet for {day_name(date)}"</title>
+  <header>
+    <hgroup>
+      <h1>{day_name(date)}</h1>
+      <p class="row">{hours_of(@sheet.day.setup)} <StageBadge stage={@sheet.day.stage}/></p>
+    </hgroup>
+    <DayButtons sheet={@sheet}/>
+  </header>
+  <Totals sheet={@sheet}/>
+  <Timeline sheet={@sheet}/>
+  <SheetLines sheet={@sheet}/>
+}
+
+view DayButtons(sheet: RunSheet) {
+  live date = sheet.day.date
+  var is_editing = false
+
+  fn delete() {
+    if await dialog.confirm("Delete {day_name(@date)}?", accept: "Delete", is_destructive: true) {
+      await Server.days.delete(@date)
+      router.push("/")
+    }
+  }
+
+  <div class="row screen-only">
+    if sheet.has_orders {
+      <button class="ghost wide-only" on.click={Window.print()}>
+        <Icon name={icons.printer}/>"Print"
+      </button>
+    } else {
+      <button class="ghost" on.click={await delete()}>
+        <Icon name={icons.trash}/>"Delete day"
+      </button>
+    }
+    <button class="ghost" on.click={@is_editing = true}>
+      <Icon name={icons.pencil}/>"Edit day"
+    </button>
+    if @is_editing {
+      <DayEditor day={sheet.day} on.close={@is_editing = false}/>
+    }
+  </div>
+}
+
+view Totals(sheet: RunSheet) {
+  live setup = sheet.day.setup
+  live washes = sheet.lines.count(line => line.work is :wash(_))
+  live tubs = sheet.lines.sum(line => if line.work is :churn(batch) { batch.tubs } else { 0 })
+
+  <dl class="stats">
+    <div><dt>"Tubs"</dt><dd>"{@tubs}"</dd><dd>"Up to {@setup.tubs_per_batch} in a batch"</dd></div>
+    <div>
+      <dt>"Batches"</dt>
+      <dd>"{sheet.lines.size - @washes}"</dd>
+      <dd>"{@setup.batch_minutes} min each"</dd>
+    </div>
+    <div><dt>"Washes"</dt><dd>"{@washes}"</dd><dd>"{@setup.wash_minutes} min each"</dd></div>
+    <div>
+      <dt>"Minutes free"</dt><dd>"{sheet.day.minutes_free}"</dd><dd>"Out of {@setup.minutes}"</dd>
+    </div>
+  </dl>
+}
