@@ -1,13 +1,16 @@
-import calls { Edit }
+import calls { Edit, Seen }
+import time { Date }
 import server/access_test { Customer }
-import server/scenarios { anonymous }
+import server/scenarios { TestClient, anonymous }
 import server/two_worlds
 import ./account { joined, signed_in }
 import ./creamery { mint, open_creamery }
+import ./day { setup_of }
 import ./days { tuesday }
 import ./main { play }
 import ./orders
 import ./people { invited }
+import ./run
 
 // This fails if a user can see or change what's another's, or use what's only for staff. It finds
 // each export by itself. If the app is meant to share something, list that here.
@@ -75,8 +78,7 @@ fn set_up_users(name: Str) -> Customer {
   expect signed_out.post("/_calls/sign_out", "").status() == 204
   ((clerk, _), (leaver, leaver_id)) =
     (invited("clerk-{name}", :maker), invited("left-{name}", :maker))
-  flavor_id = copy user.send(Server.orders.menu(tuesday)).items[0].id
-  _ = user.send(Server.orders.set_tubs(tuesday, flavor_id, Edit.of(0, 3)))
+  order_and_churn(user, admin, tuesday.with_day(10 + name.size))
   Customer {
     people: [user],
     staff: [copy admin, copy clerk],  // They may see every user's data.
@@ -91,4 +93,17 @@ fn set_up_users(name: Str) -> Customer {
     ],
     leavers: [(leaver, admin.new_call(Server.people.set_disabled(leaver_id, true)))],
   }
+}
+
+// Gives a restaurant an order that's still open, and one on `date` that has been churned.
+fn order_and_churn(restaurant: TestClient, maker: TestClient, date: Date) {
+  maker.send(Server.days.open(date, setup_of(60)))
+  flavor_id = copy restaurant.send(Server.orders.menu(date)).items[0].id
+  for wanted_on in [tuesday, date] {
+    _ = restaurant.send(Server.orders.set_tubs(wanted_on, flavor_id, Edit.of(0, 3)))
+  }
+
+  maker.send(Server.run.close_orders(date))
+  first = copy maker.send(Server.run.sheet(date)).lines[0]
+  maker.send(Server.run.set_done(0, date, Seen.of(first.work), true))
 }

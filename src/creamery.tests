@@ -1,5 +1,5 @@
 // A small creamery for scenes to start from.
-import calls { Edit, ExportCall }
+import calls { Edit, ExportCall, Seen }
 import time { Date }
 import server/scenarios { TestClient }
 import ../share/recipe { Recipe }
@@ -11,6 +11,7 @@ import ./flavors
 import ./order { Tubs }
 import ./orders
 import ./people { invited }
+import ./run
 
 pub const vanilla = Recipe { name: "Vanilla" }
 pub const coffee = Recipe { name: "Coffee", traces: ["coffee"] }
@@ -74,4 +75,15 @@ pub fn Creamery.order(
 
 pub fn Creamery.minutes_free(self) -> Int {
   @maker.send(Server.orders.menu(tuesday)).day.minutes_free
+}
+
+pub fn Creamery.ticking(self, position: Int, is_done: Bool = true) -> ExportCall<()> {
+  sheet = @maker.send(Server.run.sheet(tuesday))
+  Server.run.set_done(position, tuesday, Seen.of(sheet.lines[position].work), is_done)
+}
+
+// Closes Tuesday's orders, and ticks its first steps.
+pub fn Creamery.churn(self, steps: Int) {
+  @maker.send(Server.run.close_orders(tuesday))
+  for position in 0..steps { @maker.send(@ticking(position)) }
 }

@@ -7,16 +7,32 @@ import ./schedule { Lot, Step }
 // A day has only totals, so nothing that's worked out from it can tell who has ordered.
 pub data Day {
   setup: Setup,
-  starts: Moment,        // The date and `setup.starts_at`, by the creamery's clock.
-  lots: List<Lot> = [],  // One for each flavor that's ordered, in the order that they run.
+  starts: Moment,           // The date and `setup.starts_at`, by the creamery's clock.
+  lots: List<Lot> = [],     // One for each flavor that's ordered, in the order that they run.
+  is_closed: Bool = false,  // Orders close at `starts` even if this isn't set.
+  steps_done: Size = 0,
+} where is_closed or steps_done == 0
+
+pub type Stage = taking_orders | closed | churning | finished
+
+pub fn Day.takes_orders(self, now: Moment) -> Bool {
+  // An order could put a flavor, or a wash, before a step that has already been done.
+  claim if result { @steps_done == 0 }
+
+  not @is_closed and now < @starts
 }
 
-pub type Stage = taking_orders | closed
-
-pub fn Day.takes_orders(self, now: Moment) -> Bool { now < @starts }
+pub fn Day.is_finished(self) -> Bool { @steps_done > 0 and @steps_done >= @steps().size }
 
 pub fn Day.stage(self, now: Moment) -> Stage {
-  if @takes_orders(now) { :taking_orders } else { :closed }
+  if @takes_orders(now) { return :taking_orders }
+  if @steps_done == 0 { return :closed }
+  if @is_finished() { :finished } else { :churning }
+}
+
+// Whether all the batches of a flavor are done. Until then, nobody's tubs of it are sure to be.
+pub fn Day.has_made(self, flavor_id: Str) -> Bool {
+  @steps().find_last_where(step => step.churns(flavor_id)) is some(last) and last < @steps_done
 }
 
 pub fn Day.steps(self) -> List<Step> { schedule.steps(@lots, @setup.tubs_per_batch) }

@@ -87,17 +87,25 @@ export mutation update(
   change: Edit<Setup>,
 ) -> Setup {
   saved = db.day(date)
+  check_not_begun(saved)
   setup = change.over(saved.setup)
   db.save_day(date, Day { ..saved, setup, starts: start_of(date, setup, clock) })
   setup
 }
 
 export mutation delete(_: Staff, edit db: State, date: Date) {
+  check_not_begun(db.days.get(date) else return)
   if db.orders.count_under(date) > 0 {
     fail calls.invalid("A restaurant has ordered for that day, so it can't be deleted.")
   }
 
   db.days.remove(date)
+}
+
+pub fn check_not_begun(day: Day) {
+  if day.steps_done > 0 {
+    fail calls.invalid("Churning has begun. To change that day, untick its run sheet first.")
+  }
 }
 
 // If the clocks change that night, a time may come twice or not at all.

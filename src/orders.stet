@@ -14,7 +14,15 @@ import ./state { Flavor, State }
 pub type Tubs = order.Tubs
 
 // `room` is how many tubs would fit on top of those that are `ordered`.
-pub data MenuItem { key id: Text, recipe: Recipe, is_on_menu: Bool, ordered: Tubs, room: Int }
+pub data MenuItem {
+  key id: Text,
+  recipe: Recipe,
+  is_on_menu: Bool,
+  ordered: Tubs,
+  room: Int,
+  is_ready: Bool,
+}
+
 pub data Menu { day: DaySummary, items: List<MenuItem> }
 
 export query menu(user: User, db: State, now: Now, date: Date) -> Menu {
@@ -27,6 +35,7 @@ export query menu(user: User, db: State, now: Now, date: Date) -> Menu {
     is_on_menu: flavor.is_on_menu,
     ordered: mine.tubs_of(id),
     room: days.tubs_on_offer(planned, id, flavor, now),
+    is_ready: mine.tubs_of(id) > 0 and planned.has_made(id),
   })
 
   Menu { day: days.summary(date, planned, now), items }

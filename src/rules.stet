@@ -31,6 +31,23 @@ pub State is saved_state.Stored {
     )
     tx.guard_rule("a day's flavors are lined up by their traces", are_lined_up)
 
+    ticked_sheets_stay = days.all_changes(before.days, (_, old_day, new_day) => {
+      was = old_day else return true
+      was.steps_done == 0
+        or (new_day is some(now) and now.lots == was.lots and now.setup == was.setup)
+    })
+
+    kept_ticked_sheets =
+      tx.keeps_rule("a run sheet doesn't change while any of it is ticked", ticked_sheets_stay)
+    proved require kept_ticked_sheets
+
+    one_step_at_a_time = days.all_changes(before.days, (_, old_day, new_day) => {
+      -1 <= (new_day?.steps_done else 0) - (old_day?.steps_done else 0) <= 1
+    })
+
+    kept_step_order = tx.keeps_rule("steps are ticked one at a time, in order", one_step_at_a_time)
+    proved require kept_step_order
+
     only_own_orders = orders.all_changes(before.orders, ((date, restaurant_id), _, _) => {
       restaurant_id == tx.user_id
         and tx.role == Role.restaurant.rank()

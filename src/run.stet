@@ -1,4 +1,5 @@
 // A maker's side of a production day: its run sheet.
+import calls { Seen }
 import time { Date }
 import server/backend { Now, Staff }
 import ../share/recipe { Tint, Trace }
@@ -12,15 +13,70 @@ pub data Batch { name: Text, tint: Tint, traces: List<Trace>, tubs: Int, number:
 
 pub type Work = churn(Batch) | wash(clears: List<Trace>)
 pub data SheetLine { key position: Int, starts_after: Int, minutes: Int, work: Work }
-pub data RunSheet { day: DaySummary, lines: List<SheetLine>, has_orders: Bool }
+
+pub data RunSheet {
+  day: DaySummary,
+  lines: List<SheetLine>,
+  steps_done: Int,
+  has_orders: Bool,
+  may_reopen: Bool,
+}
 
 export query sheet(_: Staff, db: State, now: Now, date: Date) -> RunSheet {
   planned = db.day(date)
   RunSheet {
     day: days.summary(date, planned, now),
     lines: lines_of(db, planned),
+    steps_done: planned.steps_done,
     has_orders: db.orders.count_under(date) > 0,
+    may_reopen: planned.is_closed and reopening_refusal(planned, now) is none,
   }
+}
+
+export mutation close_orders(_: Staff, edit db: State, date: Date) {
+  db.save_day(date, Day { ..db.day(date), is_closed: true })
+}
+
+export mutation reopen_orders(_: Staff, edit db: State, now: Now, date: Date) {
+  planned = db.day(date)
+  if reopening_refusal(planned, now) is some(reason) { fail calls.invalid(reason) }
+  db.save_day(date, Day { ..planned, is_closed: false })
+}
+
+fn reopening_refusal(planned: Day, now: Moment) -> Text? {
+  if planned.steps_done > 0 { return "Churning has begun, so orders can't be reopened." }
+  if now >= planned.starts {
+    return "The day's start has passed, so orders can't be reopened."
+  }
+
+  none
+}
+
+// If two makers tick the same step, the second changes nothing.
+export mutation set_done(
+  _: Staff,
+  edit db: State,
+  now: Now,
+  position: Int,
+  date: Date,
+  seen: Seen<Work>,
+  is_done: Bool,
+) {
+  planned = db.day(date)
+  if planned.takes_orders(now) {
+    fail calls.invalid("Close orders before you start churning.")
+  }
+
+  lines = lines_of(db, planned)
+  line = lines.get(position) else fail calls.invalid("That step is no longer on the run sheet.")
+  seen.check_unchanged(line.work)
+
+  done = planned.steps_done
+  if is_done == (position < done) { return }
+  if position > done { fail calls.invalid("Tick the steps before that one first.") }
+  if position < done - 1 { fail calls.invalid("Only the last tick can be taken back.") }
+  steps_done = if is_done { done + 1 } else { done - 1 }
+  db.save_day(date, Day { ..planned, is_closed: true, steps_done })
 }
 
 fn lines_of(db: State, planned: Day) -> List<SheetLine> {

@@ -25,9 +25,19 @@ fn force_order(edit current: State, restaurant_id: Str, flavor_id: Str, tubs: Tu
 
 fn edit_day(edit current: State, change: fn(edit Day)) { _ = current.days.update(tuesday, change) }
 
+fn set_ticks(edit current: State, steps_done: Size) {
+  edit_day(edit current, planned => { planned = Day { ..planned, is_closed: true, steps_done } })
+}
+
 // Returns the name of the rule that this edit breaks. Ann is a maker, and the rest are restaurants.
-fn broken_by(user_id: Str, at: Moment = Moment.epoch(), make_edit: fn(edit State)) -> Text? {
-  before = sample_state()
+fn broken_by(
+  user_id: Str,
+  at: Moment = Moment.epoch(),
+  ticks: Size = 0,
+  make_edit: fn(edit State),
+) -> Text? {
+  var before = sample_state()
+  if ticks > 0 { set_ticks(edit before, ticks) }
   role = if user_id == "ann" { Role.maker } else { Role.restaurant }
   var after = copy before, tx = saved_state.fake_tx(user_id, at, role.rank())
   make_edit(edit after)
@@ -80,4 +90,17 @@ test "a day makes just the tubs that were accepted" {
   expect broken_by("cy", current => edit_day(edit current, planned => planned.lots.clear())) == rule
   expect broken_by("bo", current => current.orders.remove((tuesday, "bo"))) == rule
   expect broken_by("ann", current => current.days.remove(tuesday)) == rule
+}
+
+test "a run sheet doesn't change while any of it is ticked" {
+  broken = broken_by("ann", ticks: 1, current => {
+    edit_day(edit current, planned => { planned.setup.tubs_per_batch = 2 })
+  })
+
+  expect broken == "a run sheet doesn't change while any of it is ticked"
+}
+
+test "steps are ticked one at a time, in order" {
+  expect broken_by("ann", current => set_ticks(edit current, 1)) is none
+  expect broken_by("ann", current => set_ticks(edit current, 2)) is not none
 }

@@ -23,6 +23,8 @@ pub view StageBadge(stage: Stage) {
   match stage {
     :taking_orders => <span class="badge stage success">"Taking orders"</span>
     :closed => <span class="badge stage">"Orders closed"</span>
+    :churning => <span class="badge stage warning">"Churning"</span>
+    :finished => <span class="badge stage primary">"Finished"</span>
   }
 }
 
