@@ -78,6 +78,7 @@ fn set_up_users(name: Str) -> Customer {
   expect signed_out.post("/_calls/sign_out", "").status() == 204
   ((clerk, _), (leaver, leaver_id)) =
     (invited("clerk-{name}", :maker), invited("left-{name}", :maker))
+  newcomer = joined("new-{name}")
   order_and_churn(user, admin, tuesday.with_day(10 + name.size))
   Customer {
     people: [user],
@@ -88,7 +89,7 @@ fn set_up_users(name: Str) -> Customer {
     ],
     refused: [
       (signed_out, "/_calls/account/me"),
-      (joined("new-{name}"), not_for_newcomers),
+      (newcomer, not_for_newcomers),
       (clerk, only_for_admins),
     ],
     leavers: [(leaver, admin.new_call(Server.people.set_disabled(leaver_id, true)))],

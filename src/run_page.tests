@@ -1,6 +1,6 @@
 // A day's run, through a maker's page.
 import test_tabs { css }
-import server/scenarios
+import server/scenarios { becomes_true, wait }
 import ./creamery { busy_creamery, open_creamery }
 import ./main { play }
 
@@ -57,5 +57,43 @@ test "a maker deletes a day that has no orders" {
     tab.click("Delete day")
     tab.click("Delete")
     expect tab.is_visible("No production days are coming up.")
+  })
+}
+
+test "a maker ticks through the sheet, and a restaurant sees its flavors become ready" {
+  play(() => {
+    shop = busy_creamery()
+    (tab, bistro) = (shop.maker.open_tab(tuesdays_run), shop.bistro.open_tab("/days/2027-03-02"))
+    ready = css(".own-order li:has(.badge) p")
+    expect tab.count(css(".step input")) == 0
+    tab.click("Close orders")
+    tab.click(css(".next input"))
+    expect becomes_true(15s, () => bistro.is_visible("Churning")) and bistro.count(ready) == 0
+
+    for _ in 0..2 { tab.click(css(".next input")) }
+    expect tab.is_visible("Step 4 of 6 is next.") and tab.texts(css(".next strong")) == ["Wash"]
+    expect tab.count(css(".slot.done")) == 3
+    expect [1, 2, 3, 4, 5, 6].filter(n => not tab.is_disabled(css("li:nth-child({n}) .step input")))
+      == [3, 4]
+    expect not tab.is_visible("Edit day") and not tab.is_visible("Reopen orders")
+    expect becomes_true(15s, () => bistro.texts(ready) == ["2 × Mint", "2 × Vanilla"])
+
+    for _ in 0..3 { tab.click(css(".next input")) }
+    expect tab.is_visible("Every tub is made.") and tab.is_visible("Finished")
+  })
+}
+
+test "a tick shows at once, and goes back if it can't be saved" {
+  play(() => {
+    tab = busy_creamery().maker.open_tab(tuesdays_run)
+    tab.click("Close orders")
+    tab.set_network(:offline)
+    tab.click(css(".next input"))
+    expect tab.is_checked(css(".next input"))
+    wait(1m)
+    expect not tab.is_checked(css(".next input"))
+    tab.set_network(:ok)
+    tab.click("Reopen orders")
+    expect tab.is_visible("Taking orders")
   })
 }

@@ -93,6 +93,7 @@ view OrderLine(date: Date, line: MenuItem, is_open: Bool) {
   <li>
     <Scoop tint={line.recipe.tint}/>
     <p>"{line.ordered} × {line.recipe.name}"</p>
+    if line.is_ready { <span class="badge success">"Ready"</span> }
     if is_open {
       <button class="ghost small" aria-label="Cancel {line.recipe.name}" on.click={await cancel()}>
         "Cancel"

@@ -48,9 +48,18 @@ view DayButtons(sheet: RunSheet) {
         <Icon name={icons.trash}/>"Delete day"
       </button>
     }
-    <button class="ghost" on.click={@is_editing = true}>
-      <Icon name={icons.pencil}/>"Edit day"
-    </button>
+    if sheet.steps_done == 0 {
+      <button class="ghost" on.click={@is_editing = true}>
+        <Icon name={icons.pencil}/>"Edit day"
+      </button>
+    }
+    if sheet.day.stage is :taking_orders {
+      <button class="primary" on.click={await Server.run.close_orders(@date)}>
+        "Close orders"
+      </button>
+    } else if sheet.may_reopen {
+      <button on.click={await Server.run.reopen_orders(@date)}>"Reopen orders"</button>
+    }
     if @is_editing {
       <DayEditor day={sheet.day} on.close={@is_editing = false}/>
     }

@@ -1,19 +1,25 @@
 .run-sheet { display: grid; gap: 0.375rem; margin: 0; padding: 0; list-style: none; --scoop-size: 2.25rem }
 
-li {
+li { margin: 0; break-inside: avoid }
+
+.step {
   display: flex;
   align-items: center;
   gap: 0.75rem;
   min-height: 3.5rem;
-  margin: 0;
   padding: 0.375rem 0.875rem;
   border: 1px solid var(--border);
   border-radius: var(--radius);
   background: var(--card);
-  break-inside: avoid;
+  color: var(--foreground);
+  opacity: 1;
 }
 
-li.wash { border-color: transparent; background: var(--water-pale) }
+.step.wash { border-color: transparent; background: var(--water-pale) }
+.step.next { border-color: var(--primary); box-shadow: 0 0 0 1px var(--primary) }
+.step.done { border-color: transparent; background: var(--muted); color: var(--muted-foreground) }
+.step.done strong { text-decoration: line-through }
+.step input { flex: none; width: 1.5rem; height: 1.5rem; margin: 0 }
 .drop { display: grid; flex: none; place-items: center; width: var(--scoop-size); color: var(--water); scale: 1.4 }
 
 time { flex: none; width: 4.5em; color: var(--muted-foreground); white-space: nowrap }

@@ -1,30 +1,69 @@
-// The day's batches and washes, in order.
+// The day's batches and washes, which a maker ticks off in order.
+import calls { Seen }
 import icons { Icon }
-import ../../src/run { Batch, RunSheet }
+import ../../src/run { Batch, RunSheet, SheetLine }
 import ./day_parts { clock_time, in_tubs }
 import ./flavor_parts { Scoop, TraceList }
 
 pub view SheetLines(sheet: RunSheet) {
   <div class="stack">
-    <h2>"Run sheet"</h2>
+    <hgroup>
+      <h2>"Run sheet"</h2>
+      if not sheet.lines.is_empty() { <p role="status">{progress_in_words(sheet)}</p> }
+    </hgroup>
     if sheet.lines.is_empty() { <p class="empty">"No tubs are ordered for this day."</p> }
     <ol class="run-sheet">
-      for line in sheet.lines {
-        <li class.wash={line.work is :wash(_)}>
-          <time>{clock_time(sheet.day.setup, line.starts_after)}</time>
-          match line.work {
-            :churn(batch) => <BatchText batch={batch}/>
-            :wash(clears) => {
-              <span class="drop"><Icon name={icons.droplets}/></span>
-              <span class="what">
-                <strong>"Wash"</strong><small>"Clears {clears.join(", ")}"</small>
-              </span>
-            }
-          }
-        </li>
-      }
+      for line in sheet.lines { <StepRow sheet={sheet} line={line}/> }
     </ol>
   </div>
+}
+
+fn progress_in_words(sheet: RunSheet) -> Text {
+  match sheet.day.stage {
+    :taking_orders => "This changes as orders come in. Close orders to start ticking it off."
+    :closed | :churning => "Step {sheet.steps_done + 1} of {sheet.lines.size} is next."
+    :finished => "Every tub is made."
+  }
+}
+
+view StepRow(sheet: RunSheet, line: SheetLine) {
+  live is_fixed = sheet.day.stage is not :taking_orders
+  live is_next = @is_fixed and line.position == sheet.steps_done
+  live is_done =
+    Server.run.set_done.pending_for(line.position)?.is_done else (line.position < sheet.steps_done)
+
+  <li>
+    <label
+      class="step"
+      class.wash={line.work is :wash(_)}
+      class.next={@is_next}
+      class.done={@is_done}
+    >
+      if @is_fixed {
+        <input
+          type="checkbox"
+          checked={@is_done}
+          disabled={not @is_next and line.position != sheet.steps_done - 1}
+          on.change={Server.run.set_done(
+            line.position,
+            sheet.day.date,
+            Seen.of(line.work),
+            checked,
+          )}
+        />
+      }
+      <time>{clock_time(sheet.day.setup, line.starts_after)}</time>
+      match line.work {
+        :churn(batch) => <BatchText batch={batch}/>
+        :wash(clears) => {
+          <span class="drop"><Icon name={icons.droplets}/></span>
+          <span class="what">
+            <strong>"Wash"</strong><small>"Clears {clears.join(", ")}"</small>
+          </span>
+        }
+      }
+    </label>
+  </li>
 }
 
 view BatchText(batch: Batch) {

@@ -17,3 +17,4 @@
 }
 
 .wash { background: repeating-linear-gradient(135deg, var(--water) 0 2px, var(--water-pale) 2px 7px) }
+.done { opacity: 0.3 }

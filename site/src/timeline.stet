@@ -11,7 +11,7 @@ pub view Timeline(sheet: RunSheet) {
       for line in sheet.lines {
         width = F64(line.minutes) * 100 / F64(@setup.minutes)
         start = clock_time(@setup, line.starts_after)
-        <div class="slot" style.width="{width}%">
+        <div class="slot" class.done={line.position < sheet.steps_done} style.width="{width}%">
           match line.work {
             :churn(batch) => <div
               style.background-color={batch.tint.color}
