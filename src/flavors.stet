@@ -1,8 +1,10 @@
 // The makers' list of flavors.
 import calls { Edit }
+import time { Date }
 import unicode
 import server/backend { Staff, Tx }
 import ../share/recipe { FlavorName, Recipe, Trace, Traces }
+import ./schedule { Lot }
 import ./state { Flavor, State }
 
 pub data ListedFlavor { key id: Text, recipe: Recipe, is_on_menu: Bool }
@@ -27,11 +29,44 @@ export mutation update(_: Staff, edit db: State, id: Text, change: Edit<Recipe>)
   tidy = tidied(change.over(saved.recipe))
   check_name_is_free(db, tidy.name, id)
   db.flavors.put(id, Flavor { ..saved, recipe: tidy })
+  if tidy.traces != saved.recipe.traces { replan_days(edit db, id, tidy.traces) }
   tidy
+}
+
+// New traces can move a flavor and add washes. If any day can't take that, nothing is saved.
+fn replan_days(edit db: State, flavor_id: Str, traces: Traces) {
+  claim only_replanned(old db, db)
+
+  for date in db.days.all().keys() {
+    invariant only_replanned(old db, db)
+
+    planned = db.day(date)
+    tubs = planned.tubs_of(flavor_id)
+    if tubs == 0 or planned.is_finished() { continue }
+    if planned.steps_done > 0 {
+      fail calls.invalid(
+        "This flavor is on the run sheet for {state.in_words(date)}. Finish or untick that before you change its traces."
+      )
+    }
+
+    db.save_day(date, planned.with_lot(Lot { flavor_id, traces: copy traces, tubs }))
+  }
 }
 
 export mutation set_on_menu(_: Staff, edit db: State, id: Text, is_on_menu: Bool) {
   db.flavors.put(id, Flavor { ..db.flavor(id), is_on_menu })
+}
+
+// Each day is as it was, or else it hasn't begun and it still fits.
+spec fn only_replanned(before: State, after: State) -> Bool {
+  every date: Date {
+    identical(after.days.row(date), before.days.row(date))
+      or (before.days.row(date) is some(was)
+        and after.days.row(date) is some(now)
+        and was.steps_done == 0
+        and now.steps_done == 0
+        and now.fits())
+  }
 }
 
 fn check_name_is_free(db: State, name: Str, id: Str) {

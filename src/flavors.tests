@@ -1,6 +1,8 @@
+import calls { ExportCall }
 import test_tabs { BrowserTab, css }
 import server/scenarios
 import ./account { signed_in }
+import ./creamery { Creamery, busy_creamery, mint, mocha }
 import ./main { play }
 
 with scenarios, test_tabs
@@ -53,5 +55,33 @@ test "a maker edits a flavor, and takes it off the menu" {
     [saved] = maker.send(Server.flavors.list()) else panic("there's one flavor")
     expect saved.recipe == Recipe { name: "White mint", tint: :lemon, traces: ["mint"] }
     expect not saved.is_on_menu
+  })
+}
+
+fn giving_traces(shop: Creamery, flavor: Recipe, traces: Traces) -> ExportCall<Recipe> {
+  Server.flavors.update(shop.id_of(flavor), Edit.of(flavor, Recipe { ..flavor, traces }))
+}
+
+test "new traces replan a day, unless their wash wouldn't fit" {
+  play(() => {
+    shop = busy_creamery()
+    expect shop.maker.send(giving_traces(shop, mocha, ["cocoa", "nuts"])) fails e
+      and e.message.contains("Tuesday, March 2 would take 130 minutes")
+    _ = shop.maker.send(giving_traces(shop, mint, []))
+    expect shop.minutes_free() == 25
+  })
+}
+
+test "traces can't change in the middle of a run, and a finished sheet keeps the old ones" {
+  play(() => {
+    shop = busy_creamery()
+    shop.churn(5)
+    expect shop.maker.send(giving_traces(shop, mint, [])) fails e
+      and e.message.contains("Finish or untick")
+    shop.churn(6)
+    _ = shop.maker.send(giving_traces(shop, mint, []))
+    expect shop.minutes_free() == 10
+    expect shop.maker.send(shop.ticking(5, false)) fails e
+      and e.message.contains("can't be unticked")
   })
 }

@@ -61,7 +61,7 @@ pub State is saved_state.Stored {
   }
 
   fn invariants(before: State, after: State, edit checks: saved_state.Checks) {
-    State { days, orders, .. } = after
+    State { flavors, days, orders, .. } = after
 
     all_fit = days.all_changes(before.days, (_, _, planned) => planned?.fits() else true)
     kept_all_fit = checks.keeps_rule("a day's batches and washes fit its minutes", all_fit)
@@ -70,7 +70,20 @@ pub State is saved_state.Stored {
     tubs_add_up = days.all_changes(before.days, (date, _, _) => after.plans_what_is_ordered(date))
       and orders.all_changes(before.orders, ((date, _), _, _) => after.plans_what_is_ordered(date))
     checks.guard_rule("a day makes just the tubs that were accepted", tubs_add_up)
+
+    traces_are_current = days.all_new_values(
+      before.days,
+      planned => planned,
+      planned => after.is_safe_to_run(planned),
+    )
+      and (flavors.all_old_rows(before.flavors, _ => false)
+        or days.all().values().all(planned => after.is_safe_to_run(planned)))
+    checks.guard_rule("an unfinished day goes by its flavors' current traces", traces_are_current)
   }
+}
+
+fn State.is_safe_to_run(self, planned: Day) -> Bool {
+  planned.is_finished() or @has_current_traces(planned)
 }
 
 fn State.plans_what_is_ordered(self, date: Date) -> Bool {

@@ -75,6 +75,12 @@ export mutation set_done(
   if is_done == (position < done) { return }
   if position > done { fail calls.invalid("Tick the steps before that one first.") }
   if position < done - 1 { fail calls.invalid("Only the last tick can be taken back.") }
+  if not db.has_current_traces(planned) {
+    fail calls.invalid(
+      "A flavor's traces have changed since this run finished, so it can't be unticked."
+    )
+  }
+
   steps_done = if is_done { done + 1 } else { done - 1 }
   db.save_day(date, Day { ..planned, is_closed: true, steps_done })
 }

@@ -66,6 +66,12 @@ pub fn State.save_day(edit self, date: Date, planned: Day) {
   @days.put(date, planned)
 }
 
+pub fn State.has_current_traces(self, planned: Day) -> Bool {
+  planned.lots.all(
+    lot => @flavors.get(lot.flavor_id) is some(flavor) and flavor.recipe.traces == lot.traces
+  )
+}
+
 pub fn in_words(date: Date) -> Text { zone.format("%A, %B %-d", date.start_of_day()) }
 
 pub const database = saved_state.Database<State>.new()

@@ -104,3 +104,11 @@ test "steps are ticked one at a time, in order" {
   expect broken_by("ann", current => set_ticks(edit current, 1)) is none
   expect broken_by("ann", current => set_ticks(edit current, 2)) is not none
 }
+
+test "an unfinished day goes by its flavors' current traces" {
+  greener = Flavor { recipe: Recipe { name: "Mint", traces: ["green", "mint"] } }
+  expect broken_by("ann", current => current.flavors.put("mint", greener)) is not none
+  expect broken_by("ann", ticks: 1, current => current.flavors.put("mint", greener)) is none
+  expect broken_by("bo", current => edit_day(edit current, it => { it.lots[0].traces = [] }))
+    is not none
+}

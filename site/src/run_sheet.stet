@@ -1,5 +1,5 @@
 // The day's batches and washes, which a maker ticks off in order.
-import calls { Seen }
+import calls
 import icons { Icon }
 import ../../src/run { Batch, RunSheet, SheetLine }
 import ./day_parts { clock_time, in_tubs }
@@ -40,17 +40,7 @@ view StepRow(sheet: RunSheet, line: SheetLine) {
       class.done={@is_done}
     >
       if @is_fixed {
-        <input
-          type="checkbox"
-          checked={@is_done}
-          disabled={not @is_next and line.position != sheet.steps_done - 1}
-          on.change={Server.run.set_done(
-            line.position,
-            sheet.day.date,
-            Seen.of(line.work),
-            checked,
-          )}
-        />
+        <Tick sheet={sheet} line={line} is_done={@is_done}/>
       }
       <time>{clock_time(sheet.day.setup, line.starts_after)}</time>
       match line.work {
@@ -64,6 +54,18 @@ view StepRow(sheet: RunSheet, line: SheetLine) {
       }
     </label>
   </li>
+}
+
+// Only the next step can be ticked, and only the last one unticked.
+view Tick(sheet: RunSheet, line: SheetLine, is_done: Bool) {
+  live decision = calls.deciding_on(line.work)
+
+  <input
+    type="checkbox"
+    checked={is_done}
+    disabled={line.position != sheet.steps_done and line.position != sheet.steps_done - 1}
+    on.change={Server.run.set_done(line.position, sheet.day.date, @decision.seen, checked)}
+  />
 }
 
 view BatchText(batch: Batch) {
