@@ -25,8 +25,18 @@ pub fn readable(user: User, stored: Private<Order>) -> Order? {
   stored.read(private_rows.read_as(reader_id))
 }
 
-// This is empty if they haven't ordered.
-pub fn own_order(db: State, user: User, date: Date) -> Order {
-  stored = db.orders.get((date, user.id)) else return Order {}
-  readable(user, stored) else panic("an order is saved under its owner's id")
+// This is empty if the restaurant hasn't ordered, or if the user may not see its order.
+pub fn order_of(db: State, user: User, date: Date, restaurant_id: Str) -> Order {
+  stored = db.orders.get((date, restaurant_id)) else return Order {}
+  readable(user, stored) else Order {}
+}
+
+pub data PlacedOrder { date: Date, restaurant_id: Text, order: Order }
+
+// A maker gets everyone's, and a restaurant gets its own.
+pub fn orders_between(db: State, user: User, first: Date, last: Date) -> List<PlacedOrder> {
+  rows = db.orders.all().from(first).through(last).to_list()
+  rows.filter_map((((date, restaurant_id), stored)) => {
+    readable(user, stored).map(found => PlacedOrder { date, restaurant_id, order: found })
+  })
 }

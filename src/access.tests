@@ -85,7 +85,7 @@ fn set_up_users(name: Str) -> Customer {
     staff: [copy admin, copy clerk],  // They may see every user's data.
     staff_only: [
       "/_calls/people/*", "/_calls/flavors/*", "/_calls/days/open", "/_calls/days/update",
-      "/_calls/days/delete", "/_calls/run/*",
+      "/_calls/days/delete", "/_calls/run/*", "/_calls/packing/*",
     ],
     refused: [
       (signed_out, "/_calls/account/me"),

@@ -18,7 +18,11 @@ import ./routes
 import ./state { database }
 
 // Apart from the store's own rules, only access.readable can look inside a saved order.
-claim never uses private_rows.read_as except [access.readable, state.State.invariants]
+claim never uses private_rows.read_as except [
+  access.readable,
+  state.State.rules,
+  state.State.invariants,
+]
 
 fn main() {
   system.private_file_modes()  // so that this machine's other users can't read what it saves

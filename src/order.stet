@@ -2,8 +2,15 @@
 
 pub type Tubs = Int where 0 <= it <= 999, "Enter from 0 to 999 tubs."
 
+pub type Reason = Text
+  where not it.is_blank() and it.char_count() <= 200, "Give a reason of up to 200 characters."
+
+// Tubs that were accepted, and that a maker then canceled.
+pub data Cancellation { flavor_id: Text, tubs: Tubs, reason: Reason }
+
 pub data Order {
   accepted: Map<Text, Tubs> = Map(),  // by flavor id
+  canceled: List<Cancellation> = [],
 }
 
 pub fn Order.tubs_of(self, flavor_id: Str) -> Tubs { @accepted.get(flavor_id) else 0 }
@@ -12,4 +19,21 @@ pub fn Order.set_tubs(edit self, flavor_id: Str, tubs: Tubs) {
   if tubs == 0 { _ = @accepted.swap_remove(flavor_id) } else { @accepted[flavor_id] = tubs }
 }
 
-pub fn Order.is_empty(self) -> Bool { @accepted.is_empty() }
+pub fn Order.cancel(edit self, flavor_id: Str, reason: Reason) {
+  @canceled.push(Cancellation { flavor_id, tubs: @tubs_of(flavor_id), reason })
+  @set_tubs(flavor_id, 0)
+}
+
+pub fn Order.is_empty(self) -> Bool { @accepted.is_empty() and @canceled.is_empty() }
+
+// Whether nothing has been added since `earlier`, and every tub that has gone has a reason.
+pub fn Order.only_cancels(self, earlier: Order) -> Bool {
+  @accepted.all((id, tubs) => tubs <= earlier.tubs_of(id))
+    and earlier.accepted.all(
+      (id, tubs) => tubs - @tubs_of(id) == @tubs_canceled(id) - earlier.tubs_canceled(id)
+    )
+}
+
+fn Order.tubs_canceled(self, flavor_id: Str) -> Int {
+  @canceled.filter(it => it.flavor_id == flavor_id).sum(it => it.tubs)
+}

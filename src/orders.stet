@@ -23,11 +23,12 @@ pub data MenuItem {
   is_ready: Bool,
 }
 
-pub data Menu { day: DaySummary, items: List<MenuItem> }
+pub data CanceledTubs { flavor: Text, tubs: Int, reason: Text }
+pub data Menu { day: DaySummary, items: List<MenuItem>, canceled: List<CanceledTubs> }
 
 export query menu(user: User, db: State, now: Now, date: Date) -> Menu {
   access.check_let_in(user)
-  (planned, mine) = (db.day(date), access.own_order(db, user, date))
+  (planned, mine) = (db.day(date), access.order_of(db, user, date, user.id))
   shown = db.flavors_by_name().filter(((id, flavor)) => flavor.is_on_menu or mine.tubs_of(id) > 0)
   items = shown.map(((id, flavor)) => MenuItem {
     id,
@@ -38,7 +39,13 @@ export query menu(user: User, db: State, now: Now, date: Date) -> Menu {
     is_ready: mine.tubs_of(id) > 0 and planned.has_made(id),
   })
 
-  Menu { day: days.summary(date, planned, now), items }
+  canceled = mine.canceled.map(it => CanceledTubs {
+    flavor: db.flavor(it.flavor_id).recipe.name,
+    tubs: it.tubs,
+    reason: it.reason,
+  })
+
+  Menu { day: days.summary(date, planned, now), items, canceled }
 }
 
 // Orders a flavor, changes how many tubs of it are ordered, or cancels it with 0.
@@ -56,7 +63,7 @@ export mutation set_tubs(
     fail calls.invalid("Orders for that day have closed, so yours is as it was.")
   }
 
-  var mine = access.own_order(db, user, date)
+  var mine = access.order_of(db, user, date, user.id)
   wanted = change.over(mine.tubs_of(flavor_id))
   more = wanted - mine.tubs_of(flavor_id)
   if more > 0 { check_room(planned, flavor_id, flavor, more) }

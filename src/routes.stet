@@ -6,6 +6,7 @@ import ./account_mail
 import ./days
 import ./flavors
 import ./orders
+import ./packing
 import ./people
 import ./reset
 import ./run
@@ -24,6 +25,7 @@ pub fn add(edit router: backend.Router) {
   days.add_routes(edit router)
   flavors.add_routes(edit router)
   orders.add_routes(edit router)
+  packing.add_routes(edit router)
   people.add_routes(edit router)
   reset.add_routes(edit router)
   run.add_routes(edit router)

@@ -55,9 +55,17 @@ pub State is saved_state.Stored {
         and planned.takes_orders(tx.now)
     })
 
-    kept_own_orders =
-      tx.keeps_rule("only its restaurant changes an order, until orders close", only_own_orders)
+    kept_own_orders = tx.keeps_rule(
+      "a restaurant changes only its own order, until orders close",
+      is_maker or only_own_orders,
+    )
     proved require kept_own_orders
+
+    only_cancels = orders.all_changes(before.orders, (_, old_order, new_order) => {
+      old_order is some(was) and new_order is some(now) and opened(now).only_cancels(opened(was))
+    })
+
+    tx.guard_rule("a maker can only cancel tubs, and has to say why", not is_maker or only_cancels)
   }
 
   fn invariants(before: State, after: State, edit checks: saved_state.Checks) {
@@ -70,6 +78,12 @@ pub State is saved_state.Stored {
     tubs_add_up = days.all_changes(before.days, (date, _, _) => after.plans_what_is_ordered(date))
       and orders.all_changes(before.orders, ((date, _), _, _) => after.plans_what_is_ordered(date))
     checks.guard_rule("a day makes just the tubs that were accepted", tubs_add_up)
+
+    owners_match = orders.all_changes(
+      before.orders,
+      ((_, restaurant_id), _, stored) => stored is none or stored?.owner == restaurant_id,
+    )
+    checks.guard_rule("an order is private to the restaurant that it's for", owners_match)
 
     traces_are_current = days.all_new_values(
       before.days,
@@ -89,8 +103,7 @@ fn State.is_safe_to_run(self, planned: Day) -> Bool {
 fn State.plans_what_is_ordered(self, date: Date) -> Bool {
   var unplanned = Map<Text, Int>()
   for stored in @orders.all().under(date).values() {
-    placed = stored.read(private_rows.read_as(stored.owner)) else panic("its owner can read it")
-    for flavor_id, tubs in placed.accepted { unplanned.get_or_insert(flavor_id, 0) += tubs }
+    for flavor_id, tubs in opened(stored).accepted { unplanned.get_or_insert(flavor_id, 0) += tubs }
   }
 
   if @days.get(date) is some(planned) {
@@ -98,4 +111,8 @@ fn State.plans_what_is_ordered(self, date: Date) -> Bool {
   }
 
   unplanned.all((_, tubs) => tubs == 0)
+}
+
+fn opened(stored: Private<Order>) -> Order {
+  stored.read(private_rows.read_as(stored.owner)) else panic("its owner can read it")
 }

@@ -71,7 +71,7 @@ test "a day's flavors are lined up by their traces" {
   expect broken == "a day's flavors are lined up by their traces"
 }
 
-test "only its restaurant changes an order, until orders close" {
+test "a restaurant changes only its own order, until orders close" {
   expect broken_by("bo", current => force_order(edit current, "bo", "mint", 2)) is none
   expect broken_by(each("ann", "cy"), current => force_order(edit current, "bo", "mint", 2))
     is not none
@@ -111,4 +111,15 @@ test "an unfinished day goes by its flavors' current traces" {
   expect broken_by("ann", ticks: 1, current => current.flavors.put("mint", greener)) is none
   expect broken_by("bo", current => edit_day(edit current, it => { it.lots[0].traces = [] }))
     is not none
+}
+
+test "a maker can only cancel tubs, and has to say why" {
+  rule = "a maker can only cancel tubs, and has to say why"
+  expect broken_by("ann", current => force_order(edit current, "bo", "mint", each(0, 5))) == rule
+  expect broken_by("ann", current => force_order(edit current, "cy", "coffee", 1)) == rule
+}
+
+test "an order is private to the restaurant that it's for" {
+  misfiled = Private("bo", Order {})
+  expect broken_by("cy", current => current.orders.put((tuesday, "cy"), misfiled)) is not none
 }

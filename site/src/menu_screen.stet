@@ -20,6 +20,11 @@ view MenuScreen(date: Date) at "/days/{date}" in Shell {
     <hgroup><h1>{day_name(date)}</h1><p>"Churning from {hours_of(@menu.day.setup)}"</p></hgroup>
     <StageBadge stage={@menu.day.stage}/>
   </header>
+  for i, lost in @menu.canceled key i {
+    <p class="alert warning">
+      "The creamery canceled {in_tubs(lost.tubs)} of {lost.flavor}: {lost.reason}"
+    </p>
+  }
   <div class="with-aside">
     if @menu.items.is_empty() {
       <p class="empty">"There are no flavors on the menu yet."</p>

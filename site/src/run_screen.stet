@@ -4,15 +4,18 @@ import router
 import time { Date }
 import widgets/dialog
 import ../../src/days
+import ../../src/packing
 import ../../src/run { RunSheet }
 import ./day_forms { DayEditor }
 import ./day_parts { StageBadge, day_name, hours_of }
 import ./layout { Shell }
+import ./packing_list { PackingList }
 import ./run_sheet { SheetLines }
 import ./timeline { Timeline }
 
 view RunScreen(date: Date) at "/days/{date}/run" in Shell {
   live sheet = await Server.run.sheet(date)
+  live crates = await Server.packing.crates(date)
 
   <title>"Run sheet for {day_name(date)}"</title>
   <header>
@@ -24,7 +27,10 @@ view RunScreen(date: Date) at "/days/{date}/run" in Shell {
   </header>
   <Totals sheet={@sheet}/>
   <Timeline sheet={@sheet}/>
-  <SheetLines sheet={@sheet}/>
+  <div class="with-aside">
+    <SheetLines sheet={@sheet}/>
+    <PackingList crates={@crates} may_cancel={@sheet.steps_done == 0}/>
+  </div>
 }
 
 view DayButtons(sheet: RunSheet) {

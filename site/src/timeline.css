@@ -1,4 +1,4 @@
-.timeline { display: grid; gap: 0.25rem; print-color-adjust: exact }
+.timeline { display: grid; gap: 0.25rem; padding-block: 0.75rem; print-color-adjust: exact }
 
 .blocks {
   display: flex;

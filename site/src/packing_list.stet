@@ -1,0 +1,71 @@
+// Who has ordered what on one day, beside a maker's run sheet.
+import calls
+import icons { Icon }
+import widgets/dialog { Dialog }
+import ../../src/packing { Crate, CrateLine }
+import ./day_parts { in_tubs }
+import ./flavor_parts { Scoop }
+import ./layout { Field }
+
+pub view PackingList(crates: List<Crate>, may_cancel: Bool) {
+  <aside class="stack packing" tabindex="-1">
+    <hgroup><h2>"Packing list"</h2><p>"What each restaurant gets."</p></hgroup>
+    if crates.is_empty() { <p class="empty">"There's nothing to pack."</p> }
+    for crate in crates {
+      <div class="card crate">
+        <div class="row">
+          <h3>{crate.restaurant}</h3>
+          <strong class="end">{in_tubs(crate.lines.sum(line => line.ordered.tubs))}</strong>
+        </div>
+        <ul>
+          for line in crate.lines key line.ordered.flavor_id {
+            <PackingLine line={line} restaurant={crate.restaurant} may_cancel={may_cancel}/>
+          }
+        </ul>
+      </div>
+    }
+  </aside>
+}
+
+view PackingLine(line: CrateLine, restaurant: Str, may_cancel: Bool) {
+  var is_canceling = false
+
+  <li>
+    <Scoop tint={line.tint}/>
+    <p>"{line.ordered.tubs} × {line.flavor}"</p>
+    if line.is_ready { <span class="badge success">"Ready"</span> }
+    if may_cancel {
+      <button
+        class="ghost icon small screen-only"
+        aria-label="Cancel {line.flavor} for {restaurant}"
+        data-tip="Cancel these tubs"
+        on.click={@is_canceling = true}
+      >
+        <Icon name={icons.x}/>
+      </button>
+    }
+    if @is_canceling {
+      <CancelDialog line={line} restaurant={restaurant} on.close={@is_canceling = false}/>
+    }
+  </li>
+}
+
+view CancelDialog(line: CrateLine, restaurant: Str, on.close) {
+  live decision = calls.deciding_on(line.ordered)
+
+  <Dialog aria-label="Cancel tubs" on.close={on.close()}>
+    <form
+      on.submit={
+        await Server.packing.cancel(@decision.seen, form)
+        on.close()
+      }
+    >
+      <h2>"Cancel {in_tubs(line.ordered.tubs)} of {line.flavor}?"</h2>
+      <Field label="Reason to show {restaurant}" name="reason" required autocomplete="off"/>
+      <footer>
+        <button type="button" on.click={on.close()}>"Keep them"</button>
+        <button class="danger">"Cancel the tubs"</button>
+      </footer>
+    </form>
+  </Dialog>
+}

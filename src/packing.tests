@@ -1,0 +1,63 @@
+import test_tabs { css }
+import server/scenarios { becomes_true }
+import ./creamery { Creamery, busy_creamery, mint }
+import ./days { tuesday }
+import ./main { play }
+import ./run_page { tuesdays_run }
+
+with scenarios, test_tabs
+
+test "the packing list has each restaurant's tubs, and marks those that are ready" {
+  play(() => {
+    shop = busy_creamery()
+    shop.churn(2)
+    tab = shop.maker.open_tab(tuesdays_run)
+    expect tab.texts(css(".crate h3")) == ["bistro", "diner"]
+    expect tab.texts(css(".crate strong")) == ["7 tubs", "7 tubs"]
+    expect tab.texts(css(".crate p"))
+      == ["2 × Vanilla", "2 × Mint", "3 × Mocha", "3 × Vanilla", "4 × Coffee"]
+    expect tab.texts(css(".crate li:has(.badge) p")) == ["2 × Vanilla", "3 × Vanilla"]
+    expect tab.count(css(".crate button")) == 0
+  })
+}
+
+test "a maker cancels one restaurant's tubs, and it's shown why" {
+  play(() => {
+    shop = busy_creamery()
+    (tab, bistro) = (shop.maker.open_tab(tuesdays_run), shop.bistro.open_tab("/days/2027-03-02"))
+    tab.click("Cancel Vanilla for bistro")
+    tab.type("Reason to show bistro", "We're short of pods.")
+    tab.click("Cancel the tubs")
+    expect tab.texts(css(".tubs")) == ["3 tubs", "2 tubs", "4 tubs", "3 tubs"]
+    expect tab.texts(css(".crate strong")) == ["5 tubs", "7 tubs"]
+
+    notice = "The creamery canceled 2 tubs of Vanilla: We're short of pods."
+    expect becomes_true(15s, () => bistro.is_visible(notice))
+    expect bistro.texts(css(".own-order li p")) == ["2 × Mint", "3 × Mocha"]
+  })
+}
+
+fn bistros_mint(shop: Creamery) -> Seen<OrderedTubs> {
+  Seen.of(shop.maker.send(Server.packing.crates(tuesday))[0].lines[1].ordered)
+}
+
+test "tubs aren't canceled by a restaurant, unseen, or twice" {
+  play(() => {
+    shop = busy_creamery()
+    stale = Server.packing.cancel(bistros_mint(shop), "No mint.")
+    expect shop.diner.send(stale) fails e and e.kind is :forbidden
+    shop.order(shop.bistro, 4, mint, had: 2)
+    expect shop.maker.send(stale) fails e and e.code == "changed_elsewhere"
+    shop.maker.send(Server.packing.cancel(bistros_mint(shop), "No mint."))
+    expect shop.maker.send(stale) fails e and e.message == "Those tubs have already been canceled."
+  })
+}
+
+test "tubs can't be canceled from a sheet that's being ticked" {
+  play(() => {
+    shop = busy_creamery()
+    shop.churn(1)
+    expect shop.maker.send(Server.packing.cancel(bistros_mint(shop), "No mint.")) fails e
+      and e.message.contains("Churning has begun")
+  })
+}
