@@ -3,6 +3,7 @@ import calls { Edit }
 import time { Date }
 import zone { LocalTime, Zone }
 import server/backend { Now, ServerZone, Staff, User }
+import ../share/recipe { Tint }
 import ../share/setup { Setup }
 import ./access
 import ./day { Day }
@@ -30,10 +31,30 @@ pub fn tubs_on_offer(day: Day, flavor_id: Str, flavor: Flavor, now: Moment) -> I
   }
 }
 
+pub data FittingFlavor { key name: Text, tint: Tint }
+
+// A restaurant is given its own tubs, and a maker everyone's.
+pub data ListedDay { day: DaySummary, tubs: Int, tubs_canceled: Int, fitting: List<FittingFlavor> }
+
+fn listed(db: State, user: User, date: Date, now: Moment) -> ListedDay {
+  (planned, placed) = (db.day(date), access.orders_between(db, user, date, date))
+  fitting =
+    db.flavors_by_name().filter(((id, flavor)) => tubs_on_offer(planned, id, flavor, now) > 0)
+  ListedDay {
+    day: summary(date, planned, now),
+    tubs: placed.sum(it => it.order.accepted.values().sum()),
+    tubs_canceled: placed.sum(it => it.order.canceled.sum(lost => lost.tubs)),
+    fitting: fitting.map(((_, flavor)) => FittingFlavor {
+      name: flavor.recipe.name,
+      tint: flavor.recipe.tint,
+    }),
+  }
+}
+
 pub data Calendar {
   today: Date,
-  coming: List<DaySummary>,
-  past: List<DaySummary>,  // One page of them, with the latest first.
+  coming: List<ListedDay>,
+  past: List<ListedDay>,  // One page of them, with the latest first.
   next_page: Date?,
 }
 
@@ -48,14 +69,13 @@ export query calendar(
 ) -> Calendar {
   access.check_let_in(user)
   today = clock.to_local(now).date
-  coming = db.days.all().from(today).to_list()
-  past =
-    db.days.all().before(min(before else today, today)).reversed().limit(page_size + 1).to_list()
+  coming = db.days.all().from(today).keys()
+  past = db.days.all().before(min(before else today, today)).reversed().limit(page_size + 1).keys()
   Calendar {
     today,
-    coming: coming.map(((date, day)) => summary(date, day, now)),
-    past: past[..min(past.size, page_size)].map(((date, day)) => summary(date, day, now)),
-    next_page: if past.size > page_size { past[page_size - 1].0 } else { none },
+    coming: coming.map(date => listed(db, user, date, now)),
+    past: past[..min(past.size, page_size)].map(date => listed(db, user, date, now)),
+    next_page: if past.size > page_size { past[page_size - 1] } else { none },
   }
 }
 

@@ -1,6 +1,7 @@
 import test_tabs { css }
 import server/scenarios { becomes_true, wait }
 import ./account { joined, signed_in }
+import ./creamery { busy_creamery, coffee }
 import ./day { setup_of }
 import ./main { play, play_in_zone }
 
@@ -29,9 +30,9 @@ test "orders close at the day's start by the creamery's own clock" {
     maker.send(Server.days.open(tuesday, setup_of(60)))
     wait(13h + 58m)
     shown = maker.send(Server.days.calendar(none))
-    expect shown.today == tuesday and shown.coming[0].stage is :taking_orders
+    expect shown.today == tuesday and shown.coming[0].day.stage is :taking_orders
     wait(2m)
-    expect maker.send(Server.days.calendar(none)).coming[0].stage is :closed
+    expect maker.send(Server.days.calendar(none)).coming[0].day.stage is :closed
   })
 }
 
@@ -42,7 +43,7 @@ test "a maker's edit doesn't undo one that they haven't seen" {
     _ = maker.send(Server.days.update(tuesday, Edit.of(setup_of(60), setup_of(90))))
     expect maker.send(Server.days.update(tuesday, Edit.of(setup_of(60), setup_of(30)))) fails e
       and e.code == "changed_elsewhere"
-    expect maker.send(Server.days.calendar(none)).coming[0].minutes_free == 90
+    expect maker.send(Server.days.calendar(none)).coming[0].day.minutes_free == 90
   })
 }
 
@@ -90,8 +91,32 @@ test "a newcomer sees the days as soon as they're let in" with test_tabs {
     tab = joined("cy").open_tab("/")
     expect tab.has_text(css("main"), "once the creamery has let you in")
       and tab.is_visible("Sign out")
-    maker.open_tab("/people").click("Let in cy@example.com")
+    office = maker.open_tab("/people")
+    expect office.is_visible("1 waiting")
+    office.click("Let in cy@example.com")
+    expect not office.is_visible("1 waiting")
     expect becomes_true(15s, () => tab.is_visible("Tuesday, Mar 2"))
     expect not tab.is_visible("New day")
+  })
+}
+
+test "each day shows the reader's tubs and what still fits, and leads to their screen"
+    with test_tabs {
+  play(() => {
+    shop = busy_creamery()
+    shop.maker.send(Server.days.open(wednesday, setup_of(20)))
+    shop.order(shop.diner, 4, coffee, date: wednesday)
+    (bistro, maker) = (shop.bistro.open_tab("/"), shop.maker.open_tab("/"))
+    expect bistro.texts(css(".tubs")) == ["You have 7 tubs", "You have no tubs"]
+    expect maker.texts(css(".tubs")) == ["14 tubs ordered", "4 tubs ordered"]
+    expect bistro.texts(css(".minutes-left")) == ["10 of 125 minutes free", "0 of 20 minutes free"]
+
+    // Coffee's only batch is full, and there's no time for another.
+    expect bistro.texts(css(".fitting small")) == ["3 flavors still fit", "Nothing more fits"]
+    expect bistro.texts(css(".fitting [data-tip]")) == ["Mint", "Mocha", "Vanilla"]
+
+    bistro.click("Tuesday, Mar 2")
+    maker.click("Tuesday, Mar 2")
+    expect bistro.is_visible("Your order") and maker.is_visible("Run sheet")
   })
 }

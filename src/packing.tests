@@ -34,6 +34,8 @@ test "a maker cancels one restaurant's tubs, and it's shown why" {
     notice = "The creamery canceled 2 tubs of Vanilla: We're short of pods."
     expect becomes_true(15s, () => bistro.is_visible(notice))
     expect bistro.texts(css(".own-order li p")) == ["2 × Mint", "3 × Mocha"]
+    bistro.click("Days")
+    expect bistro.is_visible("2 canceled by the creamery")
   })
 }
 

@@ -17,6 +17,10 @@ pub fn hours_of(setup: Setup) -> Text {
   "{clock_time(setup, 0)} to {clock_time(setup, setup.minutes)}"
 }
 
+pub fn link_to_day(date: Date, is_maker: Bool) -> Href {
+  if is_maker { "/days/{date}/run" } else { "/days/{date}" }
+}
+
 pub fn in_tubs(count: Int) -> Text { count.with_noun("tub", "tubs") }
 
 pub view StageBadge(stage: Stage) {

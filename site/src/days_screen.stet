@@ -3,9 +3,9 @@ import icons { Icon }
 import time { Date, TimeOfDay }
 import ../../share/setup { Setup }
 import ../../src/account
-import ../../src/days { Calendar, DaySummary }
+import ../../src/days { Calendar }
+import ./day_card { DayCard }
 import ./day_forms { NewDayDialog }
-import ./day_parts { MinutesLeft, StageBadge, day_name, hours_of }
 import ./layout { Shell }
 
 view DaysScreen(before: Date? = none) at "/" in Shell {
@@ -33,13 +33,17 @@ view DaysScreen(before: Date? = none) at "/" in Shell {
   </header>
   if @calendar.coming.is_empty() { <p class="empty">"No production days are coming up."</p> }
   <ul class="cards coming">
-    for day in @calendar.coming { <DayCard day={day} today={@calendar.today}/> }
+    for listed in @calendar.coming key listed.day.date {
+      <DayCard listed={listed} today={@calendar.today} is_maker={@me.is_maker}/>
+    }
   </ul>
   if not @calendar.past.is_empty() {
     <section>
       <h2>"Earlier days"</h2>
       <ul class="cards past">
-        for day in @calendar.past { <DayCard day={day} today={@calendar.today}/> }
+        for listed in @calendar.past key listed.day.date {
+          <DayCard listed={listed} today={@calendar.today} is_maker={@me.is_maker}/>
+        }
       </ul>
       <nav class="row" aria-label="Earlier days">
         if before is not none { <a href="/">"Latest days"</a> }
@@ -59,13 +63,13 @@ view DaysScreen(before: Date? = none) at "/" in Shell {
 }
 
 fn next_free_date(calendar: Calendar) -> Date {
-  last = calendar.coming.last()?.date else calendar.today
+  last = calendar.coming.last()?.day.date else calendar.today
   last.plus_days(1) else last
 }
 
 // A creamery's machine and hours seldom change, so a new day begins as a copy of the last.
 fn latest_setup(calendar: Calendar) -> Setup {
-  calendar.coming.last()?.setup else calendar.past.first()?.setup else first_setup
+  calendar.coming.last()?.day.setup else calendar.past.first()?.day.setup else first_setup
 }
 
 const first_setup = Setup {
@@ -74,19 +78,4 @@ const first_setup = Setup {
   tubs_per_batch: 4,
   batch_minutes: 20,
   wash_minutes: 15,
-}
-
-view DayCard(day: DaySummary, today: Date) {
-  <li class="card day">
-    <div class="row">
-      <h3>{day_name(day.date)}</h3>
-      <span class="end"><StageBadge stage={day.stage}/></span>
-    </div>
-    <p class="muted">
-      if day.date == today { <strong>"Today"</strong> ", " }
-      if day.date.year != today.year { "{day.date.year}, " }
-      {hours_of(day.setup)}
-    </p>
-    <MinutesLeft day={day}/>
-  </li>
 }

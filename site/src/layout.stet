@@ -7,6 +7,7 @@ import widgets/toasts
 import widgets/tooltips
 import ../../share/recipe { Tint }
 import ../../src/account
+import ../../src/people
 import ./flavor_parts { Scoop }
 import ./sign_in { SignInAgain }
 
@@ -64,7 +65,7 @@ pub view Shell(children: view()) in Layout {
             <Icon name={icons.ice_cream_bowl}/>"Flavors"
           </a>
           <a href="/people" aria-current={if @section == "people" { "page" }}>
-            <Icon name={icons.users}/>"People"
+            <Icon name={icons.users}/>"People"<WaitingCount/>
           </a>
         }
       </nav>
@@ -77,6 +78,12 @@ pub view Shell(children: view()) in Layout {
     </header>
     <main class="flow">children()</main>
   </div>
+}
+
+view WaitingCount() {
+  live waiting = Server.people.count_waiting()
+
+  if @waiting is some(count) and count > 0 { <span class="badge warning">"{count} waiting"</span> }
 }
 
 // An input and its label. If what's typed is refused, Stet puts the reason after the label, inside
