@@ -5,6 +5,7 @@ import ./account
 import ./account_mail
 import ./days
 import ./flavors
+import ./order_book
 import ./orders
 import ./packing
 import ./people
@@ -24,6 +25,7 @@ pub fn add(edit router: backend.Router) {
   account.add_routes(edit router)
   days.add_routes(edit router)
   flavors.add_routes(edit router)
+  order_book.add_routes(edit router)
   orders.add_routes(edit router)
   packing.add_routes(edit router)
   people.add_routes(edit router)

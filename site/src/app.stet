@@ -7,6 +7,7 @@ import ./account_screen
 import ./days_screen
 import ./flavors_screen
 import ./menu_screen
+import ./order_book_screen
 import ./people_screen
 import ./reset_screens
 import ./run_screen

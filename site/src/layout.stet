@@ -60,6 +60,9 @@ pub view Shell(children: view()) in Layout {
         <a href="/" aria-current={if @section == "days" { "page" }}>
           <Icon name={icons.calendar_days}/>"Days"
         </a>
+        <a href="/orders" aria-current={if @section == "orders" { "page" }}>
+          <Icon name={icons.clipboard_list}/>"Orders"
+        </a>
         if @me.is_maker {
           <a href="/flavors" aria-current={if @section == "flavors" { "page" }}>
             <Icon name={icons.ice_cream_bowl}/>"Flavors"
