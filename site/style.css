@@ -17,6 +17,8 @@
 .brand, .shopfront strong { font-family: var(--font-heading) }
 .brand { font-size: 1.15rem; --scoop-size: 1.75rem }
 .my-name { max-width: 12rem; overflow: hidden; text-overflow: ellipsis; white-space: nowrap }
+.badge.waiting { background: var(--primary); color: var(--primary-foreground) }
+.list > li { align-items: center; column-gap: 0.625rem }
 .short-form { max-width: 28rem }
 
 .cards {
@@ -44,6 +46,7 @@
 .shopfront strong { font-size: 2.25rem }
 
 .sign-in { width: 100%; max-width: 24rem; margin-inline: auto }
+.sign-in button { width: 100% }
 .signed-out { visibility: hidden }
 .sign-in-again { width: 26rem; border: 0; background: none; box-shadow: none }
 .sign-in-again[open] { display: grid; gap: 1rem }

@@ -93,7 +93,11 @@ export mutation open(
 
   starts = start_of(date, setup, clock)
   if starts <= now {
-    fail calls.invalid("That start has already passed, so nobody could order.", field: "date")
+    time_now = clock.format("%-I:%M %p on %B %-d", now)
+    fail calls.invalid(
+      "That start has passed. The creamery's clock says {time_now}.",
+      field: "date",
+    )
   }
 
   db.save_day(date, Day { setup, starts })

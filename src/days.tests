@@ -19,7 +19,7 @@ test "a day can't be opened twice, or after its start" {
     expect maker.send(Server.days.open(tuesday, setup_of(90))) fails e
       and e.message == "That date already has a production day."
     expect maker.send(Server.days.open(monday, setup_of(90))) fails e
-      and e.message == "That start has already passed, so nobody could order."
+      and e.message == "That start has passed. The creamery's clock says 9:00 AM on March 1."
   })
 }
 
@@ -92,9 +92,9 @@ test "a newcomer sees the days as soon as they're let in" with test_tabs {
     expect tab.has_text(css("main"), "once the creamery has let you in")
       and tab.is_visible("Sign out")
     office = maker.open_tab("/people")
-    expect office.is_visible("1 waiting")
+    expect office.texts(css(".waiting")) == ["1 waiting"]
     office.click("Let in cy@example.com")
-    expect not office.is_visible("1 waiting")
+    expect office.count(css(".waiting")) == 0
     expect becomes_true(15s, () => tab.is_visible("Tuesday, Mar 2"))
     expect not tab.is_visible("New day")
   })

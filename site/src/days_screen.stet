@@ -31,7 +31,17 @@ view DaysScreen(before: Date? = none) at "/" in Shell {
       </button>
     }
   </header>
-  if @calendar.coming.is_empty() { <p class="empty">"No production days are coming up."</p> }
+  if @calendar.coming.is_empty() {
+    <div class="empty">
+      <p>"No production days are coming up."</p>
+      if @me.is_maker {
+        <p>
+          <a href="/flavors">"List your flavors"</a>
+          ", and open a day for restaurants to order from."
+        </p>
+      }
+    </div>
+  }
   <ul class="cards coming">
     for listed in @calendar.coming key listed.day.date {
       <DayCard listed={listed} today={@calendar.today} is_maker={@me.is_maker}/>

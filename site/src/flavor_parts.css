@@ -15,4 +15,5 @@
 
 .traces { display: flex; flex-wrap: wrap; gap: 0.25rem }
 .titled { display: flex; gap: 0.75rem; align-items: start }
+.titled h3 { margin: 0 }
 .titled > div { display: grid; gap: 0.125rem; min-width: 0; overflow-wrap: anywhere }

@@ -86,7 +86,9 @@ pub view Shell(children: view()) in Layout {
 view WaitingCount() {
   live waiting = Server.people.count_waiting()
 
-  if @waiting is some(count) and count > 0 { <span class="badge warning">"{count} waiting"</span> }
+  if @waiting is some(count) and count > 0 {
+    <span class="badge waiting">"{count}"<span class="sr-only">" waiting"</span></span>
+  }
 }
 
 // An input and its label. If what's typed is refused, Stet puts the reason after the label, inside

@@ -1,5 +1,5 @@
 .ordered { border-color: var(--primary) }
-.out { background: var(--muted); box-shadow: none }
+.out { border-style: dashed; background: none; color: var(--muted-foreground); box-shadow: none }
 .out :global(.scoop) { opacity: 0.4 }
 
 footer { --gap: 0.5rem }

@@ -17,8 +17,12 @@ view MenuScreen(date: Date) at "/days/{date}" in Shell {
 
   <title>{day_name(date)}</title>
   <header>
-    <hgroup><h1>{day_name(date)}</h1><p>"Churning from {hours_of(@menu.day.setup)}"</p></hgroup>
-    <StageBadge stage={@menu.day.stage}/>
+    <hgroup>
+      <h1>{day_name(date)}</h1>
+      <p class="row">
+        "Churning {hours_of(@menu.day.setup)}" <StageBadge stage={@menu.day.stage}/>
+      </p>
+    </hgroup>
   </header>
   for i, lost in @menu.canceled key i {
     <p class="alert warning">
@@ -41,9 +45,9 @@ view MenuScreen(date: Date) at "/days/{date}" in Shell {
       }
       if @is_open {
         <div class="card stack">
-          <h2>"The machine's day"</h2>
+          <h2 class="wide-only">"The machine's day"</h2>
           <MinutesLeft day={@menu.day}/>
-          <small class="muted">
+          <small class="muted wide-only">
             "All the flavors draw on these minutes, so ordering one leaves less room for the rest. A flavor has more room if it can top up a batch, or run without a wash."
           </small>
         </div>
