@@ -40,7 +40,7 @@ fn lots_from(flavors: FewFlavors) -> List<Lot> {
 
 // Tries every order in which the count of traces never goes down. It's none if there's no such
 // order.
-fn fewest_washes(previous: Lot, rest: [Lot]) -> Int? {
+pub fn fewest_washes(previous: Lot, rest: [Lot]) -> Int? {
   if rest.is_empty() { return 0 }
   if rest.any(it => it.traces.size < previous.traces.size) { return none }
   totals = rest.filter_map(next => {

@@ -93,3 +93,17 @@ test "once the day has started, the order is shown but can't be changed" {
     expect tab.count(css("main button")) == 0
   })
 }
+
+test "a screen that was left open overnight is told that orders have closed" {
+  play(() => {
+    tab = open_creamery(60).bistro.open_tab(tuesdays_menu)
+    tab.hide()
+    wait(22h + 59m)
+    tab.show()
+    tab.type("Tubs of Mint", "2")
+    wait(1m)
+    tab.click("Order Mint")
+    expect becomes_true(40s, () => tab.has_text(css("body"), "Orders for that day have closed"))
+    expect tab.is_visible("You have no tubs on this day.")
+  })
+}

@@ -4,6 +4,7 @@ import ./account { joined }
 import ./creamery { coffee, mint, mocha, open_creamery, vanilla }
 import ./day { setup_of }
 import ./days { tuesday }
+import ./line_up { fewest_washes }
 import ./main { play }
 import ./people { invited }
 import ./flavors
@@ -20,6 +21,50 @@ test "an order is refused if its wash wouldn't fit, though its batch would" {
       and e.message == "The day only has time for 4 more tubs of Mocha."
     shop.order(shop.diner, 4, mocha)
     expect shop.minutes_free() == 14
+  })
+}
+
+type Wish { is_bistro: Bool, flavor: FlavorNumber, tubs: FewTubs }
+type FlavorNumber = Int where 0 <= it < 4
+type FewTubs = Int where 0 <= it <= 9
+type Wishes = List<Wish> where it.size <= 16
+
+const four_flavors: List<Recipe> = [vanilla, coffee, mint, mocha]
+
+// Works out the minutes for each flavor's total without the app's schedule.
+fn plain_minutes(totals: [Int]) -> Int {
+  var lots = List<Lot>(), batches = 0
+  for i, flavor in four_flavors {
+    batches += (totals[i] + 3) / 4
+    if totals[i] > 0 {
+      lots.push(Lot { flavor_id: flavor.name, traces: flavor.traces, tubs: 1 })
+    }
+  }
+
+  washes = fewest_washes(schedule.lot("clean", ""), lots) else panic("some order is sorted")
+  batches * 20 + washes * 15
+}
+
+test "an order is accepted just when it fits with everyone else's" (wishes: Wishes) {
+  set_time_limit(5m)
+  play(() => {
+    shop = open_creamery(95)
+    var totals = [0; 4], held = Map<(Bool, Int), Tubs>()
+    for wish in wishes {
+      had = held.get((wish.is_bistro, wish.flavor)) else 0
+      var wanted = totals
+      wanted[wish.flavor] += wish.tubs - had
+      restaurant = if wish.is_bistro { shop.bistro } else { shop.diner }
+      status =
+        restaurant.post_call(shop.ordering(wish.tubs, four_flavors[wish.flavor], had)).status()
+      expect status == if plain_minutes(wanted) <= 95 { 200 } else { 400 }
+      if status == 200 {
+        totals = wanted
+        held[(wish.is_bistro, wish.flavor)] = wish.tubs
+      }
+    }
+
+    expect shop.minutes_free() == 95 - plain_minutes(totals)
   })
 }
 

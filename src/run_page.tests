@@ -1,7 +1,10 @@
 // A day's run, through a maker's page.
+import calls { Edit }
 import test_tabs { css }
 import server/scenarios { becomes_true, wait }
-import ./creamery { busy_creamery, open_creamery }
+import ../share/recipe { Recipe }
+import ./flavors
+import ./creamery { busy_creamery, mint, mocha, open_creamery }
 import ./main { play }
 
 with scenarios, test_tabs
@@ -19,6 +22,18 @@ test "the run sheet has each batch and wash, at its time" {
       == ["8:00 AM", "8:20 AM", "8:40 AM", "9:00 AM", "9:15 AM", "9:35 AM"]
     expect tab.texts(css(".stats dt")) == ["Tubs", "Batches", "Washes", "Minutes free"]
     expect tab.texts(css(".stats dt + dd")) == ["14", "5", "1", "10"]
+  })
+}
+
+test "a wash names only the traces that the next flavor lacks" {
+  play(() => {
+    shop = open_creamery(60)
+    chip = Recipe { ..mint, traces: ["cocoa", "green", "mint"] }
+    _ = shop.maker.send(Server.flavors.update(shop.id_of(mint), Edit.of(mint, chip)))
+    for flavor in [mint, mocha] { shop.order(shop.bistro, 1, flavor) }
+    tab = shop.maker.open_tab(tuesdays_run)
+    expect tab.texts(css(".wash small")) == ["Clears coffee"]
+    expect tab.texts(css(".step .badge")) == ["cocoa", "coffee", "cocoa", "green", "mint"]
   })
 }
 
