@@ -16,6 +16,13 @@ test "a tie goes to the order that saves a wash" {
   expect order_of(lots) == "mint cocoa rocky berry"
 }
 
+test "a tie of three begins with the one that needs no wash, though it sorts last" {
+  lots = [
+    lot("a", "cocoa nuts"), lot("b", "coffee rum"), lot("fresh", "green mint"), lot("mint", "mint"),
+  ]
+  expect order_of(lots).starts_with("mint fresh")
+}
+
 test "flavors with the same traces stay together" {
   expect order_of([lot("a", "mint"), lot("b", "coffee"), lot("c", "mint")]) == "a c b"
 }

@@ -23,6 +23,7 @@ test "a restaurant sees which flavors still fit, as others order" {
     // That leaves time for one more batch, but not for a wash too.
     shop.order(shop.diner, 3, coffee)
     expect becomes_true(15s, () => tab.is_visible("30 of 50 minutes free"))
+    expect (tab.attribute(css(".used"), "style") else "").contains("40%")
     expect tab.texts(css(".room"))
       == ["Room for 5 tubs", "Doesn't fit this day", "Room for 4 tubs", "Room for 4 tubs"]
     expect not tab.is_visible("Order Mint") and tab.is_visible("You have no tubs on this day.")
@@ -35,7 +36,7 @@ test "a restaurant orders, changes its mind, and cancels" {
     order_by_form(tab, "4", "Mint")
     expect tab.is_visible("Accepted: 4 tubs of Mint.")
     order_by_form(tab, "2", "Vanilla")
-    tab.click("More Mint")
+    for button in ["More Mint", "More Mint", "Less Mint"] { tab.click(button) }
     tab.click("Update Mint")
     expect tab.texts(css(".own-order li p")) == ["5 × Mint", "2 × Vanilla"]
     expect tab.texts(css(".own-order strong")) == ["7 tubs"]
