@@ -7,7 +7,9 @@
 - **When do orders close?** The brief doesn't say. They close at the day's start time, since minutes
   that have gone can't be sold, or sooner if a maker closes them.
 - **What if a run can't be finished?** There's no "stop here". A maker unticks the sheet, cancels
-  the tubs that weren't made, and ticks the rest again.
+  the tubs that weren't made, and ticks the rest again. Canceling may reorder the sheet, so that's
+  for after the machine has stopped.
+- **Should a cancellation be mailed?** It isn't. The restaurant sees it when it next opens the app.
 
 ## Rules that must always hold
 ### The machine
@@ -49,3 +51,6 @@
   counting those that a maker canceled.
 - Once orders are closed, the sheet can be ticked on any date, early or late.
 - A restaurant's tubs are ready when every batch of their flavor is ticked.
+- A restaurant is one account, and can order up to 999 tubs of a flavor for a day.
+- Disabling a restaurant leaves its accepted tubs, until a maker cancels them.
+- A maker who closed orders can reopen them, until the day's start or its first tick.

@@ -12,7 +12,7 @@ import ./orders
 import ./people { invited }
 import ./run
 
-// This fails if a user can see or change what's another's, or use what's only for staff. It finds
+// This fails if a user can see or change what's another's, or use what's only for makers. It finds
 // each export by itself. If the app is meant to share something, list that here.
 test "each route keeps users apart" with scenarios {
   set_time_limit(5m)
