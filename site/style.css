@@ -41,9 +41,18 @@
 }
 
 .doorway { max-width: 28rem; padding-block: 8vh }
-.refusal { font-size: 1.25rem }
 .shopfront { display: grid; justify-items: center; gap: 0.25rem; text-align: center }
 .shopfront strong { font-size: 2.25rem }
+
+.refusal {
+  display: grid;
+  justify-items: center;
+  gap: 1rem;
+  max-width: 30rem;
+  margin: 12vh auto;
+  text-align: center;
+  --scoop-size: 5rem;
+}
 
 .sign-in { width: 100%; max-width: 24rem; margin-inline: auto }
 .sign-in button { width: 100% }

@@ -1,7 +1,9 @@
 // The page. Each screen is a view with an address. To add one, write it in a file of its own and
 // import that file here.
 import calls { CallError }
+import router
 import site
+import ./flavor_parts { Scoop }
 import ./layout { Doorway, Layout }
 import ./account_screen
 import ./days_screen
@@ -23,21 +25,10 @@ view ErrorPage(error: CallError) at else in Layout {
   if error.kind is :signed_out and not Server.session_ended {
     <Doorway><SignInForm/></Doorway>
   } else {
-    <Doorway><Refusal error={error}/></Doorway>
-  }
-}
-
-view Refusal(error: CallError) {
-  // This takes a newcomer to their screen as soon as they're let in.
-  task live { await Server.follow_changes() }
-
-  <div class="card stack">
-    <h1 class="refusal">{error.message}</h1>
-    <div class="row">
-      <a href="/">"Go to the production days"</a>
-      if error.kind is :forbidden {
-        <button class="end" on.click={Server.sign_out("/")}>"Sign out"</button>
-      }
+    <div class="refusal">
+      <Scoop tint={:cream}/>
+      <h1>{error.message}</h1>
+      if not router.segments().is_empty() { <a href="/">"Go to the production days"</a> }
     </div>
-  </div>
+  }
 }

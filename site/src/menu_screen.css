@@ -1,4 +1,5 @@
 .cards { --card-width: 16rem }
+.alert { max-width: none }
 .own-order { --scoop-size: 1.75rem }
 
 @media (width < 56rem) {

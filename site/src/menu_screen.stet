@@ -20,7 +20,7 @@ view MenuScreen(date: Date) at "/days/{date}" in Shell {
     <hgroup>
       <h1>{day_name(date)}</h1>
       <p class="row">
-        "Churning {hours_of(@menu.day.setup)}" <StageBadge stage={@menu.day.stage}/>
+        {hours_of(@menu.day.setup)} <StageBadge stage={@menu.day.stage}/>
       </p>
     </hgroup>
   </header>
