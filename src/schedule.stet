@@ -26,6 +26,11 @@ pub fn steps(lots: [Lot], tubs_per_batch: Size) -> List<Step> {
   }
 
   claim every id: Text { tubs_churned(result, id) == tubs_of(lots, id) }
+  claim carries_own_traces(result, lots)
+
+  // The batches are full, but for each lot's last, so there are as few as the tubs allow.
+  claim batches_in(result) == lots.flat_map(lot => filled_batches(lot, tubs_per_batch))
+  claim result.count(step => step is :batch(_)) == fewest_batches(lots, tubs_per_batch)
 
   with_washes(batches(lots, tubs_per_batch))
 }
@@ -35,11 +40,17 @@ fn batches(lots: [Lot], tubs_per_batch: Size) -> List<Lot> {
   require tubs_per_batch > 0
   claim every batch in result { 1 <= batch.tubs <= tubs_per_batch }
   claim every id: Text { tubs_of(result, id) == tubs_of(lots, id) }
+  claim every batch in result { is_from(batch, lots) }
+  claim result == lots.flat_map(lot => filled_batches(lot, tubs_per_batch))
+  claim result.size == fewest_batches(lots, tubs_per_batch)
 
   var made = List<Lot>()
   for i, lot in lots {
     invariant every id: Text { tubs_of(made, id) == tubs_of(lots[..i], id) }
+    invariant made == lots[..i].flat_map(it => filled_batches(it, tubs_per_batch))
+    invariant made.size == fewest_batches(lots[..i], tubs_per_batch)
 
+    spec earlier = made
     var left = lot.tubs
     while left > 0 {
       invariant every id: Text {
@@ -47,7 +58,11 @@ fn batches(lots: [Lot], tubs_per_batch: Size) -> List<Lot> {
           == tubs_of(lots[..i], id) + (if id == lot.flavor_id { lot.tubs - left } else { 0 })
       }
 
+      invariant made + filled_batches(Lot { ..lot, tubs: left }, tubs_per_batch)
+        == earlier + filled_batches(lot, tubs_per_batch)
+
       tubs = min(left, tubs_per_batch)
+      proof first_batch(Lot { ..lot, tubs: left }, tubs, tubs_per_batch)
       made.push(Lot { ..lot, tubs })
       left -= tubs
     }
@@ -63,6 +78,8 @@ fn with_washes(line: [Lot]) -> List<Step> {
   }
 
   claim every id: Text { tubs_churned(result, id) == tubs_of(line, id) }
+  claim batches_in(result) == line
+  claim result.count(step => step is :batch(_)) == line.size
 
   var made = List<Step>()
   for i, batch in line {
@@ -99,6 +116,38 @@ spec fn has_no_idle_wash(sheet: [Step]) -> Bool {
   }
 }
 
+// The washes go by the batches' traces, so they're only right if these are.
+spec fn carries_own_traces(sheet: [Step], lots: [Lot]) -> Bool {
+  every step in sheet {
+    if step is :batch(batch) { is_from(batch, lots) }
+  }
+}
+
+spec fn is_from(batch: Lot, lots: [Lot]) -> Bool {
+  any lot in lots {
+    lot.flavor_id == batch.flavor_id and lot.traces == batch.traces
+  }
+}
+
+spec fn batches_in(sheet: [Step]) -> [Lot] {
+  sheet.flat_map(step => if step is :batch(batch) { [batch] } else { [] })
+}
+
+spec fn filled_batches(lot: Lot, tubs_per_batch: Size) -> [Lot] {
+  require tubs_per_batch > 0
+  claim result.size == Int(lot.tubs).ceil_div(tubs_per_batch)
+
+  full = range_list(0, lot.tubs / tubs_per_batch).map(_ => Lot { ..lot, tubs: tubs_per_batch })
+  left_over = lot.tubs % tubs_per_batch
+  if left_over == 0 { full } else { full + [Lot { ..lot, tubs: left_over }] }
+}
+
+spec fn fewest_batches(lots: [Lot], tubs_per_batch: Size) -> Int {
+  require tubs_per_batch > 0
+
+  lots.sum(lot => Int(lot.tubs).ceil_div(tubs_per_batch))
+}
+
 spec fn tubs_of(lots: [Lot], id: Str) -> Int {
   lots.sum(lot => if lot.flavor_id == id { Int(lot.tubs) } else { 0 })
 }
@@ -116,4 +165,11 @@ pub proof fn no_trace_strays(sheet: [Step], from: Int, to: Int, trace: Trace) {
   claim sheet[to] is :batch(later) and later.traces.has(trace)
 
   if from < to { no_trace_strays(sheet, from, to - 1, trace) }
+}
+
+// A lot's batches are its first one, and then the batches of what that leaves.
+proof fn first_batch(lot: Lot, tubs: Size, tubs_per_batch: Size) {
+  require 0 < tubs and tubs == min(lot.tubs, tubs_per_batch)
+  claim filled_batches(lot, tubs_per_batch)
+    == [Lot { ..lot, tubs }] + filled_batches(Lot { ..lot, tubs: lot.tubs - tubs }, tubs_per_batch)
 }
