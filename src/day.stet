@@ -35,7 +35,15 @@ pub fn Day.has_made(self, flavor_id: Str) -> Bool {
   @steps().find_last_where(step => step.churns(flavor_id)) is some(last) and last < @steps_done
 }
 
-pub fn Day.steps(self) -> List<Step> { schedule.steps(@lots, @setup.tubs_per_batch) }
+pub fn Day.steps(self) -> List<Step> {
+  claim schedule.is_never_tainted(result) and schedule.has_no_idle_wash(result)
+  claim schedule.carries_own_traces(result, @lots)
+  claim schedule.batches_in(result)
+    == @lots.flat_map(lot => schedule.filled_batches(lot, @setup.tubs_per_batch))
+  claim if schedule.has_fewer_traces_first(@lots) { schedule.runs_fewer_traces_first(result) }
+
+  schedule.steps(@lots, @setup.tubs_per_batch)
+}
 
 pub fn Day.minutes_for(self, step: Step) -> Int {
   if step is :wash { @setup.wash_minutes } else { @setup.batch_minutes }
@@ -58,6 +66,8 @@ pub fn Day.tubs_of(self, flavor_id: Str) -> Size {
 
 // The day as it would be with `lot` in place of what it has of that flavor. That may not fit.
 pub fn Day.with_lot(self, lot: Lot) -> Day {
+  claim schedule.has_fewer_traces_first(result.lots)
+
   var lots = @lots.filter(other => other.flavor_id != lot.flavor_id)
   if lot.tubs > 0 { lots.push(lot) }
   Day { ..self, lots: line_up.arrange(lots) }

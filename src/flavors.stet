@@ -65,6 +65,7 @@ spec fn only_replanned(before: State, after: State) -> Bool {
         and after.days.row(date) is some(now)
         and was.steps_done == 0
         and now.steps_done == 0
+        and schedule.has_fewer_traces_first(now.lots)
         and now.fits())
   }
 }

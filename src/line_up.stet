@@ -9,7 +9,7 @@ import ./schedule { Lot, taints }
 
 pub fn arrange(lots: [Lot]) -> List<Lot> {
   claim is_permutation(result, lots)
-  claim every i in 1..result.size { result[i - 1].traces.size <= result[i].traces.size }
+  claim schedule.has_fewer_traces_first(result)
 
   route = best_route(kinds_in(lots))
   lots.sorted_by(lot => (lot.traces.size, route.place_of(lot.traces), lot.flavor_id[..]))

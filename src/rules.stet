@@ -24,6 +24,14 @@ pub State is saved_state.Stored {
 
     tx.guard_rule("only a maker can plan a day", is_maker or only_lots_change)
 
+    fewer_traces_first = days.all_new_values(
+      before.days,
+      planned => planned.lots,
+      lots => lots.is_sorted_by(lot => lot.traces.size),
+    )
+    kept_order = tx.keeps_rule("a day runs flavors with fewer traces first", fewer_traces_first)
+    proved require kept_order
+
     are_lined_up = days.all_new_values(
       before.days,
       planned => planned.lots,

@@ -27,6 +27,7 @@ pub fn steps(lots: [Lot], tubs_per_batch: Size) -> List<Step> {
 
   claim every id: Text { tubs_churned(result, id) == tubs_of(lots, id) }
   claim carries_own_traces(result, lots)
+  claim if has_fewer_traces_first(lots) { runs_fewer_traces_first(result) }
 
   // The batches are full, but for each lot's last, so there are as few as the tubs allow.
   claim batches_in(result) == lots.flat_map(lot => filled_batches(lot, tubs_per_batch))
@@ -43,6 +44,7 @@ fn batches(lots: [Lot], tubs_per_batch: Size) -> List<Lot> {
   claim every batch in result { is_from(batch, lots) }
   claim result == lots.flat_map(lot => filled_batches(lot, tubs_per_batch))
   claim result.size == fewest_batches(lots, tubs_per_batch)
+  claim if has_fewer_traces_first(lots) { has_fewer_traces_first(result) }
 
   var made = List<Lot>()
   for i, lot in lots {
@@ -80,6 +82,7 @@ fn with_washes(line: [Lot]) -> List<Step> {
   claim every id: Text { tubs_churned(result, id) == tubs_of(line, id) }
   claim batches_in(result) == line
   claim result.count(step => step is :batch(_)) == line.size
+  claim if has_fewer_traces_first(line) { runs_fewer_traces_first(result) }
 
   var made = List<Step>()
   for i, batch in line {
@@ -96,7 +99,7 @@ fn with_washes(line: [Lot]) -> List<Step> {
 // ## What the claims mean
 
 // If one batch comes straight after another, it contains every trace that the other left.
-spec fn is_never_tainted(sheet: [Step]) -> Bool {
+pub spec fn is_never_tainted(sheet: [Step]) -> Bool {
   every i in 1..sheet.size {
     if sheet[i - 1] is :batch(first) and sheet[i] is :batch(second) {
       every trace in first.traces { second.traces.has(trace) }
@@ -105,7 +108,7 @@ spec fn is_never_tainted(sheet: [Step]) -> Bool {
 }
 
 // Each wash is between two batches, of which the first left a trace that the second lacks.
-spec fn has_no_idle_wash(sheet: [Step]) -> Bool {
+pub spec fn has_no_idle_wash(sheet: [Step]) -> Bool {
   every i in 0..sheet.size {
     if sheet[i] is :wash {
       0 < i < sheet.size - 1
@@ -117,7 +120,7 @@ spec fn has_no_idle_wash(sheet: [Step]) -> Bool {
 }
 
 // The washes go by the batches' traces, so they're only right if these are.
-spec fn carries_own_traces(sheet: [Step], lots: [Lot]) -> Bool {
+pub spec fn carries_own_traces(sheet: [Step], lots: [Lot]) -> Bool {
   every step in sheet {
     if step is :batch(batch) { is_from(batch, lots) }
   }
@@ -129,11 +132,28 @@ spec fn is_from(batch: Lot, lots: [Lot]) -> Bool {
   }
 }
 
-spec fn batches_in(sheet: [Step]) -> [Lot] {
+pub spec fn has_fewer_traces_first(lots: [Lot]) -> Bool {
+  every j in 0..lots.size {
+    every i in 0..j { lots[i].traces.size <= lots[j].traces.size }
+  }
+}
+
+// A wash doesn't start the count over.
+pub spec fn runs_fewer_traces_first(sheet: [Step]) -> Bool {
+  every j in 0..sheet.size {
+    every i in 0..j {
+      if sheet[i] is :batch(earlier) and sheet[j] is :batch(later) {
+        earlier.traces.size <= later.traces.size
+      }
+    }
+  }
+}
+
+pub spec fn batches_in(sheet: [Step]) -> [Lot] {
   sheet.flat_map(step => if step is :batch(batch) { [batch] } else { [] })
 }
 
-spec fn filled_batches(lot: Lot, tubs_per_batch: Size) -> [Lot] {
+pub spec fn filled_batches(lot: Lot, tubs_per_batch: Size) -> [Lot] {
   require tubs_per_batch > 0
   claim result.size == Int(lot.tubs).ceil_div(tubs_per_batch)
 
@@ -142,7 +162,7 @@ spec fn filled_batches(lot: Lot, tubs_per_batch: Size) -> [Lot] {
   if left_over == 0 { full } else { full + [Lot { ..lot, tubs: left_over }] }
 }
 
-spec fn fewest_batches(lots: [Lot], tubs_per_batch: Size) -> Int {
+pub spec fn fewest_batches(lots: [Lot], tubs_per_batch: Size) -> Int {
   require tubs_per_batch > 0
 
   lots.sum(lot => Int(lot.tubs).ceil_div(tubs_per_batch))

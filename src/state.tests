@@ -62,6 +62,14 @@ test "only a maker can plan a day" {
   expect broken_by("bo", current => edit_day(edit current, it => { it.starts += 1h })) is not none
 }
 
+test "a day runs flavors with fewer traces first" {
+  broken = broken_by("cy", current => {
+    edit_day(edit current, planned => planned.lots.push(lot("plain", "")))
+  })
+
+  expect broken == "a day runs flavors with fewer traces first"
+}
+
 test "a day's flavors are lined up by their traces" {
   broken = broken_by("cy", current => {
     force_order(edit current, "cy", "coffee", 4)
