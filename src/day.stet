@@ -40,6 +40,8 @@ pub fn Day.steps(self) -> List<Step> {
   claim schedule.carries_own_traces(result, @lots)
   claim schedule.batches_in(result)
     == @lots.flat_map(lot => schedule.filled_batches(lot, @setup.tubs_per_batch))
+  claim result.count(step => step is :batch(_))
+    == schedule.fewest_batches(@lots, @setup.tubs_per_batch)
   claim if schedule.has_fewer_traces_first(@lots) { schedule.runs_fewer_traces_first(result) }
 
   schedule.steps(@lots, @setup.tubs_per_batch)
@@ -49,7 +51,13 @@ pub fn Day.minutes_for(self, step: Step) -> Int {
   if step is :wash { @setup.wash_minutes } else { @setup.batch_minutes }
 }
 
-pub fn Day.minutes_used(self) -> Int { @steps().sum(step => @minutes_for(step)) }
+pub fn Day.minutes_used(self) -> Int {
+  claim result
+    == @steps().count(step => step is :batch(_)) * @setup.batch_minutes
+      + @steps().count(step => step is :wash) * @setup.wash_minutes
+
+  @steps().sum(step => @minutes_for(step))
+}
 
 pub fn Day.fits(self) -> Bool {
   claim result

@@ -3,6 +3,7 @@ import calls { Seen }
 import time { Date }
 import server/backend { Now, Staff }
 import ../share/recipe { Tint, Trace }
+import ../share/setup { Setup }
 import ./day { Day }
 import ./days { DaySummary }
 import ./schedule { Lot, Step }
@@ -23,6 +24,25 @@ pub data RunSheet {
 }
 
 export query sheet(_: Staff, db: State, now: Now, date: Date) -> RunSheet {
+  claim if succeeds {
+    db.days.row(date) is some(saved)
+      and shows_steps(result.lines, db, saved.setup, saved.steps())
+      and result.steps_done == saved.steps_done
+      and result.day.date == date
+      and result.day.setup == saved.setup
+  }
+
+  claim if succeeds { is_safe_to_follow(result.lines) }
+  claim if succeeds
+      and db.days.row(date) is some(saved)
+      and saved.lots.is_sorted_by(lot => lot.traces.size) {
+    lists_fewer_traces_first(result.lines)
+  }
+
+  claim if succeeds {
+    ends_after(result.lines) + result.day.minutes_free == result.day.setup.minutes
+  }
+
   planned = db.day(date)
   RunSheet {
     day: days.summary(date, planned, now),
@@ -86,6 +106,9 @@ export mutation set_done(
 }
 
 fn lines_of(db: State, planned: Day) -> List<SheetLine> {
+  claim if succeeds { shows_steps(result, db, planned.setup, planned.steps()) }
+  claim if succeeds { ends_after(result) == planned.minutes_used() }
+
   steps = planned.steps()
   var lines = List<SheetLine>(), starts_after = 0
   for position, step in steps {
@@ -117,4 +140,58 @@ fn batch_at(db: State, steps: [Step], position: Int, lot: Lot) -> Batch {
 fn traces_to_clear(before: Step, after: Step) -> List<Trace> {
   (:batch(first), :batch(second)) = (before, after) else panic("a wash is between two batches")
   first.traces.filter(trace => not second.traces.has(trace))
+}
+
+// ## What the claims mean
+
+// There's a line for each step, in the same order, and each starts as the one before it ends.
+spec fn shows_steps(lines: [SheetLine], db: State, setup: Setup, steps: [Step]) -> Bool {
+  lines.size == steps.size and every i in 0..lines.size {
+    lines[i].position == i
+      and shows_step(lines[i].work, db, steps, i)
+      and lines[i].minutes
+        == (if steps[i] is :wash { setup.wash_minutes } else { setup.batch_minutes })
+      and lines[i].starts_after
+        == (if i == 0 { 0 } else { lines[i - 1].starts_after + lines[i - 1].minutes })
+  }
+}
+
+spec fn shows_step(work: Work, db: State, steps: [Step], position: Int) -> Bool {
+  match steps.get(position) {
+    some(:batch(lot)) => work is :churn(batch)
+      and db.flavors.row(lot.flavor_id) is some(flavor)
+      and batch.name == flavor.recipe.name
+      and batch.traces == lot.traces
+      and batch.tubs == lot.tubs
+    some(:wash) => work is :wash(clears)
+      and steps.get(position - 1) is some(:batch(first))
+      and steps.get(position + 1) is some(:batch(second))
+      and every trace: Trace {
+        clears.has(trace) == (first.traces.has(trace) and not second.traces.has(trace))
+      }
+    none => false
+  }
+}
+
+// A maker who does just what the lines say never churns a flavor in a trace that it doesn't list.
+spec fn is_safe_to_follow(lines: [SheetLine]) -> Bool {
+  every i in 1..lines.size {
+    if lines[i - 1].work is :churn(first) and lines[i].work is :churn(second) {
+      every trace in first.traces { second.traces.has(trace) }
+    }
+  }
+}
+
+spec fn lists_fewer_traces_first(lines: [SheetLine]) -> Bool {
+  every j in 0..lines.size {
+    every i in 0..j {
+      if lines[i].work is :churn(earlier) and lines[j].work is :churn(later) {
+        earlier.traces.size <= later.traces.size
+      }
+    }
+  }
+}
+
+spec fn ends_after(lines: [SheetLine]) -> Int {
+  if lines.last() is some(last) { last.starts_after + last.minutes } else { 0 }
 }
