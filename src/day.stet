@@ -22,7 +22,14 @@ pub fn Day.takes_orders(self, now: Moment) -> Bool {
   not @is_closed and now < @starts
 }
 
-pub fn Day.is_finished(self) -> Bool { @steps_done > 0 and @steps_done >= @steps().size }
+pub fn Day.is_finished(self) -> Bool {
+  // A finished day keeps its old traces, so it mustn't have a step left to run.
+  claim if result {
+    @steps_done > 0 and every i in 0..@steps().size { i < @steps_done }
+  }
+
+  @steps_done > 0 and @steps_done >= @steps().size
+}
 
 pub fn Day.stage(self, now: Moment) -> Stage {
   if @takes_orders(now) { return :taking_orders }
@@ -32,6 +39,12 @@ pub fn Day.stage(self, now: Moment) -> Stage {
 
 // Whether all the batches of a flavor are done. Until then, nobody's tubs of it are sure to be.
 pub fn Day.has_made(self, flavor_id: Str) -> Bool {
+  claim result
+    == ((any i in 0..@steps().size { @steps()[i] is :batch(lot) and lot.flavor_id == flavor_id })
+      and every i in 0..@steps().size {
+        if @steps()[i] is :batch(lot) and lot.flavor_id == flavor_id { i < @steps_done }
+      })
+
   @steps().find_last_where(step => step.churns(flavor_id)) is some(last) and last < @steps_done
 }
 

@@ -82,6 +82,18 @@ export mutation set_done(
   seen: Seen<Work>,
   is_done: Bool,
 ) {
+  // A tick is for the step that the maker saw, and it changes no other step's.
+  claim if succeeds {
+    (old db).days.row(date) is some(was)
+      and db.days.row(date) is some(saved)
+      and not was.takes_orders(now)
+      and shows_step(seen.value, old db, was.steps(), position)
+      and (position < saved.steps_done) == is_done
+      and every other: Int {
+        other == position or (other < saved.steps_done) == (other < was.steps_done)
+      }
+  }
+
   planned = db.day(date)
   if planned.takes_orders(now) {
     fail calls.invalid("Close orders before you start churning.")
