@@ -27,7 +27,8 @@
 - Nobody's accepted tubs are pushed out by someone else's order.
 - Only a restaurant can order in its own name, and only while the day takes orders.
 - Until then it can always order fewer, or cancel.
-- If a maker cancels a restaurant's tubs, the restaurant is shown that, with the reason.
+- If a maker cancels a restaurant's tubs, the restaurant is shown that, with the reason. That stays
+  however the order changes later, and nobody can reword it.
 
 ### Who may see and do what
 - A **visitor** can only join, sign in or reset a password.

@@ -31,6 +31,13 @@ pub fn order_of(db: State, user: User, date: Date, restaurant_id: Str) -> Order 
   readable(user, stored) else Order {}
 }
 
+// An order that's to be saved again. If one that can't be read were taken as empty, saving it would
+// wipe out its tubs and its cancellations.
+pub fn order_to_change(db: State, user: User, date: Date, restaurant_id: Str) -> Order {
+  stored = db.orders.get((date, restaurant_id)) else return Order {}
+  readable(user, stored) else panic("only its restaurant or a maker changes an order")
+}
+
 pub data PlacedOrder { date: Date, restaurant_id: Text, order: Order }
 
 // A maker gets everyone's, and a restaurant gets its own.

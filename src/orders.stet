@@ -7,7 +7,7 @@ import ../share/recipe { Recipe }
 import ./access
 import ./day { Day }
 import ./days { DaySummary }
-import ./order
+import ./order { Cancellation }
 import ./schedule { Lot }
 import ./state { Flavor, State }
 
@@ -27,6 +27,11 @@ pub data CanceledTubs { flavor: Text, tubs: Int, reason: Text }
 pub data Menu { day: DaySummary, items: List<MenuItem>, canceled: List<CanceledTubs> }
 
 export query menu(user: User, db: State, now: Now, date: Date) -> Menu {
+  claim if succeeds and db.orders.row((date, user.id)) is some(stored) and stored.owner == user.id {
+    stored.read(private_rows.read_as(user.id)) is some(saved)
+      and shows_cancellations(result.canceled, db, saved.canceled)
+  }
+
   access.check_let_in(user)
   (planned, mine) = (db.day(date), access.order_of(db, user, date, user.id))
   shown = db.flavors_by_name().filter(((id, flavor)) => flavor.is_on_menu or mine.tubs_of(id) > 0)
@@ -63,7 +68,7 @@ export mutation set_tubs(
     fail calls.invalid("Orders for that day have closed, so yours is as it was.")
   }
 
-  var mine = access.order_of(db, user, date, user.id)
+  var mine = access.order_to_change(db, user, date, tx.user_id)
   wanted = change.over(mine.tubs_of(flavor_id))
   more = wanted - mine.tubs_of(flavor_id)
   if more > 0 { check_room(planned, flavor_id, flavor, more) }
@@ -92,5 +97,15 @@ fn check_room(planned: Day, flavor_id: Str, flavor: Flavor, more: Int) {
     fail calls.invalid(
       "The day only has time for {room.with_noun("more tub", "more tubs")} of {name}."
     )
+  }
+}
+
+// Each one is listed, with its flavor's name, its tubs and the maker's reason.
+spec fn shows_cancellations(shown: [CanceledTubs], db: State, saved: [Cancellation]) -> Bool {
+  shown.size == saved.size and every i in 0..saved.size {
+    db.flavors.row(saved[i].flavor_id) is some(flavor)
+      and shown[i].flavor == flavor.recipe.name
+      and shown[i].tubs == saved[i].tubs
+      and shown[i].reason == saved[i].reason
   }
 }

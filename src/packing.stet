@@ -58,7 +58,7 @@ export mutation cancel(staff: Staff, edit db: State, seen: Seen<OrderedTubs>, re
   OrderedTubs { date, restaurant_id, flavor_id, .. } = seen.value
   planned = db.day(date)
   days.check_not_begun(planned)
-  var theirs = access.order_of(db, User.of_staff(staff), date, restaurant_id)
+  var theirs = access.order_to_change(db, User.of_staff(staff), date, restaurant_id)
   tubs = theirs.tubs_of(flavor_id)
   if tubs == 0 { fail calls.invalid("Those tubs have already been canceled.") }
   seen.check_unchanged(OrderedTubs { ..seen.value, tubs })

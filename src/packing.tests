@@ -1,6 +1,6 @@
 import test_tabs { css }
-import server/scenarios { becomes_true }
-import ./creamery { Creamery, busy_creamery, mint }
+import server/scenarios { becomes_true, kill, start }
+import ./creamery { Creamery, busy_creamery, mint, open_creamery, vanilla }
 import ./days { tuesday }
 import ./main { play }
 import ./run_page { tuesdays_run }
@@ -61,5 +61,26 @@ test "tubs can't be canceled from a sheet that's being ticked" {
     shop.churn(1)
     expect shop.maker.send(Server.packing.cancel(bistros_mint(shop), "No mint.")) fails e
       and e.message.contains("Churning has begun")
+  })
+}
+
+test "a cancellation is still shown after the restaurant has changed and emptied its order" {
+  play(() => {
+    shop = open_creamery(60)
+    shop.order(shop.bistro, 1, vanilla)
+    shop.order(shop.bistro, 2, mint)
+    shop.maker.send(Server.packing.cancel(bistros_mint(shop), "No mint."))
+    shop.order(shop.bistro, 3, mint)
+    shop.maker.send(Server.packing.cancel(bistros_mint(shop), "Still none."))
+    shop.order(shop.bistro, 0, vanilla, had: 1)
+    expect shop.maker.send(Server.days.delete(tuesday)) fails e
+      and e.message.contains("can't be deleted")
+
+    kill()
+    start([])
+    expect shop.bistro.open_tab("/days/2027-03-02").texts(css(".alert")) == [
+      "The creamery canceled 2 tubs of Mint: No mint.",
+      "The creamery canceled 3 tubs of Mint: Still none.",
+    ]
   })
 }

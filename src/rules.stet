@@ -18,6 +18,10 @@ pub State is saved_state.Stored {
     same_flavors = flavors.all_changes(before.flavors, (_, _, _) => false)
     tx.guard_rule("only a maker can change a flavor", is_maker or same_flavors)
 
+    flavors_stay = flavors.all_changes(before.flavors, (_, _, flavor) => flavor is not none)
+    kept_flavors = tx.keeps_rule("a flavor is never deleted", flavors_stay)
+    proved require kept_flavors
+
     only_lots_change = days.all_changes(before.days, (_, old_day, new_day) => {
       old_day is some(was) and new_day is some(now) and now == Day { ..was, lots: now.lots }
     })
@@ -69,6 +73,22 @@ pub State is saved_state.Stored {
     )
     proved require kept_own_orders
 
+    cancellations_stay = orders.all_changes(before.orders, (_, old_order, new_order) => {
+      cancellations_in(new_order).starts_with(cancellations_in(old_order))
+    })
+
+    kept_cancellations =
+      tx.keeps_rule("a cancellation is never removed or reworded", cancellations_stay)
+    proved require kept_cancellations
+
+    no_new_cancellations = orders.all_changes(before.orders, (_, old_order, new_order) => {
+      cancellations_in(new_order).size <= cancellations_in(old_order).size
+    })
+
+    kept_cancelers =
+      tx.keeps_rule("only a maker can record a cancellation", is_maker or no_new_cancellations)
+    proved require kept_cancelers
+
     only_cancels = orders.all_changes(before.orders, (_, old_order, new_order) => {
       old_order is some(was) and new_order is some(now) and opened(now).only_cancels(opened(was))
     })
@@ -86,6 +106,18 @@ pub State is saved_state.Stored {
     tubs_add_up = days.all_changes(before.days, (date, _, _) => after.plans_what_is_ordered(date))
       and orders.all_changes(before.orders, ((date, _), _, _) => after.plans_what_is_ordered(date))
     checks.guard_rule("a day makes just the tubs that were accepted", tubs_add_up)
+
+    // A cancellation is shown on its day's menu, so it would be lost with the day.
+    days_exist = orders.all_changes(
+      before.orders,
+      ((date, _), _, stored) => stored is none or days.has(date),
+    )
+      and days.all_changes(
+        before.days,
+        (date, _, planned) => planned is not none or orders.count_under(date) == 0,
+      )
+    kept_days = checks.keeps_rule("an order's day exists", days_exist)
+    proved require kept_days
 
     owners_match = orders.all_changes(
       before.orders,
@@ -123,4 +155,8 @@ fn State.plans_what_is_ordered(self, date: Date) -> Bool {
 
 fn opened(stored: Private<Order>) -> Order {
   stored.read(private_rows.read_as(stored.owner)) else panic("its owner can read it")
+}
+
+fn cancellations_in(row: Private<Order>?) -> List<Cancellation> {
+  if row is some(stored) { opened(stored).canceled } else { [] }
 }

@@ -13,7 +13,7 @@ import server/store
 import ../share/recipe { Recipe }
 import ./day { Day }
 import ./line_up
-import ./order { Order }
+import ./order { Cancellation, Order }
 import ./roles { Role }
 
 // A form shows the message that follows each `where`.

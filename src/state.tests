@@ -29,14 +29,27 @@ fn set_ticks(edit current: State, steps_done: Size) {
   edit_day(edit current, planned => { planned = Day { ..planned, is_closed: true, steps_done } })
 }
 
+fn edit_bos_order(edit current: State, change: fn(edit Order)) {
+  var placed = opened(current.orders.get((tuesday, "bo")) else panic("Bo has ordered"))
+  change(edit placed)
+  current.orders.put((tuesday, "bo"), Private("bo", placed))
+}
+
+fn cancel_bos_mint(edit current: State) {
+  edit_bos_order(edit current, placed => placed.cancel("mint", "No mint."))
+  edit_day(edit current, planned => planned.lots.clear())
+}
+
 // Returns the name of the rule that this edit breaks. Ann is a maker, and the rest are restaurants.
 fn broken_by(
   user_id: Str,
   at: Moment = Moment.epoch(),
   ticks: Size = 0,
+  is_canceled: Bool = false,
   make_edit: fn(edit State),
 ) -> Text? {
   var before = sample_state()
+  if is_canceled { cancel_bos_mint(edit before) }
   if ticks > 0 { set_ticks(edit before, ticks) }
   role = if user_id == "ann" { Role.maker } else { Role.restaurant }
   var after = copy before, tx = saved_state.fake_tx(user_id, at, role.rank())
@@ -130,4 +143,29 @@ test "a maker can only cancel tubs, and has to say why" {
 test "an order is private to the restaurant that it's for" {
   misfiled = Private("bo", Order {})
   expect broken_by("cy", current => current.orders.put((tuesday, "cy"), misfiled)) is not none
+}
+
+test "a cancellation is never removed or reworded" {
+  rule = "a cancellation is never removed or reworded"
+  expect broken_by("bo", is_canceled: true, current => force_order(edit current, "bo", "coffee", 1))
+    == rule
+  expect broken_by("bo", is_canceled: true, current => current.orders.remove((tuesday, "bo")))
+    == rule
+  reworded = broken_by(each("ann", "bo"), is_canceled: true, current => {
+    edit_bos_order(edit current, placed => { placed.canceled[0].reason = "Bo asked us to." })
+  })
+
+  expect reworded == rule
+}
+
+test "only a maker can record a cancellation" {
+  expect broken_by("ann", cancel_bos_mint) is none
+  expect broken_by("bo", cancel_bos_mint) == "only a maker can record a cancellation"
+}
+
+test "a cancellation's day and flavor stay, so that it can be shown" {
+  expect broken_by("ann", is_canceled: true, current => current.days.remove(tuesday))
+    == "an order's day exists"
+  expect broken_by("ann", is_canceled: true, current => current.flavors.remove("mint"))
+    == "a flavor is never deleted"
 }
