@@ -20,6 +20,11 @@ pub fn Order.set_tubs(edit self, flavor_id: Str, tubs: Tubs) {
 }
 
 pub fn Order.cancel(edit self, flavor_id: Str, reason: Reason) {
+  claim @only_cancels(old self)
+  claim @tubs_of(flavor_id) == 0
+  claim @canceled
+    == old @canceled + [Cancellation { flavor_id, tubs: old @tubs_of(flavor_id), reason }]
+
   @canceled.push(Cancellation { flavor_id, tubs: @tubs_of(flavor_id), reason })
   @set_tubs(flavor_id, 0)
 }

@@ -13,10 +13,13 @@ pub State is saved_state.Stored {
     is_maker = tx.role >= Role.maker.rank()
 
     only_own_name = names.all_changes(before.names, (member_id, _, _) => member_id == tx.user_id)
-    tx.guard_rule("only a maker can set someone else's name", is_maker or only_own_name)
+    kept_names =
+      tx.keeps_rule("only a maker can set someone else's name", is_maker or only_own_name)
+    proved require kept_names
 
     same_flavors = flavors.all_changes(before.flavors, (_, _, _) => false)
-    tx.guard_rule("only a maker can change a flavor", is_maker or same_flavors)
+    kept_recipes = tx.keeps_rule("only a maker can change a flavor", is_maker or same_flavors)
+    proved require kept_recipes
 
     flavors_stay = flavors.all_changes(before.flavors, (_, _, flavor) => flavor is not none)
     kept_flavors = tx.keeps_rule("a flavor is never deleted", flavors_stay)
@@ -26,7 +29,8 @@ pub State is saved_state.Stored {
       old_day is some(was) and new_day is some(now) and now == Day { ..was, lots: now.lots }
     })
 
-    tx.guard_rule("only a maker can plan a day", is_maker or only_lots_change)
+    kept_plans = tx.keeps_rule("only a maker can plan a day", is_maker or only_lots_change)
+    proved require kept_plans
 
     fewer_traces_first = days.all_new_values(
       before.days,
@@ -93,7 +97,11 @@ pub State is saved_state.Stored {
       old_order is some(was) and new_order is some(now) and opened(now).only_cancels(opened(was))
     })
 
-    tx.guard_rule("a maker can only cancel tubs, and has to say why", not is_maker or only_cancels)
+    kept_reasons = tx.keeps_rule(
+      "a maker can only cancel tubs, and has to say why",
+      not is_maker or only_cancels,
+    )
+    proved require kept_reasons
   }
 
   fn invariants(before: State, after: State, edit checks: saved_state.Checks) {
@@ -123,7 +131,9 @@ pub State is saved_state.Stored {
       before.orders,
       ((_, restaurant_id), _, stored) => stored is none or stored?.owner == restaurant_id,
     )
-    checks.guard_rule("an order is private to the restaurant that it's for", owners_match)
+    kept_owners =
+      checks.keeps_rule("an order is private to the restaurant that it's for", owners_match)
+    proved require kept_owners
 
     traces_are_current = days.all_new_values(
       before.days,
