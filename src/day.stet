@@ -28,7 +28,14 @@ pub fn Day.is_finished(self) -> Bool {
     @steps_done > 0 and every i in 0..@steps().size { i < @steps_done }
   }
 
+  claim result == @is_all_ticked()
+
   @steps_done > 0 and @steps_done >= @steps().size
+}
+
+// This is for the store's proofs, which can't call code that builds a list.
+pub spec fn Day.is_all_ticked(self) -> Bool {
+  @steps_done > 0 and @steps_done >= schedule.step_count(@lots, @setup.tubs_per_batch)
 }
 
 pub fn Day.stage(self, now: Moment) -> Stage {
@@ -55,6 +62,7 @@ pub fn Day.steps(self) -> List<Step> {
     == @lots.flat_map(lot => schedule.filled_batches(lot, @setup.tubs_per_batch))
   claim result.count(step => step is :batch(_))
     == schedule.fewest_batches(@lots, @setup.tubs_per_batch)
+  claim result.size == schedule.step_count(@lots, @setup.tubs_per_batch)
   claim if schedule.has_fewer_traces_first(@lots) { schedule.runs_fewer_traces_first(result) }
 
   schedule.steps(@lots, @setup.tubs_per_batch)
@@ -88,6 +96,9 @@ pub fn Day.tubs_of(self, flavor_id: Str) -> Size {
 // The day as it would be with `lot` in place of what it has of that flavor. That may not fit.
 pub fn Day.with_lot(self, lot: Lot) -> Day {
   claim schedule.has_fewer_traces_first(result.lots)
+  claim every kept in result.lots {
+    if kept.flavor_id == lot.flavor_id { kept == lot and kept.tubs > 0 } else { @lots.has(kept) }
+  }
 
   var lots = @lots.filter(other => other.flavor_id != lot.flavor_id)
   if lot.tubs > 0 { lots.push(lot) }

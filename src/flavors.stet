@@ -4,6 +4,7 @@ import time { Date }
 import unicode
 import server/backend { Staff, Tx }
 import ../share/recipe { FlavorName, Recipe, Trace, Traces }
+import ./day { Day }
 import ./schedule { Lot }
 import ./state { Flavor, State }
 
@@ -36,9 +37,22 @@ export mutation update(_: Staff, edit db: State, id: Text, change: Edit<Recipe>)
 // New traces can move a flavor and add washes. If any day can't take that, nothing is saved.
 fn replan_days(edit db: State, flavor_id: Str, traces: Traces) {
   claim only_replanned(old db, db)
+  claim if succeeds {
+    every date: Date {
+      has_new_traces((old db).days.row(date), db.days.row(date), flavor_id, traces)
+    }
+  }
 
-  for date in db.days.all().keys() {
+  dates = db.days.all().keys()
+  for done, date in dates {
     invariant only_replanned(old db, db)
+    invariant every i in 0..done {
+      has_new_traces((old db).days.row(dates[i]), db.days.row(dates[i]), flavor_id, traces)
+    }
+
+    invariant every i in done..dates.size {
+      identical(db.days.row(dates[i]), (old db).days.row(dates[i]))
+    }
 
     planned = db.day(date)
     tubs = planned.tubs_of(flavor_id)
@@ -67,6 +81,15 @@ spec fn only_replanned(before: State, after: State) -> Bool {
         and now.steps_done == 0
         and schedule.has_fewer_traces_first(now.lots)
         and now.fits())
+  }
+}
+
+// Unless the day is finished, the flavor's lot has the new traces, and the rest are as they were.
+spec fn has_new_traces(before: Day?, after: Day?, flavor_id: Str, traces: Traces) -> Bool {
+  (some(was), some(now)) = (before, after) else return true
+  now.is_all_ticked() or (any lot in was.lots { lot.tubs == 0 }) or every lot in now.lots {
+    lot.tubs > 0
+      and if lot.flavor_id == flavor_id { lot.traces == traces } else { was.lots.has(lot) }
   }
 }
 

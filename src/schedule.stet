@@ -32,7 +32,9 @@ pub fn steps(lots: [Lot], tubs_per_batch: Size) -> List<Step> {
   // The batches are full, but for each lot's last, so there are as few as the tubs allow.
   claim batches_in(result) == lots.flat_map(lot => filled_batches(lot, tubs_per_batch))
   claim result.count(step => step is :batch(_)) == fewest_batches(lots, tubs_per_batch)
+  claim result.size == step_count(lots, tubs_per_batch)
 
+  proof { unfold step_count(lots, tubs_per_batch) }
   with_washes(batches(lots, tubs_per_batch))
 }
 
@@ -82,12 +84,14 @@ fn with_washes(line: [Lot]) -> List<Step> {
   claim every id: Text { tubs_churned(result, id) == tubs_of(line, id) }
   claim batches_in(result) == line
   claim result.count(step => step is :batch(_)) == line.size
+  claim result.size == line.size + washes_in(line)
   claim if has_fewer_traces_first(line) { runs_fewer_traces_first(result) }
 
   var made = List<Step>()
   for i, batch in line {
     invariant is_never_tainted(made) and has_no_idle_wash(made)
     invariant if i == 0 { made.is_empty() } else { made.last() == some(Step.batch(line[i - 1])) }
+    invariant made.size == i + washes_in(line[..i])
 
     if i > 0 and taints(line[i - 1].traces, batch.traces) { made.push(:wash) }
     made.push(:batch(batch))
@@ -166,6 +170,21 @@ pub spec fn fewest_batches(lots: [Lot], tubs_per_batch: Size) -> Int {
   require tubs_per_batch > 0
 
   lots.sum(lot => Int(lot.tubs).ceil_div(tubs_per_batch))
+}
+
+// The store's proofs only need to know that this is the same for the same lots.
+pub spec fn step_count(lots: [Lot], tubs_per_batch: Size) -> Int {
+  opaque
+
+  require tubs_per_batch > 0
+
+  line = lots.flat_map(lot => filled_batches(lot, tubs_per_batch))
+  line.size + washes_in(line)
+}
+
+spec fn washes_in(line: [Lot]) -> Int {
+  [.., first, second] = line else return 0
+  washes_in(line[..line.size - 1]) + if taints(first.traces, second.traces) { 1 } else { 0 }
 }
 
 spec fn tubs_of(lots: [Lot], id: Str) -> Int {

@@ -15,6 +15,7 @@ import ./day { Day }
 import ./line_up
 import ./order { Cancellation, Order }
 import ./roles { Role }
+import ./schedule { Lot }
 
 // A form shows the message that follows each `where`.
 pub type UserName = Text
