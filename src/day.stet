@@ -93,11 +93,25 @@ pub fn Day.tubs_of(self, flavor_id: Str) -> Size {
   @lots.first_where(lot => lot.flavor_id == flavor_id)?.tubs else 0
 }
 
+// Otherwise `tubs_of` would miss some.
+pub spec fn Day.has_one_lot_per_flavor(self) -> Bool {
+  every j in 0..@lots.size {
+    every i in 0..j { @lots[i].flavor_id != @lots[j].flavor_id }
+  }
+}
+
 // The day as it would be with `lot` in place of what it has of that flavor. That may not fit.
 pub fn Day.with_lot(self, lot: Lot) -> Day {
   claim schedule.has_fewer_traces_first(result.lots)
   claim every kept in result.lots {
     if kept.flavor_id == lot.flavor_id { kept == lot and kept.tubs > 0 } else { @lots.has(kept) }
+  }
+
+  // No other flavor gains or loses a tub.
+  claim if @has_one_lot_per_flavor() {
+    result.has_one_lot_per_flavor() and every id: Text {
+      result.tubs_of(id) == if id == lot.flavor_id { lot.tubs } else { @tubs_of(id) }
+    }
   }
 
   var lots = @lots.filter(other => other.flavor_id != lot.flavor_id)

@@ -21,7 +21,10 @@ pub fn Order.set_tubs(edit self, flavor_id: Str, tubs: Tubs) {
 
 pub fn Order.cancel(edit self, flavor_id: Str, reason: Reason) {
   claim @only_cancels(old self)
-  claim @tubs_of(flavor_id) == 0
+  claim every id: Text {
+    @tubs_of(id) == if id == flavor_id { 0 } else { (old self).tubs_of(id) }
+  }
+
   claim @canceled
     == old @canceled + [Cancellation { flavor_id, tubs: old @tubs_of(flavor_id), reason }]
 

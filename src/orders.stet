@@ -62,6 +62,16 @@ export mutation set_tubs(
   flavor_id: Text,
   change: Edit<Tubs>,
 ) -> Tubs {
+  // The restaurant gets the tubs that it asked for, and keeps those of its other flavors.
+  claim if succeeds {
+    Tubs.of((old db).tubs_ordered(date, tx.user_id, flavor_id)) is some(had)
+      and result == change.over(had)
+      and every id: Text {
+        db.tubs_ordered(date, tx.user_id, id)
+          == if id == flavor_id { result } else { (old db).tubs_ordered(date, tx.user_id, id) }
+      }
+  }
+
   access.check_may_order(tx.role)
   (planned, flavor) = (db.day(date), db.flavor(flavor_id))
   if not planned.takes_orders(tx.now) {
@@ -76,12 +86,7 @@ export mutation set_tubs(
   tubs = planned.tubs_of(flavor_id) + more
   db.save_day(date, planned.with_lot(Lot { flavor_id, traces: flavor.recipe.traces, tubs }))
   mine.set_tubs(flavor_id, wanted)
-  if mine.is_empty() {
-    db.orders.remove((date, tx.user_id))
-  } else {
-    db.orders.put((date, tx.user_id), Private(tx.user_id, mine))
-  }
-
+  db.save_order(date, tx.user_id, mine)
   wanted
 }
 

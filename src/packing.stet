@@ -3,13 +3,12 @@ import calls { Seen }
 import time { Date }
 import unicode
 import server/backend { Staff, User }
-import server/private_rows { Private }
 import ../share/recipe { Tint }
 import ./access
 import ./account
 import ./day { Day }
 import ./days
-import ./order { Order }
+import ./order { Cancellation, Order }
 import ./schedule { Lot }
 import ./state { State }
 
@@ -55,6 +54,10 @@ fn crate_lines(db: State, planned: Day, placed: access.PlacedOrder) -> List<Crat
 }
 
 export mutation cancel(staff: Staff, edit db: State, seen: Seen<OrderedTubs>, reason: Reason) {
+  // Just the tubs that the maker saw are canceled, and the order records them with this reason.
+  claim if succeeds { has_canceled(old db, db, seen.value, reason) }
+  claim if succeeds and (old db).makes_what_is_accepted() { db.makes_what_is_accepted() }
+
   OrderedTubs { date, restaurant_id, flavor_id, .. } = seen.value
   planned = db.day(date)
   days.check_not_begun(planned)
@@ -64,11 +67,30 @@ export mutation cancel(staff: Staff, edit db: State, seen: Seen<OrderedTubs>, re
   seen.check_unchanged(OrderedTubs { ..seen.value, tubs })
 
   theirs.cancel(flavor_id, reason)
-  db.orders.put((date, restaurant_id), Private(restaurant_id, theirs))
+  db.save_order(date, restaurant_id, theirs)
+
+  // The order has lost just what the day is about to.
+  prove every id: Text {
+    db.tubs_ordered(date, restaurant_id, id)
+      == (old db).tubs_ordered(date, restaurant_id, id) - if id == flavor_id { tubs } else { 0 }
+  }
+
   traces = db.flavor(flavor_id).recipe.traces
   db.save_day(date, planned.with_lot(Lot {
     flavor_id,
     traces,
     tubs: planned.tubs_of(flavor_id) - tubs,
   }))
+}
+
+spec fn has_canceled(before: State, after: State, seen: OrderedTubs, reason: Reason) -> Bool {
+  OrderedTubs { date, restaurant_id, flavor_id, tubs } = seen
+  was = before.saved_order(date, restaurant_id) else return false
+  now = after.saved_order(date, restaurant_id) else return false
+  after.orders.differs_only_at(before.orders, (date, restaurant_id))
+    and was.tubs_of(flavor_id) == tubs
+    and now.tubs_of(flavor_id) == 0
+    and now.canceled
+      == was.canceled + [Cancellation { flavor_id, tubs: was.tubs_of(flavor_id), reason }]
+    and now.only_cancels(was)
 }

@@ -103,9 +103,10 @@ pub State is saved_state.Stored {
     )
     proved require kept_reasons
 
-    // `invariants` checks this on every save. The proof is that no change trips that check.
+    // These are in valid.stet. `invariants` checks the traces and the tubs as the server runs.
     if not tx.skips_proof {
       proved require if before.goes_by_current_traces() { after.goes_by_current_traces() }
+      proved require if before.makes_what_is_accepted() { after.makes_what_is_accepted() }
     }
   }
 
@@ -175,23 +176,3 @@ fn opened(stored: Private<Order>) -> Order {
 fn cancellations_in(row: Private<Order>?) -> List<Cancellation> {
   if row is some(stored) { opened(stored).canceled } else { [] }
 }
-
-// ## What the proofs keep true of all the rows
-
-// A day's washes go by the traces in its lots, so until it's finished those are the recipes' own.
-// No lot is empty, since a change of traces would pass it by.
-spec fn State.goes_by_current_traces(self) -> Bool {
-  every date: Date {
-    if @days.row(date) is some(planned) {
-      every lot in planned.lots {
-        lot.tubs > 0 and (planned.is_all_ticked() or @matches_recipe(lot))
-      }
-    }
-  }
-}
-
-spec fn State.matches_recipe(self, lot: Lot) -> Bool {
-  @flavors.row(lot.flavor_id) is some(flavor) and flavor.recipe.traces == lot.traces
-}
-
-pub proof fn new_state_is_valid() { claim State {}.goes_by_current_traces() }

@@ -1,6 +1,7 @@
 // What the server saves. Rows are held in memory, and each change is synced to a log on disk before
 // the reply is sent. rules.stet says which changes are allowed.
 part rules
+part valid
 
 import calls
 import time { Date }
@@ -65,6 +66,19 @@ pub fn State.save_day(edit self, date: Date, planned: Day) {
   }
 
   @days.put(date, planned)
+}
+
+// An empty order has no row, so that its day can be deleted.
+pub fn State.save_order(edit self, date: Date, restaurant_id: Text, take placed: Order) {
+  claim totals_follow_order(old self, self, date, restaurant_id)
+
+  if placed.is_empty() {
+    @orders.remove((date, restaurant_id))
+  } else {
+    @orders.put((date, restaurant_id), Private(restaurant_id, placed))
+  }
+
+  proof one_order_moves_totals(old self, self, date, restaurant_id)
 }
 
 pub fn State.has_current_traces(self, planned: Day) -> Bool {
