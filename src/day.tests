@@ -1,6 +1,6 @@
 import time { TimeOfDay }
 import ../share/setup { Minutes }
-import ./line_up { TraceBits, lot_from_bits }
+import ./line_up { DrawnFlavor, TraceBits, drawn_lots, fewest_washes, lot_from_bits }
 import ./schedule { lot }
 
 // The day starts at eight. A batch is four tubs and takes 20 minutes, and a wash takes 15.
@@ -49,6 +49,67 @@ test "tubs fit just when there's room for them" (orders: SomeOrders, spare: u8, 
 test "canceling tubs never makes a full day overrun" (orders: SomeOrders) {
   full = filled_day(orders, 0)
   for ordered in full.lots {
+    for tubs in [0, ordered.tubs - 1] { expect full.with_lot(Lot { ..ordered, tubs }).fits() }
+  }
+}
+
+// ## With up to twelve traces, and other machines
+
+type RichOrders = List<(DrawnFlavor, FewTubs)> where 2 <= it.size <= 7
+
+fn rich_lots(orders: RichOrders) -> List<Lot> {
+  var lots = drawn_lots(orders.map(it => it.0))
+  for i, (_, tubs) in orders { lots[i].tubs = tubs }
+  lots
+}
+
+// These limits keep the longest day within 24 hours.
+type Machine { tubs_per_batch: FewTubs, batch_minutes: BatchMinutes, wash_minutes: WashMinutes }
+type BatchMinutes = Int where 1 <= it <= 15
+type WashMinutes = Int where 1 <= it <= 40
+
+// Works out a day's minutes without the app's schedule.
+pub fn plain_minutes(lots: [Lot], setup: Setup) -> Int {
+  ordered = lots.filter(it => it.tubs > 0)
+  batches = ordered.sum(it => Int(it.tubs).ceil_div(setup.tubs_per_batch))
+  washes = fewest_washes(lot("clean", ""), ordered) else panic("some order is sorted")
+  batches * setup.batch_minutes + washes * setup.wash_minutes
+}
+
+fn filled_day_on(machine: Machine, lots: [Lot], spare: u8) -> Day {
+  Machine { tubs_per_batch, batch_minutes, wash_minutes } = machine
+  starts_at = TimeOfDay { hour: 0, minute: 0, second: 0, ms: 0 }
+  setup = Setup { starts_at, minutes: 1, tubs_per_batch, batch_minutes, wash_minutes }
+  Day { ..day_of(1, lots), setup: Setup { ..setup, minutes: plain_minutes(lots, setup) + spare } }
+}
+
+test "on any machine, with up to twelve traces, the room is exact" (
+  orders: RichOrders,
+  machine: Machine,
+  spare: u8,
+) {
+  var lots = rich_lots(orders)
+  lots[lots.size - 1].tubs = 0  // Nobody has ordered this flavor yet.
+
+  planned = filled_day_on(machine, lots[..lots.size - 1], spare)
+  for i, wanted in lots {
+    room = planned.room_for(wanted.flavor_id, wanted.traces)
+    for more in [1, room, room + 1] {
+      var larger = copy lots
+      larger[i].tubs += more
+      expect (plain_minutes(larger, planned.setup) <= planned.setup.minutes) == (more <= room)
+      expect planned.with_lot(larger[i]).fits() == (more <= room)
+    }
+  }
+}
+
+test "on any machine, with up to twelve traces, canceling never overruns" (
+  orders: RichOrders,
+  machine: Machine,
+) {
+  lots = rich_lots(orders)
+  full = filled_day_on(machine, lots, 0)
+  for ordered in lots {
     for tubs in [0, ordered.tubs - 1] { expect full.with_lot(Lot { ..ordered, tubs }).fits() }
   }
 }

@@ -2,7 +2,8 @@ import calls { ExportCall }
 import test_tabs { BrowserTab, css }
 import server/scenarios
 import ./account { signed_in }
-import ./creamery { Creamery, busy_creamery, mint, mocha }
+import ./creamery { Creamery, busy_creamery, mint, mocha, open_creamery }
+import ./line_up { twelve_traces }
 import ./main { play }
 
 with scenarios, test_tabs
@@ -83,5 +84,19 @@ test "traces can't change in the middle of a run, and a finished sheet keeps the
     expect shop.minutes_free() == 10
     expect shop.maker.send(shop.ticking(5, false)) fails e
       and e.message.contains("can't be unticked")
+  })
+}
+
+test "the last of twelve traces is saved, and is enough to need a wash" {
+  play(() => {
+    shop = open_creamery(60)
+    for flavor in [mint, mocha] { shop.order(shop.bistro, 1, flavor) }
+    var other_traces = copy twelve_traces
+    other_traces[11] = "yuzu"
+    for (flavor, traces) in [(mint, twelve_traces), (mocha, other_traces)] {
+      expect shop.maker.send(giving_traces(shop, flavor, traces)).traces == traces
+    }
+
+    expect shop.minutes_free() == 5
   })
 }

@@ -30,9 +30,18 @@ test "flavors with the same traces stay together" {
 // Each bit stands for one trace. With so few, flavors often share them.
 pub type TraceBits = Int where 0 <= it < 16
 
-pub fn lot_from_bits(id: Int, bits: TraceBits, tubs: Size = 1) -> Lot {
+type TwelveBits = Int where 0 <= it < 1 << recipe.max_traces
+
+// These are sorted, as a saved flavor's are.
+pub const twelve_traces: Traces = [
+  "coffee", "green", "mint", "nuts", "oats", "pink", "rum", "salt", "seeds", "tea", "wine", "zest",
+]
+
+expect twelve_traces.size == recipe.max_traces
+
+pub fn lot_from_bits(id: Int, bits: TwelveBits, tubs: Size = 1) -> Lot {
   var traces = ""
-  for bit, trace in ["coffee", "green", "mint", "nuts"] {
+  for bit, trace in twelve_traces {
     if (bits >> bit) & 1 == 1 { traces.add("{trace} ") }
   }
 
@@ -60,11 +69,73 @@ pub fn fewest_washes(previous: Lot, rest: [Lot]) -> Int? {
 
 test "no order that runs fewer traces first has fewer washes" (flavors: FewFlavors) {
   lots = lots_from(flavors)
-  washes = schedule.steps(arrange(lots), 1).count(step => step is :wash)
-  expect fewest_washes(lot("clean", ""), lots) == washes
+  expect fewest_washes(lot("clean", ""), lots) == washes_for(lots)
 }
 
 test "the line doesn't depend on who ordered first" (flavors: FewFlavors) {
   lots = lots_from(flavors)
   expect arrange(lots) == arrange(lots.reversed())
+}
+
+// ## With up to twelve traces
+
+// Two flavors that are drawn freely from twelve traces seldom tie, or follow each other without a
+// wash. So a flavor can also be like an earlier one, with a few traces added or taken out.
+pub type DrawnFlavor =
+  | free(TwelveBits)
+  | first_traces(TraceCount)
+  | like(earlier: u8, but_for: FewTraces)
+
+type TraceCount = Int where 0 <= it <= recipe.max_traces
+type FewTraces = List<TraceNumber> where it.size <= 3
+type TraceNumber = Int where 0 <= it < recipe.max_traces
+
+pub fn drawn_lots(flavors: [DrawnFlavor]) -> List<Lot> {
+  var drawn = List<TwelveBits>()
+  for flavor in flavors {
+    match flavor {
+      :free(bits) => drawn.push(bits)
+      :first_traces(count) => drawn.push((1 << count) - 1)
+      :like(earlier, but_for) => {
+        var bits: Int = if drawn.is_empty() { 0xff } else { drawn[earlier % drawn.size] }
+        for trace in but_for { bits ^= 1 << trace }
+        drawn.push(bits)
+      }
+    }
+  }
+
+  List.filled_by(drawn.size, i => lot_from_bits(i, drawn[i]))
+}
+
+fn washes_for(lots: [Lot]) -> Int {
+  schedule.steps(arrange(lots), 1).count(step => step is :wash)
+}
+
+type RichFlavors = List<DrawnFlavor> where 3 <= it.size <= 7
+
+test "with up to twelve traces, the line has the fewest washes, whoever ordered first" (
+  flavors: RichFlavors,
+) {
+  lots = drawn_lots(flavors)
+  expect fewest_washes(lot("clean", ""), lots) == washes_for(lots)
+  expect arrange(lots) == arrange(lots.reversed())
+}
+
+// Three traces make eight flavors. This tries every choice of those, on top of from none to nine
+// traces that they all share, so that there are ties to settle at every size.
+test "ties are settled for the fewest washes at every count of traces" {
+  shared_bits = ((1 << each(0..10)) - 1) << 3
+  for choice in 0..256 {
+    var lots = List<Lot>()
+    for bits in 0..8 {
+      if (choice >> bits) & 1 == 1 { lots.push(lot_from_bits(bits, shared_bits | bits)) }
+    }
+
+    expect fewest_washes(lot("clean", ""), lots) == washes_for(lots)
+  }
+}
+
+test "thirteen flavors that each add a trace need no wash" {
+  lots = List.filled_by(13, i => lot_from_bits(i, 0xfff >> i))
+  expect order_of(lots) == "12 11 10 9 8 7 6 5 4 3 2 1 0" and washes_for(lots) == 0
 }
