@@ -3,7 +3,7 @@ import test_tabs { BrowserTab, css }
 import server/scenarios
 import ./account { signed_in }
 import ./creamery { Creamery, busy_creamery, mint, mocha, open_creamery }
-import ./line_up { twelve_traces }
+import ./line_up { lot_from_bits }
 import ./main { play }
 
 with scenarios, test_tabs
@@ -91,6 +91,7 @@ test "the last of twelve traces is saved, and is enough to need a wash" {
   play(() => {
     shop = open_creamery(60)
     for flavor in [mint, mocha] { shop.order(shop.bistro, 1, flavor) }
+    twelve_traces = lot_from_bits(0, 0xfff).traces
     var other_traces = copy twelve_traces
     other_traces[11] = "yuzu"
     for (flavor, traces) in [(mint, twelve_traces), (mocha, other_traces)] {

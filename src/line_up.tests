@@ -30,18 +30,20 @@ test "flavors with the same traces stay together" {
 // Each bit stands for one trace. With so few, flavors often share them.
 pub type TraceBits = Int where 0 <= it < 16
 
-type TwelveBits = Int where 0 <= it < 1 << recipe.max_traces
-
-// These are sorted, as a saved flavor's are.
-pub const twelve_traces: Traces = [
-  "coffee", "green", "mint", "nuts", "oats", "pink", "rum", "salt", "seeds", "tea", "wine", "zest",
+// There are more than one flavor may have, so that even two with twelve can differ. They're sorted,
+// as a saved flavor's are.
+const trace_names: List<Text> = [
+  "coffee", "green", "mint", "nuts", "oats", "pink", "rum", "salt", "seeds", "tea", "violet",
+  "wine", "yuzu", "zest",
 ]
 
-expect twelve_traces.size == recipe.max_traces
+expect trace_names.size == recipe.max_traces + 2
 
-pub fn lot_from_bits(id: Int, bits: TwelveBits, tubs: Size = 1) -> Lot {
+type WideBits = Int where 0 <= it < 1 << 14
+
+pub fn lot_from_bits(id: Int, bits: WideBits, tubs: Size = 1) -> Lot {
   var traces = ""
-  for bit, trace in twelve_traces {
+  for bit, trace in trace_names {
     if (bits >> bit) & 1 == 1 { traces.add("{trace} ") }
   }
 
@@ -82,26 +84,29 @@ test "the line doesn't depend on who ordered first" (flavors: FewFlavors) {
 // Two flavors that are drawn freely from twelve traces seldom tie, or follow each other without a
 // wash. So a flavor can also be like an earlier one, with a few traces added or taken out.
 pub type DrawnFlavor =
-  | free(TwelveBits)
+  | free(WideBits)
   | first_traces(TraceCount)
   | like(earlier: u8, but_for: FewTraces)
 
 type TraceCount = Int where 0 <= it <= recipe.max_traces
 type FewTraces = List<TraceNumber> where it.size <= 3
-type TraceNumber = Int where 0 <= it < recipe.max_traces
+type TraceNumber = Int where 0 <= it < 14
 
 pub fn drawn_lots(flavors: [DrawnFlavor]) -> List<Lot> {
-  var drawn = List<TwelveBits>()
+  var drawn = List<WideBits>()
   for flavor in flavors {
-    match flavor {
-      :free(bits) => drawn.push(bits)
-      :first_traces(count) => drawn.push((1 << count) - 1)
+    var bits: Int = match flavor {
+      :free(any_bits) => any_bits
+      :first_traces(count) => (1 << count) - 1
       :like(earlier, but_for) => {
-        var bits: Int = if drawn.is_empty() { 0xff } else { drawn[earlier % drawn.size] }
-        for trace in but_for { bits ^= 1 << trace }
-        drawn.push(bits)
+        var varied: Int = if drawn.is_empty() { 0xff } else { drawn[earlier % drawn.size] }
+        for trace in but_for { varied ^= 1 << trace }
+        varied
       }
     }
+
+    while bits.count_ones() > recipe.max_traces { bits &= bits - 1 }  // This drops a trace.
+    drawn.push(bits)
   }
 
   List.filled_by(drawn.size, i => lot_from_bits(i, drawn[i]))
@@ -121,14 +126,17 @@ test "with up to twelve traces, the line has the fewest washes, whoever ordered 
   expect arrange(lots) == arrange(lots.reversed())
 }
 
-// Three traces make eight flavors. This tries every choice of those, on top of from none to nine
+// Three traces make eight flavors. This tries every choice of those, on top of from none to eleven
 // traces that they all share, so that there are ties to settle at every size.
 test "ties are settled for the fewest washes at every count of traces" {
-  shared_bits = ((1 << each(0..10)) - 1) << 3
+  shared_bits = ((1 << each(0..=11)) - 1) << 3
   for choice in 0..256 {
     var lots = List<Lot>()
     for bits in 0..8 {
-      if (choice >> bits) & 1 == 1 { lots.push(lot_from_bits(bits, shared_bits | bits)) }
+      all_bits = shared_bits | bits
+      if (choice >> bits) & 1 == 1 and all_bits.count_ones() <= recipe.max_traces {
+        lots.push(lot_from_bits(bits, all_bits))
+      }
     }
 
     expect fewest_washes(lot("clean", ""), lots) == washes_for(lots)
