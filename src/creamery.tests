@@ -52,6 +52,11 @@ pub fn Creamery.id_of(self, flavor: Recipe) -> Text {
   @flavor_ids.get(flavor.name) else panic("no such flavor")
 }
 
+pub fn Creamery.restaurant_id(self, name: Str) -> Text {
+  @maker.send(Server.people.list()).first_where(it => it.name == name)?.id
+    else panic("no such restaurant")
+}
+
 pub fn Creamery.ordering(
   self,
   tubs: Tubs,

@@ -1,0 +1,226 @@
+// Compares the server with a plain model of one production day, as makers and restaurants take
+// turns. The proofs would pass a server that refused everything, and this wouldn't.
+import calls { Edit, Seen }
+import server/scenarios { TestClient, kill, start }
+import ../share/recipe { Recipe }
+import ../share/setup { Setup }
+import ./creamery { Creamery, busy_creamery, coffee, mint, mocha, vanilla }
+import ./day { plain_minutes, setup_of }
+import ./days { tuesday }
+import ./flavors
+import ./line_up { TraceBits, lot_from_bits }
+import ./main { play }
+import ./orders { CanceledTubs }
+import ./packing { OrderedTubs }
+import ./run { SheetLine }
+import ./schedule { Lot }
+
+type Restaurant = bistro | diner
+type FlavorNumber = Int where 0 <= it < 4
+type FewTubs = Int where 0 <= it <= 9
+type DayLength = Int where 60 <= it <= 200
+type SmallBatch = Int where 2 <= it <= 6
+
+type Turn =
+  | order(Restaurant, FlavorNumber, FewTubs)
+  | cancel(Restaurant, FlavorNumber)
+  | set_traces(FlavorNumber, TraceBits)
+  | set_on_menu(FlavorNumber, Bool)
+  | set_up(DayLength, SmallBatch)
+  | close
+  | reopen
+  | tick
+  | tick_the_rest
+  | untick
+  | restart
+
+type Turns = List<Turn> where 6 <= it.size <= 20
+
+type Model {
+  recipes: List<Recipe>,
+  lots: List<Lot>,  // One for each recipe, with the traces that the sheet goes by.
+  held: Map<(Restaurant, Int), Int>,
+  setup: Setup,
+  off_menu: Set<Int> = Set(),
+  canceled: List<(Restaurant, CanceledTubs)> = [],
+  is_closed: Bool = false,
+  ticks: Int = 0,
+}
+
+// This is what `busy_creamery` has.
+fn busy_model() -> Model {
+  (recipes, totals) = ([vanilla, coffee, mint, mocha].list(), [5, 4, 2, 3])
+  placed: List<(Restaurant, Int, Int)> = [
+    (:bistro, 0, 2), (:bistro, 2, 2), (:bistro, 3, 3), (:diner, 0, 3), (:diner, 1, 4),
+  ]
+  lots = List.filled_by(4, i => Lot {
+    flavor_id: recipes[i].name,
+    traces: recipes[i].traces,
+    tubs: totals[i],
+  })
+
+  Model { recipes, lots, held: Map.of(placed, it => ((it.0, it.1), it.2)), setup: setup_of(125) }
+}
+
+fn fit(lots: [Lot], setup: Setup) -> Bool { plain_minutes(lots, setup) <= setup.minutes }
+
+fn client_of(shop: Creamery, restaurant: Restaurant) -> TestClient {
+  if restaurant is :bistro { shop.bistro } else { shop.diner }
+}
+
+fn lines_of(shop: Creamery) -> List<SheetLine> { shop.maker.send(Server.run.sheet(tuesday)).lines }
+
+fn expect_status(status: Int, is_allowed: Bool) {
+  expect status == if is_allowed { 200 } else { 400 }
+}
+
+fn Model.with_more(self, flavor: Int, more: Int) -> List<Lot> {
+  var lots = copy @lots
+  lots[flavor].tubs += more
+  lots
+}
+
+fn Model.order(edit self, shop: Creamery, restaurant: Restaurant, flavor: Int, tubs: Int) {
+  had = @held.get((restaurant, flavor)) else 0
+  lots = @with_more(flavor, tubs - had)
+  is_allowed = not @is_closed and (tubs <= had or (not @off_menu.has(flavor) and fit(lots, @setup)))
+  call = shop.ordering(tubs, @recipes[flavor], had)
+  expect_status(client_of(shop, restaurant).post_call(call).status(), is_allowed)
+  if not is_allowed { return }
+  @lots = lots
+  @held[(restaurant, flavor)] = tubs
+}
+
+fn Model.cancel(edit self, shop: Creamery, restaurant: Restaurant, flavor: Int) {
+  tubs = @held.get((restaurant, flavor)) else 0
+  restaurant_id = shop.restaurant_id(restaurant.name)
+  seen = OrderedTubs { date: tuesday, restaurant_id, flavor_id: shop.id_of(@recipes[flavor]), tubs }
+  (reason, is_allowed) = ("Reason {@canceled.size}", tubs > 0 and @ticks == 0)
+  expect_status(
+    shop.maker.post_call(Server.packing.cancel(Seen.of(seen), reason)).status(),
+    is_allowed,
+  )
+  if not is_allowed { return }
+  @lots[flavor].tubs -= tubs
+  @held[(restaurant, flavor)] = 0
+  @canceled.push((restaurant, CanceledTubs { flavor: @recipes[flavor].name, tubs, reason }))
+}
+
+fn Model.set_traces(edit self, shop: Creamery, flavor: Int, bits: TraceBits) {
+  changed = Recipe { ..@recipes[flavor], traces: lot_from_bits(0, bits).traces }
+  is_finished = @ticks > 0 and @ticks == lines_of(shop).size
+  var lots = copy @lots
+  if not (is_finished and lots[flavor].tubs > 0) { lots[flavor].traces = changed.traces }
+  is_allowed = lots == @lots or lots[flavor].tubs == 0 or (@ticks == 0 and fit(lots, @setup))
+  call = Server.flavors.update(shop.id_of(changed), Edit.of(@recipes[flavor], changed))
+  expect_status(shop.maker.post_call(call).status(), is_allowed)
+  if not is_allowed { return }
+  @lots = lots
+  @recipes[flavor] = changed
+}
+
+fn Model.set_up(edit self, shop: Creamery, setup: Setup) {
+  is_allowed = @ticks == 0 and fit(@lots, setup)
+  call = Server.days.update(tuesday, Edit.of(@setup, setup))
+  expect_status(shop.maker.post_call(call).status(), is_allowed)
+  if is_allowed { @setup = setup }
+}
+
+// Ticks the next step, or unticks the last, if there is one.
+fn Model.set_done(edit self, shop: Creamery, is_done: Bool) {
+  position = if is_done { @ticks } else { @ticks - 1 }
+  if not (0 <= position < lines_of(shop).size) { return }
+  is_allowed = @is_closed and @lots.map(it => it.traces) == @recipes.map(it => it.traces)
+  expect_status(shop.maker.post_call(shop.ticking(position, is_done)).status(), is_allowed)
+  if is_allowed {
+    @ticks += if is_done { 1 } else { -1 }
+  }
+}
+
+fn Model.take_turn(edit self, shop: Creamery, turn: Turn) {
+  match turn {
+    :order(restaurant, flavor, tubs) => @order(shop, restaurant, flavor, tubs)
+    :cancel(restaurant, flavor) => @cancel(shop, restaurant, flavor)
+    :set_traces(flavor, bits) => @set_traces(shop, flavor, bits)
+    :set_on_menu(flavor, is_on) => {
+      shop.maker.send(Server.flavors.set_on_menu(shop.id_of(@recipes[flavor]), is_on))
+      if is_on { _ = @off_menu.swap_remove(flavor) } else { _ = @off_menu.add(flavor) }
+    }
+    :set_up(minutes, tubs_per_batch) => @set_up(shop, Setup { ..@setup, minutes, tubs_per_batch })
+    :close => {
+      shop.maker.send(Server.run.close_orders(tuesday))
+      @is_closed = true
+    }
+    :reopen => {
+      expect_status(shop.maker.post_call(Server.run.reopen_orders(tuesday)).status(), @ticks == 0)
+      if @ticks == 0 { @is_closed = false }
+    }
+    :tick => @set_done(shop, true)
+    :tick_the_rest => {
+      @take_turn(shop, :close)
+      for _ in @ticks..lines_of(shop).size { @set_done(shop, true) }
+    }
+    :untick => @set_done(shop, false)
+    :restart => {
+      kill()
+      start([])
+    }
+  }
+}
+
+fn tubs_on(lines: [SheetLine], lot: Lot) -> Int {
+  lines.sum(line => match line.work {
+    :churn(batch) if batch.name == lot.flavor_id and batch.traces == lot.traces => batch.tubs
+    else => 0
+  })
+}
+
+fn Model.expect_same_screens(self, shop: Creamery) {
+  sheet = shop.maker.send(Server.run.sheet(tuesday))
+  expect sheet.steps_done == @ticks
+  expect sheet.lines.sum(line => line.minutes) == plain_minutes(@lots, @setup)
+  for lot in @lots { expect tubs_on(sheet.lines, lot) == lot.tubs }
+  for restaurant in Restaurant.all { @expect_same_menu(shop, restaurant, sheet.lines[..@ticks]) }
+}
+
+fn Model.expect_same_menu(self, shop: Creamery, restaurant: Restaurant, ticked: [SheetLine]) {
+  menu = client_of(shop, restaurant).send(Server.orders.menu(tuesday))
+  expect menu.canceled == @canceled.filter(it => it.0 == restaurant).map(it => it.1)
+  for flavor, lot in @lots {
+    held = @held.get((restaurant, flavor)) else 0
+    found = menu.items.first_where(it => it.recipe == @recipes[flavor])
+    expect (found is none) == (@off_menu.has(flavor) and held == 0)
+    item = found else continue
+    expect item.ordered == held
+    expect item.is_ready == (held > 0 and tubs_on(ticked, lot) == lot.tubs)
+    if @is_closed or @off_menu.has(flavor) {
+      expect item.room == 0
+    } else {
+      expect fit(@with_more(flavor, item.room), @setup)
+      expect not fit(@with_more(flavor, item.room + 1), @setup)
+    }
+  }
+}
+
+fn play_turns(turns: [Turn]) {
+  play(() => {
+    shop = busy_creamery()
+    var model = busy_model()
+    for turn in turns {
+      model.take_turn(shop, turn)
+      model.expect_same_screens(shop)
+    }
+  })
+}
+
+test "the server allows and shows just what a plain model does" (turns: Turns) with scenarios {
+  set_time_limit(5m)
+  play_turns(turns)
+}
+
+test "a finished run can be unticked and reordered once its traces are put back" with scenarios {
+  play_turns([
+    :tick_the_rest, :set_traces(2, 0), :untick, :set_traces(2, 4), :untick, :set_traces(2, 0),
+    :untick, :untick, :untick, :untick, :untick, :cancel(:diner, 1), :reopen, :order(:diner, 2, 6),
+  ])
+}
