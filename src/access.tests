@@ -9,6 +9,7 @@ import ./day { setup_of }
 import ./days { tuesday }
 import ./main { play }
 import ./orders
+import ./packing
 import ./people { invited }
 import ./run
 
@@ -48,16 +49,42 @@ test "a restaurant can't tell who else has ordered" with scenarios {
   })
 }
 
+test "a restaurant can't tell why another's tubs were canceled" with scenarios {
+  set_time_limit(5m)
+  two_worlds.run(play, worlds => {
+    shop = open_creamery(60)
+    shop.order(shop.bistro, 3, mint)
+    seen = Seen.of(shop.maker.send(Server.packing.crates(tuesday))[0].lines[0].ordered)
+    _ = worlds.secretly_either(
+      owner: shop.bistro,
+      outsiders: [copy shop.diner, anonymous()],
+      () => shop.maker.post_call(Server.packing.cancel(seen, "Your bill is unpaid.")),
+      () => shop.maker.post_call(Server.packing.cancel(seen, "We ran out of mint.")),
+    )
+    shop.order(shop.diner, 1, mint)
+    expect shop.diner.send(shop.ordering(99, mint, had: 1)) fails _
+  })
+}
+
 test "only a maker can tell what a member's email address is" with scenarios {
   set_time_limit(5m)
   two_worlds.run(play, worlds => {
     (admin, (bo, _)) = (signed_in("admin"), invited("bo"))
     _ = worlds.secretly_either(
       owner: admin,
-      outsiders: [bo, anonymous()],
+      outsiders: [copy bo, anonymous()],
       () => admin.post_call(Server.people.invite("Ann", "ann@example.com", :restaurant)),
       () => admin.post_call(Server.people.invite("Ann", "amy@example.com", :restaurant)),
     )
+
+    // The test can't make up a day's settings or a tick, so these show it some.
+    admin.send(Server.days.open(tuesday, setup_of(60)))
+    longer = Server.days.update(tuesday, Edit.of(setup_of(60), setup_of(90)))
+    _ = admin.send(longer)
+    expect bo.send(Server.days.open(tuesday, setup_of(60))) fails e and e.kind is :forbidden
+    expect bo.send(longer) fails e and e.kind is :forbidden
+    tick = Server.run.set_done(0, tuesday, Seen.of(run.Work.wash([])), true)
+    expect bo.send(tick) fails e and e.kind is :forbidden
   })
 }
 
