@@ -114,6 +114,6 @@ fn tidied(typed: Recipe) -> Recipe {
 }
 
 fn trace_spelling(typed: Str) -> Trace {
-  Trace.of(unicode.name_key(typed).words().list().join(" "))
+  Trace.of(unicode.words(unicode.name_key(typed)).join(" "))
     else fail calls.invalid("“{typed}” can't be used as a trace.")
 }

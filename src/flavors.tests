@@ -30,6 +30,13 @@ test "flavors are listed by name, and a trace counts once however it's spelled" 
   })
 }
 
+// A second spelling would count as a second trace, and cost a wash.
+test "a trace that's pasted with another kind of space is the same trace" {
+  pasted: Trace = each("dark\u{a0}cocoa", "Dark\u{3000}cocoa", "dark\tcocoa\u{a0}")
+  expect tidied(Recipe { name: "Fudge", traces: ["nuts", pasted, "dark cocoa"] }).traces
+    == ["dark cocoa", "nuts"]
+}
+
 test "a name that's taken and a trace that's too long are explained" {
   play(() => {
     tab = signed_in("admin").open_tab("/flavors")
