@@ -7,7 +7,7 @@ import ../share/recipe { Recipe }
 import ./access
 import ./day { Day }
 import ./days { DaySummary }
-import ./order { Cancellation }
+import ./order { Cancellation, Order }
 import ./schedule { Lot }
 import ./state { Flavor, State }
 
@@ -113,4 +113,29 @@ spec fn shows_cancellations(shown: [CanceledTubs], db: State, saved: [Cancellati
       and shown[i].tubs == saved[i].tubs
       and shown[i].reason == saved[i].reason
   }
+}
+
+// Nothing calls this. It proves that, given the day's totals, another restaurant's order makes no
+// difference to a menu, or to its refusal.
+pub fn menu_hides_other_orders(
+  user: User,
+  edit db: State,
+  now: Now,
+  date: Date,
+  other: (Date, Text),
+  theirs: Private<Order>?,
+) -> ProofOnly<Bool> fails nothing {
+  claim result
+
+  if other.1 == user.id { return proof_only(true) }
+  before = outcome(() => menu(user, db, now, date))
+  if theirs is some(stored) { db.orders.put(other, stored) } else { db.orders.remove(other) }
+  after = outcome(() => menu(user, db, now, date))
+  proof_only(identical(before, after))
+}
+
+type Outcome<T, E> = replied(T) | refused(E)
+
+fn outcome<T, E>(call: fn() -> T fails E) -> Outcome<T, E> {
+  :replied(call() catch failure { return :refused(failure) })
 }
