@@ -17,7 +17,8 @@
 - There's no wash anywhere else.
 - Flavors with fewer traces run first. Of the orders that allows, the day gets one with the fewest
   washes.
-- Every accepted tub is in exactly one batch, and no batch is more than the machine holds.
+- Every accepted tub is in exactly one batch, and no batch is more than the machine holds. Only a
+  flavor's last batch may be less than full.
 - A day's batches and washes always fit its minutes. An order, a change to the day or a change to a
   flavor's traces is refused if they wouldn't.
 - Steps are ticked in order, so a wash can't be skipped. Only the last tick can be taken back.

@@ -12,30 +12,45 @@ Open http://127.0.0.1:8081, sign in, add some flavors and open a day. To order, 
 An admin is a maker who also gives out roles, and can demote or disable any other admin.
 
 ## What's proved and what's tested
-`stet prove --thorough` proves these, taking the word of Stet's store for how it saves rows:
-- A day's steps have a wash between two batches exactly when the second lacks a trace of the first. So no trace reaches a flavor that doesn't list it, however many batches later.
-- The batches add up to the day's tubs of each flavor, and none is empty or more than the machine holds.
-- Lining flavors up puts fewer traces first, and loses or repeats none.
-- No mutation saves a day whose batches and washes take more than its minutes. That's checked on every save, and the proof is that the check's sum is right and that nothing skips it.
-- A day's flavors, tubs and settings don't change while any step is ticked, and ticks move one step at a time.
-- A restaurant changes only its own order, and only while the day is open. Working out when it closes is only tested.
-- Outside the store's own rules, one function opens saved orders, and only for their restaurant or a maker.
+`stet prove --thorough` proves what follows. It takes the word of Stet's libraries for how rows are saved and for who is calling. It covers the rows that this version saves, and it stops at the server's reply, so what the page draws from that is only tested.
 
-The server checks these on every change, and tests break each on purpose, but they aren't proved:
-- A day's tubs are just those that were accepted, and they're saved lined up.
-- An unfinished day goes by its flavors' current traces.
-- Only makers change flavors and plan days. All that they can do to an order is cancel tubs with a reason.
+**The machine**
+- Each batch has the traces that its day has saved for its flavor, and until the day is finished those are the recipe's current ones. Giving each trace one spelling is only tested.
+- There's a wash between two batches exactly when the second lacks a trace of the first. So no trace reaches a flavor that doesn't list it, however many batches later.
+- A day has just as many tubs of each flavor as its orders do. They're made in full batches, and then one for any that are left over.
+- Every saved day, its steps and its run sheet have fewer traces first. How ties are settled is only tested.
+- No mutation saves a day whose batches and washes take more than its minutes. That's checked on every save, and the proof is that the check's sum is right and that nothing skips it.
+
+**The run sheet**
+- The sheet that a maker is sent has one line for each step, in order, with its time. A batch has its flavor's name, traces and tubs, and a wash has the traces that it clears. The "Batch 1 of 2" numbering is only tested.
+- A tick is only accepted for a step that's as the maker saw it, once orders have closed, and it changes no other step's tick.
+- A day's flavors, tubs and settings don't change while any step is ticked, and ticks move one step at a time.
+- A flavor counts as made just when all of its batches are ticked. Marking tubs as ready from that is only tested.
+
+**Orders**
+- An accepted order has the tubs that were asked for, and keeps those of its other flavors.
+- A restaurant changes only its own order, and only while the day is open. Working out when it closes is only tested.
+- All that a maker can do to an order is cancel tubs, and the order then records how many and why. Nobody else can add such a record.
+- No later change removes or rewords a cancellation, or deletes its day or its flavor. The menu that the restaurant is sent lists each one. Their count on the list of days, and their rows in the order book, are only tested.
+
+**Who may see and do what**
+- Only makers change flavors, plan days or set someone else's name.
+- Outside the store's own rules, one function opens saved orders, and only for their restaurant or a maker.
+- A restaurant's menu depends on the others' orders only through the day's totals. So it can tell roughly what they've ordered, from the room that's left, but not who has. That no other reply tells it is only tested.
+
+The server also checks each rule in src/rules.stet on every change, and tests break each on purpose. One of them isn't proved: that a day is saved in exactly the order that lining up gives, ties included.
 
 The rest is only tested, by `stet test --thorough --scripts`:
-- The line has the fewest washes of any that runs fewer traces first. That's compared with trying every such order.
+- The line has the fewest washes of any that runs fewer traces first. That's compared with trying every such order, for up to eight flavors of up to twelve traces each.
 - An order that fits is accepted, the room that's shown is exact, and ordering fewer never overruns a day.
-- A restaurant can't tell who else has ordered. It can tell roughly what, from the room that's left.
-- What each screen shows, including the run sheet that's drawn from the steps.
+- A maker's fair changes, cancellations and ticks are accepted. The proofs don't rule out a refusal, so src/model.tests compares the server with a plain model of one day.
+- Visitors and newcomers are kept out, and each role is refused what's for a higher one.
+- What each screen shows.
 - Races, stale screens, lost replies, crashes and restarts.
 
 ## The code
 - src/schedule.stet makes batches and washes, src/line_up.stet orders the flavors, and src/day.stet says what fits. None of them touches the store.
-- src/state.stet is what's saved, src/rules.stet is how it may change, and src/access.stet is who may see it. The files that src/routes.stet lists have the queries and mutations.
+- src/state.stet is what's saved, src/rules.stet is how it may change, src/valid.stet is what's proved to stay true of all of it, and src/access.stet is who may see it. The files that src/routes.stet lists have the queries and mutations.
 - site/ is the page, which starts in site/src/app.stet, and share/ has the types that both sides use.
 - Run `stet accept` after changing a saved type.
 
