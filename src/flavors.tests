@@ -30,6 +30,15 @@ test "flavors are listed by name, and a trace counts once however it's spelled" 
   })
 }
 
+test "typing nut saves nut, though another flavor has coconut" {
+  play(() => {
+    tab = signed_in("admin").open_tab("/flavors")
+    add_by_form(tab, "Coconut", ["coconut"])
+    add_by_form(tab, "Praline", ["nut"])
+    expect tab.texts(css(".traces > *")) == ["coconut", "nut"]
+  })
+}
+
 // A second spelling would count as a second trace, and cost a wash.
 test "a trace that's pasted with another kind of space is the same trace" {
   pasted: Trace = each("dark\u{a0}cocoa", "Dark\u{3000}cocoa", "dark\tcocoa\u{a0}")
