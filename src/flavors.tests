@@ -39,6 +39,24 @@ test "typing nut saves nut, though another flavor has coconut" {
   })
 }
 
+// These begin, end and contain one another.
+type Word = nut | nuts | nutmeg | coconut | cocoa | mint | peppermint | pepper
+type Words = List<Word> where 1 <= it.size <= 4
+
+test "a flavor gets just the traces that were typed, whatever others are offered" (
+  known: Words,
+  typed: Words,
+) {
+  set_time_limit(2m)
+  play(() => {
+    maker = signed_in("admin")
+    _ = maker.send(Server.flavors.add(Recipe { name: "Old", traces: known.map(it => it.name) }))
+    add_by_form(maker.open_tab("/flavors"), "New", typed.map(it => it.name))
+    expect maker.send(Server.flavors.list())[0].recipe.traces
+      == Word.all.filter(it => typed.has(it)).map(it => Text(it.name)).sorted()
+  })
+}
+
 // A second spelling would count as a second trace, and cost a wash.
 test "a trace that's pasted with another kind of space is the same trace" {
   pasted: Trace = each("dark\u{a0}cocoa", "Dark\u{3000}cocoa", "dark\tcocoa\u{a0}")
