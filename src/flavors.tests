@@ -39,6 +39,18 @@ test "typing nut saves nut, though another flavor has coconut" {
   })
 }
 
+test "another flavor's trace is offered after what's typed, and can be picked" {
+  play(() => {
+    tab = open_creamery(60).maker.open_tab("/flavors")
+    tab.click("Edit Vanilla")
+    tab.type("Traces", "co")
+    expect tab.texts(css("[role=option]")) == ["co", "cocoa", "coffee"]
+    for key in ["down", "enter"] { tab.press_in("Traces", key) }
+    tab.click("Save")
+    expect tab.texts(css(".card:last-child .traces > *")) == ["cocoa"]
+  })
+}
+
 // These begin, end and contain one another.
 type Word = nut | nuts | nutmeg | coconut | cocoa | mint | peppermint | pepper
 type Words = List<Word> where 1 <= it.size <= 4

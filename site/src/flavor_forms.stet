@@ -72,7 +72,8 @@ view RecipeFields(edit draft: Draft<Recipe>, known_traces: List<Text>) {
 // This offers the traces that other flavors have, since two words for one trace would cost a wash.
 view TracesField(edit traces: Draft<Traces>, known_traces: List<Text>) {
   var search = ""
-  live offered = known_traces.filter(trace => text_search.contains(trace, @search))
+  live entered: List<Text> = @traces.map(trace => trace.text())
+  live offered = traces_to_offer(@search.trim(), known_traces, @entered)
 
   fn choose(chosen: [Option]) {
     @traces.clear()
@@ -85,7 +86,7 @@ view TracesField(edit traces: Draft<Traces>, known_traces: List<Text>) {
       id="traces"
       form-part={edit @traces}
       allows_custom={true}
-      chosen={@traces.map(trace => as_option(trace.text()))}
+      chosen={@entered.map(trace => as_option(trace))}
       options={@offered.map(trace => as_option(trace))}
       on.search={@search = value}
       on.change={choose(value)}
@@ -94,6 +95,14 @@ view TracesField(edit traces: Draft<Traces>, known_traces: List<Text>) {
       "What it leaves in the machine, such as green, mint or nuts. Press Enter after each."
     </small>
   </div>
+}
+
+// Enter picks the first that's offered, so that has to be what was typed, or "nut" would be saved
+// as "coconut". The list hides a trace that's already entered, so then it mustn't offer another.
+fn traces_to_offer(typed: Str, known: [Text], entered: [Text]) -> List<Text> {
+  if typed.is_empty() { return known }
+  if entered.has(typed) { return [] }
+  [Text(typed)] + known.filter(trace => trace != typed and text_search.contains(trace, typed))
 }
 
 fn as_option(trace: Str) -> Option { Option { value: trace, label: trace } }
