@@ -1,7 +1,9 @@
 import test_tabs { css }
 import server/scenarios { becomes_true, kill, start }
-import ./creamery { Creamery, busy_creamery, mint, open_creamery, vanilla }
+import ../share/recipe { Recipe }
+import ./creamery { Creamery, busy_creamery, coffee, mint, open_creamery, vanilla }
 import ./days { tuesday }
+import ./flavors
 import ./main { play }
 import ./run_page { tuesdays_run }
 
@@ -61,6 +63,25 @@ test "tubs can't be canceled from a sheet that's being ticked" {
     shop.churn(1)
     expect shop.maker.send(Server.packing.cancel(bistros_mint(shop), "No mint.")) fails e
       and e.message.contains("Churning has begun")
+  })
+}
+
+test "canceling a later flavor leaves the wash after one that's already been churned" {
+  play(() => {
+    var shop = open_creamery(90)
+    chip = Recipe { name: "Mint chip", traces: ["cocoa", "mint"] }
+    shop.flavor_ids[chip.name] = shop.maker.send(Server.flavors.add(chip))
+    for flavor in [coffee, mint, chip] { shop.order(shop.bistro, 4, flavor) }
+    shop.churn(1)
+    tab = shop.maker.open_tab(tuesdays_run)
+    expect tab.texts(css(".what strong")) == ["Coffee", "Wash", "Mint", "Mint chip"]
+
+    // The Coffee is made, but nothing can be canceled until it's unticked.
+    tab.click(css(".done input"))
+    tab.click("Cancel Mint chip for bistro")
+    tab.type("Reason to show bistro", "We're out of cocoa.")
+    tab.click("Cancel the tubs")
+    expect tab.texts(css(".what strong")) == ["Coffee", "Wash", "Mint"]
   })
 }
 
