@@ -100,6 +100,12 @@ pub spec fn Day.has_one_lot_per_flavor(self) -> Bool {
   }
 }
 
+// Whether this runs the flavors of `earlier`, or some of them, in the same order.
+pub fn Day.keeps_order_of(self, earlier: Day) -> Bool {
+  line = @lots.map(lot => lot.flavor_id)
+  line == earlier.lots.map(lot => lot.flavor_id).filter(id => line.has(id))
+}
+
 // The day as it would be with `lot` in place of what it has of that flavor. That may not fit.
 pub fn Day.with_lot(self, lot: Lot) -> Day {
   claim schedule.has_fewer_traces_first(result.lots)

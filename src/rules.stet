@@ -47,6 +47,16 @@ pub State is saved_state.Stored {
     )
     tx.guard_rule("a day's flavors are lined up by their traces", are_lined_up)
 
+    // A flavor may be in the machine though it isn't ticked, and would taint one that overtook it.
+    closed_lines_stay = days.all_changes(before.days, (_, old_day, new_day) => {
+      (some(was), some(now)) = (old_day, new_day) else return true
+      was.takes_orders(tx.now) or now.keeps_order_of(was) or not after.has_current_traces(was)
+    })
+
+    kept_closed_lines =
+      tx.keeps_rule("once orders have closed, only new traces can reorder a day", closed_lines_stay)
+    proved require kept_closed_lines
+
     ticked_sheets_stay = days.all_changes(before.days, (_, old_day, new_day) => {
       was = old_day else return true
       was.steps_done == 0

@@ -51,9 +51,14 @@ fn broken_by(
   var before = sample_state()
   if is_canceled { cancel_bos_mint(edit before) }
   if ticks > 0 { set_ticks(edit before, ticks) }
-  role = if user_id == "ann" { Role.maker } else { Role.restaurant }
-  var after = copy before, tx = saved_state.fake_tx(user_id, at, role.rank())
+  var after = copy before
   make_edit(edit after)
+  broken_between(before, after, user_id, at)
+}
+
+fn broken_between(before: State, after: State, user_id: Str, at: Moment) -> Text? {
+  role = if user_id == "ann" { Role.maker } else { Role.restaurant }
+  var tx = saved_state.fake_tx(user_id, at, role.rank())
   saved_state.run_rules(before, after, edit tx)
   tx.broken_rule.map(rule => "{rule.text()}")
 }
@@ -90,6 +95,22 @@ test "a day's flavors are lined up by their traces" {
   })
 
   expect broken == "a day's flavors are lined up by their traces"
+}
+
+test "once orders have closed, only new traces can reorder a day" {
+  var before = sample_state()
+  force_order(edit before, "cy", "coffee", 4)
+  var after = copy before
+  edit_day(edit before, planned => planned.lots.reverse())
+  start = Moment.epoch() + 8h
+  expect broken_between(before, after, "ann", start - 1ms) is none
+  expect broken_between(before, after, "ann", start)
+    == "once orders have closed, only new traces can reorder a day"
+
+  after.flavors.put("mint", Flavor { recipe: Recipe { name: "Mint" } })
+  edit_day(edit after, planned => { planned = planned.with_lot(lot("mint", "", 4)) })
+  expect not after.day(tuesday).keeps_order_of(before.day(tuesday))
+  expect broken_between(before, after, "ann", start) is none
 }
 
 test "a restaurant changes only its own order, until orders close" {
