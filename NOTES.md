@@ -7,8 +7,7 @@
 - **When do orders close?** The brief doesn't say. They close at the day's start time, since minutes
   that have gone can't be sold, or sooner if a maker closes them.
 - **What if a run can't be finished?** There's no "stop here". A maker unticks the sheet, cancels
-  the tubs that weren't made, and ticks the rest again. Canceling may reorder the sheet, so that's
-  for after the machine has stopped.
+  the tubs that weren't made, and ticks the rest again.
 - **Should a cancellation be mailed?** It isn't. The restaurant sees it when it next opens the app.
 
 ## Rules that must always hold
@@ -16,7 +15,9 @@
 - A wash always comes between two batches, unless the second contains every trace left by the first.
 - There's no wash anywhere else.
 - Flavors with fewer traces run first. Of the orders that allows, the day gets one with the fewest
-  washes.
+  washes whenever it takes an order or new traces.
+- Once a day's orders have closed, only a change of traces reorders its flavors. So a maker's
+  cancellation then leaves the rest in their order, even if another would save a wash.
 - Every accepted tub is in exactly one batch, and no batch is more than the machine holds. Only a
   flavor's last batch may be less than full.
 - A day's batches and washes always fit its minutes. An order, a change to the day or a change to a

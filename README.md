@@ -25,6 +25,7 @@ An admin is a maker who also gives out roles, and can demote or disable any othe
 - The sheet that a maker is sent has one line for each step, in order, with its time. A batch has its flavor's name, traces and tubs, and a wash has the traces that it clears. The "Batch 1 of 2" numbering is only tested.
 - A tick is only accepted for a step that's as the maker saw it, once orders have closed, and it changes no other step's tick.
 - A day's flavors, tubs and settings don't change while any step is ticked, and ticks move one step at a time.
+- While a day's orders are closed, its flavors keep their order, unless the traces of one of them change.
 - A flavor counts as made just when all of its batches are ticked. Marking tubs as ready from that is only tested.
 
 **Orders**
@@ -38,11 +39,11 @@ An admin is a maker who also gives out roles, and can demote or disable any othe
 - Outside the store's own rules, one function opens saved orders, and only for their restaurant or a maker.
 - A restaurant's menu depends on the others' orders only through the day's totals. So it can tell roughly what they've ordered, from the room that's left, but not who has. That no other reply tells it is only tested.
 
-The server also checks each rule in src/rules.stet on every change, and tests break each on purpose. One of them isn't proved: that a day is saved in exactly the order that lining up gives, ties included.
+The server also checks each rule in src/rules.stet on every change, and tests break each on purpose. One of them isn't proved: that a day that's taking orders, or is given new traces, is saved in exactly the order that lining up gives, ties included.
 
 The rest is only tested, by `stet test --thorough --scripts`:
-- The line has the fewest washes of any that runs fewer traces first. That's compared with trying every such order, for up to eight flavors of up to twelve traces each.
-- An order that fits is accepted, the room that's shown is exact, and ordering fewer never overruns a day.
+- Lining up gives the fewest washes of any line that runs fewer traces first. That's compared with trying every such order, for up to eight flavors of up to twelve traces each.
+- An order that fits is accepted, the room that's shown is exact, and ordering fewer or canceling never overruns a day.
 - A maker's fair changes, cancellations and ticks are accepted. The proofs don't rule out a refusal, so src/model.tests compares the server with a plain model of one day.
 - Visitors and newcomers are kept out, and each role is refused what's for a higher one.
 - What each screen shows.

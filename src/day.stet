@@ -125,6 +125,27 @@ pub fn Day.with_lot(self, lot: Lot) -> Day {
   Day { ..self, lots: line_up.arrange(lots) }
 }
 
+// The day with just `tubs` left of a flavor, and its line in the same order. That may miss a chance
+// to save a wash, but it never adds one.
+pub fn Day.cut_to(self, flavor_id: Str, tubs: Size) -> Day {
+  claim if @has_one_lot_per_flavor() and tubs <= @tubs_of(flavor_id) {
+    result.has_one_lot_per_flavor() and every id: Text {
+      result.tubs_of(id) == if id == flavor_id { tubs } else { @tubs_of(id) }
+    }
+  }
+
+  claim result.keeps_order_of(self)
+  claim if schedule.has_fewer_traces_first(@lots) { schedule.has_fewer_traces_first(result.lots) }
+
+  lots = if tubs == 0 {
+    @lots.filter(lot => lot.flavor_id != flavor_id)
+  } else {
+    @lots.map(lot => if lot.flavor_id == flavor_id { Lot { ..lot, tubs } } else { lot })
+  }
+
+  Day { ..self, lots }
+}
+
 // How many more tubs of a flavor would fit. The first brings all the washes that the flavor needs,
 // so the rest only need space in its last batch, or the minutes for more batches.
 pub fn Day.room_for(self, flavor_id: Str, traces: Traces) -> Int {

@@ -110,6 +110,9 @@ test "on any machine, with up to twelve traces, canceling never overruns" (
   lots = rich_lots(orders)
   full = filled_day_on(machine, lots, 0)
   for ordered in lots {
-    for tubs in [0, ordered.tubs - 1] { expect full.with_lot(Lot { ..ordered, tubs }).fits() }
+    for tubs in [0, ordered.tubs - 1] {
+      expect full.with_lot(Lot { ..ordered, tubs }).fits()
+      expect full.cut_to(ordered.flavor_id, tubs).fits()
+    }
   }
 }

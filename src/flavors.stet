@@ -36,7 +36,7 @@ export mutation update(_: Staff, edit db: State, id: Text, change: Edit<Recipe>)
 
 // New traces can move a flavor and add washes. If any day can't take that, nothing is saved.
 fn replan_days(edit db: State, flavor_id: Str, traces: Traces) {
-  claim only_replanned(old db, db)
+  claim only_replanned(old db, db, flavor_id, traces)
   claim if succeeds {
     every date: Date {
       has_new_traces((old db).days.row(date), db.days.row(date), flavor_id, traces)
@@ -45,7 +45,7 @@ fn replan_days(edit db: State, flavor_id: Str, traces: Traces) {
 
   dates = db.days.all().keys()
   for done, date in dates {
-    invariant only_replanned(old db, db)
+    invariant only_replanned(old db, db, flavor_id, traces)
     invariant every i in 0..done {
       has_new_traces((old db).days.row(dates[i]), db.days.row(dates[i]), flavor_id, traces)
     }
@@ -56,7 +56,7 @@ fn replan_days(edit db: State, flavor_id: Str, traces: Traces) {
 
     planned = db.day(date)
     tubs = planned.tubs_of(flavor_id)
-    if tubs == 0 or planned.is_finished() { continue }
+    if not has_other_traces(planned, flavor_id, traces) or planned.is_finished() { continue }
     if planned.steps_done > 0 {
       fail calls.invalid(
         "This flavor is on the run sheet for {state.in_words(date)}. Finish or untick that before you change its traces."
@@ -67,16 +67,21 @@ fn replan_days(edit db: State, flavor_id: Str, traces: Traces) {
   }
 }
 
+fn has_other_traces(planned: Day, flavor_id: Str, traces: Traces) -> Bool {
+  planned.lots.any(lot => lot.flavor_id == flavor_id and lot.traces != traces)
+}
+
 export mutation set_on_menu(_: Staff, edit db: State, id: Text, is_on_menu: Bool) {
   db.flavors.put(id, Flavor { ..db.flavor(id), is_on_menu })
 }
 
-// Each day is as it was, or else it hasn't begun and it still fits.
-spec fn only_replanned(before: State, after: State) -> Bool {
+// Each day is as it was, or else it had the old traces, it hasn't begun and it still fits.
+spec fn only_replanned(before: State, after: State, flavor_id: Str, traces: Traces) -> Bool {
   every date: Date {
     identical(after.days.row(date), before.days.row(date))
       or (before.days.row(date) is some(was)
         and after.days.row(date) is some(now)
+        and has_other_traces(was, flavor_id, traces)
         and was.steps_done == 0
         and now.steps_done == 0
         and schedule.has_fewer_traces_first(now.lots)

@@ -45,6 +45,7 @@ type Model {
   canceled: List<(Restaurant, CanceledTubs)> = [],
   is_closed: Bool = false,
   ticks: Int = 0,
+  kept_line: List<Text>? = none,  // The sheet's flavors, if tubs were canceled after orders closed.
 }
 
 // This is what `busy_creamery` has.
@@ -70,6 +71,33 @@ fn client_of(shop: Creamery, restaurant: Restaurant) -> TestClient {
 
 fn lines_of(shop: Creamery) -> List<SheetLine> { shop.maker.send(Server.run.sheet(tuesday)).lines }
 
+fn flavors_on(lines: [SheetLine]) -> List<Text> {
+  var names = List<Text>()
+  for line in lines {
+    if line.work is :churn(batch) and names.last() != batch.name { names.push(batch.name) }
+  }
+
+  names
+}
+
+fn Model.kept_lots(self) -> List<Lot>? {
+  line = try @kept_line
+  line.flat_map(name => @lots.filter(it => it.flavor_id == name and it.tubs > 0))
+}
+
+fn Model.minutes_on(self, setup: Setup) -> Int {
+  kept = @kept_lots() else return plain_minutes(@lots, setup)
+  var minutes = 0
+  for i, lot in kept {
+    minutes += plain_minutes([lot], setup)
+    if i > 0 and kept[i - 1].traces.any(it => not lot.traces.has(it)) {
+      minutes += setup.wash_minutes
+    }
+  }
+
+  minutes
+}
+
 fn expect_status(status: Int, is_allowed: Bool) {
   expect status == if is_allowed { 200 } else { 400 }
 }
@@ -88,6 +116,7 @@ fn Model.order(edit self, shop: Creamery, restaurant: Restaurant, flavor: Int, t
   expect_status(client_of(shop, restaurant).post_call(call).status(), is_allowed)
   if not is_allowed { return }
   @lots = lots
+  @kept_line = none
   @held[(restaurant, flavor)] = tubs
 }
 
@@ -96,12 +125,14 @@ fn Model.cancel(edit self, shop: Creamery, restaurant: Restaurant, flavor: Int) 
   restaurant_id = shop.restaurant_id(restaurant.name)
   seen = OrderedTubs { date: tuesday, restaurant_id, flavor_id: shop.id_of(@recipes[flavor]), tubs }
   (reason, is_allowed) = ("Reason {@canceled.size}", tubs > 0 and @ticks == 0)
+  line = flavors_on(lines_of(shop))
   expect_status(
     shop.maker.post_call(Server.packing.cancel(Seen.of(seen), reason)).status(),
     is_allowed,
   )
   if not is_allowed { return }
   @lots[flavor].tubs -= tubs
+  @kept_line = if @is_closed { line } else { none }
   @held[(restaurant, flavor)] = 0
   @canceled.push((restaurant, CanceledTubs { flavor: @recipes[flavor].name, tubs, reason }))
 }
@@ -115,12 +146,13 @@ fn Model.set_traces(edit self, shop: Creamery, flavor: Int, bits: TraceBits) {
   call = Server.flavors.update(shop.id_of(changed), Edit.of(@recipes[flavor], changed))
   expect_status(shop.maker.post_call(call).status(), is_allowed)
   if not is_allowed { return }
+  if lots != @lots and lots[flavor].tubs > 0 { @kept_line = none }
   @lots = lots
   @recipes[flavor] = changed
 }
 
 fn Model.set_up(edit self, shop: Creamery, setup: Setup) {
-  is_allowed = @ticks == 0 and fit(@lots, setup)
+  is_allowed = @ticks == 0 and @minutes_on(setup) <= setup.minutes
   call = Server.days.update(tuesday, Edit.of(@setup, setup))
   expect_status(shop.maker.post_call(call).status(), is_allowed)
   if is_allowed { @setup = setup }
@@ -178,7 +210,11 @@ fn tubs_on(lines: [SheetLine], lot: Lot) -> Int {
 fn Model.expect_same_screens(self, shop: Creamery) {
   sheet = shop.maker.send(Server.run.sheet(tuesday))
   expect sheet.steps_done == @ticks
-  expect sheet.lines.sum(line => line.minutes) == plain_minutes(@lots, @setup)
+  expect sheet.lines.sum(line => line.minutes) == @minutes_on(@setup)
+  if @kept_lots() is some(kept) {
+    expect flavors_on(sheet.lines) == kept.map(it => it.flavor_id)
+  }
+
   for lot in @lots { expect tubs_on(sheet.lines, lot) == lot.tubs }
   for restaurant in Restaurant.all { @expect_same_menu(shop, restaurant, sheet.lines[..@ticks]) }
 }
@@ -222,5 +258,14 @@ test "a finished run can be unticked and reordered once its traces are put back"
   play_turns([
     :tick_the_rest, :set_traces(2, 0), :untick, :set_traces(2, 4), :untick, :set_traces(2, 0),
     :untick, :untick, :untick, :untick, :untick, :cancel(:diner, 1), :reopen, :order(:diner, 2, 6),
+  ])
+}
+
+// With green and mint, Vanilla follows Mint. Canceling it leaves Coffee, wash, Mint, wash, Mocha,
+// which takes 90 minutes where 75 would do.
+test "a closed day keeps a wash that could be saved, until it takes another order" with scenarios {
+  play_turns([
+    :set_up(200, 4), :set_traces(0, 6), :close, :cancel(:bistro, 0), :cancel(:diner, 0),
+    :set_up(85, 4), :restart, :reopen, :order(:diner, 1, 3), :set_up(85, 4),
   ])
 }

@@ -2,7 +2,7 @@
 import calls { Seen }
 import time { Date }
 import unicode
-import server/backend { Staff, User }
+import server/backend { Staff, Tx, User }
 import ../share/recipe { Tint }
 import ./access
 import ./account
@@ -53,7 +53,13 @@ fn crate_lines(db: State, planned: Day, placed: access.PlacedOrder) -> List<Crat
   })
 }
 
-export mutation cancel(staff: Staff, edit db: State, seen: Seen<OrderedTubs>, reason: Reason) {
+export mutation cancel(
+  staff: Staff,
+  edit db: State,
+  edit tx: Tx,
+  seen: Seen<OrderedTubs>,
+  reason: Reason,
+) {
   // Just the tubs that the maker saw are canceled, and the order records them with this reason.
   claim if succeeds { has_canceled(old db, db, seen.value, reason) }
   claim if succeeds and (old db).makes_what_is_accepted() { db.makes_what_is_accepted() }
@@ -75,12 +81,15 @@ export mutation cancel(staff: Staff, edit db: State, seen: Seen<OrderedTubs>, re
       == (old db).tubs_ordered(date, restaurant_id, id) - if id == flavor_id { tubs } else { 0 }
   }
 
-  traces = db.flavor(flavor_id).recipe.traces
-  db.save_day(date, planned.with_lot(Lot {
-    flavor_id,
-    traces,
-    tubs: planned.tubs_of(flavor_id) - tubs,
-  }))
+  // Once orders have closed, the maker may already have churned the start of the line.
+  left = planned.tubs_of(flavor_id) - tubs
+  replanned = if planned.takes_orders(tx.now) {
+    planned.with_lot(Lot { flavor_id, traces: db.flavor(flavor_id).recipe.traces, tubs: left })
+  } else {
+    planned.cut_to(flavor_id, left)
+  }
+
+  db.save_day(date, replanned)
 }
 
 spec fn has_canceled(before: State, after: State, seen: OrderedTubs, reason: Reason) -> Bool {

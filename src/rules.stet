@@ -32,25 +32,27 @@ pub State is saved_state.Stored {
     kept_plans = tx.keeps_rule("only a maker can plan a day", is_maker or only_lots_change)
     proved require kept_plans
 
+    // A new day is in that order, and one that's in that order stays so.
     fewer_traces_first = days.all_new_values(
       before.days,
-      planned => planned.lots,
-      lots => lots.is_sorted_by(lot => lot.traces.size),
+      planned => planned.lots.is_sorted_by(lot => lot.traces.size),
+      is_sorted => is_sorted,
     )
     kept_order = tx.keeps_rule("a day runs flavors with fewer traces first", fewer_traces_first)
     proved require kept_order
 
-    are_lined_up = days.all_new_values(
-      before.days,
-      planned => planned.lots,
-      lots => lots == line_up.arrange(lots),
-    )
+    are_lined_up = days.all_changes(before.days, (_, old_day, new_day) => {
+      now = new_day else return true
+      keeps_its_line =
+        old_day is some(was) and (now.lots == was.lots or after.has_fixed_line(was, tx.now))
+      keeps_its_line or now.lots == line_up.arrange(now.lots)
+    })
+
     tx.guard_rule("a day's flavors are lined up by their traces", are_lined_up)
 
-    // A flavor may be in the machine though it isn't ticked, and would taint one that overtook it.
     closed_lines_stay = days.all_changes(before.days, (_, old_day, new_day) => {
       (some(was), some(now)) = (old_day, new_day) else return true
-      was.takes_orders(tx.now) or now.keeps_order_of(was) or not after.has_current_traces(was)
+      not after.has_fixed_line(was, tx.now) or now.keeps_order_of(was)
     })
 
     kept_closed_lines =
@@ -160,6 +162,12 @@ pub State is saved_state.Stored {
         or days.all().values().all(planned => after.is_safe_to_run(planned)))
     checks.guard_rule("an unfinished day goes by its flavors' current traces", traces_are_current)
   }
+}
+
+// Once orders have closed, a flavor may be in the machine though it isn't ticked, and would taint
+// one that overtook it.
+fn State.has_fixed_line(self, planned: Day, now: Moment) -> Bool {
+  not planned.takes_orders(now) and @has_current_traces(planned)
 }
 
 fn State.is_safe_to_run(self, planned: Day) -> Bool {
