@@ -7,7 +7,13 @@
 - **When do orders close?** The brief doesn't say. They close at the day's start time, since minutes
   that have gone can't be sold, or sooner if a maker closes them.
 - **What if a run can't be finished?** There's no "stop here". A maker unticks the sheet, cancels
-  the tubs that weren't made, and ticks the rest again.
+  the tubs that weren't made, and ticks the rest again. A cancellation takes all of a restaurant's
+  tubs of a flavor, so if 4 of its 8 were made, the order book can only say 8 or none.
+- **Should the app remember what an unticked step left in the machine?** It doesn't, so an unticked
+  sheet assumes a clean machine. It can then lack a wash that's really needed, if a flavor that was
+  churned is canceled, if traces change, or if orders are reopened. The cancel dialog says to wash,
+  and so does the refusal to change traces in mid-run, but nothing enforces it. The alternative is
+  to let a maker change the rest of a run while its ticked steps stay.
 - **Should a cancellation be mailed?** It isn't. The restaurant sees it when it next opens the app.
 
 ## Rules that must always hold

@@ -59,7 +59,7 @@ fn replan_days(edit db: State, flavor_id: Str, traces: Traces) {
     if not has_other_traces(planned, flavor_id, traces) or planned.is_finished() { continue }
     if planned.steps_done > 0 {
       fail calls.invalid(
-        "This flavor is on the run sheet for {state.in_words(date)}. Finish or untick that before you change its traces."
+        "This flavor is on the run sheet for {state.in_words(date)}. Finish or untick that before you change its traces. If you untick it, wash the machine, since its order may change."
       )
     }
 

@@ -125,6 +125,7 @@ test "traces can't change in the middle of a run, and a finished sheet keeps the
     shop.churn(5)
     expect shop.maker.send(giving_traces(shop, mint, [])) fails e
       and e.message.contains("Finish or untick")
+      and e.message.contains("wash the machine")
     shop.churn(6)
     _ = shop.maker.send(giving_traces(shop, mint, []))
     expect shop.minutes_free() == 10

@@ -2,12 +2,13 @@
 import calls
 import icons { Icon }
 import widgets/dialog { Dialog }
+import ../../src/days { Stage }
 import ../../src/packing { Crate, CrateLine }
 import ./day_parts { in_tubs }
 import ./flavor_parts { Scoop }
 import ./layout { Field }
 
-pub view PackingList(crates: List<Crate>, may_cancel: Bool) {
+pub view PackingList(crates: List<Crate>, stage: Stage) {
   <aside class="stack packing" tabindex="-1">
     <hgroup><h2>"Packing list"</h2><p>"What each restaurant gets."</p></hgroup>
     if crates.is_empty() { <p class="empty">"There's nothing to pack."</p> }
@@ -19,7 +20,7 @@ pub view PackingList(crates: List<Crate>, may_cancel: Bool) {
         </div>
         <ul>
           for line in crate.lines key line.ordered.flavor_id {
-            <PackingLine line={line} restaurant={crate.restaurant} may_cancel={may_cancel}/>
+            <PackingLine line={line} restaurant={crate.restaurant} stage={stage}/>
           }
         </ul>
       </div>
@@ -27,14 +28,14 @@ pub view PackingList(crates: List<Crate>, may_cancel: Bool) {
   </aside>
 }
 
-view PackingLine(line: CrateLine, restaurant: Str, may_cancel: Bool) {
+view PackingLine(line: CrateLine, restaurant: Str, stage: Stage) {
   var is_canceling = false
 
   <li>
     <Scoop tint={line.tint}/>
     <p>"{line.ordered.tubs} × {line.flavor}"</p>
     if line.is_ready { <span class="badge success">"Ready"</span> }
-    if may_cancel {
+    if stage is :taking_orders | :closed {
       <button
         class="ghost icon small screen-only"
         aria-label="Cancel {line.flavor} for {restaurant}"
@@ -45,12 +46,17 @@ view PackingLine(line: CrateLine, restaurant: Str, may_cancel: Bool) {
       </button>
     }
     if @is_canceling {
-      <CancelDialog line={line} restaurant={restaurant} on.close={@is_canceling = false}/>
+      <CancelDialog
+        line={line}
+        restaurant={restaurant}
+        stage={stage}
+        on.close={@is_canceling = false}
+      />
     }
   </li>
 }
 
-view CancelDialog(line: CrateLine, restaurant: Str, on.close) {
+view CancelDialog(line: CrateLine, restaurant: Str, stage: Stage, on.close) {
   live decision = calls.deciding_on(line.ordered)
 
   <Dialog aria-label="Cancel tubs" on.close={on.close()}>
@@ -61,6 +67,11 @@ view CancelDialog(line: CrateLine, restaurant: Str, on.close) {
       }
     >
       <h2>"Cancel {in_tubs(line.ordered.tubs)} of {line.flavor}?"</h2>
+      if stage is :closed {
+        <p class="alert warning">
+          "If {line.flavor} has been in the machine since the last wash, wash the machine before you go on. The sheet may no longer say to."
+        </p>
+      }
       <Field label="Reason to show {restaurant}" name="reason" required autocomplete="off"/>
       <footer>
         <button type="button" on.click={on.close()}>"Keep them"</button>
