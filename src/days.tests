@@ -1,9 +1,11 @@
 import test_tabs { css }
+import time { TimeOfDay }
 import server/scenarios { becomes_true, wait }
 import ./account { joined, signed_in }
 import ./creamery { busy_creamery, coffee }
 import ./day { setup_of }
 import ./main { play, play_in_zone }
+import ./run
 
 with scenarios
 
@@ -44,6 +46,34 @@ test "a maker's edit doesn't undo one that they haven't seen" {
     expect maker.send(Server.days.update(tuesday, Edit.of(setup_of(60), setup_of(30)))) fails e
       and e.code == "changed_elsewhere"
     expect maker.send(Server.days.calendar(none)).coming[0].day.minutes_free == 90
+  })
+}
+
+fn starting_at(hour: Int) -> Setup {
+  Setup { ..setup_of(125), starts_at: TimeOfDay { hour, minute: 0, second: 0, ms: 0 } }
+}
+
+test "orders that closed at the day's start stay closed if the start is made later" {
+  play(() => {
+    shop = busy_creamery()
+    wait(23h + 10m)
+    _ = shop.maker.send(Server.days.update(tuesday, Edit.of(starting_at(8), starting_at(9))))
+    expect shop.diner.send(shop.ordering(0, coffee, had: 4)) fails e
+      and e.message.contains("have closed")
+    shop.maker.send(Server.run.reopen_orders(tuesday))
+    shop.order(shop.diner, 0, coffee, had: 4)
+  })
+}
+
+test "a day's start can only be moved to a time that has passed once its orders are closed" {
+  play(() => {
+    maker = busy_creamery().maker
+    wait(22h)
+    too_early = Server.days.update(tuesday, Edit.of(starting_at(8), starting_at(2)))
+    expect maker.send(too_early) fails e
+      and e.message == "That start has passed. The creamery's clock says 7:00 AM on March 2."
+    maker.send(Server.run.close_orders(tuesday))
+    expect maker.send(too_early) == starting_at(2)
   })
 }
 
