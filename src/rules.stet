@@ -32,6 +32,15 @@ pub State is saved_state.Stored {
     kept_plans = tx.keeps_rule("only a maker can plan a day", is_maker or only_lots_change)
     proved require kept_plans
 
+    ordering_stays = days.all_changes(before.days, (_, old_day, new_day) => {
+      (some(was), some(now)) = (old_day, new_day) else return true
+      now.takes_orders(tx.now) == was.takes_orders(tx.now)
+        or (now.setup == was.setup and now.starts == was.starts)
+    })
+
+    kept_ordering = tx.keeps_rule("editing a day doesn't open or close its orders", ordering_stays)
+    proved require kept_ordering
+
     // A new day is in that order, and one that's in that order stays so.
     fewer_traces_first = days.all_new_values(
       before.days,

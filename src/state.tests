@@ -80,6 +80,14 @@ test "only a maker can plan a day" {
   expect broken_by("bo", current => edit_day(edit current, it => { it.starts += 1h })) is not none
 }
 
+test "editing a day doesn't open or close its orders" {
+  (rule, start) = ("editing a day doesn't open or close its orders", Moment.epoch() + 8h)
+  (at, moved_by) = (start + each(-2h, -1ms, 0ms, 2h), each(-1h, 1h))
+  broken = broken_by("ann", at, current => edit_day(edit current, it => { it.starts += moved_by }))
+  expect if (at < start) == (at < start + moved_by) { broken is none } else { broken == rule }
+  expect broken_by("ann", at, current => set_ticks(edit current, 0)) is none
+}
+
 test "a day runs flavors with fewer traces first" {
   broken = broken_by("cy", current => {
     edit_day(edit current, planned => planned.lots.push(lot("plain", "")))
