@@ -62,4 +62,6 @@
 - A restaurant's tubs are ready when every batch of their flavor is ticked.
 - A restaurant is one account, and can order up to 999 tubs of a flavor for a day.
 - Disabling a restaurant leaves its accepted tubs, until a maker cancels them.
-- A maker who closed orders can reopen them, until the day's start or its first tick.
+- A maker can reopen closed orders, until the day's start or its first tick.
+- Editing a day never opens or closes its orders. Closed ones stay closed if the start is made later,
+  and while they're open, the start can't be moved to a time that has passed.

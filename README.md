@@ -31,6 +31,7 @@ An admin is a maker who also gives out roles, and can demote or disable any othe
 **Orders**
 - An accepted order has the tubs that were asked for, and keeps those of its other flavors.
 - A restaurant changes only its own order, and only while the day is open. Working out when it closes is only tested.
+- Editing a day's start or settings leaves its orders open if they were open, and closed if they were closed.
 - All that a maker can do to an order is cancel tubs, and the order then records how many and why. Nobody else can add such a record.
 - No later change removes or rewords a cancellation, or deletes its day or its flavor. The menu that the restaurant is sent lists each one. Their count on the list of days, and their rows in the order book, are only tested.
 

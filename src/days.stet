@@ -2,7 +2,7 @@
 import calls { Edit }
 import time { Date }
 import zone { LocalTime, Zone }
-import server/backend { Now, ServerZone, Staff, User }
+import server/backend { Now, ServerZone, Staff, Tx, User }
 import ../share/recipe { Tint }
 import ../share/setup { Setup }
 import ./access
@@ -93,11 +93,7 @@ export mutation open(
 
   starts = start_of(date, setup, clock)
   if starts <= now {
-    time_now = clock.format("%-I:%M %p on %B %-d", now)
-    fail calls.invalid(
-      "That start has passed. The creamery's clock says {time_now}.",
-      field: "date",
-    )
+    fail calls.invalid(start_has_passed(clock, now), field: "date")
   }
 
   db.save_day(date, Day { setup, starts })
@@ -106,6 +102,7 @@ export mutation open(
 export mutation update(
   _: Staff,
   edit db: State,
+  edit tx: Tx,
   clock: ServerZone,
   date: Date,
   change: Edit<Setup>,
@@ -113,7 +110,11 @@ export mutation update(
   saved = db.day(date)
   check_not_begun(saved)
   setup = change.over(saved.setup)
-  db.save_day(date, Day { ..saved, setup, starts: start_of(date, setup, clock) })
+  (starts, is_open) = (start_of(date, setup, clock), saved.takes_orders(tx.now))
+  if is_open and starts <= tx.now { fail calls.invalid(start_has_passed(clock, tx.now)) }
+
+  // If orders closed at the old start, a later one mustn't reopen them.
+  db.save_day(date, Day { ..saved, setup, starts, is_closed: not is_open })
   setup
 }
 
@@ -130,6 +131,11 @@ pub fn check_not_begun(day: Day) {
   if day.steps_done > 0 {
     fail calls.invalid("Churning has begun. To change that day, untick its run sheet first.")
   }
+}
+
+fn start_has_passed(clock: Zone, now: Moment) -> Text {
+  time_now = clock.format("%-I:%M %p on %B %-d", now)
+  "That start has passed. The creamery's clock says {time_now}."
 }
 
 // If the clocks change that night, a time may come twice or not at all.

@@ -75,7 +75,8 @@ export mutation set_on_menu(_: Staff, edit db: State, id: Text, is_on_menu: Bool
   db.flavors.put(id, Flavor { ..db.flavor(id), is_on_menu })
 }
 
-// Each day is as it was, or else it had the old traces, it hasn't begun and it still fits.
+// Each day is as it was. Or else it had the old traces and hadn't begun, only its lots have
+// changed, it has the same tubs, and it still fits.
 spec fn only_replanned(before: State, after: State, flavor_id: Str, traces: Traces) -> Bool {
   every date: Date {
     identical(after.days.row(date), before.days.row(date))
@@ -83,9 +84,16 @@ spec fn only_replanned(before: State, after: State, flavor_id: Str, traces: Trac
         and after.days.row(date) is some(now)
         and has_other_traces(was, flavor_id, traces)
         and was.steps_done == 0
-        and now.steps_done == 0
+        and identical(now, Day { ..was, lots: now.lots })
         and schedule.has_fewer_traces_first(now.lots)
+        and has_same_tubs(was, now)
         and now.fits())
+  }
+}
+
+spec fn has_same_tubs(was: Day, now: Day) -> Bool {
+  if was.has_one_lot_per_flavor() {
+    now.has_one_lot_per_flavor() and every id: Text { now.tubs_of(id) == was.tubs_of(id) }
   }
 }
 
