@@ -76,6 +76,17 @@ test "a trace that's pasted with another kind of space is the same trace" {
     == ["dark cocoa", "nuts"]
 }
 
+test "a second space doesn't make a second Mint Chip, nor a hidden one a second mint" {
+  play(() => {
+    maker = signed_in("admin")
+    pasted = Recipe { name: "Mint Chip", traces: ["mint", "mint\u{200b}"] }
+    _ = maker.send(Server.flavors.add(pasted))
+    _ = maker.post_call(Server.flavors.add(Recipe { name: "Mint  Chip" }))
+    expect maker.send(Server.flavors.list()).map(it => it.recipe)
+      == [Recipe { ..pasted, traces: ["mint"] }]
+  })
+}
+
 test "a name that's taken and a trace that's too long are explained" {
   play(() => {
     tab = signed_in("admin").open_tab("/flavors")
