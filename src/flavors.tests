@@ -87,6 +87,56 @@ test "a second space doesn't make a second Mint Chip, nor a hidden one a second 
   })
 }
 
+table Space | text: Str {
+  plain     | " "
+  double    | "  "
+  tab       | "\t"
+  no_break  | "\u{a0}"
+  wide      | "\u{3000}"
+}
+
+table Hidden     | text: Str {
+  nothing        | ""
+  soft_hyphen    | "\u{ad}"
+  zero_width     | "\u{200b}"
+  direction_mark | "\u{200e}"
+  word_joiner    | "\u{2060}"
+  byte_order     | "\u{feff}"
+}
+
+// One way of writing "café noir".
+type Spelling { space: Space, hidden: [Hidden; 3], is_capital: Bool, has_loose_accent: Bool }
+
+fn Spelling.text(self) -> Text {
+  (initial, accented) =
+    (if @is_capital { "C" } else { "c" }, if @has_loose_accent { "e\u{301}" } else { "é" })
+  "{@hidden[0].text}{initial}a{@hidden[1].text}f{accented}{@space.text}noir{@hidden[2].text}"
+}
+
+test "any two spellings of the same words are one trace" (first: Spelling, second: Spelling) {
+  expect tidied(Recipe { name: "Mocha", traces: [first.text(), second.text()] }).traces
+    == ["café noir"]
+}
+
+test "any two spellings of the same words are one name" (first: Spelling, second: Spelling) {
+  set_time_limit(2m)
+  play(() => {
+    (maker, one, other) =
+      (signed_in("admin"), Recipe { name: first.text() }, Recipe { name: second.text() })
+    (id, mint_id) = (maker.send(Server.flavors.add(one)), maker.send(Server.flavors.add(mint)))
+    refusal = "already a flavor called"
+    expect maker.post_call(Server.flavors.add(other)).contains(refusal)
+    expect maker.post_call(Server.flavors.update(mint_id, Edit.of(mint, other))).contains(refusal)
+    expect maker.send(Server.flavors.update(id, Edit.of(tidied(one), other))) == tidied(other)
+  })
+}
+
+test "a name or a trace that can't be seen is refused" {
+  expect tidied(Recipe { name: "\u{ad}" }) fails e and e.message == "Enter a name."
+  expect tidied(Recipe { name: "Mint", traces: ["\u{200e}"] }) fails e
+    and e.message.contains("can't be used as a trace")
+}
+
 test "a name that's taken and a trace that's too long are explained" {
   play(() => {
     tab = signed_in("admin").open_tab("/flavors")
