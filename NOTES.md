@@ -51,8 +51,9 @@
 - There's one machine, so a date has one production day, which ends by midnight.
 - The machine starts the day clean. The clean-up after the last batch isn't in the day's minutes.
 - A batch takes the same time whether it's full or not, and restaurants share batches.
-- Traces are compared without regard to case or spacing, so "Mint" and " mint" are one trace.
-- No two flavors have the same name.
+- Traces are compared without regard to case, spacing or invisible characters, so "Mint" and " mint"
+  are one trace.
+- A flavor can't be given another's name, and names are compared in the same way.
 - A flavor is never deleted, only taken off the menu. Its accepted tubs stand, but nobody can add any.
 - A change to a flavor's traces replans each day that hasn't begun. It's refused while the flavor
   is on a half-ticked sheet. A finished sheet keeps the old traces, and can't be unticked after that.

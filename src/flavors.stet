@@ -28,7 +28,7 @@ export mutation add(_: Staff, edit db: State, edit tx: Tx, typed: Recipe) -> Tex
 export mutation update(_: Staff, edit db: State, id: Text, change: Edit<Recipe>) -> Recipe {
   saved = db.flavor(id)
   tidy = tidied(change.over(saved.recipe))
-  check_name_is_free(db, tidy.name, id)
+  if tidy.name != saved.recipe.name { check_name_is_free(db, tidy.name, id) }
   db.flavors.put(id, Flavor { ..saved, recipe: tidy })
   if tidy.traces != saved.recipe.traces { replan_days(edit db, id, tidy.traces) }
   tidy
@@ -106,16 +106,20 @@ spec fn has_new_traces(before: Day?, after: Day?, flavor_id: Str, traces: Traces
   }
 }
 
+// The index of names only ignores case, so it would miss one that's spaced differently.
 fn check_name_is_free(db: State, name: Str, id: Str) {
-  (other_id, other) = db.flavors.find(it => it.name, unicode.name_key(name)) else return
-  if other_id != id {
-    fail calls.invalid("There's already a flavor called {other.recipe.name}.")
+  spelling = plain_spelling(name)
+  for (other_id, other) in db.flavors_by_name() {
+    if other_id != id and plain_spelling(other.recipe.name) == spelling {
+      fail calls.invalid("There's already a flavor called {other.recipe.name}.")
+    }
   }
 }
 
 // The schedule counts and compares traces, so each is saved once, in one spelling.
 fn tidied(typed: Recipe) -> Recipe {
   name = FlavorName.of(unicode.trim(typed.name)) else fail calls.invalid("Enter a name.")
+  if plain_spelling(name).is_empty() { fail calls.invalid("Enter a name.") }
   var distinct = List<Trace>()
   for trace in typed.traces {
     spelling = trace_spelling(trace)
@@ -127,6 +131,15 @@ fn tidied(typed: Recipe) -> Recipe {
 }
 
 fn trace_spelling(typed: Str) -> Trace {
-  Trace.of(unicode.words(unicode.name_key(typed)).join(" "))
-    else fail calls.invalid("“{typed}” can't be used as a trace.")
+  Trace.of(plain_spelling(typed)) else fail calls.invalid("“{typed}” can't be used as a trace.")
+}
+
+// In lower case, with single spaces, and without the invisible characters that pasting can bring.
+fn plain_spelling(typed: Str) -> Text {
+  var visible = ""
+  for character in typed.chars {
+    if not unicode.is_default_ignorable(character) { visible.push_char(character) }
+  }
+
+  unicode.words(unicode.name_key(visible)).join(" ")
 }
