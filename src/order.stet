@@ -34,12 +34,14 @@ pub fn Order.cancel(edit self, flavor_id: Str, reason: Reason) {
 
 pub fn Order.is_empty(self) -> Bool { @accepted.is_empty() and @canceled.is_empty() }
 
-// Whether nothing has been added since `earlier`, and every tub that has gone has a reason.
+// Whether no tubs have been added since `earlier`, and just those that have gone are recorded.
 pub fn Order.only_cancels(self, earlier: Order) -> Bool {
   @accepted.all((id, tubs) => tubs <= earlier.tubs_of(id))
     and earlier.accepted.all(
       (id, tubs) => tubs - @tubs_of(id) == @tubs_canceled(id) - earlier.tubs_canceled(id)
     )
+    and @canceled.starts_with(earlier.canceled)
+    and @canceled[earlier.canceled.size..].all(it => it.tubs <= earlier.tubs_of(it.flavor_id))
 }
 
 fn Order.tubs_canceled(self, flavor_id: Str) -> Int {

@@ -169,6 +169,18 @@ test "a maker can only cancel tubs, and has to say why" {
   expect broken_by("ann", current => force_order(edit current, "cy", "coffee", 1)) == rule
 }
 
+test "a maker's record is of just the tubs that the order lost" {
+  (flavor_id, recorded, lost) = (each("mint", "coffee"), each(1..=5), each(0..=4))
+  broken = broken_by("ann", current => {
+    force_order(edit current, "bo", "mint", 4 - lost)
+    edit_bos_order(edit current, placed => {
+      placed.canceled.push(Cancellation { flavor_id, tubs: recorded, reason: "None left." })
+    })
+  })
+
+  expect (broken is none) == (flavor_id == "mint" and recorded == lost)
+}
+
 test "an order is private to the restaurant that it's for" {
   misfiled = Private("bo", Order {})
   expect broken_by("cy", current => current.orders.put((tuesday, "cy"), misfiled)) is not none
