@@ -150,3 +150,15 @@ test "each day shows the reader's tubs and what still fits, and leads to their s
     expect bistro.is_visible("Your order") and maker.is_visible("Run sheet")
   })
 }
+
+// A day's card names them only in tips, which need a pointer.
+test "links alone take anyone to the names of the flavors that still fit" with test_tabs {
+  play(() => {
+    shop = busy_creamery()
+    tab = (if each(true, false) { shop.maker } else { shop.bistro }).open_tab("/")
+    tips = tab.texts(css(".fitting [data-tip]"))
+    tab.click("Tuesday, Mar 2")
+    if tab.is_visible("Menu") { tab.click("Menu") }
+    expect tab.texts(css(".card:has(.room.success) h3")) == tips
+  })
+}
