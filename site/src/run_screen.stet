@@ -60,6 +60,7 @@ view DayButtons(sheet: RunSheet) {
       </button>
     }
     if sheet.day.stage is :taking_orders {
+      <a class="button ghost" href="/days/{@date}"><Icon name={icons.ice_cream_bowl}/>"Menu"</a>
       <button class="primary" on.click={await Server.run.close_orders(@date)}>
         "Close orders"
       </button>
