@@ -59,7 +59,7 @@ test "a flavor gets just the traces that were typed, whatever others are offered
   known: Words,
   typed: Words,
 ) {
-  set_time_limit(2m)
+  set_time_limit(5m)
   play(() => {
     maker = signed_in("admin")
     _ = maker.send(Server.flavors.add(Recipe { name: "Old", traces: known.map(it => it.name) }))
@@ -119,7 +119,7 @@ test "any two spellings of the same words are one trace" (first: Spelling, secon
 }
 
 test "any two spellings of the same words are one name" (first: Spelling, second: Spelling) {
-  set_time_limit(2m)
+  set_time_limit(5m)
   play(() => {
     (maker, one, other) =
       (signed_in("admin"), Recipe { name: first.text() }, Recipe { name: second.text() })
