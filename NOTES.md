@@ -15,6 +15,15 @@
   and so does the refusal to change traces in mid-run, but nothing enforces it. The alternative is
   to let a maker change the rest of a run while its ticked steps stay.
 - **Should a cancellation be mailed?** It isn't. The restaurant sees it when it next opens the app.
+- **Should an order keep the name and traces that were ordered?** It doesn't. If a maker turns Mint
+  into Praline with nuts, its accepted tubs change too, and nobody is told. Even tubs that are
+  already made show the new name, and on the restaurant's menu the new traces.
+- **Should a past day that was never ticked still count as to be made?** It does, so a creamery that
+  works from printed sheets can have a change of traces refused because last month's day would
+  overrun. Ticking that day off clears it. The alternative is to freeze a day when its date passes.
+- **May two restaurants have one name?** They may, and a name can't be changed once its owner has
+  joined. The packing list and the order book show only the name, so they can't tell the two apart.
+  The alternative is to refuse a name that's taken, or to show makers the email address too.
 
 ## Rules that must always hold
 ### The machine
@@ -29,7 +38,7 @@
 - A day's batches and washes always fit its minutes. An order, a change to the day or a change to a
   flavor's traces is refused if they wouldn't.
 - Steps are ticked in order, so a wash can't be skipped. Only the last tick can be taken back.
-- A run sheet doesn't change while any of it is ticked.
+- A run sheet's steps don't change while any of them is ticked.
 
 ### Orders
 - Nobody's accepted tubs are pushed out by someone else's order.
@@ -55,13 +64,14 @@
   are one trace.
 - A flavor can't be given another's name, and names are compared in the same way.
 - A flavor is never deleted, only taken off the menu. Its accepted tubs stand, but nobody can add any.
-- A change to a flavor's traces replans each day that hasn't begun. It's refused while the flavor
+- A change to a flavor's traces replans each day that has no ticks. It's refused while the flavor
   is on a half-ticked sheet. A finished sheet keeps the old traces, and can't be unticked after that.
 - A day can't be opened with a start that has passed, and can only be deleted while it has no orders,
   counting those that a maker canceled.
 - Once orders are closed, the sheet can be ticked on any date, early or late.
 - A restaurant's tubs are ready when every batch of their flavor is ticked.
-- A restaurant is one account, and can order up to 999 tubs of a flavor for a day.
+- A restaurant is one account, and can order up to 999 tubs of a flavor for a day. The room that
+  it's shown is the day's, and so may be more.
 - Disabling a restaurant leaves its accepted tubs, until a maker cancels them.
 - A maker can reopen closed orders, until the day's start or its first tick.
 - Editing a day never opens or closes its orders. Closed ones stay closed if the start is made later,

@@ -15,8 +15,8 @@ An admin is a maker who also gives out roles, and can demote or disable any othe
 `stet prove --thorough` proves what follows. It takes the word of Stet's libraries for how rows are saved and for who is calling. It covers the rows that this version saves, and it stops at the server's reply, so what the page draws from that is only tested.
 
 **The machine**
-- Each batch has the traces that its day has saved for its flavor, and until the day is finished those are the recipe's current ones. Giving each trace one spelling is only tested.
-- There's a wash between two batches exactly when the second lacks a trace of the first. So no trace reaches a flavor that doesn't list it, however many batches later.
+- Each batch has the traces that its day has saved for its flavor, and until the day is finished those are the recipe's current ones. Saving the traces that a maker typed, each in one spelling, is only tested.
+- There's a wash between two batches exactly when the second lacks a trace of the first. So no trace reaches a flavor that doesn't list it, however many batches later. That's for one sheet, followed from a clean machine. Nothing covers what a step left there if it's unticked and the sheet then changes.
 - A day has just as many tubs of each flavor as its orders do. They're made in full batches, and then one for any that are left over.
 - Every saved day, its steps and its run sheet have fewer traces first. How ties are settled is only tested.
 - No mutation saves a day whose batches and washes take more than its minutes. That's checked on every save, and the proof is that the check's sum is right and that nothing skips it.
@@ -32,7 +32,7 @@ An admin is a maker who also gives out roles, and can demote or disable any othe
 - An accepted order has the tubs that were asked for, and keeps those of its other flavors.
 - A restaurant changes only its own order, and only while the day is open. Working out when it closes is only tested.
 - Editing a day's start or settings leaves its orders open if they were open, and closed if they were closed.
-- All that a maker can do to an order is cancel tubs, and the order then records how many and why. Nobody else can add such a record.
+- All that a maker can do to an order is cancel tubs, and the order then records just those tubs, and why. Nobody else can add such a record.
 - No later change removes or rewords a cancellation, or deletes its day or its flavor. The menu that the restaurant is sent lists each one. Their count on the list of days, and their rows in the order book, are only tested.
 
 **Who may see and do what**
@@ -65,6 +65,6 @@ For a hosting service, run `stet release --verify --target x86_64-linux-gnu` and
 - HOST=0.0.0.0 serves other machines, and PORT is 8080 by default. HOSTS lists the names that people call it by, separated by commas, such as notes.example.com or a router's nas.lan or nas.fritz.box. The server refuses any other, apart from an address or a local name such as localhost.
 - STET_BEHIND_PROXY=https says that a proxy in front of it handles TLS. With no proxy, as on a local network, set it to `none`. Passwords and cookies then travel unencrypted.
 - DATA is the folder that it saves in, which has to be on a disk that lasts. After the first start, set DATA_THERE=1, so that it won't start empty if that disk is missing. Back it up with `out/backup --from FOLDER --to NEW_FOLDER`, and never with cp.
-- TZ is the creamery's time zone, such as America/New_York, which decides when orders close. Without it, the machine's zone is used, and in a container that's often UTC.
+- TZ is the creamery's time zone, such as America/New_York, which decides when orders close. Without it, the machine's zone is used, and in a container that's often UTC. If you change it later, press Edit day and Save on each coming day, or its orders will close by the old zone.
 - ADMIN_EMAIL and ADMIN_PASSWORD add an admin. Use an address that's yours, since its mail can reset the password. If no admin can sign in, a new address adds another.
 - SMTP is the mail relay's HOST:PORT, and SMTP_LOGIN is user:password@HOST if it needs a login. MAIL_FROM is the sender's address, and SITE_URL is where a mail's links lead.
