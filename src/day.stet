@@ -135,7 +135,9 @@ pub fn Day.cut_to(self, flavor_id: Str, tubs: Size) -> Day {
   }
 
   claim result.keeps_order_of(self)
-  claim if schedule.has_fewer_traces_first(@lots) { schedule.has_fewer_traces_first(result.lots) }
+  claim if @lots.is_sorted_by(lot => lot.traces.size) {
+    result.lots.is_sorted_by(lot => lot.traces.size)
+  }
 
   lots = if tubs == 0 {
     @lots.filter(lot => lot.flavor_id != flavor_id)

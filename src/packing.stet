@@ -89,6 +89,10 @@ export mutation cancel(
     planned.cut_to(flavor_id, left)
   }
 
+  prove if planned.lots.is_sorted_by(lot => lot.traces.size) {
+    replanned.lots.is_sorted_by(lot => lot.traces.size)
+  }
+
   db.save_day(date, replanned)
 }
 
