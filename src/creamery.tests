@@ -2,7 +2,7 @@
 import calls { Edit, ExportCall, Seen }
 import time { Date }
 import server/scenarios { TestClient }
-import ../share/recipe { Recipe }
+import ../share/recipe { Recipe, Traces }
 import ../share/setup { Minutes }
 import ./account { signed_in }
 import ./day { setup_of }
@@ -10,6 +10,7 @@ import ./days { tuesday }
 import ./flavors
 import ./order { Tubs }
 import ./orders
+import ./packing { OrderedTubs }
 import ./people { invited }
 import ./run
 
@@ -17,6 +18,8 @@ pub const vanilla = Recipe { name: "Vanilla" }
 pub const coffee = Recipe { name: "Coffee", traces: ["coffee"] }
 pub const mint = Recipe { name: "Mint", traces: ["mint"] }
 pub const mocha = Recipe { name: "Mocha", traces: ["cocoa", "coffee"] }
+pub const sweet_cream = Recipe { name: "Sweet Cream" }
+pub const rocky_road = Recipe { name: "Rocky Road", traces: ["cocoa", "marshmallow", "nuts"] }
 
 pub data Creamery {
   maker: TestClient,
@@ -48,6 +51,22 @@ pub fn busy_creamery() -> Creamery {
   shop
 }
 
+// This has Sweet Cream and Rocky Road too. The bistro places these orders, and then they're closed.
+// Unless they're given, the sheet is Mint, a wash, Mocha twice, a wash and Rocky Road.
+pub fn closed_creamery(
+  minutes: Minutes = 240,
+  placed: [(Tubs, Recipe)] = [(4, mint), (8, mocha), (4, rocky_road)],
+) -> Creamery {
+  var shop = open_creamery(minutes)
+  for flavor in [sweet_cream, rocky_road] {
+    shop.flavor_ids[flavor.name] = shop.maker.send(Server.flavors.add(flavor))
+  }
+
+  for (tubs, flavor) in placed { shop.order(shop.bistro, tubs, flavor) }
+  shop.churn(0)
+  shop
+}
+
 pub fn Creamery.id_of(self, flavor: Recipe) -> Text {
   @flavor_ids.get(flavor.name) else panic("no such flavor")
 }
@@ -76,6 +95,25 @@ pub fn Creamery.order(
   date: Date = tuesday,
 ) {
   _ = restaurant.send(@ordering(tubs, flavor, had, date))
+}
+
+// Cancels the bistro's tubs of a flavor.
+pub fn Creamery.canceling(self, flavor: Recipe) -> ExportCall<()> {
+  flavor_id = @id_of(flavor)
+  tubs = @bistro.send(Server.orders.menu(tuesday)).items.sum(it => if it.id == flavor_id { it.ordered } else { 0 })
+  seen = OrderedTubs { date: tuesday, restaurant_id: @restaurant_id("bistro"), flavor_id, tubs }
+  Server.packing.cancel(Seen.of(seen), "It spoiled.")
+}
+
+pub fn Creamery.giving_traces(self, flavor: Recipe, traces: Traces) -> ExportCall<Recipe> {
+  Server.flavors.update(@id_of(flavor), Edit.of(flavor, Recipe { ..flavor, traces }))
+}
+
+// Tuesday's steps and their minutes, as in "Mint, wash, Mocha: 55".
+pub fn Creamery.sheet_in_words(self) -> Text {
+  lines = @maker.send(Server.run.sheet(tuesday)).lines
+  names = lines.map(line => if line.work is :churn(batch) { batch.name } else { "wash" })
+  "{names.join(", ")}: {lines.sum(line => line.minutes)}"
 }
 
 pub fn Creamery.minutes_free(self) -> Int {

@@ -1,8 +1,7 @@
-import calls { ExportCall }
 import test_tabs { BrowserTab, css }
 import server/scenarios
 import ./account { signed_in }
-import ./creamery { Creamery, busy_creamery, mint, mocha, open_creamery }
+import ./creamery { busy_creamery, mint, mocha, open_creamery }
 import ./line_up { lot_from_bits }
 import ./main { play }
 
@@ -166,16 +165,12 @@ test "a maker edits a flavor, and takes it off the menu" {
   })
 }
 
-fn giving_traces(shop: Creamery, flavor: Recipe, traces: Traces) -> ExportCall<Recipe> {
-  Server.flavors.update(shop.id_of(flavor), Edit.of(flavor, Recipe { ..flavor, traces }))
-}
-
 test "new traces replan a day, unless their wash wouldn't fit" {
   play(() => {
     shop = busy_creamery()
-    expect shop.maker.send(giving_traces(shop, mocha, ["cocoa", "nuts"])) fails e
+    expect shop.maker.send(shop.giving_traces(mocha, ["cocoa", "nuts"])) fails e
       and e.message.contains("Tuesday, March 2 would take 130 minutes")
-    _ = shop.maker.send(giving_traces(shop, mint, []))
+    _ = shop.maker.send(shop.giving_traces(mint, []))
     expect shop.minutes_free() == 25
   })
 }
@@ -184,11 +179,11 @@ test "traces can't change in the middle of a run, and a finished sheet keeps the
   play(() => {
     shop = busy_creamery()
     shop.churn(5)
-    expect shop.maker.send(giving_traces(shop, mint, [])) fails e
+    expect shop.maker.send(shop.giving_traces(mint, [])) fails e
       and e.message.contains("Finish or untick")
       and e.message.contains("wash the machine")
     shop.churn(6)
-    _ = shop.maker.send(giving_traces(shop, mint, []))
+    _ = shop.maker.send(shop.giving_traces(mint, []))
     expect shop.minutes_free() == 10
     expect shop.maker.send(shop.ticking(5, false)) fails e
       and e.message.contains("can't be unticked")
@@ -203,7 +198,7 @@ test "the last of twelve traces is saved, and is enough to need a wash" {
     var other_traces = copy twelve_traces
     other_traces[11] = "yuzu"
     for (flavor, traces) in [(mint, twelve_traces), (mocha, other_traces)] {
-      expect shop.maker.send(giving_traces(shop, flavor, traces)).traces == traces
+      expect shop.maker.send(shop.giving_traces(flavor, traces)).traces == traces
     }
 
     expect shop.minutes_free() == 5
