@@ -12,12 +12,14 @@ import ./line_up { TraceBits, lot_from_bits }
 import ./main { play }
 import ./orders { CanceledTubs }
 import ./packing { OrderedTubs }
+import ./plain_sheet
 import ./run { SheetLine }
-import ./schedule { Lot }
+import ./schedule { Lot, Step }
 
 type Restaurant = bistro | diner
 type FlavorNumber = Int where 0 <= it < 4
 type FewTubs = Int where 0 <= it <= 9
+type FewTicks = Int where 0 <= it <= 5
 type DayLength = Int where 60 <= it <= 200
 type SmallBatch = Int where 2 <= it <= 6
 
@@ -43,9 +45,9 @@ type Model {
   setup: Setup,
   off_menu: Set<Int> = Set(),
   canceled: List<(Restaurant, CanceledTubs)> = [],
-  is_closed: Bool = false,
+  closed_sheet: List<Step>? = none,  // This is none while the day takes orders.
   ticks: Int = 0,
-  kept_line: List<Text>? = none,  // The sheet's flavors, if tubs were canceled after orders closed.
+  was_ticked: Bool = false,
 }
 
 // This is what `busy_creamery` has.
@@ -71,31 +73,19 @@ fn client_of(shop: Creamery, restaurant: Restaurant) -> TestClient {
 
 fn lines_of(shop: Creamery) -> List<SheetLine> { shop.maker.send(Server.run.sheet(tuesday)).lines }
 
-fn flavors_on(lines: [SheetLine]) -> List<Text> {
-  var names = List<Text>()
-  for line in lines {
-    if line.work is :churn(batch) and names.last() != batch.name { names.push(batch.name) }
-  }
-
-  names
+fn steps_on(lines: [SheetLine]) -> List<Step> {
+  lines.map(line => match line.work {
+    :churn(batch) =>
+      Step.batch(Lot { flavor_id: batch.name, traces: batch.traces, tubs: batch.tubs })
+    :wash(_) => Step.wash
+  })
 }
 
-fn Model.kept_lots(self) -> List<Lot>? {
-  line = try @kept_line
-  line.flat_map(name => @lots.filter(it => it.flavor_id == name and it.tubs > 0))
-}
+fn Model.is_closed(self) -> Bool { @closed_sheet is not none }
 
-fn Model.minutes_on(self, setup: Setup) -> Int {
-  kept = @kept_lots() else return plain_minutes(@lots, setup)
-  var minutes = 0
-  for i, lot in kept {
-    minutes += plain_minutes([lot], setup)
-    if i > 0 and kept[i - 1].traces.any(it => not lot.traces.has(it)) {
-      minutes += setup.wash_minutes
-    }
-  }
-
-  minutes
+fn minutes_of(lots: [Lot], closed_sheet: List<Step>?, setup: Setup) -> Int {
+  sheet = closed_sheet else return plain_minutes(lots, setup)
+  sheet.sum(step => if step is :wash { setup.wash_minutes } else { setup.batch_minutes })
 }
 
 fn expect_status(status: Int, is_allowed: Bool) {
@@ -111,12 +101,12 @@ fn Model.with_more(self, flavor: Int, more: Int) -> List<Lot> {
 fn Model.order(edit self, shop: Creamery, restaurant: Restaurant, flavor: Int, tubs: Int) {
   had = @held.get((restaurant, flavor)) else 0
   lots = @with_more(flavor, tubs - had)
-  is_allowed = not @is_closed and (tubs <= had or (not @off_menu.has(flavor) and fit(lots, @setup)))
+  is_allowed =
+    not @is_closed() and (tubs <= had or (not @off_menu.has(flavor) and fit(lots, @setup)))
   call = shop.ordering(tubs, @recipes[flavor], had)
   expect_status(client_of(shop, restaurant).post_call(call).status(), is_allowed)
   if not is_allowed { return }
   @lots = lots
-  @kept_line = none
   @held[(restaurant, flavor)] = tubs
 }
 
@@ -125,14 +115,13 @@ fn Model.cancel(edit self, shop: Creamery, restaurant: Restaurant, flavor: Int) 
   restaurant_id = shop.restaurant_id(restaurant.name)
   seen = OrderedTubs { date: tuesday, restaurant_id, flavor_id: shop.id_of(@recipes[flavor]), tubs }
   (reason, is_allowed) = ("Reason {@canceled.size}", tubs > 0 and @ticks == 0)
-  line = flavors_on(lines_of(shop))
   expect_status(
     shop.maker.post_call(Server.packing.cancel(Seen.of(seen), reason)).status(),
     is_allowed,
   )
   if not is_allowed { return }
   @lots[flavor].tubs -= tubs
-  @kept_line = if @is_closed { line } else { none }
+  @closed_sheet = @closed_sheet.map(it => plain_sheet.canceled(it, @recipes[flavor].name, tubs))
   @held[(restaurant, flavor)] = 0
   @canceled.push((restaurant, CanceledTubs { flavor: @recipes[flavor].name, tubs, reason }))
 }
@@ -142,30 +131,42 @@ fn Model.set_traces(edit self, shop: Creamery, flavor: Int, bits: TraceBits) {
   is_finished = @ticks > 0 and @ticks == lines_of(shop).size
   var lots = copy @lots
   if not (is_finished and lots[flavor].tubs > 0) { lots[flavor].traces = changed.traces }
-  is_allowed = lots == @lots or lots[flavor].tubs == 0 or (@ticks == 0 and fit(lots, @setup))
+  sheet = @closed_sheet.map(it => plain_sheet.with_traces(it, changed.name, lots[flavor].traces))
+  does_fit = minutes_of(lots, sheet, @setup) <= @setup.minutes
+  is_allowed = lots == @lots or lots[flavor].tubs == 0 or (@ticks == 0 and does_fit)
   call = Server.flavors.update(shop.id_of(changed), Edit.of(@recipes[flavor], changed))
   expect_status(shop.maker.post_call(call).status(), is_allowed)
   if not is_allowed { return }
-  if lots != @lots and lots[flavor].tubs > 0 { @kept_line = none }
+  @closed_sheet = sheet
   @lots = lots
   @recipes[flavor] = changed
 }
 
 fn Model.set_up(edit self, shop: Creamery, setup: Setup) {
-  is_allowed = @ticks == 0 and @minutes_on(setup) <= setup.minutes
+  sheet = @closed_sheet.map(it => plain_sheet.in_batches_of(it, setup.tubs_per_batch))
+  is_allowed = @ticks == 0 and minutes_of(@lots, sheet, setup) <= setup.minutes
   call = Server.days.update(tuesday, Edit.of(@setup, setup))
   expect_status(shop.maker.post_call(call).status(), is_allowed)
-  if is_allowed { @setup = setup }
+  if not is_allowed { return }
+  @setup = setup
+  @closed_sheet = sheet
+}
+
+fn Model.reopen(edit self, shop: Creamery) {
+  is_allowed = not @was_ticked and fit(@lots, @setup)
+  expect_status(shop.maker.post_call(Server.run.reopen_orders(tuesday)).status(), is_allowed)
+  if is_allowed { @closed_sheet = none }
 }
 
 // Ticks the next step, or unticks the last, if there is one.
 fn Model.set_done(edit self, shop: Creamery, is_done: Bool) {
   position = if is_done { @ticks } else { @ticks - 1 }
   if not (0 <= position < lines_of(shop).size) { return }
-  is_allowed = @is_closed and @lots.map(it => it.traces) == @recipes.map(it => it.traces)
+  is_allowed = @is_closed() and @lots.map(it => it.traces) == @recipes.map(it => it.traces)
   expect_status(shop.maker.post_call(shop.ticking(position, is_done)).status(), is_allowed)
   if is_allowed {
     @ticks += if is_done { 1 } else { -1 }
+    @was_ticked = true
   }
 }
 
@@ -180,13 +181,10 @@ fn Model.take_turn(edit self, shop: Creamery, turn: Turn) {
     }
     :set_up(minutes, tubs_per_batch) => @set_up(shop, Setup { ..@setup, minutes, tubs_per_batch })
     :close => {
+      if not @is_closed() { @closed_sheet = steps_on(lines_of(shop)) }
       shop.maker.send(Server.run.close_orders(tuesday))
-      @is_closed = true
     }
-    :reopen => {
-      expect_status(shop.maker.post_call(Server.run.reopen_orders(tuesday)).status(), @ticks == 0)
-      if @ticks == 0 { @is_closed = false }
-    }
+    :reopen => @reopen(shop)
     :tick => @set_done(shop, true)
     :tick_the_rest => {
       @take_turn(shop, :close)
@@ -210,11 +208,8 @@ fn tubs_on(lines: [SheetLine], lot: Lot) -> Int {
 fn Model.expect_same_screens(self, shop: Creamery) {
   sheet = shop.maker.send(Server.run.sheet(tuesday))
   expect sheet.steps_done == @ticks
-  expect sheet.lines.sum(line => line.minutes) == @minutes_on(@setup)
-  if @kept_lots() is some(kept) {
-    expect flavors_on(sheet.lines) == kept.map(it => it.flavor_id)
-  }
-
+  expect sheet.lines.sum(line => line.minutes) == minutes_of(@lots, @closed_sheet, @setup)
+  if @closed_sheet is some(steps) { expect steps_on(sheet.lines) == steps }
   for lot in @lots { expect tubs_on(sheet.lines, lot) == lot.tubs }
   for restaurant in Restaurant.all { @expect_same_menu(shop, restaurant, sheet.lines[..@ticks]) }
 }
@@ -229,7 +224,7 @@ fn Model.expect_same_menu(self, shop: Creamery, restaurant: Restaurant, ticked: 
     item = found else continue
     expect item.ordered == held
     expect item.is_ready == (held > 0 and tubs_on(ticked, lot) == lot.tubs)
-    if @is_closed or @off_menu.has(flavor) {
+    if @is_closed() or @off_menu.has(flavor) {
       expect item.room == 0
     } else {
       expect fit(@with_more(flavor, item.room), @setup)
@@ -254,7 +249,14 @@ test "the server allows and shows just what a plain model does" (turns: Turns) w
   play_turns(turns)
 }
 
-test "a finished run can be unticked and reordered once its traces are put back" with scenarios {
+// Turns that are drawn freely seldom get far into a run.
+test "the same goes for a day that has closed, and may be under way" (ticks: FewTicks, turns: Turns)
+    with scenarios {
+  set_time_limit(5m)
+  play_turns([Turn.close] + List.filled(ticks, Turn.tick) + turns)
+}
+
+test "a finished run can be unticked and changed once its traces are put back" with scenarios {
   play_turns([
     :tick_the_rest, :set_traces(2, 0), :untick, :set_traces(2, 4), :untick, :set_traces(2, 0),
     :untick, :untick, :untick, :untick, :untick, :cancel(:diner, 1), :reopen, :order(:diner, 2, 6),
@@ -263,7 +265,7 @@ test "a finished run can be unticked and reordered once its traces are put back"
 
 // With green and mint, Vanilla follows Mint. Canceling it leaves Coffee, wash, Mint, wash, Mocha,
 // which takes 90 minutes where 75 would do.
-test "a closed day keeps a wash that could be saved, until it takes another order" with scenarios {
+test "a closed day keeps a wash that could be saved, until it's reopened" with scenarios {
   play_turns([
     :set_up(200, 4), :set_traces(0, 6), :close, :cancel(:bistro, 0), :cancel(:diner, 0),
     :set_up(85, 4), :restart, :reopen, :order(:diner, 1, 3), :set_up(85, 4),

@@ -1,0 +1,61 @@
+// What each change does to a closed day's sheet, worked out on its steps as a maker would on paper.
+import ../share/recipe { Traces }
+import ./schedule { Lot, Step }
+
+pub fn canceled(sheet: [Step], flavor_id: Str, tubs: Int) -> List<Step> {
+  var left = List<Step>(), to_cancel = tubs
+  for step in sheet.reversed() {
+    match step {
+      :batch(lot) => {
+        lost = if lot.flavor_id == flavor_id { min(lot.tubs, to_cancel) } else { 0 }
+        to_cancel -= lost
+        if lost < lot.tubs { left.insert(0, :batch(Lot { ..lot, tubs: lot.tubs - lost })) }
+      }
+      :wash => if left.first() is some(:batch(_)) { left.insert(0, :wash) }
+    }
+  }
+
+  left
+}
+
+pub fn with_traces(sheet: [Step], flavor_id: Str, traces: Traces) -> List<Step> {
+  var changed = List<Step>()
+  for step in sheet {
+    :batch(lot) = step else {
+      changed.push(:wash)
+      continue
+    }
+
+    next = if lot.flavor_id == flavor_id { Lot { ..lot, traces } } else { lot }
+    if changed.last() is some(:batch(last)) and last.traces.any(it => not next.traces.has(it)) {
+      changed.push(:wash)
+    }
+
+    changed.push(:batch(next))
+  }
+
+  changed
+}
+
+// Pours the tubs into batches of another size, one at a time.
+pub fn in_batches_of(sheet: [Step], size: Int) -> List<Step> {
+  var poured = List<Step>()
+  for step in sheet {
+    :batch(lot) = step else {
+      poured.push(:wash)
+      continue
+    }
+
+    for _ in 0..lot.tubs {
+      had = match poured.last() {
+        some(:batch(last)) if last.flavor_id == lot.flavor_id => last.tubs % size
+        else => 0
+      }
+
+      if had > 0 { _ = poured.pop() }
+      poured.push(:batch(Lot { ..lot, tubs: had + 1 }))
+    }
+  }
+
+  poured
+}
