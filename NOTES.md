@@ -9,11 +9,6 @@
 - **What if a run can't be finished?** There's no "stop here". A maker unticks the sheet, cancels
   the tubs that weren't made, and ticks the rest again. A cancellation takes all of a restaurant's
   tubs of a flavor, so if 4 of its 8 were made, the order book can only say 8 or none.
-- **Should the app remember what an unticked step left in the machine?** It doesn't, so an unticked
-  sheet assumes a clean machine. It can then lack a wash that's really needed, if a flavor that was
-  churned is canceled, if traces change, or if orders are reopened. The cancel dialog says to wash,
-  and so does the refusal to change traces in mid-run, but nothing enforces it. The alternative is
-  to let a maker change the rest of a run while its ticked steps stay.
 - **Should a cancellation be mailed?** It isn't. The restaurant sees it when it next opens the app.
 - **Should an order keep the name and traces that were ordered?** It doesn't. If a maker turns Mint
   into Praline with nuts, its accepted tubs change too, and nobody is told. Even tubs that are
@@ -28,11 +23,11 @@
 ## Rules that must always hold
 ### The machine
 - A wash always comes between two batches, unless the second contains every trace left by the first.
-- There's no wash anywhere else.
-- Flavors with fewer traces run first. Of the orders that allows, the day gets one with the fewest
-  washes whenever it takes an order or new traces.
-- Once a day's orders have closed, only a change of traces reorders its flavors. So a maker's
-  cancellation then leaves the rest in their order, even if another would save a wash.
+- While a day takes orders, there's no wash anywhere else, and flavors with fewer traces run first.
+  Of the orders that allows, the day gets one with the fewest washes.
+- While a day's orders are closed, its line keeps its order and its washes, whether or not anything
+  is ticked. So a batch that had a wash before it still has.
+- Once any step has been ticked, orders never reopen, even if that tick was taken back.
 - Every accepted tub is in exactly one batch, and no batch is more than the machine holds. Only a
   flavor's last batch may be less than full.
 - A day's batches and washes always fit its minutes. An order, a change to the day or a change to a
@@ -64,8 +59,14 @@
   are one trace.
 - A flavor can't be given another's name, and names are compared in the same way.
 - A flavor is never deleted, only taken off the menu. Its accepted tubs stand, but nobody can add any.
-- A change to a flavor's traces replans each day that has no ticks. It's refused while the flavor
-  is on a half-ticked sheet. A finished sheet keeps the old traces, and can't be unticked after that.
+- A change to a flavor's traces lines up each open day afresh. On a closed day it adds a wash wherever
+  one is now needed, but moves nothing and removes none. It's refused while the flavor is on a
+  half-ticked sheet. A finished sheet keeps the old traces, and can't be unticked after that.
+- On a closed day, a cancellation only shrinks or removes batches. Two unticked washes in a row then
+  become one, and an unticked wash with no batch after it goes. Every other wash stays, even as the
+  first step. Editing the day keeps its washes too.
+- A kept wash is ticked and timed like any other. If the batches around it don't need it, its row
+  says that it was kept to be safe.
 - A day can't be opened with a start that has passed, and can only be deleted while it has no orders,
   counting those that a maker canceled.
 - Once orders are closed, the sheet can be ticked on any date, early or late.
@@ -73,6 +74,7 @@
 - A restaurant is one account, and can order up to 999 tubs of a flavor for a day. The room that
   it's shown is the day's, and so may be more.
 - Disabling a restaurant leaves its accepted tubs, until a maker cancels them.
-- A maker can reopen closed orders, until the day's start or its first tick.
+- A maker can reopen closed orders, until the day's start or its first tick. That lines the day up
+  afresh, without kept washes, and is refused if it then wouldn't fit.
 - Editing a day never opens or closes its orders. Closed ones stay closed if the start is made later,
   and while they're open, the start can't be moved to a time that has passed.

@@ -100,7 +100,8 @@ pub fn Creamery.order(
 // Cancels the bistro's tubs of a flavor.
 pub fn Creamery.canceling(self, flavor: Recipe) -> ExportCall<()> {
   flavor_id = @id_of(flavor)
-  tubs = @bistro.send(Server.orders.menu(tuesday)).items.sum(it => if it.id == flavor_id { it.ordered } else { 0 })
+  tubs = @bistro.send(Server.orders.menu(tuesday)).items
+    .sum(it => if it.id == flavor_id { it.ordered } else { 0 })
   seen = OrderedTubs { date: tuesday, restaurant_id: @restaurant_id("bistro"), flavor_id, tubs }
   Server.packing.cancel(Seen.of(seen), "It spoiled.")
 }

@@ -1,5 +1,5 @@
 // A production day: its line of flavors, the minutes that they take, and what else would fit.
-import ../share/recipe { Traces }
+import ../share/recipe { Trace, Traces }
 import ../share/setup { Setup }
 import ./line_up
 import ./schedule { Lot, Step }
@@ -11,7 +11,12 @@ pub data Day {
   lots: List<Lot> = [],     // One for each flavor that's ordered, in the order that they run.
   is_closed: Bool = false,  // Orders close at `starts` even if this isn't set.
   steps_done: Size = 0,
-} where is_closed or steps_done == 0
+  has_had_tick: Bool = false,  // Ask `has_begun`, since a day's saved ticks may be older than this.
+
+  // Once orders have closed, nobody knows what's in the machine, so a change to the line first
+  // records its `washes` here.
+  kept_washes: List<Size> = [],
+} where is_closed or (steps_done == 0 and not has_had_tick and kept_washes.is_empty())
 
 pub type Stage = taking_orders | closed | churning | finished
 
@@ -21,6 +26,9 @@ pub fn Day.takes_orders(self, now: Moment) -> Bool {
 
   not @is_closed and now < @starts
 }
+
+// Whether a step has ever been ticked, even if that was taken back.
+pub fn Day.has_begun(self) -> Bool { @has_had_tick or @steps_done > 0 }
 
 pub fn Day.is_finished(self) -> Bool {
   // A finished day keeps its old traces, so it mustn't have a step left to run.
@@ -35,7 +43,7 @@ pub fn Day.is_finished(self) -> Bool {
 
 // This is for the store's proofs, which can't call code that builds a list.
 pub spec fn Day.is_all_ticked(self) -> Bool {
-  @steps_done > 0 and @steps_done >= schedule.step_count(@lots, @setup.tubs_per_batch)
+  @steps_done > 0 and @steps_done >= schedule.step_count(@lots, @setup.tubs_per_batch, @kept_washes)
 }
 
 pub fn Day.stage(self, now: Moment) -> Stage {
@@ -56,16 +64,31 @@ pub fn Day.has_made(self, flavor_id: Str) -> Bool {
 }
 
 pub fn Day.steps(self) -> List<Step> {
-  claim schedule.is_never_tainted(result) and schedule.has_no_idle_wash(result)
+  claim result == schedule.sheet_for(@lots, @setup.tubs_per_batch, @kept_washes)
+  claim schedule.is_never_tainted(result)
+  claim if not @is_closed { schedule.has_no_idle_wash(result) }
   claim schedule.carries_own_traces(result, @lots)
   claim schedule.batches_in(result)
     == @lots.flat_map(lot => schedule.filled_batches(lot, @setup.tubs_per_batch))
   claim result.count(step => step is :batch(_))
     == schedule.fewest_batches(@lots, @setup.tubs_per_batch)
-  claim result.size == schedule.step_count(@lots, @setup.tubs_per_batch)
+  claim result.size == schedule.step_count(@lots, @setup.tubs_per_batch, @kept_washes)
   claim if schedule.has_fewer_traces_first(@lots) { schedule.runs_fewer_traces_first(result) }
 
-  schedule.steps(@lots, @setup.tubs_per_batch)
+  schedule.steps(@lots, @setup.tubs_per_batch, @kept_washes)
+}
+
+// How many washes come before each lot, and then how many come after the last.
+fn Day.washes(self) -> List<Size> {
+  List.filled_by(@lots.size + 1, at => schedule.washes_before(@lots, @kept_washes, at))
+}
+
+// The traces that the wash at `position` keeps out of the next batch. There are none if the batches
+// around it don't need it.
+pub fn traces_to_clear(steps: [Step], position: Size) -> List<Trace> {
+  some(:batch(first)) = steps[..position].last() else return []
+  some(:batch(second)) = steps[position..].first_where(step => step is :batch(_)) else return []
+  first.traces.filter(trace => not second.traces.has(trace))
 }
 
 pub fn Day.minutes_for(self, step: Step) -> Int {
@@ -106,7 +129,18 @@ pub fn Day.keeps_order_of(self, earlier: Day) -> Bool {
   line == earlier.lots.map(lot => lot.flavor_id).filter(id => line.has(id))
 }
 
-// The day as it would be with `lot` in place of what it has of that flavor. That may not fit.
+// Whether each wash of `earlier` still comes before the first flavor that's left of those after it.
+pub fn Day.keeps_washes_of(self, earlier: Day) -> Bool {
+  (line, had, has) = (@lots.map(lot => lot.flavor_id), earlier.washes(), @washes())
+  for at in 0..earlier.lots.size {
+    next = earlier.lots[at..].first_where(lot => line.has(lot.flavor_id)) else continue
+    if had[at] > 0 and line.find(next.flavor_id) is some(place) and has[place] == 0 { return false }
+  }
+
+  true
+}
+
+// An open day as it would be with `lot` in place of what it has of that flavor. That may not fit.
 pub fn Day.with_lot(self, lot: Lot) -> Day {
   claim schedule.has_fewer_traces_first(result.lots)
   claim every kept in result.lots {
@@ -125,27 +159,51 @@ pub fn Day.with_lot(self, lot: Lot) -> Day {
   Day { ..self, lots: line_up.arrange(lots) }
 }
 
-// The day with just `tubs` left of a flavor, and its line in the same order. That may miss a chance
-// to save a wash, but it never adds one.
-pub fn Day.cut_to(self, flavor_id: Str, tubs: Size) -> Day {
-  claim if @has_one_lot_per_flavor() and tubs <= @tubs_of(flavor_id) {
+// A closed day with new traces for a flavor. That can add washes, and changes nothing else.
+pub fn Day.with_traces(self, flavor_id: Str, traces: Traces) -> Day {
+  claim result.keeps_order_of(self) and result.keeps_washes_of(self)
+
+  lots = @lots.map(lot => if lot.flavor_id == flavor_id { Lot { ..lot, traces } } else { lot })
+  Day { ..self, lots, is_closed: true, kept_washes: @washes() }
+}
+
+// A closed day with `tubs` fewer of a flavor. If that leaves none, the next flavor gets its washes.
+pub fn Day.cut_by(self, flavor_id: Str, tubs: Size) -> Day {
+  claim if @has_one_lot_per_flavor() {
     result.has_one_lot_per_flavor() and every id: Text {
-      result.tubs_of(id) == if id == flavor_id { tubs } else { @tubs_of(id) }
+      result.tubs_of(id) == @tubs_of(id) - if id == flavor_id { tubs } else { 0 }
     }
   }
 
-  claim result.keeps_order_of(self)
-  claim if @lots.is_sorted_by(lot => lot.traces.size) {
-    result.lots.is_sorted_by(lot => lot.traces.size)
+  claim if @has_one_lot_per_flavor() {
+    result.keeps_order_of(self) and result.keeps_washes_of(self)
   }
 
-  lots = if tubs == 0 {
-    @lots.filter(lot => lot.flavor_id != flavor_id)
-  } else {
-    @lots.map(lot => if lot.flavor_id == flavor_id { Lot { ..lot, tubs } } else { lot })
+  at = @lots.find_where(lot => lot.flavor_id == flavor_id) else panic("ordered tubs are planned")
+  var lots = copy @lots, kept_washes = @washes()
+  lots[at].tubs -= tubs
+  if lots[at].tubs == 0 {
+    _ = lots.remove(at)
+    passed_on = kept_washes.remove(at)
+    kept_washes[at] += passed_on
   }
 
-  Day { ..self, lots }
+  Day { ..self, lots, is_closed: true, kept_washes }.without_spare_washes()
+}
+
+// Washes in a row become one, and any with no batch after them go.
+fn Day.without_spare_washes(self) -> Day {
+  var kept_washes = @washes()
+  for at in 0..kept_washes.size {
+    kept_washes[at] = min(kept_washes[at], if at < @lots.size { 1 } else { 0 })
+  }
+
+  Day { ..self, kept_washes }
+}
+
+// The day lined up afresh, to take orders again. That may not fit.
+pub fn Day.reopened(self) -> Day {
+  Day { ..self, lots: line_up.arrange(@lots), is_closed: false, kept_washes: [] }
 }
 
 // How many more tubs of a flavor would fit. The first brings all the washes that the flavor needs,

@@ -112,7 +112,7 @@ test "on any machine, with up to twelve traces, canceling never overruns" (
   for ordered in lots {
     for tubs in [0, ordered.tubs - 1] {
       expect full.with_lot(Lot { ..ordered, tubs }).fits()
-      expect full.cut_to(ordered.flavor_id, tubs).fits()
+      expect full.cut_by(ordered.flavor_id, ordered.tubs - tubs).fits()
     }
   }
 }

@@ -25,18 +25,25 @@ export mutation add(_: Staff, edit db: State, edit tx: Tx, typed: Recipe) -> Tex
   id
 }
 
-export mutation update(_: Staff, edit db: State, id: Text, change: Edit<Recipe>) -> Recipe {
+export mutation update(
+  _: Staff,
+  edit db: State,
+  edit tx: Tx,
+  id: Text,
+  change: Edit<Recipe>,
+) -> Recipe {
   saved = db.flavor(id)
   tidy = tidied(change.over(saved.recipe))
   if tidy.name != saved.recipe.name { check_name_is_free(db, tidy.name, id) }
   db.flavors.put(id, Flavor { ..saved, recipe: tidy })
-  if tidy.traces != saved.recipe.traces { replan_days(edit db, id, tidy.traces) }
+  if tidy.traces != saved.recipe.traces { replan_days(edit db, id, tidy.traces, tx.now) }
   tidy
 }
 
-// New traces can move a flavor and add washes. If any day can't take that, nothing is saved.
-fn replan_days(edit db: State, flavor_id: Str, traces: Traces) {
-  claim only_replanned(old db, db, flavor_id, traces)
+// New traces can add washes, and move a flavor on a day that takes orders. If any day can't take
+// that, nothing is saved.
+fn replan_days(edit db: State, flavor_id: Str, traces: Traces, now: Moment) {
+  claim only_replanned(old db, db, flavor_id, traces, now)
   claim if succeeds {
     every date: Date {
       has_new_traces((old db).days.row(date), db.days.row(date), flavor_id, traces)
@@ -45,7 +52,7 @@ fn replan_days(edit db: State, flavor_id: Str, traces: Traces) {
 
   dates = db.days.all().keys()
   for done, date in dates {
-    invariant only_replanned(old db, db, flavor_id, traces)
+    invariant only_replanned(old db, db, flavor_id, traces, now)
     invariant every i in 0..done {
       has_new_traces((old db).days.row(dates[i]), db.days.row(dates[i]), flavor_id, traces)
     }
@@ -59,11 +66,17 @@ fn replan_days(edit db: State, flavor_id: Str, traces: Traces) {
     if not has_other_traces(planned, flavor_id, traces) or planned.is_finished() { continue }
     if planned.steps_done > 0 {
       fail calls.invalid(
-        "This flavor is on the run sheet for {state.in_words(date)}. Finish or untick that before you change its traces. If you untick it, wash the machine, since its order may change."
+        "This flavor is on the run sheet for {state.in_words(date)}. Finish or untick that before you change its traces."
       )
     }
 
-    db.save_day(date, planned.with_lot(Lot { flavor_id, traces: copy traces, tubs }))
+    replanned = if planned.takes_orders(now) {
+      planned.with_lot(Lot { flavor_id, traces: copy traces, tubs })
+    } else {
+      planned.with_traces(flavor_id, traces)
+    }
+
+    db.save_day(date, replanned)
   }
 }
 
@@ -75,19 +88,34 @@ export mutation set_on_menu(_: Staff, edit db: State, id: Text, is_on_menu: Bool
   db.flavors.put(id, Flavor { ..db.flavor(id), is_on_menu })
 }
 
-// Each day is as it was. Or else it had the old traces and hadn't begun, only its lots have
+// Each day is as it was. Or else it had the old traces and hadn't begun, only its line has
 // changed, it has the same tubs, and it still fits.
-spec fn only_replanned(before: State, after: State, flavor_id: Str, traces: Traces) -> Bool {
+spec fn only_replanned(
+  before: State,
+  after: State,
+  flavor_id: Str,
+  traces: Traces,
+  at: Moment,
+) -> Bool {
   every date: Date {
     identical(after.days.row(date), before.days.row(date))
       or (before.days.row(date) is some(was)
         and after.days.row(date) is some(now)
         and has_other_traces(was, flavor_id, traces)
         and was.steps_done == 0
-        and identical(now, Day { ..was, lots: now.lots })
-        and schedule.has_fewer_traces_first(now.lots)
+        and is_new_line(was, now, at)
         and has_same_tubs(was, now)
         and now.fits())
+  }
+}
+
+spec fn is_new_line(was: Day, now: Day, at: Moment) -> Bool {
+  if was.takes_orders(at) {
+    identical(now, Day { ..was, lots: now.lots }) and schedule.has_fewer_traces_first(now.lots)
+  } else {
+    identical(now, Day { ..was, lots: now.lots, is_closed: true, kept_washes: now.kept_washes })
+      and now.keeps_order_of(was)
+      and now.keeps_washes_of(was)
   }
 }
 

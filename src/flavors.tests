@@ -181,7 +181,6 @@ test "traces can't change in the middle of a run, and a finished sheet keeps the
     shop.churn(5)
     expect shop.maker.send(shop.giving_traces(mint, [])) fails e
       and e.message.contains("Finish or untick")
-      and e.message.contains("wash the machine")
     shop.churn(6)
     _ = shop.maker.send(shop.giving_traces(mint, []))
     expect shop.minutes_free() == 10

@@ -81,16 +81,11 @@ export mutation cancel(
       == (old db).tubs_ordered(date, restaurant_id, id) - if id == flavor_id { tubs } else { 0 }
   }
 
-  // Once orders have closed, the maker may already have churned the start of the line.
-  left = planned.tubs_of(flavor_id) - tubs
   replanned = if planned.takes_orders(tx.now) {
+    left = planned.tubs_of(flavor_id) - tubs
     planned.with_lot(Lot { flavor_id, traces: db.flavor(flavor_id).recipe.traces, tubs: left })
   } else {
-    planned.cut_to(flavor_id, left)
-  }
-
-  prove if planned.lots.is_sorted_by(lot => lot.traces.size) {
-    replanned.lots.is_sorted_by(lot => lot.traces.size)
+    planned.cut_by(flavor_id, tubs)
   }
 
   db.save_day(date, replanned)

@@ -85,16 +85,6 @@ test "canceling a later flavor leaves the wash after one that's already been chu
   })
 }
 
-test "once orders have closed, a maker is warned that a canceled flavor may take its wash with it" {
-  play(() => {
-    tab = busy_creamery().maker.open_tab(tuesdays_run)
-    is_closed = each(false, true)
-    if is_closed { tab.click("Close orders") }
-    tab.click("Cancel Mint for bistro")
-    expect tab.has_text(css("dialog"), "If Mint has been in the machine") == is_closed
-  })
-}
-
 test "a cancellation is still shown after the restaurant has changed and emptied its order" {
   play(() => {
     shop = open_creamery(60)

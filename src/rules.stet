@@ -41,32 +41,42 @@ pub State is saved_state.Stored {
     kept_ordering = tx.keeps_rule("editing a day doesn't open or close its orders", ordering_stays)
     proved require kept_ordering
 
-    // A new day is in that order, and one that's in that order stays so.
+    // A new day is in that order, and one that's in that order stays so until it's closed.
     fewer_traces_first = days.all_new_values(
       before.days,
-      planned => planned.lots.is_sorted_by(lot => lot.traces.size),
-      is_sorted => is_sorted,
+      planned => planned.is_closed or planned.lots.is_sorted_by(lot => lot.traces.size),
+      is_in_order => is_in_order,
     )
-    kept_order = tx.keeps_rule("a day runs flavors with fewer traces first", fewer_traces_first)
+    kept_order =
+      tx.keeps_rule("an open day runs flavors with fewer traces first", fewer_traces_first)
     proved require kept_order
 
     are_lined_up = days.all_changes(before.days, (_, old_day, new_day) => {
       now = new_day else return true
-      keeps_its_line =
-        old_day is some(was) and (now.lots == was.lots or after.has_fixed_line(was, tx.now))
-      keeps_its_line or now.lots == line_up.arrange(now.lots)
+      is_as_it_was = old_day is some(was) and was.takes_orders(tx.now) and now.lots == was.lots
+      not now.takes_orders(tx.now) or is_as_it_was or now.lots == line_up.arrange(now.lots)
     })
 
-    tx.guard_rule("a day's flavors are lined up by their traces", are_lined_up)
+    tx.guard_rule("an open day's flavors are lined up by their traces", are_lined_up)
 
+    // Once orders have closed, any flavor may be in the machine, even if it isn't ticked.
     closed_lines_stay = days.all_changes(before.days, (_, old_day, new_day) => {
       (some(was), some(now)) = (old_day, new_day) else return true
-      not after.has_fixed_line(was, tx.now) or now.keeps_order_of(was)
+      now.takes_orders(tx.now) or (now.keeps_order_of(was) and now.keeps_washes_of(was))
     })
 
     kept_closed_lines =
-      tx.keeps_rule("once orders have closed, only new traces can reorder a day", closed_lines_stay)
+      tx.keeps_rule("a closed day's line keeps its order and its washes", closed_lines_stay)
     proved require kept_closed_lines
+
+    begun_days_stay_closed = days.all_changes(before.days, (_, old_day, new_day) => {
+      (some(was), some(now)) = (old_day, new_day) else return true
+      not was.has_begun() or (now.has_begun() and now.is_closed)
+    })
+
+    kept_closed =
+      tx.keeps_rule("orders don't reopen once a step has been ticked", begun_days_stay_closed)
+    proved require kept_closed
 
     ticked_sheets_stay = days.all_changes(before.days, (_, old_day, new_day) => {
       was = old_day else return true
@@ -171,12 +181,6 @@ pub State is saved_state.Stored {
         or days.all().values().all(planned => after.is_safe_to_run(planned)))
     checks.guard_rule("an unfinished day goes by its flavors' current traces", traces_are_current)
   }
-}
-
-// Once orders have closed, a flavor may be in the machine though it isn't ticked, and would taint
-// one that overtook it.
-fn State.has_fixed_line(self, planned: Day, now: Moment) -> Bool {
-  not planned.takes_orders(now) and @has_current_traces(planned)
 }
 
 fn State.is_safe_to_run(self, planned: Day) -> Bool {

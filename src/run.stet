@@ -12,6 +12,7 @@ import ./state { State }
 // This is batch `number` of the `count` that its flavor has.
 pub data Batch { name: Text, tint: Tint, traces: List<Trace>, tubs: Int, number: Int, count: Int }
 
+// A wash that clears nothing was kept to be safe.
 pub type Work = churn(Batch) | wash(clears: List<Trace>)
 pub data SheetLine { key position: Int, starts_after: Int, minutes: Int, work: Work }
 
@@ -60,11 +61,11 @@ export mutation close_orders(_: Staff, edit db: State, date: Date) {
 export mutation reopen_orders(_: Staff, edit db: State, now: Now, date: Date) {
   planned = db.day(date)
   if reopening_refusal(planned, now) is some(reason) { fail calls.invalid(reason) }
-  db.save_day(date, Day { ..planned, is_closed: false })
+  db.save_day(date, planned.reopened())
 }
 
 fn reopening_refusal(planned: Day, now: Moment) -> Text? {
-  if planned.steps_done > 0 { return "Churning has begun, so orders can't be reopened." }
+  if planned.has_begun() { return "Churning has begun, so orders can't be reopened." }
   if now >= planned.starts {
     return "The day's start has passed, so orders can't be reopened."
   }
@@ -114,7 +115,7 @@ export mutation set_done(
   }
 
   steps_done = if is_done { done + 1 } else { done - 1 }
-  db.save_day(date, Day { ..planned, is_closed: true, steps_done })
+  db.save_day(date, Day { ..planned, is_closed: true, steps_done, has_had_tick: true })
 }
 
 fn lines_of(db: State, planned: Day) -> List<SheetLine> {
@@ -126,7 +127,7 @@ fn lines_of(db: State, planned: Day) -> List<SheetLine> {
   for position, step in steps {
     work: Work = match step {
       :batch(lot) => :churn(batch_at(db, steps, position, lot))
-      :wash => :wash(traces_to_clear(steps[position - 1], steps[position + 1]))
+      :wash => :wash(day.traces_to_clear(steps, position))
     }
 
     minutes = planned.minutes_for(step)
@@ -147,11 +148,6 @@ fn batch_at(db: State, steps: [Step], position: Int, lot: Lot) -> Batch {
     number: steps[..position].count(step => step.churns(lot.flavor_id)) + 1,
     count: steps.count(step => step.churns(lot.flavor_id)),
   }
-}
-
-fn traces_to_clear(before: Step, after: Step) -> List<Trace> {
-  (:batch(first), :batch(second)) = (before, after) else panic("a wash is between two batches")
-  first.traces.filter(trace => not second.traces.has(trace))
 }
 
 // ## What the claims mean
@@ -176,13 +172,17 @@ spec fn shows_step(work: Work, db: State, steps: [Step], position: Int) -> Bool 
       and batch.traces == lot.traces
       and batch.tubs == lot.tubs
     some(:wash) => work is :wash(clears)
-      and steps.get(position - 1) is some(:batch(first))
-      and steps.get(position + 1) is some(:batch(second))
-      and every trace: Trace {
-        clears.has(trace) == (first.traces.has(trace) and not second.traces.has(trace))
-      }
+      and every trace: Trace { clears.has(trace) == would_taint(trace, steps, position) }
     none => false
   }
+}
+
+// The step before this wash is a batch that leaves the trace, and the next batch lacks it.
+spec fn would_taint(trace: Trace, steps: [Step], position: Int) -> Bool {
+  steps.get(position - 1) is some(:batch(first))
+    and steps[position..].first_where(step => step is :batch(_)) is some(:batch(second))
+    and first.traces.has(trace)
+    and not second.traces.has(trace)
 }
 
 // A maker who does just what the lines say never churns a flavor in a trace that it doesn't list.

@@ -17,10 +17,22 @@ pub fn taints(first: [Trace], second: [Trace]) -> Bool {
   not first.all(trace => second.has(trace))
 }
 
+// How many washes come before `lots[at]`, or after the last lot if `at` is past it. `kept` has a
+// count for each of those places, of the washes that stay whether or not they're needed.
+pub fn washes_before(lots: [Lot], kept: [Size], at: Size) -> Size {
+  is_needed = lots.get(at) is some(next)
+    and next.tubs > 0
+    and lots[..at].last_where(lot => lot.tubs > 0) is some(last)
+    and taints(last.traces, next.traces)
+  max(kept.get(at) else 0, if is_needed { 1 } else { 0 })
+}
+
 // The steps that make these lots, in the order that they're given.
-pub fn steps(lots: [Lot], tubs_per_batch: Size) -> List<Step> {
+pub fn steps(lots: [Lot], tubs_per_batch: Size, kept: [Size] = []) -> List<Step> {
   require tubs_per_batch > 0
-  claim is_never_tainted(result) and has_no_idle_wash(result)
+  claim result == sheet_for(lots, tubs_per_batch, kept)
+  claim is_never_tainted(result)
+  claim if kept.is_empty() { has_no_idle_wash(result) }
   claim every step in result {
     if step is :batch(batch) { 1 <= batch.tubs <= tubs_per_batch }
   }
@@ -32,69 +44,30 @@ pub fn steps(lots: [Lot], tubs_per_batch: Size) -> List<Step> {
   // The batches are full, but for each lot's last, so there are as few as the tubs allow.
   claim batches_in(result) == lots.flat_map(lot => filled_batches(lot, tubs_per_batch))
   claim result.count(step => step is :batch(_)) == fewest_batches(lots, tubs_per_batch)
-  claim result.size == step_count(lots, tubs_per_batch)
+  claim result.size == step_count(lots, tubs_per_batch, kept)
 
-  proof { unfold step_count(lots, tubs_per_batch) }
-  with_washes(batches(lots, tubs_per_batch))
-}
-
-// Each lot becomes full batches, and then one with what's left over.
-fn batches(lots: [Lot], tubs_per_batch: Size) -> List<Lot> {
-  require tubs_per_batch > 0
-  claim every batch in result { 1 <= batch.tubs <= tubs_per_batch }
-  claim every id: Text { tubs_of(result, id) == tubs_of(lots, id) }
-  claim every batch in result { is_from(batch, lots) }
-  claim result == lots.flat_map(lot => filled_batches(lot, tubs_per_batch))
-  claim result.size == fewest_batches(lots, tubs_per_batch)
-  claim if has_fewer_traces_first(lots) { has_fewer_traces_first(result) }
-
-  var made = List<Lot>()
+  proof { unfold step_count(lots, tubs_per_batch, kept) }
+  var made = List<Step>()
   for i, lot in lots {
-    invariant every id: Text { tubs_of(made, id) == tubs_of(lots[..i], id) }
-    invariant made == lots[..i].flat_map(it => filled_batches(it, tubs_per_batch))
-    invariant made.size == fewest_batches(lots[..i], tubs_per_batch)
-
-    spec earlier = made
-    var left = lot.tubs
-    while left > 0 {
-      invariant every id: Text {
-        tubs_of(made, id)
-          == tubs_of(lots[..i], id) + (if id == lot.flavor_id { lot.tubs - left } else { 0 })
-      }
-
-      invariant made + filled_batches(Lot { ..lot, tubs: left }, tubs_per_batch)
-        == earlier + filled_batches(lot, tubs_per_batch)
-
-      tubs = min(left, tubs_per_batch)
-      proof first_batch(Lot { ..lot, tubs: left }, tubs, tubs_per_batch)
-      made.push(Lot { ..lot, tubs })
-      left -= tubs
-    }
+    made.grow_by(washes_before(lots, kept, i), :wash)
+    made.append(batches(lot, tubs_per_batch))
   }
 
+  made.grow_by(washes_before(lots, kept, lots.size), :wash)
   made
 }
 
-fn with_washes(line: [Lot]) -> List<Step> {
-  claim is_never_tainted(result) and has_no_idle_wash(result)
-  claim every step in result {
-    if step is :batch(batch) { line.has(batch) }
-  }
+// A lot becomes full batches, and then one with what's left over.
+fn batches(lot: Lot, tubs_per_batch: Size) -> List<Step> {
+  require tubs_per_batch > 0
+  claim result == filled_batches(lot, tubs_per_batch).map(batch => Step.batch(batch))
 
-  claim every id: Text { tubs_churned(result, id) == tubs_of(line, id) }
-  claim batches_in(result) == line
-  claim result.count(step => step is :batch(_)) == line.size
-  claim result.size == line.size + washes_in(line)
-  claim if has_fewer_traces_first(line) { runs_fewer_traces_first(result) }
-
-  var made = List<Step>()
-  for i, batch in line {
-    invariant is_never_tainted(made) and has_no_idle_wash(made)
-    invariant if i == 0 { made.is_empty() } else { made.last() == some(Step.batch(line[i - 1])) }
-    invariant made.size == i + washes_in(line[..i])
-
-    if i > 0 and taints(line[i - 1].traces, batch.traces) { made.push(:wash) }
-    made.push(:batch(batch))
+  var made = List<Step>(), left = lot.tubs
+  while left > 0 {
+    tubs = min(left, tubs_per_batch)
+    proof first_batch(Lot { ..lot, tubs: left }, tubs, tubs_per_batch)
+    made.push(:batch(Lot { ..lot, tubs }))
+    left -= tubs
   }
 
   made
@@ -172,19 +145,37 @@ pub spec fn fewest_batches(lots: [Lot], tubs_per_batch: Size) -> Int {
   lots.sum(lot => Int(lot.tubs).ceil_div(tubs_per_batch))
 }
 
-// The store's proofs only need to know that this is the same for the same lots.
-pub spec fn step_count(lots: [Lot], tubs_per_batch: Size) -> Int {
+// Each lot has its washes and then its batches, and any washes that are left come last.
+pub spec fn sheet_for(lots: [Lot], tubs_per_batch: Size, kept: [Size]) -> [Step] {
+  require tubs_per_batch > 0
+
+  steps_for_first(lots.size, lots, tubs_per_batch, kept)
+    + washes(washes_before(lots, kept, lots.size))
+}
+
+pub spec fn steps_for_first(
+  count: Size,
+  lots: [Lot],
+  tubs_per_batch: Size,
+  kept: [Size],
+) -> [Step] {
+  require tubs_per_batch > 0 and count <= lots.size
+
+  if count == 0 { return [] }
+  steps_for_first(count - 1, lots, tubs_per_batch, kept)
+    + washes(washes_before(lots, kept, count - 1))
+    + filled_batches(lots[count - 1], tubs_per_batch).map(batch => Step.batch(batch))
+}
+
+pub spec fn washes(count: Size) -> [Step] { range_list(0, count).map(_ => Step.wash) }
+
+// The store's proofs only need to know that this is the same for the same line.
+pub spec fn step_count(lots: [Lot], tubs_per_batch: Size, kept: [Size]) -> Int {
   opaque
 
   require tubs_per_batch > 0
 
-  line = lots.flat_map(lot => filled_batches(lot, tubs_per_batch))
-  line.size + washes_in(line)
-}
-
-spec fn washes_in(line: [Lot]) -> Int {
-  [.., first, second] = line else return 0
-  washes_in(line[..line.size - 1]) + if taints(first.traces, second.traces) { 1 } else { 0 }
+  sheet_for(lots, tubs_per_batch, kept).size
 }
 
 spec fn tubs_of(lots: [Lot], id: Str) -> Int {

@@ -88,37 +88,72 @@ test "editing a day doesn't open or close its orders" {
   expect broken_by("ann", at, current => set_ticks(edit current, 0)) is none
 }
 
-test "a day runs flavors with fewer traces first" {
+test "an open day runs flavors with fewer traces first" {
   broken = broken_by("cy", current => {
     edit_day(edit current, planned => planned.lots.push(lot("plain", "")))
   })
 
-  expect broken == "a day runs flavors with fewer traces first"
+  expect broken == "an open day runs flavors with fewer traces first"
 }
 
-test "a day's flavors are lined up by their traces" {
+test "an open day's flavors are lined up by their traces" {
   broken = broken_by("cy", current => {
     force_order(edit current, "cy", "coffee", 4)
     edit_day(edit current, planned => planned.lots.reverse())
   })
 
-  expect broken == "a day's flavors are lined up by their traces"
+  expect broken == "an open day's flavors are lined up by their traces"
 }
 
-test "once orders have closed, only new traces can reorder a day" {
+test "a closed day's line keeps its order" {
   var before = sample_state()
   force_order(edit before, "cy", "coffee", 4)
   var after = copy before
   edit_day(edit before, planned => planned.lots.reverse())
+  if each(false, true) {
+    after.flavors.put("mint", Flavor { recipe: Recipe { name: "Mint" } })
+    edit_day(edit after, planned => { planned = planned.with_lot(lot("mint", "", 4)) })
+  }
+
   start = Moment.epoch() + 8h
   expect broken_between(before, after, "ann", start - 1ms) is none
   expect broken_between(before, after, "ann", start)
-    == "once orders have closed, only new traces can reorder a day"
+    == "a closed day's line keeps its order and its washes"
+}
 
-  after.flavors.put("mint", Flavor { recipe: Recipe { name: "Mint" } })
-  edit_day(edit after, planned => { planned = planned.with_lot(lot("mint", "", 4)) })
-  expect not after.day(tuesday).keeps_order_of(before.day(tuesday))
-  expect broken_between(before, after, "ann", start) is none
+// The line is mint, a wash and coffee.
+test "a closed day's line keeps its washes, if the flavor before one goes or loses its traces" {
+  var before = sample_state()
+  force_order(edit before, "cy", "coffee", 4)
+  set_ticks(edit before, 0)
+  var after = copy before
+  if each(false, true) {
+    after.flavors.put("mint", Flavor { recipe: Recipe { name: "Mint" } })
+    edit_day(edit after, planned => { planned = planned.with_traces("mint", []) })
+  } else {
+    edit_bos_order(edit after, placed => placed.cancel("mint", "It spoiled."))
+    edit_day(edit after, planned => { planned = planned.cut_by("mint", 4) })
+  }
+
+  expect broken_between(before, after, "ann", Moment.epoch()) is none
+  edit_day(edit after, planned => planned.kept_washes.clear())
+  expect broken_between(before, after, "ann", Moment.epoch())
+    == "a closed day's line keeps its order and its washes"
+}
+
+test "orders don't reopen once a step has been ticked" {
+  rule = "orders don't reopen once a step has been ticked"
+  has_had_tick = each(false, true)
+  broken = broken_by("ann", ticks: 1, current => {
+    edit_day(edit current, planned => { planned = Day { ..planned, steps_done: 0, has_had_tick } })
+  })
+
+  expect if has_had_tick { broken is none } else { broken == rule }
+  expect broken_by(
+    "ann",
+    ticks: 1,
+    current => current.days.put(tuesday, sample_state().day(tuesday)),
+  ) == rule
 }
 
 test "a restaurant changes only its own order, until orders close" {

@@ -46,17 +46,12 @@ view PackingLine(line: CrateLine, restaurant: Str, stage: Stage) {
       </button>
     }
     if @is_canceling {
-      <CancelDialog
-        line={line}
-        restaurant={restaurant}
-        stage={stage}
-        on.close={@is_canceling = false}
-      />
+      <CancelDialog line={line} restaurant={restaurant} on.close={@is_canceling = false}/>
     }
   </li>
 }
 
-view CancelDialog(line: CrateLine, restaurant: Str, stage: Stage, on.close) {
+view CancelDialog(line: CrateLine, restaurant: Str, on.close) {
   live decision = calls.deciding_on(line.ordered)
 
   <Dialog aria-label="Cancel tubs" on.close={on.close()}>
@@ -67,11 +62,6 @@ view CancelDialog(line: CrateLine, restaurant: Str, stage: Stage, on.close) {
       }
     >
       <h2>"Cancel {in_tubs(line.ordered.tubs)} of {line.flavor}?"</h2>
-      if stage is :closed {
-        <p class="alert warning">
-          "If {line.flavor} has been in the machine since the last wash, wash the machine before you go on. The sheet may no longer say to."
-        </p>
-      }
       <Field label="Reason to show {restaurant}" name="reason" required autocomplete="off"/>
       <footer>
         <button type="button" on.click={on.close()}>"Keep them"</button>

@@ -48,7 +48,10 @@ view StepRow(sheet: RunSheet, line: SheetLine) {
         :wash(clears) => {
           <span class="drop"><Icon name={icons.droplets}/></span>
           <span class="what">
-            <strong>"Wash"</strong><small>"Clears {clears.join(", ")}"</small>
+            <strong>"Wash"</strong>
+            <small>
+              if clears.is_empty() { "Kept to be safe" } else { "Clears {clears.join(", ")}" }
+            </small>
           </span>
         }
       }
