@@ -6,9 +6,6 @@
   sometimes save more, as in mint, mint chip, wash, coffee, mocha.
 - **When do orders close?** The brief doesn't say. They close at the day's start time, since minutes
   that have gone can't be sold, or sooner if a maker closes them.
-- **What if a run can't be finished?** There's no "stop here". A maker unticks the sheet, cancels
-  the tubs that weren't made, and ticks the rest again. A cancellation takes all of a restaurant's
-  tubs of a flavor, so if 4 of its 8 were made, the order book can only say 8 or none.
 - **Should a cancellation be mailed?** It isn't. The restaurant sees it when it next opens the app.
 - **Should an order keep the name and traces that were ordered?** It doesn't. If a maker turns Mint
   into Praline with nuts, its accepted tubs change too, and nobody is told. Even tubs that are
@@ -33,14 +30,15 @@
 - A day's batches and washes always fit its minutes. An order, a change to the day or a change to a
   flavor's traces is refused if they wouldn't.
 - Steps are ticked in order, so a wash can't be skipped. Only the last tick can be taken back.
-- A run sheet's steps don't change while any of them is ticked.
+- A ticked step never changes. A cancellation changes only the rest of the sheet, and the day can't
+  be edited while any step is ticked.
 
 ### Orders
 - Nobody's accepted tubs are pushed out by someone else's order.
 - Only a restaurant can order in its own name, and only while the day takes orders.
 - Until then it can always order fewer, or cancel.
-- If a maker cancels a restaurant's tubs, the restaurant is shown that, with the reason. That stays
-  however the order changes later, and nobody can reword it.
+- If a maker cancels a restaurant's tubs, the restaurant and the order book show how many, with the
+  reason. That stays however the order changes later, and nobody can reword it.
 
 ### Who may see and do what
 - A **visitor** can only join, sign in or reset a password.
@@ -62,11 +60,15 @@
 - A change to a flavor's traces lines up each open day afresh. On a closed day it adds a wash wherever
   one is now needed, but moves nothing and removes none. It's refused while the flavor is on a
   half-ticked sheet. A finished sheet keeps the old traces, and can't be unticked after that.
+- At any stage, a maker can cancel from one to all of a restaurant's tubs of a flavor. They come off
+  the flavor's last unticked batches. More than those hold is refused, saying how many can go, so a
+  spoiled batch is unticked first.
+- If a cancellation leaves only ticked steps, the day is finished. One with no steps stays closed.
 - On a closed day, a cancellation only shrinks or removes batches. Two unticked washes in a row then
   become one, and an unticked wash with no batch after it goes. Every other wash stays, even as the
   first step. Editing the day keeps its washes too.
 - A kept wash is ticked and timed like any other. If the batches around it don't need it, its row
-  says that it was kept to be safe.
+  says that it was kept to be safe. A ticked wash's row goes on saying what it did when it was ticked.
 - A day can't be opened with a start that has passed, and can only be deleted while it has no orders,
   counting those that a maker canceled.
 - Once orders are closed, the sheet can be ticked on any date, early or late.
