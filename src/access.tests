@@ -58,8 +58,8 @@ test "a restaurant can't tell why another's tubs were canceled" with scenarios {
     _ = worlds.secretly_either(
       owner: shop.bistro,
       outsiders: [copy shop.diner, anonymous()],
-      () => shop.maker.post_call(Server.packing.cancel(seen, "Your bill is unpaid.")),
-      () => shop.maker.post_call(Server.packing.cancel(seen, "We ran out of mint.")),
+      () => shop.maker.post_call(Server.packing.cancel(seen, 3, "Your bill is unpaid.")),
+      () => shop.maker.post_call(Server.packing.cancel(seen, 3, "We ran out of mint.")),
     )
     shop.order(shop.diner, 1, mint)
     expect shop.diner.send(shop.ordering(99, mint, had: 1)) fails _

@@ -25,7 +25,7 @@ fn wash_rows(shop: Creamery) -> List<Text> {
 test "the wash after a spoiled flavor stays when that's canceled" {
   play(() => {
     shop = creamery_with_spoiled_mint()
-    shop.maker.send(shop.canceling(mint))
+    shop.maker.send(shop.canceling(4, mint))
     if each(false, true) {
       kill()
       start([])
@@ -66,7 +66,7 @@ test "orders can't be reopened after a tick, even one that was taken back" {
 test "reopening a day that was never ticked lines it up without its kept washes" {
   play(() => {
     shop = closed_creamery()
-    shop.maker.send(shop.canceling(mint))
+    shop.maker.send(shop.canceling(4, mint))
     expect shop.sheet_in_words() == "wash, Mocha, Mocha, wash, Rocky Road: 90"
     shop.maker.send(Server.run.reopen_orders(tuesday))
     expect shop.sheet_in_words() == "Mocha, Mocha, wash, Rocky Road: 75"
@@ -88,9 +88,9 @@ test "reopening is refused if the day wouldn't fit once it's lined up afresh" {
 test "two washes in a row become one, and one with no batch after it goes" {
   play(() => {
     shop = closed_creamery()
-    shop.maker.send(shop.canceling(mocha))
+    shop.maker.send(shop.canceling(8, mocha))
     expect shop.sheet_in_words() == "Mint, wash, Rocky Road: 55"
-    shop.maker.send(shop.canceling(rocky_road))
+    shop.maker.send(shop.canceling(4, rocky_road))
     expect shop.sheet_in_words() == "Mint: 20"
   })
 }
@@ -116,7 +116,7 @@ test "a day whose orders closed at its start keeps its line too" {
     shop.maker.send(Server.run.reopen_orders(tuesday))
     wait(23h)
     if each(false, true) { _ = shop.maker.send(shop.giving_traces(mint, [])) }
-    shop.maker.send(shop.canceling(mint))
+    shop.maker.send(shop.canceling(4, mint))
     expect shop.sheet_in_words() == "wash, Mocha, Mocha, wash, Rocky Road: 90"
   })
 }

@@ -97,13 +97,19 @@ pub fn Creamery.order(
   _ = restaurant.send(@ordering(tubs, flavor, had, date))
 }
 
-// Cancels the bistro's tubs of a flavor.
-pub fn Creamery.canceling(self, flavor: Recipe) -> ExportCall<()> {
+// Cancels some of the bistro's tubs of a flavor.
+pub fn Creamery.canceling(self, tubs: Int, flavor: Recipe) -> ExportCall<()> {
   flavor_id = @id_of(flavor)
-  tubs = @bistro.send(Server.orders.menu(tuesday)).items
+  had = @bistro.send(Server.orders.menu(tuesday)).items
     .sum(it => if it.id == flavor_id { it.ordered } else { 0 })
-  seen = OrderedTubs { date: tuesday, restaurant_id: @restaurant_id("bistro"), flavor_id, tubs }
-  Server.packing.cancel(Seen.of(seen), "It spoiled.")
+  seen = OrderedTubs {
+    date: tuesday,
+    restaurant_id: @restaurant_id("bistro"),
+    flavor_id,
+    tubs: had,
+  }
+
+  Server.packing.cancel(Seen.of(seen), tubs, "It spoiled.")
 }
 
 pub fn Creamery.giving_traces(self, flavor: Recipe, traces: Traces) -> ExportCall<Recipe> {

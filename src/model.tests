@@ -19,6 +19,7 @@ import ./schedule { Lot, Step }
 type Restaurant = bistro | diner
 type FlavorNumber = Int where 0 <= it < 4
 type FewTubs = Int where 0 <= it <= 9
+type SomeTubs = Int where 1 <= it <= 4
 type FewTicks = Int where 0 <= it <= 5
 type DayLength = Int where 60 <= it <= 200
 type SmallBatch = Int where 2 <= it <= 6
@@ -26,6 +27,7 @@ type SmallBatch = Int where 2 <= it <= 6
 type Turn =
   | order(Restaurant, FlavorNumber, FewTubs)
   | cancel(Restaurant, FlavorNumber)
+  | cancel_some(Restaurant, FlavorNumber, SomeTubs)
   | set_traces(FlavorNumber, TraceBits)
   | set_on_menu(FlavorNumber, Bool)
   | set_up(DayLength, SmallBatch)
@@ -110,19 +112,25 @@ fn Model.order(edit self, shop: Creamery, restaurant: Restaurant, flavor: Int, t
   @held[(restaurant, flavor)] = tubs
 }
 
-fn Model.cancel(edit self, shop: Creamery, restaurant: Restaurant, flavor: Int) {
-  tubs = @held.get((restaurant, flavor)) else 0
+// With no count, this cancels all that the restaurant has.
+fn Model.cancel(edit self, shop: Creamery, restaurant: Restaurant, flavor: Int, count: Int?) {
+  had = @held.get((restaurant, flavor)) else 0
+  tubs = count else max(had, 1)
   restaurant_id = shop.restaurant_id(restaurant.name)
-  seen = OrderedTubs { date: tuesday, restaurant_id, flavor_id: shop.id_of(@recipes[flavor]), tubs }
-  (reason, is_allowed) = ("Reason {@canceled.size}", tubs > 0 and @ticks == 0)
-  expect_status(
-    shop.maker.post_call(Server.packing.cancel(Seen.of(seen), reason)).status(),
-    is_allowed,
-  )
+  seen = OrderedTubs {
+    date: tuesday,
+    restaurant_id,
+    flavor_id: shop.id_of(@recipes[flavor]),
+    tubs: had,
+  }
+
+  (reason, is_allowed) = ("Reason {@canceled.size}", tubs <= had and @ticks == 0)
+  call = Server.packing.cancel(Seen.of(seen), tubs, reason)
+  expect_status(shop.maker.post_call(call).status(), is_allowed)
   if not is_allowed { return }
   @lots[flavor].tubs -= tubs
   @closed_sheet = @closed_sheet.map(it => plain_sheet.canceled(it, @recipes[flavor].name, tubs))
-  @held[(restaurant, flavor)] = 0
+  @held[(restaurant, flavor)] = had - tubs
   @canceled.push((restaurant, CanceledTubs { flavor: @recipes[flavor].name, tubs, reason }))
 }
 
@@ -173,7 +181,8 @@ fn Model.set_done(edit self, shop: Creamery, is_done: Bool) {
 fn Model.take_turn(edit self, shop: Creamery, turn: Turn) {
   match turn {
     :order(restaurant, flavor, tubs) => @order(shop, restaurant, flavor, tubs)
-    :cancel(restaurant, flavor) => @cancel(shop, restaurant, flavor)
+    :cancel(restaurant, flavor) => @cancel(shop, restaurant, flavor, none)
+    :cancel_some(restaurant, flavor, tubs) => @cancel(shop, restaurant, flavor, tubs)
     :set_traces(flavor, bits) => @set_traces(shop, flavor, bits)
     :set_on_menu(flavor, is_on) => {
       shop.maker.send(Server.flavors.set_on_menu(shop.id_of(@recipes[flavor]), is_on))

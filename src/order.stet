@@ -19,17 +19,17 @@ pub fn Order.set_tubs(edit self, flavor_id: Str, tubs: Tubs) {
   if tubs == 0 { _ = @accepted.swap_remove(flavor_id) } else { @accepted[flavor_id] = tubs }
 }
 
-pub fn Order.cancel(edit self, flavor_id: Str, reason: Reason) {
+pub fn Order.cancel(edit self, flavor_id: Str, tubs: Tubs, reason: Reason) {
+  require tubs <= @tubs_of(flavor_id)
   claim @only_cancels(old self)
   claim every id: Text {
-    @tubs_of(id) == if id == flavor_id { 0 } else { (old self).tubs_of(id) }
+    @tubs_of(id) == (old self).tubs_of(id) - if id == flavor_id { tubs } else { 0 }
   }
 
-  claim @canceled
-    == old @canceled + [Cancellation { flavor_id, tubs: old @tubs_of(flavor_id), reason }]
+  claim @canceled == old @canceled + [Cancellation { flavor_id, tubs, reason }]
 
-  @canceled.push(Cancellation { flavor_id, tubs: @tubs_of(flavor_id), reason })
-  @set_tubs(flavor_id, 0)
+  @canceled.push(Cancellation { flavor_id, tubs, reason })
+  @set_tubs(flavor_id, @tubs_of(flavor_id) - tubs)
 }
 
 pub fn Order.is_empty(self) -> Bool { @accepted.is_empty() and @canceled.is_empty() }

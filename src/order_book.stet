@@ -8,7 +8,15 @@ import ./state { State }
 
 pub type Status = accepted | ready | canceled
 
-pub data Entry { id: Text, date: Date, restaurant: Text, flavor: Text, tubs: Int, status: Status }
+pub data Entry {
+  id: Text,
+  date: Date,
+  restaurant: Text,
+  flavor: Text,
+  tubs: Int,
+  status: Status,
+  reason: Text,
+}
 
 pub Entry is fields.Fields
 
@@ -34,12 +42,18 @@ export query month(
 fn entries_for(db: State, placed: PlacedOrder) -> List<Entry> {
   planned = db.day(placed.date)
   accepted = placed.order.accepted.map((flavor_id, tubs) => {
-    (flavor_id, tubs, if planned.has_made(flavor_id) { Status.ready } else { Status.accepted })
+    (
+      flavor_id,
+      tubs,
+      if planned.has_made(flavor_id) { Status.ready } else { Status.accepted },
+      Text(),
+    )
   })
 
-  lines = accepted + placed.order.canceled.map(it => (it.flavor_id, it.tubs, Status.canceled))
+  lines = accepted
+    + placed.order.canceled.map(it => (it.flavor_id, it.tubs, Status.canceled, Text(it.reason)))
   List.filled_by(lines.size, i => {
-    (flavor_id, tubs, status) = lines[i]
+    (flavor_id, tubs, status, reason) = lines[i]
     Entry {
       id: "{placed.date}/{placed.restaurant_id}/{i}",
       date: placed.date,
@@ -47,6 +61,7 @@ fn entries_for(db: State, placed: PlacedOrder) -> List<Entry> {
       flavor: db.flavor(flavor_id).recipe.name,
       tubs,
       status,
+      reason,
     }
   })
 }

@@ -14,7 +14,7 @@ with scenarios, test_tabs
 fn creamery_with_history() -> Creamery {
   shop = busy_creamery()
   bistros_mocha = copy shop.maker.send(Server.packing.crates(tuesday))[0].lines[2].ordered
-  shop.maker.send(Server.packing.cancel(Seen.of(bistros_mocha), "No cocoa."))
+  shop.maker.send(Server.packing.cancel(Seen.of(bistros_mocha), 3, "No cocoa."))
   shop.churn(2)
   for (date, tubs) in [(tuesday.with_day(31), 6), (Date { year: 2027, month: 4, day: 1 }, 9)] {
     shop.maker.send(Server.days.open(date, setup_of(60)))
@@ -35,6 +35,7 @@ test "a restaurant's order book has just its own tubs, a month at a time" {
     expect column(tab, 2) == ["Mint", "Vanilla", "Mocha", "Mint"]
     expect column(tab, 3) == ["Accepted", "Ready", "Canceled", "Accepted"]
     expect column(tab, 4) == ["2", "2", "3", "6"]
+    expect column(tab, 5) == ["", "", "No cocoa.", ""]
     expect tab.is_visible("10 tubs accepted or ready")
     tab.click("April")
     expect tab.is_visible("Orders for April 2027") and column(tab, 4) == ["9"]

@@ -8,11 +8,12 @@ import ./access
 import ./account
 import ./day { Day }
 import ./days
-import ./order { Cancellation, Order }
+import ./order { Cancellation, Order, Tubs }
 import ./schedule { Lot }
 import ./state { State }
 
 pub type Reason = order.Reason
+pub type TubsToCancel = Int where it >= 1, "Enter at least 1 tub."
 
 // What a maker decides on when they cancel.
 pub data OrderedTubs { date: Date, restaurant_id: Text, flavor_id: Text, tubs: Int }
@@ -58,21 +59,25 @@ export mutation cancel(
   edit db: State,
   edit tx: Tx,
   seen: Seen<OrderedTubs>,
+  tubs: TubsToCancel,
   reason: Reason,
 ) {
-  // Just the tubs that the maker saw are canceled, and the order records them with this reason.
-  claim if succeeds { has_canceled(old db, db, seen.value, reason) }
+  // Just this many of the tubs that the maker saw are canceled, and the order records that and why.
+  claim if succeeds { has_canceled(old db, db, seen.value, tubs, reason) }
   claim if succeeds and (old db).makes_what_is_accepted() { db.makes_what_is_accepted() }
 
   OrderedTubs { date, restaurant_id, flavor_id, .. } = seen.value
   planned = db.day(date)
   days.check_not_begun(planned)
   var theirs = access.order_to_change(db, User.of_staff(staff), date, restaurant_id)
-  tubs = theirs.tubs_of(flavor_id)
-  if tubs == 0 { fail calls.invalid("Those tubs have already been canceled.") }
-  seen.check_unchanged(OrderedTubs { ..seen.value, tubs })
+  ordered = theirs.tubs_of(flavor_id)
+  if ordered == 0 { fail calls.invalid("Those tubs have already been canceled.") }
+  seen.check_unchanged(OrderedTubs { ..seen.value, tubs: ordered })
+  if tubs > ordered {
+    fail calls.invalid("Only {ordered.with_noun("tub", "tubs")} can be canceled.", field: "tubs")
+  }
 
-  theirs.cancel(flavor_id, reason)
+  theirs.cancel(flavor_id, tubs, reason)
   db.save_order(date, restaurant_id, theirs)
 
   // The order has lost just what the day is about to.
@@ -91,14 +96,20 @@ export mutation cancel(
   db.save_day(date, replanned)
 }
 
-spec fn has_canceled(before: State, after: State, seen: OrderedTubs, reason: Reason) -> Bool {
-  OrderedTubs { date, restaurant_id, flavor_id, tubs } = seen
+spec fn has_canceled(
+  before: State,
+  after: State,
+  seen: OrderedTubs,
+  tubs: Int,
+  reason: Reason,
+) -> Bool {
+  OrderedTubs { date, restaurant_id, flavor_id, .. } = seen
   was = before.saved_order(date, restaurant_id) else return false
   now = after.saved_order(date, restaurant_id) else return false
+  lost = Tubs.of(tubs) else return false
   after.orders.differs_only_at(before.orders, (date, restaurant_id))
-    and was.tubs_of(flavor_id) == tubs
-    and now.tubs_of(flavor_id) == 0
-    and now.canceled
-      == was.canceled + [Cancellation { flavor_id, tubs: was.tubs_of(flavor_id), reason }]
+    and was.tubs_of(flavor_id) == seen.tubs
+    and now.tubs_of(flavor_id) == seen.tubs - tubs
+    and now.canceled == was.canceled + [Cancellation { flavor_id, tubs: lost, reason }]
     and now.only_cancels(was)
 }

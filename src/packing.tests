@@ -41,6 +41,33 @@ test "a maker cancels one restaurant's tubs, and it's shown why" {
   })
 }
 
+test "a maker cancels just some of them, and the order book has that number and the reason" {
+  play(() => {
+    shop = busy_creamery()
+    tab = shop.maker.open_tab(tuesdays_run)
+    tab.click("Cancel Mocha for bistro")
+    tab.type("Reason to show bistro", "We're short of cocoa.")
+    for (typed, refusal) in [
+      ("0", "Enter at least 1 tub."),
+      ("4", "Only 3 tubs can be canceled."),
+    ] {
+      tab.type("Tubs to cancel", typed)
+      tab.click("Cancel the tubs")
+      expect tab.has_text(css("dialog"), refusal)
+    }
+
+    tab.type("Tubs to cancel", "2")
+    tab.click("Cancel the tubs")
+    expect tab.texts(css(".tubs")).last() == "1 tub"
+    expect shop.bistro.open_tab("/days/2027-03-02").texts(css(".alert"))
+      == ["The creamery canceled 2 tubs of Mocha: We're short of cocoa."]
+    tab.visit("/orders")
+    expect tab.texts(css("tr:has(.warning) > *"))[1..]
+      == ["bistro", "Mocha", "Canceled", "2", "We're short of cocoa."]
+    expect tab.is_visible("12 tubs accepted or ready")
+  })
+}
+
 fn bistros_mint(shop: Creamery) -> Seen<OrderedTubs> {
   Seen.of(shop.maker.send(Server.packing.crates(tuesday))[0].lines[1].ordered)
 }
@@ -48,11 +75,11 @@ fn bistros_mint(shop: Creamery) -> Seen<OrderedTubs> {
 test "tubs aren't canceled by a restaurant, unseen, or twice" {
   play(() => {
     shop = busy_creamery()
-    stale = Server.packing.cancel(bistros_mint(shop), "No mint.")
+    stale = Server.packing.cancel(bistros_mint(shop), 2, "No mint.")
     expect shop.diner.send(stale) fails e and e.kind is :forbidden
     shop.order(shop.bistro, 4, mint, had: 2)
     expect shop.maker.send(stale) fails e and e.code == "changed_elsewhere"
-    shop.maker.send(Server.packing.cancel(bistros_mint(shop), "No mint."))
+    shop.maker.send(Server.packing.cancel(bistros_mint(shop), 4, "No mint."))
     expect shop.maker.send(stale) fails e and e.message == "Those tubs have already been canceled."
   })
 }
@@ -61,7 +88,7 @@ test "tubs can't be canceled from a sheet that's being ticked" {
   play(() => {
     shop = busy_creamery()
     shop.churn(1)
-    expect shop.maker.send(Server.packing.cancel(bistros_mint(shop), "No mint.")) fails e
+    expect shop.maker.send(Server.packing.cancel(bistros_mint(shop), 2, "No mint.")) fails e
       and e.message.contains("Churning has begun")
   })
 }
@@ -90,9 +117,9 @@ test "a cancellation is still shown after the restaurant has changed and emptied
     shop = open_creamery(60)
     shop.order(shop.bistro, 1, vanilla)
     shop.order(shop.bistro, 2, mint)
-    shop.maker.send(Server.packing.cancel(bistros_mint(shop), "No mint."))
+    shop.maker.send(Server.packing.cancel(bistros_mint(shop), 2, "No mint."))
     shop.order(shop.bistro, 3, mint)
-    shop.maker.send(Server.packing.cancel(bistros_mint(shop), "Still none."))
+    shop.maker.send(Server.packing.cancel(bistros_mint(shop), 3, "Still none."))
     shop.order(shop.bistro, 0, vanilla, had: 1)
     expect shop.maker.send(Server.days.delete(tuesday)) fails e
       and e.message.contains("can't be deleted")

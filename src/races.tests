@@ -66,7 +66,7 @@ test "a larger order races with a cancellation, and neither undoes the other" {
     seen = Seen.of(shop.maker.send(Server.packing.crates(tuesday))[0].lines[0].ordered)
     simulate(only: [], () => {
       (is_larger, is_canceled) =
-        race(shop, shop.ordering(5, mint, had: 2), Server.packing.cancel(seen, "No mint."))
+        race(shop, shop.ordering(5, mint, had: 2), Server.packing.cancel(seen, 2, "No mint."))
       expect is_larger != is_canceled
       menu = shop.bistro.send(Server.orders.menu(tuesday))
       shown = (menu.items.sum(it => it.ordered), menu.canceled.sum(it => it.tubs))

@@ -36,7 +36,7 @@ fn edit_bos_order(edit current: State, change: fn(edit Order)) {
 }
 
 fn cancel_bos_mint(edit current: State) {
-  edit_bos_order(edit current, placed => placed.cancel("mint", "No mint."))
+  edit_bos_order(edit current, placed => placed.cancel("mint", 4, "No mint."))
   edit_day(edit current, planned => planned.lots.clear())
 }
 
@@ -131,7 +131,7 @@ test "a closed day's line keeps its washes, if the flavor before one goes or los
     after.flavors.put("mint", Flavor { recipe: Recipe { name: "Mint" } })
     edit_day(edit after, planned => { planned = planned.with_traces("mint", []) })
   } else {
-    edit_bos_order(edit after, placed => placed.cancel("mint", "It spoiled."))
+    edit_bos_order(edit after, placed => placed.cancel("mint", 4, "It spoiled."))
     edit_day(edit after, planned => { planned = planned.cut_by("mint", 4) })
   }
 

@@ -20,6 +20,7 @@ view OrderBookScreen(month: Date? = none) at "/orders" in Shell {
       label: label_for(it),
     })),
     column("tubs", "Tubs"),
+    column("reason", "Reason"),
   ].filter(it => @me.is_maker or it.field != "restaurant")
   live table = data_table.table(@book.entries, entry => entry.id, @columns, default_sort: "date")
   live total =

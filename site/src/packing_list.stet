@@ -39,7 +39,7 @@ view PackingLine(line: CrateLine, restaurant: Str, stage: Stage) {
       <button
         class="ghost icon small screen-only"
         aria-label="Cancel {line.flavor} for {restaurant}"
-        data-tip="Cancel these tubs"
+        data-tip="Cancel tubs"
         on.click={@is_canceling = true}
       >
         <Icon name={icons.x}/>
@@ -61,7 +61,15 @@ view CancelDialog(line: CrateLine, restaurant: Str, on.close) {
         on.close()
       }
     >
-      <h2>"Cancel {in_tubs(line.ordered.tubs)} of {line.flavor}?"</h2>
+      <h2>"Cancel tubs of {line.flavor}?"</h2>
+      <p>"{restaurant} has {in_tubs(line.ordered.tubs)}."</p>
+      <Field
+        label="Tubs to cancel"
+        name="tubs"
+        inputmode="numeric"
+        value="{line.ordered.tubs}"
+        required
+      />
       <Field label="Reason to show {restaurant}" name="reason" required autocomplete="off"/>
       <footer>
         <button type="button" on.click={on.close()}>"Keep them"</button>
