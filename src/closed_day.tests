@@ -120,3 +120,64 @@ test "a day whose orders closed at its start keeps its line too" {
     expect shop.sheet_in_words() == "wash, Mocha, Mocha, wash, Rocky Road: 90"
   })
 }
+
+// ## Canceling in mid-run
+
+test "tubs come off the last unticked batches, until only ticked steps are left" {
+  play(() => {
+    shop = closed_creamery()
+    shop.churn(3)
+    tab = shop.maker.open_tab(tuesdays_run)
+    tab.click("Cancel Mocha for bistro")
+    expect tab.has_text(css("dialog"), "bistro has 8 tubs. The unticked batches hold 4.")
+    expect tab.value("Tubs to cancel") == "4"
+    tab.type("Reason to show bistro", "The cream ran out.")
+    tab.type("Tubs to cancel", "5")
+    tab.click("Cancel the tubs")
+    expect tab.has_text(css("dialog"), "Only 4 tubs can be canceled.")
+    tab.type("Tubs to cancel", "3")
+    tab.click("Cancel the tubs")
+    expect tab.texts(css(".tubs")) == ["4 tubs", "4 tubs", "1 tub", "4 tubs"]
+
+    shop.maker.send(shop.canceling(1, mocha))
+    expect shop.sheet_in_words() == "Mint, wash, Mocha, wash, Rocky Road: 90"
+    expect shop.maker.send(Server.run.sheet(tuesday)).steps_done == 3
+    bistro = shop.bistro.open_tab("/days/2027-03-02")
+    expect bistro.texts(css(".own-order li:has(.badge) p")) == ["4 × Mint", "4 × Mocha"]
+    expect bistro.texts(css(".alert")) == [
+      "The creamery canceled 3 tubs of Mocha: The cream ran out.",
+      "The creamery canceled 1 tub of Mocha: It spoiled.",
+    ]
+
+    shop.maker.send(shop.canceling(4, rocky_road))
+    expect shop.sheet_in_words() == "Mint, wash, Mocha: 55"
+    expect shop.maker.open_tab(tuesdays_run).is_visible("Finished")
+  })
+}
+
+test "a ticked wash doesn't stand in for the one after a canceled flavor" {
+  play(() => {
+    shop = closed_creamery()
+    shop.churn(2)
+    shop.maker.send(shop.canceling(8, mocha))
+    expect shop.sheet_in_words() == "Mint, wash, wash, Rocky Road: 70"
+    expect shop.maker.open_tab(tuesdays_run).is_visible("Step 3 of 4 is next.")
+    expect wash_rows(shop) == ["Clears mint", "Kept to be safe"]
+    shop.maker.send(shop.ticking(1, false))
+    expect shop.sheet_in_words() == "Mint, wash, wash, Rocky Road: 70"
+    shop.maker.send(shop.canceling(1, rocky_road))
+    expect shop.sheet_in_words() == "Mint, wash, Rocky Road: 55"
+  })
+}
+
+test "a ticked wash still says what it cleared when the batches after it go" {
+  play(() => {
+    shop = closed_creamery()
+    shop.churn(5)
+    shop.maker.send(shop.canceling(4, rocky_road))
+    expect shop.sheet_in_words() == "Mint, wash, Mocha, Mocha, wash: 90"
+    expect wash_rows(shop) == ["Clears mint", "Clears coffee"]
+    shop.maker.send(shop.ticking(4, false))
+    expect wash_rows(shop) == ["Clears mint", "Kept to be safe"]
+  })
+}

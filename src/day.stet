@@ -11,12 +11,19 @@ pub data Day {
   lots: List<Lot> = [],     // One for each flavor that's ordered, in the order that they run.
   is_closed: Bool = false,  // Orders close at `starts` even if this isn't set.
   steps_done: Size = 0,
-  has_had_tick: Bool = false,  // Ask `has_begun`, since a day's saved ticks may be older than this.
+  // Days that were saved before this field lack it, so ask `was_ever_ticked`.
+  has_had_tick: Bool = false,
 
   // Once orders have closed, nobody knows what's in the machine, so a change to the line first
   // records its `washes` here.
   kept_washes: List<Size> = [],
-} where is_closed or (steps_done == 0 and not has_had_tick and kept_washes.is_empty())
+
+  // A cancellation may take the batch after a ticked wash, so it records what the ticked steps
+  // cleared.
+  cleared: List<List<Trace>> = [],
+}
+  where (is_closed or (steps_done == 0 and not has_had_tick and kept_washes.is_empty()))
+    and cleared.size <= steps_done
 
 pub type Stage = taking_orders | closed | churning | finished
 
@@ -28,7 +35,7 @@ pub fn Day.takes_orders(self, now: Moment) -> Bool {
 }
 
 // Whether a step has ever been ticked, even if that was taken back.
-pub fn Day.has_begun(self) -> Bool { @has_had_tick or @steps_done > 0 }
+pub fn Day.was_ever_ticked(self) -> Bool { @has_had_tick or @steps_done > 0 }
 
 pub fn Day.is_finished(self) -> Bool {
   // A finished day keeps its old traces, so it mustn't have a step left to run.
@@ -83,12 +90,40 @@ fn Day.washes(self) -> List<Size> {
   List.filled_by(@lots.size + 1, at => schedule.washes_before(@lots, @kept_washes, at))
 }
 
-// The traces that the wash at `position` keeps out of the next batch. There are none if the batches
+// For each step, the traces that it keeps out of the next batch. A wash has none if the batches
 // around it don't need it.
-pub fn traces_to_clear(steps: [Step], position: Size) -> List<Trace> {
+pub fn Day.clears(self) -> List<List<Trace>> {
+  steps = @steps()
+  List.filled_by(steps.size, i => if i < @cleared.size {
+    copy @cleared[i]
+  } else {
+    traces_to_clear(steps, i)
+  })
+}
+
+fn traces_to_clear(steps: [Step], position: Size) -> List<Trace> {
   some(:batch(first)) = steps[..position].last() else return []
   some(:batch(second)) = steps[position..].first_where(step => step is :batch(_)) else return []
   first.traces.filter(trace => not second.traces.has(trace))
+}
+
+pub fn Day.with_ticks(self, steps_done: Size) -> Day {
+  cleared = @cleared[..min(@cleared.size, steps_done)]
+  Day { ..self, is_closed: true, steps_done, has_had_tick: true, cleared }
+}
+
+// How many ticks are left over by the first `count` lots, and the washes before each of them.
+fn Day.ticks_after(self, count: Size, washes: [Size]) -> Int {
+  batches = @lots[..count].sum(lot => Int(lot.tubs).ceil_div(@setup.tubs_per_batch))
+  max(@steps_done - washes[..count].sum() - batches, 0)
+}
+
+// How many tubs of a flavor are in batches that aren't ticked.
+pub fn Day.unticked_tubs(self, flavor_id: Str) -> Int {
+  at = @lots.find_where(lot => lot.flavor_id == flavor_id) else return 0
+  washes = @washes()
+  ticked_batches = max(@ticks_after(at, washes) - washes[at], 0)
+  max(@lots[at].tubs - ticked_batches * @setup.tubs_per_batch, 0)
 }
 
 pub fn Day.minutes_for(self, step: Step) -> Int {
@@ -140,6 +175,18 @@ pub fn Day.keeps_washes_of(self, earlier: Day) -> Bool {
   true
 }
 
+// Whether each step that's ticked on both days is the same, and takes the same time.
+pub fn Day.keeps_ticked_steps_of(self, earlier: Day) -> Bool {
+  ticks = min(@steps_done, earlier.steps_done)
+  @setup == earlier.setup
+    and start_alike(@steps(), earlier.steps(), ticks)
+    and start_alike(@clears(), earlier.clears(), ticks)
+}
+
+fn start_alike<T: Equal>(one: [T], other: [T], count: Size) -> Bool {
+  one[..min(count, one.size)] == other[..min(count, other.size)]
+}
+
 // An open day as it would be with `lot` in place of what it has of that flavor. That may not fit.
 pub fn Day.with_lot(self, lot: Lot) -> Day {
   claim schedule.has_fewer_traces_first(result.lots)
@@ -169,6 +216,8 @@ pub fn Day.with_traces(self, flavor_id: Str, traces: Traces) -> Day {
 
 // A closed day with `tubs` fewer of a flavor. If that leaves none, the next flavor gets its washes.
 pub fn Day.cut_by(self, flavor_id: Str, tubs: Size) -> Day {
+  require 0 < tubs <= @unticked_tubs(flavor_id)
+  claim result.keeps_ticked_steps_of(self)
   claim if @has_one_lot_per_flavor() {
     result.has_one_lot_per_flavor() and every id: Text {
       result.tubs_of(id) == @tubs_of(id) - if id == flavor_id { tubs } else { 0 }
@@ -188,15 +237,16 @@ pub fn Day.cut_by(self, flavor_id: Str, tubs: Size) -> Day {
     kept_washes[at] += passed_on
   }
 
-  Day { ..self, lots, is_closed: true, kept_washes }.without_spare_washes()
+  cleared = @clears()[..@steps_done].list()
+  Day { ..self, lots, is_closed: true, kept_washes, cleared }.without_spare_washes()
 }
 
-// Washes in a row become one, and any with no batch after them go.
+// Unticked washes in a row become one, and any with no batch after them go.
 fn Day.without_spare_washes(self) -> Day {
-  var kept_washes = @washes()
-  for at in 0..kept_washes.size {
-    kept_washes[at] = min(kept_washes[at], if at < @lots.size { 1 } else { 0 })
-  }
+  washes = @washes()
+  kept_washes: List<Size> = List.filled_by(washes.size, at => {
+    min(washes[at], @ticks_after(at, washes) + if at < @lots.size { 1 } else { 0 })
+  })
 
   Day { ..self, kept_washes }
 }

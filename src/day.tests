@@ -1,6 +1,7 @@
 import time { TimeOfDay }
 import ../share/setup { Minutes }
 import ./line_up { DrawnFlavor, TraceBits, drawn_lots, fewest_washes, lot_from_bits }
+import ./plain_sheet
 import ./schedule { lot }
 
 // The day starts at eight. A batch is four tubs and takes 20 minutes, and a wash takes 15.
@@ -113,6 +114,71 @@ test "on any machine, with up to twelve traces, canceling never overruns" (
     for tubs in [0, ordered.tubs - 1] {
       expect full.with_lot(Lot { ..ordered, tubs }).fits()
       expect full.cut_by(ordered.flavor_id, ordered.tubs - tubs).fits()
+    }
+  }
+}
+
+// ## In mid-run
+
+type Move = tick(FewTubs) | untick | cancel(flavor: u8, tubs: FewTubs) | cancel_the_rest(flavor: u8)
+type Moves = List<Move> where 4 <= it.size <= 24
+
+// Makes the move if it's allowed, and compares the sheet with one that's changed on paper.
+fn make_move(edit planned: Day, move: Move, flavor_ids: [Text]) {
+  (sheet, ticks) = (planned.steps(), planned.steps_done)
+  (flavor, wanted) = match move {
+    :cancel(flavor, tubs) => (flavor, Int(tubs))
+    :cancel_the_rest(flavor) => (flavor, 999)
+    :tick(count) => {
+      planned = planned.with_ticks(min(ticks + count, sheet.size))
+      return
+    }
+    :untick => {
+      if ticks > 0 { planned = planned.with_ticks(ticks - 1) }
+      return
+    }
+  }
+
+  id = flavor_ids[flavor % flavor_ids.size]
+  unticked = plain_sheet.tubs_in(sheet[ticks..], id)
+  expect planned.unticked_tubs(id) == unticked
+  if unticked == 0 { return }
+  tubs = min(wanted, unticked)
+  planned = planned.cut_by(id, tubs)
+  expect planned.steps() == plain_sheet.canceled(sheet, ticks, id, tubs)
+}
+
+test "a cancellation changes only unticked steps, as it would on paper" (
+  orders: SomeOrders,
+  moves: Moves,
+) {
+  var planned = filled_day(orders, 0)
+  flavor_ids = planned.lots.map(it => it.flavor_id)
+  for move in moves {
+    earlier = copy planned
+    make_move(edit planned, move, flavor_ids)
+    expect planned.fits() and planned.keeps_ticked_steps_of(earlier)
+    expect planned.keeps_order_of(earlier) and planned.keeps_washes_of(earlier)
+  }
+}
+
+// This is the harm. The maker churns in order, and a batch that spoils is unticked and canceled,
+// but its traces stay in the machine until the sheet says to wash.
+test "no flavor is tainted, whichever batches spoil" (orders: SomeOrders, spoiled: u32) {
+  var planned = filled_day(orders, 0), in_machine: Traces = [], churned = 0
+  while planned.steps().get(planned.steps_done) is some(step) {
+    ticks = planned.steps_done
+    planned = planned.with_ticks(ticks + 1)
+    :batch(batch) = step else {
+      in_machine = []
+      continue
+    }
+
+    expect in_machine.all(trace => batch.traces.has(trace))
+    in_machine = batch.traces
+    churned += 1
+    if (spoiled >> churned) & 1 == 1 {
+      planned = planned.with_ticks(ticks).cut_by(batch.flavor_id, batch.tubs)
     }
   }
 }

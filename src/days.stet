@@ -127,7 +127,7 @@ export mutation delete(_: Staff, edit db: State, date: Date) {
   db.days.remove(date)
 }
 
-pub fn check_not_begun(day: Day) {
+fn check_not_begun(day: Day) {
   if day.steps_done > 0 {
     fail calls.invalid("Churning has begun. To change that day, untick its run sheet first.")
   }

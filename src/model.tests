@@ -124,14 +124,21 @@ fn Model.cancel(edit self, shop: Creamery, restaurant: Restaurant, flavor: Int, 
     tubs: had,
   }
 
-  (reason, is_allowed) = ("Reason {@canceled.size}", tubs <= had and @ticks == 0)
+  (name, reason) = (copy @recipes[flavor].name, "Reason {@canceled.size}")
+  unticked = if @closed_sheet is some(sheet) {
+    plain_sheet.tubs_in(sheet[@ticks..], name)
+  } else {
+    had
+  }
+
+  is_allowed = tubs <= had and tubs <= unticked
   call = Server.packing.cancel(Seen.of(seen), tubs, reason)
   expect_status(shop.maker.post_call(call).status(), is_allowed)
   if not is_allowed { return }
   @lots[flavor].tubs -= tubs
-  @closed_sheet = @closed_sheet.map(it => plain_sheet.canceled(it, @recipes[flavor].name, tubs))
+  @closed_sheet = @closed_sheet.map(it => plain_sheet.canceled(it, @ticks, name, tubs))
   @held[(restaurant, flavor)] = had - tubs
-  @canceled.push((restaurant, CanceledTubs { flavor: @recipes[flavor].name, tubs, reason }))
+  @canceled.push((restaurant, CanceledTubs { flavor: name, tubs, reason }))
 }
 
 fn Model.set_traces(edit self, shop: Creamery, flavor: Int, bits: TraceBits) {
@@ -217,6 +224,7 @@ fn tubs_on(lines: [SheetLine], lot: Lot) -> Int {
 fn Model.expect_same_screens(self, shop: Creamery) {
   sheet = shop.maker.send(Server.run.sheet(tuesday))
   expect sheet.steps_done == @ticks
+  expect (sheet.day.stage is :finished) == (@ticks > 0 and @ticks == sheet.lines.size)
   expect sheet.lines.sum(line => line.minutes) == minutes_of(@lots, @closed_sheet, @setup)
   if @closed_sheet is some(steps) { expect steps_on(sheet.lines) == steps }
   for lot in @lots { expect tubs_on(sheet.lines, lot) == lot.tubs }

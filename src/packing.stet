@@ -7,7 +7,6 @@ import ../share/recipe { Tint }
 import ./access
 import ./account
 import ./day { Day }
-import ./days
 import ./order { Cancellation, Order, Tubs }
 import ./schedule { Lot }
 import ./state { State }
@@ -18,7 +17,14 @@ pub type TubsToCancel = Int where it >= 1, "Enter at least 1 tub."
 // What a maker decides on when they cancel.
 pub data OrderedTubs { date: Date, restaurant_id: Text, flavor_id: Text, tubs: Int }
 
-pub data CrateLine { ordered: OrderedTubs, flavor: Text, tint: Tint, is_ready: Bool }
+pub data CrateLine {
+  ordered: OrderedTubs,
+  flavor: Text,
+  tint: Tint,
+  is_ready: Bool,
+  cancelable: Int,
+}
+
 pub data Crate { key restaurant_id: Text, restaurant: Text, lines: List<CrateLine> }
 
 export query crates(staff: Staff, db: State, date: Date) -> List<Crate> {
@@ -50,6 +56,7 @@ fn crate_lines(db: State, planned: Day, placed: access.PlacedOrder) -> List<Crat
       flavor: flavor.recipe.name,
       tint: flavor.recipe.tint,
       is_ready: planned.has_made(lot.flavor_id),
+      cancelable: min(ordered.tubs, planned.unticked_tubs(lot.flavor_id)),
     }
   })
 }
@@ -68,14 +75,11 @@ export mutation cancel(
 
   OrderedTubs { date, restaurant_id, flavor_id, .. } = seen.value
   planned = db.day(date)
-  days.check_not_begun(planned)
   var theirs = access.order_to_change(db, User.of_staff(staff), date, restaurant_id)
   ordered = theirs.tubs_of(flavor_id)
   if ordered == 0 { fail calls.invalid("Those tubs have already been canceled.") }
   seen.check_unchanged(OrderedTubs { ..seen.value, tubs: ordered })
-  if tubs > ordered {
-    fail calls.invalid("Only {ordered.with_noun("tub", "tubs")} can be canceled.", field: "tubs")
-  }
+  check_can_go(tubs, ordered, planned.unticked_tubs(flavor_id))
 
   theirs.cancel(flavor_id, tubs, reason)
   db.save_order(date, restaurant_id, theirs)
@@ -94,6 +98,19 @@ export mutation cancel(
   }
 
   db.save_day(date, replanned)
+}
+
+fn check_can_go(tubs: Int, ordered: Int, unticked: Int) {
+  most = min(ordered, unticked)
+  if tubs <= most { return }
+  limit = if most == 0 { "No tubs" } else { "Only {most.with_noun("tub", "tubs")}" }
+  why = if most < ordered {
+    " The rest are made. If a batch has spoiled, untick it first."
+  } else {
+    ""
+  }
+
+  fail calls.invalid("{limit} can be canceled.{why}", field: "tubs")
 }
 
 spec fn has_canceled(

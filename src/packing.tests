@@ -19,7 +19,7 @@ test "the packing list has each restaurant's tubs, and marks those that are read
     expect tab.texts(css(".crate p"))
       == ["2 × Vanilla", "2 × Mint", "3 × Mocha", "3 × Vanilla", "4 × Coffee"]
     expect tab.texts(css(".crate li:has(.badge) p")) == ["2 × Vanilla", "3 × Vanilla"]
-    expect tab.count(css(".crate button")) == 0
+    expect tab.texts(css(".crate li:has(button) p")) == ["2 × Mint", "3 × Mocha", "4 × Coffee"]
   })
 }
 
@@ -84,12 +84,13 @@ test "tubs aren't canceled by a restaurant, unseen, or twice" {
   })
 }
 
-test "tubs can't be canceled from a sheet that's being ticked" {
+test "tubs can't be canceled from a batch that's ticked" {
   play(() => {
     shop = busy_creamery()
-    shop.churn(1)
-    expect shop.maker.send(Server.packing.cancel(bistros_mint(shop), 2, "No mint.")) fails e
-      and e.message.contains("Churning has begun")
+    shop.churn(3)
+    expect shop.maker.send(shop.canceling(1, mint)) fails e
+      and e.message
+        == "No tubs can be canceled. The rest are made. If a batch has spoiled, untick it first."
   })
 }
 
@@ -103,7 +104,7 @@ test "canceling a later flavor leaves the wash after one that's already been chu
     tab = shop.maker.open_tab(tuesdays_run)
     expect tab.texts(css(".what strong")) == ["Coffee", "Wash", "Mint", "Mint chip"]
 
-    // The Coffee is made, but nothing can be canceled until it's unticked.
+    // The Coffee is in the machine, though its tick is taken back.
     tab.click(css(".done input"))
     tab.click("Cancel Mint chip for bistro")
     tab.type("Reason to show bistro", "We're out of cocoa.")

@@ -2,9 +2,17 @@
 import ../share/recipe { Traces }
 import ./schedule { Lot, Step }
 
-pub fn canceled(sheet: [Step], flavor_id: Str, tubs: Int) -> List<Step> {
+pub fn tubs_in(steps: [Step], flavor_id: Str) -> Int {
+  steps.sum(step => if step is :batch(lot) and lot.flavor_id == flavor_id {
+    Int(lot.tubs)
+  } else {
+    0
+  })
+}
+
+pub fn canceled(sheet: [Step], ticks: Int, flavor_id: Str, tubs: Int) -> List<Step> {
   var left = List<Step>(), to_cancel = tubs
-  for step in sheet.reversed() {
+  for step in sheet[ticks..].reversed() {
     match step {
       :batch(lot) => {
         lost = if lot.flavor_id == flavor_id { min(lot.tubs, to_cancel) } else { 0 }
@@ -15,7 +23,7 @@ pub fn canceled(sheet: [Step], flavor_id: Str, tubs: Int) -> List<Step> {
     }
   }
 
-  left
+  sheet[..ticks] + left
 }
 
 pub fn with_traces(sheet: [Step], flavor_id: Str, traces: Traces) -> List<Step> {

@@ -3,13 +3,14 @@ import calls { Edit, ExportCall, Seen }
 import tasks
 import server/scenarios
 import ../share/recipe { Recipe }
-import ./creamery { Creamery, coffee, mint, mocha, open_creamery }
+import ./creamery { Creamery, closed_creamery, coffee, mint, mocha, open_creamery }
 import ./day { setup_of }
 import ./days { tuesday }
 import ./flavors
 import ./main { play }
 import ./orders
 import ./packing
+import ./people { invited }
 import ./run
 
 with scenarios
@@ -83,6 +84,24 @@ test "an order races with closing, and is on the run sheet just if it was accept
       sheet = shop.maker.send(Server.run.sheet(tuesday))
       expect is_closed and sheet.day.stage is :closed
       expect sheet.lines.size == if is_ordered { 1 } else { 0 }
+    })
+  })
+}
+
+test "a tick races with a cancellation of its batch, and just one is accepted" {
+  play(() => {
+    (shop, (ann, _)) = (closed_creamery(), invited("ann", :maker))
+    shop.churn(3)
+    (makers, requests) = ([shop.maker, ann], [shop.ticking(3), shop.canceling(3, mocha)])
+    first = each(0, 1)
+    simulate(only: [], () => {
+      replies = tasks.map_index(2, i => makers[i].post_call(requests[(first + i) % 2]))
+      expect replies.count(reply => reply.status() == 200) == 1
+      expect replies.all(reply => reply.status() < 500)
+      sheet = shop.maker.send(Server.run.sheet(tuesday))
+      expect sheet.lines[3].work is :churn(batch)
+        and (sheet.steps_done, batch.tubs)
+          == if replies[first].status() == 200 { (4, 4) } else { (3, 1) }
     })
   })
 }

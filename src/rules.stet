@@ -71,22 +71,20 @@ pub State is saved_state.Stored {
 
     begun_days_stay_closed = days.all_changes(before.days, (_, old_day, new_day) => {
       (some(was), some(now)) = (old_day, new_day) else return true
-      not was.has_begun() or (now.has_begun() and now.is_closed)
+      not was.was_ever_ticked() or (now.was_ever_ticked() and now.is_closed)
     })
 
     kept_closed =
       tx.keeps_rule("orders don't reopen once a step has been ticked", begun_days_stay_closed)
     proved require kept_closed
 
-    ticked_sheets_stay = days.all_changes(before.days, (_, old_day, new_day) => {
+    ticked_steps_stay = days.all_changes(before.days, (_, old_day, new_day) => {
       was = old_day else return true
-      was.steps_done == 0
-        or (new_day is some(now) and now.lots == was.lots and now.setup == was.setup)
+      was.steps_done == 0 or (new_day is some(now) and now.keeps_ticked_steps_of(was))
     })
 
-    kept_ticked_sheets =
-      tx.keeps_rule("a run sheet doesn't change while any of it is ticked", ticked_sheets_stay)
-    proved require kept_ticked_sheets
+    kept_ticked_steps = tx.keeps_rule("a ticked step never changes", ticked_steps_stay)
+    proved require kept_ticked_steps
 
     one_step_at_a_time = days.all_changes(before.days, (_, old_day, new_day) => {
       -1 <= (new_day?.steps_done else 0) - (old_day?.steps_done else 0) <= 1

@@ -3,7 +3,6 @@ import calls { Seen }
 import time { Date }
 import server/backend { Now, Staff }
 import ../share/recipe { Tint, Trace }
-import ../share/setup { Setup }
 import ./day { Day }
 import ./days { DaySummary }
 import ./schedule { Lot, Step }
@@ -27,7 +26,7 @@ pub data RunSheet {
 export query sheet(_: Staff, db: State, now: Now, date: Date) -> RunSheet {
   claim if succeeds {
     db.days.row(date) is some(saved)
-      and shows_steps(result.lines, db, saved.setup, saved.steps())
+      and shows_steps(result.lines, db, saved, saved.steps())
       and result.steps_done == saved.steps_done
       and result.day.date == date
       and result.day.setup == saved.setup
@@ -65,7 +64,7 @@ export mutation reopen_orders(_: Staff, edit db: State, now: Now, date: Date) {
 }
 
 fn reopening_refusal(planned: Day, now: Moment) -> Text? {
-  if planned.has_begun() { return "Churning has begun, so orders can't be reopened." }
+  if planned.was_ever_ticked() { return "Churning has begun, so orders can't be reopened." }
   if now >= planned.starts {
     return "The day's start has passed, so orders can't be reopened."
   }
@@ -88,7 +87,7 @@ export mutation set_done(
     (old db).days.row(date) is some(was)
       and db.days.row(date) is some(saved)
       and not was.takes_orders(now)
-      and shows_step(seen.value, old db, was.steps(), position)
+      and shows_step(seen.value, old db, was, was.steps(), position)
       and (position < saved.steps_done) == is_done
       and every other: Int {
         other == position or (other < saved.steps_done) == (other < was.steps_done)
@@ -114,20 +113,19 @@ export mutation set_done(
     )
   }
 
-  steps_done = if is_done { done + 1 } else { done - 1 }
-  db.save_day(date, Day { ..planned, is_closed: true, steps_done, has_had_tick: true })
+  db.save_day(date, planned.with_ticks(if is_done { done + 1 } else { done - 1 }))
 }
 
 fn lines_of(db: State, planned: Day) -> List<SheetLine> {
-  claim if succeeds { shows_steps(result, db, planned.setup, planned.steps()) }
+  claim if succeeds { shows_steps(result, db, planned, planned.steps()) }
   claim if succeeds { ends_after(result) == planned.minutes_used() }
 
-  steps = planned.steps()
+  (steps, clears) = (planned.steps(), planned.clears())
   var lines = List<SheetLine>(), starts_after = 0
   for position, step in steps {
     work: Work = match step {
       :batch(lot) => :churn(batch_at(db, steps, position, lot))
-      :wash => :wash(day.traces_to_clear(steps, position))
+      :wash => :wash(clears[position])
     }
 
     minutes = planned.minutes_for(step)
@@ -153,18 +151,22 @@ fn batch_at(db: State, steps: [Step], position: Int, lot: Lot) -> Batch {
 // ## What the claims mean
 
 // There's a line for each step, in the same order, and each starts as the one before it ends.
-spec fn shows_steps(lines: [SheetLine], db: State, setup: Setup, steps: [Step]) -> Bool {
+spec fn shows_steps(lines: [SheetLine], db: State, planned: Day, steps: [Step]) -> Bool {
   lines.size == steps.size and every i in 0..lines.size {
     lines[i].position == i
-      and shows_step(lines[i].work, db, steps, i)
+      and shows_step(lines[i].work, db, planned, steps, i)
       and lines[i].minutes
-        == (if steps[i] is :wash { setup.wash_minutes } else { setup.batch_minutes })
+        == (if steps[i] is :wash {
+          planned.setup.wash_minutes
+        } else {
+          planned.setup.batch_minutes
+        })
       and lines[i].starts_after
         == (if i == 0 { 0 } else { lines[i - 1].starts_after + lines[i - 1].minutes })
   }
 }
 
-spec fn shows_step(work: Work, db: State, steps: [Step], position: Int) -> Bool {
+spec fn shows_step(work: Work, db: State, planned: Day, steps: [Step], position: Int) -> Bool {
   match steps.get(position) {
     some(:batch(lot)) => work is :churn(batch)
       and db.flavors.row(lot.flavor_id) is some(flavor)
@@ -172,7 +174,11 @@ spec fn shows_step(work: Work, db: State, steps: [Step], position: Int) -> Bool 
       and batch.traces == lot.traces
       and batch.tubs == lot.tubs
     some(:wash) => work is :wash(clears)
-      and every trace: Trace { clears.has(trace) == would_taint(trace, steps, position) }
+      and if position < planned.cleared.size {
+        clears == planned.cleared[position]
+      } else {
+        every trace: Trace { clears.has(trace) == would_taint(trace, steps, position) }
+      }
     none => false
   }
 }

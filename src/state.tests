@@ -177,12 +177,22 @@ test "a day makes just the tubs that were accepted" {
   expect broken_by("ann", current => current.days.remove(tuesday)) == rule
 }
 
-test "a run sheet doesn't change while any of it is ticked" {
-  broken = broken_by("ann", ticks: 1, current => {
-    edit_day(edit current, planned => { planned.setup.tubs_per_batch = 2 })
+test "a ticked step never changes" {
+  rule = "a ticked step never changes"
+  slower = broken_by("ann", ticks: 1, current => {
+    edit_day(edit current, planned => { planned.setup.batch_minutes = 30 })
   })
 
-  expect broken == "a run sheet doesn't change while any of it is ticked"
+  smaller = broken_by("ann", ticks: 1, current => {
+    edit_bos_order(edit current, placed => placed.cancel("mint", 1, "One fell."))
+    edit_day(edit current, planned => { planned.lots[0].tubs = 3 })
+  })
+
+  reworded = broken_by("ann", ticks: 1, current => {
+    edit_day(edit current, planned => planned.cleared.push(["nuts"]))
+  })
+
+  expect slower == rule and smaller == rule and reworded == rule
 }
 
 test "steps are ticked one at a time, in order" {

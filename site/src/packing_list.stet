@@ -2,13 +2,12 @@
 import calls
 import icons { Icon }
 import widgets/dialog { Dialog }
-import ../../src/days { Stage }
 import ../../src/packing { Crate, CrateLine }
 import ./day_parts { in_tubs }
 import ./flavor_parts { Scoop }
 import ./layout { Field }
 
-pub view PackingList(crates: List<Crate>, stage: Stage) {
+pub view PackingList(crates: List<Crate>) {
   <aside class="stack packing" tabindex="-1">
     <hgroup><h2>"Packing list"</h2><p>"What each restaurant gets."</p></hgroup>
     if crates.is_empty() { <p class="empty">"There's nothing to pack."</p> }
@@ -20,7 +19,7 @@ pub view PackingList(crates: List<Crate>, stage: Stage) {
         </div>
         <ul>
           for line in crate.lines key line.ordered.flavor_id {
-            <PackingLine line={line} restaurant={crate.restaurant} stage={stage}/>
+            <PackingLine line={line} restaurant={crate.restaurant}/>
           }
         </ul>
       </div>
@@ -28,14 +27,14 @@ pub view PackingList(crates: List<Crate>, stage: Stage) {
   </aside>
 }
 
-view PackingLine(line: CrateLine, restaurant: Str, stage: Stage) {
+view PackingLine(line: CrateLine, restaurant: Str) {
   var is_canceling = false
 
   <li>
     <Scoop tint={line.tint}/>
     <p>"{line.ordered.tubs} × {line.flavor}"</p>
     if line.is_ready { <span class="badge success">"Ready"</span> }
-    if stage is :taking_orders | :closed {
+    if line.cancelable > 0 {
       <button
         class="ghost icon small screen-only"
         aria-label="Cancel {line.flavor} for {restaurant}"
@@ -62,12 +61,15 @@ view CancelDialog(line: CrateLine, restaurant: Str, on.close) {
       }
     >
       <h2>"Cancel tubs of {line.flavor}?"</h2>
-      <p>"{restaurant} has {in_tubs(line.ordered.tubs)}."</p>
+      <p>
+        "{restaurant} has {in_tubs(line.ordered.tubs)}."
+        if line.cancelable < line.ordered.tubs { " The unticked batches hold {line.cancelable}." }
+      </p>
       <Field
         label="Tubs to cancel"
         name="tubs"
         inputmode="numeric"
-        value="{line.ordered.tubs}"
+        value="{line.cancelable}"
         required
       />
       <Field label="Reason to show {restaurant}" name="reason" required autocomplete="off"/>

@@ -29,7 +29,7 @@ view RunScreen(date: Date) at "/days/{date}/run" in Shell {
   <Timeline sheet={@sheet}/>
   <div class="with-aside">
     <SheetLines sheet={@sheet}/>
-    <PackingList crates={@crates} stage={@sheet.day.stage}/>
+    <PackingList crates={@crates}/>
   </div>
 }
 
