@@ -1,4 +1,6 @@
 // A production day: its line of flavors, the minutes that they take, and what else would fit.
+part day_proofs
+
 import ../share/recipe { Trace, Traces }
 import ../share/setup { Setup }
 import ./line_up
@@ -71,7 +73,7 @@ pub fn Day.has_made(self, flavor_id: Str) -> Bool {
 }
 
 pub fn Day.steps(self) -> List<Step> {
-  claim result == schedule.sheet_for(@lots, @setup.tubs_per_batch, @kept_washes)
+  claim result == @sheet()
   claim schedule.is_never_tainted(result)
   claim if not @is_closed { schedule.has_no_idle_wash(result) }
   claim schedule.carries_own_traces(result, @lots)
@@ -85,24 +87,28 @@ pub fn Day.steps(self) -> List<Step> {
   schedule.steps(@lots, @setup.tubs_per_batch, @kept_washes)
 }
 
+spec fn Day.sheet(self) -> [Step] {
+  schedule.sheet_for(@lots, @setup.tubs_per_batch, @kept_washes)
+}
+
+fn Day.washes_before(self, at: Size) -> Size { schedule.washes_before(@lots, @kept_washes, at) }
+
 // How many washes come before each lot, and then how many come after the last.
-fn Day.washes(self) -> List<Size> {
-  List.filled_by(@lots.size + 1, at => schedule.washes_before(@lots, @kept_washes, at))
-}
+fn Day.washes(self) -> List<Size> { List.filled_by(@lots.size + 1, at => @washes_before(at)) }
 
-// For each step, the traces that it keeps out of the next batch. A wash has none if the batches
-// around it don't need it.
-pub fn Day.clears(self) -> List<List<Trace>> {
-  steps = @steps()
-  List.filled_by(steps.size, i => if i < @cleared.size {
-    copy @cleared[i]
+// The traces that one of the day's steps keeps out of the next batch. A wash has none if the
+// batches around it don't need it.
+pub fn Day.clears_at(self, steps: [Step], position: Size) -> List<Trace> {
+  claim if position < @cleared.size {
+    result == @cleared[position]
   } else {
-    traces_to_clear(steps, i)
-  })
-}
+    every trace: Trace {
+      result.has(trace) == schedule.would_taint(trace, steps, position)
+    }
+  }
 
-fn traces_to_clear(steps: [Step], position: Size) -> List<Trace> {
-  some(:batch(first)) = steps[..position].last() else return []
+  if position < @cleared.size { return @cleared[position] }
+  some(:batch(first)) = steps.get(position - 1) else return []
   some(:batch(second)) = steps[position..].first_where(step => step is :batch(_)) else return []
   first.traces.filter(trace => not second.traces.has(trace))
 }
@@ -114,16 +120,34 @@ pub fn Day.with_ticks(self, steps_done: Size) -> Day {
 
 // How many ticks are left over by the first `count` lots, and the washes before each of them.
 fn Day.ticks_after(self, count: Size, washes: [Size]) -> Int {
+  require count <= @lots.size and washes.size == @lots.size + 1
+  proved require every at in 0..washes.size { washes[at] == @washes_before(at) }
+  claim result == max(
+    @steps_done - schedule.steps_for_first(count, @lots, @setup.tubs_per_batch, @kept_washes).size,
+    0,
+  )
+
+  proof schedule.count_first_steps(count, @lots, @setup.tubs_per_batch, @kept_washes, washes)
   batches = @lots[..count].sum(lot => Int(lot.tubs).ceil_div(@setup.tubs_per_batch))
   max(@steps_done - washes[..count].sum() - batches, 0)
 }
 
 // How many tubs of a flavor are in batches that aren't ticked.
 pub fn Day.unticked_tubs(self, flavor_id: Str) -> Int {
+  claim if result > 0 { not @is_all_ticked() }
+
   at = @lots.find_where(lot => lot.flavor_id == flavor_id) else return 0
-  washes = @washes()
-  ticked_batches = max(@ticks_after(at, washes) - washes[at], 0)
-  max(@lots[at].tubs - ticked_batches * @setup.tubs_per_batch, 0)
+  proof {
+    schedule.first_steps_come_first(at + 1, @lots, @setup.tubs_per_batch, @kept_washes)
+    unfold schedule.step_count(@lots, @setup.tubs_per_batch, @kept_washes)
+  }
+
+  max(@lots[at].tubs - @ticked_batches(at) * @setup.tubs_per_batch, 0)
+}
+
+// This may be more than `lots[at]` has.
+fn Day.ticked_batches(self, at: Size) -> Size {
+  max(@ticks_after(at, @washes()) - @washes_before(at), 0)
 }
 
 pub fn Day.minutes_for(self, step: Step) -> Int {
@@ -158,6 +182,15 @@ pub spec fn Day.has_one_lot_per_flavor(self) -> Bool {
   }
 }
 
+// Each lot has the flavor and traces of one of `earlier`'s, and none has been emptied.
+pub spec fn Day.has_no_new_lot(self, earlier: Day) -> Bool {
+  every lot in @lots {
+    any was in earlier.lots {
+      lot == Lot { ..was, tubs: lot.tubs } and (lot.tubs > 0 or was.tubs == 0)
+    }
+  }
+}
+
 // Whether this runs the flavors of `earlier`, or some of them, in the same order.
 pub fn Day.keeps_order_of(self, earlier: Day) -> Bool {
   line = @lots.map(lot => lot.flavor_id)
@@ -166,25 +199,26 @@ pub fn Day.keeps_order_of(self, earlier: Day) -> Bool {
 
 // Whether each wash of `earlier` still comes before the first flavor that's left of those after it.
 pub fn Day.keeps_washes_of(self, earlier: Day) -> Bool {
-  (line, had, has) = (@lots.map(lot => lot.flavor_id), earlier.washes(), @washes())
-  for at in 0..earlier.lots.size {
-    next = earlier.lots[at..].first_where(lot => line.has(lot.flavor_id)) else continue
-    if had[at] > 0 and line.find(next.flavor_id) is some(place) and has[place] == 0 { return false }
-  }
-
-  true
+  every at in 0..earlier.lots.size { @keeps_wash(earlier, at) }
 }
+
+fn Day.keeps_wash(self, earlier: Day, at: Size) -> Bool {
+  if earlier.washes_before(at) == 0 { return true }
+  next = earlier.lots[at..].first_where(lot => @has_flavor(lot.flavor_id)) else return true
+  any i in 0..@lots.size {
+    @lots[i].flavor_id == next.flavor_id and @washes_before(i) > 0
+  }
+}
+
+fn Day.has_flavor(self, flavor_id: Str) -> Bool { @lots.any(lot => lot.flavor_id == flavor_id) }
 
 // Whether each step that's ticked on both days is the same, and takes the same time.
 pub fn Day.keeps_ticked_steps_of(self, earlier: Day) -> Bool {
   ticks = min(@steps_done, earlier.steps_done)
-  @setup == earlier.setup
-    and start_alike(@steps(), earlier.steps(), ticks)
-    and start_alike(@clears(), earlier.clears(), ticks)
-}
-
-fn start_alike<T: Equal>(one: [T], other: [T], count: Size) -> Bool {
-  one[..min(count, one.size)] == other[..min(count, other.size)]
+  (steps, had) = (@steps(), earlier.steps())
+  @setup == earlier.setup and every i in 0..ticks {
+    steps.get(i) == had.get(i) and @clears_at(steps, i) == earlier.clears_at(had, i)
+  }
 }
 
 // An open day as it would be with `lot` in place of what it has of that flavor. That may not fit.
@@ -214,10 +248,10 @@ pub fn Day.with_traces(self, flavor_id: Str, traces: Traces) -> Day {
   Day { ..self, lots, is_closed: true, kept_washes: @washes() }
 }
 
-// A closed day with `tubs` fewer of a flavor. If that leaves none, the next flavor gets its washes.
+// A closed day with `tubs` fewer of a flavor. They come off its last batches.
 pub fn Day.cut_by(self, flavor_id: Str, tubs: Size) -> Day {
   require 0 < tubs <= @unticked_tubs(flavor_id)
-  claim result.keeps_ticked_steps_of(self)
+  claim if result.keeps_ticked_steps_of(self) returns is_kept { is_kept }
   claim if @has_one_lot_per_flavor() {
     result.has_one_lot_per_flavor() and every id: Text {
       result.tubs_of(id) == @tubs_of(id) - if id == flavor_id { tubs } else { 0 }
@@ -228,7 +262,30 @@ pub fn Day.cut_by(self, flavor_id: Str, tubs: Size) -> Day {
     result.keeps_order_of(self) and result.keeps_washes_of(self)
   }
 
+  claim result.has_no_new_lot(self)
+
   at = @lots.find_where(lot => lot.flavor_id == flavor_id) else panic("ordered tubs are planned")
+  steps = @steps()
+  cleared = List.filled_by(@steps_done, i => @clears_at(steps, i))
+  cut = Day { ..@cut_at(at, tubs).without_spare_washes(), cleared }
+  proof {
+    prove cut.is_cut_from(self, at, tubs)
+    cut_keeps_ticked_steps(self, cut, steps)
+    cut_keeps_other_tubs(self, cut, at, tubs)
+    cut_keeps_order(self, cut, at, tubs)
+    cut_keeps_washes(self, cut, at, tubs)
+  }
+
+  cut
+}
+
+// If this leaves none of the lot, the next one gets its washes.
+fn Day.cut_at(self, at: Size, tubs: Size) -> Day {
+  require at < @lots.size
+    and 0 < tubs <= @lots[at].tubs - @ticked_batches(at) * @setup.tubs_per_batch
+  claim schedule.start_alike(@sheet(), result.sheet(), @steps_done)
+  claim result.is_cut_from(self, at, tubs)
+
   var lots = copy @lots, kept_washes = @washes()
   lots[at].tubs -= tubs
   if lots[at].tubs == 0 {
@@ -237,17 +294,43 @@ pub fn Day.cut_by(self, flavor_id: Str, tubs: Size) -> Day {
     kept_washes[at] += passed_on
   }
 
-  cleared = @clears()[..@steps_done].list()
-  Day { ..self, lots, is_closed: true, kept_washes, cleared }.without_spare_washes()
+  prove every i in 0..at {
+    schedule.washes_before(lots, kept_washes, i) == @washes_before(i)
+  } by {
+    prove lots[..i] == @lots[..i]
+  }
+
+  prove lots[..at] == @lots[..at]
+  proof schedule.same_until_lot(
+    at,
+    @ticked_batches(at),
+    @lots,
+    @kept_washes,
+    lots,
+    kept_washes,
+    @setup.tubs_per_batch,
+  )
+  Day { ..self, lots, is_closed: true, kept_washes }
 }
 
 // Unticked washes in a row become one, and any with no batch after them go.
 fn Day.without_spare_washes(self) -> Day {
+  claim schedule.start_alike(@sheet(), result.sheet(), @steps_done)
+  claim every at in 0..@lots.size { (result.washes_before(at) > 0) == (@washes_before(at) > 0) }
+
   washes = @washes()
   kept_washes: List<Size> = List.filled_by(washes.size, at => {
     min(washes[at], @ticks_after(at, washes) + if at < @lots.size { 1 } else { 0 })
   })
 
+  proof schedule.same_until_washes(
+    0,
+    @steps_done,
+    @lots,
+    @kept_washes,
+    kept_washes,
+    @setup.tubs_per_batch,
+  )
   Day { ..self, kept_washes }
 }
 

@@ -62,12 +62,13 @@ pub State is saved_state.Stored {
     // Once orders have closed, any flavor may be in the machine, even if it isn't ticked.
     closed_lines_stay = days.all_changes(before.days, (_, old_day, new_day) => {
       (some(was), some(now)) = (old_day, new_day) else return true
-      now.takes_orders(tx.now) or (now.keeps_order_of(was) and now.keeps_washes_of(was))
+      is_same_line = now.lots == was.lots and now.kept_washes == was.kept_washes
+      is_same_line
+        or now.takes_orders(tx.now)
+        or (now.keeps_order_of(was) and now.keeps_washes_of(was))
     })
 
-    kept_closed_lines =
-      tx.keeps_rule("a closed day's line keeps its order and its washes", closed_lines_stay)
-    proved require kept_closed_lines
+    tx.guard_rule("a closed day's line keeps its order and its washes", closed_lines_stay)
 
     begun_days_stay_closed = days.all_changes(before.days, (_, old_day, new_day) => {
       (some(was), some(now)) = (old_day, new_day) else return true
@@ -136,6 +137,7 @@ pub State is saved_state.Stored {
     if not tx.skips_proof {
       proved require if before.goes_by_current_traces() { after.goes_by_current_traces() }
       proved require if before.makes_what_is_accepted() { after.makes_what_is_accepted() }
+      proved require if before.makes_what_is_accepted() { closed_lines_stay }
     }
   }
 

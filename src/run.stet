@@ -120,12 +120,12 @@ fn lines_of(db: State, planned: Day) -> List<SheetLine> {
   claim if succeeds { shows_steps(result, db, planned, planned.steps()) }
   claim if succeeds { ends_after(result) == planned.minutes_used() }
 
-  (steps, clears) = (planned.steps(), planned.clears())
+  steps = planned.steps()
   var lines = List<SheetLine>(), starts_after = 0
   for position, step in steps {
     work: Work = match step {
       :batch(lot) => :churn(batch_at(db, steps, position, lot))
-      :wash => :wash(clears[position])
+      :wash => :wash(planned.clears_at(steps, position))
     }
 
     minutes = planned.minutes_for(step)
@@ -177,18 +177,12 @@ spec fn shows_step(work: Work, db: State, planned: Day, steps: [Step], position:
       and if position < planned.cleared.size {
         clears == planned.cleared[position]
       } else {
-        every trace: Trace { clears.has(trace) == would_taint(trace, steps, position) }
+        every trace: Trace {
+          clears.has(trace) == schedule.would_taint(trace, steps, position)
+        }
       }
     none => false
   }
-}
-
-// The step before this wash is a batch that leaves the trace, and the next batch lacks it.
-spec fn would_taint(trace: Trace, steps: [Step], position: Int) -> Bool {
-  steps.get(position - 1) is some(:batch(first))
-    and steps[position..].first_where(step => step is :batch(_)) is some(:batch(second))
-    and first.traces.has(trace)
-    and not second.traces.has(trace)
 }
 
 // A maker who does just what the lines say never churns a flavor in a trace that it doesn't list.

@@ -1,4 +1,6 @@
 // Turns a line of flavors into the machine's steps: batches, and the washes between them.
+part schedule_proofs
+
 import ../share/recipe { Trace, Traces }
 
 // Some tubs of one flavor. That's all of a day's, or else one batch of them.
@@ -49,21 +51,64 @@ pub fn steps(lots: [Lot], tubs_per_batch: Size, kept: [Size] = []) -> List<Step>
   proof { unfold step_count(lots, tubs_per_batch, kept) }
   var made = List<Step>()
   for i, lot in lots {
-    made.grow_by(washes_before(lots, kept, i), :wash)
+    invariant made == steps_for_first(i, lots, tubs_per_batch, kept)
+    invariant is_never_tainted(made)
+    invariant if kept.is_empty() { has_no_idle_wash(made) }
+    invariant ends_as_lots_do(made, lots[..i], kept.is_empty())
+    invariant every step in made {
+      if step is :batch(batch) { 1 <= batch.tubs <= tubs_per_batch }
+    }
+
+    invariant every id: Text { tubs_churned(made, id) == tubs_of(lots[..i], id) }
+    invariant carries_own_traces(made, lots[..i])
+    invariant if has_fewer_traces_first(lots) { runs_fewer_traces_first(made) }
+    invariant batches_in(made) == lots[..i].flat_map(it => filled_batches(it, tubs_per_batch))
+    invariant made.count(step => step is :batch(_)) == fewest_batches(lots[..i], tubs_per_batch)
+
+    made.append(washes(washes_before(lots, kept, i)))
     made.append(batches(lot, tubs_per_batch))
   }
 
-  made.grow_by(washes_before(lots, kept, lots.size), :wash)
+  made.append(washes(washes_before(lots, kept, lots.size)))
   made
+}
+
+fn washes(count: Size) -> List<Step> {
+  claim result == washes_in_a_row(count)
+  claim result.size == count and every step in result { step is :wash }
+  claim batches_in(result).is_empty() and result.count(step => step is :batch(_)) == 0
+  claim every id: Text { tubs_churned(result, id) == 0 }
+
+  List.filled(count, Step.wash)
 }
 
 // A lot becomes full batches, and then one with what's left over.
 fn batches(lot: Lot, tubs_per_batch: Size) -> List<Step> {
   require tubs_per_batch > 0
   claim result == filled_batches(lot, tubs_per_batch).map(batch => Step.batch(batch))
+  claim batches_in(result) == filled_batches(lot, tubs_per_batch)
+  claim result.count(step => step is :batch(_)) == result.size
+  claim result.size == Int(lot.tubs).ceil_div(tubs_per_batch)
+  claim every step in result {
+    step is :batch(batch)
+      and batch.flavor_id == lot.flavor_id
+      and batch.traces == lot.traces
+      and 1 <= batch.tubs <= tubs_per_batch
+  }
+
+  claim every id: Text {
+    tubs_churned(result, id) == if id == lot.flavor_id { Int(lot.tubs) } else { 0 }
+  }
 
   var made = List<Step>(), left = lot.tubs
   while left > 0 {
+    invariant made == batches_in(made).map(batch => Step.batch(batch))
+    invariant batches_in(made) + filled_batches(Lot { ..lot, tubs: left }, tubs_per_batch)
+      == filled_batches(lot, tubs_per_batch)
+    invariant every id: Text {
+      tubs_churned(made, id) == if id == lot.flavor_id { lot.tubs - left } else { 0 }
+    }
+
     tubs = min(left, tubs_per_batch)
     proof first_batch(Lot { ..lot, tubs: left }, tubs, tubs_per_batch)
     made.push(:batch(Lot { ..lot, tubs }))
@@ -94,6 +139,14 @@ pub spec fn has_no_idle_wash(sheet: [Step]) -> Bool {
         and (any trace in first.traces { not second.traces.has(trace) })
     }
   }
+}
+
+// The step before `position` is a batch that leaves the trace, and the next batch lacks it.
+pub spec fn would_taint(trace: Trace, steps: [Step], position: Int) -> Bool {
+  steps.get(position - 1) is some(:batch(first))
+    and steps[position..].first_where(step => step is :batch(_)) is some(:batch(second))
+    and first.traces.has(trace)
+    and not second.traces.has(trace)
 }
 
 // The washes go by the batches' traces, so they're only right if these are.
@@ -150,7 +203,7 @@ pub spec fn sheet_for(lots: [Lot], tubs_per_batch: Size, kept: [Size]) -> [Step]
   require tubs_per_batch > 0
 
   steps_for_first(lots.size, lots, tubs_per_batch, kept)
-    + washes(washes_before(lots, kept, lots.size))
+    + washes_in_a_row(washes_before(lots, kept, lots.size))
 }
 
 pub spec fn steps_for_first(
@@ -163,11 +216,11 @@ pub spec fn steps_for_first(
 
   if count == 0 { return [] }
   steps_for_first(count - 1, lots, tubs_per_batch, kept)
-    + washes(washes_before(lots, kept, count - 1))
+    + washes_in_a_row(washes_before(lots, kept, count - 1))
     + filled_batches(lots[count - 1], tubs_per_batch).map(batch => Step.batch(batch))
 }
 
-pub spec fn washes(count: Size) -> [Step] { range_list(0, count).map(_ => Step.wash) }
+pub spec fn washes_in_a_row(count: Size) -> [Step] { range_list(0, count).map(_ => Step.wash) }
 
 // The store's proofs only need to know that this is the same for the same line.
 pub spec fn step_count(lots: [Lot], tubs_per_batch: Size, kept: [Size]) -> Int {
@@ -176,6 +229,17 @@ pub spec fn step_count(lots: [Lot], tubs_per_batch: Size, kept: [Size]) -> Int {
   require tubs_per_batch > 0
 
   sheet_for(lots, tubs_per_batch, kept).size
+}
+
+// If the sheet ends with a batch, that's of the last lot that has any. With no kept washes, it
+// does.
+spec fn ends_as_lots_do(sheet: [Step], lots: [Lot], has_none_kept: Bool) -> Bool {
+  last = lots.last_where(lot => lot.tubs > 0)
+  if sheet.last() is some(:batch(batch)) {
+    last is some(lot) and lot.traces == batch.traces
+  } else {
+    not has_none_kept or last is none
+  }
 }
 
 spec fn tubs_of(lots: [Lot], id: Str) -> Int {

@@ -1,0 +1,70 @@
+// What follows from the way that a cancellation cuts a closed day's line. None of this runs.
+part of day
+
+// `was.lots[at]` has lost `tubs`, or has gone, and whichever lot now follows a wash's place has
+// one.
+spec fn Day.is_cut_from(self, was: Day, at: Size, tubs: Size) -> Bool {
+  lot = was.lots.get(at) else return false
+  if tubs < lot.tubs {
+    @lots == was.lots.with_item_at(at, Lot { ..lot, tubs: lot.tubs - tubs })
+      and every i in 0..@lots.size { was.washes_before(i) == 0 or @washes_before(i) > 0 }
+  } else {
+    tubs == lot.tubs and @lots == was.lots.without(at) and every i in 0..@lots.size {
+      (if i <= at { was.washes_before(i) == 0 or @washes_before(i) > 0 })
+        and (if i >= at { was.washes_before(i + 1) == 0 or @washes_before(i) > 0 })
+    }
+  }
+}
+
+proof fn cut_keeps_other_tubs(was: Day, cut: Day, at: Size, tubs: Size) {
+  require cut.is_cut_from(was, at, tubs)
+  claim if was.has_one_lot_per_flavor() {
+    cut.has_one_lot_per_flavor() and every id: Text {
+      cut.tubs_of(id) == was.tubs_of(id) - if id == was.lots[at].flavor_id { tubs } else { 0 }
+    }
+  }
+
+  claim cut.has_no_new_lot(was)
+}
+
+proof fn cut_keeps_order(was: Day, cut: Day, at: Size, tubs: Size) {
+  require cut.is_cut_from(was, at, tubs)
+  claim if was.has_one_lot_per_flavor() { cut.keeps_order_of(was) }
+
+  if not was.has_one_lot_per_flavor() { return }
+  (ids, line) = (was.lots.map(lot => lot.flavor_id), cut.lots.map(lot => lot.flavor_id))
+  if tubs < was.lots[at].tubs {
+    prove line == ids
+  } else {
+    prove line == ids[..at] + ids[at + 1..]
+    prove ids == ids[..at] + [ids[at]] + ids[at + 1..]
+    prove not line.has(ids[at])
+    prove ids[..at].filter(id => line.has(id)) == ids[..at]
+    prove ids[at + 1..].filter(id => line.has(id)) == ids[at + 1..]
+  }
+}
+
+proof fn cut_keeps_washes(was: Day, cut: Day, at: Size, tubs: Size) {
+  require cut.is_cut_from(was, at, tubs)
+  claim if was.has_one_lot_per_flavor() { cut.keeps_washes_of(was) }
+
+  if not was.has_one_lot_per_flavor() { return }
+  is_gone = tubs == was.lots[at].tubs
+  prove every i in 0..was.lots.size { cut.keeps_wash(was, i) } by {
+    if not is_gone or i < at {
+      prove cut.lots[i].flavor_id == was.lots[i].flavor_id
+    } else if i > at {
+      prove cut.lots[i - 1] == was.lots[i]
+    } else {
+      prove not cut.has_flavor(was.lots[at].flavor_id)
+      prove if at < cut.lots.size { cut.lots[at] == was.lots[at + 1] }
+    }
+  }
+}
+
+proof fn cut_keeps_ticked_steps(was: Day, cut: Day, steps: [Step]) {
+  require cut.setup == was.setup and cut.steps_done == was.steps_done == cut.cleared.size
+  require steps == was.sheet() and schedule.start_alike(was.sheet(), cut.sheet(), was.steps_done)
+  require every i in 0..was.steps_done { cut.cleared[i] == was.clears_at(steps, i) }
+  claim if cut.keeps_ticked_steps_of(was) returns is_kept { is_kept }
+}
