@@ -1,7 +1,7 @@
 import test_tabs { BrowserTab, css }
 import server/scenarios
 import ./account { signed_in }
-import ./creamery { busy_creamery, mint, mocha, open_creamery }
+import ./creamery { busy_creamery, closed_creamery, mint, mocha, open_creamery, sweet_cream }
 import ./line_up { lot_from_bits }
 import ./main { play }
 
@@ -201,5 +201,39 @@ test "the last of twelve traces is saved, and is enough to need a wash" {
     }
 
     expect shop.minutes_free() == 5
+  })
+}
+
+// ## Once a flavor has been ordered
+
+test "ordered Mint can't become Praline, but can be MINT, and an unordered flavor can be renamed" {
+  play(() => {
+    tab = closed_creamery().maker.open_tab("/flavors")
+    tab.click("Edit Mint")
+    tab.type("Name", "Praline")
+    tab.click("Save")
+    expect tab.is_visible(
+      "Mint has been ordered, so it can't be renamed. Add a new flavor instead."
+    )
+    tab.type("Name", "MINT")
+    tab.click("Save")
+    tab.click("Edit Sweet Cream")
+    tab.type("Name", "Fior di Latte")
+    tab.click("Save")
+    expect tab.texts(css(".cards h3"))
+      == ["Coffee", "Fior di Latte", "MINT", "Mocha", "Rocky Road", "Vanilla"]
+  })
+}
+
+test "a finished day's menu has the traces that its tubs were made with" {
+  play(() => {
+    shop = closed_creamery()
+    shop.churn(6)
+    _ = shop.maker.send(shop.giving_traces(mocha, ["cocoa", "coffee", "nuts"]))
+    _ = shop.maker.send(shop.giving_traces(sweet_cream, ["egg"]))
+    tab = shop.bistro.open_tab("/days/2027-03-02")
+    expect tab.texts(css(".ordered .traces > *"))
+      == ["mint", "cocoa", "coffee", "cocoa", "marshmallow", "nuts"]
+    expect tab.is_visible("egg")
   })
 }
