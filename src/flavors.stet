@@ -6,6 +6,7 @@ import server/backend { Staff, Tx }
 import ../share/recipe { FlavorName, Recipe, Trace, Traces }
 import ./day { Day }
 import ./schedule { Lot }
+import ./spelling { plain_spelling }
 import ./state { Flavor, State }
 
 pub data ListedFlavor { key id: Text, recipe: Recipe, is_on_menu: Bool }
@@ -160,14 +161,4 @@ fn tidied(typed: Recipe) -> Recipe {
 
 fn trace_spelling(typed: Str) -> Trace {
   Trace.of(plain_spelling(typed)) else fail calls.invalid("“{typed}” can't be used as a trace.")
-}
-
-// In lower case, with single spaces, and without the invisible characters that pasting can bring.
-fn plain_spelling(typed: Str) -> Text {
-  var visible = ""
-  for character in typed.chars {
-    if not unicode.is_default_ignorable(character) { visible.push_char(character) }
-  }
-
-  unicode.words(unicode.name_key(visible)).join(" ")
 }

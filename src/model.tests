@@ -236,7 +236,8 @@ fn Model.expect_same_menu(self, shop: Creamery, restaurant: Restaurant, ticked: 
   expect menu.canceled == @canceled.filter(it => it.0 == restaurant).map(it => it.1)
   for flavor, lot in @lots {
     held = @held.get((restaurant, flavor)) else 0
-    found = menu.items.first_where(it => it.recipe == @recipes[flavor])
+    found =
+      menu.items.first_where(it => it.recipe == Recipe { ..@recipes[flavor], traces: lot.traces })
     expect (found is none) == (@off_menu.has(flavor) and held == 0)
     item = found else continue
     expect item.ordered == held

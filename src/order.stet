@@ -32,6 +32,11 @@ pub fn Order.cancel(edit self, flavor_id: Str, tubs: Tubs, reason: Reason) {
   @set_tubs(flavor_id, @tubs_of(flavor_id) - tubs)
 }
 
+// Whether it has accepted or canceled tubs of the flavor.
+pub fn Order.mentions(self, flavor_id: Str) -> Bool {
+  @tubs_of(flavor_id) > 0 or @canceled.any(it => it.flavor_id == flavor_id)
+}
+
 pub fn Order.is_empty(self) -> Bool { @accepted.is_empty() and @canceled.is_empty() }
 
 // Whether no tubs have been added since `earlier`, and just those that have gone are recorded.

@@ -32,6 +32,13 @@ export query menu(user: User, db: State, now: Now, date: Date) -> Menu {
       and shows_cancellations(result.canceled, db, saved.canceled)
   }
 
+  // Tubs are shown with the traces that their batches have.
+  claim if succeeds and db.days.row(date) is some(saved) and saved.has_one_lot_per_flavor() {
+    every item in result.items {
+      every lot in saved.lots { lot.flavor_id != item.id or lot.traces == item.recipe.traces }
+    }
+  }
+
   access.check_let_in(user)
   (planned, mine) = (db.day(date), access.order_of(db, user, date, user.id))
   shown = db.flavors_by_name().filter(((id, flavor)) => flavor.is_on_menu or mine.tubs_of(id) > 0)

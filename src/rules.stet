@@ -25,6 +25,16 @@ pub State is saved_state.Stored {
     kept_flavors = tx.keeps_rule("a flavor is never deleted", flavors_stay)
     proved require kept_flavors
 
+    ordered_names_stay = flavors.all_changes(before.flavors, (id, old_flavor, new_flavor) => {
+      (some(was), some(now)) = (old_flavor, new_flavor) else return true
+      plain_spelling(now.recipe.name) == plain_spelling(was.recipe.name)
+        or not orders.all().values().any(stored => opened(stored).mentions(id))
+    })
+
+    kept_flavor_names =
+      tx.keeps_rule("a flavor that has been ordered keeps its name", ordered_names_stay)
+    proved require kept_flavor_names
+
     only_lots_change = days.all_changes(before.days, (_, old_day, new_day) => {
       old_day is some(was) and new_day is some(now) and now == Day { ..was, lots: now.lots }
     })

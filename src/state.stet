@@ -17,6 +17,7 @@ import ./line_up
 import ./order { Cancellation, Order }
 import ./roles { Role }
 import ./schedule { Lot }
+import ./spelling { plain_spelling }
 
 // A form shows the message that follows each `where`.
 pub type UserName = Text

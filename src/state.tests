@@ -74,6 +74,16 @@ test "only a maker can change a flavor" {
   expect broken_by("bo", current => current.flavors.put("1", vanilla)) is not none
 }
 
+test "a flavor that has been ordered keeps its name" {
+  (id, name) = each(("mint", "Praline"), ("mint", "MINT"), ("coffee", "Praline"))
+  broken = broken_by("ann", is_canceled: each(false, true), current => {
+    _ = current.flavors.update(id, flavor => { flavor.recipe.name = name })
+  })
+
+  rule = "a flavor that has been ordered keeps its name"
+  expect if (id, name) == ("mint", "Praline") { broken == rule } else { broken is none }
+}
+
 test "only a maker can plan a day" {
   expect broken_by("ann", current => current.days.put(wednesday, day_of(60, []))) is none
   expect broken_by("bo", current => current.days.put(wednesday, day_of(60, []))) is not none
