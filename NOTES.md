@@ -7,9 +7,6 @@
 - **When do orders close?** The brief doesn't say. They close at the day's start time, since minutes
   that have gone can't be sold, or sooner if a maker closes them.
 - **Should a cancellation be mailed?** It isn't. The restaurant sees it when it next opens the app.
-- **Should an order keep the name and traces that were ordered?** It doesn't. If a maker turns Mint
-  into Praline with nuts, its accepted tubs change too, and nobody is told. Even tubs that are
-  already made show the new name, and on the restaurant's menu the new traces.
 - **Should a past day that was never ticked still count as to be made?** It does, so a creamery that
   works from printed sheets can have a change of traces refused because last month's day would
   overrun. Ticking that day off clears it. The alternative is to freeze a day when its date passes.
@@ -39,6 +36,8 @@
 - Until then it can always order fewer, or cancel.
 - If a maker cancels a restaurant's tubs, the restaurant and the order book show how many, with the
   reason. That stays however the order changes later, and nobody can reword it.
+- Once a flavor has accepted or canceled tubs on any day, its name can change only in case or spacing.
+- A finished day's menu shows its ordered flavors with the traces that they were made with.
 
 ### Who may see and do what
 - A **visitor** can only join, sign in or reset a password.
@@ -55,7 +54,9 @@
 - A batch takes the same time whether it's full or not, and restaurants share batches.
 - Traces are compared without regard to case, spacing or invisible characters, so "Mint" and " mint"
   are one trace.
-- A flavor can't be given another's name, and names are compared in the same way.
+- A flavor can't be given another's name, and names are compared in the same way. A space still
+  parts two words, so "MintChip" is another name than "Mint Chip".
+- An order that its restaurant withdrew leaves no record, so it doesn't stop a flavor's renaming.
 - A flavor is never deleted, only taken off the menu. Its accepted tubs stand, but nobody can add any.
 - A change to a flavor's traces lines up each open day afresh. On a closed day it adds a wash wherever
   one is now needed, but moves nothing and removes none. It's refused while the flavor is on a

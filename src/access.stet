@@ -1,7 +1,7 @@
 // Who may see and do what. An export that's only for makers takes `Staff`, and the rest ask here.
 import calls
 import time { Date }
-import server/backend { User }
+import server/backend { Staff, User }
 import server/private_rows { Private }
 import ./order { Order }
 import ./roles { Role }
@@ -36,6 +36,13 @@ pub fn order_of(db: State, user: User, date: Date, restaurant_id: Str) -> Order 
 pub fn order_to_change(db: State, user: User, date: Date, restaurant_id: Str) -> Order {
   stored = db.orders.get((date, restaurant_id)) else return Order {}
   readable(user, stored) else panic("only its restaurant or a maker changes an order")
+}
+
+// Whether any order, for any day, has accepted or canceled tubs of a flavor.
+pub fn has_been_ordered(db: State, staff: Staff, flavor_id: Str) -> Bool {
+  db.orders.all().values().any(stored => {
+    (readable(User.of_staff(staff), stored) else panic("a maker can read it")).mentions(flavor_id)
+  })
 }
 
 pub data PlacedOrder { date: Date, restaurant_id: Text, order: Order }

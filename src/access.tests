@@ -126,7 +126,9 @@ fn set_up_users(name: Str) -> Customer {
 // Gives a restaurant an order that's still open, and one on `date` that has been churned.
 fn order_and_churn(restaurant: TestClient, maker: TestClient, date: Date) {
   maker.send(Server.days.open(date, setup_of(60)))
-  flavor_id = copy restaurant.send(Server.orders.menu(date)).items[0].id
+
+  // The test renames the first flavor, so that one mustn't be ordered.
+  flavor_id = copy restaurant.send(Server.orders.menu(date)).items[1].id
   for wanted_on in [tuesday, date] {
     _ = restaurant.send(Server.orders.set_tubs(wanted_on, flavor_id, Edit.of(0, 3)))
   }

@@ -4,6 +4,7 @@ import time { Date }
 import unicode
 import server/backend { Staff, Tx }
 import ../share/recipe { FlavorName, Recipe, Trace, Traces }
+import ./access
 import ./day { Day }
 import ./schedule { Lot }
 import ./spelling { plain_spelling }
@@ -27,7 +28,7 @@ export mutation add(_: Staff, edit db: State, edit tx: Tx, typed: Recipe) -> Tex
 }
 
 export mutation update(
-  _: Staff,
+  staff: Staff,
   edit db: State,
   edit tx: Tx,
   id: Text,
@@ -35,6 +36,13 @@ export mutation update(
 ) -> Recipe {
   saved = db.flavor(id)
   tidy = tidied(change.over(saved.recipe))
+  is_renamed = plain_spelling(tidy.name) != plain_spelling(saved.recipe.name)
+  if is_renamed and access.has_been_ordered(db, staff, id) {
+    fail calls.invalid(
+      "{saved.recipe.name} has been ordered, so it can't be renamed. Add a new flavor instead."
+    )
+  }
+
   if tidy.name != saved.recipe.name { check_name_is_free(db, tidy.name, id) }
   db.flavors.put(id, Flavor { ..saved, recipe: tidy })
   if tidy.traces != saved.recipe.traces { replan_days(edit db, id, tidy.traces, tx.now) }

@@ -225,6 +225,35 @@ test "ordered Mint can't become Praline, but can be MINT, and an unordered flavo
   })
 }
 
+test "canceled tubs keep a flavor's name too, but an order that was withdrawn doesn't" {
+  play(() => {
+    shop = open_creamery(60)
+    shop.order(shop.bistro, 2, mint)
+    is_canceled = each(false, true)
+    if is_canceled {
+      shop.maker.send(shop.canceling(2, mint))
+    } else {
+      shop.order(shop.bistro, 0, mint, had: 2)
+    }
+
+    renaming =
+      Server.flavors.update(shop.id_of(mint), Edit.of(mint, Recipe { ..mint, name: "Praline" }))
+    expect shop.maker.post_call(renaming).status() == if is_canceled { 400 } else { 200 }
+  })
+}
+
+test "an ordered flavor's name can be respelled" (first: Spelling, second: Spelling) {
+  set_time_limit(5m)
+  play(() => {
+    shop = open_creamery(60)
+    (one, other) = (Recipe { name: first.text() }, Recipe { name: second.text() })
+    saved = shop.maker.send(Server.flavors.update(shop.id_of(mint), Edit.of(mint, one)))
+    shop.order(shop.bistro, 2, mint)
+    expect shop.maker.send(Server.flavors.update(shop.id_of(mint), Edit.of(saved, other)))
+      == tidied(other)
+  })
+}
+
 test "a finished day's menu has the traces that its tubs were made with" {
   play(() => {
     shop = closed_creamery()

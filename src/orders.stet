@@ -44,7 +44,7 @@ export query menu(user: User, db: State, now: Now, date: Date) -> Menu {
   shown = db.flavors_by_name().filter(((id, flavor)) => flavor.is_on_menu or mine.tubs_of(id) > 0)
   items = shown.map(((id, flavor)) => MenuItem {
     id,
-    recipe: flavor.recipe,
+    recipe: recipe_on(planned, id, flavor),
     is_on_menu: flavor.is_on_menu,
     ordered: mine.tubs_of(id),
     room: days.tubs_on_offer(planned, id, flavor, now),
@@ -58,6 +58,13 @@ export query menu(user: User, db: State, now: Now, date: Date) -> Menu {
   })
 
   Menu { day: days.summary(date, planned, now), items, canceled }
+}
+
+// A finished day keeps the traces that its tubs were made with, even if the recipe has changed
+// since.
+fn recipe_on(planned: Day, flavor_id: Str, flavor: Flavor) -> Recipe {
+  lot = planned.lots.first_where(it => it.flavor_id == flavor_id) else return flavor.recipe
+  Recipe { ..flavor.recipe, traces: lot.traces }
 }
 
 // Orders a flavor, changes how many tubs of it are ordered, or cancels it with 0.
