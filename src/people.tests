@@ -6,10 +6,11 @@ import ./people
 import ./reset
 import ./roles { Role }
 
-// Returns someone whom the admin has invited, and their account's id.
-pub fn invited(name: Str, role: Role = :restaurant) -> (TestClient, Text) {
+// Returns someone whom the admin has invited, and their account's id. Their address begins with
+// `name`, and that's what they're called unless `called` is given.
+pub fn invited(name: Str, role: Role = :restaurant, called: Text? = none) -> (TestClient, Text) {
   (admin, since) = (signed_in("admin"), checkpoint())
-  admin.send(Server.people.invite(name, "{name}@example.com", role))
+  admin.send(Server.people.invite(called else Text(name), "{name}@example.com", role))
   anonymous().send(Server.reset.set_password(mailed_code(name, since), "a-password"))
   (signed_in(name), id_of(admin, name))
 }
