@@ -104,9 +104,9 @@ table Hidden     | text: Str {
 }
 
 // One way of writing "café noir".
-type Spelling { space: Space, hidden: [Hidden; 3], is_capital: Bool, has_loose_accent: Bool }
+pub type Spelling { space: Space, hidden: [Hidden; 3], is_capital: Bool, has_loose_accent: Bool }
 
-fn Spelling.text(self) -> Text {
+pub fn Spelling.text(self) -> Text {
   (initial, accented) =
     (if @is_capital { "C" } else { "c" }, if @has_loose_accent { "e\u{301}" } else { "é" })
   "{@hidden[0].text}{initial}a{@hidden[1].text}f{accented}{@space.text}noir{@hidden[2].text}"
