@@ -10,9 +10,6 @@
 - **Should a past day that was never ticked still count as to be made?** It does, so a creamery that
   works from printed sheets can have a change of traces refused because last month's day would
   overrun. Ticking that day off clears it. The alternative is to freeze a day when its date passes.
-- **May two restaurants have one name?** They may, and a name can't be changed once its owner has
-  joined. The packing list and the order book show only the name, so they can't tell the two apart.
-  The alternative is to refuse a name that's taken, or to show makers the email address too.
 
 ## Rules that must always hold
 ### The machine
@@ -76,6 +73,9 @@
 - A restaurant's tubs are ready when every batch of their flavor is ticked.
 - A restaurant is one account, and can order up to 999 tubs of a flavor for a day. The room that
   it's shown is the day's, and so may be more.
+- Where restaurants share a name, compared as flavors' names are, makers see each one's email address
+  on the packing list, the cancel dialog and the order book. Every restaurant's account counts, even
+  if it's disabled or hasn't ordered, and so does anyone else whose orders are on that screen.
 - Disabling a restaurant leaves its accepted tubs, until a maker cancels them.
 - A maker can reopen closed orders, until the day's start or its first tick. That lines the day up
   afresh, without kept washes, and is refused if it then wouldn't fit.

@@ -2,9 +2,12 @@
 import calls
 import time { Date }
 import server/backend { Staff, User }
+import server/members { Members }
 import server/private_rows { Private }
+import ./account
 import ./order { Order }
 import ./roles { Role }
+import ./spelling { plain_spelling }
 import ./state { State }
 
 pub fn check_let_in(user: User) {
@@ -53,4 +56,34 @@ pub fn orders_between(db: State, user: User, first: Date, last: Date) -> List<Pl
   rows.filter_map((((date, restaurant_id), stored)) => {
     readable(user, stored).map(found => PlacedOrder { date, restaurant_id, order: found })
   })
+}
+
+// What to call the restaurants that placed these orders, by id. If one shares its name with
+// another, a maker is given its email address too.
+pub fn restaurant_names(
+  db: State,
+  accounts: Members,
+  user: User,
+  placed: [PlacedOrder],
+) -> Map<Text, Text> {
+  claim if user.role < Role.maker.rank() {
+    every id, name in result { name == account.name_of(db, id) }
+  }
+
+  var names = Map.of(placed, it => (it.restaurant_id, account.name_of(db, it.restaurant_id)))
+  if user.role < Role.maker.rank() { return names }
+
+  // Someone who has ordered may have been given another role since.
+  restaurants = accounts.list().items
+    .filter(member => member.role == Role.restaurant.rank() or names.has(member.id))
+  spellings = restaurants.map(member => plain_spelling(account.name_of(db, member.id)))
+  var uses = Map<Text, Int>()
+  for spelling in spellings { uses.get_or_insert(spelling, 0) += 1 }
+  for i, member in restaurants {
+    if uses.get(spellings[i]) != 1 and edit names.get(member.id) is some(name) {
+      name.add(" ({member.name})")
+    }
+  }
+
+  names
 }

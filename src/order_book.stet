@@ -1,10 +1,9 @@
 // A month's orders, to check or to bill from. A restaurant gets its own, and a maker everyone's.
 import fields
 import time { Date }
-import server/backend { Now, ServerZone, User }
+import server/backend { Now, Request, ServerZone, User }
 import ./access { PlacedOrder }
-import ./account
-import ./state { State }
+import ./state { database, State }
 
 pub type Status = accepted | ready | canceled
 
@@ -25,21 +24,24 @@ pub data MonthOfOrders { first_day: Date, entries: List<Entry> }
 // Gives the month that `date` is in, or else this one.
 export query month(
   user: User,
-  db: State,
+  request: Request,
   now: Now,
   clock: ServerZone,
   date: Date?,
 ) -> MonthOfOrders {
   access.check_let_in(user)
   wanted = (date else clock.to_local(now).date).year_month()
-  placed = access.orders_between(db, user, wanted.first_day(), wanted.last_day())
-  MonthOfOrders {
-    first_day: wanted.first_day(),
-    entries: placed.flat_map(it => entries_for(db, it)),
-  }
+  accounts = database.members()
+  entries = database.read(request, db => {
+    placed = access.orders_between(db, user, wanted.first_day(), wanted.last_day())
+    names = access.restaurant_names(db, accounts, user, placed)
+    placed.flat_map(it => entries_for(db, it, names))
+  })
+
+  MonthOfOrders { first_day: wanted.first_day(), entries }
 }
 
-fn entries_for(db: State, placed: PlacedOrder) -> List<Entry> {
+fn entries_for(db: State, placed: PlacedOrder, names: Map<Text, Text>) -> List<Entry> {
   planned = db.day(placed.date)
   accepted = placed.order.accepted.map((flavor_id, tubs) => {
     (
@@ -57,7 +59,7 @@ fn entries_for(db: State, placed: PlacedOrder) -> List<Entry> {
     Entry {
       id: "{placed.date}/{placed.restaurant_id}/{i}",
       date: placed.date,
-      restaurant: account.name_of(db, placed.restaurant_id),
+      restaurant: names.get(placed.restaurant_id) else panic("each is named"),
       flavor: db.flavor(flavor_id).recipe.name,
       tubs,
       status,

@@ -2,14 +2,14 @@
 import calls { Seen }
 import time { Date }
 import unicode
-import server/backend { Staff, Tx, User }
+import server/backend { Request, Staff, Tx, User }
+import server/members { Members }
 import ../share/recipe { Tint }
 import ./access
-import ./account
 import ./day { Day }
 import ./order { Cancellation, Order, Tubs }
 import ./schedule { Lot }
-import ./state { State }
+import ./state { database, State }
 
 pub type Reason = order.Reason
 pub type TubsToCancel = Int where it >= 1, "Enter at least 1 tub."
@@ -27,13 +27,19 @@ pub data CrateLine {
 
 pub data Crate { key restaurant_id: Text, restaurant: Text, lines: List<CrateLine> }
 
-export query crates(staff: Staff, db: State, date: Date) -> List<Crate> {
+export query crates(staff: Staff, request: Request, date: Date) -> List<Crate> {
+  accounts = database.members()
+  database.read(request, db => crates_on(db, accounts, User.of_staff(staff), date))
+}
+
+fn crates_on(db: State, accounts: Members, maker: User, date: Date) -> List<Crate> {
   planned = db.day(date)
-  placed = access.orders_between(db, User.of_staff(staff), date, date)
-    .filter(it => not it.order.accepted.is_empty())
+  placed =
+    access.orders_between(db, maker, date, date).filter(it => not it.order.accepted.is_empty())
+  names = access.restaurant_names(db, accounts, maker, placed)
   packed = placed.map(it => Crate {
     restaurant_id: it.restaurant_id,
-    restaurant: account.name_of(db, it.restaurant_id),
+    restaurant: names.get(it.restaurant_id) else panic("each is named"),
     lines: crate_lines(db, planned, it),
   })
 
