@@ -42,6 +42,7 @@ view OrderBookScreen(month: Date? = none) at "/orders" in Shell {
         match field {
           "date" => <a href={link_to_day(entry.date, @me.is_maker)}>{day_name(entry.date)}</a>
           "status" => <StatusBadge status={entry.status}/>
+          "reason" => <span class="reason">{entry.reason}</span>
           else => "{@table.cell_text(entry, field)}"
         }
       }
