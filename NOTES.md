@@ -1,21 +1,19 @@
 # Notes
 
 ## Open questions
-- **Does "fewer traces first" start over after a wash?** The app says no: the count of traces never
-  goes down through the day, and only ties are arranged to save washes. Starting over would
-  sometimes save more, as in mint, mint chip, wash, coffee, mocha.
-- **When do orders close?** The brief doesn't say. They close at the day's start time, since minutes
-  that have gone can't be sold, or sooner if a maker closes them.
-- **Should a cancellation be mailed?** It isn't. The restaurant sees it when it next opens the app.
-- **Should a past day that was never ticked still count as to be made?** It does, so a creamery that
-  works from printed sheets can have a change of traces refused because last month's day would
-  overrun. Ticking that day off clears it. The alternative is to freeze a day when its date passes.
+- **Should the app remember the traces of a flavor that was canceled whole?** It keeps only washes.
+  Say Coffee needs no wash before Mocha, and is churned, spoils and is canceled. If Mocha then loses
+  its coffee trace, or Coffee gains a trace, no wash is added, since Coffee has left the sheet.
+- **Should unticking a wash tidy the sheet, as a cancellation does?** It doesn't, so that a tick and
+  an untick always undo each other. That can leave two unticked washes in a row, or one at the end,
+  until the next cancellation.
 
 ## Rules that must always hold
 ### The machine
 - A wash always comes between two batches, unless the second contains every trace left by the first.
 - While a day takes orders, there's no wash anywhere else, and flavors with fewer traces run first.
-  Of the orders that allows, the day gets one with the fewest washes.
+  Of the orders that allows, the day gets one with the fewest washes. The count of traces doesn't
+  start over after a wash.
 - While a day's orders are closed, its line keeps its order and its washes, whether or not anything
   is ticked. So a batch that had a wash before it still has.
 - Once any step has been ticked, orders never reopen, even if that tick was taken back.
@@ -66,10 +64,15 @@
   become one, and an unticked wash with no batch after it goes. Every other wash stays, even as the
   first step. Editing the day keeps its washes too.
 - A kept wash is ticked and timed like any other. If the batches around it don't need it, its row
-  says that it was kept to be safe. A ticked wash's row goes on saying what it did when it was ticked.
+  says that it was kept to be safe.
+- A ticked wash's row goes on saying what it did when it was ticked. A ticked batch's "Batch 1 of 2"
+  counts the batches that its flavor has now.
 - A day can't be opened with a start that has passed, and can only be deleted while it has no orders,
   counting those that a maker canceled.
-- Once orders are closed, the sheet can be ticked on any date, early or late.
+- Orders close at the day's start, or sooner if a maker closes them.
+- Once orders are closed, the sheet can be ticked on any date, early or late. So a past day that was
+  never ticked still counts as to be made, and new traces are refused if it would overrun.
+- A cancellation isn't mailed. The restaurant sees it when it next opens the app.
 - A restaurant's tubs are ready when every batch of their flavor is ticked.
 - A restaurant is one account, and can order up to 999 tubs of a flavor for a day. The room that
   it's shown is the day's, and so may be more.

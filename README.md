@@ -11,50 +11,60 @@ Open http://127.0.0.1:8081, sign in, add some flavors and open a day. To order, 
 
 An admin is a maker who also gives out roles, and can demote or disable any other admin.
 
+## What the sheet can't know
+The app can't know what's in the machine, so once a day's orders have closed, its line keeps its order and its washes. That has limits:
+- A kept wash may be needless. It still takes its minutes.
+- A maker who goes back to churn an earlier step again has to wash unprompted.
+- A flavor that's canceled whole leaves its washes, but not its traces. So if it was in the machine, and its traces or the next flavor's then change, wash unprompted too.
+
 ## What's proved and what's tested
 `stet prove --thorough` proves what follows. It takes the word of Stet's libraries for how rows are saved and for who is calling. It covers the rows that this version saves, and it stops at the server's reply, so what the page draws from that is only tested.
 
 **The machine**
 - Each batch has the traces that its day has saved for its flavor, and until the day is finished those are the recipe's current ones. Saving the traces that a maker typed, each in one spelling, is only tested.
-- There's a wash between two batches exactly when the second lacks a trace of the first. So no trace reaches a flavor that doesn't list it, however many batches later. That's for one sheet, followed from a clean machine. Nothing covers what a step left there if it's unticked and the sheet then changes.
+- There's a wash between two batches whenever the second lacks a trace of the first, and while a day takes orders there's no other. So no trace reaches a flavor that doesn't list it, however many batches later. That's for one sheet, followed from a clean machine. That it also holds when batches spoil and are canceled is only tested.
 - A day has just as many tubs of each flavor as its orders do. They're made in full batches, and then one for any that are left over.
-- Every saved day, its steps and its run sheet have fewer traces first. How ties are settled is only tested.
+- While a day takes orders, its line, its steps and its run sheet have fewer traces first. How ties are settled is only tested.
 - No mutation saves a day whose batches and washes take more than its minutes. That's checked on every save, and the proof is that the check's sum is right and that nothing skips it.
 
 **The run sheet**
 - The sheet that a maker is sent has one line for each step, in order, with its time. A batch has its flavor's name, traces and tubs, and a wash has the traces that it clears. The "Batch 1 of 2" numbering is only tested.
 - A tick is only accepted for a step that's as the maker saw it, once orders have closed, and it changes no other step's tick.
-- A day's flavors, tubs and settings don't change while any step is ticked, and ticks move one step at a time.
-- While a day's orders are closed, its flavors keep their order, unless the traces of one of them change.
+- A step that's ticked keeps its place, its time, and its flavor, traces and tubs, or the traces that it clears. Ticks move one step at a time.
+- While a day's orders are closed, its flavors keep their order, and each wash still comes before the first flavor that's left of those after it. So a batch that had a wash before it still has. Just which washes are merged, dropped or added is only tested.
+- Orders never reopen once a step has been ticked, even if that was taken back.
 - A flavor counts as made just when all of its batches are ticked. Marking tubs as ready from that is only tested.
 
 **Orders**
 - An accepted order has the tubs that were asked for, and keeps those of its other flavors.
 - A restaurant changes only its own order, and only while the day is open. Working out when it closes is only tested.
 - Editing a day's start or settings leaves its orders open if they were open, and closed if they were closed.
-- All that a maker can do to an order is cancel tubs, and the order then records just those tubs, and why. Nobody else can add such a record.
+- All that a maker can do to an order is cancel tubs, and the order then loses and records just the number that they chose, and why. Nobody else can add such a record.
 - No later change removes or rewords a cancellation, or deletes its day or its flavor. The menu that the restaurant is sent lists each one. Their count on the list of days, and their rows in the order book, are only tested.
+- A flavor with accepted or canceled tubs keeps its name, but for case and spacing. Telling which names differ only so is only tested.
+- A menu shows each flavor that's on the day's sheet with the traces that its batches have, so a finished day's has those that it was made with.
 
 **Who may see and do what**
 - Only makers change flavors, plan days or set someone else's name.
 - Outside the store's own rules, one function opens saved orders, and only for their restaurant or a maker.
 - A restaurant's menu depends on the others' orders only through the day's totals. So it can tell roughly what they've ordered, from the room that's left, but not who has. That no other reply tells it is only tested.
 
-The server also checks each rule in src/rules.stet on every change, and tests break each on purpose. One of them isn't proved: that a day that's taking orders, or is given new traces, is saved in exactly the order that lining up gives, ties included.
+The server also checks each rule in src/rules.stet on every change, and tests break each on purpose. One of them isn't proved: that a day that's taking orders is saved in exactly the order that lining up gives, ties included.
 
 The rest is only tested, by `stet test --thorough --scripts`:
 - Lining up gives the fewest washes of any line that runs fewer traces first. That's compared with trying every such order, for up to eight flavors of up to twelve traces each.
 - An order that fits is accepted, the room that's shown is exact, and ordering fewer or canceling never overruns a day.
 - A maker's fair changes, cancellations and ticks are accepted. The proofs don't rule out a refusal, so src/model.tests compares the server with a plain model of one day.
+- Makers see an email address just where restaurants share a name, and no restaurant sees one.
 - Visitors and newcomers are kept out, and each role is refused what's for a higher one.
 - What each screen shows.
 - Races, stale screens, lost replies, crashes and restarts.
 
 ## The code
-- src/schedule.stet makes batches and washes, src/line_up.stet orders the flavors, and src/day.stet says what fits. None of them touches the store.
+- src/schedule.stet makes batches and washes, src/line_up.stet orders the flavors, and src/day.stet says what fits and what stays of a closed line. None of them touches the store. The lemmas for them are in src/schedule_proofs.stet and src/day_proofs.stet.
 - src/state.stet is what's saved, src/rules.stet is how it may change, src/valid.stet is what's proved to stay true of all of it, and src/access.stet is who may see it. The files that src/routes.stet lists have the queries and mutations.
 - site/ is the page, which starts in site/src/app.stet, and share/ has the types that both sides use.
-- Run `stet accept` after changing a saved type.
+- Run `stet accept` after changing a saved type. An earlier release may refuse what a later one has saved, so back up before you upgrade.
 
 The page uses Stet's look, data table, MultiSelect, dialogs, menus, toasts, tooltips and icons. The run sheet isn't a data table, since it must never be sorted or filtered, and People is a short list with nothing to sort. The timeline is drawn by hand, since there's no part for charts.
 
