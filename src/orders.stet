@@ -99,8 +99,14 @@ export mutation set_tubs(
 
   tubs = planned.tubs_of(flavor_id) + more
   db.save_day(date, planned.with_lot(Lot { flavor_id, traces: flavor.recipe.traces, tubs }))
+  prove every id: Text {
+    mine.tubs_of(id) == (old db).tubs_ordered(date, tx.user_id, id)
+  }
+
   mine.set_tubs(flavor_id, wanted)
+  spec placed = mine
   db.save_order(date, tx.user_id, mine)
+  prove every id: Text { db.tubs_ordered(date, tx.user_id, id) == placed.tubs_of(id) }
   wanted
 }
 
