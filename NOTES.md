@@ -1,26 +1,23 @@
 # Notes
 
 ## Open questions
-- **Should the app remember the traces of a flavor that was canceled whole?** It keeps only washes.
-  Say Coffee needs no wash before Mocha, and is churned, spoils and is canceled. If Mocha then loses
-  its coffee trace, or Coffee gains a trace, no wash is added, since Coffee has left the sheet.
-- **Should unticking a wash tidy the sheet, as a cancellation does?** It doesn't, so that a tick and
-  an untick always undo each other. That can leave two unticked washes in a row, or one at the end,
-  until the next cancellation.
+None.
 
 ## Rules that must always hold
 ### The machine
 - A wash always comes between two batches, unless the second contains every trace left by the first.
-- While a day takes orders, there's no wash anywhere else, and flavors with fewer traces run first.
-  Of the orders that allows, the day gets one with the fewest washes. The count of traces doesn't
-  start over after a wash.
+- While a day takes orders, there's no wash anywhere else, and every flavor without an allergen runs
+  before every flavor with one. No line that does so has fewer washes, though a day that was saved
+  before there were allergens keeps its line until its orders, its traces or the list change.
+  SPEC.md's "fewer traces first" starts over after each wash.
 - While a day's orders are closed, its line keeps its order and its washes, whether or not anything
   is ticked. So a batch that had a wash before it still has.
 - Once any step has been ticked, orders never reopen, even if that tick was taken back.
 - Every accepted tub is in exactly one batch, and no batch is more than the machine holds. Only a
   flavor's last batch may be less than full.
-- A day's batches and washes always fit its minutes. An order, a change to the day or a change to a
-  flavor's traces is refused if they wouldn't.
+- A day's batches and washes always fit its minutes. An order, a reopening, or a change to the day,
+  to a flavor's traces or to the list of allergens is refused if they wouldn't.
+- Changing the list of allergens never changes a closed day's steps, or anyone's accepted tubs.
 - Steps are ticked in order, so a wash can't be skipped. Only the last tick can be taken back.
 - A ticked step never changes. A cancellation changes only the rest of the sheet, and the day can't
   be edited while any step is ticked.
@@ -38,9 +35,9 @@
 - A **visitor** can only join, sign in or reset a password.
 - A **newcomer** has joined, and sees nothing of the creamery until a maker lets them in.
 - A **restaurant** sees the days, the menu, how many more tubs of each flavor fit, and its own
-  orders. It never learns who else has ordered.
-- A **maker** keeps the flavors and the days, sees every order, ticks the run sheet, and lets in,
-  invites or disables restaurants. A maker doesn't order.
+  orders. It never learns who else has ordered, and isn't shown the list of allergens.
+- A **maker** keeps the flavors, the list of allergens and the days, sees every order, ticks the run
+  sheet, and lets in, invites or disables restaurants. A maker doesn't order.
 - An **admin** is a maker who also gives out roles.
 
 ## Other rules
@@ -49,6 +46,17 @@
 - A batch takes the same time whether it's full or not, and restaurants share batches.
 - Traces are compared without regard to case, spacing or invisible characters, so "Mint" and " mint"
   are one trace.
+- There's one list of up to 12 allergens, which starts empty. They're typed and compared as traces
+  are, and needn't be any flavor's. A flavor has an allergen if any of its traces is listed. No
+  allergen ranks above another, or adds a wash of its own.
+- Where lines tie, flavors with no traces open the day, and flavors with the same traces stay
+  together. The line doesn't depend on who ordered first, or on how many tubs.
+- A change to the list lines up each open day afresh. If any would overrun, the refusal names the
+  earliest, and its minutes. Saving the same list again changes nothing.
+- A listed trace has a warning sign and bold type on the flavors page and the run sheet, printed too.
+- If an unticked batch without an allergen comes anywhere after a batch with one, ticked or not, the
+  sheet warns at its top, printed too, and names each such flavor once. Ticking goes on as usual.
+- The printed sheet has no top bar.
 - A flavor can't be given another's name, and names are compared in the same way. A space still
   parts two words, so "MintChip" is another name than "Mint Chip".
 - An order that its restaurant withdrew leaves no record, so it doesn't stop a flavor's renaming.
@@ -63,6 +71,8 @@
 - On a closed day, a cancellation only shrinks or removes batches. Two unticked washes in a row then
   become one, and an unticked wash with no batch after it goes. Every other wash stays, even as the
   first step. Editing the day keeps its washes too.
+- Unticking a wash doesn't tidy the sheet, so it can leave two in a row, or one at the end, until the
+  next cancellation.
 - A kept wash is ticked and timed like any other. If the batches around it don't need it, its row
   says that it was kept to be safe.
 - A ticked wash's row goes on saying what it did when it was ticked. A ticked batch's "Batch 1 of 2"
