@@ -73,15 +73,15 @@ test "reopening a day that was never ticked lines it up without its kept washes"
   })
 }
 
-// The kept line needs one wash. With fewer traces first, Mocha would come between the other two.
-test "reopening is refused if the day wouldn't fit once it's lined up afresh" {
+// Mocha has more traces than Sweet Cream and fewer than Mint, but needn't come between them.
+test "a reopened day fits if some line of it does" {
   play(() => {
     shop = closed_creamery(75, [(4, sweet_cream), (4, mint), (4, mocha)])
     _ = shop.maker.send(shop.giving_traces(mint, ["green", "mint", "specks"]))
     _ = shop.maker.send(shop.giving_traces(sweet_cream, ["mint"]))
-    expect shop.maker.send(Server.run.reopen_orders(tuesday)) fails e
-      and e.message.contains("would take 90 minutes")
     expect shop.sheet_in_words() == "Sweet Cream, Mint, wash, Mocha: 75"
+    shop.maker.send(Server.run.reopen_orders(tuesday))
+    expect shop.sheet_in_words() == "Mocha, wash, Sweet Cream, Mint: 75"
   })
 }
 

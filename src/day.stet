@@ -82,7 +82,6 @@ pub fn Day.steps(self) -> List<Step> {
   claim result.count(step => step is :batch(_))
     == schedule.fewest_batches(@lots, @setup.tubs_per_batch)
   claim result.size == schedule.step_count(@lots, @setup.tubs_per_batch, @kept_washes)
-  claim if schedule.has_fewer_traces_first(@lots) { schedule.runs_fewer_traces_first(result) }
 
   schedule.steps(@lots, @setup.tubs_per_batch, @kept_washes)
 }
@@ -223,7 +222,6 @@ pub fn Day.keeps_ticked_steps_of(self, earlier: Day) -> Bool {
 
 // An open day as it would be with `lot` in place of what it has of that flavor. That may not fit.
 pub fn Day.with_lot(self, lot: Lot) -> Day {
-  claim schedule.has_fewer_traces_first(result.lots)
   claim every kept in result.lots {
     if kept.flavor_id == lot.flavor_id { kept == lot and kept.tubs > 0 } else { @lots.has(kept) }
   }

@@ -73,7 +73,7 @@ type WashMinutes = Int where 1 <= it <= 40
 pub fn plain_minutes(lots: [Lot], setup: Setup) -> Int {
   ordered = lots.filter(it => it.tubs > 0)
   batches = ordered.sum(it => Int(it.tubs).ceil_div(setup.tubs_per_batch))
-  washes = fewest_washes(lot("clean", ""), ordered) else panic("some order is sorted")
+  washes = fewest_washes(ordered)
   batches * setup.batch_minutes + washes * setup.wash_minutes
 }
 

@@ -120,7 +120,7 @@ spec fn only_replanned(
 
 spec fn is_new_line(was: Day, now: Day, at: Moment) -> Bool {
   if was.takes_orders(at) {
-    identical(now, Day { ..was, lots: now.lots }) and schedule.has_fewer_traces_first(now.lots)
+    identical(now, Day { ..was, lots: now.lots })
   } else {
     identical(now, Day { ..was, lots: now.lots, is_closed: true, kept_washes: now.kept_washes })
       and now.keeps_order_of(was)

@@ -1,77 +1,105 @@
 // Chooses the order in which a day's flavors run.
 //
-// Fewer traces go first, which leaves only the ties to settle. Call a set of traces a kind, and the
-// kinds of one size a tier. Two kinds in a tier always need a wash between them, so the only washes
-// that can be saved are where one tier ends and the next begins. The search therefore goes a tier
-// at a time, and keeps the best route that ends in each of its kinds.
+// Call a set of traces a kind. One kind can be linked to the next, with no wash, if that has all of
+// its traces. Linked kinds make a run, and there's a wash between runs, so the line with the fewest
+// washes is the one with the most links. Finding those is a maximum bipartite matching.
 import ../share/recipe { Traces }
 import ./schedule { Lot, taints }
 
 pub fn arrange(lots: [Lot]) -> List<Lot> {
   claim is_permutation(result, lots)
-  claim schedule.has_fewer_traces_first(result)
 
-  route = best_route(kinds_in(lots))
-  lots.sorted_by(lot => (lot.traces.size, route.place_of(lot.traces), lot.flavor_id[..]))
+  kinds = kinds_in(lots)
+  route = most_links(kinds).runs().sorted_by(run => run.last() else 0).flat_map(run => run)
+  places = Map.of(List.filled_by(route.size, i => i), i => (kinds[route[i]], i))
+
+  // A flavor with no traces never needs a wash after it, so it can leave its run to open the day.
+  lots.sorted_by(
+    lot => (
+      not lot.traces.is_empty(),
+      places.get(lot.traces) else panic("a route has every kind"),
+      lot.flavor_id[..],
+    )
+  )
 }
 
-// These are sorted, so that the line doesn't depend on who ordered first.
+// These are sorted, so that the line doesn't depend on who ordered first. Fewer traces come first,
+// so a kind can only be linked to a later one.
 fn kinds_in(lots: [Lot]) -> List<Traces> {
   var kinds = List<Traces>()
-  for lot in lots {
-    if not kinds.has(lot.traces) { kinds.push(lot.traces) }
-  }
-
-  kinds.sorted()
+  for kind in Set.of(lots.map(lot => lot.traces)) { kinds.push(kind) }
+  kinds.sorted_by(kind => (kind.size, kind[..]))
 }
 
-type Route { kinds: List<Traces> = [], washes: Int = 0 }
+fn most_links(kinds: [Traces]) -> Links {
+  followers = List.filled_by(kinds.size, from => {
+    var later = List<Size>()
+    for to in from + 1..kinds.size {
+      if not taints(kinds[from], kinds[to]) { later.push(to) }
+    }
 
-fn best_route(kinds: [Traces]) -> Route {
-  var routes: List<Route> = [Route {}]
-  for size in 0..=recipe.max_traces {
-    tier = kinds.filter(kind => kind.size == size)
-    if tier.is_empty() { continue }
-    begun = tier.map(first => best_way_in(routes, first))
-    routes = if tier.size == 1 {
-      begun
-    } else {
-      tier.map(last => best_way_through(begun, tier, last))
+    later
+  })
+
+  var links = Links(kinds.size)
+  for kind in 0..kinds.size { _ = links.add(kind, followers) }
+  links
+}
+
+// Kinds go by their numbers here.
+type Links {
+  next: List<Size?>,
+  previous: List<Size?>,
+  // Where searches that failed have been, and from which kind. No later one can succeed through
+  // those.
+  dead_ends: List<Size?>,
+}
+
+fn Links.new(count: Size) -> Links {
+  blank: List<Size?> = List.filled(count, none)
+  Links { next: blank, previous: blank, dead_ends: blank }
+}
+
+// Tries to give `start` a next kind. It may take another's, if that one can be given a new one in
+// the same way.
+fn Links.add(edit self, start: Size, followers: [List<Size>]) -> Bool {
+  var reached_from = copy @dead_ends, seekers = Deque<Size>()
+  seekers.push_back(start)
+  while seekers.pop_front() is some(seeker) {
+    for wanted in followers[seeker] {
+      if reached_from[wanted] is not none { continue }
+      reached_from[wanted] = seeker
+      holder = @previous[wanted] else {
+        @hand_over(wanted, reached_from)
+        return true
+      }
+
+      seekers.push_back(holder)
     }
   }
 
-  routes.min_by(route => route.washes) else panic("there's always a route")
+  @dead_ends = reached_from
+  false
 }
 
-// Adds `first` to whichever route then has the fewest washes.
-fn best_way_in(routes: [Route], first: Traces) -> Route {
-  var best = routes.min_by(route => route.washes_with(first)) else panic("there's always a route")
-  best.add(first)
-  best
+// Gives `free` to the kind that reached it, and so on with whichever that one lets go.
+fn Links.hand_over(edit self, free: Size, reached_from: [Size?]) {
+  var let_go: Size? = free
+  while let_go is some(kind) {
+    seeker = reached_from[kind] else panic("the search came this way")
+    @previous[kind] = seeker
+    let_go = replace(edit @next[seeker], kind)
+  }
 }
 
-// Each of `begun` has entered the tier by a different kind. This takes the best that has left
-// `last` free, and adds the rest of the tier so that it ends there.
-fn best_way_through(begun: [Route], tier: [Traces], last: Traces) -> Route {
-  var best = begun.min_by(route => (route.kinds.last() == last, route.washes))
-    else panic("a tier isn't empty")
-  for kind in tier {
-    if kind != last and not best.kinds.has(kind) { best.add(kind) }
+fn Links.runs(self) -> List<List<Size>> {
+  var runs = List<List<Size>>()
+  for first, previous in @previous {
+    if previous is not none { continue }
+    var run: List<Size> = [first]
+    while @next[run[run.size - 1]] is some(next) { run.push(next) }
+    runs.push(run)
   }
 
-  best.add(last)
-  best
-}
-
-fn Route.washes_with(self, next: Traces) -> Int {
-  if @kinds.last() is some(last) and taints(last, next) { @washes + 1 } else { @washes }
-}
-
-fn Route.add(edit self, next: Traces) {
-  @washes = @washes_with(next)
-  @kinds.push(next)
-}
-
-fn Route.place_of(self, kind: Traces) -> Int {
-  @kinds.find(kind) else panic("a route has every kind")
+  runs
 }

@@ -2,7 +2,7 @@ import ./schedule { lot }
 
 fn order_of(lots: [Lot]) -> Text { arrange(lots).map(it => it.flavor_id).join(" ") }
 
-test "flavors with fewer traces run first" {
+test "between washes, flavors with fewer traces run first" {
   lots = [lot("chip", "cocoa green mint"), lot("plain", ""), lot("mint", "green mint")]
   expect order_of(lots) == "plain mint chip"
   expect order_of([]) == ""
@@ -16,15 +16,23 @@ test "a tie goes to the order that saves a wash" {
   expect order_of(lots) == "mint cocoa rocky berry"
 }
 
-test "a tie of three begins with the one that needs no wash, though it sorts last" {
+test "a flavor runs just before the one that saves it a wash, though that sorts last" {
   lots = [
     lot("a", "cocoa nuts"), lot("b", "coffee rum"), lot("fresh", "green mint"), lot("mint", "mint"),
   ]
-  expect order_of(lots).starts_with("mint fresh")
+  expect order_of(lots) == "a b mint fresh"
 }
 
 test "flavors with the same traces stay together" {
-  expect order_of([lot("a", "mint"), lot("b", "coffee"), lot("c", "mint")]) == "a c b"
+  expect order_of([lot("a", "mint"), lot("b", "coffee"), lot("c", "mint")]) == "b a c"
+}
+
+test "a flavor gives up its follower to one that has no other" {
+  lots = [
+    lot("cocoa", "cocoa"), lot("coffee", "coffee"), lot("mocha", "cocoa coffee"),
+    lot("rocky", "cocoa nuts"),
+  ]
+  expect order_of(lots) == "coffee mocha cocoa rocky"
 }
 
 // Each bit stands for one trace. With so few, flavors often share them.
@@ -50,33 +58,53 @@ pub fn lot_from_bits(id: Int, bits: WideBits, tubs: Size = 1) -> Lot {
   lot("{id}", traces, tubs)
 }
 
-type FewFlavors = List<TraceBits> where it.size <= 7
+type FewFlavors = List<TraceBits> where it.size <= 10
 
 fn lots_from(flavors: FewFlavors) -> List<Lot> {
   List.filled_by(flavors.size, i => lot_from_bits(i, flavors[i]))
 }
 
-// Tries every order in which the count of traces never goes down. It's none if there's no such
-// order.
-pub fn fewest_washes(previous: Lot, rest: [Lot]) -> Int? {
-  if rest.is_empty() { return 0 }
-  if rest.any(it => it.traces.size < previous.traces.size) { return none }
-  totals = rest.filter_map(next => {
-    later = try fewest_washes(next, rest.filter(it => it.flavor_id != next.flavor_id))
-    some(later + if previous.traces.all(trace => next.traces.has(trace)) { 0 } else { 1 })
-  })
+// Goes through every order. `fewest[made][last]` is the fewest washes for the lots whose bits are
+// in `made`, if `last` is the last of them.
+pub fn fewest_washes(lots: [Lot]) -> Int {
+  washes = lots.map(last => lots.map(next => Int(last.traces.any(it => not next.traces.has(it)))))
+  var fewest = List.filled(1 << lots.size, List.filled(lots.size, Int(lots.size)))
+  for first in 0..lots.size { fewest[1 << first][first] = 0 }
+  for made in 0..fewest.size {
+    for last in 0..lots.size {
+      for next in 0..lots.size {
+        more = made | (1 << next)
+        if more == made { continue }
+        fewest[more][next] = min(fewest[more][next], fewest[made][last] + washes[last][next])
+      }
+    }
+  }
 
-  totals.min()
+  fewest[fewest.size - 1].min() else 0
 }
 
-test "no order that runs fewer traces first has fewer washes" (flavors: FewFlavors) {
+test "no order has fewer washes" (flavors: FewFlavors) {
   lots = lots_from(flavors)
-  expect fewest_washes(lot("clean", ""), lots) == washes_for(lots)
+  expect fewest_washes(lots) == washes_for(lots)
 }
 
 test "the line doesn't depend on who ordered first" (flavors: FewFlavors) {
   lots = lots_from(flavors)
   expect arrange(lots) == arrange(lots.reversed())
+}
+
+test "flavors with no traces open the day, and like ones stay together, however many tubs" (
+  flavors: FewFlavors,
+  tubs: [u8; 10],
+) {
+  line = arrange(lots_from(flavors))
+  expect line.is_sorted_by(it => not it.traces.is_empty())
+  for i, it in line {
+    expect line[..i].all(other => other.traces != it.traces) or line[i - 1].traces == it.traces
+  }
+
+  resized = List.filled_by(flavors.size, i => lot_from_bits(i, flavors[i], Int(tubs[i]) + 1))
+  expect arrange(resized).map(it => it.flavor_id) == line.map(it => it.flavor_id)
 }
 
 // ## With up to twelve traces
@@ -116,13 +144,13 @@ fn washes_for(lots: [Lot]) -> Int {
   schedule.steps(arrange(lots), 1).count(step => step is :wash)
 }
 
-type RichFlavors = List<DrawnFlavor> where 3 <= it.size <= 7
+type RichFlavors = List<DrawnFlavor> where 3 <= it.size <= 10
 
 test "with up to twelve traces, the line has the fewest washes, whoever ordered first" (
   flavors: RichFlavors,
 ) {
   lots = drawn_lots(flavors)
-  expect fewest_washes(lot("clean", ""), lots) == washes_for(lots)
+  expect fewest_washes(lots) == washes_for(lots)
   expect arrange(lots) == arrange(lots.reversed())
 }
 
@@ -139,7 +167,7 @@ test "ties are settled for the fewest washes at every count of traces" {
       }
     }
 
-    expect fewest_washes(lot("clean", ""), lots) == washes_for(lots)
+    expect fewest_washes(lots) == washes_for(lots)
   }
 }
 

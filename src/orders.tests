@@ -41,7 +41,7 @@ fn plain_minutes(totals: [Int]) -> Int {
     }
   }
 
-  washes = fewest_washes(schedule.lot("clean", ""), lots) else panic("some order is sorted")
+  washes = fewest_washes(lots)
   batches * 20 + washes * 15
 }
 

@@ -51,16 +51,6 @@ pub State is saved_state.Stored {
     kept_ordering = tx.keeps_rule("editing a day doesn't open or close its orders", ordering_stays)
     proved require kept_ordering
 
-    // A new day is in that order, and one that's in that order stays so until it's closed.
-    fewer_traces_first = days.all_new_values(
-      before.days,
-      planned => planned.is_closed or planned.lots.is_sorted_by(lot => lot.traces.size),
-      is_in_order => is_in_order,
-    )
-    kept_order =
-      tx.keeps_rule("an open day runs flavors with fewer traces first", fewer_traces_first)
-    proved require kept_order
-
     are_lined_up = days.all_changes(before.days, (_, old_day, new_day) => {
       now = new_day else return true
       is_as_it_was = old_day is some(was) and was.takes_orders(tx.now) and now.lots == was.lots

@@ -33,12 +33,6 @@ export query sheet(_: Staff, db: State, now: Now, date: Date) -> RunSheet {
   }
 
   claim if succeeds { is_safe_to_follow(result.lines) }
-  claim if succeeds
-      and db.days.row(date) is some(saved)
-      and saved.lots.is_sorted_by(lot => lot.traces.size) {
-    lists_fewer_traces_first(result.lines)
-  }
-
   claim if succeeds {
     ends_after(result.lines) + result.day.minutes_free == result.day.setup.minutes
   }
@@ -190,16 +184,6 @@ spec fn is_safe_to_follow(lines: [SheetLine]) -> Bool {
   every i in 1..lines.size {
     if lines[i - 1].work is :churn(first) and lines[i].work is :churn(second) {
       every trace in first.traces { second.traces.has(trace) }
-    }
-  }
-}
-
-spec fn lists_fewer_traces_first(lines: [SheetLine]) -> Bool {
-  every j in 0..lines.size {
-    every i in 0..j {
-      if lines[i].work is :churn(earlier) and lines[j].work is :churn(later) {
-        earlier.traces.size <= later.traces.size
-      }
     }
   }
 }

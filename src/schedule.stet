@@ -41,7 +41,6 @@ pub fn steps(lots: [Lot], tubs_per_batch: Size, kept: [Size] = []) -> List<Step>
 
   claim every id: Text { tubs_churned(result, id) == tubs_of(lots, id) }
   claim carries_own_traces(result, lots)
-  claim if has_fewer_traces_first(lots) { runs_fewer_traces_first(result) }
 
   // The batches are full, but for each lot's last, so there are as few as the tubs allow.
   claim batches_in(result) == lots.flat_map(lot => filled_batches(lot, tubs_per_batch))
@@ -61,7 +60,6 @@ pub fn steps(lots: [Lot], tubs_per_batch: Size, kept: [Size] = []) -> List<Step>
 
     invariant every id: Text { tubs_churned(made, id) == tubs_of(lots[..i], id) }
     invariant carries_own_traces(made, lots[..i])
-    invariant if has_fewer_traces_first(lots) { runs_fewer_traces_first(made) }
     invariant batches_in(made) == lots[..i].flat_map(it => filled_batches(it, tubs_per_batch))
     invariant made.count(step => step is :batch(_)) == fewest_batches(lots[..i], tubs_per_batch)
 
@@ -159,23 +157,6 @@ pub spec fn carries_own_traces(sheet: [Step], lots: [Lot]) -> Bool {
 spec fn is_from(batch: Lot, lots: [Lot]) -> Bool {
   any lot in lots {
     lot.flavor_id == batch.flavor_id and lot.traces == batch.traces
-  }
-}
-
-pub spec fn has_fewer_traces_first(lots: [Lot]) -> Bool {
-  every j in 0..lots.size {
-    every i in 0..j { lots[i].traces.size <= lots[j].traces.size }
-  }
-}
-
-// A wash doesn't start the count over.
-pub spec fn runs_fewer_traces_first(sheet: [Step]) -> Bool {
-  every j in 0..sheet.size {
-    every i in 0..j {
-      if sheet[i] is :batch(earlier) and sheet[j] is :batch(later) {
-        earlier.traces.size <= later.traces.size
-      }
-    }
   }
 }
 

@@ -98,14 +98,6 @@ test "editing a day doesn't open or close its orders" {
   expect broken_by("ann", at, current => set_ticks(edit current, 0)) is none
 }
 
-test "an open day runs flavors with fewer traces first" {
-  broken = broken_by("cy", current => {
-    edit_day(edit current, planned => planned.lots.push(lot("plain", "")))
-  })
-
-  expect broken == "an open day runs flavors with fewer traces first"
-}
-
 test "an open day's flavors are lined up by their traces" {
   broken = broken_by("cy", current => {
     force_order(edit current, "cy", "coffee", 4)
@@ -135,6 +127,7 @@ test "a closed day's line keeps its order" {
 test "a closed day's line keeps its washes, if the flavor before one goes or loses its traces" {
   var before = sample_state()
   force_order(edit before, "cy", "coffee", 4)
+  edit_day(edit before, planned => planned.lots.reverse())
   set_ticks(edit before, 0)
   var after = copy before
   if each(false, true) {
