@@ -4,6 +4,7 @@ import server/access_test { Customer }
 import server/scenarios { TestClient, anonymous }
 import server/two_worlds
 import ./account { joined, signed_in }
+import ./allergens
 import ./creamery { mint, open_creamery }
 import ./day { setup_of }
 import ./days { tuesday }
@@ -66,6 +67,23 @@ test "a restaurant can't tell why another's tubs were canceled" with scenarios {
   })
 }
 
+// Once several flavors are ordered, the room that's left can hint at the list.
+test "only a maker can tell which traces are allergens" with scenarios {
+  set_time_limit(5m)
+  two_worlds.run(play, worlds => {
+    shop = open_creamery(60)
+    _ = worlds.secretly_either(
+      owner: shop.maker,
+      outsiders: [copy shop.bistro, anonymous()],
+      () => shop.maker.post_call(shop.listing(["mint"])),
+      () => shop.maker.post_call(shop.listing(["nuts"])),
+    )
+    shop.order(shop.bistro, 1, mint)
+    expect shop.bistro.send(shop.ordering(99, mint, had: 1)) fails _
+    expect shop.bistro.send(shop.ticking(0)) fails _
+  })
+}
+
 test "only a maker can tell what a member's email address is" with scenarios {
   set_time_limit(5m)
   two_worlds.run(play, worlds => {
@@ -77,7 +95,7 @@ test "only a maker can tell what a member's email address is" with scenarios {
       () => admin.post_call(Server.people.invite("Ann", "amy@example.com", :restaurant)),
     )
 
-    // The test can't make up a day's settings or a tick, so these show it some.
+    // The test can't make up a day's settings, a tick or allergens, so these show it some.
     admin.send(Server.days.open(tuesday, setup_of(60)))
     longer = Server.days.update(tuesday, Edit.of(setup_of(60), setup_of(90)))
     _ = admin.send(longer)
@@ -85,6 +103,7 @@ test "only a maker can tell what a member's email address is" with scenarios {
     expect bo.send(longer) fails e and e.kind is :forbidden
     tick = Server.run.set_done(0, tuesday, Seen.of(run.Work.wash([])), true)
     expect bo.send(tick) fails e and e.kind is :forbidden
+    expect bo.send(Server.allergens.update(Edit.of([], ["nuts"]))) fails e and e.kind is :forbidden
   })
 }
 
@@ -112,7 +131,7 @@ fn set_up_users(name: Str) -> Customer {
     staff: [copy admin, copy clerk],  // They may see every user's data.
     staff_only: [
       "/_calls/people/*", "/_calls/flavors/*", "/_calls/days/open", "/_calls/days/update",
-      "/_calls/days/delete", "/_calls/run/*", "/_calls/packing/*",
+      "/_calls/days/delete", "/_calls/run/*", "/_calls/packing/*", "/_calls/allergens/*",
     ],
     refused: [
       (signed_out, "/_calls/account/me"),

@@ -5,6 +5,7 @@ import server/scenarios { TestClient }
 import ../share/recipe { Recipe, Traces }
 import ../share/setup { Minutes }
 import ./account { signed_in }
+import ./allergens
 import ./day { setup_of }
 import ./days { tuesday }
 import ./flavors
@@ -115,6 +116,12 @@ pub fn Creamery.canceling(self, tubs: Int, flavor: Recipe) -> ExportCall<()> {
 pub fn Creamery.giving_traces(self, flavor: Recipe, traces: Traces) -> ExportCall<Recipe> {
   Server.flavors.update(@id_of(flavor), Edit.of(flavor, Recipe { ..flavor, traces }))
 }
+
+pub fn Creamery.listing(self, traces: Traces) -> ExportCall<Traces> {
+  Server.allergens.update(Edit.of(@maker.send(Server.allergens.list()), traces))
+}
+
+pub fn Creamery.list_allergens(self, traces: Traces) { _ = @maker.send(@listing(traces)) }
 
 // Tuesday's steps and their minutes, as in "Mint, wash, Mocha: 55".
 pub fn Creamery.sheet_in_words(self) -> Text {

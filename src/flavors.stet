@@ -153,18 +153,21 @@ fn check_name_is_free(db: State, name: Str, id: Str) {
   }
 }
 
-// The schedule counts and compares traces, so each is saved once, in one spelling.
 fn tidied(typed: Recipe) -> Recipe {
   name = FlavorName.of(unicode.trim(typed.name)) else fail calls.invalid("Enter a name.")
   if plain_spelling(name).is_empty() { fail calls.invalid("Enter a name.") }
+  Recipe { ..typed, name, traces: tidy_traces(typed.traces) }
+}
+
+// The schedule counts and compares traces, so each is saved once, in one spelling.
+pub fn tidy_traces(typed: Traces) -> Traces {
   var distinct = List<Trace>()
-  for trace in typed.traces {
+  for trace in typed {
     spelling = trace_spelling(trace)
     if not distinct.has(spelling) { distinct.push(spelling) }
   }
 
-  traces = Traces.of(distinct.sorted()) else panic("tidying adds no traces")
-  Recipe { ..typed, name, traces }
+  Traces.of(distinct.sorted()) else panic("tidying adds no traces")
 }
 
 fn trace_spelling(typed: Str) -> Trace {

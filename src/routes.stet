@@ -3,6 +3,7 @@ import server/backend
 import server/http
 import ./account
 import ./account_mail
+import ./allergens
 import ./days
 import ./flavors
 import ./order_book
@@ -23,6 +24,7 @@ pub fn config() -> http.Config {
 // A file's add_routes serves its queries and mutations.
 pub fn add(edit router: backend.Router) {
   account.add_routes(edit router)
+  allergens.add_routes(edit router)
   days.add_routes(edit router)
   flavors.add_routes(edit router)
   order_book.add_routes(edit router)

@@ -9,7 +9,7 @@ pub State is saved_state.Stored {
 
   fn rules(before: State, after: State, edit tx: saved_state.Tx) {
     // A new table won't compile until it's listed here.
-    State { names, flavors, days, orders } = after
+    State { names, flavors, days, orders, allergens } = after
     is_maker = tx.role >= Role.maker.rank()
 
     only_own_name = names.all_changes(before.names, (member_id, _, _) => member_id == tx.user_id)
@@ -20,6 +20,11 @@ pub State is saved_state.Stored {
     same_flavors = flavors.all_changes(before.flavors, (_, _, _) => false)
     kept_recipes = tx.keeps_rule("only a maker can change a flavor", is_maker or same_flavors)
     proved require kept_recipes
+
+    same_allergens = allergens == before.allergens
+    kept_allergens =
+      tx.keeps_rule("only a maker can change the allergens", is_maker or same_allergens)
+    proved require kept_allergens
 
     flavors_stay = flavors.all_changes(before.flavors, (_, _, flavor) => flavor is not none)
     kept_flavors = tx.keeps_rule("a flavor is never deleted", flavors_stay)

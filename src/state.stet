@@ -11,7 +11,7 @@ import server/members
 import server/private_rows { Private }
 import server/saved_state
 import server/store
-import ../share/recipe { Recipe }
+import ../share/recipe { Recipe, Traces }
 import ./day { Day }
 import ./line_up
 import ./order { Cancellation, Order }
@@ -39,6 +39,7 @@ pub type State {
   pub days: store.Table<Date, Day> = store.Table(),
   // By date and restaurant. Read these through access.stet.
   pub orders: store.Table<(Date, Text), Private<Order>> = store.Table(),
+  pub allergens: Traces = [],  // Only makers are shown these.
 }
 
 pub State is store.Tables

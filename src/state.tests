@@ -74,6 +74,12 @@ test "only a maker can change a flavor" {
   expect broken_by("bo", current => current.flavors.put("1", vanilla)) is not none
 }
 
+test "only a maker can change the allergens" {
+  expect broken_by("ann", current => current.allergens.push("nuts")) is none
+  expect broken_by("bo", current => current.allergens.push("nuts"))
+    == "only a maker can change the allergens"
+}
+
 test "a flavor that has been ordered keeps its name" {
   (id, name) = each(("mint", "Praline"), ("mint", "MINT"), ("coffee", "Praline"))
   broken = broken_by("ann", is_canceled: each(false, true), current => {

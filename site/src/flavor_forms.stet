@@ -1,9 +1,10 @@
-// The dialogs that add a flavor and edit one.
+// The dialogs that add a flavor, edit one, and edit the list of allergens.
 import editing { Draft }
 import text_search
 import widgets/combobox { MultiSelect, Option }
 import widgets/dialog { Dialog }
 import ../../share/recipe { Recipe, Tint, Trace, Traces }
+import ../../src/allergens
 import ../../src/flavors { ListedFlavor }
 import ./flavor_parts { Scoop }
 import ./layout { DialogButtons, Field }
@@ -46,10 +47,33 @@ pub view FlavorEditor(flavor: ListedFlavor, known_traces: List<Text>, on.close) 
   </Dialog>
 }
 
+pub view AllergensEditor(listed: Traces, known_traces: List<Text>, on.close) {
+  var draft = Draft.of(listed)
+
+  <Dialog aria-label="Edit the allergens" on.close={on.close()}>
+    <form
+      edits={edit @draft}
+      key="allergens"
+      on.submit={
+        await Server.allergens.update(form)
+        on.close()
+      }
+    >
+      <h2>"Edit the allergens"</h2>
+      <TracesField label="Allergens" traces={edit @draft} known_traces={known_traces}>
+        "Up to 12 traces, such as nuts. Saving a change lines up each open day afresh."
+      </TracesField>
+      <DialogButtons accept="Save" on.cancel={on.close()}/>
+    </form>
+  </Dialog>
+}
+
 view RecipeFields(edit draft: Draft<Recipe>, known_traces: List<Text>) {
   <Field label="Name" value={edit @draft.name} required autocomplete="off"/>
   <Field label="Description" value={edit @draft.description} autocomplete="off"/>
-  <TracesField traces={edit @draft.traces} known_traces={known_traces}/>
+  <TracesField label="Traces" traces={edit @draft.traces} known_traces={known_traces}>
+    "What it leaves in the machine, such as green, mint or nuts."
+  </TracesField>
   <fieldset>
     <legend>"Picture"</legend>
     <div class="tints">
@@ -70,7 +94,12 @@ view RecipeFields(edit draft: Draft<Recipe>, known_traces: List<Text>) {
 }
 
 // This offers the traces that other flavors have, since two words for one trace would cost a wash.
-view TracesField(edit traces: Draft<Traces>, known_traces: List<Text>) {
+view TracesField(
+  label: Str,
+  edit traces: Draft<Traces>,
+  known_traces: List<Text>,
+  children: view(),
+) {
   var search = ""
   live entered: List<Text> = @traces.map(trace => trace.text())
   live offered = traces_to_offer(@search.trim(), known_traces, @entered)
@@ -81,7 +110,7 @@ view TracesField(edit traces: Draft<Traces>, known_traces: List<Text>) {
   }
 
   <div class="traces-field">
-    <label for="traces">"Traces"</label>
+    <label for="traces">{label}</label>
     <MultiSelect
       id="traces"
       form-part={edit @traces}
@@ -91,9 +120,7 @@ view TracesField(edit traces: Draft<Traces>, known_traces: List<Text>) {
       on.search={@search = value}
       on.change={choose(value)}
     />
-    <small class="muted">
-      "What it leaves in the machine, such as green, mint or nuts. Press Enter after each."
-    </small>
+    <small class="muted">children() " Press Enter after each."</small>
   </div>
 }
 

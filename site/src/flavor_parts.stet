@@ -1,4 +1,5 @@
 // How a flavor looks, wherever it's shown.
+import icons { Icon }
 import ../../share/recipe { Recipe, Tint, Trace }
 
 // A tub with a scoop in it. Set --scoop-size to resize it.
@@ -14,18 +15,31 @@ pub view Scoop(tint: Tint) {
   </svg>
 }
 
-pub view TraceList(traces: [Trace]) {
+pub view TraceList(traces: [Trace], allergens: [Trace] = []) {
   <span class="traces">
     if traces.is_empty() { <small class="muted">"No traces"</small> }
-    for trace in traces { <span class="badge">{trace}</span> }
+    for trace in traces {
+      if allergens.has(trace) {
+        <Allergen trace={trace}/>
+      } else {
+        <span class="badge">{trace}</span>
+      }
+    }
+  </span>
+}
+
+// The sign, the border and the bold type still show on paper, or to someone who can't tell colors.
+pub view Allergen(trace: Str) {
+  <span class="badge warning allergen">
+    <Icon name={icons.triangle_alert}/>{trace}<span class="sr-only">" (allergen)"</span>
   </span>
 }
 
 // The top of a flavor's card.
-pub view FlavorHeading(recipe: Recipe) {
+pub view FlavorHeading(recipe: Recipe, allergens: [Trace] = []) {
   <div class="titled">
     <Scoop tint={recipe.tint}/>
     <div><h3>{recipe.name}</h3><small class="muted">{recipe.description}</small></div>
   </div>
-  <TraceList traces={recipe.traces}/>
+  <TraceList traces={recipe.traces} allergens={allergens}/>
 }

@@ -1,13 +1,16 @@
 // The makers' list of flavors.
 import icons { Icon }
+import ../../share/recipe { Traces }
+import ../../src/allergens
 import ../../src/flavors { ListedFlavor }
-import ./flavor_forms { FlavorEditor, NewFlavorDialog }
-import ./flavor_parts { FlavorHeading }
+import ./flavor_forms { AllergensEditor, FlavorEditor, NewFlavorDialog }
+import ./flavor_parts { FlavorHeading, TraceList }
 import ./layout { Shell }
 
 view FlavorsScreen() at "/flavors" in Shell {
   live listed = await Server.flavors.list()
-  live known_traces = traces_in_use(@listed)
+  live listed_allergens = await Server.allergens.list()
+  live known_traces = traces_in_use(@listed, @listed_allergens)
   var is_adding = false
 
   <title>"Flavors"</title>
@@ -20,6 +23,7 @@ view FlavorsScreen() at "/flavors" in Shell {
       <Icon name={icons.plus}/>"New flavor"
     </button>
   </header>
+  <AllergenList listed={@listed_allergens} known_traces={@known_traces}/>
   if @listed.is_empty() {
     <p class="empty">
       "There are no flavors yet. Add one, with the traces that it leaves in the machine."
@@ -27,7 +31,11 @@ view FlavorsScreen() at "/flavors" in Shell {
   }
   <ul class="cards">
     for flavor in @listed {
-      <FlavorCard flavor={flavor} known_traces={@known_traces}/>
+      <FlavorCard
+        flavor={flavor}
+        listed_allergens={@listed_allergens}
+        known_traces={@known_traces}
+      />
     }
   </ul>
   if @is_adding {
@@ -35,8 +43,31 @@ view FlavorsScreen() at "/flavors" in Shell {
   }
 }
 
-fn traces_in_use(listed: [ListedFlavor]) -> List<Text> {
-  var known = List<Text>()
+view AllergenList(listed: Traces, known_traces: List<Text>) {
+  var is_editing = false
+
+  <div class="card stack allergen-list">
+    <div class="row">
+      <hgroup>
+        <h2>"Allergens"</h2>
+        <p>"Flavors with any of these traces run last. Restaurants don't see this list."</p>
+      </hgroup>
+      <button class="small end" on.click={@is_editing = true}>"Edit allergens"</button>
+    </div>
+    if listed.is_empty() {
+      <small class="muted">"None are listed."</small>
+    } else {
+      <TraceList traces={listed} allergens={listed}/>
+    }
+    if @is_editing {
+      <AllergensEditor listed={listed} known_traces={known_traces} on.close={@is_editing = false}/>
+    }
+  </div>
+}
+
+// An allergen is offered before any flavor has it, so that the first one spells it the same way.
+fn traces_in_use(listed: [ListedFlavor], listed_allergens: Traces) -> List<Text> {
+  var known = listed_allergens.map(trace => Text(trace))
   for flavor in listed {
     for trace in flavor.recipe.traces {
       if not known.has(trace) { known.push(trace) }
@@ -46,14 +77,14 @@ fn traces_in_use(listed: [ListedFlavor]) -> List<Text> {
   known.sorted()
 }
 
-view FlavorCard(flavor: ListedFlavor, known_traces: List<Text>) {
+view FlavorCard(flavor: ListedFlavor, listed_allergens: Traces, known_traces: List<Text>) {
   live name = flavor.recipe.name
   live is_on_menu =
     Server.flavors.set_on_menu.pending_for(flavor.id)?.is_on_menu else flavor.is_on_menu
   var is_editing = false
 
   <li class="card">
-    <FlavorHeading recipe={flavor.recipe}/>
+    <FlavorHeading recipe={flavor.recipe} allergens={listed_allergens}/>
     <footer class="row">
       <label>
         <input
