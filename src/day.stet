@@ -221,7 +221,7 @@ pub fn Day.keeps_ticked_steps_of(self, earlier: Day) -> Bool {
 }
 
 // An open day as it would be with `lot` in place of what it has of that flavor. That may not fit.
-pub fn Day.with_lot(self, lot: Lot) -> Day {
+pub fn Day.with_lot(self, lot: Lot, allergens: [Trace]) -> Day {
   claim every kept in result.lots {
     if kept.flavor_id == lot.flavor_id { kept == lot and kept.tubs > 0 } else { @lots.has(kept) }
   }
@@ -235,7 +235,7 @@ pub fn Day.with_lot(self, lot: Lot) -> Day {
 
   var lots = @lots.filter(other => other.flavor_id != lot.flavor_id)
   if lot.tubs > 0 { lots.push(lot) }
-  Day { ..self, lots: line_up.arrange(lots) }
+  Day { ..self, lots: line_up.arrange(lots, allergens) }
 }
 
 // A closed day with new traces for a flavor. That can add washes, and changes nothing else.
@@ -332,16 +332,16 @@ fn Day.without_spare_washes(self) -> Day {
   Day { ..self, kept_washes }
 }
 
-// The day lined up afresh, to take orders again. That may not fit.
-pub fn Day.reopened(self) -> Day {
-  Day { ..self, lots: line_up.arrange(@lots), is_closed: false, kept_washes: [] }
+// The day lined up afresh, to take orders. That may not fit.
+pub fn Day.lined_up(self, allergens: [Trace]) -> Day {
+  Day { ..self, lots: line_up.arrange(@lots, allergens), is_closed: false, kept_washes: [] }
 }
 
 // How many more tubs of a flavor would fit. The first brings all the washes that the flavor needs,
 // so the rest only need space in its last batch, or the minutes for more batches.
-pub fn Day.room_for(self, flavor_id: Str, traces: Traces) -> Int {
+pub fn Day.room_for(self, flavor_id: Str, traces: Traces, allergens: [Trace]) -> Int {
   ordered = @tubs_of(flavor_id)
-  with_one_more = @with_lot(Lot { flavor_id, traces, tubs: ordered + 1 })
+  with_one_more = @with_lot(Lot { flavor_id, traces, tubs: ordered + 1 }, allergens)
   spare_minutes = @setup.minutes - with_one_more.minutes_used()
   if spare_minutes < 0 { return 0 }
   batches = (ordered + 1).ceil_div(@setup.tubs_per_batch) + spare_minutes / @setup.batch_minutes

@@ -1,6 +1,8 @@
 import time { TimeOfDay }
 import ../share/setup { Minutes }
-import ./line_up { DrawnFlavor, TraceBits, drawn_lots, fewest_washes, lot_from_bits }
+import ./line_up {
+  DrawnFlavor, FewTraces, TraceBits, drawn_allergens, drawn_lots, fewest_washes, lot_from_bits,
+}
 import ./plain_sheet
 import ./schedule { lot }
 
@@ -10,8 +12,12 @@ pub fn setup_of(minutes: Minutes) -> Setup {
   Setup { starts_at, minutes, tubs_per_batch: 4, batch_minutes: 20, wash_minutes: 15 }
 }
 
-pub fn day_of(minutes: Minutes, lots: [Lot]) -> Day {
-  Day { setup: setup_of(minutes), starts: Moment.epoch() + 8h, lots: line_up.arrange(lots) }
+pub fn day_of(minutes: Minutes, lots: [Lot], allergens: [Trace] = []) -> Day {
+  Day {
+    setup: setup_of(minutes),
+    starts: Moment.epoch() + 8h,
+    lots: line_up.arrange(lots, allergens),
+  }
 }
 
 test "a day fits to the minute, with its washes" {
@@ -22,10 +28,10 @@ test "a day fits to the minute, with its washes" {
 
 test "the room for a flavor depends on whether it needs a wash" {
   planned = day_of(50, [lot("mint", "mint", 1)])
-  expect planned.room_for("mint", ["mint"]) == 7
-  expect planned.room_for("plain", []) == 4
-  expect planned.room_for("chip", ["cocoa", "mint"]) == 4
-  expect planned.room_for("coffee", ["coffee"]) == 0
+  expect planned.room_for("mint", ["mint"], []) == 7
+  expect planned.room_for("plain", [], []) == 4
+  expect planned.room_for("chip", ["cocoa", "mint"], []) == 4
+  expect planned.room_for("coffee", ["coffee"], []) == 0
 }
 
 type FewTubs = Int where 1 <= it <= 9
@@ -40,9 +46,10 @@ fn filled_day(orders: SomeOrders, spare: u8) -> Day {
 test "tubs fit just when there's room for them" (orders: SomeOrders, spare: u8, other: TraceBits) {
   planned = filled_day(orders, spare)
   for wanted in planned.lots + [lot_from_bits(99, other, 0)] {
-    room = planned.room_for(wanted.flavor_id, wanted.traces)
+    room = planned.room_for(wanted.flavor_id, wanted.traces, [])
     for more in [1, room, room + 1] {
-      expect planned.with_lot(Lot { ..wanted, tubs: wanted.tubs + more }).fits() == (more <= room)
+      expect planned.with_lot(Lot { ..wanted, tubs: wanted.tubs + more }, []).fits()
+        == (more <= room)
     }
   }
 }
@@ -50,11 +57,11 @@ test "tubs fit just when there's room for them" (orders: SomeOrders, spare: u8, 
 test "canceling tubs never makes a full day overrun" (orders: SomeOrders) {
   full = filled_day(orders, 0)
   for ordered in full.lots {
-    for tubs in [0, ordered.tubs - 1] { expect full.with_lot(Lot { ..ordered, tubs }).fits() }
+    for tubs in [0, ordered.tubs - 1] { expect full.with_lot(Lot { ..ordered, tubs }, []).fits() }
   }
 }
 
-// ## With up to twelve traces, and other machines
+// ## With up to twelve traces, allergens, and other machines
 
 type RichOrders = List<(DrawnFlavor, FewTubs)> where 2 <= it.size <= 7
 
@@ -70,49 +77,54 @@ type BatchMinutes = Int where 1 <= it <= 15
 type WashMinutes = Int where 1 <= it <= 40
 
 // Works out a day's minutes without the app's schedule.
-pub fn plain_minutes(lots: [Lot], setup: Setup) -> Int {
+pub fn plain_minutes(lots: [Lot], setup: Setup, allergens: [Trace] = []) -> Int {
   ordered = lots.filter(it => it.tubs > 0)
   batches = ordered.sum(it => Int(it.tubs).ceil_div(setup.tubs_per_batch))
-  washes = fewest_washes(ordered)
+  washes = fewest_washes(ordered, allergens)
   batches * setup.batch_minutes + washes * setup.wash_minutes
 }
 
-fn filled_day_on(machine: Machine, lots: [Lot], spare: u8) -> Day {
+fn filled_day_on(machine: Machine, lots: [Lot], allergens: [Trace], spare: u8) -> Day {
   Machine { tubs_per_batch, batch_minutes, wash_minutes } = machine
   starts_at = TimeOfDay { hour: 0, minute: 0, second: 0, ms: 0 }
   setup = Setup { starts_at, minutes: 1, tubs_per_batch, batch_minutes, wash_minutes }
-  Day { ..day_of(1, lots), setup: Setup { ..setup, minutes: plain_minutes(lots, setup) + spare } }
+  minutes = plain_minutes(lots, setup, allergens) + spare
+  Day { ..day_of(1, lots, allergens), setup: Setup { ..setup, minutes } }
 }
 
 test "on any machine, with up to twelve traces, the room is exact" (
   orders: RichOrders,
+  listed: FewTraces,
   machine: Machine,
   spare: u8,
 ) {
   var lots = rich_lots(orders)
   lots[lots.size - 1].tubs = 0  // Nobody has ordered this flavor yet.
 
-  planned = filled_day_on(machine, lots[..lots.size - 1], spare)
+  allergens = drawn_allergens(listed)
+  planned = filled_day_on(machine, lots[..lots.size - 1], allergens, spare)
   for i, wanted in lots {
-    room = planned.room_for(wanted.flavor_id, wanted.traces)
+    room = planned.room_for(wanted.flavor_id, wanted.traces, allergens)
     for more in [1, room, room + 1] {
       var larger = copy lots
       larger[i].tubs += more
-      expect (plain_minutes(larger, planned.setup) <= planned.setup.minutes) == (more <= room)
-      expect planned.with_lot(larger[i]).fits() == (more <= room)
+      expect (plain_minutes(larger, planned.setup, allergens) <= planned.setup.minutes)
+        == (more <= room)
+      expect planned.with_lot(larger[i], allergens).fits() == (more <= room)
     }
   }
 }
 
 test "on any machine, with up to twelve traces, canceling never overruns" (
   orders: RichOrders,
+  listed: FewTraces,
   machine: Machine,
 ) {
-  lots = rich_lots(orders)
-  full = filled_day_on(machine, lots, 0)
+  (lots, allergens) = (rich_lots(orders), drawn_allergens(listed))
+  full = filled_day_on(machine, lots, allergens, 0)
   for ordered in lots {
     for tubs in [0, ordered.tubs - 1] {
-      expect full.with_lot(Lot { ..ordered, tubs }).fits()
+      expect full.with_lot(Lot { ..ordered, tubs }, allergens).fits()
       expect full.cut_by(ordered.flavor_id, ordered.tubs - tubs).fits()
     }
   }

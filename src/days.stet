@@ -3,7 +3,7 @@ import calls { Edit }
 import time { Date }
 import zone { LocalTime, Zone }
 import server/backend { Now, ServerZone, Staff, Tx, User }
-import ../share/recipe { Tint }
+import ../share/recipe { Tint, Trace }
 import ../share/setup { Setup }
 import ./access
 import ./day { Day }
@@ -23,9 +23,15 @@ pub fn summary(date: Date, day: Day, now: Moment) -> DaySummary {
 }
 
 // How many more tubs of a flavor a restaurant could order now.
-pub fn tubs_on_offer(day: Day, flavor_id: Str, flavor: Flavor, now: Moment) -> Int {
+pub fn tubs_on_offer(
+  day: Day,
+  flavor_id: Str,
+  flavor: Flavor,
+  allergens: [Trace],
+  now: Moment,
+) -> Int {
   if flavor.is_on_menu and day.takes_orders(now) {
-    day.room_for(flavor_id, flavor.recipe.traces)
+    day.room_for(flavor_id, flavor.recipe.traces, allergens)
   } else {
     0
   }
@@ -38,8 +44,8 @@ pub data ListedDay { day: DaySummary, tubs: Int, tubs_canceled: Int, fitting: Li
 
 fn listed(db: State, user: User, date: Date, now: Moment) -> ListedDay {
   (planned, placed) = (db.day(date), access.orders_between(db, user, date, date))
-  fitting =
-    db.flavors_by_name().filter(((id, flavor)) => tubs_on_offer(planned, id, flavor, now) > 0)
+  fitting = db.flavors_by_name()
+    .filter(((id, flavor)) => tubs_on_offer(planned, id, flavor, db.allergens, now) > 0)
   ListedDay {
     day: summary(date, planned, now),
     tubs: placed.sum(it => it.order.accepted.values().sum()),

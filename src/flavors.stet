@@ -80,7 +80,7 @@ fn replan_days(edit db: State, flavor_id: Str, traces: Traces, now: Moment) {
     }
 
     replanned = if planned.takes_orders(now) {
-      planned.with_lot(Lot { flavor_id, traces: copy traces, tubs })
+      planned.with_lot(Lot { flavor_id, traces: copy traces, tubs }, db.allergens)
     } else {
       planned.with_traces(flavor_id, traces)
     }

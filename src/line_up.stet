@@ -3,21 +3,31 @@
 // Call a set of traces a kind. One kind can be linked to the next, with no wash, if that has all of
 // its traces. Linked kinds make a run, and there's a wash between runs, so the line with the fewest
 // washes is the one with the most links. Finding those is a maximum bipartite matching.
-import ../share/recipe { Traces }
-import ./schedule { Lot, taints }
+//
+// Allergens run last, so only one run can go from a kind without any to a kind with one. That link
+// is the bridge, and its run goes between the others.
+import ../share/recipe { Trace, Traces }
+import ./schedule { Lot, has_allergen, taints }
 
-pub fn arrange(lots: [Lot]) -> List<Lot> {
+pub fn arrange(lots: [Lot], allergens: [Trace]) -> List<Lot> {
   claim is_permutation(result, lots)
 
   kinds = kinds_in(lots)
-  route = most_links(kinds).runs().sorted_by(run => run.last() else 0).flat_map(run => run)
-  places = Map.of(List.filled_by(route.size, i => i), i => (kinds[route[i]], i))
+  is_late = kinds.map(kind => has_allergen(kind, allergens))
+  runs = most_links(kinds, is_late).runs().sorted_by(run => {
+    last = run[run.size - 1]
+    (is_late[run[0]], is_late[last], last)
+  })
+
+  var places = Map<Traces, Size>()
+  for place, kind in runs.flat_map(run => run) { places[kinds[kind]] = place }
 
   // A flavor with no traces never needs a wash after it, so it can leave its run to open the day.
   lots.sorted_by(
     lot => (
+      has_allergen(lot.traces, allergens),
       not lot.traces.is_empty(),
-      places.get(lot.traces) else panic("a route has every kind"),
+      places.get(lot.traces) else panic("each kind is in a run"),
       lot.flavor_id[..],
     )
   )
@@ -31,7 +41,8 @@ fn kinds_in(lots: [Lot]) -> List<Traces> {
   kinds.sorted_by(kind => (kind.size, kind[..]))
 }
 
-fn most_links(kinds: [Traces]) -> Links {
+// `is_late` says which kinds have an allergen.
+fn most_links(kinds: [Traces], is_late: [Bool]) -> Links {
   followers = List.filled_by(kinds.size, from => {
     var later = List<Size>()
     for to in from + 1..kinds.size {
@@ -41,8 +52,18 @@ fn most_links(kinds: [Traces]) -> Links {
     later
   })
 
+  on_same_side =
+    List.filled_by(kinds.size, from => followers[from].filter(to => is_late[to] == is_late[from]))
   var links = Links(kinds.size)
-  for kind in 0..kinds.size { _ = links.add(kind, followers) }
+  for kind in 0..kinds.size { _ = links.add(kind, on_same_side) }
+
+  // Neither side can gain a link of its own now, so one more has to bridge them. It does that only
+  // once, since a search that has reached the late kinds stays among them.
+  links.dead_ends.fill(none)
+  for kind in 0..kinds.size {
+    if links.next[kind] is none and links.add(kind, followers) { break }
+  }
+
   links
 }
 

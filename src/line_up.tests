@@ -1,6 +1,8 @@
 import ./schedule { lot }
 
-fn order_of(lots: [Lot]) -> Text { arrange(lots).map(it => it.flavor_id).join(" ") }
+fn order_of(lots: [Lot], allergens: [Trace] = []) -> Text {
+  arrange(lots, allergens).map(it => it.flavor_id).join(" ")
+}
 
 test "between washes, flavors with fewer traces run first" {
   lots = [lot("chip", "cocoa green mint"), lot("plain", ""), lot("mint", "green mint")]
@@ -35,6 +37,14 @@ test "a flavor gives up its follower to one that has no other" {
   expect order_of(lots) == "coffee mocha cocoa rocky"
 }
 
+test "flavors give up their followers so that no wash is needed before the allergens" {
+  lots = [
+    lot("cocoa", "cocoa"), lot("coffee", "coffee"), lot("mocha", "cocoa coffee"), lot("plain", ""),
+    lot("pecan", "nuts"), lot("praline", "nuts salt"), lot("rocky", "cocoa nuts"),
+  ]
+  expect order_of(lots, ["nuts"]) == "plain coffee mocha cocoa rocky pecan praline"
+}
+
 // Each bit stands for one trace. With so few, flavors often share them.
 pub type TraceBits = Int where 0 <= it < 16
 
@@ -64,9 +74,12 @@ fn lots_from(flavors: FewFlavors) -> List<Lot> {
   List.filled_by(flavors.size, i => lot_from_bits(i, flavors[i]))
 }
 
-// Goes through every order. `fewest[made][last]` is the fewest washes for the lots whose bits are
-// in `made`, if `last` is the last of them.
-pub fn fewest_washes(lots: [Lot]) -> Int {
+pub fn traces_from(bits: WideBits) -> Traces { lot_from_bits(0, bits).traces }
+
+// Goes through every order that runs allergens last. `fewest[made][last]` is the fewest washes for
+// the lots whose bits are in `made`, if `last` is the last of them.
+pub fn fewest_washes(lots: [Lot], allergens: [Trace] = []) -> Int {
+  is_listed = lots.map(it => allergens.any(allergen => it.traces.has(allergen)))
   washes = lots.map(last => lots.map(next => Int(last.traces.any(it => not next.traces.has(it)))))
   var fewest = List.filled(1 << lots.size, List.filled(lots.size, Int(lots.size)))
   for first in 0..lots.size { fewest[1 << first][first] = 0 }
@@ -74,7 +87,7 @@ pub fn fewest_washes(lots: [Lot]) -> Int {
     for last in 0..lots.size {
       for next in 0..lots.size {
         more = made | (1 << next)
-        if more == made { continue }
+        if more == made or (is_listed[last] and not is_listed[next]) { continue }
         fewest[more][next] = min(fewest[more][next], fewest[made][last] + washes[last][next])
       }
     }
@@ -83,28 +96,35 @@ pub fn fewest_washes(lots: [Lot]) -> Int {
   fewest[fewest.size - 1].min() else 0
 }
 
-test "no order has fewer washes" (flavors: FewFlavors) {
-  lots = lots_from(flavors)
-  expect fewest_washes(lots) == washes_for(lots)
+fn expect_best_line(lots: [Lot], allergens: [Trace]) {
+  line = arrange(lots, allergens)
+  expect line.is_sorted_by(it => allergens.any(allergen => it.traces.has(allergen)))
+  expect washes_for(lots, allergens) == fewest_washes(lots, allergens)
 }
 
-test "the line doesn't depend on who ordered first" (flavors: FewFlavors) {
-  lots = lots_from(flavors)
-  expect arrange(lots) == arrange(lots.reversed())
+test "allergens run last, and no order that does so has fewer washes" (flavors: FewFlavors) {
+  expect_best_line(lots_from(flavors), traces_from(each(0, 1, 2, 8, 9, 14, 15)))
+}
+
+test "the line doesn't depend on who ordered first" (flavors: FewFlavors, listed: TraceBits) {
+  (lots, allergens) = (lots_from(flavors), traces_from(listed))
+  expect arrange(lots, allergens) == arrange(lots.reversed(), allergens)
 }
 
 test "flavors with no traces open the day, and like ones stay together, however many tubs" (
   flavors: FewFlavors,
+  listed: TraceBits,
   tubs: [u8; 10],
 ) {
-  line = arrange(lots_from(flavors))
+  line = arrange(lots_from(flavors), traces_from(listed))
   expect line.is_sorted_by(it => not it.traces.is_empty())
   for i, it in line {
     expect line[..i].all(other => other.traces != it.traces) or line[i - 1].traces == it.traces
   }
 
   resized = List.filled_by(flavors.size, i => lot_from_bits(i, flavors[i], Int(tubs[i]) + 1))
-  expect arrange(resized).map(it => it.flavor_id) == line.map(it => it.flavor_id)
+  expect arrange(resized, traces_from(listed)).map(it => it.flavor_id)
+    == line.map(it => it.flavor_id)
 }
 
 // ## With up to twelve traces
@@ -117,7 +137,7 @@ pub type DrawnFlavor =
   | like(earlier: u8, but_for: FewTraces)
 
 type TraceCount = Int where 0 <= it <= recipe.max_traces
-type FewTraces = List<TraceNumber> where it.size <= 3
+pub type FewTraces = List<TraceNumber> where it.size <= 3
 type TraceNumber = Int where 0 <= it < 14
 
 pub fn drawn_lots(flavors: [DrawnFlavor]) -> List<Lot> {
@@ -140,24 +160,32 @@ pub fn drawn_lots(flavors: [DrawnFlavor]) -> List<Lot> {
   List.filled_by(drawn.size, i => lot_from_bits(i, drawn[i]))
 }
 
-fn washes_for(lots: [Lot]) -> Int {
-  schedule.steps(arrange(lots), 1).count(step => step is :wash)
+pub fn drawn_allergens(listed: FewTraces) -> Traces {
+  var bits = 0
+  for trace in listed { bits |= 1 << trace }
+  traces_from(bits)
+}
+
+fn washes_for(lots: [Lot], allergens: [Trace] = []) -> Int {
+  schedule.steps(arrange(lots, allergens), 1).count(step => step is :wash)
 }
 
 type RichFlavors = List<DrawnFlavor> where 3 <= it.size <= 10
 
 test "with up to twelve traces, the line has the fewest washes, whoever ordered first" (
   flavors: RichFlavors,
+  listed: FewTraces,
 ) {
-  lots = drawn_lots(flavors)
-  expect fewest_washes(lots) == washes_for(lots)
-  expect arrange(lots) == arrange(lots.reversed())
+  (lots, allergens) = (drawn_lots(flavors), drawn_allergens(listed))
+  expect_best_line(lots, allergens)
+  expect arrange(lots, allergens) == arrange(lots.reversed(), allergens)
 }
 
 // Three traces make eight flavors. This tries every choice of those, on top of from none to eleven
 // traces that they all share, so that there are ties to settle at every size.
 test "ties are settled for the fewest washes at every count of traces" {
   shared_bits = ((1 << each(0..=11)) - 1) << 3
+  allergens = traces_from(each(0, 1, 6))
   for choice in 0..256 {
     var lots = List<Lot>()
     for bits in 0..8 {
@@ -167,7 +195,7 @@ test "ties are settled for the fewest washes at every count of traces" {
       }
     }
 
-    expect fewest_washes(lots) == washes_for(lots)
+    expect_best_line(lots, allergens)
   }
 }
 

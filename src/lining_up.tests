@@ -1,12 +1,14 @@
 // How the server lines up a day, on a menu of ten flavors.
 import server/scenarios
-import ../share/recipe { Recipe }
+import ../share/recipe { Recipe, Traces }
 import ../share/setup { Minutes }
+import ./allergens
 import ./creamery { Creamery, coffee, mocha, open_creamery, sweet_cream }
 import ./days { tuesday }
 import ./flavors
 import ./main { play }
 import ./orders
+import ./run
 
 with scenarios
 
@@ -19,7 +21,7 @@ const rocky_road = Recipe { name: "Rocky Road", traces: ["cocoa", "nuts"] }
 const pistachio = Recipe { name: "Pistachio", traces: ["green", "nuts"] }
 
 // The bistro orders four tubs of each of these for Tuesday.
-fn creamery_with(ordered: [Recipe], minutes: Minutes = 240) -> Creamery {
+fn creamery_with(ordered: [Recipe], listed: Traces = [], minutes: Minutes = 240) -> Creamery {
   var shop = open_creamery(minutes)
   for flavor in [
     sweet_cream,
@@ -34,6 +36,7 @@ fn creamery_with(ordered: [Recipe], minutes: Minutes = 240) -> Creamery {
     shop.flavor_ids[flavor.name] = shop.maker.send(Server.flavors.add(flavor))
   }
 
+  shop.list_allergens(listed)
   for flavor in ordered { shop.order(shop.bistro, 4, flavor) }
   shop
 }
@@ -50,5 +53,46 @@ test "the count of traces starts over after a wash, whichever flavor was ordered
     expect room_for(shop, raspberry) == 4 and room_for(shop, matcha) == 0
     shop.order(shop.diner, 4, raspberry)
     expect shop.sheet_in_words() == "Sweet Cream, Coffee, Mocha, wash, Strawberry, Raspberry: 115"
+  })
+}
+
+test "nuts run last, and new traces line the day up afresh" {
+  play(() => {
+    shop = creamery_with([chocolate, coffee, mocha, rocky_road], listed: ["nuts"])
+    expect shop.sheet_in_words() == "Coffee, Mocha, wash, Chocolate, Rocky Road: 95"
+    _ = shop.maker.send(shop.giving_traces(mocha, ["cocoa", "coffee", "nuts"]))
+    expect shop.sheet_in_words() == "Coffee, wash, Chocolate, Rocky Road, Mocha: 95"
+  })
+}
+
+test "an allergen adds no wash of its own" {
+  play(() => {
+    shop =
+      creamery_with([strawberry, chocolate, butter_pecan, rocky_road, pistachio], listed: ["nuts"])
+    expect shop.sheet_in_words()
+      == "Strawberry, wash, Chocolate, Rocky Road, wash, Butter Pecan, Pistachio: 130"
+  })
+}
+
+test "the room, a new list and a reopening all go by the line with allergens last" {
+  play(() => {
+    shop = creamery_with([chocolate, matcha, rocky_road], listed: ["nuts"], minutes: 100)
+    expect shop.sheet_in_words() == "Matcha, wash, Chocolate, Rocky Road: 75"
+    expect room_for(shop, pistachio) == 0
+    expect shop.diner.send(shop.ordering(4, pistachio)) fails e and e.kind is :invalid
+    shop.list_allergens([])
+    expect room_for(shop, pistachio) == 4
+    shop.order(shop.diner, 4, pistachio)
+    sheet = "Chocolate, Rocky Road, wash, Matcha, Pistachio: 95"
+    expect shop.sheet_in_words() == sheet
+
+    refusal = "Tuesday, March 2 would take 110 minutes"
+    expect shop.maker.send(shop.listing(["nuts"])) fails e and e.message.contains(refusal)
+    expect shop.maker.send(Server.allergens.list()).is_empty()
+    shop.churn(0)
+    shop.list_allergens(["nuts"])
+    expect shop.maker.send(Server.run.reopen_orders(tuesday)) fails e
+      and e.message.contains(refusal)
+    expect shop.sheet_in_words() == sheet
   })
 }

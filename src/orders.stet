@@ -3,7 +3,7 @@ import calls { Edit }
 import time { Date }
 import server/backend { Now, Tx, User }
 import server/private_rows { Private }
-import ../share/recipe { Recipe }
+import ../share/recipe { Recipe, Trace }
 import ./access
 import ./day { Day }
 import ./days { DaySummary }
@@ -47,7 +47,7 @@ export query menu(user: User, db: State, now: Now, date: Date) -> Menu {
     recipe: recipe_on(planned, id, flavor),
     is_on_menu: flavor.is_on_menu,
     ordered: mine.tubs_of(id),
-    room: days.tubs_on_offer(planned, id, flavor, now),
+    room: days.tubs_on_offer(planned, id, flavor, db.allergens, now),
     is_ready: mine.tubs_of(id) > 0 and planned.has_made(id),
   })
 
@@ -95,10 +95,11 @@ export mutation set_tubs(
   var mine = access.order_to_change(db, user, date, tx.user_id)
   wanted = change.over(mine.tubs_of(flavor_id))
   more = wanted - mine.tubs_of(flavor_id)
-  if more > 0 { check_room(planned, flavor_id, flavor, more) }
+  if more > 0 { check_room(planned, flavor_id, flavor, db.allergens, more) }
 
   tubs = planned.tubs_of(flavor_id) + more
-  db.save_day(date, planned.with_lot(Lot { flavor_id, traces: flavor.recipe.traces, tubs }))
+  lot = Lot { flavor_id, traces: flavor.recipe.traces, tubs }
+  db.save_day(date, planned.with_lot(lot, db.allergens))
   prove every id: Text {
     mine.tubs_of(id) == (old db).tubs_ordered(date, tx.user_id, id)
   }
@@ -110,10 +111,10 @@ export mutation set_tubs(
   wanted
 }
 
-fn check_room(planned: Day, flavor_id: Str, flavor: Flavor, more: Int) {
+fn check_room(planned: Day, flavor_id: Str, flavor: Flavor, allergens: [Trace], more: Int) {
   name = flavor.recipe.name
   if not flavor.is_on_menu { fail calls.invalid("{name} has been taken off the menu.") }
-  room = planned.room_for(flavor_id, flavor.recipe.traces)
+  room = planned.room_for(flavor_id, flavor.recipe.traces, allergens)
   if room == 0 {
     fail calls.invalid("The day has no time left for more {name}.")
   }

@@ -98,7 +98,8 @@ export mutation cancel(
 
   replanned = if planned.takes_orders(tx.now) {
     left = planned.tubs_of(flavor_id) - tubs
-    planned.with_lot(Lot { flavor_id, traces: db.flavor(flavor_id).recipe.traces, tubs: left })
+    traces = db.flavor(flavor_id).recipe.traces
+    planned.with_lot(Lot { flavor_id, traces, tubs: left }, db.allergens)
   } else {
     planned.cut_by(flavor_id, tubs)
   }

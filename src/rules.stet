@@ -56,13 +56,25 @@ pub State is saved_state.Stored {
     kept_ordering = tx.keeps_rule("editing a day doesn't open or close its orders", ordering_stays)
     proved require kept_ordering
 
+    // A line that an earlier release made can stay until it, or the list, changes.
     are_lined_up = days.all_changes(before.days, (_, old_day, new_day) => {
       now = new_day else return true
       is_as_it_was = old_day is some(was) and was.takes_orders(tx.now) and now.lots == was.lots
-      not now.takes_orders(tx.now) or is_as_it_was or now.lots == line_up.arrange(now.lots)
-    })
+      is_as_it_was or after.has_lined_up(now, tx.now)
+    }) and (same_allergens or days.all().values().all(it => after.has_lined_up(it, tx.now)))
 
     tx.guard_rule("an open day's flavors are lined up by their traces", are_lined_up)
+
+    only_open_lines_change = days.all_changes(before.days, (_, old_day, new_day) => {
+      (some(was), some(now)) = (old_day, new_day) else return false
+      was.takes_orders(tx.now) and now == Day { ..was, lots: now.lots }
+    }) and orders.all_changes(before.orders, (_, _, _) => false)
+
+    kept_the_rest = tx.keeps_rule(
+      "new allergens change no closed day, and no order",
+      same_allergens or only_open_lines_change,
+    )
+    proved require kept_the_rest
 
     // Once orders have closed, any flavor may be in the machine, even if it isn't ticked.
     closed_lines_stay = days.all_changes(before.days, (_, old_day, new_day) => {
@@ -186,6 +198,10 @@ pub State is saved_state.Stored {
         or days.all().values().all(planned => after.is_safe_to_run(planned)))
     checks.guard_rule("an unfinished day goes by its flavors' current traces", traces_are_current)
   }
+}
+
+fn State.has_lined_up(self, planned: Day, now: Moment) -> Bool {
+  not planned.takes_orders(now) or planned.lots == line_up.arrange(planned.lots, @allergens)
 }
 
 fn State.is_safe_to_run(self, planned: Day) -> Bool {

@@ -19,6 +19,12 @@ pub fn taints(first: [Trace], second: [Trace]) -> Bool {
   not first.all(trace => second.has(trace))
 }
 
+pub fn has_allergen(traces: [Trace], allergens: [Trace]) -> Bool {
+  claim result == any trace in traces { allergens.has(trace) }
+
+  traces.any(trace => allergens.has(trace))
+}
+
 // How many washes come before `lots[at]`, or after the last lot if `at` is past it. `kept` has a
 // count for each of those places, of the washes that stay whether or not they're needed.
 pub fn washes_before(lots: [Lot], kept: [Size], at: Size) -> Size {

@@ -20,7 +20,9 @@ fn force_order(edit current: State, restaurant_id: Str, flavor_id: Str, tubs: Tu
   var placed = Order {}
   placed.set_tubs(flavor_id, tubs)
   current.orders.put((tuesday, restaurant_id), Private(restaurant_id, placed))
-  edit_day(edit current, planned => { planned = planned.with_lot(lot(flavor_id, flavor_id, tubs)) })
+  edit_day(edit current, planned => {
+    planned = planned.with_lot(lot(flavor_id, flavor_id, tubs), [])
+  })
 }
 
 fn edit_day(edit current: State, change: fn(edit Day)) { _ = current.days.update(tuesday, change) }
@@ -113,6 +115,28 @@ test "an open day's flavors are lined up by their traces" {
   expect broken == "an open day's flavors are lined up by their traces"
 }
 
+// The line is coffee, a wash and mint.
+test "an open day runs its allergens last, even if only the list has changed" {
+  var before = sample_state()
+  force_order(edit before, "cy", "coffee", 4)
+  var after = copy before
+  after.allergens = ["coffee"]
+  expect broken_between(before, after, "ann", Moment.epoch())
+    == "an open day's flavors are lined up by their traces"
+  edit_day(edit after, planned => planned.lots.reverse())
+  expect broken_between(before, after, "ann", Moment.epoch()) is none
+}
+
+test "new allergens change no closed day, and no order" {
+  ticks = each(0, 1)
+  broken = broken_by("ann", ticks: ticks, current => {
+    current.allergens = ["nuts"]
+    if ticks == 0 { cancel_bos_mint(edit current) } else { set_ticks(edit current, 0) }
+  })
+
+  expect broken == "new allergens change no closed day, and no order"
+}
+
 test "a closed day's line keeps its order" {
   var before = sample_state()
   force_order(edit before, "cy", "coffee", 4)
@@ -120,7 +144,7 @@ test "a closed day's line keeps its order" {
   edit_day(edit before, planned => planned.lots.reverse())
   if each(false, true) {
     after.flavors.put("mint", Flavor { recipe: Recipe { name: "Mint" } })
-    edit_day(edit after, planned => { planned = planned.with_lot(lot("mint", "", 4)) })
+    edit_day(edit after, planned => { planned = planned.with_lot(lot("mint", "", 4), []) })
   }
 
   start = Moment.epoch() + 8h
