@@ -1,5 +1,6 @@
 // How the server lines up a day, on a menu of ten flavors.
-import server/scenarios
+import test_tabs { css }
+import server/scenarios { wait }
 import ../share/recipe { Recipe, Traces }
 import ../share/setup { Minutes }
 import ./allergens
@@ -9,8 +10,9 @@ import ./flavors
 import ./main { play }
 import ./orders
 import ./run
+import ./run_page { tuesdays_run }
 
-with scenarios
+with scenarios, test_tabs
 
 const chocolate = Recipe { name: "Chocolate", traces: ["cocoa"] }
 const matcha = Recipe { name: "Matcha", traces: ["green"] }
@@ -94,5 +96,81 @@ test "the room, a new list and a reopening all go by the line with allergens las
     expect shop.maker.send(Server.run.reopen_orders(tuesday)) fails e
       and e.message.contains(refusal)
     expect shop.sheet_in_words() == sheet
+  })
+}
+
+// ## A closed sheet that's out of order
+
+const nuts_last = "Coffee, Mocha, wash, Chocolate, Rocky Road: 95"
+
+fn warnings_on(shop: Creamery) -> List<Text> {
+  shop.maker.open_tab(tuesdays_run).texts(css(".alert.warning"))
+}
+
+fn warning_of(flavors: Str) -> List<Text> {
+  [
+    "This sheet is out of order. Still to be churned after an allergen, with none of their own: {flavors}.",
+  ]
+}
+
+test "a closed day keeps its steps when the list changes, and warns until it's reopened" {
+  play(() => {
+    shop = creamery_with([chocolate, coffee, mocha, rocky_road], listed: ["nuts"])
+    shop.churn(0)
+    expect warnings_on(shop).is_empty()
+    shop.list_allergens(["coffee"])
+    expect shop.sheet_in_words() == nuts_last
+    expect warnings_on(shop) == warning_of("Chocolate, Rocky Road")
+    shop.maker.send(Server.run.reopen_orders(tuesday))
+    expect shop.sheet_in_words() == "Chocolate, Rocky Road, wash, Coffee, Mocha: 95"
+    expect warnings_on(shop).is_empty()
+  })
+}
+
+test "a half-ticked day doesn't stop a new list, and warns only of unticked flavors" {
+  play(() => {
+    shop = creamery_with([chocolate, coffee, mocha, rocky_road], listed: ["nuts"])
+    shop.churn(1)
+    seen_earlier = shop.ticking(1)
+    shop.list_allergens(["coffee"])
+    expect warnings_on(shop) == warning_of("Chocolate, Rocky Road")
+    shop.maker.send(seen_earlier)
+    shop.churn(4)
+    expect warnings_on(shop) == warning_of("Rocky Road")
+    shop.churn(5)
+    expect warnings_on(shop).is_empty() and shop.sheet_in_words() == nuts_last
+  })
+}
+
+test "a day whose orders closed at its start keeps its steps too" {
+  play(() => {
+    shop = creamery_with([chocolate, coffee, mocha, rocky_road], listed: ["nuts"])
+    wait(23h)
+    shop.list_allergens(["coffee"])
+    expect shop.sheet_in_words() == nuts_last
+    expect warnings_on(shop) == warning_of("Chocolate, Rocky Road")
+  })
+}
+
+test "new traces can put a closed sheet out of order, and a flavor is named once" {
+  play(() => {
+    shop = creamery_with([chocolate, coffee, mocha, rocky_road], listed: ["nuts"])
+    shop.order(shop.diner, 8, chocolate)
+    shop.churn(0)
+    _ = shop.maker.send(shop.giving_traces(coffee, ["coffee", "nuts"]))
+    expect warnings_on(shop) == warning_of("Mocha, Chocolate")
+  })
+}
+
+test "a listed trace stands out on the run sheet, in a batch or a wash" {
+  play(() => {
+    shop = creamery_with([coffee, matcha, pistachio], listed: ["coffee", "nuts"])
+    tab = shop.maker.open_tab(tuesdays_run)
+    expect tab.texts(css(".step .traces > *"))
+      == ["green", "green", "nuts (allergen)", "coffee (allergen)"]
+    expect tab.texts(css(".wash small")) == ["Clears green, nuts (allergen)"]
+    expect tab.texts(css(".step .allergen:has(svg)")).size == 3
+    tab.resize(390, 800)
+    expect tab.texts(css(".step .traces > *")) == ["nuts (allergen)", "coffee (allergen)"]
   })
 }

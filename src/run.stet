@@ -5,7 +5,7 @@ import server/backend { Now, Staff }
 import ../share/recipe { Tint, Trace }
 import ./day { Day }
 import ./days { DaySummary }
-import ./schedule { Lot, Step }
+import ./schedule { Lot, Step, has_allergen }
 import ./state { State }
 
 // This is batch `number` of the `count` that its flavor has.
@@ -21,6 +21,8 @@ pub data RunSheet {
   steps_done: Int,
   has_orders: Bool,
   may_reopen: Bool,
+  allergens: List<Trace>,
+  at_risk: List<Text>,  // The names of the flavors to warn of.
 }
 
 export query sheet(_: Staff, db: State, now: Now, date: Date) -> RunSheet {
@@ -38,12 +40,15 @@ export query sheet(_: Staff, db: State, now: Now, date: Date) -> RunSheet {
   }
 
   planned = db.day(date)
+  lines = lines_of(db, planned)
   RunSheet {
     day: days.summary(date, planned, now),
-    lines: lines_of(db, planned),
+    lines,
     steps_done: planned.steps_done,
     has_orders: db.orders.count_under(date) > 0,
     may_reopen: planned.is_closed and reopening_refusal(planned, now) is none,
+    allergens: db.allergens,
+    at_risk: flavors_at_risk(lines, planned.steps_done, db.allergens),
   }
 }
 
@@ -140,6 +145,22 @@ fn batch_at(db: State, steps: [Step], position: Int, lot: Lot) -> Batch {
     number: steps[..position].count(step => step.churns(lot.flavor_id)) + 1,
     count: steps.count(step => step.churns(lot.flavor_id)),
   }
+}
+
+// A closed day keeps its order, so new allergens or traces can leave a flavor without any to be
+// churned after one with some.
+fn flavors_at_risk(lines: [SheetLine], steps_done: Int, allergens: [Trace]) -> List<Text> {
+  var names = List<Text>(), follows_allergen = false
+  for position, line in lines {
+    :churn(batch) = line.work else continue
+    if has_allergen(batch.traces, allergens) {
+      follows_allergen = true
+    } else if follows_allergen and position >= steps_done and not names.has(batch.name) {
+      names.push(batch.name)
+    }
+  }
+
+  names
 }
 
 // ## What the claims mean

@@ -25,6 +25,7 @@ view RunScreen(date: Date) at "/days/{date}/run" in Shell {
     </hgroup>
     <DayButtons sheet={@sheet}/>
   </header>
+  if not @sheet.at_risk.is_empty() { <OrderWarning flavors={@sheet.at_risk}/> }
   <Totals sheet={@sheet}/>
   <Timeline sheet={@sheet}/>
   <div class="with-aside">
@@ -71,6 +72,16 @@ view DayButtons(sheet: RunSheet) {
       <DayEditor day={sheet.day} on.close={@is_editing = false}/>
     }
   </div>
+}
+
+view OrderWarning(flavors: List<Text>) {
+  <p class="alert warning" role="alert">
+    <Icon name={icons.triangle_alert}/>
+    <span>
+      <strong>"This sheet is out of order."</strong>
+      " Still to be churned after an allergen, with none of their own: {flavors.join(", ")}."
+    </span>
+  </p>
 }
 
 view Totals(sheet: RunSheet) {

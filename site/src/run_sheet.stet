@@ -1,9 +1,10 @@
 // The day's batches and washes, which a maker ticks off in order.
 import calls
 import icons { Icon }
+import ../../share/recipe { Trace }
 import ../../src/run { Batch, RunSheet, SheetLine }
 import ./day_parts { clock_time, in_tubs }
-import ./flavor_parts { Scoop, TraceList }
+import ./flavor_parts { Allergen, Scoop, TraceList }
 
 pub view SheetLines(sheet: RunSheet) {
   <div class="stack">
@@ -44,14 +45,12 @@ view StepRow(sheet: RunSheet, line: SheetLine) {
       }
       <time>{clock_time(sheet.day.setup, line.starts_after)}</time>
       match line.work {
-        :churn(batch) => <BatchText batch={batch}/>
+        :churn(batch) => <BatchText batch={batch} allergens={sheet.allergens}/>
         :wash(clears) => {
           <span class="drop"><Icon name={icons.droplets}/></span>
           <span class="what">
             <strong>"Wash"</strong>
-            <small>
-              if clears.is_empty() { "Kept to be safe" } else { "Clears {clears.join(", ")}" }
-            </small>
+            <WashText clears={clears} allergens={sheet.allergens}/>
           </span>
         }
       }
@@ -71,12 +70,28 @@ view Tick(sheet: RunSheet, line: SheetLine, is_done: Bool) {
   />
 }
 
-view BatchText(batch: Batch) {
+view WashText(clears: [Trace], allergens: [Trace]) {
+  <small>
+    if clears.is_empty() { "Kept to be safe" } else { "Clears " }
+    for i, trace in clears key i {
+      if i > 0 { ", " }
+      if allergens.has(trace) { <Allergen trace={trace}/> } else { {trace} }
+    }
+  </small>
+}
+
+view BatchText(batch: Batch, allergens: [Trace]) {
+  // A phone has no room for the other traces.
+  live listed = batch.traces.filter(trace => allergens.has(trace))
+
   <Scoop tint={batch.tint}/>
   <span class="what">
     <strong>{batch.name}</strong>
     if batch.count > 1 { <small>"Batch {batch.number} of {batch.count}"</small> }
+    if not @listed.is_empty() {
+      <span class="narrow-only"><TraceList traces={@listed} allergens={allergens}/></span>
+    }
   </span>
-  <span class="wide-only"><TraceList traces={batch.traces}/></span>
+  <span class="wide-only"><TraceList traces={batch.traces} allergens={allergens}/></span>
   <span class="tubs">{in_tubs(batch.tubs)}</span>
 }
