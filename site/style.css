@@ -11,7 +11,7 @@
 }
 
 @media print {
-  .screen-only { display: none }
+  .screen-only, .shell:has(.run-sheet) > header { display: none }
 }
 
 .brand, .shopfront strong { font-family: var(--font-heading) }
