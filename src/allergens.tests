@@ -65,6 +65,18 @@ test "twelve allergens are saved, but not thirteen, nor one that's too long or c
   })
 }
 
+test "a list of thirteen is refused even if the page lets it through" {
+  play(() => {
+    shop = open_creamery(60)
+    count = each(12, 13)
+    traces = List.filled_by(count, i => "\"trace {i}\"").join(",")
+    reply =
+      shop.maker.post("/_calls/allergens/update", `{"change":{"was":[],"now":[` + traces + "]}}")
+    expect reply.status() == if count == 12 { 200 } else { 400 }
+    expect shop.maker.send(Server.allergens.list()).size == if count == 12 { 12 } else { 0 }
+  })
+}
+
 test "a stale form doesn't undo another maker's list" {
   play(() => {
     shop = open_creamery(60)

@@ -34,6 +34,16 @@ test "the room for a flavor depends on whether it needs a wash" {
   expect planned.room_for("coffee", ["coffee"], []) == 0
 }
 
+test "a line that an earlier release saved stays, but the room goes by a fresh one" {
+  lots: List<Lot> = [
+    lot("coffee", "coffee", 4), lot("strawberry", "pink", 4), lot("raspberry", "pink seeds", 4),
+    lot("mocha", "cocoa coffee", 4),
+  ]
+  saved = Day { ..day_of(115, []), lots }
+  expect saved.minutes_used() == 110 and saved.room_for("plain", [], []) == 4
+  expect saved.with_lot(lot("mocha", "cocoa coffee", 3), []).minutes_used() == 95
+}
+
 type FewTubs = Int where 1 <= it <= 9
 type SomeOrders = List<(TraceBits, FewTubs)> where 1 <= it.size <= 8
 

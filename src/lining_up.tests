@@ -5,7 +5,8 @@ import ../share/recipe { Recipe, Traces }
 import ../share/setup { Minutes }
 import ./allergens
 import ./creamery { Creamery, coffee, mocha, open_creamery, sweet_cream }
-import ./days { tuesday }
+import ./day { setup_of }
+import ./days { tuesday, wednesday }
 import ./flavors
 import ./main { play }
 import ./orders
@@ -96,6 +97,28 @@ test "the room, a new list and a reopening all go by the line with allergens las
     expect shop.maker.send(Server.run.reopen_orders(tuesday)) fails e
       and e.message.contains(refusal)
     expect shop.sheet_in_words() == sheet
+  })
+}
+
+test "if a later day would overrun, the form names it, and no day changes" {
+  play(() => {
+    shop = creamery_with([chocolate, rocky_road, raspberry, strawberry])
+    shop.maker.send(Server.days.open(wednesday, setup_of(100)))
+    for flavor in [chocolate, matcha, rocky_road, pistachio] {
+      shop.order(shop.diner, 4, flavor, date: wednesday)
+    }
+
+    tab = shop.maker.open_tab("/flavors")
+    tab.click("Edit allergens")
+    tab.type("Allergens", "nuts")
+    tab.press_in("Allergens", "enter")
+    tab.click("Save")
+    expect tab.has_text(css("dialog"), "Wednesday, March 3 would take 110 minutes")
+    expect shop.sheet_in_words() == "Chocolate, Rocky Road, wash, Strawberry, Raspberry: 95"
+
+    shop.order(shop.diner, 0, matcha, had: 4, date: wednesday)
+    tab.click("Save")
+    expect shop.sheet_in_words() == "Strawberry, Raspberry, wash, Chocolate, Rocky Road: 95"
   })
 }
 

@@ -2,13 +2,13 @@
 // turns. The proofs would pass a server that refused everything, and this wouldn't.
 import calls { Edit, Seen }
 import server/scenarios { TestClient, kill, start }
-import ../share/recipe { Recipe }
+import ../share/recipe { Recipe, Traces }
 import ../share/setup { Setup }
 import ./creamery { Creamery, busy_creamery, coffee, mint, mocha, vanilla }
 import ./day { plain_minutes, setup_of }
 import ./days { tuesday }
 import ./flavors
-import ./line_up { TraceBits, lot_from_bits }
+import ./line_up { TraceBits, traces_from }
 import ./main { play }
 import ./orders { CanceledTubs }
 import ./packing { OrderedTubs }
@@ -29,6 +29,7 @@ type Turn =
   | cancel(Restaurant, FlavorNumber)
   | cancel_some(Restaurant, FlavorNumber, SomeTubs)
   | set_traces(FlavorNumber, TraceBits)
+  | set_allergens(TraceBits)
   | set_on_menu(FlavorNumber, Bool)
   | set_up(DayLength, SmallBatch)
   | close
@@ -45,6 +46,7 @@ type Model {
   lots: List<Lot>,  // One for each recipe, with the traces that the sheet goes by.
   held: Map<(Restaurant, Int), Int>,
   setup: Setup,
+  allergens: Traces = [],
   off_menu: Set<Int> = Set(),
   canceled: List<(Restaurant, CanceledTubs)> = [],
   closed_sheet: List<Step>? = none,  // This is none while the day takes orders.
@@ -67,7 +69,9 @@ fn busy_model() -> Model {
   Model { recipes, lots, held: Map.of(placed, it => ((it.0, it.1), it.2)), setup: setup_of(125) }
 }
 
-fn fit(lots: [Lot], setup: Setup) -> Bool { plain_minutes(lots, setup) <= setup.minutes }
+fn Model.fits(self, lots: [Lot]) -> Bool {
+  plain_minutes(lots, @setup, @allergens) <= @setup.minutes
+}
 
 fn client_of(shop: Creamery, restaurant: Restaurant) -> TestClient {
   if restaurant is :bistro { shop.bistro } else { shop.diner }
@@ -85,8 +89,8 @@ fn steps_on(lines: [SheetLine]) -> List<Step> {
 
 fn Model.is_closed(self) -> Bool { @closed_sheet is not none }
 
-fn minutes_of(lots: [Lot], closed_sheet: List<Step>?, setup: Setup) -> Int {
-  sheet = closed_sheet else return plain_minutes(lots, setup)
+fn Model.minutes_of(self, lots: [Lot], closed_sheet: List<Step>?, setup: Setup) -> Int {
+  sheet = closed_sheet else return plain_minutes(lots, setup, @allergens)
   sheet.sum(step => if step is :wash { setup.wash_minutes } else { setup.batch_minutes })
 }
 
@@ -103,8 +107,7 @@ fn Model.with_more(self, flavor: Int, more: Int) -> List<Lot> {
 fn Model.order(edit self, shop: Creamery, restaurant: Restaurant, flavor: Int, tubs: Int) {
   had = @held.get((restaurant, flavor)) else 0
   lots = @with_more(flavor, tubs - had)
-  is_allowed =
-    not @is_closed() and (tubs <= had or (not @off_menu.has(flavor) and fit(lots, @setup)))
+  is_allowed = not @is_closed() and (tubs <= had or (not @off_menu.has(flavor) and @fits(lots)))
   call = shop.ordering(tubs, @recipes[flavor], had)
   expect_status(client_of(shop, restaurant).post_call(call).status(), is_allowed)
   if not is_allowed { return }
@@ -142,12 +145,12 @@ fn Model.cancel(edit self, shop: Creamery, restaurant: Restaurant, flavor: Int, 
 }
 
 fn Model.set_traces(edit self, shop: Creamery, flavor: Int, bits: TraceBits) {
-  changed = Recipe { ..@recipes[flavor], traces: lot_from_bits(0, bits).traces }
+  changed = Recipe { ..@recipes[flavor], traces: traces_from(bits) }
   is_finished = @ticks > 0 and @ticks == lines_of(shop).size
   var lots = copy @lots
   if not (is_finished and lots[flavor].tubs > 0) { lots[flavor].traces = changed.traces }
   sheet = @closed_sheet.map(it => plain_sheet.with_traces(it, changed.name, lots[flavor].traces))
-  does_fit = minutes_of(lots, sheet, @setup) <= @setup.minutes
+  does_fit = @minutes_of(lots, sheet, @setup) <= @setup.minutes
   is_allowed = lots == @lots or lots[flavor].tubs == 0 or (@ticks == 0 and does_fit)
   call = Server.flavors.update(shop.id_of(changed), Edit.of(@recipes[flavor], changed))
   expect_status(shop.maker.post_call(call).status(), is_allowed)
@@ -157,9 +160,15 @@ fn Model.set_traces(edit self, shop: Creamery, flavor: Int, bits: TraceBits) {
   @recipes[flavor] = changed
 }
 
+fn Model.set_allergens(edit self, shop: Creamery, allergens: Traces) {
+  is_allowed = @is_closed() or plain_minutes(@lots, @setup, allergens) <= @setup.minutes
+  expect_status(shop.maker.post_call(shop.listing(allergens)).status(), is_allowed)
+  if is_allowed { @allergens = allergens }
+}
+
 fn Model.set_up(edit self, shop: Creamery, setup: Setup) {
   sheet = @closed_sheet.map(it => plain_sheet.in_batches_of(it, setup.tubs_per_batch))
-  is_allowed = @ticks == 0 and minutes_of(@lots, sheet, setup) <= setup.minutes
+  is_allowed = @ticks == 0 and @minutes_of(@lots, sheet, setup) <= setup.minutes
   call = Server.days.update(tuesday, Edit.of(@setup, setup))
   expect_status(shop.maker.post_call(call).status(), is_allowed)
   if not is_allowed { return }
@@ -168,7 +177,7 @@ fn Model.set_up(edit self, shop: Creamery, setup: Setup) {
 }
 
 fn Model.reopen(edit self, shop: Creamery) {
-  is_allowed = not @was_ticked and fit(@lots, @setup)
+  is_allowed = not @was_ticked and @fits(@lots)
   expect_status(shop.maker.post_call(Server.run.reopen_orders(tuesday)).status(), is_allowed)
   if is_allowed { @closed_sheet = none }
 }
@@ -191,6 +200,7 @@ fn Model.take_turn(edit self, shop: Creamery, turn: Turn) {
     :cancel(restaurant, flavor) => @cancel(shop, restaurant, flavor, none)
     :cancel_some(restaurant, flavor, tubs) => @cancel(shop, restaurant, flavor, tubs)
     :set_traces(flavor, bits) => @set_traces(shop, flavor, bits)
+    :set_allergens(bits) => @set_allergens(shop, traces_from(bits))
     :set_on_menu(flavor, is_on) => {
       shop.maker.send(Server.flavors.set_on_menu(shop.id_of(@recipes[flavor]), is_on))
       if is_on { _ = @off_menu.swap_remove(flavor) } else { _ = @off_menu.add(flavor) }
@@ -225,8 +235,11 @@ fn Model.expect_same_screens(self, shop: Creamery) {
   sheet = shop.maker.send(Server.run.sheet(tuesday))
   expect sheet.steps_done == @ticks
   expect (sheet.day.stage is :finished) == (@ticks > 0 and @ticks == sheet.lines.size)
-  expect sheet.lines.sum(line => line.minutes) == minutes_of(@lots, @closed_sheet, @setup)
+  expect sheet.lines.sum(line => line.minutes) == @minutes_of(@lots, @closed_sheet, @setup)
   if @closed_sheet is some(steps) { expect steps_on(sheet.lines) == steps }
+  expect sheet.allergens == @allergens
+  expect sheet.at_risk == plain_sheet.after_allergens(steps_on(sheet.lines), @ticks, @allergens)
+  expect @is_closed() or sheet.at_risk.is_empty()
   for lot in @lots { expect tubs_on(sheet.lines, lot) == lot.tubs }
   for restaurant in Restaurant.all { @expect_same_menu(shop, restaurant, sheet.lines[..@ticks]) }
 }
@@ -245,8 +258,8 @@ fn Model.expect_same_menu(self, shop: Creamery, restaurant: Restaurant, ticked: 
     if @is_closed() or @off_menu.has(flavor) {
       expect item.room == 0
     } else {
-      expect fit(@with_more(flavor, item.room), @setup)
-      expect not fit(@with_more(flavor, item.room + 1), @setup)
+      expect @fits(@with_more(flavor, item.room))
+      expect not @fits(@with_more(flavor, item.room + 1))
     }
   }
 }
@@ -287,5 +300,13 @@ test "a closed day keeps a wash that could be saved, until it's reopened" with s
   play_turns([
     :set_up(200, 4), :set_traces(0, 6), :close, :cancel(:bistro, 0), :cancel(:diner, 0),
     :set_up(85, 4), :restart, :reopen, :order(:diner, 1, 3), :set_up(85, 4),
+  ])
+}
+
+// Vanilla and Coffee each lead into a flavor with nuts, so running those last takes a second wash.
+test "a list that's refused while a day is open is accepted once it's closed" with scenarios {
+  play_turns([
+    :set_traces(0, 4), :set_traces(2, 12), :set_traces(3, 9), :set_allergens(8), :close,
+    :set_allergens(8), :reopen, :cancel(:bistro, 2), :reopen, :set_allergens(1), :reopen,
   ])
 }

@@ -45,6 +45,23 @@ pub fn with_traces(sheet: [Step], flavor_id: Str, traces: Traces) -> List<Step> 
   changed
 }
 
+// The flavors with an unticked batch that has no allergen, and comes after a batch that has one.
+pub fn after_allergens(sheet: [Step], ticks: Int, allergens: Traces) -> List<Text> {
+  var found = List<Text>()
+  for position in ticks..sheet.size {
+    :batch(lot) = sheet[position] else continue
+    is_at_risk = not leaves_any(sheet[position], allergens)
+      and sheet[..position].any(step => leaves_any(step, allergens))
+    if is_at_risk and not found.has(lot.flavor_id) { found.push(lot.flavor_id) }
+  }
+
+  found
+}
+
+fn leaves_any(step: Step, traces: Traces) -> Bool {
+  step is :batch(lot) and traces.any(trace => lot.traces.has(trace))
+}
+
 // Pours the tubs into batches of another size, one at a time.
 pub fn in_batches_of(sheet: [Step], size: Int) -> List<Step> {
   var poured = List<Step>()

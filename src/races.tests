@@ -3,7 +3,7 @@ import calls { Edit, ExportCall, Seen }
 import tasks
 import server/scenarios
 import ../share/recipe { Recipe }
-import ./creamery { Creamery, closed_creamery, coffee, mint, mocha, open_creamery }
+import ./creamery { Creamery, closed_creamery, coffee, mint, mocha, open_creamery, vanilla }
 import ./day { setup_of }
 import ./days { tuesday }
 import ./flavors
@@ -43,6 +43,20 @@ test "an order races with new traces that would need a wash, and just one is acc
     simulate(only: [], () => {
       (is_ordered, is_nutty) = race(shop, shop.ordering(4, mocha), nutty)
       expect is_ordered != is_nutty
+      expect shop.minutes_free() == if is_ordered { 0 } else { 20 }
+    })
+  })
+}
+
+test "an order races with a list that would need another wash, and just one is accepted" {
+  play(() => {
+    shop = open_creamery(95)
+    _ = shop.maker.send(shop.giving_traces(vanilla, ["cocoa", "mint"]))
+    for flavor in [coffee, mint, mocha] { shop.order(shop.diner, 4, flavor) }
+    listing = shop.listing(["cocoa"])
+    simulate(only: [], () => {
+      (is_ordered, is_listed) = race(shop, shop.ordering(4, vanilla), listing)
+      expect is_ordered != is_listed
       expect shop.minutes_free() == if is_ordered { 0 } else { 20 }
     })
   })
