@@ -76,12 +76,21 @@ pub fn Day.steps(self) -> List<Step> {
   claim result == @sheet()
   claim schedule.is_never_tainted(result)
   claim if not @is_closed { schedule.has_no_idle_wash(result) }
+  claim if not @is_closed and @lots.all(lot => lot.tubs > 0) {
+    result.count(step => step is :wash) == schedule.washes_between(@lots)
+  }
+
   claim schedule.carries_own_traces(result, @lots)
   claim schedule.batches_in(result)
     == @lots.flat_map(lot => schedule.filled_batches(lot, @setup.tubs_per_batch))
   claim result.count(step => step is :batch(_))
     == schedule.fewest_batches(@lots, @setup.tubs_per_batch)
   claim result.size == schedule.step_count(@lots, @setup.tubs_per_batch, @kept_washes)
+  claim every allergens: Traces {
+    if schedule.runs_allergens_last(@lots, allergens) {
+      schedule.churns_allergens_last(result, allergens)
+    }
+  }
 
   schedule.steps(@lots, @setup.tubs_per_batch, @kept_washes)
 }
@@ -181,6 +190,12 @@ pub spec fn Day.has_one_lot_per_flavor(self) -> Bool {
   }
 }
 
+pub spec fn Day.has_same_tubs(self, earlier: Day) -> Bool {
+  if earlier.has_one_lot_per_flavor() {
+    @has_one_lot_per_flavor() and every id: Text { @tubs_of(id) == earlier.tubs_of(id) }
+  }
+}
+
 // Each lot has the flavor and traces of one of `earlier`'s, and none has been emptied.
 pub spec fn Day.has_no_new_lot(self, earlier: Day) -> Bool {
   every lot in @lots {
@@ -222,6 +237,7 @@ pub fn Day.keeps_ticked_steps_of(self, earlier: Day) -> Bool {
 
 // An open day as it would be with `lot` in place of what it has of that flavor. That may not fit.
 pub fn Day.with_lot(self, lot: Lot, allergens: [Trace]) -> Day {
+  claim line_up.is_best_line(result.lots, allergens)
   claim every kept in result.lots {
     if kept.flavor_id == lot.flavor_id { kept == lot and kept.tubs > 0 } else { @lots.has(kept) }
   }
@@ -334,6 +350,10 @@ fn Day.without_spare_washes(self) -> Day {
 
 // The day lined up afresh, to take orders. That may not fit.
 pub fn Day.lined_up(self, allergens: [Trace]) -> Day {
+  claim line_up.is_best_line(result.lots, allergens)
+  claim result.has_same_tubs(self)
+  claim every lot in result.lots { @lots.has(lot) }
+
   Day { ..self, lots: line_up.arrange(@lots, allergens), is_closed: false, kept_washes: [] }
 }
 

@@ -6,6 +6,7 @@ import server/backend { Staff, Tx }
 import ../share/recipe { FlavorName, Recipe, Trace, Traces }
 import ./access
 import ./day { Day }
+import ./line_up
 import ./schedule { Lot }
 import ./spelling { plain_spelling }
 import ./state { Flavor, State }
@@ -112,25 +113,19 @@ spec fn only_replanned(
         and after.days.row(date) is some(now)
         and has_other_traces(was, flavor_id, traces)
         and was.steps_done == 0
-        and is_new_line(was, now, at)
-        and has_same_tubs(was, now)
+        and is_new_line(was, now, before.allergens, at)
+        and now.has_same_tubs(was)
         and now.fits())
   }
 }
 
-spec fn is_new_line(was: Day, now: Day, at: Moment) -> Bool {
+spec fn is_new_line(was: Day, now: Day, allergens: [Trace], at: Moment) -> Bool {
   if was.takes_orders(at) {
-    identical(now, Day { ..was, lots: now.lots })
+    identical(now, Day { ..was, lots: now.lots }) and line_up.is_best_line(now.lots, allergens)
   } else {
     identical(now, Day { ..was, lots: now.lots, is_closed: true, kept_washes: now.kept_washes })
       and now.keeps_order_of(was)
       and now.keeps_washes_of(was)
-  }
-}
-
-spec fn has_same_tubs(was: Day, now: Day) -> Bool {
-  if was.has_one_lot_per_flavor() {
-    now.has_one_lot_per_flavor() and every id: Text { now.tubs_of(id) == was.tubs_of(id) }
   }
 }
 

@@ -6,15 +6,19 @@
 //
 // Allergens run last, so only one run can go from a kind without any to a kind with one. That link
 // is the bridge, and its run goes between the others.
+part line_up_proofs
+
 import ../share/recipe { Trace, Traces }
-import ./schedule { Lot, has_allergen, taints }
+import ./schedule { Lot, has_allergen, runs_allergens_last, taints, washes_between }
 
 pub fn arrange(lots: [Lot], allergens: [Trace]) -> List<Lot> {
   claim is_permutation(result, lots)
+  claim is_best_line(result, allergens)
 
   kinds = kinds_in(lots)
   is_late = kinds.map(kind => has_allergen(kind, allergens))
-  runs = most_links(kinds, is_late).runs().sorted_by(run => {
+  Search { links, apart, is_bridged } = most_links(kinds, is_late)
+  runs = links.runs().sorted_by(run => {
     last = run[run.size - 1]
     (is_late[run[0]], is_late[last], last)
   })
@@ -23,7 +27,7 @@ pub fn arrange(lots: [Lot], allergens: [Trace]) -> List<Lot> {
   for place, kind in runs.flat_map(run => run) { places[kinds[kind]] = place }
 
   // A flavor with no traces never needs a wash after it, so it can leave its run to open the day.
-  lots.sorted_by(
+  line = lots.sorted_by(
     lot => (
       has_allergen(lot.traces, allergens),
       not lot.traces.is_empty(),
@@ -31,6 +35,32 @@ pub fn arrange(lots: [Lot], allergens: [Trace]) -> List<Lot> {
       lot.flavor_id[..],
     )
   )
+
+  // The search isn't proved, so it has to show that no line could do better.
+  is_best = has_every_kind(line, apart)
+    and are_apart(apart, allergens, is_bridged)
+    and schedule.count_washes(line) <= max(apart.size - 1 - Int(is_bridged), 0)
+  if not is_best { panic("the search finds the fewest washes") }
+  proof no_line_is_better(line, apart, allergens, is_bridged)
+  line
+}
+
+fn has_every_kind(line: [Lot], kinds: [Traces]) -> Bool {
+  kinds.all(kind => { line.any(lot => lot.traces == kind) })
+}
+
+// Whether any line needs a wash, or else the bridge, between each two of these.
+fn are_apart(kinds: [Traces], allergens: [Trace], is_bridged: Bool) -> Bool {
+  every i in 0..kinds.size {
+    every j in 0..kinds.size {
+      i == j or not leads_to(kinds[i], kinds[j], allergens, is_bridged)
+    }
+  }
+}
+
+fn leads_to(first: [Trace], second: [Trace], allergens: [Trace], is_bridged: Bool) -> Bool {
+  not taints(first, second)
+    and not (is_bridged and has_allergen(first, allergens) != has_allergen(second, allergens))
 }
 
 // These are sorted, so that the line doesn't depend on who ordered first. Fewer traces come first,
@@ -41,8 +71,11 @@ fn kinds_in(lots: [Lot]) -> List<Traces> {
   kinds.sorted_by(kind => (kind.size, kind[..]))
 }
 
+// `apart` has one kind from each run, or two from the bridge's.
+data Search { links: Links, apart: List<Traces>, is_bridged: Bool }
+
 // `is_late` says which kinds have an allergen.
-fn most_links(kinds: [Traces], is_late: [Bool]) -> Links {
+fn most_links(kinds: [Traces], is_late: [Bool]) -> Search {
   followers = List.filled_by(kinds.size, from => {
     var later = List<Size>()
     for to in from + 1..kinds.size {
@@ -56,15 +89,19 @@ fn most_links(kinds: [Traces], is_late: [Bool]) -> Links {
     List.filled_by(kinds.size, from => followers[from].filter(to => is_late[to] == is_late[from]))
   var links = Links(kinds.size)
   for kind in 0..kinds.size { _ = links.add(kind, on_same_side) }
+  apart_on_each_side = links.kinds_apart(kinds)
 
   // Neither side can gain a link of its own now, so one more has to bridge them. It does that only
   // once, since a search that has reached the late kinds stays among them.
   links.dead_ends.fill(none)
   for kind in 0..kinds.size {
-    if links.next[kind] is none and links.add(kind, followers) { break }
+    if links.next[kind] is none and links.add(kind, followers) {
+      return Search { links, apart: apart_on_each_side, is_bridged: true }
+    }
   }
 
-  links
+  apart = links.kinds_apart(kinds)
+  Search { links, apart, is_bridged: false }
 }
 
 // Kinds go by their numbers here.
@@ -111,6 +148,18 @@ fn Links.hand_over(edit self, free: Size, reached_from: [Size?]) {
     @previous[kind] = seeker
     let_go = replace(edit @next[seeker], kind)
   }
+}
+
+// The kinds that a failed search went on from, and that none of them could be linked to. Once no
+// link can be added, each run has one, by the theorems of König and Dilworth.
+fn Links.kinds_apart(self, kinds: [Traces]) -> List<Traces> {
+  var apart = List<Traces>()
+  for kind, next in @next {
+    was_seeker = next.map(it => @dead_ends[it] is not none) else true
+    if was_seeker and @dead_ends[kind] is none { apart.push(kinds[kind]) }
+  }
+
+  apart
 }
 
 fn Links.runs(self) -> List<List<Size>> {

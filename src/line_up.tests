@@ -1,3 +1,4 @@
+import random
 import ./schedule { lot }
 
 fn order_of(lots: [Lot], allergens: [Trace] = []) -> Text {
@@ -202,4 +203,30 @@ test "ties are settled for the fewest washes at every count of traces" {
 test "thirteen flavors that each add a trace need no wash" {
   lots = List.filled_by(13, i => lot_from_bits(i, 0xfff >> i))
   expect order_of(lots) == "12 11 10 9 8 7 6 5 4 3 2 1 0" and washes_for(lots) == 0
+}
+
+// ## With too many flavors to go through every order
+
+// `arrange` panics unless it can show that its line is the best.
+test "the search finds the best line for up to three hundred flavors" (
+  seed: u32,
+  listed: FewTraces,
+) {
+  var rng = random.new(seed)
+  lots = List.filled_by(rng.below(300) + 1, i => {
+    lot_from_bits(i, rng.below(1 << 12) & rng.below(1 << 12))
+  })
+
+  expect arrange(lots, drawn_allergens(listed)).size == lots.size
+}
+
+// Each flavor with one trace could lead into two others, and takes the first. But the last can only
+// lead into the very first, so all the rest have to move along.
+test "a wash is saved even if two hundred flavors have to move for it" {
+  var lots: List<Lot> = [lot("last", "999"), lot("first", "100 999")]
+  for i in 100..300 {
+    lots.extend([lot("one {i}", "{i}"), lot("three {i}", "{i} {i + 1} salt")])
+  }
+
+  expect washes_for(lots) == 200
 }

@@ -155,6 +155,7 @@ pub State is saved_state.Stored {
       proved require if before.goes_by_current_traces() { after.goes_by_current_traces() }
       proved require if before.makes_what_is_accepted() { after.makes_what_is_accepted() }
       proved require if before.makes_what_is_accepted() { closed_lines_stay }
+      proved require after.gives_best_lines(before, tx.now)
     }
   }
 

@@ -36,6 +36,17 @@ export query sheet(_: Staff, db: State, now: Now, date: Date) -> RunSheet {
 
   claim if succeeds { is_safe_to_follow(result.lines) }
   claim if succeeds {
+    result.allergens == db.allergens
+      and warns_of_each(result.at_risk, result.lines, result.steps_done, db.allergens)
+  }
+
+  claim if succeeds
+      and db.days.row(date) is some(saved)
+      and schedule.runs_allergens_last(saved.lots, db.allergens) {
+    lists_allergens_last(result.lines, db.allergens)
+  }
+
+  claim if succeeds {
     ends_after(result.lines) + result.day.minutes_free == result.day.setup.minutes
   }
 
@@ -150,8 +161,13 @@ fn batch_at(db: State, steps: [Step], position: Int, lot: Lot) -> Batch {
 // A closed day keeps its order, so new allergens or traces can leave a flavor without any to be
 // churned after one with some.
 fn flavors_at_risk(lines: [SheetLine], steps_done: Int, allergens: [Trace]) -> List<Text> {
+  claim warns_of_each(result, lines, steps_done, allergens)
+
   var names = List<Text>(), follows_allergen = false
   for position, line in lines {
+    invariant follows_allergen == any i in 0..position { churns_allergen(lines[i], allergens) }
+    invariant warns_of_each(names, lines[..position], steps_done, allergens)
+
     :churn(batch) = line.work else continue
     if has_allergen(batch.traces, allergens) {
       follows_allergen = true
@@ -205,6 +221,34 @@ spec fn is_safe_to_follow(lines: [SheetLine]) -> Bool {
   every i in 1..lines.size {
     if lines[i - 1].work is :churn(first) and lines[i].work is :churn(second) {
       every trace in first.traces { second.traces.has(trace) }
+    }
+  }
+}
+
+spec fn churns_allergen(line: SheetLine, allergens: [Trace]) -> Bool {
+  line.work is :churn(batch) and has_allergen(batch.traces, allergens)
+}
+
+spec fn lists_allergens_last(lines: [SheetLine], allergens: [Trace]) -> Bool {
+  every j in 0..lines.size {
+    every i in 0..j {
+      if churns_allergen(lines[i], allergens) and lines[j].work is :churn(_) {
+        churns_allergen(lines[j], allergens)
+      }
+    }
+  }
+}
+
+// A flavor is named, once, just if it has an unticked batch with no allergen that comes anywhere
+// after a batch with one.
+spec fn warns_of_each(names: [Text], lines: [SheetLine], ticks: Int, allergens: [Trace]) -> Bool {
+  (every j in 0..names.size { not names[..j].has(names[j]) }) and every name: Text {
+    names.has(name) == any j in 0..lines.size {
+      j >= ticks
+        and lines[j].work is :churn(batch)
+        and batch.name == name
+        and not churns_allergen(lines[j], allergens)
+        and any i in 0..j { churns_allergen(lines[i], allergens) }
     }
   }
 }

@@ -35,18 +35,38 @@ pub fn washes_before(lots: [Lot], kept: [Size], at: Size) -> Size {
   max(kept.get(at) else 0, if is_needed { 1 } else { 0 })
 }
 
+pub fn count_washes(lots: [Lot]) -> Int {
+  claim result == washes_between(lots)
+
+  var count = 0
+  for i, lot in lots {
+    invariant count == washes_between(lots[..i])
+
+    if i > 0 and taints(lots[i - 1].traces, lot.traces) { count += 1 }
+  }
+
+  count
+}
+
 // The steps that make these lots, in the order that they're given.
 pub fn steps(lots: [Lot], tubs_per_batch: Size, kept: [Size] = []) -> List<Step> {
   require tubs_per_batch > 0
   claim result == sheet_for(lots, tubs_per_batch, kept)
   claim is_never_tainted(result)
   claim if kept.is_empty() { has_no_idle_wash(result) }
+  claim if kept.is_empty() and lots.all(lot => lot.tubs > 0) {
+    result.count(step => step is :wash) == washes_between(lots)
+  }
+
   claim every step in result {
     if step is :batch(batch) { 1 <= batch.tubs <= tubs_per_batch }
   }
 
   claim every id: Text { tubs_churned(result, id) == tubs_of(lots, id) }
   claim carries_own_traces(result, lots)
+  claim every allergens: Traces {
+    if runs_allergens_last(lots, allergens) { churns_allergens_last(result, allergens) }
+  }
 
   // The batches are full, but for each lot's last, so there are as few as the tubs allow.
   claim batches_in(result) == lots.flat_map(lot => filled_batches(lot, tubs_per_batch))
@@ -59,6 +79,10 @@ pub fn steps(lots: [Lot], tubs_per_batch: Size, kept: [Size] = []) -> List<Step>
     invariant made == steps_for_first(i, lots, tubs_per_batch, kept)
     invariant is_never_tainted(made)
     invariant if kept.is_empty() { has_no_idle_wash(made) }
+    invariant if kept.is_empty() and lots.all(it => it.tubs > 0) {
+      made.count(step => step is :wash) == washes_between(lots[..i])
+    }
+
     invariant ends_as_lots_do(made, lots[..i], kept.is_empty())
     invariant every step in made {
       if step is :batch(batch) { 1 <= batch.tubs <= tubs_per_batch }
@@ -66,6 +90,10 @@ pub fn steps(lots: [Lot], tubs_per_batch: Size, kept: [Size] = []) -> List<Step>
 
     invariant every id: Text { tubs_churned(made, id) == tubs_of(lots[..i], id) }
     invariant carries_own_traces(made, lots[..i])
+    invariant every allergens: Traces {
+      if runs_allergens_last(lots, allergens) { churns_allergens_last(made, allergens) }
+    }
+
     invariant batches_in(made) == lots[..i].flat_map(it => filled_batches(it, tubs_per_batch))
     invariant made.count(step => step is :batch(_)) == fewest_batches(lots[..i], tubs_per_batch)
 
@@ -145,6 +173,15 @@ pub spec fn has_no_idle_wash(sheet: [Step]) -> Bool {
   }
 }
 
+// How many of these lots lack a trace of the one before.
+pub spec fn washes_between(lots: [Lot]) -> Int {
+  claim result >= 0
+
+  if lots.size < 2 { return 0 }
+  washes_between(lots[..lots.size - 1])
+    + Int(taints(lots[lots.size - 2].traces, lots[lots.size - 1].traces))
+}
+
 // The step before `position` is a batch that leaves the trace, and the next batch lacks it.
 pub spec fn would_taint(trace: Trace, steps: [Step], position: Int) -> Bool {
   steps.get(position - 1) is some(:batch(first))
@@ -163,6 +200,24 @@ pub spec fn carries_own_traces(sheet: [Step], lots: [Lot]) -> Bool {
 spec fn is_from(batch: Lot, lots: [Lot]) -> Bool {
   any lot in lots {
     lot.flavor_id == batch.flavor_id and lot.traces == batch.traces
+  }
+}
+
+pub spec fn runs_allergens_last(line: [Lot], allergens: [Trace]) -> Bool {
+  every j in 0..line.size {
+    every i in 0..j {
+      if has_allergen(line[i].traces, allergens) { has_allergen(line[j].traces, allergens) }
+    }
+  }
+}
+
+pub spec fn churns_allergens_last(sheet: [Step], allergens: [Trace]) -> Bool {
+  every j in 0..sheet.size {
+    every i in 0..j {
+      if sheet[i] is :batch(earlier) and sheet[j] is :batch(later) {
+        if has_allergen(earlier.traces, allergens) { has_allergen(later.traces, allergens) }
+      }
+    }
   }
 }
 
