@@ -54,6 +54,7 @@ None.
 - A change to the list lines up each open day afresh. If any would overrun, the refusal names the
   earliest, and its minutes. Saving the same list again changes nothing.
 - A listed trace has a warning sign and bold type on the flavors page and the run sheet, printed too.
+  On a phone, a batch's row shows only those traces.
 - If an unticked batch without an allergen comes anywhere after a batch with one, ticked or not, the
   sheet warns at its top, printed too, and names each such flavor once. Ticking goes on as usual.
 - The printed sheet has no top bar.

@@ -1,6 +1,6 @@
 # Churning Order
 
-A small creamery's orders and run sheets. Makers list flavors with the traces that each leaves in the machine, and open production days. Restaurants see how many tubs of each flavor still fit a day, and order them. The app groups the tubs into batches, lines them up with washes where they're needed, and gives the makers a run sheet to tick off and a packing list. NOTES.md has the rules.
+A small creamery's orders and run sheets. Makers list flavors with the traces that each leaves in the machine, say which traces are allergens, and open production days. Restaurants see how many tubs of each flavor still fit a day, and order them. The app groups the tubs into batches, lines them up with allergens last and the fewest washes, and gives the makers a run sheet to tick off and a packing list. NOTES.md has the rules.
 
 ## Starting it
 It's written in Stet. Its tests and `stet run --watch` need Node 22.15 or later.
@@ -14,8 +14,9 @@ An admin is a maker who also gives out roles, and can demote or disable any othe
 ## What the sheet can't know
 The app can't know what's in the machine, so once a day's orders have closed, its line keeps its order and its washes. That has limits:
 - A kept wash may be needless. It still takes its minutes.
+- New allergens or traces can leave it out of order. The sheet then warns, but nothing moves.
 - A maker who goes back to churn an earlier step again has to wash unprompted.
-- A flavor that's canceled whole leaves its washes, but not its traces. So if it was in the machine, and its traces or the next flavor's then change, wash unprompted too.
+- A flavor that's canceled whole leaves its washes, but not its traces. So if it was in the machine, and its traces or the next flavor's then change, wash unprompted too. Nor does the sheet warn of its allergens any more.
 
 ## What's proved and what's tested
 `stet prove --thorough` proves what follows. It takes the word of Stet's libraries for how rows are saved and for who is calling. It covers the rows that this version saves, and it stops at the server's reply, so what the page draws from that is only tested.
@@ -24,11 +25,14 @@ The app can't know what's in the machine, so once a day's orders have closed, it
 - Each batch has the traces that its day has saved for its flavor, and until the day is finished those are the recipe's current ones. Saving the traces that a maker typed, each in one spelling, is only tested.
 - There's a wash between two batches whenever the second lacks a trace of the first, and while a day takes orders there's no other. So no trace reaches a flavor that doesn't list it, however many batches later. That's for one sheet, followed from a clean machine. That it also holds when batches spoil and are canceled is only tested.
 - A day has just as many tubs of each flavor as its orders do. They're made in full batches, and then one for any that are left over.
-- While a day takes orders, its line, its steps and its run sheet have fewer traces first. How ties are settled is only tested.
+- While a day takes orders, its line, its steps and its run sheet have allergens last.
+- Whenever an open day's line or the list of allergens changes, or a day is reopened, no line with allergens last has fewer washes than the one that's saved. That's checked on every call of the search, and the proof is that the check is enough and that nothing skips it. That the search always passes it, and how ties are settled, are only tested.
+- A change to the list of allergens changes no closed day, and no order. Saving the allergens that a maker typed is only tested.
 - No mutation saves a day whose batches and washes take more than its minutes. That's checked on every save, and the proof is that the check's sum is right and that nothing skips it.
 
 **The run sheet**
 - The sheet that a maker is sent has one line for each step, in order, with its time. A batch has its flavor's name, traces and tubs, and a wash has the traces that it clears. The "Batch 1 of 2" numbering is only tested.
+- The sheet warns of a flavor, once, just when it has an unticked batch without an allergen somewhere after a batch with one.
 - A tick is only accepted for a step that's as the maker saw it, once orders have closed, and it changes no other step's tick.
 - A step that's ticked keeps its place, its time, and its flavor, traces and tubs, or the traces that it clears. Ticks move one step at a time.
 - While a day's orders are closed, its flavors keep their order, and each wash still comes before the first flavor that's left of those after it. So a batch that had a wash before it still has. Just which washes are merged, dropped or added is only tested.
@@ -45,23 +49,25 @@ The app can't know what's in the machine, so once a day's orders have closed, it
 - A menu shows each flavor that's on the day's sheet with the traces that its batches have, so a finished day's has those that it was made with.
 
 **Who may see and do what**
-- Only makers change flavors, plan days or set someone else's name.
+- Only makers change flavors or the list of allergens, plan days or set someone else's name.
 - Outside the store's own rules, one function opens saved orders, and only for their restaurant or a maker.
 - A restaurant's menu depends on the others' orders only through the day's totals. So it can tell roughly what they've ordered, from the room that's left, but not who has. That no other reply tells it is only tested.
 
 The server also checks each rule in src/rules.stet on every change, and tests break each on purpose. One of them isn't proved: that a day that's taking orders is saved in exactly the order that lining up gives, ties included.
 
 The rest is only tested, by `stet test --thorough --scripts`:
-- Lining up gives the fewest washes of any line that runs fewer traces first. That's compared with trying every such order, for up to eight flavors of up to twelve traces each.
+- Lining up always gives a line. Its washes are compared with going through every order, for up to ten flavors of up to twelve traces each, and it's run on hundreds.
+- With 30 open days of 40 flavors, the built server sends a restaurant's list of days within a second.
 - An order that fits is accepted, the room that's shown is exact, and ordering fewer or canceling never overruns a day.
-- A maker's fair changes, cancellations and ticks are accepted. The proofs don't rule out a refusal, so src/model.tests compares the server with a plain model of one day.
+- A maker's fair changes, lists of allergens, cancellations and ticks are accepted. The proofs don't rule out a refusal, so src/model.tests compares the server with a plain model of one day.
 - Makers see an email address just where restaurants share a name, and no restaurant sees one.
+- No restaurant is sent the list of allergens. The room that it's shown goes by the list, and so may hint at it.
 - Visitors and newcomers are kept out, and each role is refused what's for a higher one.
-- What each screen shows.
+- What each screen shows. How the sheet prints was only looked at.
 - Races, stale screens, lost replies, crashes and restarts.
 
 ## The code
-- src/schedule.stet makes batches and washes, src/line_up.stet orders the flavors, and src/day.stet says what fits and what stays of a closed line. None of them touches the store. The lemmas for them are in src/schedule_proofs.stet and src/day_proofs.stet.
+- src/schedule.stet makes batches and washes, src/line_up.stet orders the flavors, and src/day.stet says what fits and what stays of a closed line. None of them touches the store. The lemmas for them are in src/schedule_proofs.stet, src/line_up_proofs.stet and src/day_proofs.stet.
 - src/state.stet is what's saved, src/rules.stet is how it may change, src/valid.stet is what's proved to stay true of all of it, and src/access.stet is who may see it. The files that src/routes.stet lists have the queries and mutations.
 - site/ is the page, which starts in site/src/app.stet, and share/ has the types that both sides use.
 - Run `stet accept` after changing a saved type. An earlier release may refuse what a later one has saved, so back up before you upgrade.
