@@ -46,7 +46,7 @@ pub fn arrange(lots: [Lot], allergens: [Trace]) -> List<Lot> {
 }
 
 fn has_every_kind(line: [Lot], kinds: [Traces]) -> Bool {
-  kinds.all(kind => { line.any(lot => lot.traces == kind) })
+  kinds.all(kind => line.any(lot => lot.traces == kind))
 }
 
 // Whether any line needs a wash, or else the bridge, between each two of these.

@@ -86,6 +86,12 @@ export mutation set_tubs(
       }
   }
 
+  // Its cancellations stay as they were.
+  claim if succeeds {
+    ((old db).saved_order(date, tx.user_id)?.canceled else [])
+      == (db.saved_order(date, tx.user_id)?.canceled else [])
+  }
+
   access.check_may_order(tx.role)
   (planned, flavor) = (db.day(date), db.flavor(flavor_id))
   if not planned.takes_orders(tx.now) {

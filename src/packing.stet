@@ -78,6 +78,7 @@ export mutation cancel(
   // Just this many of the tubs that the maker saw are canceled, and the order records that and why.
   claim if succeeds { has_canceled(old db, db, seen.value, tubs, reason) }
   claim if succeeds and (old db).makes_what_is_accepted() { db.makes_what_is_accepted() }
+  claim if succeeds and (old db).goes_by_current_traces() { db.goes_by_current_traces() }
 
   OrderedTubs { date, restaurant_id, flavor_id, .. } = seen.value
   planned = db.day(date)
@@ -102,6 +103,11 @@ export mutation cancel(
     planned.with_lot(Lot { flavor_id, traces, tubs: left }, db.allergens)
   } else {
     planned.cut_by(flavor_id, tubs)
+  }
+
+  // Some tubs weren't ticked, so the day had its flavors' current traces, and it keeps them.
+  prove if (old db).goes_by_current_traces() {
+    every lot in replanned.lots { lot.tubs > 0 and db.matches_recipe(lot) }
   }
 
   db.save_day(date, replanned)

@@ -8,7 +8,7 @@ pub proof fn new_state_is_valid() {
 
 // A day's washes go by the traces in its lots, so until it's finished those are the recipes' own.
 // No lot is empty, since a change of traces would pass it by.
-spec fn State.goes_by_current_traces(self) -> Bool {
+pub spec fn State.goes_by_current_traces(self) -> Bool {
   every date: Date {
     if @days.row(date) is some(planned) {
       every lot in planned.lots {
@@ -18,7 +18,7 @@ spec fn State.goes_by_current_traces(self) -> Bool {
   }
 }
 
-spec fn State.matches_recipe(self, lot: Lot) -> Bool {
+pub spec fn State.matches_recipe(self, lot: Lot) -> Bool {
   @flavors.row(lot.flavor_id) is some(flavor) and flavor.recipe.traces == lot.traces
 }
 
