@@ -1,7 +1,11 @@
 # Notes
 
 ## Open questions
-None.
+"Follow the run" was asked to open the page that a maker sees, down to the packing list. Parts of that
+page would break the rule for restaurants below, so the rule was kept. Should it give way for either?
+- **Who else has ordered.** A restaurant's packing list has only its own tubs.
+- **The allergens.** A restaurant's sheet has every trace, but doesn't mark those that are listed. Nor
+  does it warn when it's out of order, since the flavors that it would name tell which are listed.
 
 ## Rules that must always hold
 ### The machine
@@ -21,6 +25,8 @@ None.
 - Steps are ticked in order, so a wash can't be skipped. Only the last tick can be taken back.
 - A ticked step never changes. A cancellation changes only the rest of the sheet, and the day can't
   be edited while any step is ticked.
+- The steps, times and ticks that a restaurant follows are the same as the makers'.
+- An expected time is the end of that flavor's last batch, on the sheet as it now stands.
 
 ### Orders
 - Nobody's accepted tubs are pushed out by someone else's order.
@@ -35,7 +41,9 @@ None.
 - A **visitor** can only join, sign in or reset a password.
 - A **newcomer** has joined, and sees nothing of the creamery until a maker lets them in.
 - A **restaurant** sees the days, the menu, how many more tubs of each flavor fit, and its own
-  orders. It never learns who else has ordered, and isn't shown the list of allergens.
+  orders. It never learns who else has ordered, and isn't shown the list of allergens. It can
+  follow the run sheet of a day whose orders have closed, while it has accepted tubs on that day. It
+  can't tick, untick, close or reopen anything.
 - A **maker** keeps the flavors, the list of allergens and the days, sees every order, ticks the run
   sheet, and lets in, invites or disables restaurants. A maker doesn't order.
 - An **admin** is a maker who also gives out roles.
@@ -84,7 +92,13 @@ None.
 - Once orders are closed, the sheet can be ticked on any date, early or late. So a past day that was
   never ticked still counts as to be made, and new traces are refused if it would overrun.
 - A cancellation isn't mailed. The restaurant sees it when it next opens the app.
-- A restaurant's tubs are ready when every batch of their flavor is ticked.
+- A restaurant's tubs are ready when every batch of their flavor is ticked. From when orders close
+  until then, "Your order" says when they're expected, however early or late the ticks come.
+- "Follow the run" is in "Your order" just while the restaurant may follow, on a finished day too. The
+  page keeps up without a reload, has no boxes or buttons, and links back to the day's menu.
+- The sheet that a restaurant follows has everyone's batches, even of flavors that are off the menu.
+- A restaurant that may not follow is told why, in place of the sheet, even if it was watching. If
+  orders are open and it has no tubs either, it's told that orders haven't closed.
 - A restaurant is one account, and can order up to 999 tubs of a flavor for a day. The room that
   it's shown is the day's, and so may be more.
 - Where restaurants share a name, compared as flavors' names are, makers see each one's email address
