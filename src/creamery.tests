@@ -21,6 +21,8 @@ pub const mint = Recipe { name: "Mint", traces: ["mint"] }
 pub const mocha = Recipe { name: "Mocha", traces: ["cocoa", "coffee"] }
 pub const sweet_cream = Recipe { name: "Sweet Cream" }
 pub const rocky_road = Recipe { name: "Rocky Road", traces: ["cocoa", "marshmallow", "nuts"] }
+pub const strawberry = Recipe { name: "Strawberry", traces: ["pink"] }
+pub const raspberry = Recipe { name: "Raspberry", traces: ["pink", "seeds"] }
 
 pub data Creamery {
   maker: TestClient,
@@ -65,6 +67,20 @@ pub fn closed_creamery(
 
   for (tubs, flavor) in placed { shop.order(shop.bistro, tubs, flavor) }
   shop.churn(0)
+  shop
+}
+
+// Only the bistro has ordered, and orders are still open. The sheet is Sweet Cream twice, Coffee,
+// Mocha, a wash, Strawberry and Raspberry.
+pub fn five_flavor_creamery() -> Creamery {
+  var shop = open_creamery(240)
+  for flavor in [sweet_cream, strawberry, raspberry] {
+    shop.flavor_ids[flavor.name] = shop.maker.send(Server.flavors.add(flavor))
+  }
+
+  placed: [(Tubs, Recipe)] =
+    [(6, sweet_cream), (4, coffee), (3, mocha), (2, strawberry), (4, raspberry)]
+  for (tubs, flavor) in placed { shop.order(shop.bistro, tubs, flavor) }
   shop
 }
 

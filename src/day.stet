@@ -162,6 +162,12 @@ pub fn Day.minutes_for(self, step: Step) -> Int {
   if step is :wash { @setup.wash_minutes } else { @setup.batch_minutes }
 }
 
+// How many minutes into the day a flavor's last batch ends, if any of the day's steps churns it.
+pub fn Day.made_after(self, steps: [Step], flavor_id: Str) -> Int? {
+  last = try steps.find_last_where(step => step.churns(flavor_id))
+  steps[..last + 1].sum(step => @minutes_for(step))
+}
+
 pub fn Day.minutes_used(self) -> Int {
   claim result
     == @steps().count(step => step is :batch(_)) * @setup.batch_minutes

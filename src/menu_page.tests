@@ -6,7 +6,7 @@ import ./main { play }
 
 with scenarios, test_tabs
 
-const tuesdays_menu = "/days/2027-03-02"
+pub const tuesdays_menu = "/days/2027-03-02"
 
 fn order_by_form(tab: BrowserTab, tubs: Str, name: Str) {
   tab.type("Tubs of {name}", tubs)

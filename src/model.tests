@@ -244,6 +244,17 @@ fn Model.expect_same_screens(self, shop: Creamery) {
   for restaurant in Restaurant.all { @expect_same_menu(shop, restaurant, sheet.lines[..@ticks]) }
 }
 
+// When the flavor's last batch ends, if the day is closed and has any.
+fn Model.end_of(self, name: Str) -> Int? {
+  var clock = 0, end: Int? = none
+  for step in try @closed_sheet {
+    clock += if step is :wash { @setup.wash_minutes } else { @setup.batch_minutes }
+    if step is :batch(lot) and lot.flavor_id == name { end = clock }
+  }
+
+  end
+}
+
 fn Model.expect_same_menu(self, shop: Creamery, restaurant: Restaurant, ticked: [SheetLine]) {
   menu = client_of(shop, restaurant).send(Server.orders.menu(tuesday))
   expect menu.canceled == @canceled.filter(it => it.0 == restaurant).map(it => it.1)
@@ -255,6 +266,8 @@ fn Model.expect_same_menu(self, shop: Creamery, restaurant: Restaurant, ticked: 
     item = found else continue
     expect item.ordered == held
     expect item.is_ready == (held > 0 and tubs_on(ticked, lot) == lot.tubs)
+    expect item.expected_after
+      == if held > 0 and not item.is_ready { @end_of(lot.flavor_id) } else { none }
     if @is_closed() or @off_menu.has(flavor) {
       expect item.room == 0
     } else {

@@ -21,6 +21,7 @@ pub data MenuItem {
   ordered: Tubs,
   room: Int,
   is_ready: Bool,
+  expected_after: Int?,  // In minutes from the day's start.
 }
 
 pub data CanceledTubs { flavor: Text, tubs: Int, reason: Text }
@@ -42,13 +43,22 @@ export query menu(user: User, db: State, now: Now, date: Date) -> Menu {
   access.check_let_in(user)
   (planned, mine) = (db.day(date), access.order_of(db, user, date, user.id))
   shown = db.flavors_by_name().filter(((id, flavor)) => flavor.is_on_menu or mine.tubs_of(id) > 0)
-  items = shown.map(((id, flavor)) => MenuItem {
-    id,
-    recipe: recipe_on(planned, id, flavor),
-    is_on_menu: flavor.is_on_menu,
-    ordered: mine.tubs_of(id),
-    room: days.tubs_on_offer(planned, id, flavor, db.allergens, now),
-    is_ready: mine.tubs_of(id) > 0 and planned.has_made(id),
+  steps = planned.steps()
+  items = shown.map(((id, flavor)) => {
+    ordered = mine.tubs_of(id)
+    is_ready = ordered > 0 and planned.has_made(id)
+
+    // While a day takes orders, its line still moves.
+    is_expected = ordered > 0 and not is_ready and not planned.takes_orders(now)
+    MenuItem {
+      id,
+      recipe: recipe_on(planned, id, flavor),
+      is_on_menu: flavor.is_on_menu,
+      ordered,
+      room: days.tubs_on_offer(planned, id, flavor, db.allergens, now),
+      is_ready,
+      expected_after: if is_expected { planned.made_after(steps, id) } else { none },
+    }
   })
 
   canceled = mine.canceled.map(it => CanceledTubs {

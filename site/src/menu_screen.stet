@@ -71,7 +71,7 @@ view OwnOrder(day: DaySummary, lines: List<MenuItem>) {
     } else {
       <ul class="list">
         for line in lines {
-          <OrderLine date={day.date} line={line} is_open={@is_open}/>
+          <OrderLine day={day} line={line} is_open={@is_open}/>
         }
       </ul>
     }
@@ -85,7 +85,7 @@ view OwnOrder(day: DaySummary, lines: List<MenuItem>) {
   </div>
 }
 
-view OrderLine(date: Date, line: MenuItem, is_open: Bool) {
+view OrderLine(day: DaySummary, line: MenuItem, is_open: Bool) {
   fn cancel() {
     // This is read before asking, so tubs that a colleague adds meanwhile aren't canceled unseen.
     change = Edit.of(line.ordered, 0)
@@ -96,13 +96,16 @@ view OrderLine(date: Date, line: MenuItem, is_open: Bool) {
       decline: "Keep them",
       is_destructive: true,
     )
-    if is_sure { _ = await Server.orders.set_tubs(date, line.id, change) }
+    if is_sure { _ = await Server.orders.set_tubs(day.date, line.id, change) }
   }
 
   <li>
     <Scoop tint={line.recipe.tint}/>
     <p>"{line.ordered} × {line.recipe.name}"</p>
     if line.is_ready { <span class="badge success">"Ready"</span> }
+    if line.expected_after is some(minutes) {
+      <small class="muted expected">"Expected {clock_time(day.setup, minutes)}"</small>
+    }
     if is_open {
       <button class="ghost small" aria-label="Cancel {line.recipe.name}" on.click={await cancel()}>
         "Cancel"
