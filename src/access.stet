@@ -5,6 +5,7 @@ import server/backend { Staff, User }
 import server/members { Members }
 import server/private_rows { Private }
 import ./account
+import ./day { Day }
 import ./order { Order }
 import ./roles { Role }
 import ./spelling { plain_spelling }
@@ -18,6 +19,17 @@ pub fn check_let_in(user: User) {
 
 pub fn check_may_order(rank: Int) {
   if rank != Role.restaurant.rank() { fail calls.forbidden("Only a restaurant can order.") }
+}
+
+// `mine` is the caller's own order for that day.
+pub fn check_may_follow(planned: Day, mine: Order, now: Moment) {
+  if planned.takes_orders(now) {
+    fail calls.forbidden("Orders for that day haven't closed yet, so there's no run to follow.")
+  }
+
+  if mine.accepted.is_empty() {
+    fail calls.forbidden("You have no tubs on that day, so there's no run to follow.")
+  }
 }
 
 // Returns none if the order is another restaurant's.

@@ -5,9 +5,10 @@ import server/scenarios { TestClient, anonymous }
 import server/two_worlds
 import ./account { joined, signed_in }
 import ./allergens
-import ./creamery { mint, open_creamery }
+import ./creamery { closed_creamery, mint, open_creamery, vanilla }
 import ./day { setup_of }
 import ./days { tuesday }
+import ./follow
 import ./main { play }
 import ./orders
 import ./packing
@@ -50,6 +51,23 @@ test "a restaurant can't tell who else has ordered" with scenarios {
   })
 }
 
+test "following a run doesn't tell a restaurant who else has ordered" with scenarios {
+  set_time_limit(5m)
+  two_worlds.run(play, worlds => {
+    (shop, (cafe, _)) = (open_creamery(60), invited("cafe"))
+    shop.order(cafe, 1, vanilla)
+    _ = worlds.secretly_either(
+      owner: shop.bistro,
+      outsiders: [copy cafe, anonymous()],
+      () => shop.bistro.post_call(shop.ordering(3, mint)),
+      () => shop.diner.post_call(shop.ordering(3, mint)),
+    )
+    expect cafe.send(shop.ordering(99, vanilla, had: 1)) fails _
+    shop.churn(1)
+    expect cafe.send(Server.follow.progress(tuesday)).sheet.lines.size == 2
+  })
+}
+
 test "a restaurant can't tell why another's tubs were canceled" with scenarios {
   set_time_limit(5m)
   two_worlds.run(play, worlds => {
@@ -80,6 +98,22 @@ test "only a maker can tell which traces are allergens" with scenarios {
     )
     shop.order(shop.bistro, 1, mint)
     expect shop.bistro.send(shop.ordering(99, mint, had: 1)) fails _
+    expect shop.bistro.send(shop.ticking(0)) fails _
+  })
+}
+
+// With mint listed, the makers' sheet warns that it's out of order. With nuts, it doesn't.
+test "following a run doesn't tell a restaurant which traces are allergens" with scenarios {
+  set_time_limit(5m)
+  two_worlds.run(play, worlds => {
+    shop = closed_creamery()
+    _ = worlds.secretly_either(
+      owner: shop.maker,
+      outsiders: [copy shop.bistro, anonymous()],
+      () => shop.maker.post_call(shop.listing(["mint"])),
+      () => shop.maker.post_call(shop.listing(["nuts"])),
+    )
+    expect shop.bistro.send(Server.follow.progress(tuesday)).sheet.lines.size == 6
     expect shop.bistro.send(shop.ticking(0)) fails _
   })
 }

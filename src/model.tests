@@ -8,12 +8,13 @@ import ./creamery { Creamery, busy_creamery, coffee, mint, mocha, vanilla }
 import ./day { plain_minutes, setup_of }
 import ./days { tuesday }
 import ./flavors
+import ./follow { no_tubs, still_open }
 import ./line_up { TraceBits, traces_from }
 import ./main { play }
 import ./orders { CanceledTubs }
 import ./packing { OrderedTubs }
 import ./plain_sheet
-import ./run { SheetLine }
+import ./run { RunSheet, SheetLine }
 import ./schedule { Lot, Step }
 
 type Restaurant = bistro | diner
@@ -241,7 +242,25 @@ fn Model.expect_same_screens(self, shop: Creamery) {
   expect sheet.at_risk == plain_sheet.after_allergens(steps_on(sheet.lines), @ticks, @allergens)
   expect @is_closed() or sheet.at_risk.is_empty()
   for lot in @lots { expect tubs_on(sheet.lines, lot) == lot.tubs }
-  for restaurant in Restaurant.all { @expect_same_menu(shop, restaurant, sheet.lines[..@ticks]) }
+  for restaurant in Restaurant.all {
+    @expect_same_menu(shop, restaurant, sheet.lines[..@ticks])
+    @expect_same_run(shop, restaurant, sheet)
+  }
+}
+
+fn Model.expect_same_run(self, shop: Creamery, restaurant: Restaurant, makers: RunSheet) {
+  (client, following) = (client_of(shop, restaurant), Server.follow.progress(tuesday))
+  has_tubs = @held.any((key, tubs) => key.0 == restaurant and tubs > 0)
+  if not (@is_closed() and has_tubs) {
+    expect client.send(following) fails e
+      and e.message == if @is_closed() { no_tubs } else { still_open }
+    return
+  }
+
+  followed = client.send(following)
+  expect followed.sheet == RunSheet { ..makers, may_reopen: false, allergens: [], at_risk: [] }
+  crates = shop.maker.send(Server.packing.crates(tuesday))
+  expect [followed.crate] == crates.filter(it => it.restaurant == restaurant.name)
 }
 
 // When the flavor's last batch ends, if the day is closed and has any.

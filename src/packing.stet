@@ -47,7 +47,7 @@ fn crates_on(db: State, accounts: Members, maker: User, date: Date) -> List<Crat
 }
 
 // These are in the order that they come out of the machine.
-fn crate_lines(db: State, planned: Day, placed: access.PlacedOrder) -> List<CrateLine> {
+pub fn crate_lines(db: State, planned: Day, placed: access.PlacedOrder) -> List<CrateLine> {
   planned.lots.filter(lot => placed.order.tubs_of(lot.flavor_id) > 0).map(lot => {
     flavor = db.flavor(lot.flavor_id)
     ordered = OrderedTubs {

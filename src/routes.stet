@@ -6,6 +6,7 @@ import ./account_mail
 import ./allergens
 import ./days
 import ./flavors
+import ./follow
 import ./order_book
 import ./orders
 import ./packing
@@ -27,6 +28,7 @@ pub fn add(edit router: backend.Router) {
   allergens.add_routes(edit router)
   days.add_routes(edit router)
   flavors.add_routes(edit router)
+  follow.add_routes(edit router)
   order_book.add_routes(edit router)
   orders.add_routes(edit router)
   packing.add_routes(edit router)

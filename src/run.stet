@@ -126,7 +126,7 @@ export mutation set_done(
   db.save_day(date, planned.with_ticks(if is_done { done + 1 } else { done - 1 }))
 }
 
-fn lines_of(db: State, planned: Day) -> List<SheetLine> {
+pub fn lines_of(db: State, planned: Day) -> List<SheetLine> {
   claim if succeeds { shows_steps(result, db, planned, planned.steps()) }
   claim if succeeds { ends_after(result) == planned.minutes_used() }
 

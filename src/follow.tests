@@ -1,0 +1,101 @@
+import tasks
+import server/scenarios { anonymous, wait }
+import ./account { joined }
+import ./creamery { busy_creamery, five_flavor_creamery }
+import ./days { tuesday, wednesday }
+import ./day { setup_of }
+import ./main { play }
+import ./people { invited }
+
+with scenarios
+
+pub const still_open = "Orders for that day haven't closed yet, so there's no run to follow."
+pub const no_tubs = "You have no tubs on that day, so there's no run to follow."
+
+test "a restaurant is refused while orders are open, or if it has no tubs, and is told which" {
+  play(() => {
+    (shop, following) = (five_flavor_creamery(), Server.follow.progress(tuesday))
+    for restaurant in [shop.bistro, shop.diner] {
+      expect restaurant.send(following) fails e and e.message == still_open
+    }
+
+    if each(true, false) { shop.churn(0) } else { wait(23h) }
+    expect shop.bistro.send(following).sheet.lines.size == 7
+    expect shop.diner.send(following) fails e and e.message == no_tubs
+  })
+}
+
+test "tubs on one day don't let a restaurant follow another" {
+  play(() => {
+    (shop, following) = (five_flavor_creamery(), Server.follow.progress(wednesday))
+    shop.churn(0)
+    expect shop.bistro.send(following) fails e and e.kind is :not_found
+    shop.maker.send(Server.days.open(wednesday, setup_of(60)))
+    shop.maker.send(Server.run.close_orders(wednesday))
+    expect shop.bistro.send(following) fails e and e.message == no_tubs
+  })
+}
+
+test "visitors and newcomers can't follow, even one who has tubs from when it was a restaurant" {
+  play(() => {
+    (shop, following) = (five_flavor_creamery(), Server.follow.progress(tuesday))
+    shop.churn(0)
+    expect anonymous().send(following) fails e and e.kind is :signed_out
+    shop.maker.send(Server.people.set_role(shop.restaurant_id("bistro"), :newcomer))
+    for newcomer in [joined("ann"), shop.bistro] {
+      expect newcomer.send(following) fails e and e.message.starts_with("Thanks for joining.")
+    }
+  })
+}
+
+test "a restaurant is sent everyone's batches, but only its own crate and no allergens" {
+  play(() => {
+    shop = busy_creamery()
+    _ = invited("uptown", called: "Bistro")
+    shop.churn(1)
+    shop.list_allergens(["mint"])
+    makers = shop.maker.send(Server.run.sheet(tuesday))
+    expect makers.at_risk == ["Coffee", "Mocha"]
+
+    FollowedRun { sheet, crate } = shop.bistro.send(Server.follow.progress(tuesday))
+    expect sheet == RunSheet { ..makers, allergens: [], at_risk: [] }
+    expect crate.restaurant == "bistro"
+    expect crate.lines.map(it => "{it.ordered.tubs} {it.flavor}")
+      == ["2 Vanilla", "2 Mint", "3 Mocha"]
+  })
+}
+
+test "a restaurant that follows can't tick, untick, close or reopen" {
+  play(() => {
+    shop = five_flavor_creamery()
+    shop.churn(each(0, 1))
+    before = shop.bistro.send(Server.follow.progress(tuesday))
+    for call in [
+      shop.ticking(before.sheet.steps_done),
+      shop.ticking(0, false),
+      Server.run.close_orders(tuesday),
+      Server.run.reopen_orders(tuesday),
+    ] {
+      expect shop.bistro.send(call) fails e and e.kind is :forbidden
+    }
+
+    expect shop.bistro.send(Server.follow.progress(tuesday)) == before
+  })
+}
+
+test "restaurants that look just as a step is ticked see a sheet and a crate that agree" {
+  play(() => {
+    shop = busy_creamery()
+    shop.churn(1)
+    (restaurants, tick) = ([shop.bistro, shop.diner], shop.ticking(1))
+    makers_turn = each(0, 1, 2)
+    simulate(only: [], () => {
+      _ = tasks.map_index(3, i => if i == makers_turn {
+        shop.maker.send(tick)
+      } else {
+        seen = restaurants[i % 2].send(Server.follow.progress(tuesday))
+        expect seen.crate.lines[0].is_ready == (seen.sheet.steps_done == 2)
+      })
+    })
+  })
+}
