@@ -8,6 +8,7 @@ import ./layout { Doorway, Layout }
 import ./account_screen
 import ./days_screen
 import ./flavors_screen
+import ./follow_screen
 import ./menu_screen
 import ./order_book_screen
 import ./people_screen

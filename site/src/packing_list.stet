@@ -1,4 +1,4 @@
-// Who has ordered what on one day, beside a maker's run sheet.
+// Who has ordered what on one day, beside its run sheet.
 import calls
 import icons { Icon }
 import widgets/dialog { Dialog }
@@ -7,9 +7,12 @@ import ./day_parts { in_tubs }
 import ./flavor_parts { Scoop }
 import ./layout { Field }
 
-pub view PackingList(crates: List<Crate>) {
+pub view PackingList(crates: List<Crate>, is_maker: Bool) {
   <aside class="stack packing" tabindex="-1">
-    <hgroup><h2>"Packing list"</h2><p>"What each restaurant gets."</p></hgroup>
+    <hgroup>
+      <h2>"Packing list"</h2>
+      <p>if is_maker { "What each restaurant gets." } else { "What you get." }</p>
+    </hgroup>
     if crates.is_empty() { <p class="empty">"There's nothing to pack."</p> }
     for crate in crates {
       <div class="card crate">
@@ -19,7 +22,7 @@ pub view PackingList(crates: List<Crate>) {
         </div>
         <ul>
           for line in crate.lines key line.ordered.flavor_id {
-            <PackingLine line={line} restaurant={crate.restaurant}/>
+            <PackingLine line={line} restaurant={crate.restaurant} is_maker={is_maker}/>
           }
         </ul>
       </div>
@@ -27,14 +30,14 @@ pub view PackingList(crates: List<Crate>) {
   </aside>
 }
 
-view PackingLine(line: CrateLine, restaurant: Str) {
+view PackingLine(line: CrateLine, restaurant: Str, is_maker: Bool) {
   var is_canceling = false
 
   <li>
     <Scoop tint={line.tint}/>
     <p>"{line.ordered.tubs} × {line.flavor}"</p>
     if line.is_ready { <span class="badge success">"Ready"</span> }
-    if line.cancelable > 0 {
+    if is_maker and line.cancelable > 0 {
       <button
         class="ghost icon small screen-only"
         aria-label="Cancel {line.flavor} for {restaurant}"

@@ -4,7 +4,7 @@ import router
 import time { Date }
 import widgets/dialog
 import ../../src/days
-import ../../src/packing
+import ../../src/packing { Crate }
 import ../../src/run { RunSheet }
 import ./day_forms { DayEditor }
 import ./day_parts { StageBadge, day_name, hours_of }
@@ -17,20 +17,26 @@ view RunScreen(date: Date) at "/days/{date}/run" in Shell {
   live sheet = await Server.run.sheet(date)
   live crates = await Server.packing.crates(date)
 
-  <title>"Run sheet for {day_name(date)}"</title>
+  <RunPage sheet={@sheet} crates={@crates} is_maker={true}><DayButtons sheet={@sheet}/></RunPage>
+}
+
+// A restaurant that follows the run sees this too, with nothing to tick or cancel. `children` go
+// beside the heading.
+pub view RunPage(sheet: RunSheet, crates: List<Crate>, is_maker: Bool, children: view()) {
+  <title>"Run sheet for {day_name(sheet.day.date)}"</title>
   <header>
     <hgroup>
-      <h1>{day_name(date)}</h1>
-      <p class="row">{hours_of(@sheet.day.setup)} <StageBadge stage={@sheet.day.stage}/></p>
+      <h1>{day_name(sheet.day.date)}</h1>
+      <p class="row">{hours_of(sheet.day.setup)} <StageBadge stage={sheet.day.stage}/></p>
     </hgroup>
-    <DayButtons sheet={@sheet}/>
+    children()
   </header>
-  if not @sheet.at_risk.is_empty() { <OrderWarning flavors={@sheet.at_risk}/> }
-  <Totals sheet={@sheet}/>
-  <Timeline sheet={@sheet}/>
+  if not sheet.at_risk.is_empty() { <OrderWarning flavors={sheet.at_risk}/> }
+  <Totals sheet={sheet}/>
+  <Timeline sheet={sheet}/>
   <div class="with-aside">
-    <SheetLines sheet={@sheet}/>
-    <PackingList crates={@crates}/>
+    <SheetLines sheet={sheet} is_maker={is_maker}/>
+    <PackingList crates={crates} is_maker={is_maker}/>
   </div>
 }
 

@@ -20,6 +20,8 @@ li { margin: 0; break-inside: avoid }
 .step.done { border-color: transparent; background: var(--muted); color: var(--muted-foreground) }
 .step.done strong { text-decoration: line-through }
 .step input { flex: none; width: 1.5rem; height: 1.5rem; margin: 0 }
+.mark { display: grid; flex: none; place-items: center; width: 1.5rem }
+.next .mark { color: var(--primary) }
 .drop { display: grid; flex: none; place-items: center; width: var(--scoop-size); color: var(--water); scale: 1.4 }
 
 time { flex: none; width: 4.5em; color: var(--muted-foreground); white-space: nowrap }

@@ -6,7 +6,7 @@ import ../../src/run { Batch, RunSheet, SheetLine }
 import ./day_parts { clock_time, in_tubs }
 import ./flavor_parts { Allergen, Scoop, TraceList }
 
-pub view SheetLines(sheet: RunSheet) {
+pub view SheetLines(sheet: RunSheet, is_maker: Bool) {
   <div class="stack">
     <hgroup>
       <h2>"Run sheet"</h2>
@@ -14,7 +14,7 @@ pub view SheetLines(sheet: RunSheet) {
     </hgroup>
     if sheet.lines.is_empty() { <p class="empty">"No tubs are ordered for this day."</p> }
     <ol class="run-sheet">
-      for line in sheet.lines { <StepRow sheet={sheet} line={line}/> }
+      for line in sheet.lines { <StepRow sheet={sheet} line={line} is_maker={is_maker}/> }
     </ol>
   </div>
 }
@@ -27,7 +27,7 @@ fn progress_in_words(sheet: RunSheet) -> Text {
   }
 }
 
-view StepRow(sheet: RunSheet, line: SheetLine) {
+view StepRow(sheet: RunSheet, line: SheetLine, is_maker: Bool) {
   live is_fixed = sheet.day.stage is not :taking_orders
   live is_next = @is_fixed and line.position == sheet.steps_done
   live is_done =
@@ -40,7 +40,9 @@ view StepRow(sheet: RunSheet, line: SheetLine) {
       class.next={@is_next}
       class.done={@is_done}
     >
-      if @is_fixed {
+      if not is_maker {
+        <StepMark is_done={@is_done} is_next={@is_next}/>
+      } else if @is_fixed {
         <Tick sheet={sheet} line={line} is_done={@is_done}/>
       }
       <time>{clock_time(sheet.day.setup, line.starts_after)}</time>
@@ -68,6 +70,17 @@ view Tick(sheet: RunSheet, line: SheetLine, is_done: Bool) {
     disabled={line.position != sheet.steps_done and line.position != sheet.steps_done - 1}
     on.change={Server.run.set_done(line.position, sheet.day.date, @decision.seen, checked)}
   />
+}
+
+// What a restaurant sees in place of a box to tick.
+view StepMark(is_done: Bool, is_next: Bool) {
+  <span class="mark">
+    if is_done {
+      <Icon name={icons.check}/><span class="sr-only">"Done"</span>
+    } else if is_next {
+      <Icon name={icons.arrow_right}/><span class="sr-only">"Next"</span>
+    }
+  </span>
 }
 
 view WashText(clears: [Trace], allergens: [Trace]) {
