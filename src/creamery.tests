@@ -78,8 +78,13 @@ pub fn five_flavor_creamery() -> Creamery {
     shop.flavor_ids[flavor.name] = shop.maker.send(Server.flavors.add(flavor))
   }
 
-  placed: [(Tubs, Recipe)] =
-    [(6, sweet_cream), (4, coffee), (3, mocha), (2, strawberry), (4, raspberry)]
+  placed: [(Tubs, Recipe)] = [
+    (6, sweet_cream),
+    (4, coffee),
+    (3, mocha),
+    (2, strawberry),
+    (4, raspberry),
+  ]
   for (tubs, flavor) in placed { shop.order(shop.bistro, tubs, flavor) }
   shop
 }

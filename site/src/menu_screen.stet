@@ -74,7 +74,9 @@ view OwnOrder(day: DaySummary, lines: List<MenuItem>) {
           <OrderLine day={day} line={line} is_open={@is_open}/>
         }
       </ul>
-      if not @is_open { <a class="button primary" href="/days/{day.date}/follow">"Follow the run"</a> }
+      if not @is_open {
+        <a class="button primary" href="/days/{day.date}/follow">"Follow the run"</a>
+      }
     }
     <small class="muted">
       if @is_open {

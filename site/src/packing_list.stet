@@ -11,7 +11,9 @@ pub view PackingList(crates: List<Crate>, is_maker: Bool) {
   <aside class="stack packing" tabindex="-1">
     <hgroup>
       <h2>"Packing list"</h2>
-      <p>if is_maker { "What each restaurant gets." } else { "What you get." }</p>
+      <p>
+        if is_maker { "What each restaurant gets." } else { "What you get." }
+      </p>
     </hgroup>
     if crates.is_empty() { <p class="empty">"There's nothing to pack."</p> }
     for crate in crates {

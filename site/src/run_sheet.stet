@@ -14,7 +14,9 @@ pub view SheetLines(sheet: RunSheet, is_maker: Bool) {
     </hgroup>
     if sheet.lines.is_empty() { <p class="empty">"No tubs are ordered for this day."</p> }
     <ol class="run-sheet">
-      for line in sheet.lines { <StepRow sheet={sheet} line={line} is_maker={is_maker}/> }
+      for line in sheet.lines {
+        <StepRow sheet={sheet} line={line} is_maker={is_maker}/>
+      }
     </ol>
   </div>
 }
