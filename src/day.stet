@@ -164,8 +164,27 @@ pub fn Day.minutes_for(self, step: Step) -> Int {
 
 // How many minutes into the day a flavor's last batch ends, if any of the day's steps churns it.
 pub fn Day.made_after(self, steps: [Step], flavor_id: Str) -> Int? {
+  claim (result is none) == not steps.any(step => step.churns(flavor_id))
+  claim if result is some(minutes) { @ends_last_batch(steps, flavor_id, minutes) }
+
   last = try steps.find_last_where(step => step.churns(flavor_id))
   steps[..last + 1].sum(step => @minutes_for(step))
+}
+
+// A batch of the flavor ends this many minutes into the day, and none comes after it.
+pub spec fn Day.ends_last_batch(self, steps: [Step], flavor_id: Str, minutes: Int) -> Bool {
+  any last in 0..steps.size {
+    steps[last].churns(flavor_id)
+      and (every later in last + 1..steps.size { not steps[later].churns(flavor_id) })
+      and minutes == @end_of_step(steps, last)
+  }
+}
+
+// The lines of the run sheet are proved to end at these times too.
+pub spec fn Day.end_of_step(self, steps: [Step], position: Size) -> Int {
+  require position < steps.size
+
+  steps[..position + 1].sum(step => @minutes_for(step))
 }
 
 pub fn Day.minutes_used(self) -> Int {

@@ -40,6 +40,25 @@ export query menu(user: User, db: State, now: Now, date: Date) -> Menu {
     }
   }
 
+  // Tubs have a time just while the day is closed and they aren't ready.
+  claim if succeeds and db.days.row(date) is some(saved) {
+    every item in result.items {
+      (item.expected_after is not none)
+        == (item.ordered > 0
+          and not item.is_ready
+          and not saved.takes_orders(now)
+          and saved.steps().any(step => step.churns(item.id)))
+    }
+  }
+
+  claim if succeeds and db.days.row(date) is some(saved) {
+    every item in result.items {
+      if item.expected_after is some(minutes) {
+        saved.ends_last_batch(saved.steps(), item.id, minutes)
+      }
+    }
+  }
+
   access.check_let_in(user)
   (planned, mine) = (db.day(date), access.order_of(db, user, date, user.id))
   shown = db.flavors_by_name().filter(((id, flavor)) => flavor.is_on_menu or mine.tubs_of(id) > 0)
@@ -171,8 +190,8 @@ pub fn menu_hides_other_orders(
   proof_only(identical(before, after))
 }
 
-type Outcome<T, E> = replied(T) | refused(E)
+pub type Outcome<T, E> = replied(T) | refused(E)
 
-fn outcome<T, E>(call: fn() -> T fails E) -> Outcome<T, E> {
+pub fn outcome<T, E>(call: fn() -> T fails E) -> Outcome<T, E> {
   :replied(call() catch failure { return :refused(failure) })
 }

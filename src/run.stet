@@ -29,9 +29,15 @@ export query sheet(_: Staff, db: State, now: Now, date: Date) -> RunSheet {
   claim if succeeds {
     db.days.row(date) is some(saved)
       and shows_steps(result.lines, db, saved, saved.steps())
+      and ends_with_steps(result.lines, saved, saved.steps())
       and result.steps_done == saved.steps_done
       and result.day.date == date
       and result.day.setup == saved.setup
+  }
+
+  // follow.stet relies on this, to prove that a restaurant is sent the same.
+  claim if succeeds and db.days.row(date) is some(saved) {
+    result.day == days.summary(date, saved, now) and result.lines == lines_of(db, saved)
   }
 
   claim if succeeds { is_safe_to_follow(result.lines) }
@@ -129,6 +135,7 @@ export mutation set_done(
 pub fn lines_of(db: State, planned: Day) -> List<SheetLine> {
   claim if succeeds { shows_steps(result, db, planned, planned.steps()) }
   claim if succeeds { ends_after(result) == planned.minutes_used() }
+  claim if succeeds { ends_with_steps(result, planned, planned.steps()) }
 
   steps = planned.steps()
   var lines = List<SheetLine>(), starts_after = 0
@@ -194,6 +201,13 @@ spec fn shows_steps(lines: [SheetLine], db: State, planned: Day, steps: [Step]) 
         })
       and lines[i].starts_after
         == (if i == 0 { 0 } else { lines[i - 1].starts_after + lines[i - 1].minutes })
+  }
+}
+
+// The times that restaurants are told to expect go by `end_of_step` too.
+spec fn ends_with_steps(lines: [SheetLine], planned: Day, steps: [Step]) -> Bool {
+  lines.size == steps.size and every i in 0..lines.size {
+    lines[i].starts_after + lines[i].minutes == planned.end_of_step(steps, i)
   }
 }
 
