@@ -27,7 +27,7 @@ pub fn check_may_follow(planned: Day, mine: Order, now: Moment) {
     fail calls.forbidden("Orders for that day haven't closed yet, so there's no run to follow.")
   }
 
-  if mine.accepted.is_empty() {
+  if not mine.accepted.any((_, tubs) => tubs > 0) {
     fail calls.forbidden("You have no tubs on that day, so there's no run to follow.")
   }
 }

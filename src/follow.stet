@@ -23,7 +23,7 @@ export query progress(user: User, db: State, now: Now, date: Date) -> FollowedRu
       and db.days.row(date) is some(saved)
       and (saved.is_closed or now >= saved.starts)
       and db.saved_order(date, user.id) is some(own)
-      and not own.accepted.is_empty()
+      and any _, tubs in own.accepted { tubs > 0 }
   }
 
   access.check_let_in(user)
