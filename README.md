@@ -1,6 +1,6 @@
 # Churning Order
 
-A small creamery's orders and run sheets. Makers list flavors with the traces that each leaves in the machine, say which traces are allergens, and open production days. Restaurants see how many tubs of each flavor still fit a day, and order them. The app groups the tubs into batches, lines them up with allergens last and the fewest washes, and gives the makers a run sheet to tick off and a packing list. NOTES.md has the rules.
+A small creamery's orders and run sheets. Makers list flavors with the traces that each leaves in the machine, say which traces are allergens, and open production days. Restaurants see how many tubs of each flavor still fit a day, and order them. The app groups the tubs into batches, lines them up with allergens last and the fewest washes, and gives the makers a run sheet to tick off and a packing list. Once orders close, a restaurant is told when to expect its tubs, and can follow the sheet. NOTES.md has the rules.
 
 ## Starting it
 It's written in Stet. Its tests and `stet run --watch` need Node 22.15 or later.
@@ -39,6 +39,11 @@ The app can't know what's in the machine, so once a day's orders have closed, it
 - Orders never reopen once a step has been ticked, even if that was taken back.
 - A flavor counts as made just when all of its batches are ticked. Marking tubs as ready from that is only tested.
 
+**Following the run**
+- A restaurant that follows a run is sent the same steps, times and ticks as a maker would be.
+- It's only sent them once it has been let in and the day's orders have closed, and while it has accepted tubs on that day. That it then always is, and which refusal it gets otherwise, are only tested.
+- An expected time is when that flavor's last batch ends on the makers' sheet. A flavor that's on both the menu and the sheet has one just while orders are closed and the menu shows tubs of it that aren't ready. Turning its minutes into a time of day is only tested.
+
 **Orders**
 - An accepted order has the tubs that were asked for, and keeps those of its other flavors.
 - A restaurant changes only its own order, and only while the day is open. Working out when it closes is only tested.
@@ -49,9 +54,10 @@ The app can't know what's in the machine, so once a day's orders have closed, it
 - A menu shows each flavor that's on the day's sheet with the traces that its batches have, so a finished day's has those that it was made with.
 
 **Who may see and do what**
-- Only makers change flavors or the list of allergens, plan days or set someone else's name.
+- Only makers change flavors or the list of allergens, plan days or set someone else's name. So a restaurant can't tick, untick, close or reopen anything.
 - Outside the store's own rules, one function opens saved orders, and only for their restaurant or a maker.
-- A restaurant's menu depends on the others' orders only through the day's totals. So it can tell roughly what they've ordered, from the room that's left, but not who has. That no other reply tells it is only tested.
+- A restaurant's menu depends on the others' orders only through the day's totals. So it can tell roughly what they've ordered, from the room that's left, but not who has.
+- Given a day's line, the run that a restaurant follows depends on nobody else's order, and not on the list of allergens. It shows how many tubs of each flavor are made in all, but not for whom. That no other reply tells who has ordered is only tested.
 
 The server also checks each rule in src/rules.stet on every change, and tests break each on purpose. One of them isn't proved: that a day that's taking orders is saved in exactly the order that lining up gives, ties included.
 
@@ -61,9 +67,9 @@ The rest is only tested, by `stet test --thorough --scripts`:
 - An order that fits is accepted, the room that's shown is exact, and ordering fewer or canceling never overruns a day.
 - A maker's fair changes, lists of allergens, cancellations and ticks are accepted. The proofs don't rule out a refusal, so src/model.tests compares the server with a plain model of one day.
 - Makers see an email address just where restaurants share a name, and no restaurant sees one.
-- No restaurant is sent the list of allergens. The room that it's shown goes by the list, and so may hint at it.
+- No restaurant is sent the list of allergens. The room that it's shown and the order of the steps that it follows go by the list, and so may hint at it.
 - Visitors and newcomers are kept out, and each role is refused what's for a higher one.
-- What each screen shows. How the sheet prints was only looked at.
+- What each screen shows, and that it keeps up without a reload. How the sheet prints was only looked at.
 - Races, stale screens, lost replies, crashes and restarts.
 
 ## The code
