@@ -19,45 +19,49 @@ The app can't know what's in the machine, so once a day's orders have closed, it
 - A flavor that's canceled whole leaves its washes, but not its traces. So if it was in the machine, and its traces or the next flavor's then change, wash unprompted too. Nor does the sheet warn of its allergens any more.
 
 ## What's proved and what's tested
-`stet prove --thorough` proves what follows. It takes the word of Stet's libraries for how rows are saved and for who is calling. It covers the rows that this version saves, and it stops at the server's reply, so what the page draws from that is only tested.
+`stet prove --thorough` proves the rules below. They all share these limits:
+- They stop at the server's reply. What a page shows is only tested.
+- They say what holds when a request is accepted. That a fair one isn't refused is only tested.
+- A day is open while it takes orders, and closed after that. Working out when it closes is only tested.
+- They trust Stet's libraries to save the data and to say who is calling, and they don't cover data that an earlier release saved.
 
 **The machine**
 - Each batch has the traces that its day has saved for its flavor, and until the day is finished those are the recipe's current ones. Saving the traces that a maker typed, each in one spelling, is only tested.
-- There's a wash between two batches whenever the second lacks a trace of the first, and while a day takes orders there's no other. So no trace reaches a flavor that doesn't list it, however many batches later. That's for one sheet, followed from a clean machine. That it also holds when batches spoil and are canceled is only tested.
+- There's a wash between two batches whenever the second lacks a trace of the first, and while a day takes orders there's no other. So no trace reaches a flavor that doesn't list it, however many batches later. That's for one sheet, followed in order from a clean machine. Canceling spoiled batches is only tested, and "What the sheet can't know" says when a maker has to wash unprompted.
 - A day has just as many tubs of each flavor as its orders do. They're made in full batches, and then one for any that are left over.
 - While a day takes orders, its line, its steps and its run sheet have allergens last.
-- Whenever an open day's line or the list of allergens changes, or a day is reopened, no line with allergens last has fewer washes than the one that's saved. That's checked on every call of the search, and the proof is that the check is enough and that nothing skips it. That the search always passes it, and how ties are settled, are only tested.
+- Whenever an open day's line or the list of allergens changes, or a day is reopened, no line with allergens last has fewer washes than the one that's saved. That's checked each time that a day is lined up, and the proof is that the check is enough and that nothing skips it. That the check always passes, and how ties are settled, are only tested.
 - A change to the list of allergens changes no closed day, and no order. Saving the allergens that a maker typed is only tested.
-- No mutation saves a day whose batches and washes take more than its minutes. That's checked on every save, and the proof is that the check's sum is right and that nothing skips it.
+- No day is saved whose batches and washes take more than its minutes. That's checked on every save, and the proof is that the check's sum is right and that nothing skips it.
 
 **The run sheet**
 - The sheet that a maker is sent has one line for each step, in order, with its time. A batch has its flavor's name, traces and tubs, and a wash has the traces that it clears. The "Batch 1 of 2" numbering is only tested.
-- The sheet warns of a flavor, once, just when it has an unticked batch without an allergen somewhere after a batch with one.
+- A maker's sheet warns of each allergen-free flavor that has an unticked batch anywhere after a batch with an allergen. It names each once, and no others.
 - A tick is only accepted for a step that's as the maker saw it, once orders have closed, and it changes no other step's tick.
-- A step that's ticked keeps its place, its time, and its flavor, traces and tubs, or the traces that it clears. Ticks move one step at a time.
-- While a day's orders are closed, its flavors keep their order, and each wash still comes before the first flavor that's left of those after it. So a batch that had a wash before it still has. Just which washes are merged, dropped or added is only tested.
+- A ticked step keeps its place and its time. A ticked batch keeps its flavor, traces and tubs, and a ticked wash the traces that it clears. Ticks move one step at a time.
+- While a day's orders are closed, its flavors keep their order, and one that had a wash before it still has. If that flavor is canceled, the next one gets the wash. Just which washes are merged, dropped or added is only tested.
 - Orders never reopen once a step has been ticked, even if that was taken back.
 - A flavor counts as made just when all of its batches are ticked. Marking tubs as ready from that is only tested.
 
 **Following the run**
 - A restaurant that follows a run is sent the same steps, times and ticks as a maker would be.
-- It's only sent them once it has been let in and the day's orders have closed, and while it has accepted tubs on that day. That it then always is, and which refusal it gets otherwise, are only tested.
-- An expected time is when that flavor's last batch ends on the makers' sheet. A flavor that's on both the menu and the sheet has one just while orders are closed and the menu shows tubs of it that aren't ready. Turning its minutes into a time of day is only tested.
+- It's only sent them once it has been let in and the day's orders have closed, and while it has accepted tubs on that day. Which refusal it gets otherwise is only tested.
+- An expected time is when that flavor's last batch ends on the makers' sheet. There's none while orders are open. Once they've closed, each line of "Your order" has one until it's ready. Turning its minutes into a time of day is only tested.
 
 **Orders**
-- An accepted order has the tubs that were asked for, and keeps those of its other flavors.
-- A restaurant changes only its own order, and only while the day is open. Working out when it closes is only tested.
+- An accepted order is saved with the number of tubs that was asked for, and keeps those of its other flavors. Nothing checks that the flavor still has the name and the traces that the restaurant saw (see REVIEWS.md). That the menu, the packing list and the order book show the saved numbers is only tested.
+- A restaurant changes only its own order, and only while the day is open.
 - Editing a day's start or settings leaves its orders open if they were open, and closed if they were closed.
 - All that a maker can do to an order is cancel tubs, and the order then loses and records just the number that they chose, and why. Nobody else can add such a record.
 - No later change removes or rewords a cancellation, or deletes its day or its flavor. The menu that the restaurant is sent lists each one. Their count on the list of days, and their rows in the order book, are only tested.
-- A flavor with accepted or canceled tubs keeps its name, but for case and spacing. Telling which names differ only so is only tested.
-- A menu shows each flavor that's on the day's sheet with the traces that its batches have, so a finished day's has those that it was made with.
+- A flavor with accepted or canceled tubs keeps its name, but for case and spacing. Finding those tubs, and comparing the names, are only tested.
+- If a flavor on a menu is also on that day's sheet, it's shown with the traces that its batches have. So a finished day's menu has the traces that the tubs were made with.
 
 **Who may see and do what**
 - Only makers change flavors or the list of allergens, plan days or set someone else's name. So a restaurant can't tick, untick, close or reopen anything.
-- Outside the store's own rules, one function opens saved orders, and only for their restaurant or a maker.
+- A saved order is only read for its own restaurant or for a maker, apart from the server's checks on each change.
 - A restaurant's menu depends on the others' orders only through the day's totals. So it can tell roughly what they've ordered, from the room that's left, but not who has.
-- Given a day's line, the run that a restaurant follows depends on nobody else's order, and not on the list of allergens. It shows how many tubs of each flavor are made in all, but not for whom. That no other reply tells who has ordered is only tested.
+- The run that a restaurant follows has every step, and so shows how many tubs of each flavor are made in all. Beyond those steps, it tells nothing about the others' orders or the list of allergens. That no other reply tells who has ordered is only tested.
 
 The server also checks each rule in src/rules.stet on every change, and tests break each on purpose. One of them isn't proved: that a day that's taking orders is saved in exactly the order that lining up gives, ties included.
 
@@ -65,7 +69,7 @@ The rest is only tested, by `stet test --thorough --scripts`:
 - Lining up always gives a line. Its washes are compared with going through every order, for up to ten flavors of up to twelve traces each, and it's run on hundreds.
 - With 30 open days of 40 flavors, the built server sends a restaurant's list of days within a second.
 - An order that fits is accepted, the room that's shown is exact, and ordering fewer or canceling never overruns a day.
-- A maker's fair changes, lists of allergens, cancellations and ticks are accepted. The proofs don't rule out a refusal, so src/model.tests compares the server with a plain model of one day.
+- A maker's fair changes, lists of allergens, cancellations and ticks are accepted. For that, src/model.tests compares the server with a plain model of one day.
 - Makers see an email address just where restaurants share a name, and no restaurant sees one.
 - No restaurant is sent the list of allergens. The room that it's shown and the order of the steps that it follows go by the list, and so may hint at it.
 - Visitors and newcomers are kept out, and each role is refused what's for a higher one.
