@@ -56,3 +56,61 @@ I saw each of these, and each could hurt someone. README.md or NOTES.md allows a
 - **"Keep mine" can drop a trace unseen.** One maker adds nuts to Mocha while another is adding sesame.
   The second is told "This changed while you were editing", but the form doesn't say how. Keep mine
   and Save then leave Mocha without nuts.
+
+## 2027-01-08, second review, of f920eb9
+The code is the same as above, so that review's findings stand. I looked where it hadn't, with the
+built server and Chromium. These showed nothing wrong, apart from the bugs below:
+- Upgrades from the data of 9817147, fdb6569 and 6c886a9, with open, closed, half-ticked and finished
+  days. Each of those releases then refused to start on the newer data.
+- Fifteen kills in mid-order, a second server on the same data, a log that's cut short, damaged or
+  missing, a changed ADMIN_EMAIL, and an invitation while the mail relay is down.
+- Invitations that are repeated, withdrawn or for a higher role. Joining with an address that's taken.
+  A role that changes under an open page, and another restaurant signing in at the same browser.
+- Ticking and ordering offline, leaving before the reply, a tick under an open cancel dialog, and
+  traces typed fast or by a phone's kind of keyboard. Browsers in other zones, and days when the
+  clocks change. The order book's filters and totals, and the other screens at 360 pixels.
+- A year of orders by 10 restaurants, of 80 flavors. The list of days took 1.2 s with all 365 open, and
+  0.06 s with 17. With 20 more pages open, a tick reached its follower within 0.6 s.
+
+I couldn't try out/backup, since this toolchain lacks the part that `stet deploy docker` needs.
+
+### Bugs, worst first
+1. **After an upgrade, a flavor's allergen can go unrecognized.** It takes a trace with an unseen
+   character, saved by a release from before 0d7e03d.
+   - Input: in 9817147, add Almond with a pasted "tree nuts" whose space is a no-break one, and
+     Raspberry with pink and seeds. Order both for two days, and close the second. Upgrade. Under Edit
+     allergens, pick the "tree nuts" that's offered, and save.
+   - Right: Almond has an allergen, since NOTES.md compares traces without regard to spacing or
+     invisible characters. The open day runs it last, and the closed day warns of Raspberry.
+   - Seen: the list and Almond both show "tree nuts", but Almond's isn't marked. Both days run Almond,
+     a wash and Raspberry, with no warning. A zero-width space after "nuts" does the same. Pressing
+     Edit and Save on Almond puts it right, but nothing tells the maker to.
+2. **Searching the order book for one day can total the whole month.**
+   - Input: Bistro has 4 tubs on Jan 11, 5 on Jan 20 and 6 on Jan 27, 2027. Search for Jan 20.
+   - Right: that row, and 5 tubs, as a search for Jan 11 gives its row and 4. The book is for billing,
+     and has no other way to pick a day.
+   - Seen: all three rows, and "15 tubs accepted or ready". Jan 27 gives the same. In a full March,
+     Mar 3 gave the month's 3,012 tubs, and not its own 100.
+3. **On a phone, People cuts off the address that a maker lets someone in by.** This is small.
+   - Input: two newcomers join as Bistro, from orders@bistro-on-main-street.example.com and from the
+     same address with .net. Open People 360 pixels wide.
+   - Right: each whole address can be read, since it's all that tells a restaurant from a stranger.
+   - Seen: both rows read "Bistro", "orders@bistro-on-main-stre…" and "Let in". An invited restaurant
+     that's disabled has only "d…" for its address.
+4. **Times are an hour out if the clocks change during a run.** This is small, as it takes a night shift.
+   - Input: with TZ=America/New_York, open March 14, 2027 from 1:00 AM, with 4 tubs and 20 minutes to a
+     batch. Order 24 tubs of one flavor, and close orders.
+   - Right: the fourth batch starts at 3:00 AM, and the tubs are expected at 4:00, two hours in.
+   - Seen: batches at 2:00, 2:20 and 2:40 AM, which don't exist that night, and "Expected 3:00 AM".
+
+### For the owner to decide
+I saw each of these too, and none is in the list above.
+- **A missing wash, with no cancellation.** A closed sheet is Pecan (nuts), then Rocky Road (cocoa,
+  nuts). Pecan has been in the machine, but isn't ticked. Take nuts off Pecan's recipe, and then off
+  Rocky Road's. Rocky Road is now nut-free, and follows with no wash and no warning. README.md warns
+  of this only for a flavor that's canceled whole.
+- **A day that's worked from the printed sheet forgets its allergens.** If nobody ticks it, NOTES.md
+  counts it as still to be made. So when nuts were taken off Pecan the next day, Bistro's menu for the
+  past day showed its 4 tubs with "No traces".
+- **An upgrade can't know of a tick that was taken back.** A day that was ticked and unticked in
+  fdb6569 or 9817147 could be reopened afterward, which lines it up as if the machine were clean.
