@@ -134,8 +134,12 @@ pub fn Creamery.canceling(self, tubs: Int, flavor: Recipe) -> ExportCall<()> {
   Server.packing.cancel(Seen.of(seen), tubs, "It spoiled.")
 }
 
+pub fn Creamery.editing(self, flavor: Recipe, edited: Recipe) -> ExportCall<Recipe> {
+  Server.flavors.update(@id_of(flavor), Edit.of(flavor, edited))
+}
+
 pub fn Creamery.giving_traces(self, flavor: Recipe, traces: Traces) -> ExportCall<Recipe> {
-  Server.flavors.update(@id_of(flavor), Edit.of(flavor, Recipe { ..flavor, traces }))
+  @editing(flavor, Recipe { ..flavor, traces })
 }
 
 pub fn Creamery.listing(self, traces: Traces) -> ExportCall<Traces> {

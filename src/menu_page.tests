@@ -1,7 +1,8 @@
 // Ordering, through a restaurant's page.
 import test_tabs { BrowserTab, css }
 import server/scenarios { becomes_true, wait }
-import ./creamery { coffee, mint, open_creamery }
+import ../share/recipe { Recipe }
+import ./creamery { coffee, mint, mocha, open_creamery, vanilla }
 import ./main { play }
 
 with scenarios, test_tabs
@@ -106,5 +107,81 @@ test "a screen that was left open overnight is told that orders have closed" {
     tab.click("Order Mint")
     expect becomes_true(40s, () => tab.has_text(css("body"), "Orders for that day have closed"))
     expect tab.is_visible("You have no tubs on this day.")
+  })
+}
+
+// ## A flavor that changes while an order is on its way
+
+const has_changed = "That flavor has changed"
+const praline = Recipe { name: "Praline", traces: ["nuts"] }
+
+fn reconnect(tab: BrowserTab) {
+  tab.set_network(:ok)
+  wait(20s)
+}
+
+test "an order is refused if its flavor has another name or other traces when it arrives" {
+  play(() => {
+    shop = open_creamery(240)
+    edited = each(praline, Recipe { name: "Praline" }, Recipe { ..vanilla, traces: ["nuts"] })
+    tab = shop.bistro.open_tab(tuesdays_menu)
+    tab.set_network(:offline)
+    order_by_form(tab, "4", "Vanilla")
+    _ = shop.maker.send(shop.editing(vanilla, edited))
+    reconnect(tab)
+    expect tab.has_text(css("body"), has_changed) and not tab.has_text(css("body"), "Accepted")
+    expect tab.is_visible("You have no tubs on this day.") and shop.minutes_free() == 240
+    expect tab.count(css(".cards .badge", text: "nuts")) == edited.traces.size
+
+    tab.click("Order {edited.name}")
+    expect tab.is_visible("Accepted: 4 tubs of {edited.name}.") and shop.minutes_free() == 220
+  })
+}
+
+test "an order is accepted if only its flavor's case, description and picture have changed" {
+  play(() => {
+    shop = open_creamery(240)
+    tab = shop.bistro.open_tab(tuesdays_menu)
+    tab.set_network(:offline)
+    order_by_form(tab, "4", "Vanilla")
+    edited = Recipe { name: "VANILLA", description: "From Tahiti.", tint: :lemon }
+    _ = shop.maker.send(shop.editing(vanilla, edited))
+    reconnect(tab)
+    expect tab.texts(css(".own-order li p")) == ["4 × VANILLA"]
+  })
+}
+
+test "once a flavor has lost a trace, a late order can go down or be canceled, but not go up" {
+  play(() => {
+    (shop, wanted) = (open_creamery(240), each(6, 2, 0))
+    shop.order(shop.bistro, 4, mocha)
+    tab = shop.bistro.open_tab(tuesdays_menu)
+    tab.set_network(:offline)
+    if wanted == 0 {
+      for button in ["Cancel Mocha", "Cancel the tubs"] { tab.click(button) }
+    } else {
+      tab.type("Tubs of Mocha", "{wanted}")
+      tab.click("Update Mocha")
+    }
+
+    _ = shop.maker.send(shop.giving_traces(mocha, ["cocoa"]))
+    reconnect(tab)
+    expect tab.has_text(css("body"), has_changed) == (wanted == 6)
+    expect tab.texts(css(".own-order li p"))
+      == if wanted == 0 { [] } else { ["{min(wanted, 4)} × Mocha"] }
+  })
+}
+
+test "an accepted order whose reply is lost isn't refused when it's sent again" {
+  play(() => {
+    shop = open_creamery(240)
+    tab = shop.bistro.open_tab(tuesdays_menu)
+    tab.set_network(:lost_reply(1))
+    order_by_form(tab, "4", "Vanilla")
+    _ = shop.maker.send(shop.giving_traces(vanilla, ["nuts"]))
+    expect not tab.has_text(css("body"), "Accepted")
+    expect becomes_true(20s, () => tab.is_visible("Accepted: 4 tubs of Vanilla."))
+    expect tab.texts(css(".own-order li p")) == ["4 × Vanilla"]
+    expect not tab.has_text(css("body"), has_changed)
   })
 }
