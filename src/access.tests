@@ -10,7 +10,7 @@ import ./day { setup_of }
 import ./days { tuesday }
 import ./follow
 import ./main { play }
-import ./orders
+import ./orders { SeenFlavor }
 import ./packing
 import ./people { invited }
 import ./run
@@ -181,9 +181,10 @@ fn order_and_churn(restaurant: TestClient, maker: TestClient, date: Date) {
   maker.send(Server.days.open(date, setup_of(60)))
 
   // The test renames the first flavor, so that one mustn't be ordered.
-  flavor_id = copy restaurant.send(Server.orders.menu(date)).items[1].id
+  item = copy restaurant.send(Server.orders.menu(date)).items[1]
+  seen = SeenFlavor { id: item.id, name: item.recipe.name, traces: item.recipe.traces }
   for wanted_on in [tuesday, date] {
-    _ = restaurant.send(Server.orders.set_tubs(wanted_on, flavor_id, Edit.of(0, 3)))
+    _ = restaurant.send(Server.orders.set_tubs(wanted_on, seen, Edit.of(0, 3)))
   }
 
   maker.send(Server.run.close_orders(date))

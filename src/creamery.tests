@@ -10,7 +10,7 @@ import ./day { setup_of }
 import ./days { tuesday }
 import ./flavors
 import ./order { Tubs }
-import ./orders
+import ./orders { SeenFlavor }
 import ./packing { OrderedTubs }
 import ./people { invited }
 import ./run
@@ -105,7 +105,8 @@ pub fn Creamery.ordering(
   had: Tubs = 0,
   date: Date = tuesday,
 ) -> ExportCall<Tubs> {
-  Server.orders.set_tubs(date, @id_of(flavor), Edit.of(had, tubs))
+  seen = SeenFlavor { id: @id_of(flavor), name: flavor.name, traces: flavor.traces }
+  Server.orders.set_tubs(date, seen, Edit.of(had, tubs))
 }
 
 pub fn Creamery.order(

@@ -3,12 +3,13 @@ import calls { Edit }
 import time { Date }
 import server/backend { Now, Tx, User }
 import server/private_rows { Private }
-import ../share/recipe { Recipe, Trace }
+import ../share/recipe { FlavorName, Recipe, Trace, Traces }
 import ./access
 import ./day { Day }
 import ./days { DaySummary }
 import ./order { Cancellation, Order }
 import ./schedule { Lot }
+import ./spelling { plain_spelling }
 import ./state { Flavor, State }
 
 pub type Tubs = order.Tubs
@@ -96,23 +97,34 @@ fn recipe_on(planned: Day, flavor_id: Str, flavor: Flavor) -> Recipe {
   Recipe { ..flavor.recipe, traces: lot.traces }
 }
 
+// A flavor as the restaurant's page showed it, when the button was pressed.
+pub data SeenFlavor { id: Text, name: FlavorName, traces: Traces }
+
 // Orders a flavor, changes how many tubs of it are ordered, or cancels it with 0.
 export mutation set_tubs(
   user: User,
   edit db: State,
   edit tx: Tx,
   date: Date,
-  flavor_id: Text,
+  seen: SeenFlavor,
   change: Edit<Tubs>,
 ) -> Tubs {
   // The restaurant gets the tubs that it asked for, and keeps those of its other flavors.
   claim if succeeds {
-    Tubs.of((old db).tubs_ordered(date, tx.user_id, flavor_id)) is some(had)
+    Tubs.of((old db).tubs_ordered(date, tx.user_id, seen.id)) is some(had)
       and result == change.over(had)
       and every id: Text {
         db.tubs_ordered(date, tx.user_id, id)
-          == if id == flavor_id { result } else { (old db).tubs_ordered(date, tx.user_id, id) }
+          == if id == seen.id { result } else { (old db).tubs_ordered(date, tx.user_id, id) }
       }
+  }
+
+  // Any tubs that it gains have the name that it saw, and are to be made with the traces it saw.
+  claim if succeeds and result > (old db).tubs_ordered(date, tx.user_id, seen.id) {
+    db.flavors.row(seen.id) is some(saved)
+      and plain_spelling(saved.recipe.name) == plain_spelling(seen.name)
+      and db.days.row(date) is some(saved_day)
+      and every lot in saved_day.lots { lot.flavor_id != seen.id or lot.traces == seen.traces }
   }
 
   // Its cancellations stay as they were.
@@ -122,6 +134,7 @@ export mutation set_tubs(
   }
 
   access.check_may_order(tx.role)
+  flavor_id = seen.id
   (planned, flavor) = (db.day(date), db.flavor(flavor_id))
   if not planned.takes_orders(tx.now) {
     fail calls.invalid("Orders for that day have closed, so yours is as it was.")

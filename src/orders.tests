@@ -4,10 +4,10 @@ import ./account { joined }
 import ./creamery { coffee, mint, mocha, open_creamery, vanilla }
 import ./day { setup_of }
 import ./days { tuesday }
-import ./line_up { fewest_washes }
+import ./line_up { TraceBits, fewest_washes, traces_from }
 import ./main { play }
 import ./people { invited }
-import ./flavors
+import ./flavors { Spelling }
 
 with scenarios
 
@@ -111,6 +111,40 @@ test "an order from a screen that's behind doesn't undo a colleague's" {
     shop = open_creamery(60)
     shop.order(shop.bistro, 8, mint)
     expect shop.bistro.send(shop.ordering(2, mint)) fails e and e.code == "changed_elsewhere"
+  })
+}
+
+test "an order from a screen that's behind is refused just if it adds tubs of a changed flavor" (
+  names: (Spelling, Spelling?),
+  traces: (TraceBits, TraceBits?),
+  had: FewTubs?,
+  wanted: FewTubs,
+) {
+  set_time_limit(5m)
+  play(() => {
+    shop = open_creamery(240)
+    shown = Recipe { name: names.0.text(), traces: traces_from(traces.0) }
+    saved = shop.maker.send(shop.editing(mint, shown))
+    seen = SeenFlavor { id: shop.id_of(mint), name: saved.name, traces: saved.traces }
+    tubs = had else 0
+    _ = shop.bistro.send(Server.orders.set_tubs(tuesday, seen, Edit.of(0, tubs)))
+
+    // An ordered flavor can't be renamed.
+    is_renamed = names.1 is none and tubs == 0
+    edited = Recipe {
+      name: if is_renamed { "Praline" } else { (names.1 else names.0).text() },
+      description: "New today.",
+      tint: :lemon,
+      traces: traces_from(traces.1 else traces.0),
+    }
+
+    _ = shop.maker.send(Server.flavors.update(seen.id, Edit.of(saved, edited)))
+    is_refused = wanted > tubs and (is_renamed or edited.traces != shown.traces)
+    reply = shop.bistro.post_call(Server.orders.set_tubs(tuesday, seen, Edit.of(tubs, wanted)))
+    expect reply.status() == if is_refused { 400 } else { 200 }
+    expect reply.contains("That flavor has changed") == is_refused
+    expect shop.bistro.send(Server.orders.menu(tuesday)).items.sum(it => it.ordered)
+      == if is_refused { tubs } else { wanted }
   })
 }
 

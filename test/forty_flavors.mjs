@@ -54,11 +54,11 @@ const code = await eventually("The invitation", () => printed.match(/\/reset#([\
 await bistro("reset/set_password", { code, password });
 await bistro("account/sign_in", { email, password });
 
-const flavorIds = [];
+const flavors = [];
 for (let number = 1; number <= 20; number++) {
-  for (const traces of [[`trace ${number}`], [`trace ${number}`, "nuts"]]) {
+  for (const traces of [[`trace ${number}`], ["nuts", `trace ${number}`]]) {
     const typed = { name: traces.join(" and "), description: "", tint: "cream", traces };
-    flavorIds.push(await maker("flavors/add", { typed }));
+    flavors.push({ id: await maker("flavors/add", { typed }), name: typed.name, traces });
   }
 }
 
@@ -75,8 +75,8 @@ const dates = Array.from({ length: 30 }, (_, day) =>
 await Promise.all(
   dates.map(async (date) => {
     await maker("days/open", { date, setup });
-    for (const flavor_id of flavorIds) {
-      await bistro("orders/set_tubs", { date, flavor_id, change: { was: 0, now: 4 } });
+    for (const seen of flavors) {
+      await bistro("orders/set_tubs", { date, seen, change: { was: 0, now: 4 } });
     }
   }),
 );

@@ -3,7 +3,7 @@ import editing { Draft }
 import icons { Icon }
 import time { Date }
 import widgets/toasts
-import ../../src/orders { MenuItem, Tubs }
+import ../../src/orders { MenuItem, SeenFlavor, Tubs }
 import ./day_parts { in_tubs }
 import ./flavor_parts { FlavorHeading }
 
@@ -19,6 +19,10 @@ pub view MenuCard(date: Date, item: MenuItem, is_open: Bool, may_order: Bool) {
       </footer>
     }
   </li>
+}
+
+pub fn as_seen(item: MenuItem) -> SeenFlavor {
+  SeenFlavor { id: item.id, name: item.recipe.name, traces: item.recipe.traces }
 }
 
 fn room_in_words(item: MenuItem) -> Text {
@@ -50,7 +54,7 @@ view TubsForm(date: Date, item: MenuItem) {
       } else {
         "Accepted: {in_tubs(@typed)} of {@name}."
       }
-      await Server.orders.set_tubs(date, item.id, form)
+      await Server.orders.set_tubs(date, as_seen(item), form)
       toasts.show(notice, kind: :success)
     }
   >

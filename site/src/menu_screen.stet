@@ -8,7 +8,7 @@ import ../../src/orders { MenuItem }
 import ./day_parts { MinutesLeft, StageBadge, clock_time, day_name, hours_of, in_tubs }
 import ./flavor_parts { Scoop }
 import ./layout { Shell }
-import ./menu_card { MenuCard }
+import ./menu_card { MenuCard, as_seen }
 
 view MenuScreen(date: Date) at "/days/{date}" in Shell {
   live me = await Server.account.me()
@@ -99,7 +99,7 @@ view OrderLine(day: DaySummary, line: MenuItem, is_open: Bool) {
       decline: "Keep them",
       is_destructive: true,
     )
-    if is_sure { _ = await Server.orders.set_tubs(day.date, line.id, change) }
+    if is_sure { _ = await Server.orders.set_tubs(day.date, as_seen(line), change) }
   }
 
   <li>
