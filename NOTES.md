@@ -32,6 +32,7 @@ page would break the rule for restaurants below, so the rule was kept. Should it
 - Nobody's accepted tubs are pushed out by someone else's order.
 - Only a restaurant can order in its own name, and only while the day takes orders.
 - Until then it can always order fewer, or cancel.
+- A restaurant only gets added tubs of a flavor whose name and traces it saw when it ordered them.
 - If a maker cancels a restaurant's tubs, the restaurant and the order book show how many, with the
   reason. That stays however the order changes later, and nobody can reword it.
 - Once a flavor has accepted or canceled tubs on any day, its name can change only in case or spacing.
@@ -68,6 +69,8 @@ page would break the rule for restaurants below, so the rule was kept. Should it
 - The printed sheet has no top bar.
 - A flavor can't be given another's name, and names are compared in the same way. A space still
   parts two words, so "MintChip" is another name than "Mint Chip".
+- Added tubs are refused, saying that the flavor has changed, if its name or traces aren't those on
+  the page when the button was pressed. Case, spacing, description and picture don't count.
 - An order that its restaurant withdrew leaves no record, so it doesn't stop a flavor's renaming.
 - A flavor is never deleted, only taken off the menu. Its accepted tubs stand, but nobody can add any.
 - A change to a flavor's traces lines up each open day afresh. On a closed day it adds a wash wherever

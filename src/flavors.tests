@@ -245,12 +245,12 @@ test "canceled tubs keep a flavor's name too, but an order that was withdrawn do
 test "an ordered flavor's name can be respelled" (first: Spelling, second: Spelling) {
   set_time_limit(5m)
   play(() => {
-    shop = open_creamery(60)
+    var shop = open_creamery(60)
     (one, other) = (Recipe { name: first.text() }, Recipe { name: second.text() })
-    saved = shop.maker.send(Server.flavors.update(shop.id_of(mint), Edit.of(mint, one)))
-    shop.order(shop.bistro, 2, mint)
-    expect shop.maker.send(Server.flavors.update(shop.id_of(mint), Edit.of(saved, other)))
-      == tidied(other)
+    saved = shop.maker.send(shop.editing(mint, one))
+    shop.flavor_ids[saved.name] = shop.id_of(mint)
+    shop.order(shop.bistro, 2, saved)
+    expect shop.maker.send(shop.editing(saved, other)) == tidied(other)
   })
 }
 

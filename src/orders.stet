@@ -143,7 +143,10 @@ export mutation set_tubs(
   var mine = access.order_to_change(db, user, date, tx.user_id)
   wanted = change.over(mine.tubs_of(flavor_id))
   more = wanted - mine.tubs_of(flavor_id)
-  if more > 0 { check_room(planned, flavor_id, flavor, db.allergens, more) }
+  if more > 0 {
+    check_is_as_seen(flavor.recipe, seen)
+    check_room(planned, flavor_id, flavor, db.allergens, more)
+  }
 
   tubs = planned.tubs_of(flavor_id) + more
   lot = Lot { flavor_id, traces: flavor.recipe.traces, tubs }
@@ -157,6 +160,14 @@ export mutation set_tubs(
   db.save_order(date, tx.user_id, mine)
   prove every id: Text { db.tubs_ordered(date, tx.user_id, id) == placed.tubs_of(id) }
   wanted
+}
+
+fn check_is_as_seen(saved: Recipe, seen: SeenFlavor) {
+  if plain_spelling(saved.name) != plain_spelling(seen.name) or saved.traces != seen.traces {
+    fail calls.invalid(
+      "That flavor has changed, so no tubs were added. Check its name and traces, and order again."
+    )
+  }
 }
 
 fn check_room(planned: Day, flavor_id: Str, flavor: Flavor, allergens: [Trace], more: Int) {

@@ -48,6 +48,18 @@ test "an order races with new traces that would need a wash, and just one is acc
   })
 }
 
+test "an order races with a renaming of its flavor, and just one is accepted" {
+  play(() => {
+    shop = open_creamery(40)
+    renaming = shop.editing(vanilla, Recipe { name: "Praline" })
+    simulate(only: [], () => {
+      (is_ordered, is_renamed) = race(shop, shop.ordering(4, vanilla), renaming)
+      expect is_ordered != is_renamed
+      expect shop.minutes_free() == if is_ordered { 20 } else { 40 }
+    })
+  })
+}
+
 test "an order races with a list that would need another wash, and just one is accepted" {
   play(() => {
     shop = open_creamery(95)

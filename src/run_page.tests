@@ -30,7 +30,7 @@ test "a wash names only the traces that the next flavor lacks" {
     shop = open_creamery(60)
     chip = Recipe { ..mint, traces: ["cocoa", "green", "mint"] }
     _ = shop.maker.send(Server.flavors.update(shop.id_of(mint), Edit.of(mint, chip)))
-    for flavor in [mint, mocha] { shop.order(shop.bistro, 1, flavor) }
+    for flavor in [chip, mocha] { shop.order(shop.bistro, 1, flavor) }
     tab = shop.maker.open_tab(tuesdays_run)
     expect tab.texts(css(".wash small")) == ["Clears coffee"]
     expect tab.texts(css(".step .badge")) == ["cocoa", "coffee", "cocoa", "green", "mint"]

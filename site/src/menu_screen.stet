@@ -99,7 +99,9 @@ view OrderLine(day: DaySummary, line: MenuItem, is_open: Bool) {
       decline: "Keep them",
       is_destructive: true,
     )
-    if is_sure { _ = await Server.orders.set_tubs(day.date, as_seen(line), change) }
+    if is_sure {
+      _ = await Server.orders.set_tubs(day.date, as_seen(line), change)
+    }
   }
 
   <li>
