@@ -80,7 +80,7 @@ fn client_of(shop: Creamery, restaurant: Restaurant) -> TestClient {
 
 fn lines_of(shop: Creamery) -> List<SheetLine> { shop.maker.send(Server.run.sheet(tuesday)).lines }
 
-fn steps_on(lines: [SheetLine]) -> List<Step> {
+pub fn steps_on(lines: [SheetLine]) -> List<Step> {
   lines.map(line => match line.work {
     :churn(batch) =>
       Step.batch(Lot { flavor_id: batch.name, traces: batch.traces, tubs: batch.tubs })
