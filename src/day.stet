@@ -4,7 +4,7 @@ part day_proofs
 import ../share/recipe { Trace, Traces }
 import ../share/setup { Setup }
 import ./line_up
-import ./schedule { Lot, Step }
+import ./schedule { Lot, Step, has_allergen }
 
 // A day has only totals, so nothing that's worked out from it can tell who has ordered.
 pub data Day {
@@ -277,6 +277,42 @@ pub fn Day.with_lot(self, lot: Lot, allergens: [Trace]) -> Day {
   var lots = @lots.filter(other => other.flavor_id != lot.flavor_id)
   if lot.tubs > 0 { lots.push(lot) }
   Day { ..self, lots: line_up.arrange(lots, allergens) }
+}
+
+// An open day as an order or a cancellation leaves it. After an upgrade, a day may have an allergen
+// early, and no time to run it last. It then keeps its line, or nobody could order fewer.
+pub fn Day.with_order(self, lot: Lot, allergens: [Trace]) -> Day {
+  claim line_up.is_best_line(result.lots, allergens)
+    or (lot.tubs <= @tubs_of(lot.flavor_id) and not schedule.runs_allergens_last(@lots, allergens))
+  claim identical(result, Day { ..self, lots: result.lots })
+  claim every kept in result.lots {
+    if kept.flavor_id == lot.flavor_id { kept == lot and kept.tubs > 0 } else { @lots.has(kept) }
+  }
+
+  claim if @has_one_lot_per_flavor() {
+    result.has_one_lot_per_flavor() and every id: Text {
+      result.tubs_of(id) == if id == lot.flavor_id { lot.tubs } else { @tubs_of(id) }
+    }
+  }
+
+  fresh = @with_lot(lot, allergens)
+  if lot.tubs > @tubs_of(lot.flavor_id) or not @has_early_allergen(allergens) or fresh.fits() {
+    return fresh
+  }
+
+  lots = if lot.tubs == 0 {
+    @lots.filter(other => other.flavor_id != lot.flavor_id)
+  } else {
+    @lots.map(other => if other.flavor_id == lot.flavor_id { lot } else { other })
+  }
+
+  Day { ..self, lots }
+}
+
+pub fn Day.has_early_allergen(self, allergens: [Trace]) -> Bool {
+  any i in 1..@lots.size {
+    has_allergen(@lots[i - 1].traces, allergens) and not has_allergen(@lots[i].traces, allergens)
+  }
 }
 
 // A closed day with new traces for a flavor. That can add washes, and changes nothing else.

@@ -34,6 +34,18 @@ test "the room for a flavor depends on whether it needs a wash" {
   expect planned.room_for("coffee", ["coffee"], []) == 0
 }
 
+test "a day with an allergen early keeps its line as it loses tubs, until a fresh one fits" {
+  planned = day_of(95, [
+    lot("chocolate", "cocoa", 4), lot("rocky road", "cocoa nuts", 4), lot("matcha", "green", 4),
+    lot("pistachio", "green nuts", 4),
+  ])
+  fewer = planned.with_order(lot("matcha", "green", 3), ["nuts"])
+  expect fewer.keeps_order_of(planned) and fewer.tubs_of("matcha") == 3 and fewer.fits()
+  expect fewer.with_order(lot("pistachio", "green nuts", 0), ["nuts"]).lots.map(it => it.flavor_id)
+    == ["matcha", "chocolate", "rocky road"]
+  expect not planned.with_order(lot("matcha", "green", 5), ["nuts"]).has_early_allergen(["nuts"])
+}
+
 test "a line that an earlier release saved stays, but the room goes by a fresh one" {
   lots: List<Lot> = [
     lot("coffee", "coffee", 4), lot("strawberry", "pink", 4), lot("raspberry", "pink seeds", 4),

@@ -60,7 +60,9 @@ pub State is saved_state.Stored {
     are_lined_up = days.all_changes(before.days, (_, old_day, new_day) => {
       now = new_day else return true
       is_as_it_was = old_day is some(was) and was.takes_orders(tx.now) and now.lots == was.lots
-      is_as_it_was or after.has_lined_up(now, tx.now)
+      is_as_it_was
+        or after.has_lined_up(now, tx.now)
+        or (old_day is some(was) and is_too_full_to_line_up(was, now, allergens))
     }) and (same_allergens or days.all().values().all(it => after.has_lined_up(it, tx.now)))
 
     tx.guard_rule("an open day's flavors are lined up by their traces", are_lined_up)
@@ -203,6 +205,14 @@ pub State is saved_state.Stored {
 
 fn State.has_lined_up(self, planned: Day, now: Moment) -> Bool {
   not planned.takes_orders(now) or planned.lots == line_up.arrange(planned.lots, @allergens)
+}
+
+// Only an upgrade can leave an open day with an allergen early.
+fn is_too_full_to_line_up(was: Day, now: Day, allergens: Traces) -> Bool {
+  not was.is_closed
+    and was.has_early_allergen(allergens)
+    and now.keeps_order_of(was)
+    and not now.lined_up(allergens).fits()
 }
 
 fn State.is_safe_to_run(self, planned: Day) -> Bool {

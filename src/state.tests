@@ -127,6 +127,34 @@ test "an open day runs its allergens last, even if only the list has changed" {
   expect broken_between(before, after, "ann", Moment.epoch()) is none
 }
 
+test "an open day with an allergen early stays so only while it's too full to line up" {
+  minutes = each(95, 110)
+  lots = [
+    lot("chocolate", "cocoa", 4), lot("rocky road", "cocoa nuts", 4), lot("matcha", "green", 4),
+    lot("pistachio", "green nuts", 4),
+  ]
+  var before = State { allergens: ["nuts"] }, placed = Order {}
+  for it in lots {
+    before.flavors.put(it.flavor_id, Flavor {
+      recipe: Recipe { name: it.flavor_id, traces: it.traces },
+    })
+
+    placed.set_tubs(it.flavor_id, 4)
+  }
+
+  before.days.put(tuesday, day_of(minutes, lots))
+  before.orders.put((tuesday, "bo"), Private("bo", placed))
+  var after = copy before
+  edit_bos_order(edit after, it => it.set_tubs("chocolate", 3))
+  edit_day(edit after, planned => { planned.lots[0].tubs = 3 })
+  broken = broken_between(before, after, "bo", Moment.epoch())
+  expect if minutes == 95 {
+    broken is none
+  } else {
+    broken == "an open day's flavors are lined up by their traces"
+  }
+}
+
 test "new allergens change no closed day, and no order" {
   ticks = each(0, 1)
   broken = broken_by("ann", ticks: ticks, current => {

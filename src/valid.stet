@@ -22,15 +22,16 @@ pub spec fn State.matches_recipe(self, lot: Lot) -> Bool {
   @flavors.row(lot.flavor_id) is some(flavor) and flavor.recipe.traces == lot.traces
 }
 
-// Each day that takes orders has the best line for the list. Or else it already took orders, and
-// neither its lots nor the list have changed, which is how an earlier release's line stays.
+// Each day that takes orders has the best line for the list. Or else it already took orders, the
+// list hasn't changed, and it has the same lots or already had an allergen early. That's how an
+// earlier release's line stays.
 spec fn State.gives_best_lines(self, before: State, now: Moment) -> Bool {
   every date: Date {
     if @days.row(date) is some(planned) and planned.takes_orders(now) {
       line_up.is_best_line(planned.lots, @allergens)
         or (before.days.row(date) is some(was)
           and was.takes_orders(now)
-          and was.lots == planned.lots
+          and (was.lots == planned.lots or not schedule.runs_allergens_last(was.lots, @allergens))
           and before.allergens == @allergens)
     }
   }
