@@ -12,8 +12,11 @@ page would break the rule for restaurants below, so the rule was kept. Should it
 - A wash always comes between two batches, unless the second contains every trace left by the first.
 - While a day takes orders, there's no wash anywhere else, and every flavor without an allergen runs
   before every flavor with one. No line that does so has fewer washes, though a day that was saved
-  before there were allergens keeps its line until its orders, its traces or the list change.
+  before there were allergens keeps its line until its orders, its traces or the list change. A day
+  on which an upgrade finds an allergen, with no time to run it last, warns instead.
   SPEC.md's "fewer traces first" starts over after each wash.
+- A flavor with a listed allergen is treated as having one, whichever release saved it.
+- An upgrade loses no order or tick, and moves no closed day's steps.
 - While a day's orders are closed, its line keeps its order and its washes, whether or not anything
   is ticked. So a batch that had a wash before it still has.
 - Once any step has been ticked, orders never reopen, even if that tick was taken back.
@@ -54,7 +57,11 @@ page would break the rule for restaurants below, so the rule was kept. Should it
 - The machine starts the day clean. The clean-up after the last batch isn't in the day's minutes.
 - A batch takes the same time whether it's full or not, and restaurants share batches.
 - Traces are compared without regard to case, spacing or invisible characters, so "Mint" and " mint"
-  are one trace.
+  are one trace. An upgrade respells those that an earlier release saved, on every sheet too, and
+  drops any that can't be seen. A closed day keeps its washes, and an open one is lined up afresh.
+- If that wouldn't fit, the open day keeps its line and goes on taking orders. Fewer tubs are always
+  accepted, and more only if a fresh line fits. It's lined up by the first order or cancellation that
+  leaves time.
 - There's one list of up to 12 allergens, which starts empty. They're typed and compared as traces
   are, and needn't be any flavor's. A flavor has an allergen if any of its traces is listed. No
   allergen ranks above another, or adds a wash of its own.

@@ -5,6 +5,7 @@ import ../share/recipe { Trace, Traces }
 import ../share/setup { Setup }
 import ./line_up
 import ./schedule { Lot, Step, has_allergen }
+import ./spelling { plain_traces }
 
 // A day has only totals, so nothing that's worked out from it can tell who has ordered.
 pub data Day {
@@ -321,6 +322,26 @@ pub fn Day.with_traces(self, flavor_id: Str, traces: Traces) -> Day {
 
   lots = @lots.map(lot => if lot.flavor_id == flavor_id { Lot { ..lot, traces } } else { lot })
   Day { ..self, lots, is_closed: true, kept_washes: @washes() }
+}
+
+pub fn Day.has_plain_traces(self) -> Bool {
+  @lots.all(lot => plain_traces(lot.traces) == lot.traces)
+    and @cleared.all(traces => plain_traces(traces) == traces)
+}
+
+// The day with its traces as they'd be saved today. Two spellings may then be one trace, with no
+// need of a wash between them, so once orders have closed the washes are kept.
+pub fn Day.respelled(self, allergens: [Trace], now: Moment) -> Day {
+  lots = @lots.map(lot => Lot { ..lot, traces: plain_traces(lot.traces) })
+  if @takes_orders(now) {
+    in_place = Day { ..self, lots }
+    fresh = in_place.lined_up(allergens)
+    return if fresh.fits() { fresh } else { in_place }
+  }
+
+  steps = @steps()
+  cleared = List.filled_by(@steps_done, i => plain_traces(@clears_at(steps, i)))
+  Day { ..self, lots, is_closed: true, kept_washes: @washes(), cleared }
 }
 
 // A closed day with `tubs` fewer of a flavor. They come off its last batches.

@@ -8,7 +8,7 @@ import ./access
 import ./day { Day }
 import ./line_up
 import ./schedule { Lot }
-import ./spelling { plain_spelling }
+import ./spelling { plain_spelling, plain_traces }
 import ./state { Flavor, State }
 
 pub data ListedFlavor { key id: Text, recipe: Recipe, is_on_menu: Bool }
@@ -154,17 +154,12 @@ fn tidied(typed: Recipe) -> Recipe {
   Recipe { ..typed, name, traces: tidy_traces(typed.traces) }
 }
 
-// The schedule counts and compares traces, so each is saved once, in one spelling.
 pub fn tidy_traces(typed: Traces) -> Traces {
-  var distinct = List<Trace>()
   for trace in typed {
-    spelling = trace_spelling(trace)
-    if not distinct.has(spelling) { distinct.push(spelling) }
+    if Trace.of(plain_spelling(trace)) is none {
+      fail calls.invalid("“{trace}” can't be used as a trace.")
+    }
   }
 
-  Traces.of(distinct.sorted()) else panic("tidying adds no traces")
-}
-
-fn trace_spelling(typed: Str) -> Trace {
-  Trace.of(plain_spelling(typed)) else fail calls.invalid("“{typed}” can't be used as a trace.")
+  plain_traces(typed)
 }

@@ -117,6 +117,11 @@ test "any two spellings of the same words are one trace" (first: Spelling, secon
     == ["café noir"]
 }
 
+// Otherwise each start would respell them again.
+test "respelling traces that are already plain changes nothing" (traces: Traces) {
+  expect plain_traces(plain_traces(traces)) == plain_traces(traces)
+}
+
 test "any two spellings of the same words are one name" (first: Spelling, second: Spelling) {
   set_time_limit(5m)
   play(() => {

@@ -9,7 +9,15 @@ pub State is saved_state.Stored {
 
   fn rules(before: State, after: State, edit tx: saved_state.Tx) {
     // A new table won't compile until it's listed here.
-    State { names, flavors, days, orders, allergens } = after
+    State { names, flavors, days, orders, allergens, respellings } = after
+
+    // Nobody makes this change, and it reaches ticked steps too, so it has a rule of its own.
+    if respellings != before.respellings {
+      keeps_work = after.keeps_work_of(before, tx.now)
+      tx.guard_rule("respelling loses no order or tick, and moves no closed step", keeps_work)
+      return
+    }
+
     is_maker = tx.role >= Role.maker.rank()
 
     only_own_name = names.all_changes(before.names, (member_id, _, _) => member_id == tx.user_id)

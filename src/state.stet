@@ -1,5 +1,6 @@
 // What the server saves. Rows are held in memory, and each change is synced to a log on disk before
 // the reply is sent. rules.stet says which changes are allowed.
+part respelling
 part rules
 part valid
 
@@ -17,7 +18,7 @@ import ./line_up
 import ./order { Cancellation, Order }
 import ./roles { Role }
 import ./schedule { Lot }
-import ./spelling { plain_spelling }
+import ./spelling { plain_spelling, plain_traces }
 
 // A form shows the message that follows each `where`.
 pub type UserName = Text
@@ -40,6 +41,7 @@ pub type State {
   // By date and restaurant. Read these through access.stet.
   pub orders: store.Table<(Date, Text), Private<Order>> = store.Table(),
   pub allergens: Traces = [],  // Only makers are shown these.
+  respellings: Int = 0,  // Only respelling.stet changes this, so the rules can tell its change.
 }
 
 pub State is store.Tables

@@ -256,6 +256,25 @@ test "a ticked step never changes" {
   expect slower == rule and smaller == rule and reworded == rule
 }
 
+// The line is coffee, a wash and mint, and the coffee is ticked.
+test "respelling loses no order or tick, and moves no closed step" {
+  var before = sample_state()
+  force_order(edit before, "cy", "coffee", 4)
+  set_ticks(edit before, 1)
+  var after = copy before
+  after.respellings += 1
+  expect broken_between(before, after, "", Moment.epoch()) is none
+  match each(0..4) {
+    0 => after.orders.remove((tuesday, "bo"))
+    1 => set_ticks(edit after, 0)
+    2 => edit_day(edit after, planned => planned.lots.reverse())
+    else => edit_day(edit after, planned => { planned.lots[0].traces = [] })
+  }
+
+  expect broken_between(before, after, "", Moment.epoch())
+    == "respelling loses no order or tick, and moves no closed step"
+}
+
 test "steps are ticked one at a time, in order" {
   expect broken_by("ann", current => set_ticks(edit current, 1)) is none
   expect broken_by("ann", current => set_ticks(edit current, 2)) is not none
