@@ -1,10 +1,11 @@
 // Two makers change the same traces at once, and the slower is asked which to keep.
 import test_tabs { BrowserTab, css }
 import server/scenarios { wait }
-import ../share/recipe { Traces }
+import ../share/recipe { Recipe, Traces }
 import ./allergens
 import ./creamery { Creamery, mocha, open_creamery }
 import ./flavors
+import ./line_up { TraceBits, traces_from }
 import ./main { play }
 
 with scenarios, test_tabs
@@ -52,5 +53,67 @@ test "so does the form for allergens" {
     expect tab.is_visible("Keep mine") and their_changes(tab) == ["Another maker added nuts."]
     for button in ["Keep mine", "Save"] { tab.click(button) }
     expect shop.maker.send(Server.allergens.list()) == ["sesame"]
+  })
+}
+
+// The other maker saves one list before this one types a trace, and one after.
+type Round { before_typing: TraceBits?, after_typing: TraceBits, keeps_mine: Bool }
+type Rounds = List<Round> where 1 <= it.size <= 3
+
+fn named_as(tab: BrowserTab, verb: Str) -> List<Text> {
+  lists = their_changes(tab)
+    .filter_map(it => it.strip_prefix("Another maker {verb} ").map(rest => Text(rest)))
+  lists.flat_map(it => it.replace(".", "").split_text(", ").list().map(trace => Text(trace)))
+}
+
+test "whenever there's a choice, each change since the last is named, and none is made up" (
+  rounds: Rounds,
+  is_allergens: Bool,
+) {
+  set_time_limit(5m)
+  play(() => {
+    shop = open_creamery(240)
+    shop.list_allergens(mocha.traces)
+    tab = shop.maker.open_tab("/flavors")
+    tab.click(if is_allergens { "Edit allergens" } else { "Edit Mocha" })
+    var saved = copy mocha.traces, base = copy saved, is_edited = false
+    var ever_added = Set<Text>(), ever_removed = Set<Text>()
+    for i, round in rounds {
+      for turn, bits in [round.before_typing, some(round.after_typing)] {
+        if turn == 1 {
+          enter(tab, if is_allergens { "Allergens" } else { "Traces" }, "mine {i}")
+          is_edited = true
+        }
+
+        theirs = traces_from(bits else continue)
+        if is_allergens {
+          shop.list_allergens(theirs)
+        } else {
+          _ = shop.maker.send(shop.giving_traces(Recipe { ..mocha, traces: saved }, theirs))
+        }
+
+        wait(15s)
+        for trace in theirs.filter(it => not saved.has(it)) { _ = ever_added.add(trace) }
+        for trace in saved.filter(it => not theirs.has(it)) { _ = ever_removed.add(trace) }
+        saved = theirs
+
+        // Traces that haven't been edited just follow the saved ones.
+        if not is_edited {
+          base = saved
+          (ever_added, ever_removed) = (Set(), Set())
+        }
+      }
+
+      if saved == base { continue }
+      tab.click("Save")
+      (added, removed) = (named_as(tab, "added"), named_as(tab, "removed"))
+      expect saved.all(it => base.has(it) or added.has(it))
+      expect base.all(it => saved.has(it) or removed.has(it))
+      expect added.all(it => saved.has(it) and ever_added.has(it))
+      expect removed.all(it => not saved.has(it) and ever_removed.has(it))
+      tab.click(if round.keeps_mine { "Keep mine" } else { "Use theirs" })
+      (base, is_edited) = (copy saved, round.keeps_mine)
+      if not is_edited { (ever_added, ever_removed) = (Set(), Set()) }
+    }
   })
 }
