@@ -74,6 +74,8 @@ page would break the rule for restaurants below, so the rule was kept. Should it
 - If an unticked batch without an allergen comes anywhere after a batch with one, ticked or not, the
   sheet warns at its top, printed too, and names each such flavor once. Ticking goes on as usual.
 - The printed sheet has no top bar.
+- A flavor's form, and the allergens', name each trace that other makers have added or removed since
+  the field last held the saved ones, and say which. That shows before and after "Keep mine" too.
 - A flavor can't be given another's name, and names are compared in the same way. A space still
   parts two words, so "MintChip" is another name than "Mint Chip".
 - Added tubs are refused, saying that the flavor has changed, if its name or traces aren't those on

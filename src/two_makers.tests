@@ -35,7 +35,7 @@ test "beside Keep mine, a flavor's form names the traces that another maker adde
 
     keeps_mine = each(true, false)
     tab.click(if keeps_mine { "Keep mine" } else { "Use theirs" })
-    expect their_changes(tab).is_empty()
+    expect their_changes(tab).size == if keeps_mine { 2 } else { 0 }
     tab.click("Save")
     expect mochas_traces(shop).join(" ")
       == if keeps_mine { "cocoa coffee sesame" } else { "cocoa nuts" }
@@ -53,6 +53,22 @@ test "so does the form for allergens" {
     expect tab.is_visible("Keep mine") and their_changes(tab) == ["Another maker added nuts."]
     for button in ["Keep mine", "Save"] { tab.click(button) }
     expect shop.maker.send(Server.allergens.list()) == ["sesame"]
+  })
+}
+
+test "a trace that another maker took off and then put back is named too" {
+  play(() => {
+    shop = open_creamery(240)
+    tab = shop.maker.open_tab("/flavors")
+    tab.click("Edit Mocha")
+    tab.type("Description", "Dark and bitter.")
+    cocoa_only = shop.maker.send(shop.giving_traces(mocha, ["cocoa"]))
+    wait(15s)
+    expect their_changes(tab).is_empty()
+    enter(tab, "Traces", "sesame")
+    _ = shop.maker.send(shop.giving_traces(cocoa_only, mocha.traces))
+    wait(15s)
+    expect their_changes(tab) == ["Another maker added coffee."]
   })
 }
 
@@ -76,7 +92,8 @@ test "whenever there's a choice, each change since the last is named, and none i
     shop.list_allergens(mocha.traces)
     tab = shop.maker.open_tab("/flavors")
     tab.click(if is_allergens { "Edit allergens" } else { "Edit Mocha" })
-    var saved = copy mocha.traces, base = copy saved, is_edited = false
+    var saved = copy mocha.traces, base = copy saved, last_chosen_over = copy saved
+    var is_edited = false
     var ever_added = Set<Text>(), ever_removed = Set<Text>()
     for i, round in rounds {
       for turn, bits in [round.before_typing, some(round.after_typing)] {
@@ -92,7 +109,7 @@ test "whenever there's a choice, each change since the last is named, and none i
           _ = shop.maker.send(shop.giving_traces(Recipe { ..mocha, traces: saved }, theirs))
         }
 
-        wait(15s)
+        wait(2s)
         for trace in theirs.filter(it => not saved.has(it)) { _ = ever_added.add(trace) }
         for trace in saved.filter(it => not theirs.has(it)) { _ = ever_removed.add(trace) }
         saved = theirs
@@ -105,14 +122,18 @@ test "whenever there's a choice, each change since the last is named, and none i
       }
 
       if saved == base { continue }
-      tab.click("Save")
+
+      // Stet doesn't ask about a list that's back as it was at the last choice, and would save.
+      is_asked = saved != last_chosen_over
+      if is_asked { tab.click("Save") }
       (added, removed) = (named_as(tab, "added"), named_as(tab, "removed"))
       expect saved.all(it => base.has(it) or added.has(it))
       expect base.all(it => saved.has(it) or removed.has(it))
       expect added.all(it => saved.has(it) and ever_added.has(it))
       expect removed.all(it => not saved.has(it) and ever_removed.has(it))
+      if not is_asked { return }
       tab.click(if round.keeps_mine { "Keep mine" } else { "Use theirs" })
-      (base, is_edited) = (copy saved, round.keeps_mine)
+      (base, last_chosen_over, is_edited) = (copy saved, copy saved, round.keeps_mine)
       if not is_edited { (ever_added, ever_removed) = (Set(), Set()) }
     }
   })

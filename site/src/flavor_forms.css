@@ -1,4 +1,6 @@
 .traces-field { display: grid; gap: 0.375rem }
+.their-changes { display: grid; overflow-wrap: anywhere }
+.their-changes:empty { position: absolute }
 
 .tints { display: grid; grid-template-columns: repeat(6, 1fr); gap: 0.25rem; --scoop-size: 2.25rem }
 

@@ -22,7 +22,7 @@ pub view NewFlavorDialog(known_traces: List<Text>, on.close) {
       }
     >
       <h2>"New flavor"</h2>
-      <RecipeFields draft={edit @draft} known_traces={known_traces}/>
+      <RecipeFields draft={edit @draft} saved_traces={[]} known_traces={known_traces}/>
       <DialogButtons accept="Add flavor" on.cancel={on.close()}/>
     </form>
   </Dialog>
@@ -41,7 +41,11 @@ pub view FlavorEditor(flavor: ListedFlavor, known_traces: List<Text>, on.close) 
       }
     >
       <h2>"Edit flavor"</h2>
-      <RecipeFields draft={edit @draft} known_traces={known_traces}/>
+      <RecipeFields
+        draft={edit @draft}
+        saved_traces={flavor.recipe.traces}
+        known_traces={known_traces}
+      />
       <DialogButtons accept="Save" on.cancel={on.close()}/>
     </form>
   </Dialog>
@@ -60,7 +64,12 @@ pub view AllergensEditor(listed: Traces, known_traces: List<Text>, on.close) {
       }
     >
       <h2>"Edit the allergens"</h2>
-      <TracesField label="Allergens" traces={edit @draft} known_traces={known_traces}>
+      <TracesField
+        label="Allergens"
+        traces={edit @draft}
+        saved={listed}
+        known_traces={known_traces}
+      >
         "Up to 12 traces, such as nuts. Saving a change lines up each open day afresh."
       </TracesField>
       <DialogButtons accept="Save" on.cancel={on.close()}/>
@@ -68,10 +77,15 @@ pub view AllergensEditor(listed: Traces, known_traces: List<Text>, on.close) {
   </Dialog>
 }
 
-view RecipeFields(edit draft: Draft<Recipe>, known_traces: List<Text>) {
+view RecipeFields(edit draft: Draft<Recipe>, saved_traces: Traces, known_traces: List<Text>) {
   <Field label="Name" value={edit @draft.name} required autocomplete="off"/>
   <Field label="Description" value={edit @draft.description} autocomplete="off"/>
-  <TracesField label="Traces" traces={edit @draft.traces} known_traces={known_traces}>
+  <TracesField
+    label="Traces"
+    traces={edit @draft.traces}
+    saved={saved_traces}
+    known_traces={known_traces}
+  >
     "What it leaves in the machine, such as green, mint or nuts."
   </TracesField>
   <fieldset>
@@ -97,6 +111,7 @@ view RecipeFields(edit draft: Draft<Recipe>, known_traces: List<Text>) {
 view TracesField(
   label: Str,
   edit traces: Draft<Traces>,
+  saved: Traces,
   known_traces: List<Text>,
   children: view(),
 ) {
@@ -120,7 +135,32 @@ view TracesField(
       on.search={@search = value}
       on.change={choose(value)}
     />
+    <TheirChanges saved={saved} is_caught_up={@traces.value() == saved}/>
     <small class="muted">children() " Press Enter after each."</small>
+  </div>
+}
+
+// What other makers have done to the traces, since the field last held those that are saved. This
+// doesn't wait for "Keep mine", which Stet doesn't offer if they've changed a list and changed it
+// back.
+view TheirChanges(saved: Traces, is_caught_up: Bool) {
+  var versions: List<Traces> = []
+  live added = saved.filter(trace => @versions.any(earlier => not earlier.has(trace)))
+  live removed =
+    Set.of(@versions.flat_map(earlier => earlier.filter(trace => not saved.has(trace)))).keys()
+
+  task remember {
+    restart on saved, is_caught_up
+
+    if is_caught_up { @versions.clear() }
+    @versions.push(saved)
+  }
+
+  <div class="their-changes" role="status">
+    if not @added.is_empty() { <strong>"Another maker added {@added.join(", ")}."</strong> }
+    if not @removed.is_empty() {
+      <strong>"Another maker removed {@removed.join(", ")}."</strong>
+    }
   </div>
 }
 
