@@ -1,7 +1,7 @@
 import calls { Seen }
 import test_tabs { BrowserTab, css }
-import server/scenarios { becomes_true }
-import ./creamery { Creamery, busy_creamery, mint }
+import server/scenarios { becomes_true, wait }
+import ./creamery { Creamery, busy_creamery, mint, open_creamery, vanilla }
 import ./day { setup_of }
 import ./days { tuesday }
 import ./main { play }
@@ -51,5 +51,44 @@ test "a maker's total is of everyone's tubs, or of those that they search for" {
     tab.type(css("input[type=search]"), "diner")
     expect becomes_true(2s, () => tab.is_visible("7 tubs accepted or ready"))
     expect column(tab, 2) == ["diner", "diner"]
+  })
+}
+
+// ## Searching for a day
+
+// Gives the days of the rows that are found, and their total.
+fn search(tab: BrowserTab, words: Str) -> (List<Text>, Text) {
+  tab.type(css("input[type=search]"), words)
+  wait(1s)
+  (tab.texts(css("tbody a")), tab.texts(css("hgroup [role=status]")).join(""))
+}
+
+fn total_of(tubs: Int) -> Text { "{tubs.with_noun("tub", "tubs")} accepted or ready" }
+
+test "a search for a day gives just its rows and total, and one for a weekday finds its rows" {
+  play(() => {
+    shop = open_creamery(240)
+    for (number, tubs) in [(3, 1), (11, 4), (20, 5), (27, 6), (30, 2)] {
+      shop.maker.send(Server.days.open(tuesday.with_day(number), setup_of(240)))
+      shop.order(shop.bistro, tubs, vanilla, date: tuesday.with_day(number))
+    }
+
+    tab = (if each(true, false) { shop.maker } else { shop.bistro }).open_tab("/orders")
+    for words in ["Mar 20", "mar 20", "Saturday, Mar 20"] {
+      expect search(tab, words) == (["Saturday, Mar 20"], total_of(5))
+    }
+
+    expect search(tab, "Mar 27") == (["Saturday, Mar 27"], total_of(6))
+    expect search(tab, "Mar 3") == (["Wednesday, Mar 3"], total_of(1))
+    expect search(tab, "Mar 2") == ([], total_of(0))
+    expect search(tab, "Thursday") == (["Thursday, Mar 11"], total_of(4))
+    expect search(tab, "Saturday") == (["Saturday, Mar 20", "Saturday, Mar 27"], total_of(11))
+    days: List<Text> = [
+      "Wednesday, Mar 3", "Thursday, Mar 11", "Saturday, Mar 20", "Saturday, Mar 27",
+      "Tuesday, Mar 30",
+    ]
+    expect search(tab, "Vanilla") == (days, total_of(18))
+    tab.click("Day")
+    expect column(tab, 1) == days.reversed()
   })
 }
