@@ -92,3 +92,56 @@ test "a search for a day gives just its rows and total, and one for a weekday fi
     expect column(tab, 1) == days.reversed()
   })
 }
+
+type DayNumber = Int where 2 <= it <= 31
+type SomeTubs = Int where 2 <= it <= 31
+type Bookings = List<(DayNumber, SomeTubs)> where 1 <= it.size <= 6
+
+// March 1, 2027 is a Monday.
+fn weekday_of(number: Int) -> Text {
+  ["Sunday", "Monday", "Tuesday", "Wednesday", "Thursday", "Friday", "Saturday"][number % 7]
+}
+
+// Each order has one tub canceled, for a reason that names another day.
+test "any day's search gives that day alone, whatever else the other rows say" (
+  bookings: Bookings,
+  other: DayNumber,
+  has_weekday: Bool,
+  is_capital: Bool,
+) {
+  set_time_limit(5m)
+  play(() => {
+    (shop, kept) = (open_creamery(240), Map.of(bookings, it => (it.0, it.1 - 1)))
+    for number, tubs in kept {
+      date = tuesday.with_day(number)
+      if date != tuesday { shop.maker.send(Server.days.open(date, setup_of(240))) }
+      shop.order(shop.bistro, tubs + 1, vanilla, date: date)
+      seen = Seen.of(shop.maker.send(Server.packing.crates(date))[0].lines[0].ordered)
+      shop.maker.send(
+        Server.packing.cancel(seen, 1, "Not {weekday_of(other)}, Mar {other} or Apr 1.")
+      )
+    }
+
+    tab = shop.maker.open_tab("/orders")
+    for number in [bookings[0].0, other] {
+      shown = "{weekday_of(number)}, Mar {number}"
+      words = if has_weekday { copy shown } else { "Mar {number}" }
+      expect search(tab, if is_capital { words.upper_ascii() } else { words })
+        == (
+          List.filled(if kept.has(number) { 2 } else { 0 }, shown),
+          total_of(kept.get(number) else 0),
+        )
+    }
+
+    expect search(tab, "Apr 1") == ([], total_of(0))
+
+    // A weekday is found in a reason too, but part of one is only found there.
+    weekday = weekday_of(bookings[0].0)
+    on_weekday = kept.keys().filter(it => weekday_of(it) == weekday)
+    (rows, total) = search(tab, weekday)
+    expect total == total_of(on_weekday.sum(it => kept.get(it) else panic("it's a key")))
+    expect rows.size
+      == on_weekday.size + if weekday == weekday_of(other) { kept.size } else { on_weekday.size }
+    expect search(tab, "day").1 == total_of(0)
+  })
+}
