@@ -39,6 +39,7 @@ page would break the rule for restaurants below, so the rule was kept. Should it
 - If a maker cancels a restaurant's tubs, the restaurant and the order book show how many, with the
   reason. That stays however the order changes later, and nobody can reword it.
 - Once a flavor has accepted or canceled tubs on any day, its name can change only in case or spacing.
+- The order book's total for a day is that day's accepted and ready tubs, and no others.
 - A finished day's menu shows its ordered flavors with the traces that they were made with.
 
 ### Who may see and do what
@@ -116,6 +117,10 @@ page would break the rule for restaurants below, so the rule was kept. Should it
 - Where restaurants share a name, compared as flavors' names are, makers see each one's email address
   on the packing list, the cancel dialog and the order book. Every restaurant's account counts, even
   if it's disabled or hasn't ordered, and so does anyone else whose orders are on that screen.
+- A search of the order book that's just a day, as "Saturday, Mar 20", "Mar 20" or "Mar 20, 2027",
+  gives that day's rows alone. Case, spacing and commas don't count. A whole weekday finds its rows,
+  and any that have that word in a name or a reason. Any other search matches each word anywhere in a
+  row, so for one restaurant's day, use the Restaurant filter.
 - Disabling a restaurant leaves its accepted tubs, until a maker cancels them.
 - A maker can reopen closed orders, until the day's start or its first tick. That lines the day up
   afresh, without kept washes, and is refused if it then wouldn't fit.

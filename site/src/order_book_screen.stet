@@ -2,29 +2,40 @@
 import icons { Icon }
 import locale
 import time { Date }
-import extra/data_table { FilterOption, column }
+import extra/data_table { FilterOption, Query, column }
 import ../../src/account
 import ../../src/order_book { Status }
 import ./day_parts { day_name, in_tubs, link_to_day }
+import ./day_search { rows_to_search }
 import ./layout { Shell }
 
 view OrderBookScreen(month: Date? = none) at "/orders" in Shell {
   live me = await Server.account.me()
   live book = await Server.order_book.month(month)
   live columns = [
-    column("date", "Day"),
-    column("restaurant", "Restaurant", filter: true),
-    column("flavor", "Flavor", filter: true),
-    column("status", "Status", options: Status.all.map(it => FilterOption {
+    column("entry.date", "Day", also_shows: ["found_by"]),
+    column("entry.restaurant", "Restaurant", filter: true),
+    column("entry.flavor", "Flavor", filter: true),
+    column("entry.status", "Status", options: Status.all.map(it => FilterOption {
       value: it.name,
       label: label_for(it),
     })),
-    column("tubs", "Tubs"),
-    column("reason", "Reason"),
-  ].filter(it => @me.is_maker or it.field != "restaurant")
-  live table = data_table.table(@book.entries, entry => entry.id, @columns, default_sort: "date")
-  live total =
-    @table.matching_rows().filter(entry => entry.status is not :canceled).sum(entry => entry.tubs)
+    column("entry.tubs", "Tubs"),
+    column("entry.reason", "Reason"),
+  ].filter(it => @me.is_maker or it.field != "entry.restaurant")
+  var query = Query {}
+  live rows = rows_to_search(@book, @query.search)
+  live table = data_table.table(
+    @rows,
+    row => row.entry.id,
+    @columns,
+    @query,
+    default_sort: "entry.date",
+    on.query: @query = value,
+  )
+  live total = @table.matching_rows()
+    .filter(row => row.entry.status is not :canceled)
+    .sum(row => row.entry.tubs)
 
   <title>"Orders"</title>
   <header>
@@ -38,12 +49,13 @@ view OrderBookScreen(month: Date? = none) at "/orders" in Shell {
     <p class="empty">"There are no orders for this month."</p>
   } else {
     <data_table.DataTable table={@table} label="Orders">
-      view cell(entry, field) {
+      view cell(row, field) {
+        entry = row.entry
         match field {
-          "date" => <a href={link_to_day(entry.date, @me.is_maker)}>{day_name(entry.date)}</a>
-          "status" => <StatusBadge status={entry.status}/>
-          "reason" => <span class="reason">{entry.reason}</span>
-          else => "{@table.cell_text(entry, field)}"
+          "entry.date" => <a href={link_to_day(entry.date, @me.is_maker)}>{day_name(entry.date)}</a>
+          "entry.status" => <StatusBadge status={entry.status}/>
+          "entry.reason" => <span class="reason">{entry.reason}</span>
+          else => "{@table.cell_text(row, field)}"
         }
       }
     </data_table.DataTable>
