@@ -1,0 +1,51 @@
+// Long words on a narrow screen. These need a layout, so they run in Chromium.
+import calls { Seen }
+import test_tabs { BrowserTab, css }
+import server/scenarios
+import ../share/recipe { Recipe, Trace }
+import ./creamery { mocha, open_creamery, vanilla }
+import ./days { tuesday }
+import ./main { play }
+import ./packing
+
+with scenarios, test_tabs
+
+// Each match is whole, and within the window's width.
+fn expect_in_view(tab: BrowserTab, selector: Str, width: Int) {
+  expect not tab.overflows_horizontally(css("html"))
+    and not tab.overflows_horizontally(css(selector))
+  expect tab.bounding_boxes(css(selector)).all(it => it.x >= 0.0 and it.x + it.width <= F64(width))
+}
+
+test "on a phone, the run sheet shows each batch's tubs and whole allergen" {
+  set_time_limit(2m)
+  play(() => {
+    shop = open_creamery(240)
+    allergen: Trace = each("cereals with gluten", "w".repeat(24))
+    traces = [allergen, "cocoa", "coffee"].sorted()
+    flavor = shop.maker.send(shop.giving_traces(mocha, traces))
+    shop.list_allergens([allergen])
+    for it in [vanilla, flavor] { shop.order(shop.bistro, 4, it) }
+    shop.churn(0)
+    tab = shop.maker.open_tab("/days/{tuesday}/run")
+    tab.resize(360, 800)
+    expect tab.texts(css(".step .tubs")) == ["4 tubs", "4 tubs"]
+    expect tab.texts(css(".step .allergen")) == ["{allergen} (allergen)"]
+    for selector in [".step", ".step .tubs", ".step .allergen"] {
+      expect_in_view(tab, selector, 360)
+    }
+  })
+}
+
+test "on a phone, a long link in a cancellation's reason doesn't widen the menu" {
+  set_time_limit(2m)
+  play(() => {
+    shop = open_creamery(240)
+    shop.order(shop.bistro, 4, mocha)
+    seen = Seen.of(shop.maker.send(Server.packing.crates(tuesday))[0].lines[0].ordered)
+    shop.maker.send(Server.packing.cancel(seen, 1, "https://example.com/{"recall".repeat(10)}"))
+    tab = shop.bistro.open_tab("/days/{tuesday}")
+    tab.resize(360, 800)
+    expect_in_view(tab, ".alert", 360)
+  })
+}
