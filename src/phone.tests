@@ -2,9 +2,10 @@
 import calls { Seen }
 import test_tabs { BrowserTab, css }
 import server/scenarios
-import ../share/recipe { Recipe, Trace }
+import ../share/recipe { Recipe, Trace, Traces }
 import ./creamery { mocha, open_creamery, vanilla }
 import ./days { tuesday }
+import ./flavors
 import ./main { play }
 import ./packing
 
@@ -47,5 +48,53 @@ test "on a phone, a long link in a cancellation's reason doesn't widen the menu"
     tab = shop.bistro.open_tab("/days/{tuesday}")
     tab.resize(360, 800)
     expect_in_view(tab, ".alert", 360)
+  })
+}
+
+fn longest_traces(letter: Str) -> Traces {
+  List.filled_by(12, i => "{letter.lower_ascii().repeat(22)}{i.zero_pad(2)}")
+}
+
+// M and W are the widest letters. The first flavor has the allergens, so the sheet has a warning,
+// and a wash that names them all.
+test "no screen scrolls sideways, even if every word is as long as it may be" {
+  set_time_limit(5m)
+  play(() => {
+    var shop = open_creamery(240)
+    for letter in ["M", "W"] {
+      flavor = Recipe {
+        name: letter.repeat(40),
+        description: letter.repeat(140),
+        traces: longest_traces(letter),
+      }
+
+      shop.flavor_ids[flavor.name] = shop.maker.send(Server.flavors.add(flavor))
+      shop.order(shop.bistro, 6, flavor)
+    }
+
+    seen = Seen.of(shop.maker.send(Server.packing.crates(tuesday))[0].lines[0].ordered)
+    shop.maker.send(Server.packing.cancel(seen, 1, "W".repeat(200)))
+    shop.churn(1)
+    shop.list_allergens(longest_traces("M"))
+
+    (makers, bistros) = (shop.maker.open_tab("/"), shop.bistro.open_tab("/"))
+    screens = [
+      (
+        makers,
+        "/days/{tuesday}/run",
+        ".step, .step .tubs, .step .badge, .step strong, .alert, .crate",
+      ),
+      (makers, "/flavors", ".card, .badge"),
+      (bistros, "/days/{tuesday}", ".card, .badge, .alert"),
+      (bistros, "/days/{tuesday}/follow", ".step, .step .tubs, .step strong, .crate"),
+      (bistros, "/orders", "main"),
+    ]
+    for (tab, address, selector) in screens {
+      tab.visit(address)
+      for width in [360, 700, 900, 1280] {
+        tab.resize(width, 800)
+        expect_in_view(tab, selector, width)
+      }
+    }
   })
 }
