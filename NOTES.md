@@ -71,7 +71,7 @@ page would break the rule for restaurants below, so the rule was kept. Should it
 - A change to the list lines up each open day afresh. If any would overrun, the refusal names the
   earliest, and its minutes. Saving the same list again changes nothing.
 - A listed trace has a warning sign and bold type on the flavors page and the run sheet, printed too.
-  On a phone, a batch's row shows only those traces.
+  On a phone, a batch's row shows only those traces. Long words wrap, so it never scrolls sideways.
 - If an unticked batch without an allergen comes anywhere after a batch with one, ticked or not, the
   sheet warns at its top, printed too, and names each such flavor once. Ticking goes on as usual.
 - The printed sheet has no top bar.

@@ -19,6 +19,7 @@
 .my-name { max-width: 12rem; overflow: hidden; text-overflow: ellipsis; white-space: nowrap }
 .badge.waiting { background: var(--primary); color: var(--primary-foreground) }
 .list > li { align-items: center; column-gap: 0.625rem }
+.alert { overflow-wrap: anywhere }
 .short-form { max-width: 28rem }
 
 .cards {

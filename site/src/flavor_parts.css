@@ -14,6 +14,7 @@
 .shine { stroke: #fff9; stroke-width: 2 }
 
 .traces { display: flex; flex-wrap: wrap; gap: 0.25rem }
+.badge { height: auto; white-space: normal; overflow-wrap: anywhere }
 .allergen { border: 1px solid; font-weight: 700 }
 .titled { display: flex; gap: 0.75rem; align-items: start }
 .titled h3 { margin: 0 }

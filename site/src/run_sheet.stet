@@ -103,10 +103,10 @@ view BatchText(batch: Batch, allergens: [Trace]) {
   <span class="what">
     <strong>{batch.name}</strong>
     if batch.count > 1 { <small>"Batch {batch.number} of {batch.count}"</small> }
-    if not @listed.is_empty() {
-      <span class="narrow-only"><TraceList traces={@listed} allergens={allergens}/></span>
-    }
   </span>
   <span class="wide-only"><TraceList traces={batch.traces} allergens={allergens}/></span>
   <span class="tubs">{in_tubs(batch.tubs)}</span>
+  if not @listed.is_empty() {
+    <span class="narrow-only"><TraceList traces={@listed} allergens={allergens}/></span>
+  }
 }
