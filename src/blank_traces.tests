@@ -1,0 +1,62 @@
+// A trace that can't be seen is refused as blank, on a flavor and as an allergen.
+import json
+import test_tabs { css }
+import server/scenarios
+import ../share/recipe { Recipe }
+import ./account { signed_in }
+import ./allergens
+import ./flavors
+import ./main { play }
+
+with scenarios, test_tabs
+
+const blank = "A trace can't be blank."
+const too_long = "Keep each trace to 24 characters."
+
+test "a form says that a pasted space is blank, and that 25 letters are too many" {
+  play(() => {
+    maker = signed_in("admin")
+    (pasted, refusal) =
+      each(("\u{a0}", blank), ("\u{200b}", blank), ("abcdefghijklmnopqrstuvwxy", too_long))
+    (opener, field, button) =
+      each(("New flavor", "Traces", "Add flavor"), ("Edit allergens", "Allergens", "Save"))
+    tab = maker.open_tab("/flavors")
+    tab.click(opener)
+    if field == "Traces" { tab.type("Name", "Mocha") }
+    tab.type(field, pasted)
+    tab.press_in(field, "enter")
+    tab.click(button)
+    expect tab.has_text(css("dialog"), refusal)
+    expect maker.send(Server.flavors.list()).is_empty()
+    expect maker.send(Server.allergens.list()).is_empty()
+  })
+}
+
+// Sends it straight to the server, in each of the three ways that a trace can be saved.
+fn expect_refusal(trace: Str, refusal: Str) {
+  play(() => {
+    maker = signed_in("admin")
+    id = maker.send(Server.flavors.add(Recipe { name: "Mint" }))
+    traces = "[\"cocoa\",{json.encode(trace)}]"
+    mint = `{"name":"Mint","description":"","tint":"cream","traces":`
+    for (route, body) in [
+      ("flavors/add", `{"typed":{"name":"Mocha","traces":` + traces + "}}"),
+      (
+        "flavors/update",
+        `{"id":"` + id + `","change":{"was":` + mint + `[]},"now":` + mint + traces + "}}}",
+      ),
+      ("allergens/update", `{"change":{"was":[],"now":` + traces + "}}"),
+    ] {
+      reply = maker.post("/_calls/{route}", body)
+      expect reply.status() == 400 and reply.contains(refusal)
+    }
+
+    expect maker.send(Server.flavors.list()).map(it => it.recipe) == [Recipe { name: "Mint" }]
+    expect maker.send(Server.allergens.list()).is_empty()
+  })
+}
+
+test "so does the server, and of an empty trace too" {
+  expect_refusal(each("", "\u{a0}", "\u{200b}"), blank)
+  expect_refusal("a".repeat(25), too_long)
+}
