@@ -60,3 +60,25 @@ test "so does the server, and of an empty trace too" {
   expect_refusal(each("", "\u{a0}", "\u{200b}"), blank)
   expect_refusal("a".repeat(25), too_long)
 }
+
+const unseen: List<Text> = [
+  " ", "\t", "\n", "\u{7}", "\u{a0}", "\u{ad}", "\u{200b}", "\u{200e}", "\u{2060}", "\u{2800}",
+  "\u{3000}", "\u{3164}", "\u{fe0f}", "\u{feff}", "\u{e0041}",
+]
+
+type Unseen = List<u8> where it.size <= 4
+
+test "any run of unseen characters is blank, however long, and one with a letter isn't" (
+  picks: Unseen,
+  is_long: Bool,
+) {
+  set_time_limit(5m)
+  trace =
+    picks.map(it => unseen[Int(it) % unseen.size]).join("").repeat(if is_long { 25 } else { 1 })
+  expect_refusal(trace, blank)
+  if trace.char_count() >= 24 {
+    expect_refusal("{trace}a", too_long)
+  } else {
+    expect flavors.tidy_traces(["{trace}a"]).size == 1
+  }
+}
