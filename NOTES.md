@@ -63,6 +63,8 @@ page would break the rule for restaurants below, so the rule was kept. Should it
 - If that wouldn't fit, the open day keeps its line and goes on taking orders. Fewer tubs are always
   accepted, and more only if a fresh line fits. It's lined up by the first order or cancellation that
   leaves time.
+- A trace or an allergen that's empty, or only spaces or invisible characters, is refused with "A trace
+  can't be blank.", however long it is.
 - There's one list of up to 12 allergens, which starts empty. They're typed and compared as traces
   are, and needn't be any flavor's. A flavor has an allergen if any of its traces is listed. No
   allergen ranks above another, or adds a wash of its own.

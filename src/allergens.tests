@@ -60,7 +60,7 @@ test "twelve allergens are saved, but not thirteen, nor one that's too long or c
     refusal = if saved.size == 12 { "List up to 12 traces." } else { "to 24 characters." }
     expect tab.has_text(css("dialog"), refusal)
     expect shop.maker.send(shop.listing(["\u{200e}"])) fails e
-      and e.message.contains("can't be used as a trace")
+      and e.message == "A trace can't be blank."
     expect shop.maker.send(Server.allergens.list()) == saved
   })
 }

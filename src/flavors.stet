@@ -3,7 +3,7 @@ import calls { Edit }
 import time { Date }
 import unicode
 import server/backend { Staff, Tx }
-import ../share/recipe { FlavorName, Recipe, Trace, Traces }
+import ../share/recipe { FlavorName, Recipe, Trace, Traces, is_invisible }
 import ./access
 import ./day { Day }
 import ./line_up
@@ -156,6 +156,7 @@ fn tidied(typed: Recipe) -> Recipe {
 
 pub fn tidy_traces(typed: Traces) -> Traces {
   for trace in typed {
+    if is_invisible(trace) { fail calls.invalid("A trace can't be blank.") }
     if Trace.of(plain_spelling(trace)) is none {
       fail calls.invalid("“{trace}” can't be used as a trace.")
     }

@@ -138,7 +138,7 @@ test "any two spellings of the same words are one name" (first: Spelling, second
 test "a name or a trace that can't be seen is refused" {
   expect tidied(Recipe { name: "\u{ad}" }) fails e and e.message == "Enter a name."
   expect tidied(Recipe { name: "Mint", traces: ["\u{200e}"] }) fails e
-    and e.message.contains("can't be used as a trace")
+    and e.message == "A trace can't be blank."
 }
 
 test "a name that's taken and a trace that's too long are explained" {
