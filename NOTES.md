@@ -1,11 +1,7 @@
 # Notes
 
 ## Open questions
-"Follow the run" was asked to open the page that a maker sees, down to the packing list. Parts of that
-page would break the rule for restaurants below, so the rule was kept. Should it give way for either?
-- **Who else has ordered.** A restaurant's packing list has only its own tubs.
-- **The allergens.** A restaurant's sheet has every trace, but doesn't mark those that are listed. Nor
-  does it warn when it's out of order, since the flavors that it would name tell which are listed.
+There are none.
 
 ## Rules that must always hold
 ### The machine
@@ -48,7 +44,8 @@ page would break the rule for restaurants below, so the rule was kept. Should it
 - A **restaurant** sees the days, the menu, how many more tubs of each flavor fit, and its own
   orders. It never learns who else has ordered, and isn't shown the list of allergens. It can
   follow the run sheet of a day whose orders have closed, while it has accepted tubs on that day. It
-  can't tick, untick, close or reopen anything.
+  can't tick, untick, close or reopen anything. Its packing list has only its own tubs, and its sheet
+  has no allergen marks or warning. It may see each flavor's total tubs, even off the menu.
 - A **maker** keeps the flavors, the list of allergens and the days, sees every order, ticks the run
   sheet, and lets in, invites or disables restaurants. A maker doesn't order.
 - An **admin** is a maker who also gives out roles.
@@ -111,7 +108,6 @@ page would break the rule for restaurants below, so the rule was kept. Should it
   until then, "Your order" says when they're expected, however early or late the ticks come.
 - "Follow the run" is in "Your order" just while the restaurant may follow, on a finished day too. The
   page keeps up without a reload, has no boxes or buttons, and links back to the day's menu.
-- The sheet that a restaurant follows has everyone's batches, even of flavors that are off the menu.
 - A restaurant that may not follow is told why, in place of the sheet, even if it was watching. If
   orders are open and it has no tubs either, it's told that orders haven't closed.
 - A restaurant is one account, and can order up to 999 tubs of a flavor for a day. The room that

@@ -11,26 +11,37 @@ Open http://127.0.0.1:8081, sign in, add some flavors and open a day. To order, 
 
 An admin is a maker who also gives out roles, and can demote or disable any other admin.
 
-## What the sheet can't know
+## What a maker has to work around
 The app can't know what's in the machine, so once a day's orders have closed, its line keeps its order and its washes. That has limits:
+- **If you take a trace off a flavor that has been in the machine unticked, wash unprompted.** The sheet takes it that the batch is still to come, without that trace.
 - A kept wash may be needless. It still takes its minutes.
 - New allergens or traces can leave it out of order. The sheet then warns, but nothing moves.
-- A maker who goes back to churn an earlier step again has to wash unprompted.
+- A maker who goes back to churn an earlier step again has to wash unprompted. So does one who reopens orders once a batch has been in the machine, since the new line starts clean.
 - A flavor that's canceled whole leaves its washes, but not its traces. So if it was in the machine, and its traces or the next flavor's then change, wash unprompted too. Nor does the sheet warn of its allergens any more.
+
+There are other limits too:
+- **A day that's worked from paper has to be ticked afterward.** Until then it counts as still to be made, and its tubs are shown with the recipes' current traces.
+- **A sheet's times ignore a change of the clocks,** and so do the times that restaurants are told to expect.
+- A restaurant isn't told if a flavor that it has ordered gains an allergen, or runs after one. Tell it yourself.
+- A flavor can't gain a trace while it's on a half-ticked sheet, or if a day has no time for the wash. Take it off the menu until it can. Finished tubs keep the traces that they had.
+- Disabling a restaurant leaves its tubs, so cancel them too.
+- On a phone, People cuts off long email addresses, so let newcomers in on a wider screen.
+- If an upgrade finds an allergen on an open day that has no time to run it last, the sheet warns. To line it up, give the day more minutes, and then close and reopen its orders.
+- Don't reopen a day that was ticked and unticked in an early release, which kept no record of that.
 
 ## What's proved and what's tested
 `stet prove --thorough` proves the rules below. They all share these limits:
 - They stop at the server's reply. What a page shows is only tested.
 - They say what holds when a request is accepted. That a fair one isn't refused is only tested.
 - A day is open while it takes orders, and closed after that. Working out when it closes is only tested.
-- They trust Stet's libraries to save the data and to say who is calling, and they don't cover data that an earlier release saved.
+- They trust Stet's libraries to save the data and to say who is calling, and they don't cover data that an earlier release saved, or the change that respells its traces as the server starts.
 
 **The machine**
 - Each batch has the traces that its day has saved for its flavor, and until the day is finished those are the recipe's current ones. Saving the traces that a maker typed, each in one spelling, is only tested.
-- There's a wash between two batches whenever the second lacks a trace of the first, and while a day takes orders there's no other. So no trace reaches a flavor that doesn't list it, however many batches later. That's for one sheet, followed in order from a clean machine. Canceling spoiled batches is only tested, and "What the sheet can't know" says when a maker has to wash unprompted.
+- There's a wash between two batches whenever the second lacks a trace of the first, and while a day takes orders there's no other. So no trace reaches a flavor that doesn't list it, however many batches later. That's for one sheet, followed in order from a clean machine. Canceling spoiled batches is only tested, and "What a maker has to work around" says when a maker has to wash unprompted.
 - A day has just as many tubs of each flavor as its orders do. They're made in full batches, and then one for any that are left over.
-- While a day takes orders, its line, its steps and its run sheet have allergens last.
-- Whenever an open day's line or the list of allergens changes, or a day is reopened, no line with allergens last has fewer washes than the one that's saved. That's checked each time that a day is lined up, and the proof is that the check is enough and that nothing skips it. That the check always passes, and how ties are settled, are only tested.
+- While a day takes orders, its line, its steps and its run sheet have allergens last, unless an upgrade found one early.
+- Whenever an open day's line or the list of allergens changes, or a day is reopened, no line with allergens last has fewer washes than the one that's saved. That's checked each time that a day is lined up, and the proof is that the check is enough and that nothing skips it. That the check always passes, and how ties are settled, are only tested. A day that already had an allergen early is left out. That it keeps its line only while a fresh one wouldn't fit is checked on every change.
 - A change to the list of allergens changes no closed day, and no order. Saving the allergens that a maker typed is only tested.
 - No day is saved whose batches and washes take more than its minutes. That's checked on every save, and the proof is that the check's sum is right and that nothing skips it.
 
@@ -49,7 +60,8 @@ The app can't know what's in the machine, so once a day's orders have closed, it
 - An expected time is when that flavor's last batch ends on the makers' sheet. There's none while orders are open. Once they've closed, each line of "Your order" has one until it's ready. Turning its minutes into a time of day is only tested.
 
 **Orders**
-- An accepted order is saved with the number of tubs that was asked for, and keeps those of its other flavors. Nothing checks that the flavor still has the name and the traces that the restaurant saw (see REVIEWS.md). That the menu, the packing list and the order book show the saved numbers is only tested.
+- An accepted order is saved with the number of tubs that was asked for, and keeps those of its other flavors. That the menu, the packing list and the order book show the saved numbers is only tested.
+- An order only adds tubs if their flavor has the name that the order gives, but for case and spacing, and they're planned with just the traces that it gives. That the page sends what it showed, and comparing the names, are only tested.
 - A restaurant changes only its own order, and only while the day is open.
 - Editing a day's start or settings leaves its orders open if they were open, and closed if they were closed.
 - All that a maker can do to an order is cancel tubs, and the order then loses and records just the number that they chose, and why. Nobody else can add such a record.
@@ -63,13 +75,17 @@ The app can't know what's in the machine, so once a day's orders have closed, it
 - A restaurant's menu depends on the others' orders only through the day's totals. So it can tell roughly what they've ordered, from the room that's left, but not who has.
 - The run that a restaurant follows has every step, and so shows how many tubs of each flavor are made in all. Beyond those steps, it tells nothing about the others' orders or the list of allergens. That no other reply tells who has ordered is only tested.
 
-The server also checks each rule in src/rules.stet on every change, and tests break each on purpose. One of them isn't proved: that a day that's taking orders is saved in exactly the order that lining up gives, ties included.
+The server also checks each rule in src/rules.stet on every change, and tests break each on purpose. Two of them aren't proved. One is that a day that's taking orders is saved in exactly the order that lining up gives, ties included. The other is that respelling old traces loses no order or tick, and moves no closed day's steps. If that were broken, the server wouldn't start, and nothing would be saved.
 
 The rest is only tested, by `stet test --thorough --scripts`:
 - Lining up always gives a line. Its washes are compared with going through every order, for up to ten flavors of up to twelve traces each, and it's run on hundreds.
 - With 30 open days of 40 flavors, the built server sends a restaurant's list of days within a second.
 - An order that fits is accepted, the room that's shown is exact, and ordering fewer or canceling never overruns a day.
 - A maker's fair changes, lists of allergens, cancellations and ticks are accepted. For that, src/model.tests compares the server with a plain model of one day.
+- After an upgrade, old traces count as new ones do, and each sheet runs its allergens last or warns. Those scenes start on a stand-in for the early releases.
+- A search of the order book for a day gives just that day's rows and total.
+- A form names the traces that another maker has added or removed, and a blank trace is refused as blank.
+- In Chromium, the longest words don't make a run sheet or a menu scroll sideways, from 360 pixels up.
 - Makers see an email address just where restaurants share a name, and no restaurant sees one.
 - No restaurant is sent the list of allergens. The room that it's shown and the order of the steps that it follows go by the list, and so may hint at it.
 - Visitors and newcomers are kept out, and each role is refused what's for a higher one.
@@ -78,7 +94,7 @@ The rest is only tested, by `stet test --thorough --scripts`:
 
 ## The code
 - src/schedule.stet makes batches and washes, src/line_up.stet orders the flavors, and src/day.stet says what fits and what stays of a closed line. None of them touches the store. The lemmas for them are in src/schedule_proofs.stet, src/line_up_proofs.stet and src/day_proofs.stet.
-- src/state.stet is what's saved, src/rules.stet is how it may change, src/valid.stet is what's proved to stay true of all of it, and src/access.stet is who may see it. The files that src/routes.stet lists have the queries and mutations.
+- src/state.stet is what's saved, src/rules.stet is how it may change, src/valid.stet is what's proved to stay true of all of it, and src/access.stet is who may see it. src/respelling.stet brings an earlier release's traces up to date at each start. The files that src/routes.stet lists have the queries and mutations.
 - site/ is the page, which starts in site/src/app.stet, and share/ has the types that both sides use.
 - Run `stet accept` after changing a saved type. An earlier release may refuse what a later one has saved, so back up before you upgrade.
 
