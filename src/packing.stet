@@ -105,6 +105,12 @@ export mutation cancel(
     planned.cut_by(flavor_id, tubs)
   }
 
+  prove if planned.has_one_lot_per_flavor() {
+    replanned.has_one_lot_per_flavor() and every id: Text {
+      replanned.tubs_of(id) == planned.tubs_of(id) - if id == flavor_id { tubs } else { 0 }
+    }
+  }
+
   // Some tubs weren't ticked, so the day had its flavors' current traces, and it keeps them.
   prove if (old db).goes_by_current_traces() {
     every lot in replanned.lots { lot.tubs > 0 and db.matches_recipe(lot) }
