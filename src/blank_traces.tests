@@ -1,8 +1,9 @@
 // A trace that can't be seen is refused as blank, on a flavor and as an allergen.
+import calls { Edit }
 import json
 import test_tabs { css }
 import server/scenarios
-import ../share/recipe { Recipe }
+import ../share/recipe { Recipe, Traces }
 import ./account { signed_in }
 import ./allergens
 import ./flavors
@@ -59,6 +60,23 @@ fn expect_refusal(trace: Str, refusal: Str) {
 test "so does the server, and of an empty trace too" {
   expect_refusal(each("", "\u{a0}", "\u{200b}"), blank)
   expect_refusal("a".repeat(25), too_long)
+}
+
+test "a blank Braille pattern is blank, and so are 30 zero-width spaces" {
+  expect_refusal(each("\u{2800}", "\u{200b}".repeat(30)), blank)
+}
+
+// A dotted capital I is two characters in lower case.
+test "a trace has to fit in lower case too" {
+  expect_refusal("İ".repeat(24), "“{"İ".repeat(24)}” can't be used as a trace.")
+  play(() => {
+    maker = signed_in("admin")
+    typed: Traces = ["İ".repeat(12)]
+    saved: Traces = ["i\u{307}".repeat(12)]
+    _ = maker.send(Server.flavors.add(Recipe { name: "Mint", traces: typed }))
+    expect maker.send(Server.flavors.list())[0].recipe.traces == saved
+    expect maker.send(Server.allergens.update(Edit.of([], typed))) == saved
+  })
 }
 
 const unseen: List<Text> = [

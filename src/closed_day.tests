@@ -1,10 +1,11 @@
 // What a maker can do to a day once its orders have closed, and what stays of its line.
 import test_tabs { css }
 import server/scenarios { kill, start, wait }
-import ./creamery { Creamery, closed_creamery, mint, mocha, rocky_road, sweet_cream }
+import ./creamery { Creamery, closed_creamery, mint, mocha, rocky_road, sweet_cream, vanilla }
 import ./days { tuesday }
 import ./flavors
 import ./main { play }
+import ./order_book
 import ./run
 import ./run_page { tuesdays_run }
 
@@ -152,6 +153,24 @@ test "tubs come off the last unticked batches, until only ticked steps are left"
     shop.maker.send(shop.canceling(4, rocky_road))
     expect shop.sheet_in_words() == "Mint, wash, Mocha: 55"
     expect shop.maker.open_tab(tuesdays_run).is_visible("Finished")
+  })
+}
+
+test "canceling the last unticked batch finishes the day, and the order book has what was made" {
+  play(() => {
+    shop = closed_creamery(240, [(4, vanilla), (6, mocha)])
+    shop.churn(2)
+    late_tick = shop.ticking(2)
+    expect shop.maker.send(shop.canceling(3, mocha)) fails e
+      and e.message
+        == "Only 2 tubs can be canceled. The rest are made. If a batch has spoiled, untick it first."
+    shop.maker.send(shop.canceling(2, mocha))
+    expect shop.maker.send(Server.run.sheet(tuesday)).day.stage is :finished
+    expect shop.maker.send(late_tick) fails e
+      and e.message == "That step is no longer on the run sheet."
+    entries = shop.maker.send(Server.order_book.month(none)).entries
+    expect entries.map(it => "{it.tubs} {it.flavor} {it.status.name}")
+      == ["4 Vanilla ready", "4 Mocha ready", "2 Mocha canceled"]
   })
 }
 

@@ -3,7 +3,9 @@ import test_tabs { BrowserTab, css }
 import server/scenarios { becomes_true, wait }
 import ../share/recipe { Recipe }
 import ./creamery { coffee, mint, mocha, open_creamery, vanilla }
+import ./days { wednesday }
 import ./main { play }
+import ./orders
 
 with scenarios, test_tabs
 
@@ -58,6 +60,29 @@ test "a mistaken order is explained, and what was typed stays" {
     order_by_form(tab, "13", "Mint")
     expect tab.is_visible("The day only has time for 12 more tubs of Mint.")
     expect tab.value("Tubs of Mint") == "13"
+  })
+}
+
+test "a day can end at midnight and have 999 tubs to a batch, which is the most in an order" {
+  play(() => {
+    shop = open_creamery(240)
+    office = shop.maker.open_tab("/")
+    office.click("New day")
+    office.type("Churning starts", "20:00")
+    office.type("Tubs per batch", "999")
+    office.type("Minutes available", "241")
+    office.click("Open for orders")
+    expect office.has_text(css("dialog"), "The day has to end by midnight.")
+    office.type("Minutes available", "240")
+    office.click("Open for orders")
+
+    tab = shop.bistro.open_tab("/days/{wednesday}")
+    order_by_form(tab, "1000", "Vanilla")
+    expect tab.is_visible("Enter from 0 to 999 tubs.")
+    order_by_form(tab, "999", "Vanilla")
+    expect tab.is_visible("220 of 240 minutes free")
+    expect shop.bistro.send(Server.orders.menu(wednesday)).items.map(it => it.room)
+      == List.filled(4, 10_989)
   })
 }
 

@@ -74,12 +74,13 @@ test "a search for a day gives just its rows and total, and one for a weekday fi
     }
 
     tab = (if each(true, false) { shop.maker } else { shop.bistro }).open_tab("/orders")
-    for words in ["Mar 20", "mar 20", "Saturday, Mar 20"] {
+    for words in ["Mar 20", "mar 20", "Saturday, Mar 20", "Mar 20, 2027"] {
       expect search(tab, words) == (["Saturday, Mar 20"], total_of(5))
     }
 
     expect search(tab, "Mar 27") == (["Saturday, Mar 27"], total_of(6))
     expect search(tab, "Mar 3") == (["Wednesday, Mar 3"], total_of(1))
+    expect search(tab, "March 20") == ([], total_of(0))
     expect search(tab, "Mar 2") == ([], total_of(0))
     expect search(tab, "Thursday") == (["Thursday, Mar 11"], total_of(4))
     expect search(tab, "Saturday") == (["Saturday, Mar 20", "Saturday, Mar 27"], total_of(11))

@@ -1,13 +1,14 @@
 import tasks
 import server/scenarios { anonymous, kill, start, wait }
 import ./account { joined }
-import ./creamery { coffee, mint, mocha, open_creamery, vanilla }
+import ./creamery { coffee, mint, mocha, open_creamery, raspberry, vanilla }
 import ./day { setup_of }
 import ./days { tuesday }
 import ./line_up { TraceBits, fewest_washes, traces_from }
 import ./main { play }
 import ./people { invited }
 import ./flavors { Spelling }
+import ./run
 
 with scenarios
 
@@ -21,6 +22,25 @@ test "an order is refused if its wash wouldn't fit, though its batch would" {
       and e.message == "The day only has time for 4 more tubs of Mocha."
     shop.order(shop.diner, 4, mocha)
     expect shop.minutes_free() == 14
+  })
+}
+
+test "a refusal gives the room that's left, which another flavor's batch takes from" {
+  play(() => {
+    var shop = open_creamery(60)
+    shop.flavor_ids[raspberry.name] = shop.maker.send(Server.flavors.add(raspberry))
+    shop.order(shop.bistro, 5, mocha)
+    expect shop.bistro.send(shop.ordering(13, mocha, had: 5)) fails e
+      and e.message == "The day only has time for 7 more tubs of Mocha."
+    expect shop.bistro.send(shop.ordering(1, raspberry)) fails e
+      and e.message == "The day has no time left for more Raspberry."
+    shop.order(shop.bistro, 4, vanilla)
+    expect shop.bistro.send(shop.ordering(9, mocha, had: 5)) fails e
+      and e.message == "The day only has time for 3 more tubs of Mocha."
+    shop.order(shop.bistro, 8, mocha, had: 5)
+    expect shop.sheet_in_words() == "Vanilla, Mocha, Mocha: 60"
+    expect shop.maker.send(Server.run.sheet(tuesday)).lines.map(it => it.starts_after)
+      == [0, 20, 40]
   })
 }
 
@@ -170,6 +190,23 @@ test "a flavor that's off the menu keeps its tubs, which can go down but not up"
     shop.order(shop.bistro, 2, mint, had: 3)
     kept = copy shop.bistro.send(Server.orders.menu(tuesday)).items[1]
     expect (kept.ordered, kept.room) == (2, 0)
+  })
+}
+
+test "closed orders are the first reason to refuse, then a changed flavor, then the menu" {
+  play(() => {
+    shop = open_creamery(240)
+    shop.order(shop.bistro, 4, mocha)
+    shop.maker.send(Server.flavors.set_on_menu(shop.id_of(mocha), false))
+    edited = shop.maker.send(shop.giving_traces(mocha, ["cocoa"]))
+    expect shop.bistro.send(shop.ordering(5, mocha, had: 4)) fails e
+      and e.message.starts_with("That flavor has changed")
+    expect shop.bistro.send(shop.ordering(5, edited, had: 4)) fails e
+      and e.message == "Mocha has been taken off the menu."
+    shop.order(shop.bistro, 3, mocha, had: 4)
+    shop.churn(0)
+    expect shop.bistro.send(shop.ordering(5, mocha, had: 3)) fails e
+      and e.message == "Orders for that day have closed, so yours is as it was."
   })
 }
 

@@ -53,6 +53,35 @@ test "a pasted trace is an allergen, whether that's listed before an upgrade or 
   })
 }
 
+test "a day with no time to run a pasted allergen last keeps its line, until an order leaves time" {
+  play_before_upgrade(() => {
+    var shop = open_creamery(115)
+    shop.list_allergens(["tree nuts"])
+    chocolate = Recipe { name: "Chocolate", traces: ["cocoa"] }
+    for (tubs, flavor) in [
+      (8, chocolate),
+      (4, Recipe { name: "Rocky Road", traces: ["cocoa", "tree\u{a0}nuts"] }),
+      (4, Recipe { name: "Ripple", traces: ["pink", "seeds", "tree\u{a0}nuts"] }),
+      (4, raspberry),
+    ] {
+      shop.flavor_ids[flavor.name] = add_as_pasted(shop.maker, flavor)
+      shop.order(shop.bistro, tubs, flavor)
+    }
+
+    old_line = "Chocolate, Chocolate, Rocky Road, wash, Raspberry, Ripple: 115"
+    expect shop.sheet_in_words() == old_line
+    upgrade()
+    expect shop.sheet_in_words() == old_line and sheet_of(shop).at_risk == ["Raspberry"]
+    shop.order(shop.bistro, 7, chocolate, had: 8)
+    expect shop.sheet_in_words() == old_line
+    expect shop.bistro.send(shop.ordering(8, chocolate, had: 7)) fails e
+      and e.message == "The day has no time left for more Chocolate."
+    shop.order(shop.bistro, 4, chocolate, had: 7)
+    expect shop.sheet_in_words() == "Raspberry, wash, Chocolate, Rocky Road, wash, Ripple: 110"
+    expect sheet_of(shop).at_risk.is_empty()
+  })
+}
+
 // ## Any traces that an earlier release could save
 
 table Word | plain: Str {
