@@ -261,6 +261,36 @@ pub fn Day.keeps_ticked_steps_of(self, earlier: Day) -> Bool {
   }
 }
 
+// Whether it has the same hours and ticks, and the same batches and washes if orders have closed.
+pub fn Day.keeps_work_of(self, earlier: Day, now: Moment) -> Bool {
+  (@setup, @starts) == (earlier.setup, earlier.starts)
+    and (@steps_done, @has_had_tick) == (earlier.steps_done, earlier.has_had_tick)
+    and @takes_orders(now) == earlier.takes_orders(now)
+    and (@takes_orders(now) or @outline() == earlier.outline())
+}
+
+// Each batch's flavor and tubs, and none for each wash.
+fn Day.outline(self) -> List<(Text, Size)?> {
+  @steps().map(step => if step is :batch(lot) { some((lot.flavor_id, lot.tubs)) } else { none })
+}
+
+// Whether each lot has the traces that it had, and each ticked wash clears the same, but for
+// spelling.
+pub fn Day.keeps_traces_of(self, earlier: Day) -> Bool {
+  lots_keep_traces = @lots.all(lot => {
+    earlier.lots.any(was => was.flavor_id == lot.flavor_id and spells_same(lot.traces, was.traces))
+  })
+
+  (steps, had) = (@steps(), earlier.steps())
+  lots_keep_traces and every i in 0..@steps_done {
+    spells_same(@clears_at(steps, i), earlier.clears_at(had, i))
+  }
+}
+
+fn spells_same(traces: [Trace], earlier: [Trace]) -> Bool {
+  traces == earlier or traces == plain_traces(earlier)
+}
+
 // An open day as it would be with `lot` in place of what it has of that flavor. That may not fit.
 pub fn Day.with_lot(self, lot: Lot, allergens: [Trace]) -> Day {
   claim line_up.is_best_line(result.lots, allergens)

@@ -32,21 +32,3 @@ spec fn State.has_fitting_days_of(self, before: State) -> Bool {
       or (before.days.row(date) is not none and @days.row(date) is some(planned) and planned.fits())
   }
 }
-
-// Whether the orders and the ticks are as they were, and so are the steps of each closed day.
-fn State.keeps_work_of(self, before: State, at: Moment) -> Bool {
-  @orders.all_changes(before.orders, (_, _, _) => false)
-    and @days.all_changes(before.days, (_, old_day, new_day) => {
-      (some(was), some(now)) = (old_day, new_day) else return false
-      now.setup == was.setup
-        and now.steps_done == was.steps_done
-        and now.takes_orders(at) == was.takes_orders(at)
-        and (was.takes_orders(at) or outline(now) == outline(was))
-    })
-}
-
-// Each batch's flavor and tubs, and none for each wash.
-fn outline(planned: Day) -> List<(Text, Size)?> {
-  planned.steps()
-    .map(step => if step is :batch(lot) { some((lot.flavor_id, lot.tubs)) } else { none })
-}

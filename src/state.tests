@@ -256,25 +256,6 @@ test "a ticked step never changes" {
   expect slower == rule and smaller == rule and reworded == rule
 }
 
-// The line is coffee, a wash and mint, and the coffee is ticked.
-test "respelling loses no order or tick, and moves no closed step" {
-  var before = sample_state()
-  force_order(edit before, "cy", "coffee", 4)
-  set_ticks(edit before, 1)
-  var after = copy before
-  after.respellings += 1
-  expect broken_between(before, after, "", Moment.epoch()) is none
-  match each(0..4) {
-    0 => after.orders.remove((tuesday, "bo"))
-    1 => set_ticks(edit after, 0)
-    2 => edit_day(edit after, planned => planned.lots.reverse())
-    else => edit_day(edit after, planned => { planned.lots[0].traces = [] })
-  }
-
-  expect broken_between(before, after, "", Moment.epoch())
-    == "respelling loses no order or tick, and moves no closed step"
-}
-
 test "steps are ticked one at a time, in order" {
   expect broken_by("ann", current => set_ticks(edit current, 1)) is none
   expect broken_by("ann", current => set_ticks(edit current, 2)) is not none
@@ -334,4 +315,69 @@ test "a cancellation's day and flavor stay, so that it can be shown" {
     == "an order's day exists"
   expect broken_by("ann", is_canceled: true, current => current.flavors.remove("mint"))
     == "a flavor is never deleted"
+}
+
+// ## Respelling
+
+// The line is coffee, a wash and mint, and its first `ticks` steps are ticked. This returns the
+// rule that the edit breaks, in a change that's marked as a respelling. The server makes those as
+// "".
+fn broken_in_respelling(user_id: Str = "", ticks: Size = 1, make_edit: fn(edit State)) -> Text? {
+  var before = sample_state()
+  force_order(edit before, "cy", "coffee", 4)
+  set_ticks(edit before, ticks)
+  var after = copy before
+  after.respellings += 1
+  make_edit(edit after)
+  broken_between(before, after, user_id, Moment.epoch())
+}
+
+fn edit_mint(edit current: State, change: fn(edit Recipe)) {
+  _ = current.flavors.update("mint", flavor => change(edit flavor.recipe))
+}
+
+test "a respelling follows the rules that other changes do" {
+  expect broken_in_respelling(_ => {}) is none
+  expect broken_in_respelling(current => edit_mint(edit current, it => { it.name = "Praline" }))
+    == "a flavor that has been ordered keeps its name"
+  expect broken_in_respelling(current => current.flavors.remove("mint"))
+    == "a flavor is never deleted"
+  expect broken_in_respelling(current => current.allergens.push("nuts"))
+    == "only a maker can change the allergens"
+  expect broken_in_respelling(current => current.names.put("bo", "Bo"))
+    == "only a maker can set someone else's name"
+  expect broken_in_respelling(current => current.orders.remove((tuesday, "bo")))
+    == "a restaurant changes only its own order, until orders close"
+  expect broken_in_respelling(current => set_ticks(edit current, 0))
+    == "orders don't reopen once a step has been ticked"
+  reordered = broken_in_respelling(current => edit_day(edit current, it => it.lots.reverse()))
+  unwashed =
+    broken_in_respelling(current => edit_day(edit current, it => { it.lots[0].traces = [] }))
+  expect reordered == "a closed day's line keeps its order and its washes" and unwashed == reordered
+}
+
+test "respelling loses no order or tick, and moves no closed step" {
+  broken = broken_in_respelling("ann", ticks: 2, current => match each(0..5) {
+    0 => edit_bos_order(edit current, placed => placed.cancel("mint", 1, "One fell."))
+    1 => set_ticks(edit current, 1)
+    2 => edit_day(edit current, planned => { planned.kept_washes = [1, 1, 0] })
+    3 => edit_day(edit current, planned => { planned.setup.batch_minutes = 10 })
+    else => edit_day(edit current, planned => { planned.starts += 1h })
+  })
+
+  expect broken == "respelling loses no order or tick, and moves no closed step"
+}
+
+// The day is finished, so no other rule ties its traces to the recipes'.
+test "respelling changes only how traces are spelled, even in a maker's name" {
+  broken = broken_in_respelling("ann", ticks: 3, current => match each(0..6) {
+    0 => current.allergens.push("nuts")
+    1 => current.names.put("bo", "Bo")
+    2 => edit_mint(edit current, recipe => { recipe.description = "Fresh." })
+    3 => edit_mint(edit current, recipe => { recipe.traces = [] })
+    4 => edit_day(edit current, planned => { planned.lots[1].traces = [] })
+    else => edit_day(edit current, planned => { planned.cleared = [[], ["nuts"]] })
+  })
+
+  expect broken == "respelling changes only how traces are spelled"
 }
