@@ -1,5 +1,54 @@
-// What follows from the way that a cancellation cuts a closed day's line. None of this runs.
+// What the claims about a day mean, and the lemmas that prove them. None of this runs.
 part of day
+
+spec fn Day.sheet(self) -> [Step] {
+  schedule.sheet_for(@lots, @setup.tubs_per_batch, @kept_washes)
+}
+
+// This is for the store's proofs, which can't call code that builds a list.
+pub spec fn Day.is_all_ticked(self) -> Bool {
+  @steps_done > 0 and @steps_done >= schedule.step_count(@lots, @setup.tubs_per_batch, @kept_washes)
+}
+
+// A batch of the flavor ends this many minutes into the day, and none comes after it.
+pub spec fn Day.ends_last_batch(self, steps: [Step], flavor_id: Str, minutes: Int) -> Bool {
+  any last in 0..steps.size {
+    steps[last].churns(flavor_id)
+      and (every later in last + 1..steps.size { not steps[later].churns(flavor_id) })
+      and minutes == @end_of_step(steps, last)
+  }
+}
+
+// The lines of the run sheet are proved to end at these times too.
+pub spec fn Day.end_of_step(self, steps: [Step], position: Size) -> Int {
+  require position < steps.size
+
+  steps[..position + 1].sum(step => @minutes_for(step))
+}
+
+// Otherwise `tubs_of` would miss some.
+pub spec fn Day.has_one_lot_per_flavor(self) -> Bool {
+  every j in 0..@lots.size {
+    every i in 0..j { @lots[i].flavor_id != @lots[j].flavor_id }
+  }
+}
+
+pub spec fn Day.has_same_tubs(self, earlier: Day) -> Bool {
+  if earlier.has_one_lot_per_flavor() {
+    @has_one_lot_per_flavor() and every id: Text { @tubs_of(id) == earlier.tubs_of(id) }
+  }
+}
+
+// Each lot has the flavor and traces of one of `earlier`'s, and none has been emptied.
+pub spec fn Day.has_no_new_lot(self, earlier: Day) -> Bool {
+  every lot in @lots {
+    any was in earlier.lots {
+      lot == Lot { ..was, tubs: lot.tubs } and (lot.tubs > 0 or was.tubs == 0)
+    }
+  }
+}
+
+// ## What follows from the way that a cancellation cuts a closed day's line
 
 // `was.lots[at]` has lost `tubs`, or has gone, and whichever lot now follows a wash's place has
 // one.
