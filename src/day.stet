@@ -32,6 +32,8 @@ pub data Day {
   where (is_closed or (steps_done == 0 and not has_had_tick and kept_washes.is_empty()))
     and cleared.size <= steps_done
 
+fn Day.has_flavor(self, flavor_id: Str) -> Bool { @lots.any(lot => lot.flavor_id == flavor_id) }
+
 pub fn Day.tubs_of(self, flavor_id: Str) -> Size {
   @lots.first_where(lot => lot.flavor_id == flavor_id)?.tubs else 0
 }

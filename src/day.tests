@@ -39,11 +39,11 @@ test "a day with an allergen early keeps its line as it loses tubs, until a fres
     lot("chocolate", "cocoa", 4), lot("rocky road", "cocoa nuts", 4), lot("matcha", "green", 4),
     lot("pistachio", "green nuts", 4),
   ])
-  fewer = planned.with_order(lot("matcha", "green", 3), ["nuts"])
+  fewer = planned.after_order(lot("matcha", "green", 3), ["nuts"])
   expect fewer.keeps_order_of(planned) and fewer.tubs_of("matcha") == 3 and fewer.fits()
-  expect fewer.with_order(lot("pistachio", "green nuts", 0), ["nuts"]).lots.map(it => it.flavor_id)
+  expect fewer.after_order(lot("pistachio", "green nuts", 0), ["nuts"]).lots.map(it => it.flavor_id)
     == ["matcha", "chocolate", "rocky road"]
-  expect not planned.with_order(lot("matcha", "green", 5), ["nuts"]).has_early_allergen(["nuts"])
+  expect not planned.after_order(lot("matcha", "green", 5), ["nuts"]).has_early_allergen(["nuts"])
 }
 
 test "a line that an earlier release saved stays, but the room goes by a fresh one" {
@@ -53,7 +53,7 @@ test "a line that an earlier release saved stays, but the room goes by a fresh o
   ]
   saved = Day { ..day_of(115, []), lots }
   expect saved.minutes_used() == 110 and saved.room_for("plain", [], []) == 4
-  expect saved.with_lot(lot("mocha", "cocoa coffee", 3), []).minutes_used() == 95
+  expect saved.after_order(lot("mocha", "cocoa coffee", 3), []).minutes_used() == 95
 }
 
 type FewTubs = Int where 1 <= it <= 9
@@ -70,7 +70,7 @@ test "tubs fit just when there's room for them" (orders: SomeOrders, spare: u8, 
   for wanted in planned.lots + [lot_from_bits(99, other, 0)] {
     room = planned.room_for(wanted.flavor_id, wanted.traces, [])
     for more in [1, room, room + 1] {
-      expect planned.with_lot(Lot { ..wanted, tubs: wanted.tubs + more }, []).fits()
+      expect planned.after_order(Lot { ..wanted, tubs: wanted.tubs + more }, []).fits()
         == (more <= room)
     }
   }
@@ -79,7 +79,9 @@ test "tubs fit just when there's room for them" (orders: SomeOrders, spare: u8, 
 test "canceling tubs never makes a full day overrun" (orders: SomeOrders) {
   full = filled_day(orders, 0)
   for ordered in full.lots {
-    for tubs in [0, ordered.tubs - 1] { expect full.with_lot(Lot { ..ordered, tubs }, []).fits() }
+    for tubs in [0, ordered.tubs - 1] {
+      expect full.after_order(Lot { ..ordered, tubs }, []).fits()
+    }
   }
 }
 
@@ -132,7 +134,7 @@ test "on any machine, with up to twelve traces, the room is exact" (
       larger[i].tubs += more
       expect (plain_minutes(larger, planned.setup, allergens) <= planned.setup.minutes)
         == (more <= room)
-      expect planned.with_lot(larger[i], allergens).fits() == (more <= room)
+      expect planned.after_order(larger[i], allergens).fits() == (more <= room)
     }
   }
 }
@@ -143,10 +145,12 @@ test "on any machine, with up to twelve traces, canceling never overruns" (
   machine: Machine,
 ) {
   (lots, allergens) = (rich_lots(orders), drawn_allergens(listed))
-  full = filled_day_on(machine, lots, allergens, 0)
+
+  // An upgrade can leave a day that was lined up as if there were no allergens.
+  full = filled_day_on(machine, lots, each(allergens, []), 0)
   for ordered in lots {
     for tubs in [0, ordered.tubs - 1] {
-      expect full.with_lot(Lot { ..ordered, tubs }, allergens).fits()
+      expect full.after_order(Lot { ..ordered, tubs }, allergens).fits()
       expect full.cut_by(ordered.flavor_id, ordered.tubs - tubs).fits()
     }
   }

@@ -21,11 +21,7 @@ pub fn Day.has_plain_traces(self) -> Bool {
 // need of a wash between them, so once orders have closed the washes are kept.
 pub fn Day.respelled(self, allergens: [Trace], now: Moment) -> Day {
   lots = @lots.map(lot => Lot { ..lot, traces: plain_traces(lot.traces) })
-  if @takes_orders(now) {
-    in_place = Day { ..self, lots }
-    fresh = in_place.lined_up(allergens)
-    return if fresh.fits() { fresh } else { in_place }
-  }
+  if @takes_orders(now) { return Day { ..self, lots }.lined_up_if_it_fits(allergens) }
 
   steps = @steps()
   cleared = List.filled_by(@steps_done, i => plain_traces(@clears_at(steps, i)))

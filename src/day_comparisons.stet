@@ -20,8 +20,6 @@ fn Day.keeps_wash(self, earlier: Day, at: Size) -> Bool {
   }
 }
 
-fn Day.has_flavor(self, flavor_id: Str) -> Bool { @lots.any(lot => lot.flavor_id == flavor_id) }
-
 // Whether each step that's ticked on both days is the same, and takes the same time.
 pub fn Day.keeps_ticked_steps_of(self, earlier: Day) -> Bool {
   ticks = min(@steps_done, earlier.steps_done)

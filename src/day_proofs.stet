@@ -39,6 +39,24 @@ pub spec fn Day.has_same_tubs(self, earlier: Day) -> Bool {
   }
 }
 
+// It has `lot` for that flavor, or nothing if that's empty. No other flavor gains or loses a tub,
+// and only the lots have changed.
+pub spec fn Day.changes_only_lot(self, earlier: Day, lot: Lot) -> Bool {
+  identical(self, Day { ..earlier, lots: @lots })
+    and (every kept in @lots {
+      if kept.flavor_id == lot.flavor_id {
+        kept == lot and kept.tubs > 0
+      } else {
+        earlier.lots.has(kept)
+      }
+    })
+    and if earlier.has_one_lot_per_flavor() {
+      @has_one_lot_per_flavor() and every id: Text {
+        @tubs_of(id) == if id == lot.flavor_id { lot.tubs } else { earlier.tubs_of(id) }
+      }
+    }
+}
+
 // Each lot has the flavor and traces of one of `earlier`'s, and none has been emptied.
 pub spec fn Day.has_no_new_lot(self, earlier: Day) -> Bool {
   every lot in @lots {

@@ -81,7 +81,7 @@ fn replan_days(edit db: State, flavor_id: Str, traces: Traces, now: Moment) {
     }
 
     replanned = if planned.takes_orders(now) {
-      planned.with_lot(Lot { flavor_id, traces: copy traces, tubs }, db.allergens)
+      planned.with_lot_in_place(Lot { flavor_id, traces: copy traces, tubs }).lined_up(db.allergens)
     } else {
       planned.with_traces(flavor_id, traces)
     }

@@ -150,7 +150,7 @@ export mutation set_tubs(
 
   tubs = planned.tubs_of(flavor_id) + more
   lot = Lot { flavor_id, traces: flavor.recipe.traces, tubs }
-  db.save_day(date, planned.with_order(lot, db.allergens))
+  db.save_day(date, planned.after_order(lot, db.allergens))
   prove every id: Text {
     mine.tubs_of(id) == (old db).tubs_ordered(date, tx.user_id, id)
   }

@@ -100,7 +100,7 @@ export mutation cancel(
   replanned = if planned.takes_orders(tx.now) {
     left = planned.tubs_of(flavor_id) - tubs
     traces = db.flavor(flavor_id).recipe.traces
-    planned.with_order(Lot { flavor_id, traces, tubs: left }, db.allergens)
+    planned.after_order(Lot { flavor_id, traces, tubs: left }, db.allergens)
   } else {
     planned.cut_by(flavor_id, tubs)
   }

@@ -76,7 +76,7 @@ export mutation close_orders(_: Staff, edit db: State, date: Date) {
 export mutation reopen_orders(_: Staff, edit db: State, now: Now, date: Date) {
   planned = db.day(date)
   if reopening_refusal(planned, now) is some(reason) { fail calls.invalid(reason) }
-  db.save_day(date, planned.lined_up(db.allergens))
+  db.save_day(date, planned.reopened(db.allergens))
 }
 
 fn reopening_refusal(planned: Day, now: Moment) -> Text? {

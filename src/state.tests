@@ -21,7 +21,7 @@ fn force_order(edit current: State, restaurant_id: Str, flavor_id: Str, tubs: Tu
   placed.set_tubs(flavor_id, tubs)
   current.orders.put((tuesday, restaurant_id), Private(restaurant_id, placed))
   edit_day(edit current, planned => {
-    planned = planned.with_lot(lot(flavor_id, flavor_id, tubs), [])
+    planned = planned.after_order(lot(flavor_id, flavor_id, tubs), [])
   })
 }
 
@@ -172,7 +172,7 @@ test "a closed day's line keeps its order" {
   edit_day(edit before, planned => planned.lots.reverse())
   if each(false, true) {
     after.flavors.put("mint", Flavor { recipe: Recipe { name: "Mint" } })
-    edit_day(edit after, planned => { planned = planned.with_lot(lot("mint", "", 4), []) })
+    edit_day(edit after, planned => { planned = planned.after_order(lot("mint", "", 4), []) })
   }
 
   start = Moment.epoch() + 8h
