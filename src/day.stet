@@ -21,13 +21,10 @@ pub data Day {
   // Days that were saved before this field lack it, so ask `was_ever_ticked`.
   has_had_tick: Bool = false,
 
-  // Once orders have closed, nobody knows what's in the machine, so a change to the line first
-  // records its `washes` here.
-  kept_washes: List<Size> = [],
-
-  // A cancellation may take the batch after a ticked wash, so it records what the ticked steps
-  // cleared.
-  cleared: List<List<Trace>> = [],
+  // `with_washes_kept` fills these in before a closed line is changed, whether by a cancellation,
+  // new traces or respelling. Until then they're empty, and the traces say what the washes are.
+  kept_washes: List<Size> = [],     // How many come before each lot, and then after the last.
+  cleared: List<List<Trace>> = [],  // What each step that was ticked by then had cleared.
 }
   where (is_closed or (steps_done == 0 and not has_had_tick and kept_washes.is_empty()))
     and cleared.size <= steps_done

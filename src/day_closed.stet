@@ -1,6 +1,23 @@
 // Changing the line of a day whose orders have closed. It keeps its order and its washes.
 part of day
 
+// Nobody knows what's in the machine once orders have closed, so each change to the line starts
+// from this. It has the same sheet, but records the washes and what the ticked ones cleared, which
+// then stay whatever becomes of the batches around them.
+pub fn Day.with_washes_kept(self) -> Day {
+  claim result.has_recorded_washes() and result.has_same_sheet(self)
+  claim identical(result, Day {
+    ..self,
+    is_closed: true,
+    kept_washes: result.kept_washes,
+    cleared: result.cleared,
+  })
+
+  steps = @steps()
+  cleared = List.filled_by(@steps_done, i => @clears_at(steps, i))
+  Day { ..self, is_closed: true, kept_washes: @washes(), cleared }
+}
+
 // How many washes come before each lot, and then how many come after the last.
 fn Day.washes(self) -> List<Size> { List.filled_by(@lots.size + 1, at => @washes_before(at)) }
 
@@ -9,23 +26,7 @@ pub fn Day.with_traces(self, flavor_id: Str, traces: Traces) -> Day {
   claim result.keeps_order_of(self) and result.keeps_washes_of(self)
 
   lots = @lots.map(lot => if lot.flavor_id == flavor_id { Lot { ..lot, traces } } else { lot })
-  Day { ..self, lots, is_closed: true, kept_washes: @washes() }
-}
-
-pub fn Day.has_plain_traces(self) -> Bool {
-  @lots.all(lot => plain_traces(lot.traces) == lot.traces)
-    and @cleared.all(traces => plain_traces(traces) == traces)
-}
-
-// The day with its traces as they'd be saved today. Two spellings may then be one trace, with no
-// need of a wash between them, so once orders have closed the washes are kept.
-pub fn Day.respelled(self, allergens: [Trace], now: Moment) -> Day {
-  lots = @lots.map(lot => Lot { ..lot, traces: plain_traces(lot.traces) })
-  if @takes_orders(now) { return Day { ..self, lots }.lined_up_if_it_fits(allergens) }
-
-  steps = @steps()
-  cleared = List.filled_by(@steps_done, i => plain_traces(@clears_at(steps, i)))
-  Day { ..self, lots, is_closed: true, kept_washes: @washes(), cleared }
+  Day { ..@with_washes_kept(), lots }
 }
 
 // ## Canceling tubs
@@ -79,12 +80,10 @@ pub fn Day.cut_by(self, flavor_id: Str, tubs: Size) -> Day {
   claim result.has_no_new_lot(self)
 
   at = @lots.find_where(lot => lot.flavor_id == flavor_id) else panic("ordered tubs are planned")
-  steps = @steps()
-  cleared = List.filled_by(@steps_done, i => @clears_at(steps, i))
-  cut = Day { ..@cut_at(at, tubs).without_spare_washes(), cleared }
+  cut = @with_washes_kept().cut_at(at, tubs).without_spare_washes()
   proof {
     prove cut.is_cut_from(self, at, tubs)
-    cut_keeps_ticked_steps(self, cut, steps)
+    cut_keeps_ticked_steps(self, cut)
     cut_keeps_other_tubs(self, cut, at, tubs)
     cut_keeps_order(self, cut, at, tubs)
     cut_keeps_washes(self, cut, at, tubs)
@@ -97,10 +96,11 @@ pub fn Day.cut_by(self, flavor_id: Str, tubs: Size) -> Day {
 fn Day.cut_at(self, at: Size, tubs: Size) -> Day {
   require at < @lots.size
     and 0 < tubs <= @lots[at].tubs - @ticked_batches(at) * @setup.tubs_per_batch
+  proved require @has_recorded_washes()
   claim schedule.start_alike(@sheet(), result.sheet(), @steps_done)
   claim result.is_cut_from(self, at, tubs)
 
-  var lots = copy @lots, kept_washes = @washes()
+  var lots = copy @lots, kept_washes = copy @kept_washes
   lots[at].tubs -= tubs
   if lots[at].tubs == 0 {
     _ = lots.remove(at)
@@ -124,7 +124,7 @@ fn Day.cut_at(self, at: Size, tubs: Size) -> Day {
     kept_washes,
     @setup.tubs_per_batch,
   )
-  Day { ..self, lots, is_closed: true, kept_washes }
+  Day { ..self, lots, kept_washes }
 }
 
 // Unticked washes in a row become one, and any with no batch after them go.

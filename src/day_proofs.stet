@@ -66,6 +66,17 @@ pub spec fn Day.has_no_new_lot(self, earlier: Day) -> Bool {
   }
 }
 
+// `kept_washes` has a count for each place in the line, and that has every wash that's needed.
+spec fn Day.has_recorded_washes(self) -> Bool {
+  @kept_washes.size == @lots.size + 1
+    and every at in 0..@kept_washes.size { @kept_washes[at] == @washes_before(at) }
+}
+
+spec fn Day.has_same_sheet(self, earlier: Day) -> Bool {
+  @sheet() == earlier.sheet()
+    and every at in 0..=@lots.size { @washes_before(at) == earlier.washes_before(at) }
+}
+
 // ## What follows from the way that a cancellation cuts a closed day's line
 
 // `was.lots[at]` has lost `tubs`, or has gone, and whichever lot now follows a wash's place has
@@ -129,9 +140,9 @@ proof fn cut_keeps_washes(was: Day, cut: Day, at: Size, tubs: Size) {
   }
 }
 
-proof fn cut_keeps_ticked_steps(was: Day, cut: Day, steps: [Step]) {
+proof fn cut_keeps_ticked_steps(was: Day, cut: Day) {
   require cut.setup == was.setup and cut.steps_done == was.steps_done == cut.cleared.size
-  require steps == was.sheet() and schedule.start_alike(was.sheet(), cut.sheet(), was.steps_done)
-  require every i in 0..was.steps_done { cut.cleared[i] == was.clears_at(steps, i) }
+  require schedule.start_alike(was.sheet(), cut.sheet(), was.steps_done)
+  require every i in 0..was.steps_done { cut.cleared[i] == was.clears_at(was.sheet(), i) }
   claim if cut.keeps_ticked_steps_of(was) returns is_kept { is_kept }
 }

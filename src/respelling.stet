@@ -9,7 +9,7 @@ pub fn State.respell_traces(edit self, now: Moment) {
 
   flavors =
     @flavors.all().to_list().filter(((_, it)) => plain_traces(it.recipe.traces) != it.recipe.traces)
-  dates = @days.all().keys().filter(date => not @day(date).has_plain_traces())
+  dates = @days.all().keys().filter(date => needs_respelling(@day(date)))
   if flavors.is_empty() and dates.is_empty() { return }
 
   @respellings += 1
@@ -21,8 +21,23 @@ pub fn State.respell_traces(edit self, now: Moment) {
   for date in dates {
     invariant @has_fitting_days_of(old self)
 
-    @save_day(date, @day(date).respelled(@allergens, now))
+    @save_day(date, respelled_day(@day(date), @allergens, now))
   }
+}
+
+fn needs_respelling(planned: Day) -> Bool {
+  planned.lots.any(lot => plain_traces(lot.traces) != lot.traces)
+    or planned.cleared.any(traces => plain_traces(traces) != traces)
+}
+
+// Two spellings may turn out to be one trace, with no need of a wash between them. An open day can
+// drop that wash, but a closed one keeps it.
+fn respelled_day(planned: Day, allergens: Traces, now: Moment) -> Day {
+  lots = planned.lots.map(lot => Lot { ..lot, traces: plain_traces(lot.traces) })
+  if planned.takes_orders(now) { return Day { ..planned, lots }.lined_up_if_it_fits(allergens) }
+
+  kept = planned.with_washes_kept()
+  Day { ..kept, lots, cleared: kept.cleared.map(traces => plain_traces(traces)) }
 }
 
 // It has the same dates, and any day that has changed fits.
