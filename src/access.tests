@@ -5,15 +5,15 @@ import server/scenarios { TestClient, anonymous }
 import server/two_worlds
 import ./account { joined, signed_in }
 import ./allergens
-import ./creamery { closed_creamery, mint, open_creamery, vanilla }
-import ./day { setup_of }
-import ./days { tuesday }
+import ./creamery { closed_creamery, open_creamery }
+import ./days
 import ./follow
 import ./main { play }
 import ./orders { SeenFlavor }
 import ./packing
 import ./people { invited }
 import ./run
+import ./samples { mint, setup_of, tuesday, vanilla }
 
 // This fails if a user can see or change what's another's, or use what's only for makers. It finds
 // each export by itself. If the app is meant to share something, list that here.

@@ -5,6 +5,7 @@ import ./creamery { open_creamery }
 import ./flavors
 import ./line_up { lot_from_bits }
 import ./main { play }
+import ./samples { butter_pecan, matcha, tuesdays_menu }
 
 with scenarios, test_tabs
 
@@ -22,12 +23,7 @@ test "the list starts empty, keeps each allergen once, and outlasts a restart" {
 test "a maker lists allergens on the flavors page, where they then stand out" {
   play(() => {
     shop = open_creamery(60)
-    for flavor in [
-      Recipe { name: "Butter Pecan", traces: ["nuts"] },
-      Recipe { name: "Matcha", traces: ["green"] },
-    ] {
-      _ = shop.maker.send(Server.flavors.add(flavor))
-    }
+    for flavor in [butter_pecan, matcha] { _ = shop.maker.send(Server.flavors.add(flavor)) }
 
     (tab, other_tab) = (shop.maker.open_tab("/flavors"), shop.maker.open_tab("/flavors"))
     expect tab.is_visible("None are listed.")
@@ -93,7 +89,7 @@ test "a restaurant can't see or change the list, and its menu marks nothing" {
     shop.list_allergens(["mint"])
     expect shop.bistro.send(Server.allergens.list()) fails e and e.kind is :forbidden
     expect shop.bistro.send(shop.listing([])) fails e and e.kind is :forbidden
-    tab = shop.bistro.open_tab("/days/2027-03-02")
+    tab = shop.bistro.open_tab(tuesdays_menu)
     expect tab.is_visible("mint") and tab.count(css(".allergen")) == 0
   })
 }

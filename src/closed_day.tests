@@ -1,13 +1,14 @@
 // What a maker can do to a day once its orders have closed, and what stays of its line.
 import test_tabs { css }
 import server/scenarios { kill, start, wait }
-import ./creamery { Creamery, closed_creamery, mint, mocha, rocky_road, sweet_cream, vanilla }
-import ./days { tuesday }
+import ./creamery { Creamery, closed_creamery }
 import ./flavors
 import ./main { play }
 import ./order_book
 import ./run
-import ./run_page { tuesdays_run }
+import ./samples {
+  mint, mocha, rocky_road, sweet_cream, tuesday, tuesdays_menu, tuesdays_run, vanilla,
+}
 
 with scenarios, test_tabs
 
@@ -143,7 +144,7 @@ test "tubs come off the last unticked batches, until only ticked steps are left"
     shop.maker.send(shop.canceling(1, mocha))
     expect shop.sheet_in_words() == "Mint, wash, Mocha, wash, Rocky Road: 90"
     expect shop.maker.send(Server.run.sheet(tuesday)).steps_done == 3
-    bistro = shop.bistro.open_tab("/days/2027-03-02")
+    bistro = shop.bistro.open_tab(tuesdays_menu)
     expect bistro.texts(css(".own-order li:has(.badge) p")) == ["4 × Mint", "4 × Mocha"]
     expect bistro.texts(css(".alert")) == [
       "The creamery canceled 3 tubs of Mocha: The cream ran out.",

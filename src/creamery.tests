@@ -6,23 +6,16 @@ import ../share/recipe { Recipe, Traces }
 import ../share/setup { Minutes }
 import ./account { signed_in }
 import ./allergens
-import ./day { setup_of }
-import ./days { tuesday }
+import ./days
 import ./flavors
 import ./order { Tubs }
 import ./orders { SeenFlavor }
 import ./packing { OrderedTubs }
 import ./people { invited }
 import ./run
-
-pub const vanilla = Recipe { name: "Vanilla" }
-pub const coffee = Recipe { name: "Coffee", traces: ["coffee"] }
-pub const mint = Recipe { name: "Mint", traces: ["mint"] }
-pub const mocha = Recipe { name: "Mocha", traces: ["cocoa", "coffee"] }
-pub const sweet_cream = Recipe { name: "Sweet Cream" }
-pub const rocky_road = Recipe { name: "Rocky Road", traces: ["cocoa", "marshmallow", "nuts"] }
-pub const strawberry = Recipe { name: "Strawberry", traces: ["pink"] }
-pub const raspberry = Recipe { name: "Raspberry", traces: ["pink", "seeds"] }
+import ./samples {
+  coffee, mint, mocha, raspberry, rocky_road, setup_of, strawberry, sweet_cream, tuesday, vanilla,
+}
 
 pub data Creamery {
   maker: TestClient,

@@ -4,21 +4,7 @@ import ./line_up {
   DrawnFlavor, FewTraces, TraceBits, drawn_allergens, drawn_lots, fewest_washes, lot_from_bits,
 }
 import ./plain_sheet
-import ./schedule { lot }
-
-// The day starts at eight. A batch is four tubs and takes 20 minutes, and a wash takes 15.
-pub fn setup_of(minutes: Minutes) -> Setup {
-  starts_at = TimeOfDay { hour: 8, minute: 0, second: 0, ms: 0 }
-  Setup { starts_at, minutes, tubs_per_batch: 4, batch_minutes: 20, wash_minutes: 15 }
-}
-
-pub fn day_of(minutes: Minutes, lots: [Lot], allergens: [Trace] = []) -> Day {
-  Day {
-    setup: setup_of(minutes),
-    starts: Moment.epoch() + 8h,
-    lots: line_up.arrange(lots, allergens),
-  }
-}
+import ./samples { day_of, lot }
 
 test "a day fits to the minute, with its washes" {
   lots = [lot("mint", "mint", 5), lot("coffee", "coffee", 1)]

@@ -2,17 +2,12 @@ import test_tabs { css }
 import time { TimeOfDay }
 import server/scenarios { becomes_true, wait }
 import ./account { joined, signed_in }
-import ./creamery { busy_creamery, coffee }
-import ./day { setup_of }
+import ./creamery { busy_creamery }
 import ./main { play, play_in_zone }
 import ./run
+import ./samples { coffee, monday, setup_of, tuesday, wednesday }
 
 with scenarios
-
-// A scene begins on this Monday, an hour after `setup_of` starts a day.
-pub const monday = Date { year: 2027, month: 3, day: 1 }
-pub const tuesday = Date { year: 2027, month: 3, day: 2 }
-pub const wednesday = Date { year: 2027, month: 3, day: 3 }
 
 test "a day can't be opened twice, or after its start" {
   play(() => {

@@ -4,12 +4,11 @@ import test_tabs { BrowserTab, css }
 import time { TimeOfDay }
 import server/scenarios { becomes_true, wait }
 import ../share/setup { Setup }
-import ./creamery { coffee, five_flavor_creamery, sweet_cream }
-import ./day { setup_of }
-import ./days { tuesday }
+import ./creamery { five_flavor_creamery }
+import ./days
 import ./main { play }
-import ./menu_page { tuesdays_menu }
 import ./run
+import ./samples { coffee, setup_of, sweet_cream, tuesday, tuesdays_menu }
 
 with scenarios, test_tabs
 

@@ -1,9 +1,10 @@
 import test_tabs { BrowserTab, css }
 import server/scenarios
 import ./account { signed_in }
-import ./creamery { busy_creamery, closed_creamery, mint, mocha, open_creamery, sweet_cream }
+import ./creamery { busy_creamery, closed_creamery, open_creamery }
 import ./line_up { lot_from_bits }
 import ./main { play }
+import ./samples { mint, mocha, sweet_cream, tuesdays_menu }
 
 with scenarios, test_tabs
 
@@ -265,9 +266,8 @@ test "a finished day's menu has the traces that its tubs were made with" {
     shop.churn(6)
     _ = shop.maker.send(shop.giving_traces(mocha, ["cocoa", "coffee", "nuts"]))
     _ = shop.maker.send(shop.giving_traces(sweet_cream, ["egg"]))
-    tab = shop.bistro.open_tab("/days/2027-03-02")
-    expect tab.texts(css(".ordered .traces > *"))
-      == ["mint", "cocoa", "coffee", "cocoa", "marshmallow", "nuts"]
+    tab = shop.bistro.open_tab(tuesdays_menu)
+    expect tab.texts(css(".ordered .traces > *")) == ["mint", "cocoa", "coffee", "cocoa", "nuts"]
     expect tab.is_visible("egg")
   })
 }

@@ -2,15 +2,12 @@ import tasks
 import server/scenarios { anonymous, wait }
 import ./account { joined }
 import ./creamery { busy_creamery, five_flavor_creamery }
-import ./days { tuesday, wednesday }
-import ./day { setup_of }
+import ./days
 import ./main { play }
 import ./people { invited }
+import ./samples { no_tubs, setup_of, still_open, tuesday, wednesday }
 
 with scenarios
-
-pub const still_open = "Orders for that day haven't closed yet, so there's no run to follow."
-pub const no_tubs = "You have no tubs on that day, so there's no run to follow."
 
 test "a restaurant is refused while orders are open, or if it has no tubs, and is told which" {
   play(() => {

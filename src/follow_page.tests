@@ -4,18 +4,15 @@ import test_tabs { BrowserTab, css }
 import server/scenarios { anonymous, becomes_true, wait }
 import ./account { joined }
 import ./creamery { Creamery, busy_creamery, five_flavor_creamery }
-import ./creamery { coffee, mocha, raspberry, strawberry, sweet_cream }
-import ./day { setup_of }
-import ./days { tuesday }
-import ./follow { no_tubs, still_open }
+import ./days
 import ./main { play }
-import ./menu_page { tuesdays_menu }
 import ./run
-import ./run_page { tuesdays_run }
+import ./samples {
+  coffee, following_tuesday, mocha, no_tubs, raspberry, setup_of, still_open, strawberry,
+  sweet_cream, tuesday, tuesdays_menu, tuesdays_run,
+}
 
 with scenarios, test_tabs
-
-const following_tuesday = "/days/2027-03-02/follow"
 
 fn follow_link(shop: Creamery) -> BrowserTab {
   tab = shop.bistro.open_tab(tuesdays_menu)

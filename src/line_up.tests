@@ -1,5 +1,5 @@
 import random
-import ./schedule { lot }
+import ./samples { lot }
 
 fn order_of(lots: [Lot], allergens: [Trace] = []) -> Text {
   arrange(lots, allergens).map(it => it.flavor_id).join(" ")

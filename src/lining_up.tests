@@ -4,24 +4,18 @@ import server/scenarios { wait }
 import ../share/recipe { Recipe, Traces }
 import ../share/setup { Minutes }
 import ./allergens
-import ./creamery { Creamery, coffee, mocha, open_creamery, sweet_cream }
-import ./day { setup_of }
-import ./days { tuesday, wednesday }
+import ./creamery { Creamery, open_creamery }
+import ./days
 import ./flavors
 import ./main { play }
 import ./orders
 import ./run
-import ./run_page { tuesdays_run }
+import ./samples {
+  butter_pecan, chocolate, coffee, matcha, mocha, pistachio, raspberry, rocky_road, setup_of,
+  strawberry, sweet_cream, tuesday, tuesdays_run, wednesday,
+}
 
 with scenarios, test_tabs
-
-const chocolate = Recipe { name: "Chocolate", traces: ["cocoa"] }
-const matcha = Recipe { name: "Matcha", traces: ["green"] }
-const strawberry = Recipe { name: "Strawberry", traces: ["pink"] }
-const butter_pecan = Recipe { name: "Butter Pecan", traces: ["nuts"] }
-const raspberry = Recipe { name: "Raspberry", traces: ["pink", "seeds"] }
-const rocky_road = Recipe { name: "Rocky Road", traces: ["cocoa", "nuts"] }
-const pistachio = Recipe { name: "Pistachio", traces: ["green", "nuts"] }
 
 // The bistro orders four tubs of each of these for Tuesday.
 fn creamery_with(ordered: [Recipe], listed: Traces = [], minutes: Minutes = 240) -> Creamery {

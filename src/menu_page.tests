@@ -2,14 +2,12 @@
 import test_tabs { BrowserTab, css }
 import server/scenarios { becomes_true, wait }
 import ../share/recipe { Recipe }
-import ./creamery { coffee, mint, mocha, open_creamery, vanilla }
-import ./days { wednesday }
+import ./creamery { open_creamery }
 import ./main { play }
 import ./orders
+import ./samples { coffee, mint, mocha, tuesdays_menu, vanilla, wednesday }
 
 with scenarios, test_tabs
-
-pub const tuesdays_menu = "/days/2027-03-02"
 
 fn order_by_form(tab: BrowserTab, tubs: Str, name: Str) {
   tab.type("Tubs of {name}", tubs)

@@ -4,17 +4,18 @@ import calls { Edit, Seen }
 import server/scenarios { TestClient, kill, start }
 import ../share/recipe { Recipe, Traces }
 import ../share/setup { Setup }
-import ./creamery { Creamery, busy_creamery, coffee, mint, mocha, vanilla }
-import ./day { plain_minutes, setup_of }
-import ./days { tuesday }
+import ./creamery { Creamery, busy_creamery }
+import ./day { plain_minutes }
+import ./days
 import ./flavors
-import ./follow { no_tubs, still_open }
+import ./follow
 import ./line_up { TraceBits, traces_from }
 import ./main { play }
 import ./orders { CanceledTubs }
 import ./packing { OrderedTubs }
 import ./plain_sheet
 import ./run { RunSheet, SheetLine }
+import ./samples { coffee, mint, mocha, no_tubs, setup_of, still_open, tuesday, vanilla }
 import ./schedule { Lot, Step }
 
 type Restaurant = bistro | diner

@@ -1,15 +1,14 @@
 // Restaurants that share a name.
 import test_tabs { css }
 import server/scenarios
-import ./creamery { mint, open_creamery }
-import ./days { tuesday }
+import ./creamery { open_creamery }
 import ./flavors { Spelling }
 import ./main { play }
 import ./order_book
 import ./packing
 import ./people { invited }
 import ./roles { Role }
-import ./run_page { tuesdays_run }
+import ./samples { mint, tuesday, tuesdays_menu, tuesdays_run }
 
 with scenarios, test_tabs
 
@@ -29,7 +28,7 @@ test "makers see each Bistro's address, and no restaurant sees another's name or
     expect tab.texts(css("tbody tr > :nth-child(2)")).sorted() == shown.sorted()
     expect tab.texts(css("tr:has(.warning) > :nth-child(2)")) == [shown[1]]
 
-    for path in ["/", "/days/2027-03-02", "/orders"] {
+    for path in ["/", tuesdays_menu, "/orders"] {
       screen = uptown.open_tab(path).screen()
       expect not ["@", "bistro", "diner"].any(it => screen.contains(it))
     }

@@ -1,11 +1,11 @@
 import calls { Seen }
 import test_tabs { BrowserTab, css }
 import server/scenarios { becomes_true, wait }
-import ./creamery { Creamery, busy_creamery, mint, open_creamery, vanilla }
-import ./day { setup_of }
-import ./days { tuesday }
+import ./creamery { Creamery, busy_creamery, open_creamery }
+import ./days
 import ./main { play }
 import ./packing
+import ./samples { mint, setup_of, tuesday, vanilla }
 
 with scenarios, test_tabs
 

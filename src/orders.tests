@@ -1,14 +1,14 @@
 import tasks
 import server/scenarios { anonymous, kill, start, wait }
 import ./account { joined }
-import ./creamery { coffee, mint, mocha, open_creamery, raspberry, vanilla }
-import ./day { setup_of }
-import ./days { tuesday }
+import ./creamery { open_creamery }
+import ./days
 import ./line_up { TraceBits, fewest_washes, traces_from }
 import ./main { play }
 import ./people { invited }
 import ./flavors { Spelling }
 import ./run
+import ./samples { coffee, mint, mocha, raspberry, setup_of, tuesday, vanilla }
 
 with scenarios
 

@@ -1,11 +1,11 @@
 import test_tabs { css }
 import server/scenarios { becomes_true, kill, start }
 import ../share/recipe { Recipe }
-import ./creamery { Creamery, busy_creamery, coffee, mint, open_creamery, vanilla }
-import ./days { tuesday }
+import ./creamery { Creamery, busy_creamery, open_creamery }
+import ./days
 import ./flavors
 import ./main { play }
-import ./run_page { tuesdays_run }
+import ./samples { coffee, mint, tuesday, tuesdays_menu, tuesdays_run, vanilla }
 
 with scenarios, test_tabs
 
@@ -26,7 +26,7 @@ test "the packing list has each restaurant's tubs, and marks those that are read
 test "a maker cancels one restaurant's tubs, and it's shown why" {
   play(() => {
     shop = busy_creamery()
-    (tab, bistro) = (shop.maker.open_tab(tuesdays_run), shop.bistro.open_tab("/days/2027-03-02"))
+    (tab, bistro) = (shop.maker.open_tab(tuesdays_run), shop.bistro.open_tab(tuesdays_menu))
     tab.click("Cancel Vanilla for bistro")
     tab.type("Reason to show bistro", "We're short of pods.")
     tab.click("Cancel the tubs")
@@ -59,7 +59,7 @@ test "a maker cancels just some of them, and the order book has that number and 
     tab.type("Tubs to cancel", "2")
     tab.click("Cancel the tubs")
     expect tab.texts(css(".tubs")).last() == "1 tub"
-    expect shop.bistro.open_tab("/days/2027-03-02").texts(css(".alert"))
+    expect shop.bistro.open_tab(tuesdays_menu).texts(css(".alert"))
       == ["The creamery canceled 2 tubs of Mocha: We're short of cocoa."]
     tab.visit("/orders")
     expect tab.texts(css("tr:has(.warning) > *"))[1..]
@@ -127,7 +127,7 @@ test "a cancellation is still shown after the restaurant has changed and emptied
 
     kill()
     start([])
-    expect shop.bistro.open_tab("/days/2027-03-02").texts(css(".alert")) == [
+    expect shop.bistro.open_tab(tuesdays_menu).texts(css(".alert")) == [
       "The creamery canceled 2 tubs of Mint: No mint.",
       "The creamery canceled 3 tubs of Mint: Still none.",
     ]

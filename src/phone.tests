@@ -3,11 +3,11 @@ import calls { Seen }
 import test_tabs { BrowserTab, css }
 import server/scenarios
 import ../share/recipe { Recipe, Trace, Traces }
-import ./creamery { mocha, open_creamery, vanilla }
-import ./days { tuesday }
+import ./creamery { open_creamery }
 import ./flavors
 import ./main { play }
 import ./packing
+import ./samples { following_tuesday, mocha, tuesday, tuesdays_menu, tuesdays_run, vanilla }
 
 with scenarios, test_tabs
 
@@ -28,7 +28,7 @@ test "on a phone, the run sheet shows each batch's tubs and whole allergen" {
     shop.list_allergens([allergen])
     for it in [vanilla, flavor] { shop.order(shop.bistro, 4, it) }
     shop.churn(0)
-    tab = shop.maker.open_tab("/days/{tuesday}/run")
+    tab = shop.maker.open_tab(tuesdays_run)
     tab.resize(360, 800)
     expect tab.texts(css(".step .tubs")) == ["4 tubs", "4 tubs"]
     expect tab.texts(css(".step .allergen")) == ["{allergen} (allergen)"]
@@ -45,7 +45,7 @@ test "on a phone, a long link in a cancellation's reason doesn't widen the menu"
     shop.order(shop.bistro, 4, mocha)
     seen = Seen.of(shop.maker.send(Server.packing.crates(tuesday))[0].lines[0].ordered)
     shop.maker.send(Server.packing.cancel(seen, 1, "https://example.com/{"recall".repeat(10)}"))
-    tab = shop.bistro.open_tab("/days/{tuesday}")
+    tab = shop.bistro.open_tab(tuesdays_menu)
     tab.resize(360, 800)
     expect_in_view(tab, ".alert", 360)
   })
@@ -79,14 +79,10 @@ test "no screen scrolls sideways, even if every word is as long as it may be" {
 
     (makers, bistros) = (shop.maker.open_tab("/"), shop.bistro.open_tab("/"))
     screens = [
-      (
-        makers,
-        "/days/{tuesday}/run",
-        ".step, .step .tubs, .step .badge, .step strong, .alert, .crate",
-      ),
+      (makers, tuesdays_run, ".step, .step .tubs, .step .badge, .step strong, .alert, .crate"),
       (makers, "/flavors", ".card, .badge"),
-      (bistros, "/days/{tuesday}", ".card, .badge, .alert"),
-      (bistros, "/days/{tuesday}/follow", ".step, .step .tubs, .step strong, .crate"),
+      (bistros, tuesdays_menu, ".card, .badge, .alert"),
+      (bistros, following_tuesday, ".step, .step .tubs, .step strong, .crate"),
       (bistros, "/orders", "main"),
     ]
     for (tab, address, selector) in screens {

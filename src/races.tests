@@ -3,15 +3,15 @@ import calls { Edit, ExportCall, Seen }
 import tasks
 import server/scenarios
 import ../share/recipe { Recipe }
-import ./creamery { Creamery, closed_creamery, coffee, mint, mocha, open_creamery, vanilla }
-import ./day { setup_of }
-import ./days { tuesday }
+import ./creamery { Creamery, closed_creamery, open_creamery }
+import ./days
 import ./flavors
 import ./main { play }
 import ./orders
 import ./packing
 import ./people { invited }
 import ./run
+import ./samples { coffee, mint, mocha, setup_of, tuesday, vanilla }
 
 with scenarios
 

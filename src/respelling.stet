@@ -34,7 +34,9 @@ fn needs_respelling(planned: Day) -> Bool {
 // drop that wash, but a closed one keeps it.
 fn respelled_day(planned: Day, allergens: Traces, now: Moment) -> Day {
   lots = planned.lots.map(lot => Lot { ..lot, traces: plain_traces(lot.traces) })
-  if planned.takes_orders(now) { return Day { ..planned, lots }.lined_up_if_it_fits(allergens) }
+  if planned.takes_orders(now) {
+    return Day { ..planned, lots }.lined_up_if_it_fits(allergens)
+  }
 
   kept = planned.with_washes_kept()
   Day { ..kept, lots, cleared: kept.cleared.map(traces => plain_traces(traces)) }

@@ -1,11 +1,11 @@
 import calls { Edit }
 import tasks
 import server/scenarios { kill, start, wait }
-import ./creamery { busy_creamery, mint, vanilla }
-import ./day { setup_of }
-import ./days { tuesday }
+import ./creamery { busy_creamery }
+import ./days
 import ./main { play }
 import ./people { invited }
+import ./samples { mint, setup_of, tuesday, vanilla }
 
 with scenarios
 

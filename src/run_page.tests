@@ -4,12 +4,11 @@ import test_tabs { css }
 import server/scenarios { becomes_true, wait }
 import ../share/recipe { Recipe }
 import ./flavors
-import ./creamery { busy_creamery, mint, mocha, open_creamery }
+import ./creamery { busy_creamery, open_creamery }
 import ./main { play }
+import ./samples { mint, mocha, tuesdays_menu, tuesdays_run }
 
 with scenarios, test_tabs
-
-pub const tuesdays_run = "/days/2027-03-02/run"
 
 test "the run sheet has each batch and wash, at its time" {
   play(() => {
@@ -78,7 +77,7 @@ test "a maker deletes a day that has no orders" {
 test "a maker ticks through the sheet, and a restaurant sees its flavors become ready" {
   play(() => {
     shop = busy_creamery()
-    (tab, bistro) = (shop.maker.open_tab(tuesdays_run), shop.bistro.open_tab("/days/2027-03-02"))
+    (tab, bistro) = (shop.maker.open_tab(tuesdays_run), shop.bistro.open_tab(tuesdays_menu))
     ready = css(".own-order li:has(.badge) p")
     expect tab.count(css(".step input")) == 0
     tab.click("Close orders")

@@ -1,8 +1,4 @@
-// A lot whose traces are the words in `traces`.
-pub fn lot(flavor_id: Str, traces: Str, tubs: Size = 1) -> Lot {
-  words = traces.words().list().filter_map(word => Trace.of(word))
-  Lot { flavor_id, traces: Traces.of(words) else panic("too many traces"), tubs }
-}
+import ./samples { lot }
 
 pub fn described(sheet: [Step]) -> Text {
   sheet

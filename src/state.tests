@@ -1,9 +1,7 @@
 // These tests break each rule in rules.stet on purpose. The mutations never do, so nothing else
 // would notice if a rule were weakened or removed.
-import ./day { day_of }
-import ./days { tuesday, wednesday }
 import ./order { Tubs }
-import ./schedule { lot }
+import ./samples { day_of, lot, tuesday, vanilla, wednesday }
 
 // Bo has ordered four tubs of mint for Tuesday, which has an hour.
 fn sample_state() -> State {
@@ -71,9 +69,9 @@ test "only a maker can set someone else's name" {
 }
 
 test "only a maker can change a flavor" {
-  vanilla = Flavor { recipe: Recipe { name: "Vanilla" } }
-  expect broken_by("ann", current => current.flavors.put("1", vanilla)) is none
-  expect broken_by("bo", current => current.flavors.put("1", vanilla)) is not none
+  added = Flavor { recipe: vanilla }
+  expect broken_by("ann", current => current.flavors.put("1", added)) is none
+  expect broken_by("bo", current => current.flavors.put("1", added)) is not none
 }
 
 test "only a maker can change the allergens" {

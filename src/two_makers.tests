@@ -3,10 +3,11 @@ import test_tabs { BrowserTab, css }
 import server/scenarios { wait }
 import ../share/recipe { Recipe, Traces }
 import ./allergens
-import ./creamery { Creamery, mocha, open_creamery }
+import ./creamery { Creamery, open_creamery }
 import ./flavors
 import ./line_up { TraceBits, traces_from }
 import ./main { play }
+import ./samples { mocha }
 
 with scenarios, test_tabs
 

@@ -3,15 +3,16 @@ import calls { Edit }
 import test_tabs { css }
 import server/scenarios { wait }
 import ../share/recipe { Recipe, Trace, Traces }
-import ./creamery { Creamery, open_creamery, raspberry }
-import ./day { plain_minutes, setup_of }
-import ./days { tuesday, wednesday }
+import ./creamery { Creamery, open_creamery }
+import ./day { plain_minutes }
+import ./days
 import ./earlier_release { add_as_pasted, play_before_upgrade, upgrade }
 import ./orders
 import ./flavors
 import ./model { steps_on }
 import ./plain_sheet
 import ./run { RunSheet }
+import ./samples { chocolate, raspberry, setup_of, tuesday, tuesdays_run, wednesday }
 import ./schedule { Lot, Step }
 
 with scenarios, test_tabs
@@ -40,7 +41,7 @@ test "a pasted trace is an allergen, whether that's listed before an upgrade or 
 
     tab = shop.maker.open_tab("/flavors")
     expect tab.texts(css(".cards .allergen")) == ["tree nuts (allergen)"]
-    tab.visit("/days/{tuesday}/run")
+    tab.visit(tuesdays_run)
     expect tab.texts(css(".step .what strong")) == ["Raspberry", "Wash", "Almond"]
     expect tab.texts(css(".step time")) == ["8:00 AM", "8:20 AM", "8:35 AM"]
     expect tab.count(css(".alert")) == 0
@@ -57,7 +58,6 @@ test "a day with no time to run a pasted allergen last keeps its line, until an 
   play_before_upgrade(() => {
     var shop = open_creamery(115)
     shop.list_allergens(["tree nuts"])
-    chocolate = Recipe { name: "Chocolate", traces: ["cocoa"] }
     for (tubs, flavor) in [
       (8, chocolate),
       (4, Recipe { name: "Rocky Road", traces: ["cocoa", "tree\u{a0}nuts"] }),
