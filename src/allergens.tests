@@ -2,8 +2,8 @@ import test_tabs { css }
 import server/scenarios { becomes_true, kill, start }
 import ../share/recipe { Recipe }
 import ./creamery { open_creamery }
+import ./drawn { lot_from_bits }
 import ./flavors
-import ./line_up { lot_from_bits }
 import ./main { play }
 import ./samples { butter_pecan, matcha, tuesdays_menu }
 

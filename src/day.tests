@@ -1,8 +1,7 @@
 import time { TimeOfDay }
 import ../share/setup { Minutes }
-import ./line_up {
-  DrawnFlavor, FewTraces, TraceBits, drawn_allergens, drawn_lots, fewest_washes, lot_from_bits,
-}
+import ./drawn { DrawnFlavor, FewTraces, TraceBits, drawn_allergens, drawn_lots, lot_from_bits }
+import ./plain_line { plain_minutes }
 import ./plain_sheet
 import ./samples { day_of, lot }
 
@@ -85,14 +84,6 @@ fn rich_lots(orders: RichOrders) -> List<Lot> {
 type Machine { tubs_per_batch: FewTubs, batch_minutes: BatchMinutes, wash_minutes: WashMinutes }
 type BatchMinutes = Int where 1 <= it <= 15
 type WashMinutes = Int where 1 <= it <= 40
-
-// Works out a day's minutes without the app's schedule.
-pub fn plain_minutes(lots: [Lot], setup: Setup, allergens: [Trace] = []) -> Int {
-  ordered = lots.filter(it => it.tubs > 0)
-  batches = ordered.sum(it => Int(it.tubs).ceil_div(setup.tubs_per_batch))
-  washes = fewest_washes(ordered, allergens)
-  batches * setup.batch_minutes + washes * setup.wash_minutes
-}
 
 fn filled_day_on(machine: Machine, lots: [Lot], allergens: [Trace], spare: u8) -> Day {
   Machine { tubs_per_batch, batch_minutes, wash_minutes } = machine

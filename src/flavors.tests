@@ -2,7 +2,7 @@ import test_tabs { BrowserTab, css }
 import server/scenarios
 import ./account { signed_in }
 import ./creamery { busy_creamery, closed_creamery, open_creamery }
-import ./line_up { lot_from_bits }
+import ./drawn { Spelling, lot_from_bits }
 import ./main { play }
 import ./samples { mint, mocha, sweet_cream, tuesdays_menu }
 
@@ -85,32 +85,6 @@ test "a second space doesn't make a second Mint Chip, nor a hidden one a second 
     expect maker.send(Server.flavors.list()).map(it => it.recipe)
       == [Recipe { ..pasted, traces: ["mint"] }]
   })
-}
-
-table Space | text: Str {
-  plain     | " "
-  double    | "  "
-  tab       | "\t"
-  no_break  | "\u{a0}"
-  wide      | "\u{3000}"
-}
-
-table Hidden     | text: Str {
-  nothing        | ""
-  soft_hyphen    | "\u{ad}"
-  zero_width     | "\u{200b}"
-  direction_mark | "\u{200e}"
-  word_joiner    | "\u{2060}"
-  byte_order     | "\u{feff}"
-}
-
-// One way of writing "café noir".
-pub type Spelling { space: Space, hidden: [Hidden; 3], is_capital: Bool, has_loose_accent: Bool }
-
-pub fn Spelling.text(self) -> Text {
-  (initial, accented) =
-    (if @is_capital { "C" } else { "c" }, if @has_loose_accent { "e\u{301}" } else { "é" })
-  "{@hidden[0].text}{initial}a{@hidden[1].text}f{accented}{@space.text}noir{@hidden[2].text}"
 }
 
 test "any two spellings of the same words are one trace" (first: Spelling, second: Spelling) {

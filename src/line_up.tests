@@ -1,4 +1,8 @@
 import random
+import ./drawn {
+  DrawnFlavor, FewTraces, TraceBits, drawn_allergens, drawn_lots, lot_from_bits, traces_from,
+}
+import ./plain_line { fewest_washes }
 import ./samples { lot }
 
 fn order_of(lots: [Lot], allergens: [Trace] = []) -> Text {
@@ -46,55 +50,10 @@ test "flavors give up their followers so that no wash is needed before the aller
   expect order_of(lots, ["nuts"]) == "plain coffee mocha cocoa rocky pecan praline"
 }
 
-// Each bit stands for one trace. With so few, flavors often share them.
-pub type TraceBits = Int where 0 <= it < 16
-
-// There are more than one flavor may have, so that even two with twelve can differ. They're sorted,
-// as a saved flavor's are.
-const trace_names: List<Text> = [
-  "coffee", "green", "mint", "nuts", "oats", "pink", "rum", "salt", "seeds", "tea", "violet",
-  "wine", "yuzu", "zest",
-]
-
-expect trace_names.size == recipe.max_traces + 2
-
-type WideBits = Int where 0 <= it < 1 << 14
-
-pub fn lot_from_bits(id: Int, bits: WideBits, tubs: Size = 1) -> Lot {
-  var traces = ""
-  for bit, trace in trace_names {
-    if (bits >> bit) & 1 == 1 { traces.add("{trace} ") }
-  }
-
-  lot("{id}", traces, tubs)
-}
-
 type FewFlavors = List<TraceBits> where it.size <= 10
 
 fn lots_from(flavors: FewFlavors) -> List<Lot> {
   List.filled_by(flavors.size, i => lot_from_bits(i, flavors[i]))
-}
-
-pub fn traces_from(bits: WideBits) -> Traces { lot_from_bits(0, bits).traces }
-
-// Goes through every order that runs allergens last. `fewest[made][last]` is the fewest washes for
-// the lots whose bits are in `made`, if `last` is the last of them.
-pub fn fewest_washes(lots: [Lot], allergens: [Trace] = []) -> Int {
-  is_listed = lots.map(it => allergens.any(allergen => it.traces.has(allergen)))
-  washes = lots.map(last => lots.map(next => Int(last.traces.any(it => not next.traces.has(it)))))
-  var fewest = List.filled(1 << lots.size, List.filled(lots.size, Int(lots.size)))
-  for first in 0..lots.size { fewest[1 << first][first] = 0 }
-  for made in 0..fewest.size {
-    for last in 0..lots.size {
-      for next in 0..lots.size {
-        more = made | (1 << next)
-        if more == made or (is_listed[last] and not is_listed[next]) { continue }
-        fewest[more][next] = min(fewest[more][next], fewest[made][last] + washes[last][next])
-      }
-    }
-  }
-
-  fewest[fewest.size - 1].min() else 0
 }
 
 fn expect_best_line(lots: [Lot], allergens: [Trace]) {
@@ -129,43 +88,6 @@ test "flavors with no traces open the day, and like ones stay together, however 
 }
 
 // ## With up to twelve traces
-
-// Two flavors that are drawn freely from twelve traces seldom tie, or follow each other without a
-// wash. So a flavor can also be like an earlier one, with a few traces added or taken out.
-pub type DrawnFlavor =
-  | free(WideBits)
-  | first_traces(TraceCount)
-  | like(earlier: u8, but_for: FewTraces)
-
-type TraceCount = Int where 0 <= it <= recipe.max_traces
-pub type FewTraces = List<TraceNumber> where it.size <= 3
-type TraceNumber = Int where 0 <= it < 14
-
-pub fn drawn_lots(flavors: [DrawnFlavor]) -> List<Lot> {
-  var drawn = List<WideBits>()
-  for flavor in flavors {
-    var bits: Int = match flavor {
-      :free(any_bits) => any_bits
-      :first_traces(count) => (1 << count) - 1
-      :like(earlier, but_for) => {
-        var varied: Int = if drawn.is_empty() { 0xff } else { drawn[earlier % drawn.size] }
-        for trace in but_for { varied ^= 1 << trace }
-        varied
-      }
-    }
-
-    while bits.count_ones() > recipe.max_traces { bits &= bits - 1 }  // This drops a trace.
-    drawn.push(bits)
-  }
-
-  List.filled_by(drawn.size, i => lot_from_bits(i, drawn[i]))
-}
-
-pub fn drawn_allergens(listed: FewTraces) -> Traces {
-  var bits = 0
-  for trace in listed { bits |= 1 << trace }
-  traces_from(bits)
-}
 
 fn washes_for(lots: [Lot], allergens: [Trace] = []) -> Int {
   schedule.steps(arrange(lots, allergens), 1).count(step => step is :wash)

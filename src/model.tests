@@ -5,15 +5,15 @@ import server/scenarios { TestClient, kill, start }
 import ../share/recipe { Recipe, Traces }
 import ../share/setup { Setup }
 import ./creamery { Creamery, busy_creamery }
-import ./day { plain_minutes }
 import ./days
+import ./drawn { TraceBits, traces_from }
 import ./flavors
 import ./follow
-import ./line_up { TraceBits, traces_from }
 import ./main { play }
 import ./orders { CanceledTubs }
 import ./packing { OrderedTubs }
-import ./plain_sheet
+import ./plain_line { plain_minutes }
+import ./plain_sheet { steps_on }
 import ./run { RunSheet, SheetLine }
 import ./samples { coffee, mint, mocha, no_tubs, setup_of, still_open, tuesday, vanilla }
 import ./schedule { Lot, Step }
@@ -80,14 +80,6 @@ fn client_of(shop: Creamery, restaurant: Restaurant) -> TestClient {
 }
 
 fn lines_of(shop: Creamery) -> List<SheetLine> { shop.maker.send(Server.run.sheet(tuesday)).lines }
-
-pub fn steps_on(lines: [SheetLine]) -> List<Step> {
-  lines.map(line => match line.work {
-    :churn(batch) =>
-      Step.batch(Lot { flavor_id: batch.name, traces: batch.traces, tubs: batch.tubs })
-    :wash(_) => Step.wash
-  })
-}
 
 fn Model.is_closed(self) -> Bool { @closed_sheet is not none }
 

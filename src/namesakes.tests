@@ -2,7 +2,7 @@
 import test_tabs { css }
 import server/scenarios
 import ./creamery { open_creamery }
-import ./flavors { Spelling }
+import ./drawn { Spelling }
 import ./main { play }
 import ./order_book
 import ./packing

@@ -3,10 +3,11 @@ import server/scenarios { anonymous, kill, start, wait }
 import ./account { joined }
 import ./creamery { open_creamery }
 import ./days
-import ./line_up { TraceBits, fewest_washes, traces_from }
+import ./drawn { Spelling, TraceBits, traces_from }
 import ./main { play }
 import ./people { invited }
-import ./flavors { Spelling }
+import ./flavors
+import ./plain_line { fewest_washes }
 import ./run
 import ./samples { coffee, mint, mocha, raspberry, setup_of, tuesday, vanilla }
 

@@ -1,6 +1,15 @@
 // What each change does to a closed day's sheet, worked out on its steps as a maker would on paper.
 import ../share/recipe { Traces }
+import ./run { SheetLine }
 import ./schedule { Lot, Step }
+
+pub fn steps_on(lines: [SheetLine]) -> List<Step> {
+  lines.map(line => match line.work {
+    :churn(batch) =>
+      Step.batch(Lot { flavor_id: batch.name, traces: batch.traces, tubs: batch.tubs })
+    :wash(_) => Step.wash
+  })
+}
 
 pub fn tubs_in(steps: [Step], flavor_id: Str) -> Int {
   steps.sum(step => if step is :batch(lot) and lot.flavor_id == flavor_id {

@@ -4,8 +4,8 @@ import server/scenarios { wait }
 import ../share/recipe { Recipe, Traces }
 import ./allergens
 import ./creamery { Creamery, open_creamery }
+import ./drawn { TraceBits, traces_from }
 import ./flavors
-import ./line_up { TraceBits, traces_from }
 import ./main { play }
 import ./samples { mocha }
 

@@ -4,13 +4,12 @@ import test_tabs { css }
 import server/scenarios { wait }
 import ../share/recipe { Recipe, Trace, Traces }
 import ./creamery { Creamery, open_creamery }
-import ./day { plain_minutes }
 import ./days
 import ./earlier_release { add_as_pasted, play_before_upgrade, upgrade }
 import ./orders
 import ./flavors
-import ./model { steps_on }
-import ./plain_sheet
+import ./plain_line { plain_minutes }
+import ./plain_sheet { steps_on }
 import ./run { RunSheet }
 import ./samples { chocolate, raspberry, setup_of, tuesday, tuesdays_run, wednesday }
 import ./schedule { Lot, Step }
