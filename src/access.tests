@@ -5,7 +5,7 @@ import server/scenarios { TestClient, anonymous }
 import server/two_worlds
 import ./account { joined, signed_in }
 import ./allergens
-import ./creamery { closed_creamery, open_creamery }
+import ./creamery { open_creamery, three_flavors }
 import ./days
 import ./follow
 import ./main { play }
@@ -106,7 +106,8 @@ test "only a maker can tell which traces are allergens" with scenarios {
 test "following a run doesn't tell a restaurant which traces are allergens" with scenarios {
   set_time_limit(5m)
   two_worlds.run(play, worlds => {
-    shop = closed_creamery()
+    shop = open_creamery(240, three_flavors)
+    shop.churn(0)
     _ = worlds.secretly_either(
       owner: shop.maker,
       outsiders: [copy shop.bistro, anonymous()],

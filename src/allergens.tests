@@ -1,9 +1,7 @@
 import test_tabs { css }
 import server/scenarios { becomes_true, kill, start }
-import ../share/recipe { Recipe }
-import ./creamery { open_creamery }
+import ./creamery { enter_trace, open_creamery }
 import ./drawn { lot_from_bits }
-import ./flavors
 import ./main { play }
 import ./samples { butter_pecan, matcha, tuesdays_menu }
 
@@ -22,17 +20,12 @@ test "the list starts empty, keeps each allergen once, and outlasts a restart" {
 
 test "a maker lists allergens on the flavors page, where they then stand out" {
   play(() => {
-    shop = open_creamery(60)
-    for flavor in [butter_pecan, matcha] { _ = shop.maker.send(Server.flavors.add(flavor)) }
-
+    var shop = open_creamery(60)
+    for flavor in [butter_pecan, matcha] { shop.add(flavor) }
     (tab, other_tab) = (shop.maker.open_tab("/flavors"), shop.maker.open_tab("/flavors"))
     expect tab.is_visible("None are listed.")
     tab.click("Edit allergens")
-    for typed in [" NUTS", "nuts", "sesame"] {
-      tab.type("Allergens", typed)
-      tab.press_in("Allergens", "enter")
-    }
-
+    for typed in [" NUTS", "nuts", "sesame"] { enter_trace(tab, "Allergens", typed) }
     tab.click("Save")
     expect tab.texts(css(".allergen-list .allergen")) == ["nuts (allergen)", "sesame (allergen)"]
     expect tab.texts(css(".cards .allergen:has(svg)")) == ["nuts (allergen)"]
@@ -50,8 +43,8 @@ test "twelve allergens are saved, but not thirteen, nor one that's too long or c
     shop.list_allergens(saved)
     tab = shop.maker.open_tab("/flavors")
     tab.click("Edit allergens")
-    tab.type("Allergens", if saved.size == 12 { "sesame" } else { "a very long way to say nuts" })
-    tab.press_in("Allergens", "enter")
+    typed = if saved.size == 12 { "sesame" } else { "a very long way to say nuts" }
+    enter_trace(tab, "Allergens", typed)
     tab.click("Save")
     refusal = if saved.size == 12 { "List up to 12 traces." } else { "to 24 characters." }
     expect tab.has_text(css("dialog"), refusal)

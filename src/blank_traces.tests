@@ -6,6 +6,7 @@ import server/scenarios
 import ../share/recipe { Recipe, Traces }
 import ./account { signed_in }
 import ./allergens
+import ./creamery { enter_trace }
 import ./flavors
 import ./main { play }
 
@@ -24,8 +25,7 @@ test "a form says that a pasted space is blank, and that 25 letters are too many
     tab = maker.open_tab("/flavors")
     tab.click(opener)
     if field == "Traces" { tab.type("Name", "Mocha") }
-    tab.type(field, pasted)
-    tab.press_in(field, "enter")
+    enter_trace(tab, field, pasted)
     tab.click(button)
     expect tab.has_text(css("dialog"), refusal)
     expect maker.send(Server.flavors.list()).is_empty()

@@ -1,7 +1,7 @@
 // What a maker can do to a day once its orders have closed, and what stays of its line.
 import test_tabs { css }
 import server/scenarios { kill, start, wait }
-import ./creamery { Creamery, closed_creamery }
+import ./creamery { Creamery, batch_of_each, open_creamery, three_flavors }
 import ./flavors
 import ./main { play }
 import ./order_book
@@ -14,7 +14,7 @@ with scenarios, test_tabs
 
 // The machine has mint in it, though nothing is ticked.
 fn creamery_with_spoiled_mint() -> Creamery {
-  shop = closed_creamery()
+  shop = open_creamery(240, three_flavors)
   shop.churn(1)
   shop.maker.send(shop.ticking(0, false))
   shop
@@ -67,7 +67,8 @@ test "orders can't be reopened after a tick, even one that was taken back" {
 
 test "reopening a day that was never ticked lines it up without its kept washes" {
   play(() => {
-    shop = closed_creamery()
+    shop = open_creamery(240, three_flavors)
+    shop.churn(0)
     shop.maker.send(shop.canceling(4, mint))
     expect shop.sheet_in_words() == "wash, Mocha, Mocha, wash, Rocky Road: 90"
     shop.maker.send(Server.run.reopen_orders(tuesday))
@@ -78,7 +79,8 @@ test "reopening a day that was never ticked lines it up without its kept washes"
 // Mocha has more traces than Sweet Cream and fewer than Mint, but needn't come between them.
 test "a reopened day fits if some line of it does" {
   play(() => {
-    shop = closed_creamery(75, [(4, sweet_cream), (4, mint), (4, mocha)])
+    shop = open_creamery(75, batch_of_each([sweet_cream, mint, mocha]))
+    shop.churn(0)
     _ = shop.maker.send(shop.giving_traces(mint, ["green", "mint", "specks"]))
     _ = shop.maker.send(shop.giving_traces(sweet_cream, ["mint"]))
     expect shop.sheet_in_words() == "Sweet Cream, Mint, wash, Mocha: 75"
@@ -89,7 +91,8 @@ test "a reopened day fits if some line of it does" {
 
 test "two washes in a row become one, and one with no batch after it goes" {
   play(() => {
-    shop = closed_creamery()
+    shop = open_creamery(240, three_flavors)
+    shop.churn(0)
     shop.maker.send(shop.canceling(8, mocha))
     expect shop.sheet_in_words() == "Mint, wash, Rocky Road: 55"
     shop.maker.send(shop.canceling(4, rocky_road))
@@ -100,7 +103,8 @@ test "two washes in a row become one, and one with no batch after it goes" {
 test "new traces add a wash where one is now needed, unless it wouldn't fit" {
   play(() => {
     minutes = each(240, 55, 54)
-    shop = closed_creamery(minutes, [(4, sweet_cream), (4, mocha)])
+    shop = open_creamery(minutes, batch_of_each([sweet_cream, mocha]))
+    shop.churn(0)
     reply = shop.maker.post_call(shop.giving_traces(sweet_cream, ["egg"]))
     if minutes == 54 {
       expect reply.contains("would take 55 minutes")
@@ -114,7 +118,8 @@ test "new traces add a wash where one is now needed, unless it wouldn't fit" {
 
 test "a day whose orders closed at its start keeps its line too" {
   play(() => {
-    shop = closed_creamery()
+    shop = open_creamery(240, three_flavors)
+    shop.churn(0)
     shop.maker.send(Server.run.reopen_orders(tuesday))
     wait(23h)
     if each(false, true) { _ = shop.maker.send(shop.giving_traces(mint, [])) }
@@ -127,7 +132,7 @@ test "a day whose orders closed at its start keeps its line too" {
 
 test "tubs come off the last unticked batches, until only ticked steps are left" {
   play(() => {
-    shop = closed_creamery()
+    shop = open_creamery(240, three_flavors)
     shop.churn(3)
     tab = shop.maker.open_tab(tuesdays_run)
     tab.click("Cancel Mocha for bistro")
@@ -159,7 +164,7 @@ test "tubs come off the last unticked batches, until only ticked steps are left"
 
 test "canceling the last unticked batch finishes the day, and the order book has what was made" {
   play(() => {
-    shop = closed_creamery(240, [(4, vanilla), (6, mocha)])
+    shop = open_creamery(240, [(:bistro, 4, vanilla), (:bistro, 6, mocha)])
     shop.churn(2)
     late_tick = shop.ticking(2)
     expect shop.maker.send(shop.canceling(3, mocha)) fails e
@@ -177,7 +182,7 @@ test "canceling the last unticked batch finishes the day, and the order book has
 
 test "a ticked wash doesn't stand in for the one after a canceled flavor" {
   play(() => {
-    shop = closed_creamery()
+    shop = open_creamery(240, three_flavors)
     shop.churn(2)
     shop.maker.send(shop.canceling(8, mocha))
     expect shop.sheet_in_words() == "Mint, wash, wash, Rocky Road: 70"
@@ -192,7 +197,7 @@ test "a ticked wash doesn't stand in for the one after a canceled flavor" {
 
 test "a ticked wash still says what it cleared when the batches after it go" {
   play(() => {
-    shop = closed_creamery()
+    shop = open_creamery(240, three_flavors)
     shop.churn(5)
     shop.maker.send(shop.canceling(4, rocky_road))
     expect shop.sheet_in_words() == "Mint, wash, Mocha, Mocha, wash: 90"

@@ -1,5 +1,6 @@
-// A small creamery for scenes to start from.
+// A small creamery for scenes to start from, and what its people do there.
 import calls { Edit, ExportCall, Seen }
+import test_tabs { BrowserTab }
 import time { Date }
 import server/scenarios { TestClient }
 import ../share/recipe { Recipe, Traces }
@@ -21,65 +22,55 @@ pub data Creamery {
   maker: TestClient,
   bistro: TestClient,
   diner: TestClient,
-  flavor_ids: Map<Text, Text>,
+  flavor_ids: Map<Text, Text> = Map(),  // by name
 }
 
-// Adds those four flavors and two restaurants, and opens Tuesday with `setup_of(minutes)`.
-pub fn open_creamery(minutes: Minutes) -> Creamery {
+pub type Restaurant = bistro | diner
+pub type Orders = List<(Restaurant, Tubs, Recipe)>
+
+// Adds two restaurants, opens Tuesday with `setup_of(minutes)`, and places the orders. The menu has
+// Vanilla, Coffee, Mint and Mocha, and any other flavor that's ordered.
+pub fn open_creamery(minutes: Minutes, placed: Orders = [], allergens: Traces = []) -> Creamery {
   maker = signed_in("admin")
-  var flavor_ids = Map<Text, Text>()
-  for flavor in [vanilla, coffee, mint, mocha] {
-    flavor_ids[flavor.name] = maker.send(Server.flavors.add(flavor))
+  var shop = Creamery { maker, bistro: invited("bistro").0, diner: invited("diner").0 }
+  for flavor in [vanilla, coffee, mint, mocha] { shop.add(flavor) }
+  shop.maker.send(Server.days.open(tuesday, setup_of(minutes)))
+  if not allergens.is_empty() { shop.list_allergens(allergens) }
+  for (restaurant, tubs, flavor) in placed {
+    if not shop.flavor_ids.has(flavor.name) { shop.add(flavor) }
+    shop.order(shop.client_of(restaurant), tubs, flavor)
   }
 
-  maker.send(Server.days.open(tuesday, setup_of(minutes)))
-  Creamery { maker, bistro: invited("bistro").0, diner: invited("diner").0, flavor_ids }
-}
-
-// Tuesday's sheet is Vanilla twice, Mint, a wash, Coffee and Mocha, in 115 of its 125 minutes.
-pub fn busy_creamery() -> Creamery {
-  shop = open_creamery(125)
-  shop.order(shop.bistro, 3, mocha)
-  shop.order(shop.bistro, 2, vanilla)
-  shop.order(shop.bistro, 2, mint)
-  shop.order(shop.diner, 4, coffee)
-  shop.order(shop.diner, 3, vanilla)
   shop
 }
 
-// This has Sweet Cream and Rocky Road too. The bistro places these orders, and then they're closed.
-// Unless they're given, the sheet is Mint, a wash, Mocha twice, a wash and Rocky Road.
-pub fn closed_creamery(
-  minutes: Minutes = 240,
-  placed: [(Tubs, Recipe)] = [(4, mint), (8, mocha), (4, rocky_road)],
-) -> Creamery {
-  var shop = open_creamery(minutes)
-  for flavor in [sweet_cream, rocky_road] {
-    shop.flavor_ids[flavor.name] = shop.maker.send(Server.flavors.add(flavor))
-  }
+// The sheet is Vanilla twice, Mint, a wash, Coffee and Mocha, in 115 minutes.
+pub const shared_orders: Orders = [
+  (:bistro, 3, mocha), (:bistro, 2, vanilla), (:bistro, 2, mint),
+  (:diner, 4, coffee), (:diner, 3, vanilla),
+]
 
-  for (tubs, flavor) in placed { shop.order(shop.bistro, tubs, flavor) }
-  shop.churn(0)
-  shop
+// The sheet is Mint, a wash, Mocha twice, a wash and Rocky Road.
+pub const three_flavors: Orders = [
+  (:bistro, 4, mint),
+  (:bistro, 8, mocha),
+  (:bistro, 4, rocky_road),
+]
+
+// The sheet is Sweet Cream twice, Coffee, Mocha, a wash, Strawberry and Raspberry.
+pub const five_flavors: Orders = [
+  (:bistro, 6, sweet_cream), (:bistro, 4, coffee), (:bistro, 3, mocha),
+  (:bistro, 2, strawberry), (:bistro, 4, raspberry),
+]
+
+pub fn batch_of_each(flavors: [Recipe]) -> Orders { flavors.map(it => (Restaurant.bistro, 4, it)) }
+
+pub fn Creamery.client_of(self, restaurant: Restaurant) -> TestClient {
+  if restaurant is :bistro { @bistro } else { @diner }
 }
 
-// Only the bistro has ordered, and orders are still open. The sheet is Sweet Cream twice, Coffee,
-// Mocha, a wash, Strawberry and Raspberry.
-pub fn five_flavor_creamery() -> Creamery {
-  var shop = open_creamery(240)
-  for flavor in [sweet_cream, strawberry, raspberry] {
-    shop.flavor_ids[flavor.name] = shop.maker.send(Server.flavors.add(flavor))
-  }
-
-  placed: [(Tubs, Recipe)] = [
-    (6, sweet_cream),
-    (4, coffee),
-    (3, mocha),
-    (2, strawberry),
-    (4, raspberry),
-  ]
-  for (tubs, flavor) in placed { shop.order(shop.bistro, tubs, flavor) }
-  shop
+pub fn Creamery.add(edit self, flavor: Recipe) {
+  @flavor_ids[flavor.name] = @maker.send(Server.flavors.add(flavor))
 }
 
 pub fn Creamery.id_of(self, flavor: Recipe) -> Text {
@@ -162,4 +153,10 @@ pub fn Creamery.ticking(self, position: Int, is_done: Bool = true) -> ExportCall
 pub fn Creamery.churn(self, steps: Int) {
   @maker.send(Server.run.close_orders(tuesday))
   for position in 0..steps { @maker.send(@ticking(position)) }
+}
+
+// Types a trace into a flavor's form, or the allergens'.
+pub fn enter_trace(tab: BrowserTab, field: Str, trace: Str) {
+  tab.type(field, trace)
+  tab.press_in(field, "enter")
 }

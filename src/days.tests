@@ -2,7 +2,7 @@ import test_tabs { css }
 import time { TimeOfDay }
 import server/scenarios { becomes_true, wait }
 import ./account { joined, signed_in }
-import ./creamery { busy_creamery }
+import ./creamery { open_creamery, shared_orders }
 import ./main { play, play_in_zone }
 import ./run
 import ./samples { coffee, monday, setup_of, tuesday, wednesday }
@@ -50,7 +50,7 @@ fn starting_at(hour: Int) -> Setup {
 
 test "orders that closed at the day's start stay closed if the start is made later" {
   play(() => {
-    shop = busy_creamery()
+    shop = open_creamery(125, shared_orders)
     wait(23h + 10m)
     _ = shop.maker.send(Server.days.update(tuesday, Edit.of(starting_at(8), starting_at(9))))
     expect shop.diner.send(shop.ordering(0, coffee, had: 4)) fails e
@@ -62,7 +62,7 @@ test "orders that closed at the day's start stay closed if the start is made lat
 
 test "a day's start can only be moved to a time that has passed once its orders are closed" {
   play(() => {
-    maker = busy_creamery().maker
+    maker = open_creamery(125, shared_orders).maker
     wait(22h)
     too_early = Server.days.update(tuesday, Edit.of(starting_at(8), starting_at(2)))
     expect maker.send(too_early) fails e
@@ -128,7 +128,7 @@ test "a newcomer sees the days as soon as they're let in" with test_tabs {
 test "each day shows the reader's tubs and what still fits, and leads to their screen"
     with test_tabs {
   play(() => {
-    shop = busy_creamery()
+    shop = open_creamery(125, shared_orders)
     shop.maker.send(Server.days.open(wednesday, setup_of(20)))
     shop.order(shop.diner, 4, coffee, date: wednesday)
     (bistro, maker) = (shop.bistro.open_tab("/"), shop.maker.open_tab("/"))
@@ -149,7 +149,7 @@ test "each day shows the reader's tubs and what still fits, and leads to their s
 // A day's card names them only in tips, which need a pointer.
 test "links alone take anyone to the names of the flavors that still fit" with test_tabs {
   play(() => {
-    shop = busy_creamery()
+    shop = open_creamery(125, shared_orders)
     tab = (if each(true, false) { shop.maker } else { shop.bistro }).open_tab("/")
     tips = tab.texts(css(".fitting [data-tip]"))
     tab.click("Tuesday, Mar 2")

@@ -4,9 +4,10 @@ import json { Json }
 import server/backend
 import server/http
 import server/saved_state
-import server/scenarios { TestClient, start }
+import server/scenarios { start }
 import server/verbs { Verbs }
 import ../share/recipe { FlavorName, Recipe, Traces }
+import ./creamery { Creamery }
 import ./main { play_program }
 import ./people
 import ./routes
@@ -49,9 +50,9 @@ fn either_release() -> u8 {
 
 pub fn play_before_upgrade(scene: fn()) { play_program(either_release, "UTC0", scene) }
 
-// Returns the flavor's id.
-pub fn add_as_pasted(maker: TestClient, recipe: Recipe) -> Text {
-  maker.post("/pasted", json.encode(Pasted { name: recipe.name, traces: recipe.traces })).body
+pub fn add_as_pasted(edit shop: Creamery, flavor: Recipe) {
+  pasted = Pasted { name: flavor.name, traces: flavor.traces }
+  shop.flavor_ids[flavor.name] = shop.maker.post("/pasted", json.encode(pasted)).body
 }
 
 pub fn upgrade() { start(["RELEASE=new"]) }

@@ -4,7 +4,7 @@ import test_tabs { BrowserTab, css }
 import time { TimeOfDay }
 import server/scenarios { becomes_true, wait }
 import ../share/setup { Setup }
-import ./creamery { five_flavor_creamery }
+import ./creamery { five_flavors, open_creamery }
 import ./days
 import ./main { play }
 import ./run
@@ -21,7 +21,7 @@ const as_closed = expected_at(["9:00", "9:20", "10:15", "9:55", "8:40"])
 
 test "once orders close, each flavor is expected when its last batch ends" {
   play(() => {
-    shop = five_flavor_creamery()
+    shop = open_creamery(240, five_flavors)
     tab = shop.bistro.open_tab(tuesdays_menu)
     expect tab.texts(css(".own-order li p"))
       == ["4 × Coffee", "3 × Mocha", "4 × Raspberry", "2 × Strawberry", "6 × Sweet Cream"]
@@ -33,7 +33,7 @@ test "once orders close, each flavor is expected when its last batch ends" {
 
 test "Ready takes a time's place until it's unticked, and a late tick moves no time" {
   play(() => {
-    shop = five_flavor_creamery()
+    shop = open_creamery(240, five_flavors)
     wait(each(0h, 30h))
     shop.churn(1)
     tab = shop.bistro.open_tab(tuesdays_menu)
@@ -49,7 +49,7 @@ test "Ready takes a time's place until it's unticked, and a late tick moves no t
 
 test "a cancellation brings the later flavors forward" {
   play(() => {
-    shop = five_flavor_creamery()
+    shop = open_creamery(240, five_flavors)
     shop.churn(2)
     tab = shop.bistro.open_tab(tuesdays_menu)
     shop.maker.send(shop.canceling(4, coffee))
@@ -62,7 +62,7 @@ test "a cancellation brings the later flavors forward" {
 
 test "the times follow a later start and a longer wash" {
   play(() => {
-    shop = five_flavor_creamery()
+    shop = open_creamery(240, five_flavors)
     shop.churn(0)
     tab = shop.bistro.open_tab(tuesdays_menu)
     starts_at = TimeOfDay { hour: 9, minute: 0, second: 0, ms: 0 }
@@ -75,7 +75,7 @@ test "the times follow a later start and a longer wash" {
 
 test "the times go when orders reopen, and come back at the day's start" {
   play(() => {
-    shop = five_flavor_creamery()
+    shop = open_creamery(240, five_flavors)
     shop.churn(0)
     tab = shop.bistro.open_tab(tuesdays_menu)
     shop.maker.send(Server.run.reopen_orders(tuesday))
@@ -92,7 +92,7 @@ test "the times go when orders reopen, and come back at the day's start" {
 // One batch would hold the diner's tubs, but they aren't sure to be in the first.
 test "restaurants that share a flavor both expect it after its last batch" {
   play(() => {
-    shop = five_flavor_creamery()
+    shop = open_creamery(240, five_flavors)
     shop.order(shop.diner, 3, sweet_cream)
     shop.churn(0)
     expect promises(shop.diner.open_tab(tuesdays_menu)) == expected_at(["9:00"])

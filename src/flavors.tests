@@ -1,7 +1,7 @@
 import test_tabs { BrowserTab, css }
 import server/scenarios
 import ./account { signed_in }
-import ./creamery { busy_creamery, closed_creamery, open_creamery }
+import ./creamery { enter_trace, open_creamery, shared_orders, three_flavors }
 import ./drawn { Spelling, lot_from_bits }
 import ./main { play }
 import ./samples { mint, mocha, sweet_cream, tuesdays_menu }
@@ -11,11 +11,7 @@ with scenarios, test_tabs
 fn add_by_form(tab: BrowserTab, name: Str, traces: [Str]) {
   tab.click("New flavor")
   tab.type("Name", name)
-  for trace in traces {
-    tab.type("Traces", trace)
-    tab.press_in("Traces", "enter")
-  }
-
+  for trace in traces { enter_trace(tab, "Traces", trace) }
   tab.click("Add flavor")
 }
 
@@ -147,7 +143,7 @@ test "a maker edits a flavor, and takes it off the menu" {
 
 test "new traces replan a day, unless their wash wouldn't fit" {
   play(() => {
-    shop = busy_creamery()
+    shop = open_creamery(125, shared_orders)
     expect shop.maker.send(shop.giving_traces(mocha, ["cocoa", "nuts"])) fails e
       and e.message.contains("Tuesday, March 2 would take 130 minutes")
     _ = shop.maker.send(shop.giving_traces(mint, []))
@@ -157,7 +153,7 @@ test "new traces replan a day, unless their wash wouldn't fit" {
 
 test "traces can't change in the middle of a run, and a finished sheet keeps the old ones" {
   play(() => {
-    shop = busy_creamery()
+    shop = open_creamery(125, shared_orders)
     shop.churn(5)
     expect shop.maker.send(shop.giving_traces(mint, [])) fails e
       and e.message.contains("Finish or untick")
@@ -188,7 +184,10 @@ test "the last of twelve traces is saved, and is enough to need a wash" {
 
 test "ordered Mint can't become Praline, but can be MINT, and an unordered flavor can be renamed" {
   play(() => {
-    tab = closed_creamery().maker.open_tab("/flavors")
+    var shop = open_creamery(240, three_flavors)
+    shop.churn(0)
+    shop.add(sweet_cream)
+    tab = shop.maker.open_tab("/flavors")
     tab.click("Edit Mint")
     tab.type("Name", "Praline")
     tab.click("Save")
@@ -236,8 +235,9 @@ test "an ordered flavor's name can be respelled" (first: Spelling, second: Spell
 
 test "a finished day's menu has the traces that its tubs were made with" {
   play(() => {
-    shop = closed_creamery()
+    var shop = open_creamery(240, three_flavors)
     shop.churn(6)
+    shop.add(sweet_cream)
     _ = shop.maker.send(shop.giving_traces(mocha, ["cocoa", "coffee", "nuts"]))
     _ = shop.maker.send(shop.giving_traces(sweet_cream, ["egg"]))
     tab = shop.bistro.open_tab(tuesdays_menu)

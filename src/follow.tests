@@ -1,7 +1,7 @@
 import tasks
 import server/scenarios { anonymous, wait }
 import ./account { joined }
-import ./creamery { busy_creamery, five_flavor_creamery }
+import ./creamery { five_flavors, open_creamery, shared_orders }
 import ./days
 import ./main { play }
 import ./people { invited }
@@ -11,7 +11,7 @@ with scenarios
 
 test "a restaurant is refused while orders are open, or if it has no tubs, and is told which" {
   play(() => {
-    (shop, following) = (five_flavor_creamery(), Server.follow.progress(tuesday))
+    (shop, following) = (open_creamery(240, five_flavors), Server.follow.progress(tuesday))
     for restaurant in [shop.bistro, shop.diner] {
       expect restaurant.send(following) fails e and e.message == still_open
     }
@@ -24,7 +24,7 @@ test "a restaurant is refused while orders are open, or if it has no tubs, and i
 
 test "tubs on one day don't let a restaurant follow another" {
   play(() => {
-    (shop, following) = (five_flavor_creamery(), Server.follow.progress(wednesday))
+    (shop, following) = (open_creamery(240, five_flavors), Server.follow.progress(wednesday))
     shop.churn(0)
     expect shop.bistro.send(following) fails e and e.kind is :not_found
     shop.maker.send(Server.days.open(wednesday, setup_of(60)))
@@ -35,7 +35,7 @@ test "tubs on one day don't let a restaurant follow another" {
 
 test "visitors and newcomers can't follow, even one who has tubs from when it was a restaurant" {
   play(() => {
-    (shop, following) = (five_flavor_creamery(), Server.follow.progress(tuesday))
+    (shop, following) = (open_creamery(240, five_flavors), Server.follow.progress(tuesday))
     shop.churn(0)
     expect anonymous().send(following) fails e and e.kind is :signed_out
     shop.maker.send(Server.people.set_role(shop.restaurant_id("bistro"), :newcomer))
@@ -47,7 +47,7 @@ test "visitors and newcomers can't follow, even one who has tubs from when it wa
 
 test "a restaurant is sent everyone's batches, but only its own crate and no allergens" {
   play(() => {
-    shop = busy_creamery()
+    shop = open_creamery(125, shared_orders)
     _ = invited("uptown", called: "Bistro")
     shop.churn(1)
     shop.list_allergens(["mint"])
@@ -64,7 +64,7 @@ test "a restaurant is sent everyone's batches, but only its own crate and no all
 
 test "a restaurant that follows can't tick, untick, close or reopen" {
   play(() => {
-    shop = five_flavor_creamery()
+    shop = open_creamery(240, five_flavors)
     shop.churn(each(0, 1))
     before = shop.bistro.send(Server.follow.progress(tuesday))
     for call in [
@@ -82,7 +82,7 @@ test "a restaurant that follows can't tick, untick, close or reopen" {
 
 test "restaurants that look just as a step is ticked see a sheet and a crate that agree" {
   play(() => {
-    shop = busy_creamery()
+    shop = open_creamery(125, shared_orders)
     shop.churn(1)
     (restaurants, tick) = ([shop.bistro, shop.diner], shop.ticking(1))
     makers_turn = each(0, 1, 2)

@@ -3,7 +3,7 @@ import calls { Edit }
 import test_tabs { BrowserTab, css }
 import server/scenarios { anonymous, becomes_true, wait }
 import ./account { joined }
-import ./creamery { Creamery, busy_creamery, five_flavor_creamery }
+import ./creamery { Creamery, five_flavors, open_creamery, shared_orders }
 import ./days
 import ./main { play }
 import ./run
@@ -26,7 +26,7 @@ fn shows_only(tab: BrowserTab, message: Str) -> Bool {
 
 test "there's no link or page while orders are open, or for a restaurant with no tubs" {
   play(() => {
-    shop = five_flavor_creamery()
+    shop = open_creamery(240, five_flavors)
     menu = shop.bistro.open_tab(tuesdays_menu)
     expect not menu.is_visible("Follow the run")
     expect shows_only(shop.bistro.open_tab(following_tuesday), still_open)
@@ -41,7 +41,7 @@ test "there's no link or page while orders are open, or for a restaurant with no
 
 test "the link opens the run sheet, with nothing to press but a link back" {
   play(() => {
-    shop = five_flavor_creamery()
+    shop = open_creamery(240, five_flavors)
     shop.churn(0)
     tab = follow_link(shop)
     expect tab.texts(css("h1")) == ["Tuesday, Mar 2"] and tab.is_visible("Orders closed")
@@ -62,7 +62,7 @@ test "the link opens the run sheet, with nothing to press but a link back" {
 
 test "the page keeps up with the ticks, and the link still works once the day is finished" {
   play(() => {
-    shop = five_flavor_creamery()
+    shop = open_creamery(240, five_flavors)
     shop.churn(0)
     tab = follow_link(shop)
     shop.churn(1)
@@ -85,7 +85,7 @@ test "the page keeps up with the ticks, and the link still works once the day is
 
 test "the page keeps up with an edit to the day, and with a cancellation" {
   play(() => {
-    shop = five_flavor_creamery()
+    shop = open_creamery(240, five_flavors)
     shop.churn(0)
     tab = follow_link(shop)
     _ = shop.maker.send(Server.days.update(tuesday, Edit.of(setup_of(240), setup_of(200))))
@@ -100,7 +100,7 @@ test "the page keeps up with an edit to the day, and with a cancellation" {
 
 test "the sheet gives way when orders reopen, and the link comes back at the day's start" {
   play(() => {
-    shop = five_flavor_creamery()
+    shop = open_creamery(240, five_flavors)
     shop.churn(0)
     wait(22h + 58m)
     (tab, menu) = (follow_link(shop), shop.bistro.open_tab(tuesdays_menu))
@@ -117,17 +117,11 @@ test "the sheet gives way when orders reopen, and the link comes back at the day
 
 test "the sheet gives way when the last of a restaurant's tubs are canceled" {
   play(() => {
-    shop = five_flavor_creamery()
+    shop = open_creamery(240, five_flavors)
     if each(true, false) { shop.order(shop.diner, 1, coffee) }
     shop.churn(0)
     tab = follow_link(shop)
-    for (tubs, flavor) in [
-      (6, sweet_cream),
-      (4, coffee),
-      (3, mocha),
-      (2, strawberry),
-      (4, raspberry),
-    ] {
+    for (_, tubs, flavor) in five_flavors {
       wait(5s)
       expect tab.is_visible("Packing list")
       shop.maker.send(shop.canceling(tubs, flavor))
@@ -141,7 +135,7 @@ test "the sheet gives way when the last of a restaurant's tubs are canceled" {
 
 test "a restaurant sees the maker's steps, but not who else has ordered or what's an allergen" {
   play(() => {
-    shop = busy_creamery()
+    shop = open_creamery(125, shared_orders)
     shop.churn(2)
     shop.list_allergens(["mint"])
     (tab, makers) = (follow_link(shop), shop.maker.open_tab(tuesdays_run))

@@ -4,7 +4,7 @@ import calls { Edit, Seen }
 import server/scenarios { TestClient, kill, start }
 import ../share/recipe { Recipe, Traces }
 import ../share/setup { Setup }
-import ./creamery { Creamery, busy_creamery }
+import ./creamery { Creamery, Restaurant, open_creamery, shared_orders }
 import ./days
 import ./drawn { TraceBits, traces_from }
 import ./flavors
@@ -18,7 +18,6 @@ import ./run { RunSheet, SheetLine }
 import ./samples { coffee, mint, mocha, no_tubs, setup_of, still_open, tuesday, vanilla }
 import ./schedule { Lot, Step }
 
-type Restaurant = bistro | diner
 type FlavorNumber = Int where 0 <= it < 4
 type FewTubs = Int where 0 <= it <= 9
 type SomeTubs = Int where 1 <= it <= 4
@@ -56,7 +55,7 @@ type Model {
   was_ticked: Bool = false,
 }
 
-// This is what `busy_creamery` has.
+// This is what a creamery has with `shared_orders`.
 fn busy_model() -> Model {
   (recipes, totals) = ([vanilla, coffee, mint, mocha].list(), [5, 4, 2, 3])
   placed: List<(Restaurant, Int, Int)> = [
@@ -73,10 +72,6 @@ fn busy_model() -> Model {
 
 fn Model.fits(self, lots: [Lot]) -> Bool {
   plain_minutes(lots, @setup, @allergens) <= @setup.minutes
-}
-
-fn client_of(shop: Creamery, restaurant: Restaurant) -> TestClient {
-  if restaurant is :bistro { shop.bistro } else { shop.diner }
 }
 
 fn lines_of(shop: Creamery) -> List<SheetLine> { shop.maker.send(Server.run.sheet(tuesday)).lines }
@@ -103,7 +98,7 @@ fn Model.order(edit self, shop: Creamery, restaurant: Restaurant, flavor: Int, t
   lots = @with_more(flavor, tubs - had)
   is_allowed = not @is_closed() and (tubs <= had or (not @off_menu.has(flavor) and @fits(lots)))
   call = shop.ordering(tubs, @recipes[flavor], had)
-  expect_status(client_of(shop, restaurant).post_call(call).status(), is_allowed)
+  expect_status(shop.client_of(restaurant).post_call(call).status(), is_allowed)
   if not is_allowed { return }
   @lots = lots
   @held[(restaurant, flavor)] = tubs
@@ -242,7 +237,7 @@ fn Model.expect_same_screens(self, shop: Creamery) {
 }
 
 fn Model.expect_same_run(self, shop: Creamery, restaurant: Restaurant, makers: RunSheet) {
-  (client, following) = (client_of(shop, restaurant), Server.follow.progress(tuesday))
+  (client, following) = (shop.client_of(restaurant), Server.follow.progress(tuesday))
   has_tubs = @held.any((key, tubs) => key.0 == restaurant and tubs > 0)
   if not (@is_closed() and has_tubs) {
     expect client.send(following) fails e
@@ -268,7 +263,7 @@ fn Model.end_of(self, name: Str) -> Int? {
 }
 
 fn Model.expect_same_menu(self, shop: Creamery, restaurant: Restaurant, ticked: [SheetLine]) {
-  menu = client_of(shop, restaurant).send(Server.orders.menu(tuesday))
+  menu = shop.client_of(restaurant).send(Server.orders.menu(tuesday))
   expect menu.canceled == @canceled.filter(it => it.0 == restaurant).map(it => it.1)
   for flavor, lot in @lots {
     held = @held.get((restaurant, flavor)) else 0
@@ -291,7 +286,7 @@ fn Model.expect_same_menu(self, shop: Creamery, restaurant: Restaurant, ticked: 
 
 fn play_turns(turns: [Turn]) {
   play(() => {
-    shop = busy_creamery()
+    shop = open_creamery(125, shared_orders)
     var model = busy_model()
     for turn in turns {
       model.take_turn(shop, turn)

@@ -1,7 +1,7 @@
 import calls { Seen }
 import test_tabs { BrowserTab, css }
 import server/scenarios { becomes_true, wait }
-import ./creamery { Creamery, busy_creamery, open_creamery }
+import ./creamery { Creamery, open_creamery, shared_orders }
 import ./days
 import ./main { play }
 import ./packing
@@ -12,7 +12,7 @@ with scenarios, test_tabs
 // On Tuesday, the bistro's Mocha is canceled and Vanilla is ready. The bistro also has Mint on the
 // last day of March and the first of April.
 fn creamery_with_history() -> Creamery {
-  shop = busy_creamery()
+  shop = open_creamery(125, shared_orders)
   bistros_mocha = copy shop.maker.send(Server.packing.crates(tuesday))[0].lines[2].ordered
   shop.maker.send(Server.packing.cancel(Seen.of(bistros_mocha), 3, "No cocoa."))
   shop.churn(2)

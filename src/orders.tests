@@ -29,7 +29,7 @@ test "an order is refused if its wash wouldn't fit, though its batch would" {
 test "a refusal gives the room that's left, which another flavor's batch takes from" {
   play(() => {
     var shop = open_creamery(60)
-    shop.flavor_ids[raspberry.name] = shop.maker.send(Server.flavors.add(raspberry))
+    shop.add(raspberry)
     shop.order(shop.bistro, 5, mocha)
     expect shop.bistro.send(shop.ordering(13, mocha, had: 5)) fails e
       and e.message == "The day only has time for 7 more tubs of Mocha."

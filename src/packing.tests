@@ -1,9 +1,8 @@
 import test_tabs { css }
 import server/scenarios { becomes_true, kill, start }
 import ../share/recipe { Recipe }
-import ./creamery { Creamery, busy_creamery, open_creamery }
+import ./creamery { Creamery, batch_of_each, open_creamery, shared_orders }
 import ./days
-import ./flavors
 import ./main { play }
 import ./samples { coffee, mint, tuesday, tuesdays_menu, tuesdays_run, vanilla }
 
@@ -11,7 +10,7 @@ with scenarios, test_tabs
 
 test "the packing list has each restaurant's tubs, and marks those that are ready" {
   play(() => {
-    shop = busy_creamery()
+    shop = open_creamery(125, shared_orders)
     shop.churn(2)
     tab = shop.maker.open_tab(tuesdays_run)
     expect tab.texts(css(".crate h3")) == ["bistro", "diner"]
@@ -25,7 +24,7 @@ test "the packing list has each restaurant's tubs, and marks those that are read
 
 test "a maker cancels one restaurant's tubs, and it's shown why" {
   play(() => {
-    shop = busy_creamery()
+    shop = open_creamery(125, shared_orders)
     (tab, bistro) = (shop.maker.open_tab(tuesdays_run), shop.bistro.open_tab(tuesdays_menu))
     tab.click("Cancel Vanilla for bistro")
     tab.type("Reason to show bistro", "We're short of pods.")
@@ -43,7 +42,7 @@ test "a maker cancels one restaurant's tubs, and it's shown why" {
 
 test "a maker cancels just some of them, and the order book has that number and the reason" {
   play(() => {
-    shop = busy_creamery()
+    shop = open_creamery(125, shared_orders)
     tab = shop.maker.open_tab(tuesdays_run)
     tab.click("Cancel Mocha for bistro")
     tab.type("Reason to show bistro", "We're short of cocoa.")
@@ -74,7 +73,7 @@ fn bistros_mint(shop: Creamery) -> Seen<OrderedTubs> {
 
 test "tubs aren't canceled by a restaurant, unseen, or twice" {
   play(() => {
-    shop = busy_creamery()
+    shop = open_creamery(125, shared_orders)
     stale = Server.packing.cancel(bistros_mint(shop), 2, "No mint.")
     expect shop.diner.send(stale) fails e and e.kind is :forbidden
     shop.order(shop.bistro, 4, mint, had: 2)
@@ -86,7 +85,7 @@ test "tubs aren't canceled by a restaurant, unseen, or twice" {
 
 test "tubs can't be canceled from a batch that's ticked" {
   play(() => {
-    shop = busy_creamery()
+    shop = open_creamery(125, shared_orders)
     shop.churn(3)
     expect shop.maker.send(shop.canceling(1, mint)) fails e
       and e.message
@@ -96,10 +95,8 @@ test "tubs can't be canceled from a batch that's ticked" {
 
 test "canceling a later flavor leaves the wash after one that's already been churned" {
   play(() => {
-    var shop = open_creamery(90)
     chip = Recipe { name: "Mint chip", traces: ["cocoa", "mint"] }
-    shop.flavor_ids[chip.name] = shop.maker.send(Server.flavors.add(chip))
-    for flavor in [coffee, mint, chip] { shop.order(shop.bistro, 4, flavor) }
+    shop = open_creamery(90, batch_of_each([coffee, mint, chip]))
     shop.churn(1)
     tab = shop.maker.open_tab(tuesdays_run)
     expect tab.texts(css(".what strong")) == ["Coffee", "Wash", "Mint", "Mint chip"]

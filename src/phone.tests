@@ -4,7 +4,6 @@ import test_tabs { BrowserTab, css }
 import server/scenarios
 import ../share/recipe { Recipe, Trace, Traces }
 import ./creamery { open_creamery }
-import ./flavors
 import ./main { play }
 import ./packing
 import ./samples { following_tuesday, mocha, tuesday, tuesdays_menu, tuesdays_run, vanilla }
@@ -68,7 +67,7 @@ test "no screen scrolls sideways, even if every word is as long as it may be" {
         traces: longest_traces(letter),
       }
 
-      shop.flavor_ids[flavor.name] = shop.maker.send(Server.flavors.add(flavor))
+      shop.add(flavor)
       shop.order(shop.bistro, 6, flavor)
     }
 

@@ -3,7 +3,7 @@ import calls { Edit, ExportCall, Seen }
 import tasks
 import server/scenarios
 import ../share/recipe { Recipe }
-import ./creamery { Creamery, closed_creamery, open_creamery }
+import ./creamery { Creamery, open_creamery, three_flavors }
 import ./days
 import ./flavors
 import ./main { play }
@@ -116,7 +116,7 @@ test "an order races with closing, and is on the run sheet just if it was accept
 
 test "a tick races with a cancellation of its batch, and just one is accepted" {
   play(() => {
-    (shop, (ann, _)) = (closed_creamery(), invited("ann", :maker))
+    (shop, (ann, _)) = (open_creamery(240, three_flavors), invited("ann", :maker))
     shop.churn(3)
     (makers, requests) = ([shop.maker, ann], [shop.ticking(3), shop.canceling(3, mocha)])
     first = each(0, 1)

@@ -1,7 +1,7 @@
 import calls { Edit }
 import tasks
 import server/scenarios { kill, start, wait }
-import ./creamery { busy_creamery }
+import ./creamery { open_creamery, shared_orders }
 import ./days
 import ./main { play }
 import ./people { invited }
@@ -11,7 +11,7 @@ with scenarios
 
 test "a wash can't be skipped, and only the last tick can be taken back" {
   play(() => {
-    shop = busy_creamery()
+    shop = open_creamery(125, shared_orders)
     shop.churn(3)
     expect shop.maker.send(shop.ticking(4)) fails e
       and e.message == "Tick the steps before that one first."
@@ -26,7 +26,7 @@ test "a wash can't be skipped, and only the last tick can be taken back" {
 
 test "two makers who tick at once only tick one step" {
   play(() => {
-    shop = busy_creamery()
+    shop = open_creamery(125, shared_orders)
     shop.churn(0)
     (makers, tick) = ([shop.maker, invited("ann", :maker).0], shop.ticking(0))
     replies = tasks.map_index(2, i => makers[i].post_call(tick))
@@ -37,7 +37,7 @@ test "two makers who tick at once only tick one step" {
 
 test "a tick is refused while orders are open, or if its step has since changed" {
   play(() => {
-    shop = busy_creamery()
+    shop = open_creamery(125, shared_orders)
     stale_tick = shop.ticking(0)
     expect shop.maker.send(stale_tick) fails e
       and e.message == "Close orders before you start churning."
@@ -49,7 +49,7 @@ test "a tick is refused while orders are open, or if its step has since changed"
 
 test "closed orders can be reopened until the day's start" {
   play(() => {
-    shop = busy_creamery()
+    shop = open_creamery(125, shared_orders)
     shop.churn(0)
     expect shop.diner.send(shop.ordering(1, mint)) fails e and e.message.contains("have closed")
     shop.maker.send(Server.run.reopen_orders(tuesday))
@@ -64,7 +64,7 @@ test "closed orders can be reopened until the day's start" {
 
 test "once churning has begun, the day can't be edited or reopened" {
   play(() => {
-    shop = busy_creamery()
+    shop = open_creamery(125, shared_orders)
     shop.churn(1)
     longer = Server.days.update(tuesday, Edit.of(setup_of(125), setup_of(200)))
     expect shop.maker.send(longer) fails e and e.message.contains("Churning has begun")
@@ -75,7 +75,7 @@ test "once churning has begun, the day can't be edited or reopened" {
 
 test "a restaurant can't read, close or tick a run sheet" {
   play(() => {
-    shop = busy_creamery()
+    shop = open_creamery(125, shared_orders)
     expect shop.diner.send(Server.run.sheet(tuesday)) fails e and e.kind is :forbidden
     for call in [
       Server.run.close_orders(tuesday),

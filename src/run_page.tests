@@ -3,8 +3,8 @@ import calls { Edit }
 import test_tabs { css }
 import server/scenarios { becomes_true, wait }
 import ../share/recipe { Recipe }
+import ./creamery { open_creamery, shared_orders }
 import ./flavors
-import ./creamery { busy_creamery, open_creamery }
 import ./main { play }
 import ./samples { mint, mocha, tuesdays_menu, tuesdays_run }
 
@@ -12,7 +12,7 @@ with scenarios, test_tabs
 
 test "the run sheet has each batch and wash, at its time" {
   play(() => {
-    tab = busy_creamery().maker.open_tab(tuesdays_run)
+    tab = open_creamery(125, shared_orders).maker.open_tab(tuesdays_run)
     expect tab.texts(css(".what strong"))
       == ["Vanilla", "Vanilla", "Mint", "Wash", "Coffee", "Mocha"]
     expect tab.texts(css(".what small")) == ["Batch 1 of 2", "Batch 2 of 2", "Clears mint"]
@@ -38,7 +38,7 @@ test "a wash names only the traces that the next flavor lacks" {
 
 test "the timeline draws each step to scale" {
   play(() => {
-    tab = busy_creamery().maker.open_tab(tuesdays_run)
+    tab = open_creamery(125, shared_orders).maker.open_tab(tuesdays_run)
     for i, percent in [16, 16, 16, 12, 16, 16] {
       expect (tab.attribute(css(".slot:nth-child({i + 1})"), "style") else "").contains(
         "{percent}%"
@@ -52,7 +52,7 @@ test "the timeline draws each step to scale" {
 
 test "a maker changes the machine's settings, but not so that the day overruns" {
   play(() => {
-    tab = busy_creamery().maker.open_tab(tuesdays_run)
+    tab = open_creamery(125, shared_orders).maker.open_tab(tuesdays_run)
     expect not tab.is_visible("Delete day")
     tab.click("Edit day")
     tab.type("Minutes per wash", "30")
@@ -76,7 +76,7 @@ test "a maker deletes a day that has no orders" {
 
 test "a maker ticks through the sheet, and a restaurant sees its flavors become ready" {
   play(() => {
-    shop = busy_creamery()
+    shop = open_creamery(125, shared_orders)
     (tab, bistro) = (shop.maker.open_tab(tuesdays_run), shop.bistro.open_tab(tuesdays_menu))
     ready = css(".own-order li:has(.badge) p")
     expect tab.count(css(".step input")) == 0
@@ -99,7 +99,7 @@ test "a maker ticks through the sheet, and a restaurant sees its flavors become 
 
 test "a tick shows at once, and goes back if it can't be saved" {
   play(() => {
-    tab = busy_creamery().maker.open_tab(tuesdays_run)
+    tab = open_creamery(125, shared_orders).maker.open_tab(tuesdays_run)
     tab.click("Close orders")
     tab.set_network(:offline)
     tab.click(css(".next input"))

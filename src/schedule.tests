@@ -1,6 +1,6 @@
 import ./samples { lot }
 
-pub fn described(sheet: [Step]) -> Text {
+fn described(sheet: [Step]) -> Text {
   sheet
     .map(step => if step is :batch(batch) { "{batch.tubs} {batch.flavor_id}" } else { "wash" })
     .join(", ")

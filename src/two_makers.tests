@@ -3,18 +3,13 @@ import test_tabs { BrowserTab, css }
 import server/scenarios { wait }
 import ../share/recipe { Recipe, Traces }
 import ./allergens
-import ./creamery { Creamery, open_creamery }
+import ./creamery { Creamery, enter_trace, open_creamery }
 import ./drawn { TraceBits, traces_from }
 import ./flavors
 import ./main { play }
 import ./samples { mocha }
 
 with scenarios, test_tabs
-
-fn enter(tab: BrowserTab, field: Str, trace: Str) {
-  tab.type(field, trace)
-  tab.press_in(field, "enter")
-}
 
 fn their_changes(tab: BrowserTab) -> List<Text> { tab.texts(css("dialog .their-changes > *")) }
 
@@ -27,7 +22,7 @@ test "beside Keep mine, a flavor's form names the traces that another maker adde
     shop = open_creamery(240)
     tab = shop.maker.open_tab("/flavors")
     tab.click("Edit Mocha")
-    enter(tab, "Traces", "sesame")
+    enter_trace(tab, "Traces", "sesame")
     _ = shop.maker.send(shop.giving_traces(mocha, ["cocoa", "nuts"]))
     wait(each(0s, 15s))  // The page may not have heard of it yet.
     tab.click("Save")
@@ -48,7 +43,7 @@ test "so does the form for allergens" {
     shop = open_creamery(240)
     tab = shop.maker.open_tab("/flavors")
     tab.click("Edit allergens")
-    enter(tab, "Allergens", "sesame")
+    enter_trace(tab, "Allergens", "sesame")
     shop.list_allergens(["nuts"])
     tab.click("Save")
     expect tab.is_visible("Keep mine") and their_changes(tab) == ["Another maker added nuts."]
@@ -66,7 +61,7 @@ test "a trace that another maker took off and then put back is named too" {
     cocoa_only = shop.maker.send(shop.giving_traces(mocha, ["cocoa"]))
     wait(15s)
     expect their_changes(tab).is_empty()
-    enter(tab, "Traces", "sesame")
+    enter_trace(tab, "Traces", "sesame")
     _ = shop.maker.send(shop.giving_traces(cocoa_only, mocha.traces))
     wait(15s)
     expect their_changes(tab) == ["Another maker added coffee."]
@@ -99,7 +94,7 @@ test "whenever there's a choice, each change since the last is named, and none i
     for i, round in rounds {
       for turn, bits in [round.before_typing, some(round.after_typing)] {
         if turn == 1 {
-          enter(tab, if is_allergens { "Allergens" } else { "Traces" }, "mine {i}")
+          enter_trace(tab, if is_allergens { "Allergens" } else { "Traces" }, "mine {i}")
           is_edited = true
         }
 

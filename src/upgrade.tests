@@ -21,7 +21,7 @@ fn almond_creamery(trace: Trace) -> Creamery {
   var shop = open_creamery(240)
   shop.maker.send(Server.days.open(wednesday, setup_of(240)))
   for flavor in [Recipe { name: "Almond", traces: [trace] }, raspberry] {
-    shop.flavor_ids[flavor.name] = add_as_pasted(shop.maker, flavor)
+    add_as_pasted(edit shop, flavor)
     for date in [tuesday, wednesday] { shop.order(shop.bistro, 4, flavor, date: date) }
   }
 
@@ -55,15 +55,14 @@ test "a pasted trace is an allergen, whether that's listed before an upgrade or 
 
 test "a day with no time to run a pasted allergen last keeps its line, until an order leaves time" {
   play_before_upgrade(() => {
-    var shop = open_creamery(115)
-    shop.list_allergens(["tree nuts"])
+    var shop = open_creamery(115, allergens: ["tree nuts"])
     for (tubs, flavor) in [
       (8, chocolate),
       (4, Recipe { name: "Rocky Road", traces: ["cocoa", "tree\u{a0}nuts"] }),
       (4, Recipe { name: "Ripple", traces: ["pink", "seeds", "tree\u{a0}nuts"] }),
       (4, raspberry),
     ] {
-      shop.flavor_ids[flavor.name] = add_as_pasted(shop.maker, flavor)
+      add_as_pasted(edit shop, flavor)
       shop.order(shop.bistro, tubs, flavor)
     }
 
@@ -135,7 +134,7 @@ fn expect_safe_upgrade(pasted: [Pasted], listed: [Word], progress: Progress, is_
       var traces = List<Trace>()
       for trace in Set.of(words.map(it => as_pasted(it.0, it.1))) { traces.push(trace) }
       flavor = Recipe { name: "Old {i}", traces: traces.sorted() }
-      shop.flavor_ids[flavor.name] = add_as_pasted(shop.maker, flavor)
+      add_as_pasted(edit shop, flavor)
       shop.order(shop.bistro, 4, flavor)
       recipes.push(Recipe { ..flavor, traces: as_typed(words.map(it => it.0)) })
     }

@@ -1,12 +1,11 @@
-// How the server lines up a day, on a menu of ten flavors.
+// The order of the run sheet that the server sends, as orders, traces and allergens change.
+// line_up.tests tests the search for that order, without a server.
 import test_tabs { css }
 import server/scenarios { wait }
 import ../share/recipe { Recipe, Traces }
-import ../share/setup { Minutes }
 import ./allergens
-import ./creamery { Creamery, open_creamery }
+import ./creamery { Creamery, batch_of_each, enter_trace, open_creamery }
 import ./days
-import ./flavors
 import ./main { play }
 import ./orders
 import ./run
@@ -17,26 +16,8 @@ import ./samples {
 
 with scenarios, test_tabs
 
-// The bistro orders four tubs of each of these for Tuesday.
-fn creamery_with(ordered: [Recipe], listed: Traces = [], minutes: Minutes = 240) -> Creamery {
-  var shop = open_creamery(minutes)
-  for flavor in [
-    sweet_cream,
-    chocolate,
-    matcha,
-    strawberry,
-    butter_pecan,
-    raspberry,
-    rocky_road,
-    pistachio,
-  ] {
-    shop.flavor_ids[flavor.name] = shop.maker.send(Server.flavors.add(flavor))
-  }
-
-  shop.list_allergens(listed)
-  for flavor in ordered { shop.order(shop.bistro, 4, flavor) }
-  shop
-}
+// Of these, only Rocky Road has nuts.
+const one_nutty = batch_of_each([chocolate, coffee, mocha, rocky_road])
 
 fn room_for(shop: Creamery, flavor: Recipe) -> Int? {
   shop.diner.send(Server.orders.menu(tuesday)).items.first_where(it => it.recipe == flavor)?.room
@@ -45,7 +26,8 @@ fn room_for(shop: Creamery, flavor: Recipe) -> Int? {
 test "the count of traces starts over after a wash, whichever flavor was ordered first" {
   play(() => {
     (flavors, first) = ([sweet_cream, coffee, mocha, strawberry].list(), each(0..4))
-    shop = creamery_with(flavors[first..] + flavors[..first], minutes: 115)
+    var shop = open_creamery(115, batch_of_each(flavors[first..] + flavors[..first]))
+    for flavor in [matcha, raspberry] { shop.add(flavor) }
     expect shop.minutes_free() == 115 - 95
     expect room_for(shop, raspberry) == 4 and room_for(shop, matcha) == 0
     shop.order(shop.diner, 4, raspberry)
@@ -55,7 +37,7 @@ test "the count of traces starts over after a wash, whichever flavor was ordered
 
 test "nuts run last, and new traces line the day up afresh" {
   play(() => {
-    shop = creamery_with([chocolate, coffee, mocha, rocky_road], listed: ["nuts"])
+    shop = open_creamery(240, one_nutty, allergens: ["nuts"])
     expect shop.sheet_in_words() == "Coffee, Mocha, wash, Chocolate, Rocky Road: 95"
     _ = shop.maker.send(shop.giving_traces(mocha, ["cocoa", "coffee", "nuts"]))
     expect shop.sheet_in_words() == "Coffee, wash, Chocolate, Rocky Road, Mocha: 95"
@@ -64,8 +46,11 @@ test "nuts run last, and new traces line the day up afresh" {
 
 test "an allergen adds no wash of its own" {
   play(() => {
-    shop =
-      creamery_with([strawberry, chocolate, butter_pecan, rocky_road, pistachio], listed: ["nuts"])
+    shop = open_creamery(
+      240,
+      batch_of_each([strawberry, chocolate, butter_pecan, rocky_road, pistachio]),
+      allergens: ["nuts"],
+    )
     expect shop.sheet_in_words()
       == "Strawberry, wash, Chocolate, Rocky Road, wash, Butter Pecan, Pistachio: 130"
   })
@@ -73,7 +58,9 @@ test "an allergen adds no wash of its own" {
 
 test "the room, a new list and a reopening all go by the line with allergens last" {
   play(() => {
-    shop = creamery_with([chocolate, matcha, rocky_road], listed: ["nuts"], minutes: 100)
+    var shop =
+      open_creamery(100, batch_of_each([chocolate, matcha, rocky_road]), allergens: ["nuts"])
+    shop.add(pistachio)
     expect shop.sheet_in_words() == "Matcha, wash, Chocolate, Rocky Road: 75"
     expect room_for(shop, pistachio) == 0
     expect shop.diner.send(shop.ordering(4, pistachio)) fails e and e.kind is :invalid
@@ -96,7 +83,8 @@ test "the room, a new list and a reopening all go by the line with allergens las
 
 test "if a later day would overrun, the form names it, and no day changes" {
   play(() => {
-    shop = creamery_with([chocolate, rocky_road, raspberry, strawberry])
+    var shop = open_creamery(240, batch_of_each([chocolate, rocky_road, raspberry, strawberry]))
+    for flavor in [matcha, pistachio] { shop.add(flavor) }
     shop.maker.send(Server.days.open(wednesday, setup_of(100)))
     for flavor in [chocolate, matcha, rocky_road, pistachio] {
       shop.order(shop.diner, 4, flavor, date: wednesday)
@@ -104,8 +92,7 @@ test "if a later day would overrun, the form names it, and no day changes" {
 
     tab = shop.maker.open_tab("/flavors")
     tab.click("Edit allergens")
-    tab.type("Allergens", "nuts")
-    tab.press_in("Allergens", "enter")
+    enter_trace(tab, "Allergens", "nuts")
     tab.click("Save")
     expect tab.has_text(css("dialog"), "Wednesday, March 3 would take 110 minutes")
     expect shop.sheet_in_words() == "Chocolate, Rocky Road, wash, Strawberry, Raspberry: 95"
@@ -132,7 +119,7 @@ fn warning_of(flavors: Str) -> List<Text> {
 
 test "a closed day keeps its steps when the list changes, and warns until it's reopened" {
   play(() => {
-    shop = creamery_with([chocolate, coffee, mocha, rocky_road], listed: ["nuts"])
+    shop = open_creamery(240, one_nutty, allergens: ["nuts"])
     shop.churn(0)
     expect warnings_on(shop).is_empty()
     shop.list_allergens(["coffee"])
@@ -146,7 +133,7 @@ test "a closed day keeps its steps when the list changes, and warns until it's r
 
 test "a half-ticked day doesn't stop a new list, and warns only of unticked flavors" {
   play(() => {
-    shop = creamery_with([chocolate, coffee, mocha, rocky_road], listed: ["nuts"])
+    shop = open_creamery(240, one_nutty, allergens: ["nuts"])
     shop.churn(1)
     seen_earlier = shop.ticking(1)
     shop.list_allergens(["coffee"])
@@ -161,7 +148,7 @@ test "a half-ticked day doesn't stop a new list, and warns only of unticked flav
 
 test "a day whose orders closed at its start keeps its steps too" {
   play(() => {
-    shop = creamery_with([chocolate, coffee, mocha, rocky_road], listed: ["nuts"])
+    shop = open_creamery(240, one_nutty, allergens: ["nuts"])
     wait(23h)
     shop.list_allergens(["coffee"])
     expect shop.sheet_in_words() == nuts_last
@@ -171,7 +158,7 @@ test "a day whose orders closed at its start keeps its steps too" {
 
 test "new traces can put a closed sheet out of order, and a flavor is named once" {
   play(() => {
-    shop = creamery_with([chocolate, coffee, mocha, rocky_road], listed: ["nuts"])
+    shop = open_creamery(240, one_nutty, allergens: ["nuts"])
     shop.order(shop.diner, 8, chocolate)
     shop.churn(0)
     _ = shop.maker.send(shop.giving_traces(coffee, ["coffee", "nuts"]))
@@ -181,7 +168,8 @@ test "new traces can put a closed sheet out of order, and a flavor is named once
 
 test "a listed trace stands out on the run sheet, in a batch or a wash" {
   play(() => {
-    shop = creamery_with([coffee, matcha, pistachio], listed: ["coffee", "nuts"])
+    shop =
+      open_creamery(240, batch_of_each([coffee, matcha, pistachio]), allergens: ["coffee", "nuts"])
     tab = shop.maker.open_tab(tuesdays_run)
     expect tab.texts(css(".step .traces > *"))
       == ["green", "green", "nuts (allergen)", "coffee (allergen)"]
