@@ -4,11 +4,11 @@ import time { Date }
 import server/backend { Staff, User }
 import server/members { Members }
 import server/private_rows { Private }
+import ../share/trace { respelled }
 import ./account
 import ./day { Day }
 import ./order { Order }
 import ./roles { Role }
-import ./spelling { plain_spelling }
 import ./state { State }
 
 pub fn check_let_in(user: User) {
@@ -88,7 +88,7 @@ pub fn restaurant_names(
   // Someone who has ordered may have been given another role since.
   restaurants = accounts.list().items
     .filter(member => member.role == Role.restaurant.rank() or names.has(member.id))
-  spellings = restaurants.map(member => plain_spelling(account.name_of(db, member.id)))
+  spellings = restaurants.map(member => respelled(account.name_of(db, member.id)))
   var uses = Map<Text, Int>()
   for spelling in spellings { uses.get_or_insert(spelling, 0) += 1 }
   for i, member in restaurants {

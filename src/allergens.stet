@@ -2,9 +2,8 @@
 import calls { Edit }
 import time { Date }
 import server/backend { Staff, Tx }
-import ../share/recipe { Trace, Traces }
+import ../share/trace { Trace, Traces, traces_to_save }
 import ./day { Day }
-import ./flavors { tidy_traces }
 import ./line_up
 import ./state { State }
 
@@ -12,11 +11,11 @@ export query list(_: Staff, db: State) -> Traces { db.allergens }
 
 // If any open day would overrun with the new list, nothing is saved.
 export mutation update(_: Staff, edit db: State, edit tx: Tx, change: Edit<Traces>) -> Traces {
-  tidy = tidy_traces(change.over(db.allergens))
-  if tidy == db.allergens { return tidy }
-  db.allergens = tidy
+  listed = traces_to_save(change.over(db.allergens))
+  if listed == db.allergens { return listed }
+  db.allergens = listed
   line_up_open_days(edit db, tx.now)
-  tidy
+  listed
 }
 
 fn line_up_open_days(edit db: State, now: Moment) {

@@ -3,7 +3,8 @@ import calls { Edit }
 import json
 import test_tabs { css }
 import server/scenarios
-import ../share/recipe { Recipe, Traces }
+import ../share/recipe { Recipe }
+import ../share/trace { Traces, traces_to_save }
 import ./account { signed_in }
 import ./allergens
 import ./creamery { enter_trace }
@@ -97,6 +98,6 @@ test "any run of unseen characters is blank, however long, and one with a letter
   if trace.char_count() >= 24 {
     expect_refusal("{trace}a", too_long)
   } else {
-    expect flavors.tidy_traces(["{trace}a"]).size == 1
+    expect traces_to_save(["{trace}a"]).size == 1
   }
 }

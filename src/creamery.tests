@@ -3,8 +3,9 @@ import calls { Edit, ExportCall, Seen }
 import test_tabs { BrowserTab }
 import time { Date }
 import server/scenarios { TestClient }
-import ../share/recipe { Recipe, Traces }
+import ../share/recipe { Recipe }
 import ../share/setup { Minutes }
+import ../share/trace { Traces }
 import ./account { signed_in }
 import ./allergens
 import ./days

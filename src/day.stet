@@ -5,11 +5,10 @@ part day_comparisons
 part day_open
 part day_proofs
 
-import ../share/recipe { Trace, Traces }
 import ../share/setup { Setup }
+import ../share/trace { Trace, Traces, respelled_traces }
 import ./line_up
 import ./schedule { Lot, Step, has_allergen }
-import ./spelling { plain_traces }
 
 // A day has only totals, so nothing that's worked out from it can tell who has ordered.
 pub data Day {

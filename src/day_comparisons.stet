@@ -57,5 +57,5 @@ pub fn Day.keeps_traces_of(self, earlier: Day) -> Bool {
 }
 
 fn spells_same(traces: [Trace], earlier: [Trace]) -> Bool {
-  traces == earlier or traces == plain_traces(earlier)
+  traces == earlier or traces == respelled_traces(earlier)
 }

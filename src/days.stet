@@ -3,8 +3,9 @@ import calls { Edit }
 import time { Date }
 import zone { LocalTime, Zone }
 import server/backend { Now, ServerZone, Staff, Tx, User }
-import ../share/recipe { Tint, Trace }
+import ../share/recipe { Tint }
 import ../share/setup { Setup }
+import ../share/trace { Trace }
 import ./access
 import ./day { Day }
 import ./state { Flavor, State }

@@ -1,5 +1,5 @@
 // Types for tests to draw flavors and spellings from.
-import ../share/recipe { Traces }
+import ../share/trace { Traces, max_traces }
 import ./samples { lot }
 import ./schedule { Lot }
 
@@ -15,7 +15,7 @@ const trace_names: List<Text> = [
   "wine", "yuzu", "zest",
 ]
 
-expect trace_names.size == recipe.max_traces + 2
+expect trace_names.size == max_traces + 2
 
 type WideBits = Int where 0 <= it < 1 << 14
 
@@ -39,7 +39,7 @@ pub type DrawnFlavor =
   | first_traces(TraceCount)
   | like(earlier: u8, but_for: FewTraces)
 
-type TraceCount = Int where 0 <= it <= recipe.max_traces
+type TraceCount = Int where 0 <= it <= max_traces
 pub type FewTraces = List<TraceNumber> where it.size <= 3
 type TraceNumber = Int where 0 <= it < 14
 
@@ -56,7 +56,7 @@ pub fn drawn_lots(flavors: [DrawnFlavor]) -> List<Lot> {
       }
     }
 
-    while bits.count_ones() > recipe.max_traces { bits &= bits - 1 }  // This drops a trace.
+    while bits.count_ones() > max_traces { bits &= bits - 1 }  // This drops a trace.
     drawn.push(bits)
   }
 

@@ -6,7 +6,8 @@ import server/http
 import server/saved_state
 import server/scenarios { start }
 import server/verbs { Verbs }
-import ../share/recipe { FlavorName, Recipe, Traces }
+import ../share/recipe { FlavorName, Recipe }
+import ../share/trace { Traces }
 import ./creamery { Creamery }
 import ./main { play_program }
 import ./people

@@ -3,12 +3,12 @@ import calls { Edit }
 import time { Date }
 import unicode
 import server/backend { Staff, Tx }
-import ../share/recipe { FlavorName, Recipe, Trace, Traces, is_invisible }
+import ../share/recipe { FlavorName, Recipe }
+import ../share/trace { Trace, Traces, respelled, traces_to_save }
 import ./access
 import ./day { Day }
 import ./line_up
 import ./schedule { Lot }
-import ./spelling { plain_spelling, plain_traces }
 import ./state { Flavor, State }
 
 pub data ListedFlavor { key id: Text, recipe: Recipe, is_on_menu: Bool }
@@ -22,9 +22,9 @@ export query list(_: Staff, db: State) -> List<ListedFlavor> {
 }
 
 export mutation add(_: Staff, edit db: State, edit tx: Tx, typed: Recipe) -> Text {
-  (id, tidy) = (tx.new_id(), tidied(typed))
-  check_name_is_free(db, tidy.name, id)
-  db.flavors.insert(id, Flavor { recipe: tidy })
+  (id, recipe) = (tx.new_id(), recipe_to_save(typed))
+  check_name_is_free(db, recipe.name, id)
+  db.flavors.insert(id, Flavor { recipe })
   id
 }
 
@@ -36,18 +36,18 @@ export mutation update(
   change: Edit<Recipe>,
 ) -> Recipe {
   saved = db.flavor(id)
-  tidy = tidied(change.over(saved.recipe))
-  is_renamed = plain_spelling(tidy.name) != plain_spelling(saved.recipe.name)
+  recipe = recipe_to_save(change.over(saved.recipe))
+  is_renamed = respelled(recipe.name) != respelled(saved.recipe.name)
   if is_renamed and access.has_been_ordered(db, staff, id) {
     fail calls.invalid(
       "{saved.recipe.name} has been ordered, so it can't be renamed. Add a new flavor instead."
     )
   }
 
-  if tidy.name != saved.recipe.name { check_name_is_free(db, tidy.name, id) }
-  db.flavors.put(id, Flavor { ..saved, recipe: tidy })
-  if tidy.traces != saved.recipe.traces { replan_days(edit db, id, tidy.traces, tx.now) }
-  tidy
+  if recipe.name != saved.recipe.name { check_name_is_free(db, recipe.name, id) }
+  db.flavors.put(id, Flavor { ..saved, recipe })
+  if recipe.traces != saved.recipe.traces { replan_days(edit db, id, recipe.traces, tx.now) }
+  recipe
 }
 
 // New traces can add washes, and move a flavor on a day that takes orders. If any day can't take
@@ -140,27 +140,16 @@ spec fn has_new_traces(before: Day?, after: Day?, flavor_id: Str, traces: Traces
 
 // The index of names only ignores case, so it would miss one that's spaced differently.
 fn check_name_is_free(db: State, name: Str, id: Str) {
-  spelling = plain_spelling(name)
+  spelling = respelled(name)
   for (other_id, other) in db.flavors_by_name() {
-    if other_id != id and plain_spelling(other.recipe.name) == spelling {
+    if other_id != id and respelled(other.recipe.name) == spelling {
       fail calls.invalid("There's already a flavor called {other.recipe.name}.")
     }
   }
 }
 
-fn tidied(typed: Recipe) -> Recipe {
+fn recipe_to_save(typed: Recipe) -> Recipe {
   name = FlavorName.of(unicode.trim(typed.name)) else fail calls.invalid("Enter a name.")
-  if plain_spelling(name).is_empty() { fail calls.invalid("Enter a name.") }
-  Recipe { ..typed, name, traces: tidy_traces(typed.traces) }
-}
-
-pub fn tidy_traces(typed: Traces) -> Traces {
-  for trace in typed {
-    if is_invisible(trace) { fail calls.invalid("A trace can't be blank.") }
-    if Trace.of(plain_spelling(trace)) is none {
-      fail calls.invalid("“{trace}” can't be used as a trace.")
-    }
-  }
-
-  plain_traces(typed)
+  if respelled(name).is_empty() { fail calls.invalid("Enter a name.") }
+  Recipe { ..typed, name, traces: traces_to_save(typed.traces) }
 }

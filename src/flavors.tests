@@ -1,5 +1,6 @@
 import test_tabs { BrowserTab, css }
 import server/scenarios
+import ../share/trace { respelled_traces }
 import ./account { signed_in }
 import ./creamery { enter_trace, open_creamery, shared_orders, three_flavors }
 import ./drawn { Spelling, lot_from_bits }
@@ -68,7 +69,7 @@ test "a flavor gets just the traces that were typed, whatever others are offered
 // A second spelling would count as a second trace, and cost a wash.
 test "a trace that's pasted with another kind of space is the same trace" {
   pasted: Trace = each("dark\u{a0}cocoa", "Dark\u{3000}cocoa", "dark\tcocoa\u{a0}")
-  expect tidied(Recipe { name: "Fudge", traces: ["nuts", pasted, "dark cocoa"] }).traces
+  expect recipe_to_save(Recipe { name: "Fudge", traces: ["nuts", pasted, "dark cocoa"] }).traces
     == ["dark cocoa", "nuts"]
 }
 
@@ -84,13 +85,13 @@ test "a second space doesn't make a second Mint Chip, nor a hidden one a second 
 }
 
 test "any two spellings of the same words are one trace" (first: Spelling, second: Spelling) {
-  expect tidied(Recipe { name: "Mocha", traces: [first.text(), second.text()] }).traces
+  expect recipe_to_save(Recipe { name: "Mocha", traces: [first.text(), second.text()] }).traces
     == ["café noir"]
 }
 
 // Otherwise each start would respell them again.
-test "respelling traces that are already plain changes nothing" (traces: Traces) {
-  expect plain_traces(plain_traces(traces)) == plain_traces(traces)
+test "respelling traces a second time changes nothing" (traces: Traces) {
+  expect respelled_traces(respelled_traces(traces)) == respelled_traces(traces)
 }
 
 test "any two spellings of the same words are one name" (first: Spelling, second: Spelling) {
@@ -102,13 +103,14 @@ test "any two spellings of the same words are one name" (first: Spelling, second
     refusal = "already a flavor called"
     expect maker.post_call(Server.flavors.add(other)).contains(refusal)
     expect maker.post_call(Server.flavors.update(mint_id, Edit.of(mint, other))).contains(refusal)
-    expect maker.send(Server.flavors.update(id, Edit.of(tidied(one), other))) == tidied(other)
+    expect maker.send(Server.flavors.update(id, Edit.of(recipe_to_save(one), other)))
+      == recipe_to_save(other)
   })
 }
 
 test "a name or a trace that can't be seen is refused" {
-  expect tidied(Recipe { name: "\u{ad}" }) fails e and e.message == "Enter a name."
-  expect tidied(Recipe { name: "Mint", traces: ["\u{200e}"] }) fails e
+  expect recipe_to_save(Recipe { name: "\u{ad}" }) fails e and e.message == "Enter a name."
+  expect recipe_to_save(Recipe { name: "Mint", traces: ["\u{200e}"] }) fails e
     and e.message == "A trace can't be blank."
 }
 
@@ -229,7 +231,7 @@ test "an ordered flavor's name can be respelled" (first: Spelling, second: Spell
     saved = shop.maker.send(shop.editing(mint, one))
     shop.flavor_ids[saved.name] = shop.id_of(mint)
     shop.order(shop.bistro, 2, saved)
-    expect shop.maker.send(shop.editing(saved, other)) == tidied(other)
+    expect shop.maker.send(shop.editing(saved, other)) == recipe_to_save(other)
   })
 }
 

@@ -2,7 +2,7 @@
 import time { Date }
 import server/backend { Now, Staff, User }
 import server/private_rows { Private }
-import ../share/recipe { Traces }
+import ../share/trace { Traces }
 import ./access { PlacedOrder }
 import ./account
 import ./days

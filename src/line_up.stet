@@ -8,7 +8,7 @@
 // is the bridge, and its run goes between the others.
 part line_up_proofs
 
-import ../share/recipe { Trace, Traces }
+import ../share/trace { Trace, Traces }
 import ./schedule { Lot, has_allergen, runs_allergens_last, taints, washes_between }
 
 pub fn arrange(lots: [Lot], allergens: [Trace]) -> List<Lot> {

@@ -1,4 +1,5 @@
 import random
+import ../share/trace { max_traces }
 import ./drawn {
   DrawnFlavor, FewTraces, TraceBits, drawn_allergens, drawn_lots, lot_from_bits, traces_from,
 }
@@ -113,7 +114,7 @@ test "ties are settled for the fewest washes at every count of traces" {
     var lots = List<Lot>()
     for bits in 0..8 {
       all_bits = shared_bits | bits
-      if (choice >> bits) & 1 == 1 and all_bits.count_ones() <= recipe.max_traces {
+      if (choice >> bits) & 1 == 1 and all_bits.count_ones() <= max_traces {
         lots.push(lot_from_bits(bits, all_bits))
       }
     }

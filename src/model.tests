@@ -2,8 +2,9 @@
 // turns. The proofs would pass a server that refused everything, and this wouldn't.
 import calls { Edit, Seen }
 import server/scenarios { TestClient, kill, start }
-import ../share/recipe { Recipe, Traces }
+import ../share/recipe { Recipe }
 import ../share/setup { Setup }
+import ../share/trace { Traces }
 import ./creamery { Creamery, Restaurant, open_creamery, shared_orders }
 import ./days
 import ./drawn { TraceBits, traces_from }

@@ -3,13 +3,13 @@ import calls { Edit }
 import time { Date }
 import server/backend { Now, Tx, User }
 import server/private_rows { Private }
-import ../share/recipe { FlavorName, Recipe, Trace, Traces }
+import ../share/recipe { FlavorName, Recipe }
+import ../share/trace { Trace, Traces, respelled }
 import ./access
 import ./day { Day }
 import ./days { DaySummary }
 import ./order { Cancellation, Order }
 import ./schedule { Lot }
-import ./spelling { plain_spelling }
 import ./state { Flavor, State }
 
 pub type Tubs = order.Tubs
@@ -122,7 +122,7 @@ export mutation set_tubs(
   // Any tubs that it gains have the name that it saw, and are to be made with the traces it saw.
   claim if succeeds and result > (old db).tubs_ordered(date, tx.user_id, seen.id) {
     db.flavors.row(seen.id) is some(saved)
-      and plain_spelling(saved.recipe.name) == plain_spelling(seen.name)
+      and respelled(saved.recipe.name) == respelled(seen.name)
       and db.days.row(date) is some(saved_day)
       and every lot in saved_day.lots { lot.flavor_id != seen.id or lot.traces == seen.traces }
   }
@@ -163,7 +163,7 @@ export mutation set_tubs(
 }
 
 fn check_is_as_seen(saved: Recipe, seen: SeenFlavor) {
-  if plain_spelling(saved.name) != plain_spelling(seen.name) or saved.traces != seen.traces {
+  if respelled(saved.name) != respelled(seen.name) or saved.traces != seen.traces {
     fail calls.invalid(
       "That flavor has changed, so no tubs were added. Check its name and traces, and order again."
     )

@@ -2,7 +2,8 @@
 import calls { Seen }
 import test_tabs { BrowserTab, css }
 import server/scenarios
-import ../share/recipe { Recipe, Trace, Traces }
+import ../share/recipe { Recipe }
+import ../share/trace { Trace, Traces }
 import ./creamery { open_creamery }
 import ./main { play }
 import ./packing

@@ -1,6 +1,6 @@
 // A slow model of lining up an open day, which shares no code with the app's.
-import ../share/recipe { Trace }
 import ../share/setup { Setup }
+import ../share/trace { Trace }
 import ./schedule { Lot }
 
 // Goes through every order that runs allergens last. `fewest[made][last]` is the fewest washes for

@@ -1,5 +1,5 @@
 // What each change does to a closed day's sheet, worked out on its steps as a maker would on paper.
-import ../share/recipe { Traces }
+import ../share/trace { Traces }
 import ./run { SheetLine }
 import ./schedule { Lot, Step }
 

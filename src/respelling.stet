@@ -7,14 +7,15 @@ pub fn State.respell_traces(edit self, now: Moment) {
   claim @respellings > old @respellings or identical(self, old self)
   claim @has_fitting_days_of(old self)
 
-  flavors =
-    @flavors.all().to_list().filter(((_, it)) => plain_traces(it.recipe.traces) != it.recipe.traces)
+  flavors = @flavors.all()
+    .to_list()
+    .filter(((_, it)) => respelled_traces(it.recipe.traces) != it.recipe.traces)
   dates = @days.all().keys().filter(date => needs_respelling(@day(date)))
   if flavors.is_empty() and dates.is_empty() { return }
 
   @respellings += 1
   for (id, flavor) in flavors {
-    recipe = Recipe { ..flavor.recipe, traces: plain_traces(flavor.recipe.traces) }
+    recipe = Recipe { ..flavor.recipe, traces: respelled_traces(flavor.recipe.traces) }
     @flavors.put(id, Flavor { ..flavor, recipe })
   }
 
@@ -26,20 +27,20 @@ pub fn State.respell_traces(edit self, now: Moment) {
 }
 
 fn needs_respelling(planned: Day) -> Bool {
-  planned.lots.any(lot => plain_traces(lot.traces) != lot.traces)
-    or planned.cleared.any(traces => plain_traces(traces) != traces)
+  planned.lots.any(lot => respelled_traces(lot.traces) != lot.traces)
+    or planned.cleared.any(traces => respelled_traces(traces) != traces)
 }
 
 // Two spellings may turn out to be one trace, with no need of a wash between them. An open day can
 // drop that wash, but a closed one keeps it.
 fn respelled_day(planned: Day, allergens: Traces, now: Moment) -> Day {
-  lots = planned.lots.map(lot => Lot { ..lot, traces: plain_traces(lot.traces) })
+  lots = planned.lots.map(lot => Lot { ..lot, traces: respelled_traces(lot.traces) })
   if planned.takes_orders(now) {
     return Day { ..planned, lots }.lined_up_if_it_fits(allergens)
   }
 
   kept = planned.with_washes_kept()
-  Day { ..kept, lots, cleared: kept.cleared.map(traces => plain_traces(traces)) }
+  Day { ..kept, lots, cleared: kept.cleared.map(traces => respelled_traces(traces)) }
 }
 
 // It has the same dates, and any day that has changed fits.

@@ -96,7 +96,7 @@ fn check_flavors(before: State, after: State, edit tx: saved_state.Tx) {
 
   ordered_names_stay = after.flavors.all_changes(before.flavors, (id, old_row, new_row) => {
     (some(old_flavor), some(new_flavor)) = (old_row, new_row) else return true
-    plain_spelling(new_flavor.recipe.name) == plain_spelling(old_flavor.recipe.name)
+    respelled(new_flavor.recipe.name) == respelled(old_flavor.recipe.name)
       or not after.orders.all().values().any(stored => opened(stored).mentions(id))
   })
 
@@ -294,7 +294,7 @@ fn check_respelling(before: State, after: State, edit tx: saved_state.Tx) {
     and after.names.all_changes(before.names, (_, _, _) => false)
     and after.flavors.all_changes(before.flavors, (_, old_row, new_row) => {
       (some(old_flavor), some(new_flavor)) = (old_row, new_row) else return false
-      traces = plain_traces(old_flavor.recipe.traces)
+      traces = respelled_traces(old_flavor.recipe.traces)
       new_flavor == Flavor { ..old_flavor, recipe: Recipe { ..old_flavor.recipe, traces } }
     })
     and after.days.all_changes(before.days, (_, old_row, new_row) => {

@@ -2,7 +2,8 @@
 import calls { Seen }
 import time { Date }
 import server/backend { Now, Staff }
-import ../share/recipe { Tint, Trace }
+import ../share/recipe { Tint }
+import ../share/trace { Trace }
 import ./day { Day }
 import ./days { DaySummary }
 import ./schedule { Lot, Step, has_allergen }

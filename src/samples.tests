@@ -1,7 +1,8 @@
 // The dates, flavors and other values that many tests use.
 import time { Date, TimeOfDay }
-import ../share/recipe { Recipe, Trace, Traces }
+import ../share/recipe { Recipe }
 import ../share/setup { Minutes, Setup }
+import ../share/trace { Trace, Traces }
 import ./day { Day }
 import ./line_up
 import ./schedule { Lot }

@@ -1,7 +1,7 @@
 // Turns a line of flavors into the machine's steps: batches, and the washes between them.
-part schedule_proofs
+import ../share/trace { Trace, Traces }
 
-import ../share/recipe { Trace, Traces }
+part schedule_proofs
 
 // Some tubs of one flavor. That's all of a day's, or else one batch of them.
 pub data Lot { flavor_id: Text, traces: Traces, tubs: Size }

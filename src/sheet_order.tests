@@ -2,7 +2,7 @@
 // line_up.tests tests the search for that order, without a server.
 import test_tabs { css }
 import server/scenarios { wait }
-import ../share/recipe { Recipe, Traces }
+import ../share/recipe { Recipe }
 import ./allergens
 import ./creamery { Creamery, batch_of_each, enter_trace, open_creamery }
 import ./days

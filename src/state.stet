@@ -12,13 +12,13 @@ import server/members
 import server/private_rows { Private }
 import server/saved_state
 import server/store
-import ../share/recipe { Recipe, Traces }
+import ../share/recipe { Recipe }
+import ../share/trace { Traces, respelled, respelled_traces }
 import ./day { Day }
 import ./line_up
 import ./order { Cancellation, Order }
 import ./roles { Role }
 import ./schedule { Lot }
-import ./spelling { plain_spelling, plain_traces }
 
 // A form shows the message that follows each `where`.
 pub type UserName = Text

@@ -1,7 +1,8 @@
 // Two makers change the same traces at once, and the slower is asked which to keep.
 import test_tabs { BrowserTab, css }
 import server/scenarios { wait }
-import ../share/recipe { Recipe, Traces }
+import ../share/recipe { Recipe }
+import ../share/trace { Traces }
 import ./allergens
 import ./creamery { Creamery, enter_trace, open_creamery }
 import ./drawn { TraceBits, traces_from }

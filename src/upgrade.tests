@@ -2,7 +2,8 @@
 import calls { Edit }
 import test_tabs { css }
 import server/scenarios { wait }
-import ../share/recipe { Recipe, Trace, Traces }
+import ../share/recipe { Recipe }
+import ../share/trace { Trace, Traces }
 import ./creamery { Creamery, open_creamery }
 import ./days
 import ./earlier_release { add_as_pasted, play_before_upgrade, upgrade }

@@ -3,7 +3,8 @@ import editing { Draft }
 import text_search
 import widgets/combobox { MultiSelect, Option }
 import widgets/dialog { Dialog }
-import ../../share/recipe { Recipe, Tint, Trace, Traces }
+import ../../share/recipe { Recipe, Tint }
+import ../../share/trace { Trace, Traces }
 import ../../src/allergens
 import ../../src/flavors { ListedFlavor }
 import ./flavor_parts { Scoop }

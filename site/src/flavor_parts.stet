@@ -1,6 +1,7 @@
 // How a flavor looks, wherever it's shown.
 import icons { Icon }
-import ../../share/recipe { Recipe, Tint, Trace }
+import ../../share/recipe { Recipe, Tint }
+import ../../share/trace { Trace }
 
 // A tub with a scoop in it. Set --scoop-size to resize it.
 pub view Scoop(tint: Tint) {

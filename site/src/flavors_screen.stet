@@ -1,6 +1,6 @@
 // The makers' list of flavors.
 import icons { Icon }
-import ../../share/recipe { Traces }
+import ../../share/trace { Traces }
 import ../../src/allergens
 import ../../src/flavors { ListedFlavor }
 import ./flavor_forms { AllergensEditor, FlavorEditor, NewFlavorDialog }

@@ -1,7 +1,7 @@
 // The day's batches and washes, which a maker ticks off in order.
 import calls
 import icons { Icon }
-import ../../share/recipe { Trace }
+import ../../share/trace { Trace }
 import ../../src/run { Batch, RunSheet, SheetLine }
 import ./day_parts { clock_time, in_tubs }
 import ./flavor_parts { Allergen, Scoop, TraceList }
