@@ -1,4 +1,6 @@
 // The makers' list of the traces that are allergens.
+part allergens_proofs
+
 import calls { Edit }
 import time { Date }
 import server/backend { Staff, Tx }
@@ -38,16 +40,4 @@ fn line_up_open_days(edit db: State, now: Moment) {
     planned = db.day(date)
     if planned.takes_orders(now) { db.save_day(date, planned.lined_up(db.allergens)) }
   }
-}
-
-// An open day has the best line for the same lots, and still fits. Any other is as it was.
-spec fn is_lined_up(before: Day?, after: Day?, allergens: [Trace], at: Moment) -> Bool {
-  was = before else return after is none
-  now = after else return false
-  if not was.takes_orders(at) { return identical(now, was) }
-  identical(now, Day { ..was, lots: now.lots })
-    and line_up.is_best_line(now.lots, allergens)
-    and now.has_same_tubs(was)
-    and (every lot in now.lots { was.lots.has(lot) })
-    and now.fits()
 }

@@ -1,4 +1,6 @@
 // The makers' list of flavors.
+part flavors_proofs
+
 import calls { Edit }
 import time { Date }
 import unicode
@@ -96,46 +98,6 @@ fn has_other_traces(planned: Day, flavor_id: Str, traces: Traces) -> Bool {
 
 export mutation set_on_menu(_: Staff, edit db: State, id: Text, is_on_menu: Bool) {
   db.flavors.put(id, Flavor { ..db.flavor(id), is_on_menu })
-}
-
-// Each day is as it was. Or else it had the old traces and hadn't begun, only its line has
-// changed, it has the same tubs, and it still fits.
-spec fn only_replanned(
-  before: State,
-  after: State,
-  flavor_id: Str,
-  traces: Traces,
-  at: Moment,
-) -> Bool {
-  every date: Date {
-    identical(after.days.row(date), before.days.row(date))
-      or (before.days.row(date) is some(was)
-        and after.days.row(date) is some(now)
-        and has_other_traces(was, flavor_id, traces)
-        and was.steps_done == 0
-        and is_new_line(was, now, before.allergens, at)
-        and now.has_same_tubs(was)
-        and now.fits())
-  }
-}
-
-spec fn is_new_line(was: Day, now: Day, allergens: [Trace], at: Moment) -> Bool {
-  if was.takes_orders(at) {
-    identical(now, Day { ..was, lots: now.lots }) and line_up.is_best_line(now.lots, allergens)
-  } else {
-    identical(now, Day { ..was, lots: now.lots, is_closed: true, kept_washes: now.kept_washes })
-      and now.keeps_order_of(was)
-      and now.keeps_washes_of(was)
-  }
-}
-
-// Unless the day is finished, the flavor's lot has the new traces, and the rest are as they were.
-spec fn has_new_traces(before: Day?, after: Day?, flavor_id: Str, traces: Traces) -> Bool {
-  (some(was), some(now)) = (before, after) else return true
-  now.is_all_ticked() or (any lot in was.lots { lot.tubs == 0 }) or every lot in now.lots {
-    lot.tubs > 0
-      and if lot.flavor_id == flavor_id { lot.traces == traces } else { was.lots.has(lot) }
-  }
 }
 
 // The index of names only ignores case, so it would miss one that's spaced differently.

@@ -1,13 +1,9 @@
 // A day's run, as a restaurant follows it.
 import time { Date }
 import server/backend { Now, Staff, User }
-import server/private_rows { Private }
-import ../share/trace { Traces }
 import ./access { PlacedOrder }
 import ./account
 import ./days
-import ./order { Order }
-import ./orders { outcome }
 import ./packing { Crate }
 import ./roles { Role }
 import ./run { RunSheet }
@@ -50,35 +46,4 @@ export query progress(user: User, db: State, now: Now, date: Date) -> FollowedRu
   }
 
   FollowedRun { sheet, crate }
-}
-
-// A restaurant is sent the same steps, times and ticks as a maker.
-pub proof fn follows_the_makers_sheet(user: User, staff: Staff, db: State, now: Now, date: Date) {
-  claim if progress(user, db, now, date) returns followed
-      and run.sheet(staff, db, now, date) returns makers {
-    followed.sheet.day == makers.day
-      and followed.sheet.lines == makers.lines
-      and followed.sheet.steps_done == makers.steps_done
-  }
-}
-
-// Nothing calls this. It proves that, given the day's line, neither another restaurant's order nor
-// the list of allergens makes any difference to what's followed, or to its refusal.
-pub fn progress_hides_orders_and_allergens(
-  user: User,
-  edit db: State,
-  now: Now,
-  date: Date,
-  other: (Date, Text),
-  theirs: Private<Order>?,
-  allergens: Traces,
-) -> ProofOnly<Bool> fails nothing {
-  claim result
-
-  if other.1 == user.id { return proof_only(true) }
-  before = outcome(() => progress(user, db, now, date))
-  if theirs is some(stored) { db.orders.put(other, stored) } else { db.orders.remove(other) }
-  db.allergens = allergens
-  after = outcome(() => progress(user, db, now, date))
-  proof_only(identical(before, after))
 }

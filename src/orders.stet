@@ -1,4 +1,6 @@
 // A restaurant's side of a production day: what still fits, and what it has ordered.
+part orders_proofs
+
 import calls { Edit }
 import time { Date }
 import server/backend { Now, Tx, User }
@@ -183,39 +185,4 @@ fn check_room(planned: Day, flavor_id: Str, flavor: Flavor, allergens: [Trace], 
       "The day only has time for {room.with_noun("more tub", "more tubs")} of {name}."
     )
   }
-}
-
-// Each one is listed, with its flavor's name, its tubs and the maker's reason.
-spec fn shows_cancellations(shown: [CanceledTubs], db: State, saved: [Cancellation]) -> Bool {
-  shown.size == saved.size and every i in 0..saved.size {
-    db.flavors.row(saved[i].flavor_id) is some(flavor)
-      and shown[i].flavor == flavor.recipe.name
-      and shown[i].tubs == saved[i].tubs
-      and shown[i].reason == saved[i].reason
-  }
-}
-
-// Nothing calls this. It proves that, given the day's totals, another restaurant's order makes no
-// difference to a menu, or to its refusal.
-pub fn menu_hides_other_orders(
-  user: User,
-  edit db: State,
-  now: Now,
-  date: Date,
-  other: (Date, Text),
-  theirs: Private<Order>?,
-) -> ProofOnly<Bool> fails nothing {
-  claim result
-
-  if other.1 == user.id { return proof_only(true) }
-  before = outcome(() => menu(user, db, now, date))
-  if theirs is some(stored) { db.orders.put(other, stored) } else { db.orders.remove(other) }
-  after = outcome(() => menu(user, db, now, date))
-  proof_only(identical(before, after))
-}
-
-pub type Outcome<T, E> = replied(T) | refused(E)
-
-pub fn outcome<T, E>(call: fn() -> T fails E) -> Outcome<T, E> {
-  :replied(call() catch failure { return :refused(failure) })
 }

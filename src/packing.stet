@@ -1,4 +1,6 @@
 // A day's orders as a maker sees them: whose tubs to pack, and canceling those that can't be made.
+part packing_proofs
+
 import calls { Seen }
 import time { Date }
 import unicode
@@ -130,22 +132,4 @@ fn check_can_go(tubs: Int, ordered: Int, unticked: Int) {
   }
 
   fail calls.invalid("{limit} can be canceled.{why}", field: "tubs")
-}
-
-spec fn has_canceled(
-  before: State,
-  after: State,
-  seen: OrderedTubs,
-  tubs: Int,
-  reason: Reason,
-) -> Bool {
-  OrderedTubs { date, restaurant_id, flavor_id, .. } = seen
-  was = before.saved_order(date, restaurant_id) else return false
-  now = after.saved_order(date, restaurant_id) else return false
-  lost = Tubs.of(tubs) else return false
-  after.orders.differs_only_at(before.orders, (date, restaurant_id))
-    and was.tubs_of(flavor_id) == seen.tubs
-    and now.tubs_of(flavor_id) == seen.tubs - tubs
-    and now.canceled == was.canceled + [Cancellation { flavor_id, tubs: lost, reason }]
-    and now.only_cancels(was)
 }

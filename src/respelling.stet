@@ -42,11 +42,3 @@ fn respelled_day(planned: Day, allergens: Traces, now: Moment) -> Day {
   kept = planned.with_washes_kept()
   Day { ..kept, lots, cleared: kept.cleared.map(traces => respelled_traces(traces)) }
 }
-
-// It has the same dates, and any day that has changed fits.
-spec fn State.has_fitting_days_of(self, before: State) -> Bool {
-  every date: Date {
-    identical(@days.row(date), before.days.row(date))
-      or (before.days.row(date) is not none and @days.row(date) is some(planned) and planned.fits())
-  }
-}

@@ -20,7 +20,8 @@ pub State is saved_state.Stored {
     check_orders(before, after, edit tx)
     check_respelling(before, after, edit tx)
 
-    // These are in valid.stet. `invariants` checks the traces and the tubs as the server runs.
+    // These are in state_proofs.stet. `invariants` checks the traces and the tubs as the server
+    // runs.
     if not tx.skips_proof {
       proved require if before.goes_by_current_traces() { after.goes_by_current_traces() }
       proved require if before.makes_what_is_accepted() { after.makes_what_is_accepted() }

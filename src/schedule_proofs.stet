@@ -1,7 +1,167 @@
-// When two lines begin with the same steps, which shows that a cancellation leaves the ticked ones
-// alone. None of this runs.
+// What the claims about steps mean, and the lemmas that prove them. None of this runs.
 part of schedule
 
+// If one batch comes straight after another, it contains every trace that the other left.
+pub spec fn is_never_tainted(sheet: [Step]) -> Bool {
+  every i in 1..sheet.size {
+    if sheet[i - 1] is :batch(first) and sheet[i] is :batch(second) {
+      every trace in first.traces { second.traces.has(trace) }
+    }
+  }
+}
+
+// Each wash is between two batches, of which the first left a trace that the second lacks.
+pub spec fn has_no_idle_wash(sheet: [Step]) -> Bool {
+  every i in 0..sheet.size {
+    if sheet[i] is :wash {
+      0 < i < sheet.size - 1
+        and sheet[i - 1] is :batch(first)
+        and sheet[i + 1] is :batch(second)
+        and (any trace in first.traces { not second.traces.has(trace) })
+    }
+  }
+}
+
+// How many of these lots lack a trace of the one before.
+pub spec fn washes_between(lots: [Lot]) -> Int {
+  claim result >= 0
+
+  if lots.size < 2 { return 0 }
+  washes_between(lots[..lots.size - 1])
+    + Int(taints(lots[lots.size - 2].traces, lots[lots.size - 1].traces))
+}
+
+// The step before `position` is a batch that leaves the trace, and the next batch lacks it.
+pub spec fn would_taint(trace: Trace, steps: [Step], position: Int) -> Bool {
+  steps.get(position - 1) is some(:batch(first))
+    and steps[position..].first_where(step => step is :batch(_)) is some(:batch(second))
+    and first.traces.has(trace)
+    and not second.traces.has(trace)
+}
+
+// The washes go by the batches' traces, so they're only right if these are.
+pub spec fn carries_own_traces(sheet: [Step], lots: [Lot]) -> Bool {
+  every step in sheet {
+    if step is :batch(batch) { is_from(batch, lots) }
+  }
+}
+
+spec fn is_from(batch: Lot, lots: [Lot]) -> Bool {
+  any lot in lots {
+    lot.flavor_id == batch.flavor_id and lot.traces == batch.traces
+  }
+}
+
+pub spec fn runs_allergens_last(line: [Lot], allergens: [Trace]) -> Bool {
+  every j in 0..line.size {
+    every i in 0..j {
+      if has_allergen(line[i].traces, allergens) { has_allergen(line[j].traces, allergens) }
+    }
+  }
+}
+
+pub spec fn churns_allergens_last(sheet: [Step], allergens: [Trace]) -> Bool {
+  every j in 0..sheet.size {
+    every i in 0..j {
+      if sheet[i] is :batch(earlier) and sheet[j] is :batch(later) {
+        if has_allergen(earlier.traces, allergens) { has_allergen(later.traces, allergens) }
+      }
+    }
+  }
+}
+
+pub spec fn batches_in(sheet: [Step]) -> [Lot] {
+  sheet.flat_map(step => if step is :batch(batch) { [batch] } else { [] })
+}
+
+pub spec fn filled_batches(lot: Lot, tubs_per_batch: Size) -> [Lot] {
+  require tubs_per_batch > 0
+  claim result.size == Int(lot.tubs).ceil_div(tubs_per_batch)
+
+  full = range_list(0, lot.tubs / tubs_per_batch).map(_ => Lot { ..lot, tubs: tubs_per_batch })
+  left_over = lot.tubs % tubs_per_batch
+  if left_over == 0 { full } else { full + [Lot { ..lot, tubs: left_over }] }
+}
+
+pub spec fn fewest_batches(lots: [Lot], tubs_per_batch: Size) -> Int {
+  require tubs_per_batch > 0
+
+  lots.sum(lot => Int(lot.tubs).ceil_div(tubs_per_batch))
+}
+
+// Each lot has its washes and then its batches, and any washes that are left come last.
+pub spec fn sheet_for(lots: [Lot], tubs_per_batch: Size, kept: [Size]) -> [Step] {
+  require tubs_per_batch > 0
+
+  steps_for_first(lots.size, lots, tubs_per_batch, kept)
+    + washes_in_a_row(washes_before(lots, kept, lots.size))
+}
+
+pub spec fn steps_for_first(
+  count: Size,
+  lots: [Lot],
+  tubs_per_batch: Size,
+  kept: [Size],
+) -> [Step] {
+  require tubs_per_batch > 0 and count <= lots.size
+
+  if count == 0 { return [] }
+  steps_for_first(count - 1, lots, tubs_per_batch, kept)
+    + washes_in_a_row(washes_before(lots, kept, count - 1))
+    + filled_batches(lots[count - 1], tubs_per_batch).map(batch => Step.batch(batch))
+}
+
+pub spec fn washes_in_a_row(count: Size) -> [Step] { range_list(0, count).map(_ => Step.wash) }
+
+// The store's proofs only need to know that this is the same for the same line.
+pub spec fn step_count(lots: [Lot], tubs_per_batch: Size, kept: [Size]) -> Int {
+  opaque
+
+  require tubs_per_batch > 0
+
+  sheet_for(lots, tubs_per_batch, kept).size
+}
+
+// If the sheet ends with a batch, that's of the last lot that has any. With no kept washes, it
+// does.
+spec fn ends_as_lots_do(sheet: [Step], lots: [Lot], has_none_kept: Bool) -> Bool {
+  last = lots.last_where(lot => lot.tubs > 0)
+  if sheet.last() is some(:batch(batch)) {
+    last is some(lot) and lot.traces == batch.traces
+  } else {
+    not has_none_kept or last is none
+  }
+}
+
+spec fn tubs_of(lots: [Lot], id: Str) -> Int {
+  lots.sum(lot => if lot.flavor_id == id { Int(lot.tubs) } else { 0 })
+}
+
+spec fn tubs_churned(sheet: [Step], id: Str) -> Int {
+  sheet.sum(step => if step is :batch(lot) and lot.flavor_id == id { Int(lot.tubs) } else { 0 })
+}
+
+// This is the harm that the washes are for. A trace stays in the machine until it's washed out, so
+// however many batches ago it was left, it mustn't reach a flavor that doesn't have it.
+pub proof fn no_trace_strays(sheet: [Step], from: Int, to: Int, trace: Trace) {
+  require is_never_tainted(sheet) and 0 <= from <= to < sheet.size
+  require sheet[from] is :batch(source) and source.traces.has(trace)
+  require every i in from..=to { sheet[i] is not :wash }
+  claim sheet[to] is :batch(later) and later.traces.has(trace)
+
+  if from < to { no_trace_strays(sheet, from, to - 1, trace) }
+}
+
+// A lot's batches are its first one, and then the batches of what that leaves.
+proof fn first_batch(lot: Lot, tubs: Size, tubs_per_batch: Size) {
+  require 0 < tubs and tubs == min(lot.tubs, tubs_per_batch)
+  claim filled_batches(lot, tubs_per_batch)
+    == [Lot { ..lot, tubs }] + filled_batches(Lot { ..lot, tubs: lot.tubs - tubs }, tubs_per_batch)
+}
+
+// ## When two lines begin with the same steps
+
+// These show that a cancellation leaves the ticked steps alone.
 pub spec fn start_alike(one: [Step], other: [Step], count: Int) -> Bool {
   every i in 0..count { one.get(i) == other.get(i) }
 }

@@ -2,7 +2,7 @@
 // the reply is sent. rules.stet says which changes are allowed.
 part respelling
 part rules
-part valid
+part state_proofs
 
 import calls
 import time { Date }

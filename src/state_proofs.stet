@@ -128,3 +128,13 @@ proof fn one_row_moves_sum(
     == before.entries().sum(amount)
       - (if before.row(key) is some(row) { amount((key, row)) } else { 0 })
 }
+
+// ## Respelling
+
+// It has the same dates, and any day that has changed fits.
+spec fn State.has_fitting_days_of(self, before: State) -> Bool {
+  every date: Date {
+    identical(@days.row(date), before.days.row(date))
+      or (before.days.row(date) is not none and @days.row(date) is some(planned) and planned.fits())
+  }
+}
