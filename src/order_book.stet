@@ -3,6 +3,8 @@ import fields
 import time { Date }
 import server/backend { Now, Request, ServerZone, User }
 import ./access { PlacedOrder }
+import ./day { Day }
+import ./order { Order }
 import ./state { database, State }
 
 pub type Status = accepted | ready | canceled
@@ -41,29 +43,35 @@ export query month(
   MonthOfOrders { first_day: wanted.first_day(), entries }
 }
 
-fn entries_for(db: State, placed: PlacedOrder, names: Map<Text, Text>) -> List<Entry> {
-  planned = db.day(placed.date)
-  accepted = placed.order.accepted.map((flavor_id, tubs) => {
-    (
-      flavor_id,
-      tubs,
-      if planned.has_made(flavor_id) { Status.ready } else { Status.accepted },
-      Text(),
-    )
+// What an order has of one flavor, or one of its cancellations.
+data OrderLine { flavor_id: Text, tubs: Int, status: Status, reason: Text = "" }
+
+fn lines_in(ordered: Order, planned: Day) -> List<OrderLine> {
+  accepted = ordered.accepted.map((flavor_id, tubs) => OrderLine {
+    flavor_id,
+    tubs,
+    status: if planned.has_made(flavor_id) { :ready } else { :accepted },
   })
 
-  lines = accepted
-    + placed.order.canceled.map(it => (it.flavor_id, it.tubs, Status.canceled, Text(it.reason)))
-  List.filled_by(lines.size, i => {
-    (flavor_id, tubs, status, reason) = lines[i]
-    Entry {
-      id: "{placed.date}/{placed.restaurant_id}/{i}",
-      date: placed.date,
-      restaurant: names.get(placed.restaurant_id) else panic("each is named"),
-      flavor: db.flavor(flavor_id).recipe.name,
-      tubs,
-      status,
-      reason,
-    }
+  canceled = ordered.canceled.map(it => OrderLine {
+    flavor_id: it.flavor_id,
+    tubs: it.tubs,
+    status: :canceled,
+    reason: it.reason,
+  })
+
+  accepted + canceled
+}
+
+fn entries_for(db: State, placed: PlacedOrder, names: Map<Text, Text>) -> List<Entry> {
+  lines = lines_in(placed.order, db.day(placed.date))
+  List.filled_by(lines.size, i => Entry {
+    id: "{placed.date}/{placed.restaurant_id}/{i}",
+    date: placed.date,
+    restaurant: names.get(placed.restaurant_id) else panic("each is named"),
+    flavor: db.flavor(lines[i].flavor_id).recipe.name,
+    tubs: lines[i].tubs,
+    status: lines[i].status,
+    reason: lines[i].reason,
   })
 }
