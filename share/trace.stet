@@ -53,10 +53,12 @@ pub fn respelled(text: Str) -> Text {
   unicode.words(unicode.name_key(visible)).join(" ")
 }
 
-// The schedule counts and compares traces, so each is saved once, in one spelling. Any that leave
-// nothing are dropped.
+// The schedule counts and compares traces, so each is saved once, in one spelling.
 pub fn respelled_traces(traces: [Trace]) -> List<Trace> {
   claim result.size <= traces.size
+  claim every kept: Trace {
+    result.has(kept) == any trace in traces { respelled_trace(trace) == kept }
+  }
 
   // No allergen is lost, since one that's listed is a Trace that has been respelled.
   claim every trace in traces {
@@ -66,18 +68,22 @@ pub fn respelled_traces(traces: [Trace]) -> List<Trace> {
   var distinct = List<Trace>()
   for done, trace in traces {
     invariant distinct.size <= done
-    invariant every earlier in traces[..done] {
-      if Trace.of(respelled(earlier)) is some(wanted) { distinct.has(wanted) }
+    invariant every kept: Trace {
+      distinct.has(kept) == any earlier in traces[..done] { respelled_trace(earlier) == kept }
     }
 
-    spelling = respelled(trace)
-    if spelling.is_empty() { continue }
-
-    // Lower case can be too long, since İ becomes two characters. A typed trace is refused for
-    // that, but a saved one stays as it is, as dropping it could lose a wash.
-    kept = Trace.of(spelling) else trace
-    if not distinct.has(kept) { distinct.push(kept) }
+    if respelled_trace(trace) is some(kept) and not distinct.has(kept) { distinct.push(kept) }
   }
 
   distinct.sorted()
+}
+
+// This is none if nothing is left of it.
+fn respelled_trace(trace: Trace) -> Trace? {
+  spelling = respelled(trace)
+  if spelling.is_empty() { return none }
+
+  // Lower case can be too long, since İ becomes two characters. A typed trace is refused for that,
+  // but a saved one stays as it is, as dropping it could lose a wash.
+  Trace.of(spelling) else trace
 }

@@ -83,7 +83,7 @@ pub fn Day.cut_by(self, flavor_id: Str, tubs: Size) -> Day {
   cut = @with_washes_kept().cut_at(at, tubs).without_spare_washes()
   proof {
     prove cut.is_cut_from(self, at, tubs)
-    cut_keeps_ticked_steps(self, cut)
+    cut_keeps_ticked_steps(self, cut, @steps())
     cut_keeps_other_tubs(self, cut, at, tubs)
     cut_keeps_order(self, cut, at, tubs)
     cut_keeps_washes(self, cut, at, tubs)

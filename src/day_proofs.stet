@@ -140,9 +140,35 @@ proof fn cut_keeps_washes(was: Day, cut: Day, at: Size, tubs: Size) {
   }
 }
 
-proof fn cut_keeps_ticked_steps(was: Day, cut: Day) {
+proof fn cut_keeps_ticked_steps(was: Day, cut: Day, steps: [Step]) {
   require cut.setup == was.setup and cut.steps_done == was.steps_done == cut.cleared.size
-  require schedule.start_alike(was.sheet(), cut.sheet(), was.steps_done)
-  require every i in 0..was.steps_done { cut.cleared[i] == was.clears_at(was.sheet(), i) }
+  require steps == was.sheet() and schedule.start_alike(was.sheet(), cut.sheet(), was.steps_done)
+  require every i in 0..was.steps_done { cut.cleared[i] == was.clears_at(steps, i) }
   claim if cut.keeps_ticked_steps_of(was) returns is_kept { is_kept }
+}
+
+// ## What follows if only a closed day's traces change
+
+pub proof fn new_traces_keep_line(was: Day, changed: Day) {
+  require changed.setup == was.setup and changed.steps_done == was.steps_done
+  require changed.lots.size == was.lots.size and every i in 0..was.lots.size {
+    changed.lots[i] == Lot { ..was.lots[i], traces: changed.lots[i].traces }
+  }
+
+  require changed.kept_washes.size == was.lots.size + 1
+    and every at in 0..=was.lots.size { changed.kept_washes[at] == was.washes_before(at) }
+
+  claim changed.keeps_order_of(was) and changed.keeps_washes_of(was)
+
+  // If they need no more washes, a finished day stays so.
+  claim if schedule.taints_no_more(changed.lots, was.lots) {
+    changed.is_all_ticked() == was.is_all_ticked()
+  }
+
+  if schedule.taints_no_more(changed.lots, was.lots) {
+    prove every at in 0..=was.lots.size { changed.washes_before(at) == was.washes_before(at) }
+    schedule.same_step_count(
+      was.lots, was.kept_washes, changed.lots, changed.kept_washes, was.setup.tubs_per_batch,
+    )
+  }
 }

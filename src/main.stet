@@ -1,5 +1,6 @@
 // Starts the server, which embeds the built page. Its settings are HOST, PORT, HOSTS, DATA, TZ,
 // STET_BEHIND_PROXY, ADMIN_EMAIL, ADMIN_PASSWORD and those in mail_settings.stet.
+part reply_proofs
 
 import cores
 import settings
@@ -16,7 +17,7 @@ import server/saved_state
 import ./access
 import ./people
 import ./routes
-import ./state { database }
+import ./state { State, database }
 
 // Apart from the store's own rules, only access.readable can look inside a saved order.
 claim never uses private_rows.read_as except [

@@ -1,5 +1,7 @@
 // Proofs that compare two replies, such as one with another restaurant's order and one without.
 // Nothing calls these.
+part of main
+
 import time { Date }
 import server/backend { Now, Staff, User }
 import server/private_rows { Private }
@@ -8,7 +10,6 @@ import ./follow
 import ./order { Order }
 import ./orders
 import ./run
-import ./state { State }
 
 // A restaurant is sent the same steps, times and ticks as a maker.
 pub proof fn follows_the_makers_sheet(user: User, staff: Staff, db: State, now: Now, date: Date) {

@@ -303,3 +303,56 @@ pub proof fn same_until_washes(
     same_until_washes(at + 1, ticks, lots, kept, other_kept, tubs_per_batch)
   }
 }
+
+// ## When two lines have as many steps
+
+// These show that respelling leaves a finished day finished.
+pub spec fn taints_no_more(lots: [Lot], earlier: [Lot]) -> Bool {
+  lots.size == earlier.size and every j in 0..lots.size {
+    every i in 0..j {
+      taints(earlier[i].traces, earlier[j].traces) or not taints(lots[i].traces, lots[j].traces)
+    }
+  }
+}
+
+pub proof fn same_step_count(
+  lots: [Lot],
+  kept: [Size],
+  other: [Lot],
+  other_kept: [Size],
+  tubs_per_batch: Size,
+) {
+  require tubs_per_batch > 0 and lots.size == other.size
+  require every i in 0..lots.size { lots[i].tubs == other[i].tubs }
+  require every at in 0..=lots.size {
+    washes_before(lots, kept, at) == washes_before(other, other_kept, at)
+  }
+
+  claim step_count(lots, tubs_per_batch, kept) == step_count(other, tubs_per_batch, other_kept)
+
+  unfold step_count(lots, tubs_per_batch, kept)
+  unfold step_count(other, tubs_per_batch, other_kept)
+  as_many_first_steps(lots.size, lots, kept, other, other_kept, tubs_per_batch)
+}
+
+proof fn as_many_first_steps(
+  count: Size,
+  lots: [Lot],
+  kept: [Size],
+  other: [Lot],
+  other_kept: [Size],
+  tubs_per_batch: Size,
+) {
+  require tubs_per_batch > 0 and count <= lots.size and count <= other.size
+  require every at in 0..count {
+    lots[at].tubs == other[at].tubs
+      and washes_before(lots, kept, at) == washes_before(other, other_kept, at)
+  }
+
+  claim steps_for_first(count, lots, tubs_per_batch, kept).size
+    == steps_for_first(count, other, tubs_per_batch, other_kept).size
+
+  if count > 0 {
+    as_many_first_steps(count - 1, lots, kept, other, other_kept, tubs_per_batch)
+  }
+}

@@ -13,7 +13,7 @@ import server/private_rows { Private }
 import server/saved_state
 import server/store
 import ../share/recipe { Recipe }
-import ../share/trace { Traces, respelled, respelled_traces }
+import ../share/trace { Trace, Traces, respelled, respelled_traces }
 import ./day { Day }
 import ./line_up
 import ./order { Cancellation, Order }

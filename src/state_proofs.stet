@@ -131,10 +131,47 @@ proof fn one_row_moves_sum(
 
 // ## Respelling
 
-// It has the same dates, and any day that has changed fits.
-spec fn State.has_fitting_days_of(self, before: State) -> Bool {
+// It has the same dates, and any day that has changed is respelled, and fits.
+spec fn State.has_respelled_days_of(self, before: State, now: Moment) -> Bool {
   every date: Date {
     identical(@days.row(date), before.days.row(date))
-      or (before.days.row(date) is not none and @days.row(date) is some(planned) and planned.fits())
+      or (before.days.row(date) is some(old_day)
+        and @days.row(date) is some(new_day)
+        and is_respelled_day(old_day, new_day, now)
+        and new_day.fits())
   }
+}
+
+// It has the same tubs and ticks. If orders have closed, its line keeps its order and its washes.
+spec fn is_respelled_day(old_day: Day, new_day: Day, now: Moment) -> Bool {
+  new_day.has_same_tubs(old_day)
+    and if old_day.takes_orders(now) {
+      identical(new_day, Day { ..old_day, lots: new_day.lots })
+    } else {
+      new_day.is_closed
+        and (new_day.setup, new_day.starts) == (old_day.setup, old_day.starts)
+        and (new_day.steps_done, new_day.has_had_tick) == (old_day.steps_done, old_day.has_had_tick)
+        and new_day.keeps_order_of(old_day)
+        and new_day.keeps_washes_of(old_day)
+    }
+}
+
+// Each lot is one of the old ones, respelled, and a day that was finished still is.
+spec fn has_respelled_lots(before: Day?, after: Day?) -> Bool {
+  old_day = before else return after is none
+  new_day = after else return false
+  (new_day.is_all_ticked() or not old_day.is_all_ticked()) and every lot in new_day.lots {
+    any was in old_day.lots {
+      lot.flavor_id == was.flavor_id
+        and lot.tubs == was.tubs
+        and lot.traces == respelled_traces(was.traces)
+    }
+  }
+}
+
+spec fn is_respelled_flavor(before: Flavor?, after: Flavor?) -> Bool {
+  old_flavor = before else return after is none
+  new_flavor = after else return false
+  new_flavor.recipe.name == old_flavor.recipe.name
+    and new_flavor.recipe.traces == respelled_traces(old_flavor.recipe.traces)
 }
