@@ -4,9 +4,7 @@ part allergens_proofs
 import calls { Edit }
 import time { Date }
 import server/backend { Staff, Tx }
-import ../share/trace { Trace, Traces, traces_to_save }
-import ./day { Day }
-import ./line_up
+import ../share/trace { Traces, traces_to_save }
 import ./state { State }
 
 export query list(_: Staff, db: State) -> Traces { db.allergens }

@@ -1,6 +1,10 @@
 // What the claims about a new list mean. None of this runs.
 part of allergens
 
+import ../share/trace { Trace }
+import ./day { Day }
+import ./line_up
+
 // An open day has the best line for the same lots, and still fits. Any other is as it was.
 spec fn is_lined_up(before: Day?, after: Day?, allergens: [Trace], now: Moment) -> Bool {
   old_day = before else return after is none

@@ -6,10 +6,9 @@ import time { Date }
 import unicode
 import server/backend { Staff, Tx }
 import ../share/recipe { FlavorName, Recipe }
-import ../share/trace { Trace, Traces, respelled, traces_to_save }
+import ../share/trace { Traces, respelled, traces_to_save }
 import ./access
 import ./day { Day }
-import ./line_up
 import ./schedule { Lot }
 import ./state { Flavor, State }
 

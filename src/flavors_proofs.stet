@@ -1,6 +1,9 @@
 // What the claims about new traces mean. None of this runs.
 part of flavors
 
+import ../share/trace { Trace }
+import ./line_up
+
 // Each day is as it was. Or else it had the old traces and hadn't begun, only its line has
 // changed, it has the same tubs, and it still fits.
 spec fn only_replanned(

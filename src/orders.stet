@@ -4,13 +4,13 @@ part orders_proofs
 import calls { Edit }
 import time { Date }
 import server/backend { Now, Tx, User }
-import server/private_rows { Private }
+import server/private_rows
 import ../share/recipe { FlavorName, Recipe }
 import ../share/trace { Trace, Traces, respelled }
 import ./access
 import ./day { Day }
 import ./days { DaySummary }
-import ./order { Cancellation, Order }
+import ./order { Cancellation }
 import ./schedule { Lot }
 import ./state { Flavor, State }
 

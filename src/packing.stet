@@ -9,7 +9,7 @@ import server/members { Members }
 import ../share/recipe { Tint }
 import ./access
 import ./day { Day }
-import ./order { Cancellation, Order, Tubs }
+import ./order { Cancellation, Tubs }
 import ./schedule { Lot }
 import ./state { database, State }
 

@@ -20,8 +20,8 @@ pub State is saved_state.Stored {
     check_orders(before, after, edit tx)
     check_respelling(before, after, edit tx)
 
-    // These are in state_proofs.stet. `invariants` checks the traces and the tubs as the server
-    // runs.
+    // These are in state_proofs.stet. As the server runs, `invariants` checks the first two, and
+    // `check_lines` the last.
     if not tx.skips_proof {
       proved require if before.goes_by_current_traces() { after.goes_by_current_traces() }
       proved require if before.makes_what_is_accepted() { after.makes_what_is_accepted() }
@@ -153,11 +153,12 @@ fn check_lines(before: State, after: State, edit tx: saved_state.Tx) {
     old_day = old_row else return is_lined_up(new_day, allergens, tx.now)
 
     // A line that an earlier release made can stay until it, or the list, changes.
-    (old_day.takes_orders(tx.now) and new_day.lots == old_day.lots)
-      or is_lined_up(new_day, allergens, tx.now)
-      // Respelling can find an allergen early, and then it may have to stay so.
-      or ((is_respelling(before, after) or old_day.has_early_allergen(allergens))
-        and is_too_full_to_line_up(old_day, new_day, allergens))
+    if old_day.takes_orders(tx.now) and new_day.lots == old_day.lots { return true }
+    if is_lined_up(new_day, allergens, tx.now) { return true }
+
+    // Only respelling can leave an allergen early, which then stays so until there's time.
+    (is_respelling(before, after) or old_day.has_early_allergen(allergens))
+      and is_too_full_to_line_up(old_day, new_day, allergens)
   })
 
   follow_the_list = allergens == before.allergens
@@ -277,7 +278,7 @@ fn cancellations_in(row: Private<Order>?) -> List<Cancellation> {
 
 // No maker makes this change, and it has to reach ticked steps. So it's let off "only a maker can
 // change a flavor", "only a maker can plan a day" and "a ticked step never changes", and
-// `check_respelling` says how far.
+// `check_respelling` says how far. `check_lines` also lets it leave a full day's allergen early.
 fn is_respelling(before: State, after: State) -> Bool { after.respellings != before.respellings }
 
 fn check_respelling(before: State, after: State, edit tx: saved_state.Tx) {
