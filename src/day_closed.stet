@@ -6,12 +6,7 @@ part of day
 // then stay whatever becomes of the batches around them.
 pub fn Day.with_washes_kept(self) -> Day {
   claim result.has_recorded_washes() and result.has_same_sheet(self)
-  claim identical(result, Day {
-    ..self,
-    is_closed: true,
-    kept_washes: result.kept_washes,
-    cleared: result.cleared,
-  })
+  claim result.is_closed_with_ticks_of(self) and identical(result.lots, @lots)
 
   steps = @steps()
   cleared = List.filled_by(@steps_done, i => @clears_at(steps, i))
@@ -78,6 +73,7 @@ pub fn Day.cut_by(self, flavor_id: Str, tubs: Size) -> Day {
   }
 
   claim result.has_no_new_lot(self)
+  claim result.is_closed_with_ticks_of(self)
 
   at = @lots.find_where(lot => lot.flavor_id == flavor_id) else panic("ordered tubs are planned")
   cut = @with_washes_kept().cut_at(at, tubs).without_spare_washes()
@@ -99,6 +95,7 @@ fn Day.cut_at(self, at: Size, tubs: Size) -> Day {
   proved require @has_recorded_washes()
   claim schedule.start_alike(@sheet(), result.sheet(), @steps_done)
   claim result.is_cut_from(self, at, tubs)
+  claim identical(result, Day { ..self, lots: result.lots, kept_washes: result.kept_washes })
 
   var lots = copy @lots, kept_washes = copy @kept_washes
   lots[at].tubs -= tubs
@@ -131,6 +128,7 @@ fn Day.cut_at(self, at: Size, tubs: Size) -> Day {
 fn Day.without_spare_washes(self) -> Day {
   claim schedule.start_alike(@sheet(), result.sheet(), @steps_done)
   claim every at in 0..@lots.size { (result.washes_before(at) > 0) == (@washes_before(at) > 0) }
+  claim identical(result, Day { ..self, kept_washes: result.kept_washes })
 
   washes = @washes()
   kept_washes: List<Size> = List.filled_by(washes.size, at => {

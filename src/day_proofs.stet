@@ -66,6 +66,15 @@ pub spec fn Day.has_no_new_lot(self, earlier: Day) -> Bool {
   }
 }
 
+// Its orders have closed, and it has the same hours and ticks.
+pub spec fn Day.is_closed_with_ticks_of(self, earlier: Day) -> Bool {
+  @is_closed
+    and identical(@setup, earlier.setup)
+    and identical(@starts, earlier.starts)
+    and @steps_done == earlier.steps_done
+    and @has_had_tick == earlier.has_had_tick
+}
+
 // `kept_washes` has a count for each place in the line, and that has every wash that's needed.
 spec fn Day.has_recorded_washes(self) -> Bool {
   @kept_washes.size == @lots.size + 1

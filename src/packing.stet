@@ -107,7 +107,7 @@ export mutation cancel(
     planned.cut_by(flavor_id, tubs)
   }
 
-  prove if planned.has_one_lot_per_flavor() {
+  prove if (old db).makes_what_is_accepted() {
     replanned.has_one_lot_per_flavor() and every id: Text {
       replanned.tubs_of(id) == planned.tubs_of(id) - if id == flavor_id { tubs } else { 0 }
     }

@@ -78,6 +78,9 @@ fn respelled_day(planned: Day, allergens: Traces, now: Moment) -> Day {
   claim has_respelled_lots(planned, result)
 
   lots = planned.lots.map(lot => Lot { ..lot, traces: respelled_traces(lot.traces) })
+
+  // If one flavor had all of another's traces, it still does.
+  prove schedule.taints_no_more(lots, planned.lots)
   if planned.takes_orders(now) {
     return Day { ..planned, lots }.lined_up_if_it_fits(allergens)
   }

@@ -75,6 +75,7 @@ pub fn State.save_day(edit self, date: Date, planned: Day) {
 // An empty order has no row, so that its day can be deleted.
 pub fn State.save_order(edit self, date: Date, restaurant_id: Text, take placed: Order) {
   claim totals_follow_order(old self, self, date, restaurant_id)
+  claim every id: Text { @tubs_ordered(date, restaurant_id, id) == placed.tubs_of(id) }
 
   if placed.is_empty() {
     @orders.remove((date, restaurant_id))

@@ -148,9 +148,7 @@ spec fn is_respelled_day(old_day: Day, new_day: Day, now: Moment) -> Bool {
     and if old_day.takes_orders(now) {
       identical(new_day, Day { ..old_day, lots: new_day.lots })
     } else {
-      new_day.is_closed
-        and (new_day.setup, new_day.starts) == (old_day.setup, old_day.starts)
-        and (new_day.steps_done, new_day.has_had_tick) == (old_day.steps_done, old_day.has_had_tick)
+      new_day.is_closed_with_ticks_of(old_day)
         and new_day.keeps_order_of(old_day)
         and new_day.keeps_washes_of(old_day)
     }
