@@ -61,7 +61,7 @@ There are other limits too:
 - A restaurant can only follow a closed day on which it has tubs, and is sent the makers' steps, times and ticks. An expected time is the end of that flavor's last batch.
 - Only makers change flavors, allergens and a day's settings or ticks. A restaurant changes only its own order, and only until orders close.
 - All that a maker can do to an order is cancel tubs, with a reason that's never removed or reworded.
-- An order is only read for its own restaurant or for a maker. A restaurant's menu, and the run that it follows, depend on the others' orders only through the day's totals.
+- Apart from the server's own checks, an order is only read for its restaurant or for a maker. A restaurant's menu, and the run that it follows, depend on the others' orders only through the day's totals.
 
 Two more rules are checked on every call, and what's proved is that the check is right and that nothing skips it. A day's batches and washes fit its minutes, and when a day is lined up, no order that runs allergens last has fewer washes. The server also checks all of src/rules.stet on every change, including an upgrade, and saves nothing if a rule is broken.
 
