@@ -84,6 +84,7 @@ Two more rules are checked on every call, and what's proved is that the check is
 - src/state.stet is what's saved, src/rules.stet is how it may change, and src/access.stet is who may see it. src/respelling.stet brings an earlier release's traces up to date at each start. The files that src/routes.stet lists have the queries and mutations.
 - The files whose names end in `_proofs` have the lemmas, and say what the claims mean. Nothing in them runs.
 - site/ is the page, which starts in site/src/app.stet. share/ has the types that both sides use, and share/trace.stet says what a trace may be.
+- test/ has the scripts that run the built server. test/play.sh starts the browser through scripts/chromium.sh, which says why.
 - Run `stet accept` after changing a saved type. An earlier release may refuse what a later one has saved, so back up before you upgrade.
 
 The page uses Stet's look, data table, MultiSelect, dialogs, menus, toasts, tooltips and icons. The run sheet isn't a data table, since it must never be sorted or filtered, and People is a short list with nothing to sort. The timeline is drawn by hand, since there's no part for charts.
